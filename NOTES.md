@@ -1,0 +1,46 @@
+# Notes
+
+## Open questions
+The brief leaves these open. Each says what the app does today.
+
+1. **What chance does an untried fix get?** Every fix starts at 50%, and its attempts move it from
+   there: the chance is (successes + 1) / (attempts + 2). With the bare rate, an untried fix would
+   have no score, one lucky try would beat 19 out of 20, and one failure would bury a fix for good.
+2. **Does recording an attempt put its preparations in place?** Ordinary ones, yes. A safety step,
+   never: the board only says that the power is cut when a person has ticked that step.
+3. **What if two technicians disagree about one attempt?** The first result stands, and the second
+   technician is told whose it is and how to correct it.
+4. **Do two identical machines share a fault?** No. A fault belongs to one machine, and has at most
+   one breakdown at a time. Breakdowns don't share ticks, even on the same machine.
+
+## Rules that must always hold
+### Who may do what
+- Only people who were invited can sign in, and a visitor sees nothing.
+- Everyone who is signed in sees every fault, preparation, fix and breakdown. Only leads and admins
+  see email addresses.
+- A **technician** posts fixes, changes or retires their own, and works on any breakdown.
+- A **lead** also lists the faults and the preparations, changes or retires anyone's fix, takes
+  back anyone's attempt, and invites technicians.
+- An **admin** also gives out roles.
+- Nobody posts a fix, ticks a step, records an attempt or writes in a log in someone else's name.
+
+### Safety
+- A fix is always shown after its safety steps, whatever its record, and even if they're in place.
+  Those are its own, its fault's, and whatever they need in turn.
+- A preparation is always listed after those that it needs.
+- Only a lead can take a safety step off a fix.
+- A safety step is only in place because someone ticked it, and anyone can always untick it.
+- An attempt can't be recorded until each of its safety steps has been ticked on that breakdown.
+
+### The order
+- The remaining fixes are in order of their chance of success per minute, best first.
+- A fix's minutes are its working time and its preparations, each counted once. A preparation
+  that's already in place costs nothing.
+- An untried fix counts as neither a success nor a failure, and nor does one that a breakdown ended
+  without reaching.
+
+### The record
+- When two technicians record the same attempt on one breakdown, it counts once.
+- A fault has at most one breakdown going on.
+- A fix that works ends its breakdown, and nothing more is recorded on one that has ended.
+- Faults, preparations and fixes are retired, and never deleted. A log is only added to.
