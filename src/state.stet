@@ -5,15 +5,11 @@ import server/saved_state
 import server/store
 import ./roles { Role }
 import ./rules
+import ./values { Description, Title }
 
 // A form shows the message that follows each `where`.
 pub type UserName = Text
   where not it.is_blank() and it.char_count() <= 100, "Enter a name of up to 100 characters."
-
-pub type Title = Text
-  where not it.is_blank() and it.char_count() <= 100, "Fill this in, in up to 100 characters."
-
-pub type Description = Text where it.char_count() <= 2_000, "Keep this to 2,000 characters."
 
 pub data FaultDetails { machine: Title, title: Title, symptoms: Description = "" }
 

@@ -1,0 +1,83 @@
+// The plant's preparations, in the order in which they're done, and which of them a job takes.
+import ./values { Description, Minutes, Title }
+
+pub data PreparationDetails {
+  name: Title,
+  minutes: Minutes,
+  is_safety_step: Bool,
+  instructions: Description = "",
+  needs: List<Text> = [],  // The ids of the preparations that have to be in place first.
+}
+
+// One that's retired is no longer offered, but stays on the fixes that have it.
+pub data Preparation { key id: Text, details: PreparationDetails, is_retired: Bool = false }
+
+// Since needs only point up the list, they can't form a circle.
+pub type Checklist = List<Preparation> where is_in_order(it)
+
+// Whether each preparation comes once, and after all that it needs.
+pub fn is_in_order(steps: [Preparation]) -> Bool {
+  claim result == (has_no_repeats(steps) and needs_come_first(steps))
+
+  for i, step in steps {
+    invariant has_no_repeats(steps[..i]) and needs_come_first(steps[..i])
+
+    if has_id(steps[..i], step.id) { return false }
+    if not step.details.needs.all(need => has_id(steps[..i], need)) { return false }
+  }
+
+  true
+}
+
+spec fn has_no_repeats(steps: [Preparation]) -> Bool {
+  every i in 0..steps.size {
+    every j in 0..i { steps[j].id != steps[i].id }
+  }
+}
+
+pub spec fn needs_come_first(steps: [Preparation]) -> Bool {
+  every i in 0..steps.size {
+    every need in steps[i].details.needs {
+      any j in 0..i { steps[j].id == need }
+    }
+  }
+}
+
+pub fn has_id(steps: [Preparation], id: Str) -> Bool { steps.any(step => step.id == id) }
+
+// Returns the wanted preparations, with whatever they need in turn, in the order to do them.
+pub fn steps_for(checklist: Checklist, wanted: [Text]) -> List<Preparation> {
+  // No step is left out, and nobody is sent to do one before what it needs, or twice.
+  claim every listed in checklist {
+    if wanted.has(listed.id) { result.has(listed) }
+  }
+
+  claim needs_come_first(result) and has_no_repeats(result)
+
+  // Nobody is sent to do a step that the job doesn't call for.
+  claim every step in result {
+    checklist.has(step)
+      and (wanted.has(step.id) or result.any(other => other.details.needs.has(step.id)))
+  }
+
+  // Going up the list reaches each preparation after all those that might need it.
+  var steps = List<Preparation>()
+  for at, listed in reverse checklist {
+    invariant has_no_repeats(steps)
+    invariant every step in steps {
+      any k in at..checklist.size { checklist[k] == step }
+    }
+
+    invariant every i in 0..steps.size {
+      every need in steps[i].details.needs {
+        any j in 0..i { steps[j].id == need } or any k in 0..at { checklist[k].id == need }
+      }
+    }
+
+    if wanted.has(listed.id) or steps.any(later => later.details.needs.has(listed.id)) {
+      steps.insert(0, listed)
+    }
+  }
+
+  steps
+}

@@ -1,0 +1,35 @@
+pub fn preparation(
+  id: Str,
+  minutes: Minutes,
+  needs: List<Text> = [],
+  is_safety_step: Bool = true,
+) -> Preparation {
+  Preparation { id, details: PreparationDetails { name: id, minutes, is_safety_step, needs } }
+}
+
+pub fn example() -> Checklist {
+  [
+    preparation("power", 4),
+    preparation("ladder", 3, is_safety_step: false),
+    preparation("guard", 6, needs: ["power"]),
+    preparation("belt", 9, needs: ["guard"], is_safety_step: false),
+  ]
+}
+
+fn ids_for(wanted: List<Text>) -> List<Text> { steps_for(example(), wanted).map(step => step.id) }
+
+test "a job takes what it asks for and what that needs, in the checklist's order" {
+  expect ids_for([]).is_empty()
+  expect ids_for(["ladder"]) == ["ladder"]
+  expect ids_for(["belt"]) == ["power", "guard", "belt"]
+  expect ids_for(["guard", "ladder", "power", "guard"]) == ["power", "ladder", "guard"]
+}
+
+test "a checklist can't repeat a preparation, or have one before what it needs" {
+  (power, guard) = (preparation("power", 4), preparation("guard", 6, needs: ["power"]))
+  expect is_in_order([power, guard])
+  expect not is_in_order([guard, power])
+  expect not is_in_order([guard])
+  expect not is_in_order([power, power])
+  expect not is_in_order([preparation("knot", 1, needs: ["knot"])])
+}
