@@ -28,3 +28,32 @@
 .sign-in-again > .row { order: -1 }
 .sign-in-again::backdrop { background: var(--background) }
 fieldset[name=code] { display: contents }
+
+/* Pieces that several screens share */
+
+.prose { white-space: pre-line; overflow-wrap: anywhere }
+.minutes { font-variant-numeric: tabular-nums; white-space: nowrap }
+.words { flex: 1 1 12rem; min-width: 0; overflow-wrap: anywhere }
+.words > p { margin: .15rem 0 0 }
+.retired > .words, .retired > .step-icon { opacity: .65 }
+
+.step-icon {
+  display: inline-grid; place-items: center; flex: none; width: 1.75rem; height: 1.75rem;
+  border-radius: 6px; color: var(--muted-foreground); background: var(--secondary);
+}
+.step-icon.safety { color: #16181d; background: var(--hazard) }
+
+.form-dialog { width: 38rem }
+.form-dialog > h2 { margin-bottom: 1rem }
+.form-dialog form { max-width: none }
+.name-and-minutes { display: grid; grid-template-columns: 1fr 8rem; gap: 1rem }
+
+.picker { display: grid; gap: .25rem }
+.picker > p { margin: 0 0 .25rem; font-size: .875rem }
+.picker > label { display: flex; align-items: center; gap: .6rem; padding: .35rem .6rem; border-radius: var(--radius) }
+.picker > label:has(:checked) { background: var(--selected) }
+.picker .end { margin-inline-start: auto; white-space: nowrap }
+
+.preparation { display: flex; flex: 1; flex-wrap: wrap; align-items: center; gap: .5rem 1rem; padding-block: .35rem }
+.preparation > .row { --gap: 0 }
+.needs { font-size: .875rem; color: var(--primary-text) }

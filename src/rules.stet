@@ -1,6 +1,7 @@
 // The tests that `State.rules` makes of every change. The mutations refuse first, in words that a
 // person can act on, so these only stop one that has a bug.
 import server/saved_state { Tx }
+import ./checklist
 import ./roles
 import ./state { State }
 
@@ -9,9 +10,12 @@ pub fn names_are_own(before: State, after: State, tx: Tx) -> Bool {
 }
 
 pub fn leads_keep_the_lists(before: State, after: State, tx: Tx) -> Bool {
-  roles.is_lead(tx.role) or after.faults.all_changes(before.faults, (_, _, _) => false)
+  roles.is_lead(tx.role)
+    or (after.preparations == before.preparations
+      and after.faults.all_changes(before.faults, (_, _, _) => false))
 }
 
 pub fn nothing_is_deleted(before: State, after: State) -> Bool {
   after.faults.all_changes(before.faults, (_, _, fault) => fault is not none)
+    and before.preparations.all(listed => checklist.has_id(after.preparations, listed.id))
 }

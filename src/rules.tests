@@ -1,13 +1,14 @@
 // These tests break each rule on purpose. The mutations never do, so nothing else would notice if a
 // rule were weakened or removed.
 import server/saved_state
+import ./checklist
 import ./roles { Role }
 import ./state { Fault, FaultDetails }
 
 const jam = Fault { details: FaultDetails { machine: "Packer", title: "Jam" } }
 
 fn plant() -> State {
-  var db = State {}
+  var db = State { preparations: checklist.example() }
   db.faults.insert("jam", jam)
   db
 }
@@ -31,4 +32,10 @@ test "only a lead lists faults, and nobody deletes one" {
   expect broken_by("lee", :lead, db => db.faults.put("new", jam)) == ""
   expect broken_by("ann", db => db.faults.put("new", jam)).contains("only a lead lists faults")
   expect broken_by("lee", :lead, db => db.faults.remove("jam")).contains("never deleted")
+}
+
+test "only a lead lists preparations, and nobody deletes one" {
+  expect broken_by("lee", :lead, db => { db.preparations[0].details.minutes = 1 }) == ""
+  expect broken_by("ann", db => { db.preparations[0].details.minutes = 1 }).contains("only a lead")
+  expect broken_by("lee", :lead, db => db.preparations.truncate(3)).contains("never deleted")
 }

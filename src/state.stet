@@ -3,6 +3,7 @@
 import server/members
 import server/saved_state
 import server/store
+import ./checklist { Checklist }
 import ./roles { Role }
 import ./rules
 import ./values { Description, Title }
@@ -19,6 +20,8 @@ pub data Fault { details: FaultDetails, is_retired: Bool = false }
 pub type State {
   // By user id. Show these to others, and not email addresses.
   pub names: store.Table<Text, UserName> = store.Table(),
+  // This is one value and not a table, since it's short, and its order is part of it.
+  pub preparations: Checklist = [],
   pub faults: store.Table<Text, Fault> = store.Table(),
 }
 
@@ -46,12 +49,14 @@ pub State is saved_state.Stored {
   // saved.
   fn rules(before: State, after: State, edit tx: saved_state.Tx) {
     // A new table won't compile until it's listed here, which is the time to give it a rule.
-    State { names: _, faults: _ } = after
+    State { names: _, preparations: _, faults: _ } = after
 
     tx.guard_rule("only a lead can set someone else's name", rules.names_are_own(before, after, tx))
 
-    by_leads =
-      tx.keeps_rule("only a lead lists faults", rules.leads_keep_the_lists(before, after, tx))
+    by_leads = tx.keeps_rule(
+      "only a lead lists faults and preparations",
+      rules.leads_keep_the_lists(before, after, tx),
+    )
     proved require by_leads
 
     all_kept =

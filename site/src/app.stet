@@ -6,6 +6,7 @@ import ./layout { Welcome, Layout }
 import ./account_screen
 import ./board_screen
 import ./people_screen
+import ./preparations_screen
 import ./reset_screens
 import ./sign_in { SignInForm }
 

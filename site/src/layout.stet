@@ -52,6 +52,10 @@ pub view Shell(children: view()) in Layout {
           <Icon name={icons.factory}/>
           "Board"
         </a>
+        <a href="/preparations" aria-current={if @section == "preparations" { "page" }}>
+          <Icon name={icons.shield_check}/>
+          "Preparations"
+        </a>
         if @is_lead {
           <a href="/people" aria-current={if @section == "people" { "page" }}>
             <Icon name={icons.users}/>

@@ -1,0 +1,62 @@
+// Small pieces that several screens draw.
+import editing { Draft }
+import icons { Icon }
+import widgets/dialog
+import ../../src/preparations { ListedPreparation }
+
+// A safety step is marked by a shape as well as a color.
+pub view StepIcon(is_safety_step: Bool) {
+  if is_safety_step {
+    <span class="step-icon safety" role="img" aria-label="Safety step">
+      <Icon name={icons.triangle_alert}/>
+    </span>
+  } else {
+    <span class="step-icon"><Icon name={icons.toolbox}/></span>
+  }
+}
+
+// Every choice is on show, so that nobody has to think of a safety step in order to find it.
+pub view PreparationPicker(
+  legend: Str,
+  hint: Str,
+  choices: [ListedPreparation],
+  edit chosen: Draft<List<Text>>,
+) {
+  live ticked = @chosen.value() else []
+  live offered = choices.filter(choice => not choice.is_retired or @ticked.has(choice.id))
+
+  if not @offered.is_empty() {
+    <fieldset class="picker">
+      <legend>{legend}</legend>
+      <p class="muted">{hint}</p>
+      for choice in @offered {
+        <label>
+          <input
+            type="checkbox"
+            aria-label={choice.details.name}
+            value={choice.id}
+            checked={edit @chosen}
+          />
+          <StepIcon is_safety_step={choice.details.is_safety_step}/>
+          <span>{choice.details.name}</span>
+          <span class="muted end">"{choice.details.minutes} min"</span>
+        </label>
+      }
+    </fieldset>
+  }
+}
+
+// A stray tap outside doesn't close this, since that would put away what has been typed.
+pub view FormDialog(title: Str, on.close, children: view()) {
+  <dialog.AlertDialog class="form-dialog" aria-label={title} on.close={on.close()}>
+    <h2>{title}</h2>
+    children()
+  </dialog.AlertDialog>
+}
+
+pub view FormButtons(accept: Str, on.cancel) {
+  <footer>
+    <button type="button" on.click={on.cancel()}>"Cancel"</button>
+    <button class="primary">{accept}</button>
+  </footer>
+}

@@ -1,0 +1,86 @@
+// The preparations, which leads list in the order in which they're done.
+import calls
+import calls { Edit }
+import unicode
+import server/backend { Staff, Tx, User }
+import ./checklist { Checklist, Preparation }
+import ./state { State }
+
+pub type PreparationDetails = checklist.PreparationDetails
+
+pub data ListedPreparation { key id: Text, details: PreparationDetails, is_retired: Bool }
+
+export query list(_: User, db: State) -> List<ListedPreparation> {
+  db.preparations.map(it => ListedPreparation {
+    id: it.id,
+    details: it.details,
+    is_retired: it.is_retired,
+  })
+}
+
+export mutation add(_: Staff, edit db: State, edit tx: Tx, details: PreparationDetails) -> Text {
+  id = tx.new_id()
+  check_is_unique(db, id, details.name)
+  db.preparations = in_order(copy db.preparations + [Preparation { id, details }])
+  id
+}
+
+export mutation update(
+  _: Staff,
+  edit db: State,
+  id: Text,
+  change: Edit<PreparationDetails>,
+) -> PreparationDetails {
+  at = position_of(db.preparations, id)
+  details = change.over(db.preparations[at].details)
+  check_is_unique(db, id, details.name)
+  var changed: List<Preparation> = db.preparations
+  changed[at].details = details
+  db.preparations = in_order(changed)
+  details
+}
+
+// Puts it just above the one that's `before`, or else last.
+export mutation move(_: Staff, edit db: State, id: Text, before: Text?) {
+  if before == id { return }
+  var changed: List<Preparation> = db.preparations
+  moved = changed.remove(position_of(changed, id))
+  changed.insert(
+    if before is some(next) { position_of(changed, next) } else { changed.size },
+    moved,
+  )
+  db.preparations = in_order(changed)
+}
+
+export mutation set_retired(_: Staff, edit db: State, id: Text, is_retired: Bool) {
+  at = position_of(db.preparations, id)
+  db.preparations[at].is_retired = is_retired
+}
+
+fn position_of(listed: [Preparation], id: Str) -> Size {
+  listed.find_where(it => it.id == id) else fail calls.not_found("There's no such preparation.")
+}
+
+// If one were listed twice, a fix would be charged for it while it's in place under the other name.
+fn check_is_unique(db: State, id: Str, name: Str) {
+  if db.preparations.any(
+    it => it.id != id and unicode.name_key(it.details.name) == unicode.name_key(name)
+  ) {
+    fail calls.invalid("That preparation is already listed.", field: "name")
+  }
+}
+
+fn in_order(take listed: List<Preparation>) -> Checklist {
+  for at, step in listed {
+    for need in step.details.needs {
+      needed_at = position_of(listed, need)
+      if needed_at >= at {
+        fail calls.invalid(
+          "“{step.details.name}” needs “{listed[needed_at].details.name}”, so it has to come after that."
+        )
+      }
+    }
+  }
+
+  listed
+}

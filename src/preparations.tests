@@ -1,0 +1,101 @@
+import test_tabs { css }
+import server/scenarios { TestClient, anonymous }
+import ./account { joined }
+import ./main { play }
+import ./people { invited }
+
+with scenarios
+
+const power = PreparationDetails { name: "Cut power", minutes: 4, is_safety_step: true }
+
+// Lists "Cut power", "Remove guard", which needs it, and "Fetch ladder", and returns their ids.
+pub fn list_three(lead: TestClient) -> (Text, Text, Text) {
+  power_id = lead.send(Server.preparations.add(power))
+  guard = PreparationDetails {
+    name: "Remove guard",
+    minutes: 6,
+    is_safety_step: true,
+    needs: [power_id],
+  }
+
+  ladder = PreparationDetails { name: "Fetch ladder", minutes: 3, is_safety_step: false }
+  (power_id, lead.send(Server.preparations.add(guard)), lead.send(Server.preparations.add(ladder)))
+}
+
+test "a lead adds, edits and retires preparations, and a technician reads them" with test_tabs {
+  play(() => {
+    tab = invited("lee", :lead).0.open_tab("/preparations")
+    tab.click("Add a preparation")
+    tab.type("Name", "Cut power")
+    tab.type("Minutes", "0")
+    tab.click("This is a safety step")
+    tab.click("Add")
+    expect tab.is_visible("Enter whole minutes, from 1 to 1,440.")
+    tab.type("Minutes", "4")
+    tab.click("Add")
+
+    tab.click("Add a preparation")
+    tab.type("Name", "Open hatch")
+    tab.type("Minutes", "6")
+    tab.click("Cut power")
+    tab.click("Add")
+    tab.click("Edit Open hatch")
+    tab.type("Minutes", "7")
+    tab.click("Save")
+    tab.click("Retire Open hatch")
+
+    reader = joined("ann").open_tab("/preparations")
+    expect reader.texts(css(".preparation strong")) == ["Cut power", "Open hatch"]
+    expect reader.texts(css(".minutes")) == ["4 min", "7 min"]
+    expect reader.texts(css(".needs")) == ["Only after: Cut power"]
+    expect reader.count(css(".step-icon.safety")) == 1 and reader.is_visible("Retired")
+    expect reader.count(css("main button")) == 0
+  })
+}
+
+test "a preparation can be moved, but never above one that it needs" {
+  play(() => {
+    (lee, _) = invited("lee", :lead)
+    (power_id, guard_id, ladder_id) = list_three(lee)
+    lee.send(Server.preparations.move(ladder_id, power_id))
+    for move in [
+      Server.preparations.move(guard_id, power_id),
+      Server.preparations.move(power_id, none),
+    ] {
+      expect lee.send(move) fails e
+        and e.message == "“Remove guard” needs “Cut power”, so it has to come after that."
+    }
+
+    expect lee.send(Server.preparations.list()).map(it => it.id) == [ladder_id, power_id, guard_id]
+  })
+}
+
+test "preparations can't need each other or something unknown, or share a name" {
+  play(() => {
+    (lee, _) = invited("lee", :lead)
+    (power_id, guard_id, _) = list_three(lee)
+    for (need, reason) in [
+      (copy power_id, "come after"),
+      (guard_id, "come after"),
+      ("gone", "no such"),
+    ] {
+      change = Edit.of(power, PreparationDetails { ..power, needs: [need] })
+      expect lee.send(Server.preparations.update(power_id, change)) fails e
+        and e.message.contains(reason)
+    }
+
+    expect lee.send(Server.preparations.add(power)) fails e and e.message.contains("already listed")
+  })
+}
+
+test "a technician can't change the preparations, and a visitor can't see them" {
+  play(() => {
+    (ann, (id, _, _)) = (joined("ann"), list_three(invited("lee", :lead).0))
+    expect ann.send(Server.preparations.add(power)) fails e and e.kind is :forbidden
+    expect ann.send(Server.preparations.update(id, Edit.of(power, power))) fails e
+      and e.kind is :forbidden
+    expect ann.send(Server.preparations.move(id, none)) fails e and e.kind is :forbidden
+    expect ann.send(Server.preparations.set_retired(id, true)) fails e and e.kind is :forbidden
+    expect anonymous().send(Server.preparations.list()) fails e and e.kind is :signed_out
+  })
+}
