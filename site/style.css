@@ -57,3 +57,15 @@ fieldset[name=code] { display: contents }
 .preparation { display: flex; flex: 1; flex-wrap: wrap; align-items: center; gap: .5rem 1rem; padding-block: .35rem }
 .preparation > .row { --gap: 0 }
 .needs { font-size: .875rem; color: var(--primary-text) }
+
+/* The board */
+
+.machine { font-size: .8rem; font-weight: 600; letter-spacing: .04em; text-transform: uppercase; color: var(--primary-text) }
+.search { max-width: 32rem }
+.tiles { display: grid; grid-template-columns: repeat(auto-fill, minmax(min(100%, 19rem), 1fr)); gap: 1rem; padding: 0; list-style: none }
+.tiles > li { margin: 0 }
+.tile { display: flex; flex-direction: column; gap: .25rem; height: 100%; color: inherit; text-decoration: none; overflow-wrap: anywhere }
+.tile:hover { border-color: var(--primary) }
+.tile > strong { font-size: 1.125rem }
+.symptoms { display: -webkit-box; -webkit-box-orient: vertical; -webkit-line-clamp: 2; overflow: hidden; font-size: .9rem }
+.getting-started { display: grid; gap: .5rem }

@@ -13,6 +13,7 @@ test "each route keeps users apart" with scenarios {
     :shared("/_calls/account/join"),
     :shared("/_calls/reset/*"),
     :shared("/_calls/faults/list"),
+    :shared("/_calls/faults/one"),
     :shared("/_calls/preparations/list"),
   ])
 }
@@ -50,7 +51,7 @@ fn set_up_users(name: Str) -> Customer {
     staff: [copy admin, copy clerk],  // They may see every user's data.
     staff_only: [
       "/_calls/people/*",
-      "/_calls/faults/add",
+      "/_calls/faults/* except /_calls/faults/list /_calls/faults/one",
       "/_calls/preparations/* except /_calls/preparations/list",
     ],
     refused: [(signed_out, "/_calls/account/my_name"), (clerk, only_for_admins)],

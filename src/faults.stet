@@ -1,7 +1,10 @@
 // The known faults, which leads list.
 import calls
+import calls { Edit }
 import unicode
 import server/backend { Staff, Tx, User }
+import ./access
+import ./preparations
 import ./state { Fault, State }
 
 pub type FaultDetails = state.FaultDetails
@@ -10,27 +13,49 @@ pub data ListedFault { key id: Text, details: FaultDetails, is_retired: Bool }
 
 // Gives each machine's faults together.
 export query list(_: User, db: State) -> List<ListedFault> {
-  faults = db.faults.all().map(row => {
-    fault = row.value()
-    ListedFault { id: row.key(), details: fault.details, is_retired: fault.is_retired }
-  })
-
+  faults = db.faults.all().map(row => listed(row.key(), row.value()))
   faults.sorted_by(fault => name_key(fault.details))
+}
+
+export query one(_: User, db: State, id: Text) -> ListedFault { listed(id, access.fault(db, id)) }
+
+fn listed(id: Str, fault: Fault) -> ListedFault {
+  ListedFault { id, details: fault.details, is_retired: fault.is_retired }
 }
 
 export mutation add(_: Staff, edit db: State, edit tx: Tx, details: FaultDetails) -> Text {
   id = tx.new_id()
-  check_is_unique(db, id, details)
+  check_details(db, id, details)
   db.faults.insert(id, Fault { details })
   id
+}
+
+export mutation update(
+  _: Staff,
+  edit db: State,
+  id: Text,
+  change: Edit<FaultDetails>,
+) -> FaultDetails {
+  fault = access.fault(db, id)
+  details = change.over(fault.details)
+  check_details(db, id, details)
+  db.faults.put(id, Fault { ..fault, details })
+  details
+}
+
+export mutation set_retired(_: Staff, edit db: State, id: Text, is_retired: Bool) {
+  fault = access.fault(db, id)
+  db.faults.put(id, Fault { ..fault, is_retired })
 }
 
 fn name_key(details: FaultDetails) -> (Text, Text) {
   (unicode.name_key(details.machine), unicode.name_key(details.title))
 }
 
-// A fault that was listed twice would split its fixes and their records.
-fn check_is_unique(db: State, id: Str, details: FaultDetails) {
+fn check_details(db: State, id: Str, details: FaultDetails) {
+  preparations.check_are_listed(db, details.safety_steps)
+
+  // A fault that was listed twice would split its fixes and their records.
   for row in db.faults.all() {
     if row.key() != id and name_key(row.value().details) == name_key(details) {
       fail calls.invalid("That fault is already listed for this machine.", field: "title")

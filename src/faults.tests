@@ -3,6 +3,7 @@ import server/scenarios { anonymous }
 import ./account { joined }
 import ./main { play }
 import ./people { invited }
+import ./preparations { list_three }
 
 with scenarios
 
@@ -17,6 +18,10 @@ test "the board lists each machine's faults together" with test_tabs {
 
     tab = joined("ann").open_tab("/")
     expect tab.texts(css(".fault-title")) == ["Low fill", "Jam", "No glue"]
+    tab.type("Search the faults", "glue packer")
+    expect tab.texts(css(".fault-title")) == ["No glue"]
+    tab.type("Search the faults", "oven")
+    expect tab.has_text(css(".empty"), "No fault matches")
   })
 }
 
@@ -30,9 +35,56 @@ test "a fault can't be listed twice for one machine" {
   })
 }
 
-test "a technician can't list a fault, and a visitor can't see any" {
+test "a lead adds a fault with its safety steps, edits it and retires it" with test_tabs {
   play(() => {
-    expect joined("ann").send(Server.faults.add(jam)) fails e and e.kind is :forbidden
+    (lee, _) = invited("lee", :lead)
+    (power, _, _) = list_three(lee)
+    tab = lee.open_tab("/")
+    expect tab.is_visible("Set up the board")
+    tab.click("Add a fault")
+    tab.type("Fault", "Carton jam")
+    tab.click("Add")
+    expect tab.count(css(".field-error")) == 1
+    tab.type("Machine", "Packer")
+    expect not tab.is_visible("Fetch ladder")
+    tab.click("Cut power")
+    tab.click("Add")
+
+    tab.click("Edit fault")
+    tab.type("How to recognize it", "Alarm 12")
+    tab.click("Save")
+    expect lee.send(Server.faults.list()).map(it => it.details)
+      == [FaultDetails { ..jam, symptoms: "Alarm 12", safety_steps: [power] }]
+
+    tab.click("Retire fault")
+    tab.click("Board")
+    expect tab.is_visible("1 retired fault") and not tab.is_visible("Carton jam")
+  })
+}
+
+test "a lead's edit doesn't undo another's, or name an unknown safety step" {
+  play(() => {
+    (lee, _) = invited("lee", :lead)
+    id = lee.send(Server.faults.add(jam))
+    unknown = FaultDetails { ..jam, safety_steps: ["gone"] }
+    expect lee.send(Server.faults.update(id, Edit.of(jam, unknown))) fails e
+      and e.message.contains("isn't on the list")
+
+    guarded = FaultDetails { ..jam, safety_steps: [list_three(lee).0] }
+    _ = lee.send(Server.faults.update(id, Edit.of(jam, guarded)))
+    stale = Edit.of(jam, FaultDetails { ..jam, title: "Jam" })
+    expect lee.send(Server.faults.update(id, stale)) fails _
+    expect lee.send(Server.faults.one(id)).details == guarded
+  })
+}
+
+test "a technician can't change the faults, and a visitor can't see them" with test_tabs {
+  play(() => {
+    (ann, id) = (joined("ann"), invited("lee", :lead).0.send(Server.faults.add(jam)))
+    expect ann.send(Server.faults.add(jam)) fails e and e.kind is :forbidden
+    expect ann.send(Server.faults.update(id, Edit.of(jam, jam))) fails e and e.kind is :forbidden
+    expect ann.send(Server.faults.set_retired(id, true)) fails e and e.kind is :forbidden
+    expect ann.open_tab("/faults/{id}").count(css("hgroup ~ button")) == 0
     expect anonymous().send(Server.faults.list()) fails e and e.kind is :signed_out
   })
 }

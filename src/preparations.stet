@@ -57,6 +57,12 @@ export mutation set_retired(_: Staff, edit db: State, id: Text, is_retired: Bool
   db.preparations[at].is_retired = is_retired
 }
 
+pub fn check_are_listed(db: State, ids: [Text]) {
+  if not ids.all(id => checklist.has_id(db.preparations, id)) {
+    fail calls.invalid("One of those preparations isn't on the list.")
+  }
+}
+
 fn position_of(listed: [Preparation], id: Str) -> Size {
   listed.find_where(it => it.id == id) else fail calls.not_found("There's no such preparation.")
 }

@@ -12,7 +12,12 @@ import ./values { Description, Title }
 pub type UserName = Text
   where not it.is_blank() and it.char_count() <= 100, "Enter a name of up to 100 characters."
 
-pub data FaultDetails { machine: Title, title: Title, symptoms: Description = "" }
+pub data FaultDetails {
+  machine: Title,
+  title: Title,
+  symptoms: Description = "",
+  safety_steps: List<Text> = [],  // The ids of the preparations that go before each of its fixes.
+}
 
 pub data Fault { details: FaultDetails, is_retired: Bool = false }
 

@@ -1,20 +1,92 @@
-// The first screen, which has the known faults.
-import ../../src/faults
+// The first screen, where a technician finds the fault that has stopped the line.
+import icons { Icon }
+import text_search
+import ../../src/account
+import ../../src/faults { ListedFault }
+import ./fault_forms { NewFault }
 import ./layout { Shell }
 
-view BoardScreen() at "/" in Shell {
+view BoardScreen(edit search: Text = "") at "/" in Shell {
   live known = await Server.faults.list()
+  live is_lead = await Server.account.is_lead()
+  live found = @known.filter(fault => matches(fault, @search))
+  live retired = @found.filter(fault => fault.is_retired)
+  var is_adding = false
 
-  <header><h1>"What's wrong?"</h1></header>
-  if @known.is_empty() { <p class="empty">"No faults are listed yet."</p> }
-  <ul class="list">
-    for fault in @known {
+  <header>
+    <hgroup>
+      <h1>"What's wrong?"</h1>
+      <p>"Find the fault to see which fix to try first."</p>
+    </hgroup>
+    if @is_lead {
+      <button class="primary" on.click={@is_adding = true}>
+        <Icon name={icons.plus}/>"Add a fault"
+      </button>
+    }
+  </header>
+  if @known.is_empty() {
+    <GettingStarted is_lead={@is_lead}/>
+  } else {
+    <div class="input search">
+      <Icon name={icons.search}/>
+      <input
+        type="search"
+        aria-label="Search the faults"
+        placeholder="Machine, fault or alarm code"
+        value={edit @search}
+      />
+    </div>
+    if @found.is_empty() {
+      <p class="empty">"No fault matches that. Try fewer words, or ask a lead to list it."</p>
+    }
+    <FaultTiles faults={@found.filter(fault => not fault.is_retired)}/>
+    if not @retired.is_empty() {
+      <details>
+        <summary>{@retired.size.with_noun("retired fault", "retired faults")}</summary>
+        <FaultTiles faults={@retired}/>
+      </details>
+    }
+  }
+  if @is_adding { <NewFault on.close={@is_adding = false}/> }
+}
+
+fn matches(fault: ListedFault, search: Str) -> Bool {
+  words = "{fault.details.machine} {fault.details.title} {fault.details.symptoms}"
+  search.split(' ').list().all(word => text_search.contains(words, word))
+}
+
+view FaultTiles(faults: [ListedFault]) {
+  <ul class="tiles">
+    for fault in faults {
       <li>
-        <div>
-          <span class="fault-title">{fault.details.title}</span>
-          <small>{fault.details.machine}</small>
-        </div>
+        <a
+          class="card tile"
+          href="/faults/{fault.id}"
+          aria-label="{fault.details.title}, {fault.details.machine}"
+        >
+          <span class="machine">{fault.details.machine}</span>
+          <strong class="fault-title">{fault.details.title}</strong>
+          <span class="muted symptoms">{fault.details.symptoms}</span>
+        </a>
       </li>
     }
   </ul>
+}
+
+view GettingStarted(is_lead: Bool) {
+  if is_lead {
+    <div class="card stack">
+      <h2>"Set up the board"</h2>
+      <ol class="getting-started">
+        <li>
+          <a href="/preparations">"List the preparations"</a>
+          ", such as cutting the power, with the minutes that each takes."
+        </li>
+        <li>"Add the faults that stop your lines."</li>
+        <li><a href="/people">"Invite your technicians"</a>", who post their fixes."</li>
+      </ol>
+    </div>
+  } else {
+    <p class="empty">"No faults are listed yet. Your lead adds them."</p>
+  }
 }
