@@ -1,8 +1,44 @@
 // Who may see and do what. Everyone who is signed in was invited, and may read every row. What only
 // a lead may do is in the exports that take `Staff`.
 import calls
-import ./state { Fault, State }
+import server/backend { Tx }
+import ./checklist
+import ./roles
+import ./state { Fault, Fix, State }
 
 pub fn fault(db: State, id: Str) -> Fault {
   db.faults.get(id) else fail calls.not_found("There's no such fault.")
+}
+
+// A fault that can take a new fix or a new breakdown.
+pub fn current_fault(db: State, id: Str) -> Fault {
+  found = fault(db, id)
+  if found.is_retired { fail calls.invalid("A lead has retired this fault.") }
+  found
+}
+
+pub fn fix(db: State, id: Str) -> Fix {
+  db.fixes.get(id) else fail calls.not_found("There's no such fix.")
+}
+
+// The page asks this too, so it offers only what the server would allow.
+pub fn may_change_fix(user_id: Str, rank: Int, saved: Fix) -> Bool {
+  saved.author_id == user_id or roles.is_lead(rank)
+}
+
+pub fn fix_to_change(db: State, tx: Tx, id: Str) -> Fix {
+  saved = fix(db, id)
+  if not may_change_fix(tx.user_id, tx.role, saved) {
+    fail calls.forbidden("Only its author or a lead can change a fix.")
+  }
+
+  saved
+}
+
+pub fn check_keeps_safety_steps(db: State, tx: Tx, saved: Fix, changed: Fix) {
+  if roles.is_lead(tx.role) { return }
+  (had, has) = (saved.details.preparations, changed.details.preparations)
+  if checklist.lost_safety_step(db.preparations, had, has) is some(step) {
+    fail calls.forbidden("Only a lead can take the safety step “{step.details.name}” off a fix.")
+  }
 }

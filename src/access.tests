@@ -1,9 +1,12 @@
 import server/access_test { Customer }
-import server/scenarios { anonymous }
+import server/scenarios { TestClient, anonymous }
 import server/two_worlds
 import ./account { joined, signed_in }
+import ./faults { FaultDetails }
 import ./main { play }
 import ./people { invited }
+import ./plant
+import ./preparations { PreparationDetails }
 
 // This fails if a user can see or change what's another's, or use what's only for leads. It finds
 // each export by itself. What the whole crew is meant to share is listed here.
@@ -14,6 +17,8 @@ test "each route keeps users apart" with scenarios {
     :shared("/_calls/reset/*"),
     :shared("/_calls/faults/list"),
     :shared("/_calls/faults/one"),
+    :shared("/_calls/fixes/for_fault"),
+    :shared("/_calls/fixes/post"),
     :shared("/_calls/preparations/list"),
   ])
 }
@@ -46,6 +51,7 @@ fn set_up_users(name: Str) -> Customer {
   expect signed_out.post("/_calls/sign_out", "").status() == 204
   ((clerk, _), (leaver, leaver_id)) =
     (invited("clerk-{name}", :lead), invited("left-{name}", :lead))
+  add_rows(admin, user, name)
   Customer {
     people: [user],
     staff: [copy admin, copy clerk],  // They may see every user's data.
@@ -57,4 +63,15 @@ fn set_up_users(name: Str) -> Customer {
     refused: [(signed_out, "/_calls/account/my_name"), (clerk, only_for_admins)],
     leavers: [(leaver, admin.new_call(Server.people.set_disabled(leaver_id, true)))],
   }
+}
+
+// The test can't make up a chain of rows that refer to each other.
+fn add_rows(lead: TestClient, user: TestClient, name: Str) {
+  power = PreparationDetails { name: "Isolate {name}", minutes: 4, is_safety_step: true }
+  power_id = lead.send(Server.preparations.add(power))
+  hatch = PreparationDetails { ..power, name: "Open {name}", needs: [power_id] }
+  hatch_id = lead.send(Server.preparations.add(hatch))
+  _ = lead.send(Server.preparations.update(hatch_id, calls.Edit.of(hatch, hatch)))
+  fault = lead.send(Server.faults.add(FaultDetails { machine: name, title: "Jam" }))
+  _ = plant.post(user, fault, "Clear it", 5, [])
 }

@@ -45,6 +45,8 @@ pub spec fn needs_come_first(steps: [Preparation]) -> Bool {
 
 pub fn has_id(steps: [Preparation], id: Str) -> Bool { steps.any(step => step.id == id) }
 
+pub fn has_all(steps: [Preparation], ids: [Text]) -> Bool { ids.all(id => has_id(steps, id)) }
+
 // Returns the wanted preparations, with whatever they need in turn, in the order to do them.
 pub fn steps_for(checklist: Checklist, wanted: [Text]) -> List<Preparation> {
   // No step is left out, and nobody is sent to do one before what it needs, or twice.
@@ -80,4 +82,15 @@ pub fn steps_for(checklist: Checklist, wanted: [Text]) -> List<Preparation> {
   }
 
   steps
+}
+
+// Returns a safety step that a job would no longer take, even one that it only took indirectly.
+pub fn lost_safety_step(checklist: Checklist, had: [Text], has: [Text]) -> Preparation? {
+  claim (result is none) == (every step in steps_for(checklist, had) {
+    if step.details.is_safety_step { has_id(steps_for(checklist, has), step.id) }
+  })
+
+  kept = steps_for(checklist, has)
+  steps_for(checklist, had)
+    .first_where(step => step.details.is_safety_step and not has_id(kept, step.id))
 }

@@ -58,7 +58,7 @@ export mutation set_retired(_: Staff, edit db: State, id: Text, is_retired: Bool
 }
 
 pub fn check_are_listed(db: State, ids: [Text]) {
-  if not ids.all(id => checklist.has_id(db.preparations, id)) {
+  if not checklist.has_all(db.preparations, ids) {
     fail calls.invalid("One of those preparations isn't on the list.")
   }
 }

@@ -4,6 +4,7 @@ import server/http
 import ./account
 import ./account_mail
 import ./faults
+import ./fixes
 import ./people
 import ./preparations
 import ./reset
@@ -20,6 +21,7 @@ pub fn config() -> http.Config {
 pub fn add(edit router: backend.Router) {
   account.add_routes(edit router)
   faults.add_routes(edit router)
+  fixes.add_routes(edit router)
   people.add_routes(edit router)
   preparations.add_routes(edit router)
   reset.add_routes(edit router)

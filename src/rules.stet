@@ -17,5 +17,39 @@ pub fn leads_keep_the_lists(before: State, after: State, tx: Tx) -> Bool {
 
 pub fn nothing_is_deleted(before: State, after: State) -> Bool {
   after.faults.all_changes(before.faults, (_, _, fault) => fault is not none)
+    and after.fixes.all_changes(before.fixes, (_, _, fix) => fix is not none)
     and before.preparations.all(listed => checklist.has_id(after.preparations, listed.id))
+}
+
+// A step that wasn't on the list would be missing from the screen.
+pub fn steps_are_listed(before: State, after: State) -> Bool {
+  after.faults.all_new_values(
+    before.faults,
+    fault => fault.details.safety_steps,
+    ids => checklist.has_all(after.preparations, ids),
+  )
+    and after.fixes.all_new_values(
+      before.fixes,
+      fix => fix.details.preparations,
+      ids => checklist.has_all(after.preparations, ids),
+    )
+}
+
+pub fn fixes_are_own(before: State, after: State, tx: Tx) -> Bool {
+  after.fixes.all_changes(before.fixes, (_, old_fix, new_fix) => {
+    was = old_fix else return new_fix?.author_id == tx.user_id
+    (was.author_id == tx.user_id or roles.is_lead(tx.role))
+      and new_fix?.author_id == was.author_id
+      and new_fix?.fault_id == was.fault_id
+  })
+}
+
+pub fn safety_steps_stay(before: State, after: State, tx: Tx) -> Bool {
+  roles.is_lead(tx.role) or after.fixes.all_changes(before.fixes, (_, old_fix, new_fix) => {
+    (some(was), some(fix)) = (old_fix, new_fix) else return true
+    was.details == fix.details
+      or checklist.lost_safety_step(
+        after.preparations, was.details.preparations, fix.details.preparations,
+      ) is none
+  })
 }

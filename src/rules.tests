@@ -3,13 +3,20 @@
 import server/saved_state
 import ./checklist
 import ./roles { Role }
-import ./state { Fault, FaultDetails }
+import ./state { Fault, FaultDetails, Fix, FixDetails }
 
 const jam = Fault { details: FaultDetails { machine: "Packer", title: "Jam" } }
+
+const anns_fix = Fix {
+  fault_id: "jam",
+  author_id: "ann",
+  details: FixDetails { title: "Tighten", minutes: 5, preparations: ["belt", "ladder"] },
+}
 
 fn plant() -> State {
   var db = State { preparations: checklist.example() }
   db.faults.insert("jam", jam)
+  db.fixes.insert("tighten", anns_fix)
   db
 }
 
@@ -38,4 +45,31 @@ test "only a lead lists preparations, and nobody deletes one" {
   expect broken_by("lee", :lead, db => { db.preparations[0].details.minutes = 1 }) == ""
   expect broken_by("ann", db => { db.preparations[0].details.minutes = 1 }).contains("only a lead")
   expect broken_by("lee", :lead, db => db.preparations.truncate(3)).contains("never deleted")
+}
+
+fn set_steps(edit db: State, preparations: List<Text>) {
+  _ = db.fixes.update("tighten", fix => { fix.details.preparations = preparations })
+}
+
+test "a fix stays its author's and its fault's, and only they or a lead can change it" {
+  retired = Fix { ..anns_fix, is_retired: true }
+  expect broken_by("ann", db => db.fixes.put(each("tighten", "new"), retired)) == ""
+  expect broken_by("lee", :lead, db => db.fixes.put("tighten", retired)) == ""
+  expect broken_by("bo", db => db.fixes.put(each("tighten", "new"), retired)).contains("author's")
+
+  moved = each(Fix { ..anns_fix, author_id: "lee" }, Fix { ..anns_fix, fault_id: "other" })
+  expect broken_by("lee", :lead, db => db.fixes.put("tighten", moved)).contains("author's")
+  expect broken_by("ann", db => db.fixes.remove("tighten")).contains("never deleted")
+}
+
+test "only a lead can take a safety step off a fix, even one that it has indirectly" {
+  expect broken_by("ann", db => set_steps(edit db, ["guard"])) == ""
+  expect broken_by("ann", db => set_steps(edit db, ["power", "ladder"])).contains("safety step")
+  expect broken_by("lee", :lead, db => set_steps(edit db, [])) == ""
+}
+
+test "a fault or a fix only names listed preparations" {
+  expect broken_by("ann", db => set_steps(edit db, ["belt", "gone"])).contains("only names listed")
+  unknown = Fault { details: FaultDetails { ..jam.details, safety_steps: ["gone"] } }
+  expect broken_by("lee", :lead, db => db.faults.put("jam", unknown)).contains("only names listed")
 }

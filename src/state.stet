@@ -6,7 +6,7 @@ import server/store
 import ./checklist { Checklist }
 import ./roles { Role }
 import ./rules
-import ./values { Description, Title }
+import ./values { Description, Minutes, Title }
 
 // A form shows the message that follows each `where`.
 pub type UserName = Text
@@ -21,6 +21,21 @@ pub data FaultDetails {
 
 pub data Fault { details: FaultDetails, is_retired: Bool = false }
 
+pub data FixDetails {
+  title: Title,
+  minutes: Minutes,  // This is the working time, without the preparations.
+  preparations: List<Text> = [],
+  instructions: Description = "",
+}
+
+pub data Fix { fault_id: Text, author_id: Text, details: FixDetails, is_retired: Bool = false }
+
+pub data FixIndexes { fault: store.Index<Text> }
+
+pub FixIndexes is store.Indexes<Text, Fix> {
+  fn add_keys(edit self, _id: Text, fix: Fix) { @fault.add(fix.fault_id) }
+}
+
 // Everyone who has been invited may see all of these rows, so no table is private.
 pub type State {
   // By user id. Show these to others, and not email addresses.
@@ -28,6 +43,7 @@ pub type State {
   // This is one value and not a table, since it's short, and its order is part of it.
   pub preparations: Checklist = [],
   pub faults: store.Table<Text, Fault> = store.Table(),
+  pub fixes: store.Table<Text, Fix, store.InMemory, FixIndexes> = store.Table(),
 }
 
 pub State is store.Tables
@@ -54,7 +70,7 @@ pub State is saved_state.Stored {
   // saved.
   fn rules(before: State, after: State, edit tx: saved_state.Tx) {
     // A new table won't compile until it's listed here, which is the time to give it a rule.
-    State { names: _, preparations: _, faults: _ } = after
+    State { names: _, preparations: _, faults: _, fixes: _ } = after
 
     tx.guard_rule("only a lead can set someone else's name", rules.names_are_own(before, after, tx))
 
@@ -67,5 +83,23 @@ pub State is saved_state.Stored {
     all_kept =
       tx.keeps_rule("what's been listed is never deleted", rules.nothing_is_deleted(before, after))
     proved require all_kept
+
+    steps_listed = tx.keeps_rule(
+      "a fault or a fix only names listed preparations",
+      rules.steps_are_listed(before, after),
+    )
+    proved require steps_listed
+
+    own_fixes = tx.keeps_rule(
+      "a fix is its author's, and only they or a lead can change it",
+      rules.fixes_are_own(before, after, tx),
+    )
+    proved require own_fixes
+
+    steps_stay = tx.keeps_rule(
+      "only a lead can take a safety step off a fix",
+      rules.safety_steps_stay(before, after, tx),
+    )
+    proved require steps_stay
   }
 }

@@ -1,0 +1,62 @@
+// The fixes that technicians post.
+import calls
+import calls { Edit }
+import unicode
+import server/backend { Tx, User }
+import ./access
+import ./offers { ShownFix }
+import ./preparations
+import ./state { Fix, State }
+
+pub type FixDetails = state.FixDetails
+
+// `ranked` is the order at the start of a breakdown, when nothing is in place.
+pub data FaultFixes { ranked: List<ShownFix>, retired: List<ShownFix> }
+
+export query for_fault(user: User, db: State, fault_id: Text) -> FaultFixes {
+  shown = offers.best_first(db, user, fault_id, in_place: [])
+  FaultFixes {
+    ranked: shown.filter(fix => not fix.is_retired),
+    retired: shown.filter(fix => fix.is_retired),
+  }
+}
+
+export mutation post(edit db: State, edit tx: Tx, fault_id: Text, details: FixDetails) -> Text {
+  _ = access.current_fault(db, fault_id)
+  id = tx.new_id()
+  fix = Fix { fault_id, author_id: tx.user_id, details }
+  check_details(db, id, fix)
+  db.fixes.insert(id, fix)
+  id
+}
+
+export mutation update(
+  edit db: State,
+  edit tx: Tx,
+  id: Text,
+  change: Edit<FixDetails>,
+) -> FixDetails {
+  saved = access.fix_to_change(db, tx, id)
+  fix = Fix { ..saved, details: change.over(saved.details) }
+  check_details(db, id, fix)
+  access.check_keeps_safety_steps(db, tx, saved, fix)
+  db.fixes.put(id, fix)
+  fix.details
+}
+
+export mutation set_retired(edit db: State, edit tx: Tx, id: Text, is_retired: Bool) {
+  saved = access.fix_to_change(db, tx, id)
+  db.fixes.put(id, Fix { ..saved, is_retired })
+}
+
+fn check_details(db: State, id: Str, fix: Fix) {
+  preparations.check_are_listed(db, fix.details.preparations)
+
+  // A fix that was posted twice would split its record.
+  title = unicode.name_key(fix.details.title)
+  for row in db.fixes.all_with_key(it => it.fault, fix.fault_id) {
+    if row.key() != id and unicode.name_key(row.value().details.title) == title {
+      fail calls.invalid("This fault already has a fix by that name.", field: "title")
+    }
+  }
+}

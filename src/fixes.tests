@@ -1,0 +1,71 @@
+import server/scenarios { anonymous }
+import ./faults { FaultDetails }
+import ./main { play }
+import ./plant { Plant, post, set_up }
+
+with scenarios
+
+const belt = FixDetails { title: "Tighten belt", minutes: 3 }
+
+fn ranked(plant: Plant) -> List<ShownFix> {
+  plant.bo.send(Server.fixes.for_fault(plant.jam)).ranked
+}
+
+test "a fault's safety steps go before every fix, and each is charged once" {
+  play(() => {
+    plant = set_up()
+    expect ranked(plant).map(fix => fix.minutes_from_here) == [8, 11, 12, 13]
+
+    jam = plant.lee.send(Server.faults.one(plant.jam)).details
+    guarded = FaultDetails { ..jam, safety_steps: [plant.power] }
+    _ = plant.lee.send(Server.faults.update(plant.jam, Edit.of(jam, guarded)))
+    expect ranked(plant).map(fix => fix.id) == [plant.clear, plant.wipe, plant.belt, plant.reset]
+    expect ranked(plant).map(fix => fix.minutes_from_here) == [11, 12, 13, 16]
+    expect ranked(plant).all(fix => fix.steps[0].name == "Cut power")
+  })
+}
+
+test "a retired preparation stays on the fixes that have it" {
+  play(() => {
+    plant = set_up()
+    plant.lee.send(Server.preparations.set_retired(plant.power, true))
+    expect ranked(plant)[1].steps.map(step => step.name) == ["Cut power", "Remove guard"]
+  })
+}
+
+test "only its author or a lead can change a fix, and only a lead can drop a safety step" {
+  play(() => {
+    plant = set_up()
+    saved = FixDetails { ..belt, preparations: [plant.guard] }
+    slower = FixDetails { ..saved, minutes: 9 }
+    slow_down = Server.fixes.update(plant.belt, Edit.of(saved, slower))
+    expect plant.bo.send(slow_down) fails e and e.message.contains("Only its author or a lead")
+    expect plant.bo.send(Server.fixes.set_retired(plant.belt, true)) fails e
+      and e.kind is :forbidden
+    _ = plant.ann.send(slow_down)
+
+    drop_guard = Server.fixes.update(plant.belt, Edit.of(slower, FixDetails {
+      ..belt,
+      preparations: [plant.power],
+    }))
+
+    expect plant.ann.send(drop_guard) fails e
+      and e.message == "Only a lead can take the safety step “Remove guard” off a fix."
+    _ = plant.lee.send(drop_guard)
+    expect ranked(plant)[0].id == plant.belt and ranked(plant)[0].minutes_from_here == 7
+  })
+}
+
+test "a fix needs a new name, listed preparations, a current fault and an account" {
+  play(() => {
+    plant = set_up()
+    expect post(plant.bo, plant.jam, "tighten BELT", 1, []) fails e
+      and e.message.contains("already has")
+    expect post(plant.bo, plant.jam, "Kick it", 1, ["gone"]) fails e
+      and e.message.contains("isn't on the list")
+    expect post(plant.bo, "gone", "Kick it", 1, []) fails e and e.kind is :not_found
+    expect post(anonymous(), plant.jam, "Kick it", 1, []) fails e and e.kind is :signed_out
+    plant.lee.send(Server.faults.set_retired(plant.jam, true))
+    expect post(plant.bo, plant.jam, "Kick it", 1, []) fails e and e.message.contains("retired")
+  })
+}

@@ -1,0 +1,75 @@
+// A fault's fixes as the page gets them. Every query that sends a fix gets it from here, and so
+// with its steps.
+import server/backend { User }
+import ./access
+import ./account
+import ./checklist { Preparation }
+import ./ranking { Candidate, Offer, Record }
+import ./state { Fault, Fix, FixDetails, State }
+
+pub data Step { key id: Text, name: Text, minutes: Int, is_safety_step: Bool, is_in_place: Bool }
+
+pub data ShownFix {
+  key id: Text,
+  steps: List<Step>,
+  details: FixDetails,
+  author: Text,
+  worked: Int,
+  failed: Int,
+  percent: Int,  // its chance of success
+  minutes_from_here: Int,
+  is_retired: Bool,
+  may_change: Bool,
+}
+
+pub fn best_first(db: State, user: User, fault_id: Str, in_place: [Text]) -> List<ShownFix> {
+  fault = access.fault(db, fault_id)
+  fixes = db.fixes.all_with_key(it => it.fault, fault_id).to_list()
+  offers = fixes.map(((id, fix)) => offer(db, fault, id, fix, in_place))
+  ranking.best_first(offers).map(it => shown(db, user, it, in_place))
+}
+
+fn offer(db: State, fault: Fault, id: Str, fix: Fix, in_place: [Text]) -> Offer {
+  // Whatever its record, a fix comes with its fault's safety steps and with its own.
+  claim every step in db.preparations {
+    if fault.details.safety_steps.has(step.id) or fix.details.preparations.has(step.id) {
+      result.steps.has(step)
+    }
+  }
+
+  ranking.offer(db.preparations, in_place, Candidate {
+    id,
+    working_minutes: fix.details.minutes,
+    preparations: fault.details.safety_steps + fix.details.preparations,
+    record: Record {},
+  })
+}
+
+fn shown(db: State, user: User, offered: Offer, in_place: [Text]) -> ShownFix {
+  claim result.steps.map(step => step.id) == offered.steps.map(step => step.id)
+
+  fix = db.fixes.get(offered.id) else panic("the offer was made from this row")
+  chance = offered.record.chance()
+  ShownFix {
+    id: offered.id,
+    steps: offered.steps.map(it => step(it, in_place)),
+    details: fix.details,
+    author: account.name_of(db, fix.author_id),
+    worked: offered.record.worked,
+    failed: offered.record.failed,
+    percent: (200 * chance.good + chance.all) / (2 * chance.all),  // to the nearest
+    minutes_from_here: offered.minutes,
+    is_retired: fix.is_retired,
+    may_change: access.may_change_fix(user.id, user.role, fix),
+  }
+}
+
+fn step(preparation: Preparation, in_place: [Text]) -> Step {
+  Step {
+    id: preparation.id,
+    name: preparation.details.name,
+    minutes: preparation.details.minutes,
+    is_safety_step: preparation.details.is_safety_step,
+    is_in_place: in_place.has(preparation.id),
+  }
+}
