@@ -69,3 +69,46 @@ fieldset[name=code] { display: contents }
 .tile > strong { font-size: 1.125rem }
 .symptoms { display: -webkit-box; -webkit-box-orient: vertical; -webkit-line-clamp: 2; overflow: hidden; font-size: .9rem }
 .getting-started { display: grid; gap: .5rem }
+
+/* Fixes */
+
+.fixes { display: grid; gap: .6rem; padding: 0; list-style: none; container-type: inline-size }
+.fix {
+  display: flex; align-items: center; gap: .75rem 1rem; margin: 0; padding: .9rem 1rem;
+  border: 1px solid var(--border); border-radius: calc(var(--radius) * 1.5); background: var(--card);
+}
+.fix.first { border-color: var(--primary); box-shadow: 0 0 0 1px var(--primary) }
+.fix h3 { margin: 0; font-size: 1.1rem }
+.fix .record { font-size: .85rem }
+.fix > .actions { --gap: .25rem; flex-wrap: nowrap; justify-content: end }
+.fix > .actions:empty { display: none }
+/* This takes up room even when it's empty, so that the figures of every row line up. */
+.fix-menu { width: 2.5rem }
+.place {
+  display: grid; place-items: center; flex: none; width: 2.25rem; height: 2.25rem; border-radius: 50%;
+  font-weight: 700; background: var(--secondary);
+}
+.first > .place { color: var(--primary-foreground); background: var(--primary) }
+
+.steps { display: flex; flex-wrap: wrap; gap: .35rem; margin: 0 0 .5rem; padding: 0; list-style: none }
+.step { display: flex; align-items: center; gap: .4rem; margin: 0; padding: .15rem .55rem .15rem .15rem; border-radius: 8px; font-size: .85rem; background: var(--secondary) }
+.step.safety { font-weight: 600; background: var(--warning-soft) }
+.step > .step-icon { width: 1.4rem; height: 1.4rem }
+.step > .minutes { display: flex; align-items: center; gap: .15rem; font-weight: 400; color: var(--muted-foreground) }
+.step.in-place { background: var(--success-soft) }
+.step.in-place > .minutes { color: var(--success) }
+
+.odds { display: flex; flex: none; gap: .25rem; margin: 0; text-align: center }
+.odds > div { display: flex; flex-direction: column-reverse; gap: 0; width: 4.4rem; padding-block: .3rem; border-radius: var(--radius) }
+.odds dt { font-size: .72rem; font-weight: 400; color: var(--muted-foreground) }
+.odds dd { margin: 0; font-size: 1.15rem; font-weight: 600; font-variant-numeric: tabular-nums }
+.odds > .score { color: var(--primary-text); background: var(--selected) }
+.how { max-width: 44rem; font-size: .9rem }
+
+@container (width < 44rem) {
+  .fix { flex-wrap: wrap }
+  .fix > .place { align-self: start }
+  .fix > .words { flex-basis: calc(100% - 3.5rem) }
+  .fix > .actions { margin-inline-start: auto }
+  .odds > div { width: 4rem }
+}

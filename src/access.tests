@@ -1,11 +1,12 @@
+import calls { Edit }
 import server/access_test { Customer }
 import server/scenarios { TestClient, anonymous }
 import server/two_worlds
 import ./account { joined, signed_in }
 import ./faults { FaultDetails }
+import ./fixes { FixDetails }
 import ./main { play }
 import ./people { invited }
-import ./plant
 import ./preparations { PreparationDetails }
 
 // This fails if a user can see or change what's another's, or use what's only for leads. It finds
@@ -71,7 +72,9 @@ fn add_rows(lead: TestClient, user: TestClient, name: Str) {
   power_id = lead.send(Server.preparations.add(power))
   hatch = PreparationDetails { ..power, name: "Open {name}", needs: [power_id] }
   hatch_id = lead.send(Server.preparations.add(hatch))
-  _ = lead.send(Server.preparations.update(hatch_id, calls.Edit.of(hatch, hatch)))
+  _ = lead.send(Server.preparations.update(hatch_id, Edit.of(hatch, hatch)))
   fault = lead.send(Server.faults.add(FaultDetails { machine: name, title: "Jam" }))
-  _ = plant.post(user, fault, "Clear it", 5, [])
+  fix = FixDetails { title: "Clear it", minutes: 5 }
+  fix_id = user.send(Server.fixes.post(fault, fix))
+  _ = user.send(Server.fixes.update(fix_id, Edit.of(fix, fix)))
 }

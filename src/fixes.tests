@@ -1,3 +1,4 @@
+import test_tabs { css }
 import server/scenarios { anonymous }
 import ./faults { FaultDetails }
 import ./main { play }
@@ -67,5 +68,54 @@ test "a fix needs a new name, listed preparations, a current fault and an accoun
     expect post(anonymous(), plant.jam, "Kick it", 1, []) fails e and e.kind is :signed_out
     plant.lee.send(Server.faults.set_retired(plant.jam, true))
     expect post(plant.bo, plant.jam, "Kick it", 1, []) fails e and e.message.contains("retired")
+  })
+}
+
+// ## Through the page
+
+test "a fault's screen has each fix after its steps, with its figures" with test_tabs {
+  play(() => {
+    plant = set_up()
+    tab = plant.bo.open_tab("/faults/{plant.jam}")
+    expect tab.texts(css(".fix .step-name, .fix h3")) == [
+      "Fetch ladder", "Wipe sensor", "Cut power", "Remove guard", "Clear chute", "Reset drive",
+      "Cut power", "Remove guard", "Tighten belt",
+    ]
+    expect tab.texts(css(".step .minutes")) == ["3 min", "4 min", "6 min", "4 min", "6 min"]
+    expect tab.texts(css(".odds dd"))
+      == ["50%", "8", "6.3%", "50%", "11", "4.5%", "50%", "12", "4.2%", "50%", "13", "3.8%"]
+    expect tab.texts(css(".first .record")) == ["Not tried yet · 5 min of work · from ann"]
+    expect tab.count(css(".fix-menu button")) == 0
+  })
+}
+
+test "a technician posts a fix, edits it, retires it and restores it" with test_tabs {
+  play(() => {
+    plant = set_up()
+    tab = plant.bo.open_tab("/faults/{plant.jam}")
+    tab.click("Post a fix")
+    tab.click("Cut power")
+    tab.type("The fix", "Reseat plug")
+    tab.type("Minutes of work", "2")
+    tab.click("Post")
+    expect tab.texts(css(".first .step-name, .first h3")) == ["Cut power", "Reseat plug"]
+
+    tab.click("Change Reseat plug")
+    tab.click("Edit")
+    tab.click("Cut power")
+    tab.type("Minutes of work", "60")
+    tab.click("Save")
+    expect tab.is_visible("Only a lead can take the safety step “Cut power” off a fix.")
+    tab.click("Cut power")
+    tab.click("Save")
+    expect tab.texts(css(".fix:last-child dd")) == ["50%", "64", "0.78%"]
+
+    tab.click("Change Reseat plug")
+    tab.click("Retire")
+    expect tab.count(css(".place")) == 4
+    tab.click("1 retired fix")
+    tab.click("Change Reseat plug")
+    tab.click("Restore")
+    expect tab.count(css(".place")) == 5
   })
 }

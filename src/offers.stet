@@ -18,6 +18,7 @@ pub data ShownFix {
   failed: Int,
   percent: Int,  // its chance of success
   minutes_from_here: Int,
+  percent_per_minute: F64,
   is_retired: Bool,
   may_change: Bool,
 }
@@ -59,6 +60,7 @@ fn shown(db: State, user: User, offered: Offer, in_place: [Text]) -> ShownFix {
     failed: offered.record.failed,
     percent: (200 * chance.good + chance.all) / (2 * chance.all),  // to the nearest
     minutes_from_here: offered.minutes,
+    percent_per_minute: F64(100 * chance.good) / F64(chance.all * offered.minutes),
     is_retired: fix.is_retired,
     may_change: access.may_change_fix(user.id, user.role, fix),
   }

@@ -1,12 +1,18 @@
 // One fault, between breakdowns.
 import icons { Icon }
+import widgets/menus
 import ../../src/account
-import ../../src/faults
+import ../../src/faults { ListedFault }
+import ../../src/fixes { FaultFixes }
+import ../../src/offers { ShownFix }
 import ./fault_forms { FaultEditor }
+import ./fix_card { FixCard, HowTheOrderWorks }
+import ./fix_forms { FixEditor, NewFix }
 import ./layout { Shell }
 
 view FaultScreen(id: Text) at "/faults/{id}" in Shell {
   live fault = await Server.faults.one(id)
+  live posted = await Server.fixes.for_fault(id)
   live is_lead = await Server.account.is_lead()
   var is_editing = false
 
@@ -31,7 +37,62 @@ view FaultScreen(id: Text) at "/faults/{id}" in Shell {
       "This fault has been retired, so it takes no new fixes or breakdowns."
     </p>
   }
+  <Fixes fault={@fault} posted={@posted}/>
   if @is_editing {
     <FaultEditor saved={@fault} on.close={@is_editing = false}/>
   }
+}
+
+view Fixes(fault: ListedFault, posted: FaultFixes) {
+  var is_posting = false
+  var editing_id: Text? = none
+
+  <section>
+    <header>
+      <h2>"Fixes, best bet first"</h2>
+      if not fault.is_retired {
+        <button on.click={@is_posting = true}><Icon name={icons.plus}/>"Post a fix"</button>
+      }
+    </header>
+    if posted.ranked.is_empty() {
+      <p class="empty">"There are no fixes to try. If you know one, post it."</p>
+    } else {
+      <ol class="fixes">
+        for i, fix in posted.ranked {
+          <FixCard fix={fix} place={i + 1}>
+            <FixMenu fix={fix} on.edit={@editing_id = fix.id}/>
+          </FixCard>
+        }
+      </ol>
+      <HowTheOrderWorks/>
+    }
+    if not posted.retired.is_empty() {
+      <details>
+        <summary>{posted.retired.size.with_noun("retired fix", "retired fixes")}</summary>
+        <ul class="fixes">
+          for fix in posted.retired {
+            <FixCard fix={fix}><FixMenu fix={fix} on.edit={@editing_id = fix.id}/></FixCard>
+          }
+        </ul>
+      </details>
+    }
+  </section>
+  if @is_posting { <NewFix fault={fault} on.close={@is_posting = false}/> }
+  if (posted.ranked + posted.retired).first_where(fix => fix.id == @editing_id) is some(fix) {
+    <FixEditor fault={fault} saved={fix} on.close={@editing_id = none}/>
+  }
+}
+
+view FixMenu(fix: ShownFix, on.edit) {
+  <div class="fix-menu">
+    if fix.may_change {
+      <menus.Menu class="ghost icon" aria-label="Change {fix.details.title}">
+        view label() { <Icon name={icons.ellipsis_vertical}/> }
+        <menus.MenuItem on.click={on.edit()}>"Edit"</menus.MenuItem>
+        <menus.MenuItem on.click={Server.fixes.set_retired(fix.id, not fix.is_retired)}>
+          if fix.is_retired { "Restore" } else { "Retire" }
+        </menus.MenuItem>
+      </menus.Menu>
+    }
+  </div>
 }

@@ -1,0 +1,73 @@
+// How a fix is shown. Every screen draws one through `FixCard`, which puts its steps first.
+import icons { Icon }
+import ../../src/offers { ShownFix, Step }
+import ./parts { StepIcon }
+
+// `place` is its position in the order, if it's in the running. `children` are its buttons.
+pub view FixCard(fix: ShownFix, place: Int? = none, children: view()) {
+  <li class="fix" class.first={place == 1}>
+    if place is some(number) { <span class="place">"{number}"</span> }
+    <div class="words">
+      if not fix.steps.is_empty() {
+        <ol class="steps" aria-label="Before this fix">
+          for step in fix.steps { <StepChip step={step}/> }
+        </ol>
+      }
+      <FixWords fix={fix}/>
+    </div>
+    if place is not none { <Odds fix={fix}/> }
+    <div class="row actions">children()</div>
+  </li>
+}
+
+view StepChip(step: Step) {
+  <li class="step" class.safety={step.is_safety_step} class.in-place={step.is_in_place}>
+    <StepIcon is_safety_step={step.is_safety_step}/>
+    <span class="step-name">{step.name}</span>
+    <span class="minutes">
+      if step.is_in_place { <Icon name={icons.check}/> "in place" } else { "{step.minutes} min" }
+    </span>
+  </li>
+}
+
+view FixWords(fix: ShownFix) {
+  <h3>{fix.details.title}</h3>
+  if not fix.details.instructions.is_blank() { <p class="prose">{fix.details.instructions}</p> }
+  <p class="muted record">
+    "{record_of(fix)} · {fix.details.minutes} min of work · from {fix.author}"
+  </p>
+}
+
+fn record_of(fix: ShownFix) -> Text {
+  tries = fix.worked + fix.failed
+  if tries == 0 {
+    "Not tried yet"
+  } else {
+    "Worked {fix.worked} of {tries.with_noun("time", "times")}"
+  }
+}
+
+view Odds(fix: ShownFix) {
+  live per_minute = fix.percent_per_minute
+
+  <dl class="odds">
+    <div><dt>"chance"</dt><dd>"{fix.percent}%"</dd></div>
+    <div><dt>"minutes"</dt><dd>"{fix.minutes_from_here}"</dd></div>
+    <div class="score">
+      <dt>"per minute"</dt>
+      <dd>"{@per_minute.to_fixed(if @per_minute < 1.0 { 2 } else { 1 })}%"</dd>
+    </div>
+  </dl>
+}
+
+pub view HowTheOrderWorks() {
+  <details class="muted how">
+    <summary>"How the order is worked out"</summary>
+    <p>
+      "The fix with the best chance for each minute goes first. Its minutes are its working time and any preparations that aren't in place yet."
+    </p>
+    <p>
+      "A fix that hasn't been tried has a 50% chance, and each attempt moves that. One success makes it 67%, one failure makes it 33%, and 8 successes in 10 make it 75%."
+    </p>
+  </details>
+}
