@@ -4,7 +4,8 @@ import calls
 import server/backend { Tx }
 import ./checklist
 import ./roles
-import ./state { Fault, Fix, State }
+import ./rows { Fault, Fix }
+import ./state { State }
 
 pub fn fault(db: State, id: Str) -> Fault {
   db.faults.get(id) else fail calls.not_found("There's no such fault.")

@@ -5,9 +5,10 @@ import unicode
 import server/backend { Staff, Tx, User }
 import ./access
 import ./preparations
-import ./state { Fault, State }
+import ./rows { Fault }
+import ./state { State }
 
-pub type FaultDetails = state.FaultDetails
+pub type FaultDetails = rows.FaultDetails
 
 pub data ListedFault { key id: Text, details: FaultDetails, is_retired: Bool }
 

@@ -6,9 +6,10 @@ import server/backend { Tx, User }
 import ./access
 import ./offers { ShownFix }
 import ./preparations
-import ./state { Fix, State }
+import ./rows { Fix }
+import ./state { State }
 
-pub type FixDetails = state.FixDetails
+pub type FixDetails = rows.FixDetails
 
 // `ranked` is the order at the start of a breakdown, when nothing is in place.
 pub data FaultFixes { ranked: List<ShownFix>, retired: List<ShownFix> }

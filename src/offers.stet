@@ -5,7 +5,8 @@ import ./access
 import ./account
 import ./checklist { Preparation }
 import ./ranking { Candidate, Offer, Record }
-import ./state { Fault, Fix, FixDetails, State }
+import ./rows { Fault, Fix, FixDetails }
+import ./state { State }
 
 pub data Step { key id: Text, name: Text, minutes: Int, is_safety_step: Bool, is_in_place: Bool }
 

@@ -3,7 +3,7 @@
 import server/saved_state
 import ./checklist
 import ./roles { Role }
-import ./state { Fault, FaultDetails, Fix, FixDetails }
+import ./rows { Fault, FaultDetails, Fix, FixDetails }
 
 const jam = Fault { details: FaultDetails { machine: "Packer", title: "Jam" } }
 

@@ -5,36 +5,12 @@ import server/saved_state
 import server/store
 import ./checklist { Checklist }
 import ./roles { Role }
+import ./rows { Fault, Fix, FixIndexes }
 import ./rules
-import ./values { Description, Minutes, Title }
 
 // A form shows the message that follows each `where`.
 pub type UserName = Text
   where not it.is_blank() and it.char_count() <= 100, "Enter a name of up to 100 characters."
-
-pub data FaultDetails {
-  machine: Title,
-  title: Title,
-  symptoms: Description = "",
-  safety_steps: List<Text> = [],  // The ids of the preparations that go before each of its fixes.
-}
-
-pub data Fault { details: FaultDetails, is_retired: Bool = false }
-
-pub data FixDetails {
-  title: Title,
-  minutes: Minutes,  // This is the working time, without the preparations.
-  preparations: List<Text> = [],
-  instructions: Description = "",
-}
-
-pub data Fix { fault_id: Text, author_id: Text, details: FixDetails, is_retired: Bool = false }
-
-pub data FixIndexes { fault: store.Index<Text> }
-
-pub FixIndexes is store.Indexes<Text, Fix> {
-  fn add_keys(edit self, _id: Text, fix: Fix) { @fault.add(fix.fault_id) }
-}
 
 // Everyone who has been invited may see all of these rows, so no table is private.
 pub type State {
