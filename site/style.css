@@ -52,6 +52,7 @@ fieldset[name=code] { display: contents }
 .picker > p { margin: 0 0 .25rem; font-size: .875rem }
 .picker > label { display: flex; align-items: center; gap: .6rem; padding: .35rem .6rem; border-radius: var(--radius) }
 .picker > label:has(:checked) { background: var(--selected) }
+.picker input { align-self: center; margin-block: 0 }
 .picker .end { margin-inline-start: auto; white-space: nowrap }
 
 .preparation { display: flex; flex: 1; flex-wrap: wrap; align-items: center; gap: .5rem 1rem; padding-block: .35rem }

@@ -20,6 +20,7 @@ test "each route keeps users apart" with scenarios {
     :shared("/_calls/faults/one"),
     :shared("/_calls/fixes/for_fault"),
     :shared("/_calls/fixes/post"),
+    :shared_input("/_calls/fixes/update", "preparations"),
     :shared("/_calls/preparations/list"),
   ])
 }

@@ -3,11 +3,13 @@ import icons { Icon }
 import text_search
 import ../../src/account
 import ../../src/faults { ListedFault }
+import ../../src/preparations
 import ./fault_forms { NewFault }
 import ./layout { Shell }
 
 view BoardScreen(edit search: Text = "") at "/" in Shell {
   live known = await Server.faults.list()
+  live listed = await Server.preparations.list()
   live is_lead = await Server.account.is_lead()
   live found = @known.filter(fault => matches(fault, @search))
   live retired = @found.filter(fault => fault.is_retired)
@@ -47,7 +49,9 @@ view BoardScreen(edit search: Text = "") at "/" in Shell {
       </details>
     }
   }
-  if @is_adding { <NewFault on.close={@is_adding = false}/> }
+  if @is_adding {
+    <NewFault listed={@listed} on.close={@is_adding = false}/>
+  }
 }
 
 fn matches(fault: ListedFault, search: Str) -> Bool {

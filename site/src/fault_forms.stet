@@ -5,11 +5,11 @@ import router
 import text_search
 import widgets/combobox
 import ../../src/faults { FaultDetails, ListedFault }
-import ../../src/preparations
+import ../../src/preparations { ListedPreparation }
 import ./layout { Field }
 import ./parts { FormButtons, FormDialog, PreparationPicker }
 
-pub view NewFault(on.close) {
+pub view NewFault(listed: [ListedPreparation], on.close) {
   var draft = Draft<FaultDetails>.blank()
 
   <FormDialog title="New fault" on.close={on.close()}>
@@ -21,13 +21,13 @@ pub view NewFault(on.close) {
         router.push("/faults/{id}")
       }
     >
-      <FaultFields draft={edit @draft}/>
+      <FaultFields draft={edit @draft} listed={listed}/>
       <FormButtons accept="Add" on.cancel={on.close()}/>
     </form>
   </FormDialog>
 }
 
-pub view FaultEditor(saved: ListedFault, on.close) {
+pub view FaultEditor(saved: ListedFault, listed: [ListedPreparation], on.close) {
   var draft = Draft.of(saved.details)
 
   <FormDialog title="Edit the fault" on.close={on.close()}>
@@ -39,17 +39,16 @@ pub view FaultEditor(saved: ListedFault, on.close) {
         on.close()
       }
     >
-      <FaultFields draft={edit @draft}/>
+      <FaultFields draft={edit @draft} listed={listed}/>
       <FormButtons accept="Save" on.cancel={on.close()}/>
     </form>
   </FormDialog>
 }
 
-view FaultFields(edit draft: Draft<FaultDetails>) {
+view FaultFields(edit draft: Draft<FaultDetails>, listed: [ListedPreparation]) {
   live known = Server.faults.list()
-  live listed = Server.preparations.list()
   live chosen = @draft.safety_steps.value() else []
-  live choices = (@listed else []).filter(it => it.details.is_safety_step or @chosen.has(it.id))
+  live choices = listed.filter(it => it.details.is_safety_step or @chosen.has(it.id))
 
   <Field
     label="Fault"

@@ -5,6 +5,7 @@ import ../../src/account
 import ../../src/faults { ListedFault }
 import ../../src/fixes { FaultFixes }
 import ../../src/offers { ShownFix }
+import ../../src/preparations { ListedPreparation }
 import ./fault_forms { FaultEditor }
 import ./fix_card { FixCard, HowTheOrderWorks }
 import ./fix_forms { FixEditor, NewFix }
@@ -13,6 +14,7 @@ import ./layout { Shell }
 view FaultScreen(id: Text) at "/faults/{id}" in Shell {
   live fault = await Server.faults.one(id)
   live posted = await Server.fixes.for_fault(id)
+  live listed = await Server.preparations.list()
   live is_lead = await Server.account.is_lead()
   var is_editing = false
 
@@ -37,13 +39,13 @@ view FaultScreen(id: Text) at "/faults/{id}" in Shell {
       "This fault has been retired, so it takes no new fixes or breakdowns."
     </p>
   }
-  <Fixes fault={@fault} posted={@posted}/>
+  <Fixes fault={@fault} posted={@posted} listed={@listed}/>
   if @is_editing {
-    <FaultEditor saved={@fault} on.close={@is_editing = false}/>
+    <FaultEditor saved={@fault} listed={@listed} on.close={@is_editing = false}/>
   }
 }
 
-view Fixes(fault: ListedFault, posted: FaultFixes) {
+view Fixes(fault: ListedFault, posted: FaultFixes, listed: [ListedPreparation]) {
   var is_posting = false
   var editing_id: Text? = none
 
@@ -77,9 +79,11 @@ view Fixes(fault: ListedFault, posted: FaultFixes) {
       </details>
     }
   </section>
-  if @is_posting { <NewFix fault={fault} on.close={@is_posting = false}/> }
+  if @is_posting {
+    <NewFix fault={fault} listed={listed} on.close={@is_posting = false}/>
+  }
   if (posted.ranked + posted.retired).first_where(fix => fix.id == @editing_id) is some(fix) {
-    <FixEditor fault={fault} saved={fix} on.close={@editing_id = none}/>
+    <FixEditor fault={fault} saved={fix} listed={listed} on.close={@editing_id = none}/>
   }
 }
 

@@ -4,11 +4,11 @@ import locale
 import ../../src/faults { ListedFault }
 import ../../src/fixes { FixDetails }
 import ../../src/offers { ShownFix }
-import ../../src/preparations
+import ../../src/preparations { ListedPreparation }
 import ./layout { Field }
 import ./parts { FormButtons, FormDialog, PreparationPicker }
 
-pub view NewFix(fault: ListedFault, on.close) {
+pub view NewFix(fault: ListedFault, listed: [ListedPreparation], on.close) {
   var draft = Draft<FixDetails>.blank()
 
   <FormDialog title="Post a fix" on.close={on.close()}>
@@ -20,13 +20,13 @@ pub view NewFix(fault: ListedFault, on.close) {
         on.close()
       }
     >
-      <FixFields draft={edit @draft} fault={fault}/>
+      <FixFields draft={edit @draft} fault={fault} listed={listed}/>
       <FormButtons accept="Post" on.cancel={on.close()}/>
     </form>
   </FormDialog>
 }
 
-pub view FixEditor(fault: ListedFault, saved: ShownFix, on.close) {
+pub view FixEditor(fault: ListedFault, saved: ShownFix, listed: [ListedPreparation], on.close) {
   var draft = Draft.of(saved.details)
 
   <FormDialog title="Edit the fix" on.close={on.close()}>
@@ -38,7 +38,7 @@ pub view FixEditor(fault: ListedFault, saved: ShownFix, on.close) {
         on.close()
       }
     >
-      <FixFields draft={edit @draft} fault={fault}/>
+      <FixFields draft={edit @draft} fault={fault} listed={listed}/>
       if saved.worked + saved.failed > 0 {
         <p class="muted">
           "It keeps its record. If this is really a different fix, post a new one."
@@ -50,9 +50,8 @@ pub view FixEditor(fault: ListedFault, saved: ShownFix, on.close) {
 }
 
 // The preparations come first here too, as they do wherever a fix is shown.
-view FixFields(edit draft: Draft<FixDetails>, fault: ListedFault) {
-  live listed = Server.preparations.list()
-  live required = (@listed else []).filter(it => fault.details.safety_steps.has(it.id))
+view FixFields(edit draft: Draft<FixDetails>, fault: ListedFault, listed: [ListedPreparation]) {
+  live required = listed.filter(it => fault.details.safety_steps.has(it.id))
 
   if not @required.is_empty() {
     <p class="alert warning">
@@ -62,7 +61,7 @@ view FixFields(edit draft: Draft<FixDetails>, fault: ListedFault) {
   <PreparationPicker
     legend="What has to be done first?"
     hint="Whatever these need is added for you."
-    choices={(@listed else []).filter(it => not fault.details.safety_steps.has(it.id))}
+    choices={listed.filter(it => not fault.details.safety_steps.has(it.id))}
     chosen={edit @draft.preparations}
   />
   <div class="name-and-minutes">
