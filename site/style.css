@@ -31,6 +31,7 @@ fieldset[name=code] { display: contents }
 
 /* Pieces that several screens share */
 
+.big { min-height: 3rem; padding-inline: 1.25rem; font-weight: 600 }
 .prose { white-space: pre-line; overflow-wrap: anywhere }
 .minutes { font-variant-numeric: tabular-nums; white-space: nowrap }
 .words { flex: 1 1 12rem; min-width: 0; overflow-wrap: anywhere }
@@ -113,3 +114,32 @@ fieldset[name=code] { display: contents }
   .fix > .actions { margin-inline-start: auto }
   .odds > div { width: 4rem }
 }
+
+/* A breakdown */
+
+.banner { display: flex; flex-wrap: wrap; align-items: center; gap: .75rem 1.5rem; padding: 1rem 1.25rem; border-radius: calc(var(--radius) * 1.5); background: var(--success-soft); --tone: var(--success) }
+.banner.down, .tile.down { background: var(--destructive-soft); --tone: var(--destructive) }
+.banner > hgroup { flex: 1 1 20rem; min-width: 0; overflow-wrap: anywhere }
+.banner h1 a { color: inherit; text-decoration: none }
+.banner h1 a:hover { text-decoration: underline }
+.banner .machine, .tile.down .machine { color: var(--tone) }
+.clock { display: grid; margin: 0; color: var(--tone); font-size: .85rem; font-weight: 600 }
+.clock > .minutes { font-size: 1.9rem; font-weight: 700; line-height: 1.1 }
+.tile.down { border-color: var(--destructive) }
+.tile > .clock { margin-top: auto; padding-top: .5rem }
+
+.workspace { display: grid; grid-template-columns: minmax(0, 1fr) 20rem; align-items: start; gap: 1.5rem }
+.workspace section:not(.card) { margin: 0; padding: 0; border: 0 }
+.workspace section { --gap: .6rem }
+.workspace h2 { margin: 0 }
+@media (width < 60rem) {
+  .workspace { grid-template-columns: minmax(0, 1fr) }
+}
+
+.log { margin: 0; padding: 0; list-style: none; font-size: .9rem }
+.log > li { position: relative; display: grid; margin: 0 0 0 .3rem; padding: 0 0 .7rem 1rem; border-inline-start: 2px solid var(--border) }
+.log > li:last-child { border-color: transparent; padding-bottom: 0 }
+.log > li::before { content: ""; position: absolute; inset-inline-start: -6px; top: .35rem; width: 10px; height: 10px; border-radius: 50%; background: var(--input) }
+.log > .note::before { background: var(--primary) }
+.log > .note > span { font-style: italic }
+.note-form > div { flex: 1 1 10rem }

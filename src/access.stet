@@ -4,7 +4,7 @@ import calls
 import server/backend { Tx }
 import ./checklist
 import ./roles
-import ./rows { Fault, Fix }
+import ./rows { Breakdown, Fault, Fix }
 import ./state { State }
 
 pub fn fault(db: State, id: Str) -> Fault {
@@ -42,4 +42,15 @@ pub fn check_keeps_safety_steps(db: State, tx: Tx, saved: Fix, changed: Fix) {
   if checklist.lost_safety_step(db.preparations, had, has) is some(step) {
     fail calls.forbidden("Only a lead can take the safety step “{step.details.name}” off a fix.")
   }
+}
+
+pub fn breakdown(db: State, id: Str) -> Breakdown {
+  db.breakdowns.get(id) else fail calls.not_found("There's no such breakdown.")
+}
+
+// Anyone may work on a breakdown until it ends.
+pub fn open_breakdown(db: State, id: Str) -> Breakdown {
+  found = breakdown(db, id)
+  if found.end is not none { fail calls.invalid("This breakdown has already ended.") }
+  found
 }

@@ -16,6 +16,9 @@ test "each route keeps users apart" with scenarios {
   access_test.run(play, set_up_users, [
     :shared("/_calls/account/join"),
     :shared("/_calls/reset/*"),
+    :shared("/_calls/breakdowns/*"),
+    :shared("/_calls/log/*"),
+    :shared("/_calls/situation/*"),
     :shared("/_calls/faults/list"),
     :shared("/_calls/faults/one"),
     :shared("/_calls/fixes/for_fault"),

@@ -20,7 +20,7 @@ export query list(_: User, db: State) -> List<ListedFault> {
 
 export query one(_: User, db: State, id: Text) -> ListedFault { listed(id, access.fault(db, id)) }
 
-fn listed(id: Str, fault: Fault) -> ListedFault {
+pub fn listed(id: Str, fault: Fault) -> ListedFault {
   ListedFault { id, details: fault.details, is_retired: fault.is_retired }
 }
 
@@ -46,6 +46,10 @@ export mutation update(
 
 export mutation set_retired(_: Staff, edit db: State, id: Text, is_retired: Bool) {
   fault = access.fault(db, id)
+  if is_retired and db.breakdowns.count_by(it => it.open, id) > 0 {
+    fail calls.invalid("This fault has a breakdown going on. Retire it when that has ended.")
+  }
+
   db.faults.put(id, Fault { ..fault, is_retired })
 }
 

@@ -84,7 +84,7 @@ test "a technician can't change the faults, and a visitor can't see them" with t
     expect ann.send(Server.faults.add(jam)) fails e and e.kind is :forbidden
     expect ann.send(Server.faults.update(id, Edit.of(jam, jam))) fails e and e.kind is :forbidden
     expect ann.send(Server.faults.set_retired(id, true)) fails e and e.kind is :forbidden
-    expect ann.open_tab("/faults/{id}").count(css("hgroup ~ button")) == 0
+    expect ann.open_tab("/faults/{id}").texts(css("hgroup ~ button")) == ["Start a breakdown"]
     expect anonymous().send(Server.faults.list()) fails e and e.kind is :signed_out
   })
 }

@@ -3,11 +3,14 @@ import server/backend
 import server/http
 import ./account
 import ./account_mail
+import ./breakdowns
 import ./faults
 import ./fixes
+import ./log
 import ./people
 import ./preparations
 import ./reset
+import ./situation
 import ./state { database }
 
 // To keep one user from filling the server, add `calls_per_tenant` (`stet doc OVERLOAD`).
@@ -20,11 +23,14 @@ pub fn config() -> http.Config {
 // A file's add_routes serves its queries and mutations.
 pub fn add(edit router: backend.Router) {
   account.add_routes(edit router)
+  breakdowns.add_routes(edit router)
   faults.add_routes(edit router)
   fixes.add_routes(edit router)
+  log.add_routes(edit router)
   people.add_routes(edit router)
   preparations.add_routes(edit router)
   reset.add_routes(edit router)
+  situation.add_routes(edit router)
   backend.add_sign_out(edit router, database)
   router.background(() => account_mail.send_codes(database))
   router.background(() => account_mail.send_links(database))

@@ -1,6 +1,6 @@
 // The rows of the saved tables.
 import server/store
-import ./values { Description, Minutes, Title }
+import ./values { Description, Minutes, Note, Title }
 
 pub data FaultDetails {
   machine: Title,
@@ -25,3 +25,23 @@ pub data FixIndexes { fault: store.Index<Text> }
 pub FixIndexes is store.Indexes<Text, Fix> {
   fn add_keys(edit self, _id: Text, fix: Fix) { @fault.add(fix.fault_id) }
 }
+
+// `fixed` means that one of the listed fixes worked.
+pub type Outcome = fixed | fixed_another_way | false_alarm
+
+pub data End { outcome: Outcome, at: Moment }
+
+pub data Breakdown { fault_id: Text, started_at: Moment, started_by: Text, end: End? = none }
+
+// `open` is by fault. Since it's unique, the store refuses a fault's second open breakdown.
+pub data BreakdownIndexes { open: store.Index<Text> }
+
+pub BreakdownIndexes is store.Indexes<Text, Breakdown> {
+  fn add_keys(edit self, _id: Text, breakdown: Breakdown) {
+    if breakdown.end is none { @open.add_unique(breakdown.fault_id) }
+  }
+}
+
+pub type Event = started | fixed_another_way | false_alarm | note(Note)
+
+pub data LogEntry { at: Moment, by: Text, event: Event }

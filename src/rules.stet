@@ -18,6 +18,7 @@ pub fn leads_keep_the_lists(before: State, after: State, tx: Tx) -> Bool {
 pub fn nothing_is_deleted(before: State, after: State) -> Bool {
   after.faults.all_changes(before.faults, (_, _, fault) => fault is not none)
     and after.fixes.all_changes(before.fixes, (_, _, fix) => fix is not none)
+    and after.breakdowns.all_changes(before.breakdowns, (_, _, breakdown) => breakdown is not none)
     and before.preparations.all(listed => checklist.has_id(after.preparations, listed.id))
 }
 
@@ -51,5 +52,11 @@ pub fn safety_steps_stay(before: State, after: State, tx: Tx) -> Bool {
       or checklist.lost_safety_step(
         after.preparations, was.details.preparations, fix.details.preparations,
       ) is none
+  })
+}
+
+pub fn log_only_grows(before: State, after: State, tx: Tx) -> Bool {
+  after.log.all_changes(before.log, (_, old_entry, new_entry) => {
+    old_entry is none and new_entry?.by == tx.user_id and new_entry?.at == tx.now
   })
 }

@@ -3,7 +3,7 @@
 import server/saved_state
 import ./checklist
 import ./roles { Role }
-import ./rows { Fault, FaultDetails, Fix, FixDetails }
+import ./rows { Breakdown, Fault, FaultDetails, Fix, FixDetails, LogEntry }
 
 const jam = Fault { details: FaultDetails { machine: "Packer", title: "Jam" } }
 
@@ -13,10 +13,15 @@ const anns_fix = Fix {
   details: FixDetails { title: "Tighten", minutes: 5, preparations: ["belt", "ladder"] },
 }
 
+const stoppage = Breakdown { fault_id: "jam", started_at: Moment.epoch(), started_by: "ann" }
+const anns_entry = LogEntry { at: Moment.epoch(), by: "ann", event: :started }
+
 fn plant() -> State {
   var db = State { preparations: checklist.example() }
   db.faults.insert("jam", jam)
   db.fixes.insert("tighten", anns_fix)
+  db.breakdowns.insert("today", stoppage)
+  db.log.insert(("today", "1"), anns_entry)
   db
 }
 
@@ -72,4 +77,13 @@ test "a fault or a fix only names listed preparations" {
   expect broken_by("ann", db => set_steps(edit db, ["belt", "gone"])).contains("only names listed")
   unknown = Fault { details: FaultDetails { ..jam.details, safety_steps: ["gone"] } }
   expect broken_by("lee", :lead, db => db.faults.put("jam", unknown)).contains("only names listed")
+}
+
+test "a log is only added to, in the writer's own name, and its breakdown is never deleted" {
+  expect broken_by("ann", db => db.log.put(("today", "2"), anns_entry)) == ""
+  expect broken_by("bo", db => db.log.put(("today", "2"), anns_entry)).contains("a log is")
+  expect broken_by("ann", db => db.log.remove(("today", "1"))).contains("a log is")
+  reworded = LogEntry { ..anns_entry, event: :false_alarm }
+  expect broken_by("ann", db => db.log.put(("today", "1"), reworded)).contains("a log is")
+  expect broken_by("lee", :lead, db => db.breakdowns.remove("today")).contains("never deleted")
 }

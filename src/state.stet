@@ -5,7 +5,7 @@ import server/saved_state
 import server/store
 import ./checklist { Checklist }
 import ./roles { Role }
-import ./rows { Fault, Fix, FixIndexes }
+import ./rows { Breakdown, BreakdownIndexes, Fault, Fix, FixIndexes, LogEntry }
 import ./rules
 
 // A form shows the message that follows each `where`.
@@ -20,6 +20,8 @@ pub type State {
   pub preparations: Checklist = [],
   pub faults: store.Table<Text, Fault> = store.Table(),
   pub fixes: store.Table<Text, Fix, store.InMemory, FixIndexes> = store.Table(),
+  pub breakdowns: store.Table<Text, Breakdown, store.InMemory, BreakdownIndexes> = store.Table(),
+  pub log: store.Table<(Text, Text), LogEntry> = store.Table(),  // by breakdown, and then in order
 }
 
 pub State is store.Tables
@@ -46,7 +48,7 @@ pub State is saved_state.Stored {
   // saved.
   fn rules(before: State, after: State, edit tx: saved_state.Tx) {
     // A new table won't compile until it's listed here, which is the time to give it a rule.
-    State { names: _, preparations: _, faults: _, fixes: _ } = after
+    State { names: _, preparations: _, faults: _, fixes: _, breakdowns: _, log: _ } = after
 
     tx.guard_rule("only a lead can set someone else's name", rules.names_are_own(before, after, tx))
 
@@ -77,5 +79,11 @@ pub State is saved_state.Stored {
       rules.safety_steps_stay(before, after, tx),
     )
     proved require steps_stay
+
+    true_log = tx.keeps_rule(
+      "a log is only added to, in the writer's own name",
+      rules.log_only_grows(before, after, tx),
+    )
+    proved require true_log
   }
 }

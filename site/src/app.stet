@@ -5,6 +5,7 @@ import site
 import ./layout { Welcome, Layout }
 import ./account_screen
 import ./board_screen
+import ./breakdown_screen
 import ./fault_screen
 import ./people_screen
 import ./preparations_screen

@@ -2,19 +2,23 @@
 import icons { Icon }
 import text_search
 import ../../src/account
+import ../../src/breakdowns { Stopped }
 import ../../src/faults { ListedFault }
 import ../../src/preparations
+import ./downtime { RunningTime }
 import ./fault_forms { NewFault }
 import ./layout { Shell }
 
 view BoardScreen(edit search: Text = "") at "/" in Shell {
   live known = await Server.faults.list()
+  live stopped = await Server.breakdowns.stopped()
   live listed = await Server.preparations.list()
   live is_lead = await Server.account.is_lead()
   live found = @known.filter(fault => matches(fault, @search))
   live retired = @found.filter(fault => fault.is_retired)
   var is_adding = false
 
+  if not @stopped.is_empty() { <StoppedNow stopped={@stopped}/> }
   <header>
     <hgroup>
       <h1>"What's wrong?"</h1>
@@ -57,6 +61,22 @@ view BoardScreen(edit search: Text = "") at "/" in Shell {
 fn matches(fault: ListedFault, search: Str) -> Bool {
   words = "{fault.details.machine} {fault.details.title} {fault.details.symptoms}"
   search.split(' ').list().all(word => text_search.contains(words, word))
+}
+
+view StoppedNow(stopped: [Stopped]) {
+  <h2>"Stopped now"</h2>
+  <ul class="tiles">
+    for breakdown in stopped {
+      <li>
+        <a class="card tile down" href="/breakdowns/{breakdown.id}">
+          <span class="machine">{breakdown.machine}</span>
+          <strong>{breakdown.title}</strong>
+          <span class="muted">"Reported by {breakdown.started_by}"</span>
+          <span class="clock"><span>"Down for"</span><RunningTime since={breakdown.since}/></span>
+        </a>
+      </li>
+    }
+  </ul>
 }
 
 view FaultTiles(faults: [ListedFault]) {

@@ -1,7 +1,9 @@
 // One fault, between breakdowns.
 import icons { Icon }
+import router
 import widgets/menus
 import ../../src/account
+import ../../src/breakdowns
 import ../../src/faults { ListedFault }
 import ../../src/fixes { FaultFixes }
 import ../../src/offers { ShownFix }
@@ -14,6 +16,7 @@ import ./layout { Shell }
 view FaultScreen(id: Text) at "/faults/{id}" in Shell {
   live fault = await Server.faults.one(id)
   live posted = await Server.fixes.for_fault(id)
+  live stopped = await Server.breakdowns.stopped()
   live listed = await Server.preparations.list()
   live is_lead = await Server.account.is_lead()
   var is_editing = false
@@ -31,6 +34,21 @@ view FaultScreen(id: Text) at "/faults/{id}" in Shell {
       </button>
       <button class="ghost" on.click={await Server.faults.set_retired(id, not @fault.is_retired)}>
         if @fault.is_retired { "Restore fault" } else { "Retire fault" }
+      </button>
+    }
+    if @stopped.first_where(it => it.fault_id == id) is some(breakdown) {
+      <a class="button danger big" href="/breakdowns/{breakdown.id}">
+        <Icon name={icons.siren}/>"Join the breakdown"
+      </a>
+    } else if not @fault.is_retired {
+      <button
+        class="danger big"
+        on.click={
+          breakdown_id = await Server.breakdowns.start(id)
+          router.push("/breakdowns/{breakdown_id}")
+        }
+      >
+        <Icon name={icons.siren}/>"Start a breakdown"
       </button>
     }
   </header>

@@ -1,0 +1,51 @@
+// Starting a breakdown and ending it.
+import server/backend { Tx, User }
+import ./access
+import ./account
+import ./log
+import ./rows { Breakdown, End, Outcome }
+import ./state { State }
+
+pub data Stopped {
+  key id: Text,
+  fault_id: Text,
+  machine: Text,
+  title: Text,
+  since: Moment,
+  started_by: Text,
+}
+
+// The breakdowns that are going on, oldest first.
+export query stopped(_: User, db: State) -> List<Stopped> {
+  open = db.breakdowns.all_by(it => it.open).to_list()
+  open.sorted_by(((_, breakdown)) => breakdown.started_at).map(((id, breakdown)) => {
+    fault = db.faults.get(breakdown.fault_id) else panic("a fault is never deleted")
+    Stopped {
+      id,
+      fault_id: breakdown.fault_id,
+      machine: fault.details.machine,
+      title: fault.details.title,
+      since: breakdown.started_at,
+      started_by: account.name_of(db, breakdown.started_by),
+    }
+  })
+}
+
+// Returns the breakdown's id. Whoever arrives second joins the first one's, or else the attempts
+// that they both record would count twice.
+export mutation start(edit db: State, edit tx: Tx, fault_id: Text) -> Text {
+  if db.breakdowns.find(it => it.open, fault_id) is some((open_id, _)) { return open_id }
+  _ = access.current_fault(db, fault_id)
+  id = tx.new_id()
+  db.breakdowns.insert(id, Breakdown { fault_id, started_at: tx.now, started_by: tx.user_id })
+  log.add(edit db, edit tx, id, :started)
+  id
+}
+
+// Ends a breakdown that none of the listed fixes cured, so no fix gets the credit.
+export mutation close(edit db: State, edit tx: Tx, id: Text, is_false_alarm: Bool) {
+  breakdown = access.open_breakdown(db, id)
+  outcome: Outcome = if is_false_alarm { :false_alarm } else { :fixed_another_way }
+  db.breakdowns.put(id, Breakdown { ..breakdown, end: End { outcome, at: tx.now } })
+  log.add(edit db, edit tx, id, if is_false_alarm { :false_alarm } else { :fixed_another_way })
+}
