@@ -143,3 +143,17 @@ fieldset[name=code] { display: contents }
 .log > .note::before { background: var(--primary) }
 .log > .note > span { font-style: italic }
 .note-form > div { flex: 1 1 10rem }
+
+.step-list { display: grid; gap: .35rem; margin: 0; padding: 0; list-style: none }
+.step-list > li { display: flex; align-items: center; gap: .7rem; margin: 0; padding: .4rem .5rem; border-radius: var(--radius); background: var(--muted) }
+.step-list > .in-place { background: var(--success-soft) }
+.step-list .words { display: grid; flex-basis: 0 }
+.step-list .title { display: flex; align-items: start; gap: .4rem; font-weight: 600; line-height: 1.3 }
+.step-list .step-icon { width: 1.3rem; height: 1.3rem; font-size: .8rem }
+.tick {
+  display: grid; place-items: center; flex: none; width: 2.75rem; height: 2.75rem;
+  border: 2px solid var(--input); border-radius: var(--radius); background: var(--card); font-size: 1.3rem;
+}
+button.tick:hover { border-color: var(--primary) }
+.in-place > .tick { color: var(--card); border-color: var(--success); background: var(--success) }
+aside .step-list { font-size: .9rem }

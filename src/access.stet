@@ -2,10 +2,15 @@
 // a lead may do is in the exports that take `Staff`.
 import calls
 import server/backend { Tx }
-import ./checklist
+import ./checklist { Preparation }
 import ./roles
 import ./rows { Breakdown, Fault, Fix }
 import ./state { State }
+
+pub fn preparation(db: State, id: Str) -> Preparation {
+  db.preparations.first_where(it => it.id == id)
+    else fail calls.not_found("There's no such preparation.")
+}
 
 pub fn fault(db: State, id: Str) -> Fault {
   db.faults.get(id) else fail calls.not_found("There's no such fault.")

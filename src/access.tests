@@ -19,6 +19,7 @@ test "each route keeps users apart" with scenarios {
     :shared("/_calls/breakdowns/*"),
     :shared("/_calls/log/*"),
     :shared("/_calls/situation/*"),
+    :shared("/_calls/ticks/*"),
     :shared("/_calls/faults/list"),
     :shared("/_calls/faults/one"),
     :shared("/_calls/fixes/for_fault"),

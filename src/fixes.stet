@@ -15,7 +15,7 @@ pub type FixDetails = rows.FixDetails
 pub data FaultFixes { ranked: List<ShownFix>, retired: List<ShownFix> }
 
 export query for_fault(user: User, db: State, fault_id: Text) -> FaultFixes {
-  shown = offers.best_first(db, user, fault_id, in_place: [])
+  shown = offers.best_first(db, user, fault_id, Map())
   FaultFixes {
     ranked: shown.filter(fix => not fix.is_retired),
     retired: shown.filter(fix => fix.is_retired),

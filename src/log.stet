@@ -37,6 +37,8 @@ pub fn lines(db: State, breakdown_id: Str) -> List<Line> {
 fn describe(event: Event) -> Text {
   match event {
     :started => "Started the breakdown"
+    :ticked(name) => "Done: {name}"
+    :unticked(name) => "Undone: {name}"
     :fixed_another_way => "Closed it as fixed another way"
     :false_alarm => "Closed it as a false alarm"
     :note(note) => note

@@ -3,12 +3,10 @@
 import server/backend { User }
 import ./access
 import ./account
-import ./checklist { Preparation }
 import ./ranking { Candidate, Offer, Record }
 import ./rows { Fault, Fix, FixDetails }
 import ./state { State }
-
-pub data Step { key id: Text, name: Text, minutes: Int, is_safety_step: Bool, is_in_place: Bool }
+import ./ticks { Step, Ticks }
 
 pub data ShownFix {
   key id: Text,
@@ -24,11 +22,12 @@ pub data ShownFix {
   may_change: Bool,
 }
 
-pub fn best_first(db: State, user: User, fault_id: Str, in_place: [Text]) -> List<ShownFix> {
+pub fn best_first(db: State, user: User, fault_id: Str, ticked: Ticks) -> List<ShownFix> {
   fault = access.fault(db, fault_id)
+  in_place = ticked.keys().filter(id => ticks.is_in_place(ticked, id))
   fixes = db.fixes.all_with_key(it => it.fault, fault_id).to_list()
   offers = fixes.map(((id, fix)) => offer(db, fault, id, fix, in_place))
-  ranking.best_first(offers).map(it => shown(db, user, it, in_place))
+  ranking.best_first(offers).map(it => shown(db, user, it, ticked))
 }
 
 fn offer(db: State, fault: Fault, id: Str, fix: Fix, in_place: [Text]) -> Offer {
@@ -47,14 +46,14 @@ fn offer(db: State, fault: Fault, id: Str, fix: Fix, in_place: [Text]) -> Offer 
   })
 }
 
-fn shown(db: State, user: User, offered: Offer, in_place: [Text]) -> ShownFix {
+fn shown(db: State, user: User, offered: Offer, ticked: Ticks) -> ShownFix {
   claim result.steps.map(step => step.id) == offered.steps.map(step => step.id)
 
   fix = db.fixes.get(offered.id) else panic("the offer was made from this row")
   chance = offered.record.chance()
   ShownFix {
     id: offered.id,
-    steps: offered.steps.map(it => step(it, in_place)),
+    steps: offered.steps.map(it => ticks.step(db, ticked, it)),
     details: fix.details,
     author: account.name_of(db, fix.author_id),
     worked: offered.record.worked,
@@ -64,15 +63,5 @@ fn shown(db: State, user: User, offered: Offer, in_place: [Text]) -> ShownFix {
     percent_per_minute: F64(100 * chance.good) / F64(chance.all * offered.minutes),
     is_retired: fix.is_retired,
     may_change: access.may_change_fix(user.id, user.role, fix),
-  }
-}
-
-fn step(preparation: Preparation, in_place: [Text]) -> Step {
-  Step {
-    id: preparation.id,
-    name: preparation.details.name,
-    minutes: preparation.details.minutes,
-    is_safety_step: preparation.details.is_safety_step,
-    is_in_place: in_place.has(preparation.id),
   }
 }

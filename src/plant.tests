@@ -1,10 +1,13 @@
 // A small plant that the scenes share. Lee is its lead, and Ann and Bo are technicians.
 import server/scenarios { TestClient }
 import ./account { joined }
+import ./breakdowns
 import ./faults { FaultDetails }
 import ./fixes { FixDetails }
 import ./people { invited }
 import ./preparations { list_three }
+import ./situation { Situation }
+import ./ticks
 
 pub type Plant {
   pub lee: TestClient,
@@ -41,4 +44,21 @@ pub fn post(
   preparations: List<Text>,
 ) -> Text {
   author.send(Server.fixes.post(fault, FixDetails { title, minutes, preparations }))
+}
+
+pub fn Plant.start(self) -> Text { @ann.send(Server.breakdowns.start(@jam)) }
+
+pub fn Plant.look(self, breakdown: Str) -> Situation { @lee.send(Server.situation.of(breakdown)) }
+
+// Each remaining fix and the minutes that it would take, best first.
+pub fn Plant.order(self, breakdown: Str) -> List<Text> {
+  @look(breakdown).remaining.map(fix => "{fix.details.title} {fix.minutes_from_here}")
+}
+
+pub fn Plant.in_place(self, breakdown: Str) -> List<Text> {
+  @look(breakdown).steps.filter(step => step.in_place is not none).map(step => step.name)
+}
+
+pub fn Plant.open_up(self, breakdown: Str) {
+  for step in [copy @power, copy @guard] { @ann.send(Server.ticks.tick(breakdown, step, 0)) }
 }

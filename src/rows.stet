@@ -42,6 +42,16 @@ pub BreakdownIndexes is store.Indexes<Text, Breakdown> {
   }
 }
 
-pub type Event = started | fixed_another_way | false_alarm | note(Note)
+// The latest word on one preparation on one breakdown. There's no row until it's first ticked.
+pub data Tick { is_in_place: Bool, by: Text, at: Moment, revision: Int }
+
+// An event keeps the name that its preparation or fix had at the time.
+pub type Event =
+  | started
+  | ticked(Text)
+  | unticked(Text)
+  | fixed_another_way
+  | false_alarm
+  | note(Note)
 
 pub data LogEntry { at: Moment, by: Text, event: Event }

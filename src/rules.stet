@@ -55,6 +55,19 @@ pub fn safety_steps_stay(before: State, after: State, tx: Tx) -> Bool {
   })
 }
 
+pub fn ticks_are_own(before: State, after: State, tx: Tx) -> Bool {
+  after.ticks.all_changes(before.ticks, ((breakdown_id, _), _, new_tick) => {
+    tick = new_tick else return false
+    tick.by == tx.user_id
+      and tick.at == tx.now
+      and (not tick.is_in_place or is_open(before, breakdown_id))
+  })
+}
+
+fn is_open(db: State, breakdown_id: Str) -> Bool {
+  db.breakdowns.get(breakdown_id) is some(breakdown) and breakdown.end is none
+}
+
 pub fn log_only_grows(before: State, after: State, tx: Tx) -> Bool {
   after.log.all_changes(before.log, (_, old_entry, new_entry) => {
     old_entry is none and new_entry?.by == tx.user_id and new_entry?.at == tx.now

@@ -3,7 +3,7 @@
 import server/saved_state
 import ./checklist
 import ./roles { Role }
-import ./rows { Breakdown, Fault, FaultDetails, Fix, FixDetails, LogEntry }
+import ./rows { Breakdown, End, Fault, FaultDetails, Fix, FixDetails, LogEntry, Tick }
 
 const jam = Fault { details: FaultDetails { machine: "Packer", title: "Jam" } }
 
@@ -15,12 +15,15 @@ const anns_fix = Fix {
 
 const stoppage = Breakdown { fault_id: "jam", started_at: Moment.epoch(), started_by: "ann" }
 const anns_entry = LogEntry { at: Moment.epoch(), by: "ann", event: :started }
+const anns_tick = Tick { is_in_place: true, by: "ann", at: Moment.epoch(), revision: 1 }
+const fixed = End { outcome: :fixed, at: Moment.epoch() }
 
 fn plant() -> State {
   var db = State { preparations: checklist.example() }
   db.faults.insert("jam", jam)
   db.fixes.insert("tighten", anns_fix)
   db.breakdowns.insert("today", stoppage)
+  db.breakdowns.insert("ended", Breakdown { ..stoppage, end: fixed })
   db.log.insert(("today", "1"), anns_entry)
   db
 }
@@ -86,4 +89,10 @@ test "a log is only added to, in the writer's own name, and its breakdown is nev
   reworded = LogEntry { ..anns_entry, event: :false_alarm }
   expect broken_by("ann", db => db.log.put(("today", "1"), reworded)).contains("a log is")
   expect broken_by("lee", :lead, db => db.breakdowns.remove("today")).contains("never deleted")
+}
+
+test "a step is only ticked during a breakdown, in one's own name" {
+  expect broken_by("ann", db => db.ticks.put(("today", "power"), anns_tick)) == ""
+  expect broken_by("bo", db => db.ticks.put(("today", "power"), anns_tick)).contains("only ticked")
+  expect broken_by("ann", db => db.ticks.put(("ended", "power"), anns_tick)).contains("only ticked")
 }

@@ -5,7 +5,7 @@ import server/saved_state
 import server/store
 import ./checklist { Checklist }
 import ./roles { Role }
-import ./rows { Breakdown, BreakdownIndexes, Fault, Fix, FixIndexes, LogEntry }
+import ./rows { Breakdown, BreakdownIndexes, Fault, Fix, FixIndexes, LogEntry, Tick }
 import ./rules
 
 // A form shows the message that follows each `where`.
@@ -21,6 +21,7 @@ pub type State {
   pub faults: store.Table<Text, Fault> = store.Table(),
   pub fixes: store.Table<Text, Fix, store.InMemory, FixIndexes> = store.Table(),
   pub breakdowns: store.Table<Text, Breakdown, store.InMemory, BreakdownIndexes> = store.Table(),
+  pub ticks: store.Table<(Text, Text), Tick> = store.Table(),    // by breakdown and preparation
   pub log: store.Table<(Text, Text), LogEntry> = store.Table(),  // by breakdown, and then in order
 }
 
@@ -48,7 +49,8 @@ pub State is saved_state.Stored {
   // saved.
   fn rules(before: State, after: State, edit tx: saved_state.Tx) {
     // A new table won't compile until it's listed here, which is the time to give it a rule.
-    State { names: _, preparations: _, faults: _, fixes: _, breakdowns: _, log: _ } = after
+    State { names: _, preparations: _, faults: _, fixes: _, breakdowns: _, ticks: _, log: _ } =
+      after
 
     tx.guard_rule("only a lead can set someone else's name", rules.names_are_own(before, after, tx))
 
@@ -79,6 +81,12 @@ pub State is saved_state.Stored {
       rules.safety_steps_stay(before, after, tx),
     )
     proved require steps_stay
+
+    own_ticks = tx.keeps_rule(
+      "a step is only ticked during a breakdown, in one's own name",
+      rules.ticks_are_own(before, after, tx),
+    )
+    proved require own_ticks
 
     true_log = tx.keeps_rule(
       "a log is only added to, in the writer's own name",

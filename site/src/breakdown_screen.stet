@@ -11,6 +11,7 @@ import ./downtime { RunningTime, length_text }
 import ./fix_card { FixCard, HowTheOrderWorks }
 import ./fix_forms { NewFix }
 import ./layout { Shell }
+import ./step_list { StepList }
 
 view BreakdownScreen(id: Text) at "/breakdowns/{id}" in Shell {
   live now = await Server.situation.of(id)
@@ -18,11 +19,23 @@ view BreakdownScreen(id: Text) at "/breakdowns/{id}" in Shell {
 
   <title>{@now.fault.details.title}</title>
   <Banner now={@now}/>
+  for warning in @now.warnings {
+    <p class="alert danger" role="alert"><Icon name={icons.triangle_alert}/>{warning}</p>
+  }
   <div class="workspace">
     <div class="stack">
       if @now.end is none { <Remaining now={@now} listed={@listed}/> }
     </div>
     <aside class="stack">
+      if not @now.steps.is_empty() {
+        <section class="card stack">
+          <h2>"What's in place"</h2>
+          <StepList breakdown_id={id} steps={@now.steps}/>
+          <small class="muted">
+            "A tick is a colleague's word. Check for yourself before you reach in."
+          </small>
+        </section>
+      }
       <BreakdownLog id={id} lines={@now.log}/>
     </aside>
   </div>

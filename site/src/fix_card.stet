@@ -1,6 +1,7 @@
 // How a fix is shown. Every screen draws one through `FixCard`, which puts its steps first.
 import icons { Icon }
-import ../../src/offers { ShownFix, Step }
+import ../../src/offers { ShownFix }
+import ../../src/ticks { Step }
 import ./parts { StepIcon }
 
 // `place` is its position in the order, if it's in the running. `children` are its buttons.
@@ -21,11 +22,15 @@ pub view FixCard(fix: ShownFix, place: Int? = none, children: view()) {
 }
 
 view StepChip(step: Step) {
-  <li class="step" class.safety={step.is_safety_step} class.in-place={step.is_in_place}>
+  <li class="step" class.safety={step.is_safety_step} class.in-place={step.in_place is not none}>
     <StepIcon is_safety_step={step.is_safety_step}/>
     <span class="step-name">{step.name}</span>
     <span class="minutes">
-      if step.is_in_place { <Icon name={icons.check}/> "in place" } else { "{step.minutes} min" }
+      if step.in_place is not none {
+        <Icon name={icons.check}/> "in place"
+      } else {
+        "{step.minutes} min"
+      }
     </span>
   </li>
 }

@@ -1,0 +1,119 @@
+// Which preparations are in place on a breakdown.
+import calls
+import server/backend { Tx }
+import ./access
+import ./account
+import ./checklist { Preparation }
+import ./log
+import ./rows { Tick }
+import ./state { State }
+
+pub type Ticks = Map<Text, Tick>  // by preparation
+
+// A preparation as it stands on one breakdown.
+pub data Step {
+  key id: Text,
+  name: Text,
+  minutes: Int,
+  instructions: Text,
+  is_safety_step: Bool,
+  revision: Int,  // This is 0 until it's first ticked.
+  in_place: Placed?,
+}
+
+pub data Placed { by: Text, at: Moment }
+
+// `seen_revision` stops a tick that was held up from saying that the power is cut, when someone has
+// put it back on since.
+export mutation tick(
+  edit db: State,
+  edit tx: Tx,
+  breakdown_id: Text,
+  preparation_id: Text,
+  seen_revision: Int,
+) {
+  _ = access.open_breakdown(db, breakdown_id)
+  preparation = access.preparation(db, preparation_id)
+  if db.ticks.get((breakdown_id, preparation_id)) is some(latest) {
+    if latest.is_in_place { return }
+    if latest.revision != seen_revision {
+      name = account.name_of(db, latest.by)
+      fail calls.invalid(
+        "{name} has undone “{preparation.details.name}”. Check it, and tick it again."
+      )
+    }
+  }
+
+  if first_missing(db, on(db, breakdown_id), preparation) is some(missing) {
+    fail calls.invalid("“{missing.details.name}” has to be in place first.")
+  }
+
+  save(edit db, edit tx, breakdown_id, preparation, is_in_place: true)
+}
+
+// Nothing stands in the way of this, since the board mustn't go on saying that the power is cut
+// when it isn't.
+export mutation untick(edit db: State, edit tx: Tx, breakdown_id: Text, preparation_id: Text) {
+  claim if succeeds {
+    db.ticks.row((breakdown_id, preparation_id))?.is_in_place != true
+  }
+
+  _ = access.open_breakdown(db, breakdown_id)
+  preparation = access.preparation(db, preparation_id)
+  if db.ticks.get((breakdown_id, preparation_id))?.is_in_place == true {
+    save(edit db, edit tx, breakdown_id, preparation, is_in_place: false)
+  }
+}
+
+fn save(
+  edit db: State,
+  edit tx: Tx,
+  breakdown_id: Str,
+  preparation: Preparation,
+  is_in_place: Bool = true,
+) {
+  key = (Text(breakdown_id), copy preparation.id)
+  revision = (db.ticks.get(key)?.revision else 0) + 1
+  db.ticks.put(key, Tick { is_in_place, by: tx.user_id, at: tx.now, revision })
+  name = preparation.details.name
+  log.add(edit db, edit tx, breakdown_id, if is_in_place { :ticked(name) } else { :unticked(name) })
+}
+
+pub fn on(db: State, breakdown_id: Str) -> Ticks {
+  Map.of(db.ticks.all().under(breakdown_id).to_list(), ((key, tick)) => (copy key.1, copy tick))
+}
+
+pub fn is_in_place(ticks: Ticks, preparation_id: Str) -> Bool {
+  ticks.get(preparation_id)?.is_in_place == true
+}
+
+// Returns something that this preparation needs, even indirectly, and that isn't in place.
+fn first_missing(db: State, ticks: Ticks, preparation: Preparation) -> Preparation? {
+  needed = checklist.steps_for(db.preparations, preparation.details.needs)
+  needed.first_where(step => not is_in_place(ticks, step.id))
+}
+
+// Warns of such things as a guard that's off while the power is back on.
+pub fn warnings(db: State, ticks: Ticks) -> List<Text> {
+  db.preparations.filter(it => is_in_place(ticks, it.id)).filter_map(placed => {
+    missing = try first_missing(db, ticks, placed)
+    "“{placed.details.name}” is in place, but “{missing.details.name}” isn't."
+  })
+}
+
+pub fn step(db: State, ticks: Ticks, preparation: Preparation) -> Step {
+  latest = ticks.get(preparation.id)
+  Step {
+    id: preparation.id,
+    name: preparation.details.name,
+    minutes: preparation.details.minutes,
+    instructions: preparation.details.instructions,
+    is_safety_step: preparation.details.is_safety_step,
+    revision: latest?.revision else 0,
+    in_place: if latest is some(tick) and tick.is_in_place {
+      Placed { by: account.name_of(db, tick.by), at: tick.at }
+    } else {
+      none
+    },
+  }
+}

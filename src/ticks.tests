@@ -1,0 +1,82 @@
+import test_tabs { css }
+import server/scenarios { becomes_true, wait }
+import ./breakdowns
+import ./main { play }
+import ./plant { set_up }
+
+with scenarios
+
+test "a preparation is free while it's in place, and only on its own breakdown" {
+  play(() => {
+    plant = set_up()
+    id = plant.start()
+    plant.open_up(id)
+    expect plant.order(id) == ["Clear chute 1", "Tighten belt 3", "Wipe sensor 8", "Reset drive 12"]
+    plant.bo.send(Server.ticks.untick(id, plant.guard))
+    expect plant.order(id) == ["Clear chute 7", "Wipe sensor 8", "Tighten belt 9", "Reset drive 12"]
+
+    plant.bo.send(Server.breakdowns.close(id, false))
+    expect plant.in_place(id).is_empty()
+    expect plant.bo.send(Server.ticks.tick(id, plant.ladder, 0)) fails e
+      and e.message.contains("ended")
+    expect plant.order(plant.start())
+      == ["Wipe sensor 8", "Clear chute 11", "Reset drive 12", "Tighten belt 13"]
+  })
+}
+
+test "a step can't be ticked before what it needs, and a second tick changes nothing" {
+  play(() => {
+    plant = set_up()
+    id = plant.start()
+    expect plant.ann.send(Server.ticks.tick(id, plant.guard, 0)) fails e
+      and e.message == "“Cut power” has to be in place first."
+    plant.ann.send(Server.ticks.tick(id, plant.power, 0))
+    plant.bo.send(Server.ticks.tick(id, plant.power, 0))
+    expect plant.look(id).steps[0].in_place?.by == "ann" and plant.look(id).log.size == 2
+  })
+}
+
+// ## Through the page
+
+test "a tick reorders everyone's list, and an undo that leaves a guard off warns them"
+    with test_tabs {
+  play(() => {
+    plant = set_up()
+    address = "/breakdowns/{plant.start()}"
+    (ann, bo) = (plant.ann.open_tab(address), plant.bo.open_tab(address))
+    ann.click("Tick Cut power")
+    ann.click("Tick Remove guard")
+    wait(2m)
+    expect bo.texts(css(".first .step-name, .first .minutes, .first h3, .first dd"))
+      == ["Cut power", "in place", "Remove guard", "in place", "Clear chute", "50%", "1", "50.0%"]
+    expect bo.texts(css(".step-list small"))
+      == ["ann, 2 minutes ago", "ann, 2 minutes ago", "3 min"]
+    expect bo.count(css(".alert")) == 0
+
+    bo.click("Undo Cut power")
+    expect becomes_true(
+      5s,
+      () => ann.is_visible("“Remove guard” is in place, but “Cut power” isn't."),
+    )
+    expect ann.texts(css(".log span"))[1..]
+      == ["Done: Cut power", "Done: Remove guard", "Undone: Cut power"]
+  })
+}
+
+test "a tick that's held up can't say that the power is cut after it's back on" with test_tabs {
+  play(() => {
+    plant = set_up()
+    id = plant.start()
+    ann = plant.ann.open_tab("/breakdowns/{id}")
+    ann.set_network(:late_request(5s))
+    ann.click("Tick Cut power")
+    expect ann.count(css(".in-place")) == 0
+    plant.bo.send(Server.ticks.tick(id, plant.power, 0))
+    plant.bo.send(Server.ticks.untick(id, plant.power))
+    ann.set_network(:ok)
+    wait(10s)
+    expect plant.in_place(id).is_empty() and ann.has_text(css("body"), "bo has undone “Cut power”.")
+    ann.click("Tick Cut power")
+    expect plant.in_place(id) == ["Cut power"]
+  })
+}
