@@ -16,6 +16,7 @@ test "each route keeps users apart" with scenarios {
   access_test.run(play, set_up_users, [
     :shared("/_calls/account/join"),
     :shared("/_calls/reset/*"),
+    :shared("/_calls/attempts/*"),
     :shared("/_calls/breakdowns/*"),
     :shared("/_calls/log/*"),
     :shared("/_calls/situation/*"),

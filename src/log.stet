@@ -39,6 +39,9 @@ fn describe(event: Event) -> Text {
     :started => "Started the breakdown"
     :ticked(name) => "Done: {name}"
     :unticked(name) => "Undone: {name}"
+    :worked(title) => "Worked: {title}"
+    :failed(title) => "Didn't work: {title}"
+    :agreed(title) => "Recorded it too, and it counts once: {title}"
     :fixed_another_way => "Closed it as fixed another way"
     :false_alarm => "Closed it as a false alarm"
     :note(note) => note

@@ -3,7 +3,8 @@
 import server/backend { User }
 import ./access
 import ./account
-import ./ranking { Candidate, Offer, Record }
+import ./attempts
+import ./ranking { Candidate, Offer }
 import ./rows { Fault, Fix, FixDetails }
 import ./state { State }
 import ./ticks { Step, Ticks }
@@ -41,8 +42,8 @@ fn offer(db: State, fault: Fault, id: Str, fix: Fix, in_place: [Text]) -> Offer 
   ranking.offer(db.preparations, in_place, Candidate {
     id,
     working_minutes: fix.details.minutes,
-    preparations: fault.details.safety_steps + fix.details.preparations,
-    record: Record {},
+    preparations: fix.preparations_for(fault),
+    record: attempts.record_of(db, id),
   })
 }
 

@@ -62,3 +62,10 @@ pub fn Plant.in_place(self, breakdown: Str) -> List<Text> {
 pub fn Plant.open_up(self, breakdown: Str) {
   for step in [copy @power, copy @guard] { @ann.send(Server.ticks.tick(breakdown, step, 0)) }
 }
+
+// How often the fix has worked, and how often it has failed.
+pub fn Plant.record(self, fix: Str) -> (Int, Int) {
+  posted = @lee.send(Server.fixes.for_fault(@jam))
+  shown = (posted.ranked + posted.retired).first_where(it => it.id == fix) else panic("not listed")
+  (shown.worked, shown.failed)
+}

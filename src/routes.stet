@@ -3,6 +3,7 @@ import server/backend
 import server/http
 import ./account
 import ./account_mail
+import ./attempts
 import ./breakdowns
 import ./faults
 import ./fixes
@@ -24,6 +25,7 @@ pub fn config() -> http.Config {
 // A file's add_routes serves its queries and mutations.
 pub fn add(edit router: backend.Router) {
   account.add_routes(edit router)
+  attempts.add_routes(edit router)
   breakdowns.add_routes(edit router)
   faults.add_routes(edit router)
   fixes.add_routes(edit router)

@@ -20,6 +20,10 @@ pub data FixDetails {
 
 pub data Fix { fault_id: Text, author_id: Text, details: FixDetails, is_retired: Bool = false }
 
+pub fn Fix.preparations_for(self, fault: Fault) -> List<Text> {
+  fault.details.safety_steps + @details.preparations
+}
+
 pub data FixIndexes { fault: store.Index<Text> }
 
 pub FixIndexes is store.Indexes<Text, Fix> {
@@ -45,11 +49,25 @@ pub BreakdownIndexes is store.Indexes<Text, Breakdown> {
 // The latest word on one preparation on one breakdown. There's no row until it's first ticked.
 pub data Tick { is_in_place: Bool, by: Text, at: Moment, revision: Int }
 
+pub data Attempt { worked: Bool, by: Text, at: Moment }
+
+// Both are by fix.
+pub data AttemptIndexes { worked: store.Index<Text>, failed: store.Index<Text> }
+
+pub AttemptIndexes is store.Indexes<(Text, Text), Attempt> {
+  fn add_keys(edit self, key: (Text, Text), attempt: Attempt) {
+    if attempt.worked { @worked.add(key.1) } else { @failed.add(key.1) }
+  }
+}
+
 // An event keeps the name that its preparation or fix had at the time.
 pub type Event =
   | started
   | ticked(Text)
   | unticked(Text)
+  | worked(Text)
+  | failed(Text)
+  | agreed(Text)
   | fixed_another_way
   | false_alarm
   | note(Note)

@@ -1,6 +1,7 @@
 // The tests that `State.rules` makes of every change. The mutations refuse first, in words that a
 // person can act on, so these only stop one that has a bug.
 import server/saved_state { Tx }
+import ./attempts
 import ./checklist
 import ./roles
 import ./state { State }
@@ -61,6 +62,33 @@ pub fn ticks_are_own(before: State, after: State, tx: Tx) -> Bool {
     tick.by == tx.user_id
       and tick.at == tx.now
       and (not tick.is_in_place or is_open(before, breakdown_id))
+  })
+}
+
+pub fn attempts_are_real(before: State, after: State, tx: Tx) -> Bool {
+  after.attempts.all_changes(
+    before.attempts,
+    ((breakdown_id, fix_id), old_attempt, new_attempt) => {
+      attempt = new_attempt else return false
+      old_attempt is none
+        and attempt.by == tx.user_id
+        and is_open(before, breakdown_id)
+        and before.fixes.get(fix_id)?.fault_id == before.breakdowns.get(breakdown_id)?.fault_id
+    },
+  )
+}
+
+pub fn safety_comes_first(before: State, after: State) -> Bool {
+  after.attempts.all_changes(before.attempts, ((breakdown_id, fix_id), _, new_attempt) => {
+    new_attempt is none
+      or (before.fixes.get(fix_id) is some(fix)
+        and attempts.unticked_safety_step(before, breakdown_id, fix) is none)
+  })
+}
+
+pub fn success_ends_breakdown(before: State, after: State) -> Bool {
+  after.attempts.all_changes(before.attempts, ((breakdown_id, _), _, new_attempt) => {
+    new_attempt?.worked != true or after.breakdowns.get(breakdown_id)?.end?.outcome == :fixed
   })
 }
 

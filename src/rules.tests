@@ -3,7 +3,7 @@
 import server/saved_state
 import ./checklist
 import ./roles { Role }
-import ./rows { Breakdown, End, Fault, FaultDetails, Fix, FixDetails, LogEntry, Tick }
+import ./rows { Attempt, Breakdown, End, Fault, FaultDetails, Fix, FixDetails, LogEntry, Tick }
 
 const jam = Fault { details: FaultDetails { machine: "Packer", title: "Jam" } }
 
@@ -13,10 +13,12 @@ const anns_fix = Fix {
   details: FixDetails { title: "Tighten", minutes: 5, preparations: ["belt", "ladder"] },
 }
 
+const quick_fix = Fix { ..anns_fix, details: FixDetails { title: "Quick", minutes: 1 } }
 const stoppage = Breakdown { fault_id: "jam", started_at: Moment.epoch(), started_by: "ann" }
 const anns_entry = LogEntry { at: Moment.epoch(), by: "ann", event: :started }
 const anns_tick = Tick { is_in_place: true, by: "ann", at: Moment.epoch(), revision: 1 }
 const fixed = End { outcome: :fixed, at: Moment.epoch() }
+const anns_failure = Attempt { worked: false, by: "ann", at: Moment.epoch() }
 
 fn plant() -> State {
   var db = State { preparations: checklist.example() }
@@ -25,6 +27,11 @@ fn plant() -> State {
   db.breakdowns.insert("today", stoppage)
   db.breakdowns.insert("ended", Breakdown { ..stoppage, end: fixed })
   db.log.insert(("today", "1"), anns_entry)
+  db.faults.insert("leak", jam)
+  db.fixes.insert("seal", Fix { ..quick_fix, fault_id: "leak" })
+  db.fixes.insert("wipe", quick_fix)
+  db.fixes.insert("kick", quick_fix)
+  db.attempts.insert(("today", "kick"), anns_failure)
   db
 }
 
@@ -95,4 +102,25 @@ test "a step is only ticked during a breakdown, in one's own name" {
   expect broken_by("ann", db => db.ticks.put(("today", "power"), anns_tick)) == ""
   expect broken_by("bo", db => db.ticks.put(("today", "power"), anns_tick)).contains("only ticked")
   expect broken_by("ann", db => db.ticks.put(("ended", "power"), anns_tick)).contains("only ticked")
+}
+
+test "an attempt is recorded once, in one's own name, on an open breakdown of its fault" {
+  rule = "an attempt is recorded once"
+  expect broken_by("ann", db => db.attempts.put(("today", "wipe"), anns_failure)) == ""
+  expect broken_by("bo", db => db.attempts.put(("today", "wipe"), anns_failure)).contains(rule)
+  expect broken_by("ann", db => db.attempts.put(("ended", "wipe"), anns_failure)).contains(rule)
+  expect broken_by("ann", db => db.attempts.put(("today", "seal"), anns_failure)).contains(rule)
+  again = Attempt { ..anns_failure, by: "bo" }
+  expect broken_by("bo", db => db.attempts.put(("today", "kick"), again)).contains(rule)
+}
+
+test "a fix's safety steps are ticked before it's recorded" {
+  expect broken_by("ann", db => db.attempts.put(("today", "tighten"), anns_failure))
+    .contains("safety steps are ticked")
+}
+
+test "a fix that works ends its breakdown" {
+  success = Attempt { ..anns_failure, worked: true }
+  expect broken_by("ann", db => db.attempts.put(("today", "wipe"), success))
+    .contains("ends its breakdown")
 }

@@ -25,7 +25,9 @@ export query of(user: User, db: State, id: Text) -> Situation {
   // Once it has ended, the line may be running, so nothing can be taken to be in place.
   ticked: Ticks = if breakdown.end is none { ticks.on(db, id) } else { Map() }
   fixes = offers.best_first(db, user, breakdown.fault_id, ticked)
-  remaining = fixes.filter(fix => breakdown.end is none and not fix.is_retired)
+  remaining = fixes.filter(
+    fix => breakdown.end is none and not fix.is_retired and not db.attempts.has((id, fix.id))
+  )
   Situation {
     id,
     fault: faults.listed(breakdown.fault_id, access.fault(db, breakdown.fault_id)),

@@ -5,7 +5,9 @@ import server/saved_state
 import server/store
 import ./checklist { Checklist }
 import ./roles { Role }
-import ./rows { Breakdown, BreakdownIndexes, Fault, Fix, FixIndexes, LogEntry, Tick }
+import ./rows {
+  Attempt, AttemptIndexes, Breakdown, BreakdownIndexes, Fault, Fix, FixIndexes, LogEntry, Tick,
+}
 import ./rules
 
 // A form shows the message that follows each `where`.
@@ -21,7 +23,10 @@ pub type State {
   pub faults: store.Table<Text, Fault> = store.Table(),
   pub fixes: store.Table<Text, Fix, store.InMemory, FixIndexes> = store.Table(),
   pub breakdowns: store.Table<Text, Breakdown, store.InMemory, BreakdownIndexes> = store.Table(),
-  pub ticks: store.Table<(Text, Text), Tick> = store.Table(),    // by breakdown and preparation
+  pub ticks: store.Table<(Text, Text), Tick> = store.Table(),  // by breakdown and preparation
+
+  // By breakdown and fix, so there's no room for the same attempt twice.
+  pub attempts: store.Table<(Text, Text), Attempt, store.InMemory, AttemptIndexes> = store.Table(),
   pub log: store.Table<(Text, Text), LogEntry> = store.Table(),  // by breakdown, and then in order
 }
 
@@ -49,8 +54,16 @@ pub State is saved_state.Stored {
   // saved.
   fn rules(before: State, after: State, edit tx: saved_state.Tx) {
     // A new table won't compile until it's listed here, which is the time to give it a rule.
-    State { names: _, preparations: _, faults: _, fixes: _, breakdowns: _, ticks: _, log: _ } =
-      after
+    State {
+      names: _,
+      preparations: _,
+      faults: _,
+      fixes: _,
+      breakdowns: _,
+      ticks: _,
+      attempts: _,
+      log: _,
+    } = after
 
     tx.guard_rule("only a lead can set someone else's name", rules.names_are_own(before, after, tx))
 
@@ -87,6 +100,24 @@ pub State is saved_state.Stored {
       rules.ticks_are_own(before, after, tx),
     )
     proved require own_ticks
+
+    real_attempts = tx.keeps_rule(
+      "an attempt is recorded once, in one's own name, on an open breakdown of its fault",
+      rules.attempts_are_real(before, after, tx),
+    )
+    proved require real_attempts
+
+    safety_first = tx.keeps_rule(
+      "a fix's safety steps are ticked before it's recorded",
+      rules.safety_comes_first(before, after),
+    )
+    proved require safety_first
+
+    success_ends = tx.keeps_rule(
+      "a fix that works ends its breakdown",
+      rules.success_ends_breakdown(before, after),
+    )
+    proved require success_ends
 
     true_log = tx.keeps_rule(
       "a log is only added to, in the writer's own name",

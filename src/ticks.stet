@@ -65,6 +65,17 @@ export mutation untick(edit db: State, edit tx: Tx, breakdown_id: Text, preparat
   }
 }
 
+// A fix that has been tried shows that its preparations were done. But only a person's tick says
+// that a safety step is in place, or overrules someone's undo.
+pub fn tick_ordinary_steps(edit db: State, edit tx: Tx, breakdown_id: Text, steps: [Preparation]) {
+  for step in steps {
+    if step.details.is_safety_step or db.ticks.has((breakdown_id, step.id)) { continue }
+    if first_missing(db, on(db, breakdown_id), step) is none {
+      save(edit db, edit tx, breakdown_id, step, is_in_place: true)
+    }
+  }
+}
+
 fn save(
   edit db: State,
   edit tx: Tx,

@@ -1,0 +1,100 @@
+// What has been tried on a breakdown, which is also where each fix's record comes from.
+import calls
+import server/backend { Tx }
+import ./access
+import ./account
+import ./checklist { Preparation }
+import ./log
+import ./ranking { Record }
+import ./rows { Attempt, Breakdown, End, Fix }
+import ./state { State }
+import ./ticks
+
+// `already_counted` has the name of whoever recorded it first.
+pub type Recorded = counted | already_counted(Text)
+
+export mutation record(
+  edit db: State,
+  edit tx: Tx,
+  breakdown_id: Text,
+  fix_id: Text,
+  worked: Bool,
+) -> Recorded {
+  // Whoever comes second changes no fix's record, and whoever comes first is counted as they said.
+  claim if (old db).attempts.row((breakdown_id, fix_id)) is not none {
+    identical(db.attempts, (old db).attempts)
+  }
+
+  claim if succeeds { db.attempts.row((breakdown_id, fix_id))?.worked == worked }
+
+  // The fixes that weren't tried get neither a success nor a failure.
+  claim db.attempts.differs_only_at((old db).attempts, (breakdown_id, fix_id))
+
+  fix = access.fix(db, fix_id)
+  if db.attempts.get((breakdown_id, fix_id)) is some(earlier) {
+    check_agrees(db, earlier, worked)
+    if earlier.by != tx.user_id {
+      log.add(edit db, edit tx, breakdown_id, :agreed(fix.details.title))
+    }
+
+    return :already_counted(account.name_of(db, earlier.by))
+  }
+
+  breakdown = access.open_breakdown(db, breakdown_id)
+  if fix.fault_id != breakdown.fault_id { fail calls.invalid("That fix is for a different fault.") }
+  if unticked_safety_step(db, breakdown_id, fix) is some(step) {
+    fail calls.invalid("Tick the safety step “{step.details.name}” before you record this fix.")
+  }
+
+  db.attempts.insert((breakdown_id, fix_id), Attempt { worked, by: tx.user_id, at: tx.now })
+  if worked {
+    db.breakdowns.put(breakdown_id, Breakdown {
+      ..breakdown,
+      end: End { outcome: :fixed, at: tx.now },
+    })
+
+    log.add(edit db, edit tx, breakdown_id, :worked(fix.details.title))
+  } else {
+    ticks.tick_ordinary_steps(edit db, edit tx, breakdown_id, steps_of(db, fix))
+    log.add(edit db, edit tx, breakdown_id, :failed(fix.details.title))
+  }
+
+  :counted
+}
+
+fn check_agrees(db: State, earlier: Attempt, worked: Bool) {
+  if earlier.worked == worked { return }
+  name = account.name_of(db, earlier.by)
+  fail calls.invalid(
+    if earlier.worked {
+      "{name} has recorded that this fix worked. If it didn't, reopen the breakdown."
+    } else {
+      "{name} has recorded that this fix didn't work. If it did, take that back first."
+    }
+  )
+}
+
+// A step that has been undone since still counts, as the power has to go back on to test a fix.
+pub fn unticked_safety_step(db: State, breakdown_id: Text, fix: Fix) -> Preparation? {
+  claim if succeeds {
+    (result is none) == (every step in steps_of(db, fix) {
+      if step.details.is_safety_step { db.ticks.row((breakdown_id, step.id)) is not none }
+    })
+  }
+
+  steps_of(db, fix)
+    .first_where(step => step.details.is_safety_step and not db.ticks.has((breakdown_id, step.id)))
+}
+
+fn steps_of(db: State, fix: Fix) -> List<Preparation> {
+  fault = db.faults.get(fix.fault_id) else panic("a fault is never deleted")
+  checklist.steps_for(db.preparations, fix.preparations_for(fault))
+}
+
+// This is counted from the attempts each time, so there's no total that could drift from them.
+pub fn record_of(db: State, fix_id: Str) -> Record {
+  Record {
+    worked: u32(db.attempts.count_by(it => it.worked, fix_id)),
+    failed: u32(db.attempts.count_by(it => it.failed, fix_id)),
+  }
+}

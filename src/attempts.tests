@@ -1,0 +1,107 @@
+import tasks
+import server/scenarios { anonymous, kill, start }
+import ./faults { FaultDetails }
+import ./main { play }
+import ./plant { post, set_up }
+
+with scenarios
+
+test "a failure leaves the list, and its preparations are then free for the rest" {
+  play(() => {
+    plant = set_up()
+    _ = post(plant.bo, plant.jam, "Dust rails", 10, [plant.ladder])
+    id = plant.start()
+    expect plant.order(id)
+      == ["Wipe sensor 8", "Clear chute 11", "Reset drive 12", "Tighten belt 13", "Dust rails 13"]
+    _ = plant.ann.send(Server.attempts.record(id, plant.wipe, false))
+    expect plant.order(id)
+      == ["Dust rails 10", "Clear chute 11", "Reset drive 12", "Tighten belt 13"]
+  })
+}
+
+test "the next breakdown goes by what happened, and untried fixes keep a blank record" {
+  play(() => {
+    plant = set_up()
+    id = plant.start()
+    _ = plant.ann.send(Server.attempts.record(id, plant.wipe, false))
+    _ = plant.ann.send(Server.attempts.record(id, plant.reset, true))
+    expect plant.look(id).end?.outcome == :fixed
+    expect plant.record(plant.wipe) == (0, 1) and plant.record(plant.reset) == (1, 0)
+    expect plant.record(plant.clear) == (0, 0) and plant.record(plant.belt) == (0, 0)
+
+    // A success comes every 18, 22, 24 and 26 minutes.
+    expect plant.order(plant.start())
+      == ["Reset drive 12", "Clear chute 11", "Wipe sensor 8", "Tighten belt 13"]
+  })
+}
+
+test "an attempt that three people record at once counts once" {
+  play(() => {
+    simulate(only: [], () => {
+      (plant, worked) = (set_up(), each(false, true))
+      recording = Server.attempts.record(plant.start(), plant.reset, worked)
+      crew = [copy plant.ann, copy plant.bo, copy plant.lee]
+      replies = tasks.map_index(crew.size, i => crew[i].send(recording))
+      expect replies.count(reply => reply is :counted) == 1
+      expect plant.record(plant.reset) == if worked { (1, 0) } else { (0, 1) }
+    })
+  })
+}
+
+test "it still counts once after a restart, and a different result is refused" {
+  play(() => {
+    plant = set_up()
+    id = plant.start()
+    _ = plant.ann.send(Server.attempts.record(id, plant.wipe, false))
+    kill()
+    start([])
+    expect plant.bo.send(Server.attempts.record(id, plant.wipe, false)) == :already_counted("ann")
+    expect plant.bo.send(Server.attempts.record(id, plant.wipe, true)) fails e
+      and e.message.starts_with("ann has recorded that this fix didn't work.")
+    expect plant.record(plant.wipe) == (0, 1) and plant.in_place(id) == ["Fetch ladder"]
+  })
+}
+
+test "a fix is only recorded once its safety steps are ticked, and recording never ticks one" {
+  play(() => {
+    plant = set_up()
+    id = plant.start()
+    recording = Server.attempts.record(id, plant.clear, false)
+    expect plant.ann.send(recording) fails e and e.message.contains("“Cut power”")
+    plant.ann.send(Server.ticks.tick(id, plant.power, 0))
+    expect plant.ann.send(recording) fails e and e.message.contains("“Remove guard”")
+    plant.ann.send(Server.ticks.tick(id, plant.guard, 0))
+
+    // They put everything back, in order to test the fix.
+    plant.ann.send(Server.ticks.untick(id, plant.guard))
+    plant.ann.send(Server.ticks.untick(id, plant.power))
+    expect plant.ann.send(recording) is :counted and plant.in_place(id).is_empty()
+  })
+}
+
+test "recording a fix doesn't overrule someone's undo" {
+  play(() => {
+    plant = set_up()
+    id = plant.start()
+    plant.bo.send(Server.ticks.tick(id, plant.ladder, 0))
+    plant.bo.send(Server.ticks.untick(id, plant.ladder))
+    _ = plant.ann.send(Server.attempts.record(id, plant.wipe, false))
+    expect plant.in_place(id).is_empty()
+  })
+}
+
+test "nothing is recorded by a visitor, for another fault's fix, or after the end" {
+  play(() => {
+    plant = set_up()
+    id = plant.start()
+    leak = plant.lee.send(Server.faults.add(FaultDetails { machine: "Filler", title: "Leak" }))
+    seal = post(plant.bo, leak, "New seal", 5, [])
+    expect plant.bo.send(Server.attempts.record(id, seal, true)) fails e
+      and e.message.contains("different fault")
+    recording = Server.attempts.record(id, plant.reset, true)
+    expect anonymous().send(recording) fails e and e.kind is :signed_out
+    _ = plant.ann.send(Server.attempts.record(id, plant.wipe, true))
+    expect plant.bo.send(recording) fails e and e.message.contains("already ended")
+    expect plant.record(plant.reset) == (0, 0)
+  })
+}
