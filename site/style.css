@@ -157,3 +157,12 @@ fieldset[name=code] { display: contents }
 button.tick:hover { border-color: var(--primary) }
 .in-place > .tick { color: var(--card); border-color: var(--success); background: var(--success) }
 aside .step-list { font-size: .9rem }
+
+.workspace .in-hand { --gap: .9rem; border: 2px solid var(--primary); outline: none; scroll-margin-top: 5rem }
+.in-hand > .words { flex: none }
+.in-hand h3 { margin: 0; font-size: 1.5rem }
+.results { display: grid; grid-template-columns: 1fr 1fr; gap: .75rem }
+.results > button { min-height: 3.5rem; font-size: 1.1rem }
+.results > .failed:enabled { color: var(--destructive); background: var(--destructive-soft); border: 1px solid }
+.results > .worked:enabled { color: var(--card); background: var(--success) }
+.words > .badge { margin-top: .4rem; white-space: normal }

@@ -27,6 +27,15 @@ pub fn fix(db: State, id: Str) -> Fix {
   db.fixes.get(id) else fail calls.not_found("There's no such fix.")
 }
 
+pub fn fix_for(db: State, stoppage: Breakdown, id: Str) -> Fix {
+  found = fix(db, id)
+  if found.fault_id != stoppage.fault_id {
+    fail calls.invalid("That fix is for a different fault.")
+  }
+
+  found
+}
+
 // The page asks this too, so it offers only what the server would allow.
 pub fn may_change_fix(user_id: Str, rank: Int, saved: Fix) -> Bool {
   saved.author_id == user_id or roles.is_lead(rank)

@@ -30,7 +30,7 @@ export mutation record(
   // The fixes that weren't tried get neither a success nor a failure.
   claim db.attempts.differs_only_at((old db).attempts, (breakdown_id, fix_id))
 
-  fix = access.fix(db, fix_id)
+  fix = access.fix_for(db, access.breakdown(db, breakdown_id), fix_id)
   if db.attempts.get((breakdown_id, fix_id)) is some(earlier) {
     check_agrees(db, earlier, worked)
     if earlier.by != tx.user_id {
@@ -41,7 +41,6 @@ export mutation record(
   }
 
   breakdown = access.open_breakdown(db, breakdown_id)
-  if fix.fault_id != breakdown.fault_id { fail calls.invalid("That fix is for a different fault.") }
   if unticked_safety_step(db, breakdown_id, fix) is some(step) {
     fail calls.invalid("Tick the safety step “{step.details.name}” before you record this fix.")
   }

@@ -52,7 +52,7 @@ pub fn Plant.look(self, breakdown: Str) -> Situation { @lee.send(Server.situatio
 
 // Each remaining fix and the minutes that it would take, best first.
 pub fn Plant.order(self, breakdown: Str) -> List<Text> {
-  @look(breakdown).remaining.map(fix => "{fix.details.title} {fix.minutes_from_here}")
+  @look(breakdown).remaining.map(it => "{it.fix.details.title} {it.fix.minutes_from_here}")
 }
 
 pub fn Plant.in_place(self, breakdown: Str) -> List<Text> {

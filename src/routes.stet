@@ -7,6 +7,7 @@ import ./attempts
 import ./breakdowns
 import ./faults
 import ./fixes
+import ./hands
 import ./log
 import ./people
 import ./preparations
@@ -29,6 +30,7 @@ pub fn add(edit router: backend.Router) {
   breakdowns.add_routes(edit router)
   faults.add_routes(edit router)
   fixes.add_routes(edit router)
+  hands.add_routes(edit router)
   log.add_routes(edit router)
   people.add_routes(edit router)
   preparations.add_routes(edit router)

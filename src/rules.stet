@@ -92,6 +92,10 @@ pub fn success_ends_breakdown(before: State, after: State) -> Bool {
   })
 }
 
+pub fn hands_are_own(before: State, after: State, tx: Tx) -> Bool {
+  after.hands.all_changes(before.hands, ((_, user_id), _, _) => user_id == tx.user_id)
+}
+
 fn is_open(db: State, breakdown_id: Str) -> Bool {
   db.breakdowns.get(breakdown_id) is some(breakdown) and breakdown.end is none
 }

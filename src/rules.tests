@@ -124,3 +124,8 @@ test "a fix that works ends its breakdown" {
   expect broken_by("ann", db => db.attempts.put(("today", "wipe"), success))
     .contains("ends its breakdown")
 }
+
+test "nobody picks up a fix for someone else" {
+  expect broken_by("ann", db => db.hands.put(("today", "ann"), "wipe")) == ""
+  expect broken_by("bo", db => db.hands.put(("today", "ann"), "wipe")).contains("someone else")
+}

@@ -1,7 +1,9 @@
 // All that a breakdown's screen shows. It's one query, so that the parts always agree.
 import server/backend { User }
 import ./access
+import ./account
 import ./faults { ListedFault }
+import ./hands
 import ./log
 import ./offers { ShownFix }
 import ./rows { End }
@@ -15,19 +17,27 @@ pub data Situation {
   end: End?,
   steps: List<Step>,
   warnings: List<Text>,
-  remaining: List<ShownFix>,  // best first
+  in_hand: Untried?,  // This is the user's own. It's also among the remaining, unless it's retired.
+  remaining: List<Untried>,  // best first
+  tried: List<Tried>,  // oldest first
   log: List<log.Line>,
 }
 
+pub data Untried { fix: ShownFix, others_trying: List<Text> }
+pub data Tried { fix: ShownFix, worked: Bool, by: Text, at: Moment }
+
 export query of(user: User, db: State, id: Text) -> Situation {
   breakdown = access.breakdown(db, id)
+  is_open = breakdown.end is none
 
   // Once it has ended, the line may be running, so nothing can be taken to be in place.
-  ticked: Ticks = if breakdown.end is none { ticks.on(db, id) } else { Map() }
+  ticked: Ticks = if is_open { ticks.on(db, id) } else { Map() }
   fixes = offers.best_first(db, user, breakdown.fault_id, ticked)
-  remaining = fixes.filter(
-    fix => breakdown.end is none and not fix.is_retired and not db.attempts.has((id, fix.id))
-  )
+  untried = fixes
+    .filter(fix => is_open and not db.attempts.has((id, fix.id)))
+    .map(fix => Untried { fix, others_trying: hands.others_trying(db, id, fix.id, user.id) })
+  remaining = untried.filter(it => not it.fix.is_retired)
+
   Situation {
     id,
     fault: faults.listed(breakdown.fault_id, access.fault(db, breakdown.fault_id)),
@@ -35,16 +45,22 @@ export query of(user: User, db: State, id: Text) -> Situation {
     end: breakdown.end,
     steps: steps_that_matter(db, ticked, remaining),
     warnings: ticks.warnings(db, ticked),
+    in_hand: untried.first_where(it => it.fix.id == db.hands.get((id, user.id))),
     remaining,
+    tried: fixes.filter_map(fix => tried(db, id, fix)).sorted_by(it => it.at),
     log: log.lines(db, id),
   }
 }
 
+fn tried(db: State, breakdown_id: Text, fix: ShownFix) -> Tried? {
+  attempt = try db.attempts.get((breakdown_id, fix.id))
+  Tried { fix, worked: attempt.worked, by: account.name_of(db, attempt.by), at: attempt.at }
+}
+
 // Those that have been ticked stay listed, so that they can be undone after their fix has failed.
-fn steps_that_matter(db: State, ticked: Ticks, remaining: [ShownFix]) -> List<Step> {
+fn steps_that_matter(db: State, ticked: Ticks, remaining: [Untried]) -> List<Step> {
+  wanted = remaining.flat_map(it => it.fix.steps.map(step => step.id))
   db.preparations
-    .filter(
-      it => ticked.has(it.id) or remaining.any(fix => fix.steps.any(step => step.id == it.id))
-    )
+    .filter(it => ticked.has(it.id) or wanted.has(it.id))
     .map(it => ticks.step(db, ticked, it))
 }

@@ -27,6 +27,7 @@ pub type State {
 
   // By breakdown and fix, so there's no room for the same attempt twice.
   pub attempts: store.Table<(Text, Text), Attempt, store.InMemory, AttemptIndexes> = store.Table(),
+  pub hands: store.Table<(Text, Text), Text> = store.Table(),    // a fix, by breakdown and user
   pub log: store.Table<(Text, Text), LogEntry> = store.Table(),  // by breakdown, and then in order
 }
 
@@ -62,6 +63,7 @@ pub State is saved_state.Stored {
       breakdowns: _,
       ticks: _,
       attempts: _,
+      hands: _,
       log: _,
     } = after
 
@@ -118,6 +120,12 @@ pub State is saved_state.Stored {
       rules.success_ends_breakdown(before, after),
     )
     proved require success_ends
+
+    own_hands = tx.keeps_rule(
+      "nobody picks up or puts down a fix for someone else",
+      rules.hands_are_own(before, after, tx),
+    )
+    proved require own_hands
 
     true_log = tx.keeps_rule(
       "a log is only added to, in the writer's own name",

@@ -4,12 +4,11 @@ import locale
 import widgets/dialog
 import widgets/menus
 import ../../src/breakdowns
-import ../../src/preparations { ListedPreparation }
+import ../../src/preparations
 import ../../src/situation { Situation }
+import ./breakdown_fixes { AlreadyTried, InHand, Remaining }
 import ./breakdown_log { BreakdownLog }
 import ./downtime { RunningTime, length_text }
-import ./fix_card { FixCard, HowTheOrderWorks }
-import ./fix_forms { NewFix }
 import ./layout { Shell }
 import ./step_list { StepList }
 
@@ -24,7 +23,9 @@ view BreakdownScreen(id: Text) at "/breakdowns/{id}" in Shell {
   }
   <div class="workspace">
     <div class="stack">
+      if @now.in_hand is some(held) { <InHand now={@now} held={held} key={held.fix.id}/> }
       if @now.end is none { <Remaining now={@now} listed={@listed}/> }
+      if @now.end is not none or not @now.tried.is_empty() { <AlreadyTried now={@now}/> }
     </div>
     <aside class="stack">
       if not @now.steps.is_empty() {
@@ -82,30 +83,4 @@ view CloseMenu(now: Situation) {
     <menus.MenuItem on.click={close(false)}>"Fixed another way"</menus.MenuItem>
     <menus.MenuItem on.click={close(true)}>"False alarm"</menus.MenuItem>
   </menus.Menu>
-}
-
-view Remaining(now: Situation, listed: [ListedPreparation]) {
-  var is_posting = false
-
-  <section class="stack remaining">
-    <header class="row">
-      <h2>"Try first"</h2>
-      <button class="ghost end" on.click={@is_posting = true}>
-        <Icon name={icons.plus}/>"Post a fix"
-      </button>
-    </header>
-    if now.remaining.is_empty() {
-      <p class="empty">
-        "There are no fixes left to try. If you have an idea, post it, and it joins this list."
-      </p>
-    } else {
-      <ol class="fixes">
-        for i, fix in now.remaining { <FixCard fix={fix} place={i + 1}/> }
-      </ol>
-      <HowTheOrderWorks/>
-    }
-  </section>
-  if @is_posting {
-    <NewFix fault={now.fault} listed={listed} on.close={@is_posting = false}/>
-  }
 }

@@ -1,11 +1,13 @@
-// How a fix is shown. Every screen draws one through `FixCard`, which puts its steps first.
+// How a fix is shown. Every screen draws one through `FixCard` or `FixSheet`, which both put its
+// steps first.
 import icons { Icon }
 import ../../src/offers { ShownFix }
 import ../../src/ticks { Step }
 import ./parts { StepIcon }
+import ./step_list { StepList }
 
 // `place` is its position in the order, if it's in the running. `children` are its buttons.
-pub view FixCard(fix: ShownFix, place: Int? = none, children: view()) {
+pub view FixCard(fix: ShownFix, place: Int? = none, remark: view(), children: view()) {
   <li class="fix" class.first={place == 1}>
     if place is some(number) { <span class="place">"{number}"</span> }
     <div class="words">
@@ -15,10 +17,19 @@ pub view FixCard(fix: ShownFix, place: Int? = none, children: view()) {
         </ol>
       }
       <FixWords fix={fix}/>
+      remark()
     </div>
     if place is not none { <Odds fix={fix}/> }
     <div class="row actions">children()</div>
   </li>
+}
+
+// The fix that someone is working on, with its steps in full, ready to tick.
+pub view FixSheet(breakdown_id: Text, fix: ShownFix) {
+  if not fix.steps.is_empty() {
+    <StepList breakdown_id={breakdown_id} steps={fix.steps} with_instructions/>
+  }
+  <div class="words"><FixWords fix={fix}/></div>
 }
 
 view StepChip(step: Step) {

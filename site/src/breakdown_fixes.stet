@@ -1,0 +1,129 @@
+// A breakdown's fixes: the one in hand, those that remain, and those that have been tried.
+import icons { Icon }
+import locale
+import widgets/toasts
+import ../../src/attempts
+import ../../src/hands
+import ../../src/preparations { ListedPreparation }
+import ../../src/situation { Situation, Untried }
+import ./fix_card { FixCard, FixSheet, HowTheOrderWorks }
+import ./fix_forms { NewFix }
+
+// This stays where it is while ticks reorder the list, so a result can't land on the wrong fix.
+pub view InHand(now: Situation, held: Untried) {
+  live is_ready = held.fix.steps.all(step => not step.is_safety_step or step.revision > 0)
+
+  task come_into_view { Window.focus("in-hand") }
+
+  <section
+    id="in-hand"
+    class="card stack in-hand"
+    tabindex="-1"
+    aria-label="The fix that you're trying"
+  >
+    <header class="row">
+      <h2>"You're trying"</h2>
+      <OthersTrying names={held.others_trying}/>
+      <button class="ghost end" on.click={await Server.hands.put_down(now.id)}>
+        "Put it down"
+      </button>
+    </header>
+    if held.fix.is_retired {
+      <p class="alert danger" role="alert">
+        "This fix has been retired since you picked it up. Ask why before you go on."
+      </p>
+    }
+    <FixSheet breakdown_id={now.id} fix={held.fix}/>
+    <div class="results">
+      <button
+        class="big failed"
+        disabled={not @is_ready}
+        on.click={await record(now, held.fix.id, false)}
+      >
+        <Icon name={icons.x}/>"Didn't work"
+      </button>
+      <button
+        class="big worked"
+        disabled={not @is_ready}
+        on.click={await record(now, held.fix.id, true)}
+      >
+        <Icon name={icons.check}/>"It worked"
+      </button>
+    </div>
+    if not @is_ready { <small class="muted">"Tick the safety steps first."</small> }
+  </section>
+}
+
+fn record(now: Situation, fix_id: Text, worked: Bool) {
+  if await Server.attempts.record(now.id, fix_id, worked) is :already_counted(name) {
+    toasts.show("{name} had already recorded that, so it counts once.")
+  }
+}
+
+view OthersTrying(names: [Text]) {
+  if not names.is_empty() {
+    <span class="badge primary trying">
+      "{locale.list(names)} {if names.size == 1 { "is" } else { "are" }} on it"
+    </span>
+  }
+}
+
+pub view Remaining(now: Situation, listed: [ListedPreparation]) {
+  live waiting = now.remaining.filter(it => it.fix.id != now.in_hand?.fix.id)
+  var is_posting = false
+
+  <section class="stack remaining">
+    <header class="row">
+      <h2>
+        {if now.in_hand is none and now.tried.is_empty() { "Try first" } else { "Try next" }}
+      </h2>
+      <span class="muted">"{@waiting.size} left"</span>
+      <button class="ghost end" on.click={@is_posting = true}>
+        <Icon name={icons.plus}/>"Post a fix"
+      </button>
+    </header>
+    if @waiting.is_empty() {
+      <p class="empty">
+        "There are no more fixes to try. If you have an idea, post it, and it joins this list."
+      </p>
+    } else {
+      <ol class="fixes">
+        for i, it in @waiting key it.fix.id {
+          <FixCard fix={it.fix} place={i + 1}>
+            view remark() { <OthersTrying names={it.others_trying}/> }
+            <button
+              class="big"
+              class.primary={i == 0 and now.in_hand is none}
+              aria-label="Try {it.fix.details.title}"
+              on.click={await Server.hands.pick_up(now.id, it.fix.id)}
+            >
+              "Try this"
+            </button>
+          </FixCard>
+        }
+      </ol>
+      <HowTheOrderWorks/>
+    }
+  </section>
+  if @is_posting {
+    <NewFix fault={now.fault} listed={listed} on.close={@is_posting = false}/>
+  }
+}
+
+pub view AlreadyTried(now: Situation) {
+  <section class="stack tried">
+    <h2>"Tried"</h2>
+    if now.tried.is_empty() { <p class="empty">"No attempt was recorded."</p> }
+    <ol class="fixes">
+      for it in now.tried key it.fix.id {
+        <FixCard fix={it.fix}>
+          view remark() {
+            <span class="badge" class.success={it.worked} class.danger={not it.worked}>
+              "{if it.worked { "Worked" } else { "Didn't work" }} for {it.by} at {locale.moment_time(it.at)}"
+            </span>
+          }
+        </FixCard>
+      }
+    </ol>
+  </section>
+}

@@ -1,0 +1,27 @@
+// Which fix each person has in hand, so that two people don't set off to try the same one unawares.
+import calls
+import server/backend { Tx }
+import ./access
+import ./account
+import ./state { State }
+
+export mutation pick_up(edit db: State, edit tx: Tx, breakdown_id: Text, fix_id: Text) {
+  _ = access.fix_for(db, access.open_breakdown(db, breakdown_id), fix_id)
+  if db.attempts.has((breakdown_id, fix_id)) {
+    fail calls.invalid("Someone has just tried that fix.")
+  }
+
+  db.hands.put((breakdown_id, tx.user_id), fix_id)
+}
+
+export mutation put_down(edit db: State, edit tx: Tx, breakdown_id: Text) {
+  db.hands.remove((breakdown_id, tx.user_id))
+}
+
+// The names of those who have this fix in hand, apart from `user_id`.
+pub fn others_trying(db: State, breakdown_id: Str, fix_id: Str, user_id: Str) -> List<Text> {
+  hands = db.hands.all().under(breakdown_id).to_list()
+  hands.filter_map((((_, holder), held)) => {
+    if held == fix_id and holder != user_id { account.name_of(db, holder) } else { none }
+  })
+}
