@@ -19,8 +19,9 @@ The brief leaves these open. Each says what the app does today.
 - Everyone who is signed in sees every fault, preparation, fix and breakdown. Only leads and admins
   see email addresses.
 - A **technician** posts fixes, changes or retires their own, and works on any breakdown.
-- A **lead** also lists the faults and the preparations, changes or retires anyone's fix, takes
-  back anyone's attempt, and invites technicians.
+  That includes correcting a colleague's result, which the log shows.
+- A **lead** also lists the faults and the preparations, changes or retires anyone's fix, and
+  invites technicians.
 - An **admin** also gives out roles.
 - Nobody posts a fix, ticks a step, records an attempt or writes in a log in someone else's name.
 
@@ -42,5 +43,22 @@ The brief leaves these open. Each says what the app does today.
 ### The record
 - When two technicians record the same attempt on one breakdown, it counts once.
 - A fault has at most one breakdown going on.
-- A fix that works ends its breakdown, and nothing more is recorded on one that has ended.
+- A fix that works ends its breakdown, and nothing more is recorded on one that has ended, unless
+  it's reopened within an hour.
 - Faults, preparations and fixes are retired, and never deleted. A log is only added to.
+
+## Other rules
+- Recording a failure ticks the fix's ordinary preparations, unless someone has undone one, or what
+  it needs isn't in place.
+- A safety step that was ticked and then undone still lets its fix be recorded, since the power has
+  to go back on to test a fix.
+- A step can't be ticked before what it needs. If that's undone later, everyone sees a warning.
+- Reopening a breakdown takes away its success and all its ticks. It's refused if the fault has had
+  another breakdown since, or has been retired.
+- A tick or a result that arrives late is refused if someone has undone or corrected it meanwhile.
+- Of two fixes with the same success per minute, the quicker goes first, and then the older.
+- Editing a fix keeps its record. A retired fix isn't offered, but whoever has it in hand is warned,
+  and can still record it.
+- A retired preparation stays on the fixes and faults that have it.
+- Two preparations, two faults of one machine, or two fixes of one fault can't share a name.
+- A fix or a preparation takes 1 to 1,440 whole minutes.

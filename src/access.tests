@@ -18,6 +18,7 @@ test "each route keeps users apart" with scenarios {
     :shared("/_calls/reset/*"),
     :shared("/_calls/attempts/*"),
     :shared("/_calls/breakdowns/*"),
+    :shared("/_calls/corrections/*"),
     :shared("/_calls/hands/*"),
     :shared("/_calls/log/*"),
     :shared("/_calls/situation/*"),

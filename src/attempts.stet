@@ -4,6 +4,7 @@ import server/backend { Tx }
 import ./access
 import ./account
 import ./checklist { Preparation }
+import ./corrections
 import ./log
 import ./ranking { Record }
 import ./rows { Attempt, Breakdown, End, Fix }
@@ -19,6 +20,7 @@ export mutation record(
   breakdown_id: Text,
   fix_id: Text,
   worked: Bool,
+  corrections_seen: Int = 0,
 ) -> Recorded {
   // Whoever comes second changes no fix's record, and whoever comes first is counted as they said.
   claim if (old db).attempts.row((breakdown_id, fix_id)) is not none {
@@ -41,6 +43,7 @@ export mutation record(
   }
 
   breakdown = access.open_breakdown(db, breakdown_id)
+  corrections.check_none_since(breakdown, corrections_seen)
   if unticked_safety_step(db, breakdown_id, fix) is some(step) {
     fail calls.invalid("Tick the safety step “{step.details.name}” before you record this fix.")
   }

@@ -2,6 +2,7 @@
 import server/backend { Tx, User }
 import ./access
 import ./account
+import ./corrections
 import ./log
 import ./rows { Breakdown, End, Outcome }
 import ./state { State }
@@ -43,8 +44,15 @@ export mutation start(edit db: State, edit tx: Tx, fault_id: Text) -> Text {
 }
 
 // Ends a breakdown that none of the listed fixes cured, so no fix gets the credit.
-export mutation close(edit db: State, edit tx: Tx, id: Text, is_false_alarm: Bool) {
+export mutation close(
+  edit db: State,
+  edit tx: Tx,
+  id: Text,
+  is_false_alarm: Bool,
+  corrections_seen: Int = 0,
+) {
   breakdown = access.open_breakdown(db, id)
+  corrections.check_none_since(breakdown, corrections_seen)
   outcome: Outcome = if is_false_alarm { :false_alarm } else { :fixed_another_way }
   db.breakdowns.put(id, Breakdown { ..breakdown, end: End { outcome, at: tx.now } })
   log.add(edit db, edit tx, id, if is_false_alarm { :false_alarm } else { :fixed_another_way })

@@ -42,6 +42,8 @@ fn describe(event: Event) -> Text {
     :worked(title) => "Worked: {title}"
     :failed(title) => "Didn't work: {title}"
     :agreed(title) => "Recorded it too, and it counts once: {title}"
+    :taken_back(title) => "Took back the result: {title}"
+    :reopened => "Reopened the breakdown"
     :fixed_another_way => "Closed it as fixed another way"
     :false_alarm => "Closed it as a false alarm"
     :note(note) => note

@@ -5,6 +5,7 @@ import ./account
 import ./account_mail
 import ./attempts
 import ./breakdowns
+import ./corrections
 import ./faults
 import ./fixes
 import ./hands
@@ -28,6 +29,7 @@ pub fn add(edit router: backend.Router) {
   account.add_routes(edit router)
   attempts.add_routes(edit router)
   breakdowns.add_routes(edit router)
+  corrections.add_routes(edit router)
   faults.add_routes(edit router)
   fixes.add_routes(edit router)
   hands.add_routes(edit router)

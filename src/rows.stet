@@ -35,13 +35,20 @@ pub type Outcome = fixed | fixed_another_way | false_alarm
 
 pub data End { outcome: Outcome, at: Moment }
 
-pub data Breakdown { fault_id: Text, started_at: Moment, started_by: Text, end: End? = none }
+pub data Breakdown {
+  fault_id: Text,
+  started_at: Moment,
+  started_by: Text,
+  end: End? = none,
+  corrections: Int = 0,  // How often it has been reopened, or had an attempt taken back.
+}
 
-// `open` is by fault. Since it's unique, the store refuses a fault's second open breakdown.
-pub data BreakdownIndexes { open: store.Index<Text> }
+// Both are by fault. Since `open` is unique, the store refuses a fault's second open breakdown.
+pub data BreakdownIndexes { fault: store.Index<Text>, open: store.Index<Text> }
 
 pub BreakdownIndexes is store.Indexes<Text, Breakdown> {
   fn add_keys(edit self, _id: Text, breakdown: Breakdown) {
+    @fault.add(breakdown.fault_id)
     if breakdown.end is none { @open.add_unique(breakdown.fault_id) }
   }
 }
@@ -68,6 +75,8 @@ pub type Event =
   | worked(Text)
   | failed(Text)
   | agreed(Text)
+  | taken_back(Text)
+  | reopened
   | fixed_another_way
   | false_alarm
   | note(Note)

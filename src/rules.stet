@@ -3,6 +3,7 @@
 import server/saved_state { Tx }
 import ./attempts
 import ./checklist
+import ./corrections
 import ./roles
 import ./state { State }
 
@@ -69,7 +70,7 @@ pub fn attempts_are_real(before: State, after: State, tx: Tx) -> Bool {
   after.attempts.all_changes(
     before.attempts,
     ((breakdown_id, fix_id), old_attempt, new_attempt) => {
-      attempt = new_attempt else return false
+      attempt = new_attempt else return true
       old_attempt is none
         and attempt.by == tx.user_id
         and is_open(before, breakdown_id)
@@ -90,6 +91,18 @@ pub fn success_ends_breakdown(before: State, after: State) -> Bool {
   after.attempts.all_changes(before.attempts, ((breakdown_id, _), _, new_attempt) => {
     new_attempt?.worked != true or after.breakdowns.get(breakdown_id)?.end?.outcome == :fixed
   })
+}
+
+pub fn the_past_stands(before: State, after: State, tx: Tx) -> Bool {
+  only_reopened = after.breakdowns.all_changes(before.breakdowns, (_, old_row, new_row) => {
+    end = old_row?.end else return true
+    new_row?.end is none and tx.now - end.at <= corrections.time_to_reopen
+  })
+
+  only_reopened
+    and after.attempts.all_changes(before.attempts, ((breakdown_id, _), old_attempt, _) => {
+      old_attempt is none or is_open(after, breakdown_id)
+    })
 }
 
 pub fn hands_are_own(before: State, after: State, tx: Tx) -> Bool {

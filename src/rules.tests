@@ -27,6 +27,10 @@ fn plant() -> State {
   db.breakdowns.insert("today", stoppage)
   db.breakdowns.insert("ended", Breakdown { ..stoppage, end: fixed })
   db.log.insert(("today", "1"), anns_entry)
+  long_ago = End { ..fixed, at: Moment.epoch() - 61m }
+  db.breakdowns.insert("old", Breakdown { ..stoppage, fault_id: "leak", end: long_ago })
+  db.breakdowns.insert("recent", Breakdown { ..stoppage, fault_id: "leak", end: fixed })
+  db.attempts.insert(("old", "seal"), anns_failure)
   db.faults.insert("leak", jam)
   db.fixes.insert("seal", Fix { ..quick_fix, fault_id: "leak" })
   db.fixes.insert("wipe", quick_fix)
@@ -128,4 +132,12 @@ test "a fix that works ends its breakdown" {
 test "nobody picks up a fix for someone else" {
   expect broken_by("ann", db => db.hands.put(("today", "ann"), "wipe")) == ""
   expect broken_by("bo", db => db.hands.put(("today", "ann"), "wipe")).contains("someone else")
+}
+
+test "an ended breakdown's record only changes if it's reopened within an hour" {
+  reopened = Breakdown { ..stoppage, fault_id: "leak" }
+  expect broken_by("bo", db => db.attempts.remove(("today", "kick"))) == ""
+  expect broken_by("bo", db => db.breakdowns.put("recent", reopened)) == ""
+  expect broken_by("bo", db => db.breakdowns.put("old", reopened)).contains("within an hour")
+  expect broken_by("bo", db => db.attempts.remove(("old", "seal"))).contains("within an hour")
 }

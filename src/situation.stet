@@ -1,7 +1,8 @@
 // All that a breakdown's screen shows. It's one query, so that the parts always agree.
-import server/backend { User }
+import server/backend { Now, User }
 import ./access
 import ./account
+import ./corrections
 import ./faults { ListedFault }
 import ./hands
 import ./log
@@ -15,6 +16,8 @@ pub data Situation {
   fault: ListedFault,
   started_at: Moment,
   end: End?,
+  may_reopen: Bool,
+  corrections: Int,
   steps: List<Step>,
   warnings: List<Text>,
   in_hand: Untried?,  // This is the user's own. It's also among the remaining, unless it's retired.
@@ -26,7 +29,7 @@ pub data Situation {
 pub data Untried { fix: ShownFix, others_trying: List<Text> }
 pub data Tried { fix: ShownFix, worked: Bool, by: Text, at: Moment }
 
-export query of(user: User, db: State, id: Text) -> Situation {
+export query of(user: User, db: State, now: Now, id: Text) -> Situation {
   breakdown = access.breakdown(db, id)
   is_open = breakdown.end is none
 
@@ -43,6 +46,8 @@ export query of(user: User, db: State, id: Text) -> Situation {
     fault: faults.listed(breakdown.fault_id, access.fault(db, breakdown.fault_id)),
     started_at: breakdown.started_at,
     end: breakdown.end,
+    may_reopen: corrections.why_not_reopen(db, id, breakdown, now) is none,
+    corrections: breakdown.corrections,
     steps: steps_that_matter(db, ticked, remaining),
     warnings: ticks.warnings(db, ticked),
     in_hand: untried.first_where(it => it.fix.id == db.hands.get((id, user.id))),

@@ -121,6 +121,12 @@ pub State is saved_state.Stored {
     )
     proved require success_ends
 
+    past_stands = tx.keeps_rule(
+      "an ended breakdown's record only changes if it's reopened within an hour",
+      rules.the_past_stands(before, after, tx),
+    )
+    proved require past_stands
+
     own_hands = tx.keeps_rule(
       "nobody picks up or puts down a fix for someone else",
       rules.hands_are_own(before, after, tx),

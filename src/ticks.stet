@@ -65,6 +65,13 @@ export mutation untick(edit db: State, edit tx: Tx, breakdown_id: Text, preparat
   }
 }
 
+pub fn untick_all(edit db: State, edit tx: Tx, breakdown_id: Text) {
+  ticked = on(db, breakdown_id)
+  for step in db.preparations.filter(it => is_in_place(ticked, it.id)) {
+    save(edit db, edit tx, breakdown_id, step, is_in_place: false)
+  }
+}
+
 // A fix that has been tried shows that its preparations were done. But only a person's tick says
 // that a safety step is in place, or overrules someone's undo.
 pub fn tick_ordinary_steps(edit db: State, edit tx: Tx, breakdown_id: Text, steps: [Preparation]) {

@@ -3,6 +3,7 @@ import icons { Icon }
 import locale
 import widgets/toasts
 import ../../src/attempts
+import ../../src/corrections
 import ../../src/hands
 import ../../src/preparations { ListedPreparation }
 import ../../src/situation { Situation, Untried }
@@ -55,7 +56,8 @@ pub view InHand(now: Situation, held: Untried) {
 }
 
 fn record(now: Situation, fix_id: Text, worked: Bool) {
-  if await Server.attempts.record(now.id, fix_id, worked) is :already_counted(name) {
+  if await Server.attempts.record(now.id, fix_id, worked, now.corrections)
+      is :already_counted(name) {
     toasts.show("{name} had already recorded that, so it counts once.")
   }
 }
@@ -121,6 +123,16 @@ pub view AlreadyTried(now: Situation) {
             <span class="badge" class.success={it.worked} class.danger={not it.worked}>
               "{if it.worked { "Worked" } else { "Didn't work" }} for {it.by} at {locale.moment_time(it.at)}"
             </span>
+          }
+          if now.end is none {
+            <button
+              class="ghost"
+              aria-label="Take back {it.fix.details.title}"
+              on.click={await Server.corrections.take_back(now.id, it.fix.id, now.corrections)}
+            >
+              <Icon name={icons.undo_2}/>
+              "Take back"
+            </button>
           }
         </FixCard>
       }

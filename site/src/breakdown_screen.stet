@@ -4,6 +4,7 @@ import locale
 import widgets/dialog
 import widgets/menus
 import ../../src/breakdowns
+import ../../src/corrections
 import ../../src/preparations
 import ../../src/situation { Situation }
 import ./breakdown_fixes { AlreadyTried, InHand, Remaining }
@@ -65,6 +66,7 @@ view Banner(now: Situation) {
       }
     </p>
     if now.end is none { <CloseMenu now={now}/> }
+    if now.may_reopen { <ReopenButton now={now}/> }
   </header>
 }
 
@@ -72,9 +74,10 @@ view CloseMenu(now: Situation) {
   action close(is_false_alarm: Bool) {
     skip if running
 
+    corrections_seen = now.corrections
     detail = "It ends for everyone, and none of the listed fixes gets the credit."
     if await dialog.confirm("Close this breakdown?", detail, accept: "Close it") {
-      await Server.breakdowns.close(now.id, is_false_alarm)
+      await Server.breakdowns.close(now.id, is_false_alarm, corrections_seen)
     }
   }
 
@@ -83,4 +86,17 @@ view CloseMenu(now: Situation) {
     <menus.MenuItem on.click={close(false)}>"Fixed another way"</menus.MenuItem>
     <menus.MenuItem on.click={close(true)}>"False alarm"</menus.MenuItem>
   </menus.Menu>
+}
+
+view ReopenButton(now: Situation) {
+  fn reopen() {
+    corrections_seen = now.corrections
+    detail =
+      "If a fix seemed to work, it loses that success. Every preparation has to be ticked again."
+    if await dialog.confirm("Is the line still down?", detail, accept: "Reopen it") {
+      await Server.corrections.reopen(now.id, corrections_seen)
+    }
+  }
+
+  <button on.click={await reopen()}><Icon name={icons.undo_2}/>"It didn't hold"</button>
 }

@@ -1,0 +1,75 @@
+// Putting right a result that was recorded by mistake, or a fix that didn't hold. Anyone on the
+// crew may, since whoever recorded it may have gone home, and the log says who did.
+import calls
+import server/backend { Tx }
+import ./access
+import ./log
+import ./rows { Breakdown }
+import ./state { State }
+import ./ticks
+
+// After this, a line that stops again is a new breakdown, and the old one's record stands.
+pub const time_to_reopen = 1h
+
+// The fix goes back on the list, as if it hadn't been tried. Its preparations stay as they are.
+export mutation take_back(
+  edit db: State,
+  edit tx: Tx,
+  breakdown_id: Text,
+  fix_id: Text,
+  corrections_seen: Int,
+) {
+  breakdown = access.open_breakdown(db, breakdown_id)
+  fix = access.fix_for(db, breakdown, fix_id)
+  if not db.attempts.has((breakdown_id, fix_id)) { return }
+  check_none_since(breakdown, corrections_seen)
+  db.attempts.remove((breakdown_id, fix_id))
+  db.breakdowns.put(breakdown_id, Breakdown { ..breakdown, corrections: breakdown.corrections + 1 })
+  log.add(edit db, edit tx, breakdown_id, :taken_back(fix.details.title))
+}
+
+// The fix that seemed to work loses its success. The line may have run meanwhile, so every
+// preparation has to be ticked afresh.
+export mutation reopen(edit db: State, edit tx: Tx, id: Text, corrections_seen: Int) {
+  breakdown = access.breakdown(db, id)
+  if breakdown.end is none { return }
+  check_none_since(breakdown, corrections_seen)
+  if why_not_reopen(db, id, breakdown, tx.now) is some(reason) { fail calls.invalid(reason) }
+
+  db.breakdowns.put(id, Breakdown {
+    ..breakdown,
+    end: none,
+    corrections: breakdown.corrections + 1,
+  })
+
+  for (key, attempt) in db.attempts.all().under(id).to_list() {
+    if attempt.worked { db.attempts.remove((id, key.1)) }
+  }
+
+  log.add(edit db, edit tx, id, :reopened)
+  ticks.untick_all(edit db, edit tx, id)
+}
+
+pub fn why_not_reopen(db: State, id: Str, breakdown: Breakdown, now: Moment) -> Str? {
+  end = breakdown.end else return "This breakdown hasn't ended."
+  if now - end.at > time_to_reopen {
+    return "It ended over an hour ago, so start a new breakdown."
+  }
+
+  if db.breakdowns.all_with_key(it => it.fault, breakdown.fault_id).after(Text(id)).count() > 0 {
+    return "This fault has had another breakdown since."
+  }
+
+  if db.faults.get(breakdown.fault_id)?.is_retired == true {
+    return "A lead has retired this fault."
+  }
+
+  none
+}
+
+// A press that was held up on the way mustn't undo a correction that its sender never saw.
+pub fn check_none_since(breakdown: Breakdown, corrections_seen: Int) {
+  if breakdown.corrections != corrections_seen {
+    fail calls.invalid("Someone has just corrected this breakdown. Look at its log, and try again.")
+  }
+}

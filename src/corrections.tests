@@ -1,0 +1,88 @@
+import test_tabs { css }
+import server/scenarios { wait }
+import ./attempts
+import ./breakdowns
+import ./faults
+import ./main { play }
+import ./plant { set_up }
+
+with scenarios
+
+test "a failure that's taken back leaves no mark on the fix's record" with test_tabs {
+  play(() => {
+    plant = set_up()
+    id = plant.start()
+    _ = plant.ann.send(Server.attempts.record(id, plant.wipe, false))
+    tab = plant.bo.open_tab("/breakdowns/{id}")
+    tab.click("Take back Wipe sensor")
+    expect plant.record(plant.wipe) == (0, 0) and plant.order(id)[0] == "Wipe sensor 5"
+    expect tab.texts(css(".log span")).last() == "Took back the result: Wipe sensor"
+    tab.click("Try Wipe sensor")
+    tab.click("It worked")
+    expect plant.record(plant.wipe) == (1, 0)
+  })
+}
+
+test "a fix that didn't hold loses its success, and nothing is taken to be in place"
+    with test_tabs {
+  play(() => {
+    plant = set_up()
+    id = plant.start()
+    plant.open_up(id)
+    _ = plant.ann.send(Server.attempts.record(id, plant.clear, false))
+    _ = plant.ann.send(Server.attempts.record(id, plant.belt, true))
+    wait(59m)
+    tab = plant.bo.open_tab("/breakdowns/{id}")
+    expect not tab.is_visible("Take back")
+    tab.click("It didn't hold")
+    tab.click("Reopen it")
+    expect plant.record(plant.belt) == (0, 0) and plant.record(plant.clear) == (0, 1)
+    expect plant.in_place(id).is_empty()
+    expect plant.order(id) == ["Wipe sensor 8", "Reset drive 12", "Tighten belt 13"]
+    expect tab.texts(css(".clock span")) == ["Down for", "59 min"]
+
+    tab.click("Close as")
+    tab.click("False alarm")
+    tab.click("Close it")
+    expect plant.look(id).end?.outcome == :false_alarm
+  })
+}
+
+test "a breakdown's record stands after an hour, another breakdown or the fault's retirement" {
+  play(() => {
+    plant = set_up()
+    id = plant.start()
+    _ = plant.ann.send(Server.attempts.record(id, plant.wipe, true))
+    reason = each("over an hour ago", "another breakdown", "retired")
+    match reason {
+      "over an hour ago" => wait(61m)
+      "another breakdown" => _ = plant.start()
+      else => plant.lee.send(Server.faults.set_retired(plant.jam, true))
+    }
+
+    expect not plant.look(id).may_reopen
+    expect plant.lee.send(Server.corrections.reopen(id, 0)) fails e and e.message.contains(reason)
+    expect plant.lee.send(Server.corrections.take_back(id, plant.wipe, 0)) fails e
+      and e.message.contains("ended")
+    expect plant.record(plant.wipe) == (1, 0)
+  })
+}
+
+test "a press that arrives late doesn't undo a correction" {
+  play(() => {
+    plant = set_up()
+    (id, stale) = (plant.start(), "just corrected")
+    _ = plant.ann.send(Server.attempts.record(id, plant.wipe, true))
+    plant.ann.send(Server.corrections.reopen(id, 0))
+    expect plant.bo.send(Server.attempts.record(id, plant.wipe, true, 0)) fails e
+      and e.message.contains(stale)
+    expect plant.bo.send(Server.breakdowns.close(id, true, 0)) fails e and e.message.contains(stale)
+
+    _ = plant.ann.send(Server.attempts.record(id, plant.wipe, false, 1))
+    expect plant.bo.send(Server.corrections.take_back(id, plant.wipe, 0)) fails e
+      and e.message.contains(stale)
+    _ = plant.ann.send(Server.attempts.record(id, plant.reset, true, 1))
+    expect plant.bo.send(Server.corrections.reopen(id, 0)) fails e and e.message.contains(stale)
+    expect plant.record(plant.wipe) == (0, 1) and plant.record(plant.reset) == (1, 0)
+  })
+}
