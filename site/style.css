@@ -166,3 +166,17 @@ aside .step-list { font-size: .9rem }
 .results > .failed:enabled { color: var(--destructive); background: var(--destructive-soft); border: 1px solid }
 .results > .worked:enabled { color: var(--card); background: var(--success) }
 .words > .badge { margin-top: .4rem; white-space: normal }
+
+/* History */
+
+.below { display: block }
+.costs { display: grid; gap: .6rem; padding: 0; list-style: none }
+.costs > li { display: grid; grid-template-columns: minmax(0, 2fr) minmax(0, 3fr) 6.5rem; align-items: center; gap: .25rem 1rem; margin: 0 }
+.costs a { color: inherit; font-weight: 600; text-decoration: none }
+.costs a:hover { text-decoration: underline }
+.costs .bar { min-width: 2px; height: 1.25rem; border-radius: 4px; background: var(--primary) }
+.costs .minutes { text-align: end }
+@media (width < 40rem) {
+  .costs > li { grid-template-columns: minmax(0, 1fr) 6.5rem }
+  .costs > li > :first-child { grid-column: 1 / -1 }
+}

@@ -20,6 +20,7 @@ test "each route keeps users apart" with scenarios {
     :shared("/_calls/breakdowns/*"),
     :shared("/_calls/corrections/*"),
     :shared("/_calls/hands/*"),
+    :shared("/_calls/history/*"),
     :shared("/_calls/log/*"),
     :shared("/_calls/situation/*"),
     :shared("/_calls/ticks/*"),

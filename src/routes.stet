@@ -9,6 +9,7 @@ import ./corrections
 import ./faults
 import ./fixes
 import ./hands
+import ./history
 import ./log
 import ./people
 import ./preparations
@@ -33,6 +34,7 @@ pub fn add(edit router: backend.Router) {
   faults.add_routes(edit router)
   fixes.add_routes(edit router)
   hands.add_routes(edit router)
+  history.add_routes(edit router)
   log.add_routes(edit router)
   people.add_routes(edit router)
   preparations.add_routes(edit router)

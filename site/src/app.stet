@@ -7,6 +7,7 @@ import ./account_screen
 import ./board_screen
 import ./breakdown_screen
 import ./fault_screen
+import ./history_screen
 import ./people_screen
 import ./preparations_screen
 import ./reset_screens

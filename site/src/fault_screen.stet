@@ -70,6 +70,7 @@ view Fixes(fault: ListedFault, posted: FaultFixes, listed: [ListedPreparation]) 
   <section>
     <header>
       <h2>"Fixes, best bet first"</h2>
+      <a class="button ghost" href="/history?filter=fault:{fault.id}#past">"Past breakdowns"</a>
       if not fault.is_retired {
         <button on.click={@is_posting = true}><Icon name={icons.plus}/>"Post a fix"</button>
       }

@@ -52,6 +52,10 @@ pub view Shell(children: view()) in Layout {
           <Icon name={icons.factory}/>
           "Board"
         </a>
+        <a href="/history" aria-current={if @section == "history" { "page" }}>
+          <Icon name={icons.history}/>
+          "History"
+        </a>
         <a href="/preparations" aria-current={if @section == "preparations" { "page" }}>
           <Icon name={icons.shield_check}/>
           "Preparations"
