@@ -2,6 +2,7 @@
 import test_tabs { BrowserTab, css }
 import server/scenarios { becomes_true, wait }
 import ./attempts
+import ./breakdowns
 import ./fixes
 import ./main { play }
 import ./plant { set_up }
@@ -101,5 +102,46 @@ test "a fix can't be picked up from a screen that hasn't seen it fail" {
     _ = plant.ann.send(Server.attempts.record(id, plant.wipe, false))
     expect plant.bo.send(Server.hands.pick_up(id, plant.wipe)) fails e
       and e.message.contains("just tried")
+  })
+}
+
+test "someone who has a fix in hand is warned when a colleague puts the power back on" {
+  play(() => {
+    plant = set_up()
+    id = plant.start()
+    tab = plant.ann.open_tab("/breakdowns/{id}")
+    tab.click("Try Clear chute")
+    expect tab.count(css(".alert")) == 0
+    plant.open_up(id)
+    plant.bo.send(Server.ticks.untick(id, plant.power))
+    warning = "“Cut power” has been undone. Keep clear until it's back in place."
+    expect becomes_true(5s, () => tab.texts(css(".in-hand .alert")) == [warning])
+    expect tab.is_enabled("Didn't work")
+  })
+}
+
+test "a slip of the finger is taken back from its notice" {
+  play(() => {
+    plant = set_up()
+    tab = plant.ann.open_tab("/breakdowns/{plant.start()}")
+    tab.click("Try Reset drive")
+    tab.click("Didn't work")
+    tab.click(css(".toast button", text: "Take back"))
+    expect plant.record(plant.reset) == (0, 0) and tab.texts(css(".in-hand h3")) == ["Reset drive"]
+  })
+}
+
+test "a breakdown that was fixed another way asks for that fix, which starts with no record" {
+  play(() => {
+    plant = set_up()
+    id = plant.start()
+    plant.ann.send(Server.breakdowns.close(id, false))
+    tab = plant.ann.open_tab("/breakdowns/{id}")
+    tab.click("Post a fix")
+    tab.type("The fix", "Turn the air on")
+    tab.type("Minutes of work", "1")
+    tab.click("Post")
+    tab.click("Carton jam")
+    expect tab.texts(css(".first h3, .first dd")) == ["Turn the air on", "50%", "1", "50.0%"]
   })
 }

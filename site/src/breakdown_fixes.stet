@@ -34,6 +34,12 @@ pub view InHand(now: Situation, held: Untried) {
         "This fix has been retired since you picked it up. Ask why before you go on."
       </p>
     }
+    for step in held.fix.steps
+        if step.is_safety_step and step.revision > 0 and step.in_place is none {
+      <p class="alert danger" role="alert">
+        "“{step.name}” has been undone. Keep clear until it's back in place."
+      </p>
+    }
     <FixSheet breakdown_id={now.id} fix={held.fix}/>
     <div class="results">
       <button
@@ -56,9 +62,19 @@ pub view InHand(now: Situation, held: Untried) {
 }
 
 fn record(now: Situation, fix_id: Text, worked: Bool) {
-  if await Server.attempts.record(now.id, fix_id, worked, now.corrections)
-      is :already_counted(name) {
-    toasts.show("{name} had already recorded that, so it counts once.")
+  (breakdown_id, corrections_seen) = (copy now.id, now.corrections)
+  match await Server.attempts.record(breakdown_id, fix_id, worked, corrections_seen) {
+    :already_counted(name) => toasts.show("{name} had already recorded that, so it counts once.")
+    :counted => if not worked { offer_take_back(breakdown_id, fix_id, corrections_seen) }
+  }
+}
+
+// The fix has just moved to the foot of a long list, which is a long way to go after a slip.
+action offer_take_back(breakdown_id: Text, fix_id: Text, corrections_seen: Int) {
+  restart if running
+
+  if await toasts.show_with_button("Recorded that it didn't work.", "Take back") {
+    await Server.corrections.take_back(breakdown_id, fix_id, corrections_seen)
   }
 }
 
@@ -138,4 +154,19 @@ pub view AlreadyTried(now: Situation) {
       }
     </ol>
   </section>
+}
+
+// The best time to write a new fix down is just after it has worked.
+pub view ShareWhatWorked(now: Situation, listed: [ListedPreparation]) {
+  var is_posting = false
+
+  <div class="card row">
+    <p class="words">
+      "None of the listed fixes did it. Post what did, so that it's on the list next time."
+    </p>
+    <button class="primary" on.click={@is_posting = true}>"Post a fix"</button>
+  </div>
+  if @is_posting {
+    <NewFix fault={now.fault} listed={listed} on.close={@is_posting = false}/>
+  }
 }

@@ -7,7 +7,7 @@ import ../../src/breakdowns
 import ../../src/corrections
 import ../../src/preparations
 import ../../src/situation { Situation }
-import ./breakdown_fixes { AlreadyTried, InHand, Remaining }
+import ./breakdown_fixes { AlreadyTried, InHand, Remaining, ShareWhatWorked }
 import ./breakdown_log { BreakdownLog }
 import ./downtime { RunningTime, length_text }
 import ./layout { Shell }
@@ -26,6 +26,9 @@ view BreakdownScreen(id: Text) at "/breakdowns/{id}" in Shell {
     <div class="stack">
       if @now.in_hand is some(held) { <InHand now={@now} held={held} key={held.fix.id}/> }
       if @now.end is none { <Remaining now={@now} listed={@listed}/> }
+      if @now.end?.outcome == :fixed_another_way and not @now.fault.is_retired {
+        <ShareWhatWorked now={@now} listed={@listed}/>
+      }
       if @now.end is not none or not @now.tried.is_empty() { <AlreadyTried now={@now}/> }
     </div>
     <aside class="stack">

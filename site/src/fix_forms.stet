@@ -1,6 +1,7 @@
 // The forms that post a fix and edit one.
 import editing { Draft }
 import locale
+import widgets/toasts
 import ../../src/faults { ListedFault }
 import ../../src/fixes { FixDetails }
 import ../../src/offers { ShownFix }
@@ -17,6 +18,7 @@ pub view NewFix(fault: ListedFault, listed: [ListedPreparation], on.close) {
       key={fault.id}
       on.submit={
         _ = await Server.fixes.post(fault.id, form)
+        toasts.show("Your fix is on the list.", kind: :success)
         on.close()
       }
     >
