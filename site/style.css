@@ -7,7 +7,9 @@
 :root { --font-size: 16px; --spacing: 4.25px; --radius: 8px; --hazard: #f5c211 }
 
 .doorway { display: grid; grid-template-columns: 1fr 1fr; min-height: 100dvh }
-.doorway > main { align-self: center; width: min(100%, 28rem); margin-inline: auto; padding: 1.5rem }
+.doorway > main {
+  align-self: center; width: min(100%, 28rem); margin-inline: auto; padding: 1.5rem;
+}
 .doorway > aside {
   display: grid; align-content: center; gap: 1rem; padding: clamp(1.5rem, 6vw, 5rem);
   color: #fff; background: #14325c; font-size: 1.15rem;
@@ -51,64 +53,97 @@ fieldset[name=code] { display: contents }
 
 .picker { display: grid; gap: .25rem }
 .picker > p { margin: 0 0 .25rem; font-size: .875rem }
-.picker > label { display: flex; align-items: center; gap: .6rem; padding: .35rem .6rem; border-radius: var(--radius) }
+.picker > label {
+  display: flex; align-items: center; gap: .6rem; padding: .35rem .6rem;
+  border-radius: var(--radius);
+}
 .picker > label:has(:checked) { background: var(--selected) }
 .picker input { align-self: center; margin-block: 0 }
 .picker .end { margin-inline-start: auto; white-space: nowrap }
 
-.preparation { display: flex; flex: 1; flex-wrap: wrap; align-items: center; gap: .5rem 1rem; padding-block: .35rem }
+.preparation {
+  display: flex; flex: 1; flex-wrap: wrap; align-items: center; gap: .5rem 1rem;
+  padding-block: .35rem;
+}
 .preparation > .row { --gap: 0 }
 .needs { font-size: .875rem; color: var(--primary-text) }
 
 /* The board */
 
-.machine { font-size: .8rem; font-weight: 600; letter-spacing: .04em; text-transform: uppercase; color: var(--primary-text) }
-.search { max-width: 32rem }
-.tiles { display: grid; grid-template-columns: repeat(auto-fill, minmax(min(100%, 19rem), 1fr)); gap: 1rem; padding: 0; list-style: none }
+.machine {
+  font-size: .8rem; font-weight: 600; letter-spacing: .04em; text-transform: uppercase;
+  color: var(--primary-text);
+}
+.search { width: 100%; max-width: 32rem; min-height: 2.75rem }
+.stopped { margin-bottom: 2.5rem }
+.tiles {
+  display: grid; grid-template-columns: repeat(auto-fill, minmax(min(100%, 19rem), 1fr)); gap: 1rem;
+  padding: 0; list-style: none;
+}
 .tiles > li { margin: 0 }
-.tile { display: flex; flex-direction: column; gap: .25rem; height: 100%; color: inherit; text-decoration: none; overflow-wrap: anywhere }
+.tile {
+  display: flex; flex-direction: column; gap: .25rem; height: 100%; color: inherit;
+  text-decoration: none; overflow-wrap: anywhere;
+}
 .tile:hover { border-color: var(--primary) }
 .tile > strong { font-size: 1.125rem }
-.symptoms { display: -webkit-box; -webkit-box-orient: vertical; -webkit-line-clamp: 2; overflow: hidden; font-size: .9rem }
+.symptoms {
+  display: -webkit-box; -webkit-box-orient: vertical; -webkit-line-clamp: 2; overflow: hidden;
+  font-size: .9rem;
+}
 .getting-started { display: grid; gap: .5rem }
 
 /* Fixes */
 
 .fixes { display: grid; gap: .6rem; padding: 0; list-style: none; container-type: inline-size }
 .fix {
-  display: flex; align-items: center; gap: .75rem 1rem; margin: 0; padding: .9rem 1rem;
-  border: 1px solid var(--border); border-radius: calc(var(--radius) * 1.5); background: var(--card);
+  display: flex; flex-wrap: wrap; align-items: center; gap: .6rem 1rem; margin: 0;
+  padding: .8rem 1rem;
+  border: 1px solid var(--border); border-radius: calc(var(--radius) * 1.5);
+  background: var(--card);
 }
-.fix.first { border-color: var(--primary); box-shadow: 0 0 0 1px var(--primary) }
+.fix.first:not(.in-hand + * *) {
+  border-color: var(--primary); box-shadow: 0 0 0 1px var(--primary);
+}
 .fix h3 { margin: 0; font-size: 1.1rem }
-.fix .record { font-size: .85rem }
+.words > .record { font-size: .85rem }
 .fix > .actions { --gap: .25rem; flex-wrap: nowrap; justify-content: end }
 .fix > .actions:empty { display: none }
 /* This takes up room even when it's empty, so that the figures of every row line up. */
 .fix-menu { width: 2.5rem }
 .place {
-  display: grid; place-items: center; flex: none; width: 2.25rem; height: 2.25rem; border-radius: 50%;
+  display: grid; place-items: center; flex: none; width: 2.25rem; height: 2.25rem;
+  border-radius: 50%;
   font-weight: 700; background: var(--secondary);
 }
 .first > .place { color: var(--primary-foreground); background: var(--primary) }
 
-.steps { display: flex; flex-wrap: wrap; gap: .35rem; margin: 0 0 .5rem; padding: 0; list-style: none }
-.step { display: flex; align-items: center; gap: .4rem; margin: 0; padding: .15rem .55rem .15rem .15rem; border-radius: 8px; font-size: .85rem; background: var(--secondary) }
+.steps {
+  display: flex; flex: 100%; flex-wrap: wrap; gap: .35rem; margin: 0; padding: 0; list-style: none;
+}
+.step {
+  display: flex; align-items: center; gap: .4rem; margin: 0; padding: .15rem .55rem .15rem .15rem;
+  border-radius: 8px; font-size: .85rem; background: var(--secondary);
+}
 .step.safety { font-weight: 600; background: var(--warning-soft) }
 .step > .step-icon { width: 1.4rem; height: 1.4rem }
-.step > .minutes { display: flex; align-items: center; gap: .15rem; font-weight: 400; color: var(--muted-foreground) }
+.step > .minutes {
+  display: flex; align-items: center; gap: .15rem; font-weight: 400; color: var(--muted-foreground);
+}
 .step.in-place { background: var(--success-soft) }
 .step.in-place > .minutes { color: var(--success) }
 
 .odds { display: flex; flex: none; gap: .25rem; margin: 0; text-align: center }
-.odds > div { display: flex; flex-direction: column-reverse; gap: 0; width: 4.4rem; padding-block: .3rem; border-radius: var(--radius) }
+.odds > div {
+  display: flex; flex-direction: column-reverse; gap: 0; width: 4.4rem; padding-block: .3rem;
+  border-radius: var(--radius);
+}
 .odds dt { font-size: .72rem; font-weight: 400; color: var(--muted-foreground) }
 .odds dd { margin: 0; font-size: 1.15rem; font-weight: 600; font-variant-numeric: tabular-nums }
 .odds > .score { color: var(--primary-text); background: var(--selected) }
 .how { max-width: 44rem; font-size: .9rem }
 
-@container (width < 44rem) {
-  .fix { flex-wrap: wrap }
+@container (width < 40rem) {
   .fix > .place { align-self: start }
   .fix > .words { flex-basis: calc(100% - 3.5rem) }
   .fix > .actions { margin-inline-start: auto }
@@ -117,7 +152,10 @@ fieldset[name=code] { display: contents }
 
 /* A breakdown */
 
-.banner { display: flex; flex-wrap: wrap; align-items: center; gap: .75rem 1.5rem; padding: 1rem 1.25rem; border-radius: calc(var(--radius) * 1.5); background: var(--success-soft); --tone: var(--success) }
+.banner {
+  display: flex; flex-wrap: wrap; align-items: center; gap: .75rem 1.5rem; padding: 1rem 1.25rem;
+  border-radius: calc(var(--radius) * 1.5); background: var(--success-soft); --tone: var(--success);
+}
 .banner.down, .tile.down { background: var(--destructive-soft); --tone: var(--destructive) }
 .banner > hgroup { flex: 1 1 20rem; min-width: 0; overflow-wrap: anywhere }
 .banner h1 a { color: inherit; text-decoration: none }
@@ -128,42 +166,70 @@ fieldset[name=code] { display: contents }
 .tile.down { border-color: var(--destructive) }
 .tile > .clock { margin-top: auto; padding-top: .5rem }
 
-.workspace { display: grid; grid-template-columns: minmax(0, 1fr) 20rem; align-items: start; gap: 1.5rem }
+.workspace {
+  display: grid; grid-template-columns: minmax(0, 1fr) 22.5rem; align-items: start; gap: 1.5rem;
+}
 .workspace section:not(.card) { margin: 0; padding: 0; border: 0 }
 .workspace section { --gap: .6rem }
 .workspace h2 { margin: 0 }
-@media (width < 60rem) {
+.workspace section[id] { scroll-margin-top: 5rem }
+.workspace section > header { margin: 0 }
+.workspace header > h2 { flex: none; margin-inline-end: 0 }
+
+/* With one column, the steps and the log come below a long list, so they get links. */
+.jumps { display: none }
+@media (width < 64rem) {
   .workspace { grid-template-columns: minmax(0, 1fr) }
+  .jumps { display: flex }
 }
 
 .log { margin: 0; padding: 0; list-style: none; font-size: .9rem }
-.log > li { position: relative; display: grid; margin: 0 0 0 .3rem; padding: 0 0 .7rem 1rem; border-inline-start: 2px solid var(--border) }
+.log > li {
+  position: relative; display: grid; margin: 0 0 0 .3rem; padding: 0 0 .7rem 1rem;
+  border-inline-start: 2px solid var(--border);
+}
 .log > li:last-child { border-color: transparent; padding-bottom: 0 }
-.log > li::before { content: ""; position: absolute; inset-inline-start: -6px; top: .35rem; width: 10px; height: 10px; border-radius: 50%; background: var(--input) }
+.log > li::before {
+  content: ""; position: absolute; inset-inline-start: -6px; top: .35rem; width: 10px; height: 10px;
+  border-radius: 50%; background: var(--input);
+}
 .log > .note::before { background: var(--primary) }
 .log > .note > span { font-style: italic }
 .note-form > div { flex: 1 1 10rem }
 
 .step-list { display: grid; gap: .35rem; margin: 0; padding: 0; list-style: none }
-.step-list > li { display: flex; align-items: center; gap: .7rem; margin: 0; padding: .4rem .5rem; border-radius: var(--radius); background: var(--muted) }
+.step-list > li {
+  display: flex; align-items: center; gap: .7rem; margin: 0; padding: .4rem .5rem;
+  border-radius: var(--radius); background: var(--muted);
+}
 .step-list > .in-place { background: var(--success-soft) }
 .step-list .words { display: grid; flex-basis: 0 }
-.step-list .title { display: flex; align-items: start; gap: .4rem; font-weight: 600; line-height: 1.3 }
+.step-list .title {
+  display: flex; align-items: start; gap: .4rem; font-weight: 600; line-height: 1.3;
+}
 .step-list .step-icon { width: 1.3rem; height: 1.3rem; font-size: .8rem }
 .tick {
   display: grid; place-items: center; flex: none; width: 2.75rem; height: 2.75rem;
-  border: 2px solid var(--input); border-radius: var(--radius); background: var(--card); font-size: 1.3rem;
+  border: 2px solid var(--input); border-radius: var(--radius); background: var(--card);
+  font-size: 1.3rem;
 }
 button.tick:hover { border-color: var(--primary) }
 .in-place > .tick { color: var(--card); border-color: var(--success); background: var(--success) }
 aside .step-list { font-size: .9rem }
+.step-list small, .log small { font-size: .8rem }
+@media (width < 40rem) {
+  .workspace .card { padding: .75rem }
+  .step-list .prose { font-size: .9rem }
+}
 
-.workspace .in-hand { --gap: .9rem; border: 2px solid var(--primary); outline: none; scroll-margin-top: 5rem }
+.workspace .in-hand { --gap: .9rem; border: 2px solid var(--primary); outline: none }
 .in-hand > .words { flex: none }
 .in-hand h3 { margin: 0; font-size: 1.5rem }
 .results { display: grid; grid-template-columns: 1fr 1fr; gap: .75rem }
 .results > button { min-height: 3.5rem; font-size: 1.1rem }
-.results > .failed:enabled { color: var(--destructive); background: var(--destructive-soft); border: 1px solid }
+.results > .failed:enabled {
+  color: var(--destructive); background: var(--destructive-soft); border: 1px solid;
+}
 .results > .worked:enabled { color: var(--card); background: var(--success) }
 .words > .badge { margin-top: .4rem; white-space: normal }
 
@@ -171,7 +237,10 @@ aside .step-list { font-size: .9rem }
 
 .below { display: block }
 .costs { display: grid; gap: .6rem; padding: 0; list-style: none }
-.costs > li { display: grid; grid-template-columns: minmax(0, 2fr) minmax(0, 3fr) 6.5rem; align-items: center; gap: .25rem 1rem; margin: 0 }
+.costs > li {
+  display: grid; grid-template-columns: minmax(0, 2fr) minmax(0, 3fr) 6.5rem; align-items: center;
+  gap: .25rem 1rem; margin: 0;
+}
 .costs a { color: inherit; font-weight: 600; text-decoration: none }
 .costs a:hover { text-decoration: underline }
 .costs .bar { min-width: 2px; height: 1.25rem; border-radius: 4px; background: var(--primary) }

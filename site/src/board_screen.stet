@@ -33,15 +33,13 @@ view BoardScreen(edit search: Text = "") at "/" in Shell {
   if @known.is_empty() {
     <GettingStarted is_lead={@is_lead}/>
   } else {
-    <div class="input search">
-      <Icon name={icons.search}/>
-      <input
-        type="search"
-        aria-label="Search the faults"
-        placeholder="Machine, fault or alarm code"
-        value={edit @search}
-      />
-    </div>
+    <input
+      class="search"
+      type="search"
+      aria-label="Search the faults"
+      placeholder="Machine, fault or alarm code"
+      value={edit @search}
+    />
     if @found.is_empty() {
       <p class="empty">"No fault matches that. Try fewer words, or ask a lead to list it."</p>
     }
@@ -65,7 +63,7 @@ fn matches(fault: ListedFault, search: Str) -> Bool {
 
 view StoppedNow(stopped: [Stopped]) {
   <h2>"Stopped now"</h2>
-  <ul class="tiles">
+  <ul class="tiles stopped">
     for breakdown in stopped {
       <li>
         <a class="card tile down" href="/breakdowns/{breakdown.id}">

@@ -95,7 +95,7 @@ pub view Remaining(now: Situation, listed: [ListedPreparation]) {
       <h2>
         {if now.in_hand is none and now.tried.is_empty() { "Try first" } else { "Try next" }}
       </h2>
-      <span class="muted">"{@waiting.size} left"</span>
+      <span class="badge">"{@waiting.size} left"</span>
       <button class="ghost end" on.click={@is_posting = true}>
         <Icon name={icons.plus}/>"Post a fix"
       </button>

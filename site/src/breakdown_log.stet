@@ -3,7 +3,7 @@ import locale
 import ../../src/log { Line }
 
 pub view BreakdownLog(id: Text, lines: [Line]) {
-  <section class="card stack">
+  <section id="log" class="card stack">
     <h2>"Log"</h2>
     <ol class="log">
       for line in lines {

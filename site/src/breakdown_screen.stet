@@ -22,6 +22,16 @@ view BreakdownScreen(id: Text) at "/breakdowns/{id}" in Shell {
   for warning in @now.warnings {
     <p class="alert danger" role="alert"><Icon name={icons.triangle_alert}/>{warning}</p>
   }
+  if @now.end is none {
+    <nav class="row jumps" aria-label="On this screen">
+      if not @now.steps.is_empty() {
+        <a class="button" href="#in-place">
+          "What's in place ({@now.steps.count(it => it.in_place is not none)})"
+        </a>
+      }
+      <a class="button" href="#log">"Log"</a>
+    </nav>
+  }
   <div class="workspace">
     <div class="stack">
       if @now.in_hand is some(held) { <InHand now={@now} held={held} key={held.fix.id}/> }
@@ -33,7 +43,7 @@ view BreakdownScreen(id: Text) at "/breakdowns/{id}" in Shell {
     </div>
     <aside class="stack">
       if not @now.steps.is_empty() {
-        <section class="card stack">
+        <section id="in-place" class="card stack">
           <h2>"What's in place"</h2>
           <StepList breakdown_id={id} steps={@now.steps}/>
           <small class="muted">

@@ -9,13 +9,13 @@ import ./step_list { StepList }
 // `place` is its position in the order, if it's in the running. `children` are its buttons.
 pub view FixCard(fix: ShownFix, place: Int? = none, remark: view(), children: view()) {
   <li class="fix" class.first={place == 1}>
+    if not fix.steps.is_empty() {
+      <ol class="steps" aria-label="Before this fix">
+        for step in fix.steps { <StepChip step={step}/> }
+      </ol>
+    }
     if place is some(number) { <span class="place">"{number}"</span> }
     <div class="words">
-      if not fix.steps.is_empty() {
-        <ol class="steps" aria-label="Before this fix">
-          for step in fix.steps { <StepChip step={step}/> }
-        </ol>
-      }
       <FixWords fix={fix}/>
       remark()
     </div>

@@ -1,4 +1,5 @@
 // The leads' list of accounts. For anyone else the query is refused, and they get the error page.
+import avatar { Avatar }
 import ../../src/account
 import ../../src/people { Person }
 import ../../src/roles { Role }
@@ -40,12 +41,14 @@ view PeopleScreen() at "/people" in Shell {
 
 view PersonRow(person: Person, is_admin: Bool) {
   <li tabindex="-1">
+    <Avatar name={person.name}/>
     <div>
-      "{person.name} ({person.email})"
-      <small>
-        {person.role.name}
-        if person.is_invited { ", invited" }
-      </small>
+      <strong>{person.name}</strong>
+      " "
+      <span class="badge" class.primary={person.role is not :technician}>{person.role.name}</span>
+      if person.is_invited { " " <span class="badge warning">"invited"</span> }
+      if person.is_disabled { " " <span class="badge danger">"disabled"</span> }
+      <small>{person.email}</small>
     </div>
     if person.may_change {
       for role in Role.all.filter(it => is_admin and it != person.role) key role {
