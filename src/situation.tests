@@ -145,3 +145,20 @@ test "a breakdown that was fixed another way asks for that fix, which starts wit
     expect tab.texts(css(".first h3, .first dd")) == ["Turn the air on", "50%", "1", "50.0%"]
   })
 }
+
+test "a screen that has lost the server says that it may be out of date, and then catches up" {
+  play(() => {
+    plant = set_up()
+    id = plant.start()
+    plant.open_up(id)
+    tab = plant.ann.open_tab("/breakdowns/{id}")
+    tab.set_network(:offline)
+    wait(1s)
+    plant.bo.send(Server.ticks.untick(id, plant.guard))
+    wait(45s)
+    expect tab.has_text(css(".alert"), "out of date")
+    tab.set_network(:ok)
+    expect becomes_true(1m, () => tab.count(css(".step-list .in-place")) == 1)
+    expect tab.count(css(".alert")) == 0
+  })
+}

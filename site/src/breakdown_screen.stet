@@ -1,6 +1,7 @@
 // One breakdown, which everyone who is working on it sees at once.
 import icons { Icon }
 import locale
+import notices
 import widgets/dialog
 import widgets/menus
 import ../../src/breakdowns
@@ -19,6 +20,12 @@ view BreakdownScreen(id: Text) at "/breakdowns/{id}" in Shell {
 
   <title>{@now.fault.details.title}</title>
   <Banner now={@now}/>
+  if @now.end is none and notices.all.any(notice => notice.kind is :out_of_date) {
+    <p class="alert danger" role="alert">
+      <Icon name={icons.wifi_off}/>
+      "This screen is out of date. A step that it shows as in place may have been undone."
+    </p>
+  }
   for warning in @now.warnings {
     <p class="alert danger" role="alert"><Icon name={icons.triangle_alert}/>{warning}</p>
   }
