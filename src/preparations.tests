@@ -1,5 +1,5 @@
 import test_tabs { css }
-import server/scenarios { TestClient, anonymous }
+import server/scenarios { TestClient, anonymous, becomes_true }
 import ./account { joined }
 import ./main { play }
 import ./people { invited }
@@ -50,6 +50,21 @@ test "a lead adds, edits and retires preparations, and a technician reads them" 
     expect reader.texts(css(".needs")) == ["Only after: Cut power"]
     expect reader.count(css(".step-icon.safety")) == 1 and reader.is_visible("Retired")
     expect reader.count(css("main button")) == 0
+  })
+}
+
+test "a lead moves a preparation on the page, and one that can't move goes back" with test_tabs {
+  play(() => {
+    (lee, _) = invited("lee", :lead)
+    _ = list_three(lee)
+    tab = lee.open_tab("/preparations")
+    for (row, keys) in [(3, "space up space"), (1, "space down down space")] {
+      tab.focus(css("li:nth-child({row}) > button"))
+      for key in keys.split(' ') { tab.press(key) }
+    }
+
+    expect becomes_true(5s, () => tab.has_text(css("body"), "so it has to come after that."))
+    expect tab.texts(css(".preparation strong")) == ["Cut power", "Fetch ladder", "Remove guard"]
   })
 }
 
