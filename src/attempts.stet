@@ -32,6 +32,13 @@ export mutation record(
   // The fixes that weren't tried get neither a success nor a failure.
   claim db.attempts.differs_only_at((old db).attempts, (breakdown_id, fix_id))
 
+  // The board never comes to say that the power is cut just because a fix was recorded.
+  claim every step in db.preparations {
+    if step.details.is_safety_step {
+      db.ticks.row((breakdown_id, step.id)) == (old db).ticks.row((breakdown_id, step.id))
+    }
+  }
+
   fix = access.fix_for(db, access.breakdown(db, breakdown_id), fix_id)
   if db.attempts.get((breakdown_id, fix_id)) is some(earlier) {
     check_agrees(db, earlier, worked)

@@ -4,6 +4,7 @@ import server/backend { User }
 import ./access
 import ./account
 import ./attempts
+import ./checklist
 import ./ranking { Candidate, Offer }
 import ./rows { Fault, Fix, FixDetails }
 import ./state { State }
@@ -38,6 +39,8 @@ fn offer(db: State, fault: Fault, id: Str, fix: Fix, in_place: [Text]) -> Offer 
       result.steps.has(step)
     }
   }
+
+  claim checklist.needs_come_first(result.steps)
 
   ranking.offer(db.preparations, in_place, Candidate {
     id,

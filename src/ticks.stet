@@ -54,6 +54,10 @@ export mutation tick(
 // Nothing stands in the way of this, since the board mustn't go on saying that the power is cut
 // when it isn't.
 export mutation untick(edit db: State, edit tx: Tx, breakdown_id: Text, preparation_id: Text) {
+  claim succeeds
+    == (db.breakdowns.row(breakdown_id) is some(breakdown)
+      and breakdown.end is none
+      and checklist.has_id(db.preparations, preparation_id))
   claim if succeeds {
     db.ticks.row((breakdown_id, preparation_id))?.is_in_place != true
   }
@@ -88,7 +92,7 @@ fn save(
   edit tx: Tx,
   breakdown_id: Str,
   preparation: Preparation,
-  is_in_place: Bool = true,
+  is_in_place: Bool,
 ) {
   key = (Text(breakdown_id), copy preparation.id)
   revision = (db.ticks.get(key)?.revision else 0) + 1
