@@ -3,6 +3,7 @@ import server/scenarios { anonymous, kill, start }
 import ./faults { FaultDetails }
 import ./main { play }
 import ./plant { post, set_up }
+import ./preparations { PreparationDetails }
 
 with scenarios
 
@@ -86,6 +87,27 @@ test "recording a fix doesn't overrule someone's undo" {
     plant.bo.send(Server.ticks.tick(id, plant.ladder, 0))
     plant.bo.send(Server.ticks.untick(id, plant.ladder))
     _ = plant.ann.send(Server.attempts.record(id, plant.wipe, false))
+    expect plant.in_place(id).is_empty()
+  })
+}
+
+test "recording a fix doesn't tick a preparation that needs the power cut, once it's back on" {
+  play(() => {
+    plant = set_up()
+    cover = PreparationDetails {
+      name: "Lift cover",
+      minutes: 2,
+      is_safety_step: false,
+      needs: [plant.power],
+    }
+
+    fix = post(plant.bo, plant.jam, "Oil chain", 1, [
+      plant.lee.send(Server.preparations.add(cover)),
+    ])
+    id = plant.start()
+    plant.bo.send(Server.ticks.tick(id, plant.power, 0))
+    plant.bo.send(Server.ticks.untick(id, plant.power))
+    _ = plant.bo.send(Server.attempts.record(id, fix, false))
     expect plant.in_place(id).is_empty()
   })
 }

@@ -5,7 +5,7 @@ import ./log
 import ./main { play }
 import ./plant { set_up }
 import ./situation
-import ./faults
+import ./faults { FaultDetails }
 
 with scenarios
 
@@ -69,6 +69,20 @@ test "a breakdown shows on everyone's board, with its time, until it's closed" w
     expect ann.texts(css(".log span"))
       == ["Started the breakdown", "The air was off.", "Closed it as fixed another way"]
     expect ann.count(css(".fix")) == 0 and not board.is_visible("Stopped now")
+  })
+}
+
+test "the board has the longest stop first" with test_tabs {
+  play(() => {
+    plant = set_up()
+    leak = plant.lee.send(Server.faults.add(FaultDetails { machine: "Oven", title: "Leak" }))
+    fire = plant.lee.send(Server.faults.add(FaultDetails { machine: "Oven", title: "Fire" }))
+    for fault in [leak, copy plant.jam, fire] {
+      _ = plant.ann.send(Server.breakdowns.start(fault))
+      wait(1m)
+    }
+
+    expect plant.bo.open_tab("/").texts(css(".down strong")) == ["Leak", "Carton jam", "Fire"]
   })
 }
 

@@ -88,3 +88,23 @@ test "a new plant's history says that it's empty" {
     expect joined("ann").open_tab("/history").is_visible("No breakdown has ended yet.")
   })
 }
+
+test "the chart has the five costliest faults, and one failed try isn't a fix at the first" {
+  play(() => {
+    plant = set_up()
+    jam = plant.start()
+    _ = plant.ann.send(Server.attempts.record(jam, plant.wipe, false))
+    plant.ann.send(Server.breakdowns.close(jam, false))
+    for minutes in 1..=5 {
+      fault =
+        plant.lee.send(Server.faults.add(FaultDetails { machine: "Oven", title: "E{minutes}" }))
+      id = plant.ann.send(Server.breakdowns.start(fault))
+      wait(1m * minutes)
+      plant.ann.send(Server.breakdowns.close(id, false))
+    }
+
+    tab = plant.ann.open_tab("/history")
+    expect tab.texts(css(".costs a")) == ["E5", "E4", "E3", "E2", "E1"]
+    expect tab.texts(css(".stats dd")) == ["6", "15 min", "2 min", "0 of 6"]
+  })
+}

@@ -80,3 +80,14 @@ test "a tick that's held up can't say that the power is cut after it's back on" 
     expect plant.in_place(id) == ["Cut power"]
   })
 }
+
+test "a phone has a link to what's in place, with a count" with test_tabs {
+  play(() => {
+    plant = set_up()
+    id = plant.start()
+    plant.open_up(id)
+    tab = plant.bo.open_tab("/breakdowns/{id}")
+    tab.resize(390, 800)
+    expect tab.is_visible("What's in place (2)") and not tab.overflows_horizontally(css("main"))
+  })
+}
