@@ -96,6 +96,16 @@ pub fn unticked_safety_step(db: State, breakdown_id: Text, fix: Fix) -> Preparat
 }
 
 fn steps_of(db: State, fix: Fix) -> List<Preparation> {
+  // The saved data's rule relies on this too, so only this claim would notice a missing step.
+  claim every step in db.preparations {
+    if fix.details.preparations.has(step.id)
+        or db.faults.row(fix.fault_id)?.details.safety_steps.has(step.id) == true {
+      result.has(step)
+    }
+  }
+
+  claim checklist.needs_come_first(result)
+
   fault = db.faults.get(fix.fault_id) else panic("a fault is never deleted")
   checklist.steps_for(db.preparations, fix.preparations_for(fault))
 }
