@@ -30,7 +30,8 @@ The brief leaves these open. Each says what the app does today.
   Those are its own, its fault's, and whatever they need in turn.
 - A preparation is always listed after those that it needs.
 - Only a lead can take a safety step off a fix.
-- A safety step is only in place because someone ticked it, and anyone can always untick it.
+- A safety step is only in place because someone ticked it, and anyone can untick it for as long as
+  the breakdown goes on. Once that has ended, nothing is shown as in place.
 - An attempt can't be recorded until each of its safety steps has been ticked on that breakdown.
 
 ### The order
@@ -43,7 +44,7 @@ The brief leaves these open. Each says what the app does today.
 ### The record
 - When two technicians record the same attempt on one breakdown, it counts once.
 - A fault has at most one breakdown going on.
-- A fix that works ends its breakdown, and nothing more is recorded on one that has ended, unless
+- A fix that works ends its breakdown, and no attempt is recorded on one that has ended, unless
   it's reopened within an hour.
 - Faults, preparations and fixes are retired, and never deleted. A log is only added to.
 
@@ -62,3 +63,7 @@ The brief leaves these open. Each says what the app does today.
 - A retired preparation stays on the fixes and faults that have it.
 - Two preparations, two faults of one machine, or two fixes of one fault can't share a name.
 - A fix or a preparation takes 1 to 1,440 whole minutes.
+- A change to a preparation applies at once, even to breakdowns that are going on. One that becomes
+  a safety step keeps the tick that it has.
+- The history's totals are for breakdowns that started in the last 30 days and have ended, without
+  the false alarms. Two that overlap both count in full.

@@ -111,8 +111,7 @@ view CloseMenu(now: Situation) {
 view ReopenButton(now: Situation) {
   fn reopen() {
     corrections_seen = now.corrections
-    detail =
-      "If a fix seemed to work, it loses that success. Every preparation has to be ticked again."
+    detail = "If a fix seemed to work, it loses that success. Every preparation is unticked."
     if await dialog.confirm("Is the line still down?", detail, accept: "Reopen it") {
       await Server.corrections.reopen(now.id, corrections_seen)
     }
