@@ -22,7 +22,7 @@ NOTES.md has the rules and the open questions. To read the code, start with src/
 |-|-|
 | A fix's steps include its own, its fault's and all that those need, each after what it needs, whatever its record and whatever is in place | That the queries send those steps, and the page draws them before the fix |
 | Sorting loses no fix, and puts none above one with more success per minute, or above a quicker one whose record is as good | That each fix is given its own record, and that the remaining ones reach the page in that order |
-| A fix is charged its working time and just the steps that aren't in place | Finding which are in place |
+| A fix is charged its working time and just the steps that aren't in place | Looking up its working time, and which steps are in place |
 | An untried fix has a 50% chance, and recording one fix changes no other's attempts | Counting a fix's attempts |
 | Recording an attempt that's already there changes no attempt, and none is ever overwritten | That a second technician joins the first one's breakdown, and that a proper attempt is accepted |
 | An attempt is only saved on an open breakdown of its fault, once its safety steps have been ticked. A success ends the breakdown | That a step can't be ticked before what it needs, and that a late tick or result is refused |
