@@ -249,3 +249,7 @@ aside .step-list { font-size: .9rem }
   .costs > li { grid-template-columns: minmax(0, 1fr) 6.5rem }
   .costs > li > :first-child { grid-column: 1 / -1 }
 }
+
+/* People */
+
+.people > li { align-items: center; gap: .75rem }
