@@ -64,6 +64,6 @@ The brief leaves these open. Each says what the app does today.
 - Two preparations, two faults of one machine, or two fixes of one fault can't share a name.
 - A fix or a preparation takes 1 to 1,440 whole minutes.
 - A change to a preparation applies at once, even to breakdowns that are going on. One that becomes
-  a safety step keeps the tick that it has.
+  a safety step keeps its tick only if a person made it, and otherwise has to be ticked.
 - The history's totals are for breakdowns that started in the last 30 days and have ended, without
   the false alarms. Two that overlap both count in full.

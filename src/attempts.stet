@@ -87,12 +87,13 @@ fn check_agrees(db: State, earlier: Attempt, worked: Bool) {
 pub fn unticked_safety_step(db: State, breakdown_id: Text, fix: Fix) -> Preparation? {
   claim if succeeds {
     (result is none) == (every step in steps_of(db, fix) {
-      if step.details.is_safety_step { db.ticks.row((breakdown_id, step.id)) is not none }
+      if step.details.is_safety_step { db.ticks.row((breakdown_id, step.id))?.source == :person }
     })
   }
 
-  steps_of(db, fix)
-    .first_where(step => step.details.is_safety_step and not db.ticks.has((breakdown_id, step.id)))
+  steps_of(db, fix).first_where(step => {
+    step.details.is_safety_step and db.ticks.get((breakdown_id, step.id))?.source != :person
+  })
 }
 
 fn steps_of(db: State, fix: Fix) -> List<Preparation> {

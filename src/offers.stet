@@ -26,7 +26,7 @@ pub data ShownFix {
 
 pub fn best_first(db: State, user: User, fault_id: Str, ticked: Ticks) -> List<ShownFix> {
   fault = access.fault(db, fault_id)
-  in_place = ticked.keys().filter(id => ticks.is_in_place(ticked, id))
+  in_place = db.preparations.filter(it => ticks.is_in_place(ticked, it)).map(it => it.id)
   fixes = db.fixes.all_with_key(it => it.fault, fault_id).to_list()
   offers = fixes.map(((id, fix)) => offer(db, fault, id, fix, in_place))
   ranking.best_first(offers).map(it => shown(db, user, it, ticked))

@@ -1,11 +1,12 @@
 // A small plant that the scenes share. Lee is its lead, and Ann and Bo are technicians.
+import calls { Edit }
 import server/scenarios { TestClient }
 import ./account { joined }
 import ./breakdowns
 import ./faults { FaultDetails }
 import ./fixes { FixDetails }
 import ./people { invited }
-import ./preparations { list_three }
+import ./preparations { PreparationDetails, list_three }
 import ./situation { Situation }
 import ./ticks
 
@@ -61,6 +62,12 @@ pub fn Plant.in_place(self, breakdown: Str) -> List<Text> {
 
 pub fn Plant.open_up(self, breakdown: Str) {
   for step in [copy @power, copy @guard] { @ann.send(Server.ticks.tick(breakdown, step, 0)) }
+}
+
+pub fn Plant.make_ladder_a_safety_step(self) {
+  ladder = @lee.send(Server.preparations.list())[2].details
+  change = Edit.of(ladder, PreparationDetails { ..ladder, is_safety_step: true })
+  _ = @lee.send(Server.preparations.update(@ladder, change))
 }
 
 // How often the fix has worked, and how often it has failed.

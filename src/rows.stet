@@ -53,8 +53,18 @@ pub BreakdownIndexes is store.Indexes<Text, Breakdown> {
   }
 }
 
+// Whether a person ticked a preparation, or it was taken as done when a fix was recorded.
+pub type TickSource = person | attempt
+
 // The latest word on one preparation on one breakdown. There's no row until it's first ticked.
-pub data Tick { is_in_place: Bool, by: Text, at: Moment, revision: Int }
+pub data Tick {
+  is_in_place: Bool,
+  by: Text,
+  at: Moment,
+  revision: Int,
+  // An undo leaves this as it was. A row from before it was saved isn't taken for a person's.
+  source: TickSource = :attempt,
+}
 
 pub data Attempt { worked: Bool, by: Text, at: Moment }
 

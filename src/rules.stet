@@ -66,6 +66,19 @@ pub fn ticks_are_own(before: State, after: State, tx: Tx) -> Bool {
   })
 }
 
+// So no other change can make a tick on the side, and pass it off as a person's.
+pub fn people_tick_one_at_a_time(before: State, after: State) -> Bool {
+  after.ticks.all_changes(before.ticks, (key, old_tick, new_tick) => {
+    tick = new_tick else return true
+    if tick.source is not :person { return true }
+    if not tick.is_in_place { return old_tick?.source == :person }
+    after.ticks.all_changes(before.ticks, (other, _, _) => other == key)
+      and after.attempts.all_changes(before.attempts, (_, _, _) => false)
+      and after.breakdowns.all_changes(before.breakdowns, (_, _, _) => false)
+      and after.preparations == before.preparations
+  })
+}
+
 pub fn attempts_are_real(before: State, after: State, tx: Tx) -> Bool {
   after.attempts.all_changes(
     before.attempts,

@@ -3,7 +3,9 @@
 import server/saved_state
 import ./checklist
 import ./roles { Role }
-import ./rows { Attempt, Breakdown, End, Fault, FaultDetails, Fix, FixDetails, LogEntry, Tick }
+import ./rows {
+  Attempt, Breakdown, End, Fault, FaultDetails, Fix, FixDetails, LogEntry, Tick, TickSource,
+}
 
 const jam = Fault { details: FaultDetails { machine: "Packer", title: "Jam" } }
 
@@ -16,7 +18,15 @@ const anns_fix = Fix {
 const quick_fix = Fix { ..anns_fix, details: FixDetails { title: "Quick", minutes: 1 } }
 const stoppage = Breakdown { fault_id: "jam", started_at: Moment.epoch(), started_by: "ann" }
 const anns_entry = LogEntry { at: Moment.epoch(), by: "ann", event: :started }
-const anns_tick = Tick { is_in_place: true, by: "ann", at: Moment.epoch(), revision: 1 }
+
+const anns_tick = Tick {
+  is_in_place: true,
+  by: "ann",
+  at: Moment.epoch(),
+  revision: 1,
+  source: :person,
+}
+
 const fixed = End { outcome: :fixed, at: Moment.epoch() }
 const anns_failure = Attempt { worked: false, by: "ann", at: Moment.epoch() }
 
@@ -106,6 +116,26 @@ test "a step is only ticked during a breakdown, in one's own name" {
   expect broken_by("ann", db => db.ticks.put(("today", "power"), anns_tick)) == ""
   expect broken_by("bo", db => db.ticks.put(("today", "power"), anns_tick)).contains("only ticked")
   expect broken_by("ann", db => db.ticks.put(("ended", "power"), anns_tick)).contains("only ticked")
+}
+
+test "a tick is only a person's if they made it by itself" {
+  source = each(TickSource.person, :attempt)
+  broken = broken_by("ann", :lead, db => {
+    db.ticks.put(("today", "ladder"), Tick { ..anns_tick, source })
+    match each("tick", "attempt", "breakdown", "preparation") {
+      "tick" => db.ticks.put(("today", "power"), Tick { ..anns_tick, source: :attempt })
+      "attempt" => db.attempts.put(("today", "wipe"), anns_failure)
+      "breakdown" => db.breakdowns.put("new", Breakdown { ..stoppage, fault_id: "leak" })
+      else => db.preparations[1].details.is_safety_step = true
+    }
+  })
+
+  expect if source is :person { broken.contains("by itself") } else { broken == "" }
+}
+
+test "an undo doesn't turn into a person's tick" {
+  undone = Tick { ..anns_tick, is_in_place: false }
+  expect broken_by("ann", db => db.ticks.put(("today", "power"), undone)).contains("by itself")
 }
 
 test "an attempt is recorded once, in one's own name, on an open breakdown of its fault" {

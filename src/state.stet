@@ -103,6 +103,12 @@ pub State is saved_state.Stored {
     )
     proved require own_ticks
 
+    real_ticks = tx.keeps_rule(
+      "a tick is only a person's if they made it by itself",
+      rules.people_tick_one_at_a_time(before, after),
+    )
+    proved require real_ticks
+
     real_attempts = tx.keeps_rule(
       "an attempt is recorded once, in one's own name, on an open breakdown of its fault",
       rules.attempts_are_real(before, after, tx),

@@ -5,7 +5,7 @@ import ./access
 import ./account
 import ./checklist { Preparation }
 import ./log
-import ./rows { Tick }
+import ./rows { Tick, TickSource }
 import ./state { State }
 
 pub type Ticks = Map<Text, Tick>  // by preparation
@@ -17,7 +17,8 @@ pub data Step {
   minutes: Int,
   instructions: Text,
   is_safety_step: Bool,
-  revision: Int,  // This is 0 until it's first ticked.
+  revision: Int,     // This is 0 until it's first ticked.
+  was_ticked: Bool,  // A person has ticked it, though it may have been undone since.
   in_place: Placed?,
 }
 
@@ -34,21 +35,22 @@ export mutation tick(
 ) {
   _ = access.open_breakdown(db, breakdown_id)
   preparation = access.preparation(db, preparation_id)
-  if db.ticks.get((breakdown_id, preparation_id)) is some(latest) {
-    if latest.is_in_place { return }
-    if latest.revision != seen_revision {
-      name = account.name_of(db, latest.by)
-      fail calls.invalid(
-        "{name} has undone “{preparation.details.name}”. Check it, and tick it again."
-      )
-    }
+  ticked = on(db, breakdown_id)
+  if is_in_place(ticked, preparation) { return }
+  if ticked.get(preparation_id) is some(latest)
+      and not latest.is_in_place
+      and latest.revision != seen_revision {
+    name = account.name_of(db, latest.by)
+    fail calls.invalid(
+      "{name} has undone “{preparation.details.name}”. Check it, and tick it again."
+    )
   }
 
-  if first_missing(db, on(db, breakdown_id), preparation) is some(missing) {
+  if first_missing(db, ticked, preparation) is some(missing) {
     fail calls.invalid("“{missing.details.name}” has to be in place first.")
   }
 
-  save(edit db, edit tx, breakdown_id, preparation, is_in_place: true)
+  save(edit db, edit tx, breakdown_id, preparation, :person, is_in_place: true)
 }
 
 // Nothing stands in the way of this, since the board mustn't go on saying that the power is cut
@@ -64,15 +66,16 @@ export mutation untick(edit db: State, edit tx: Tx, breakdown_id: Text, preparat
 
   _ = access.open_breakdown(db, breakdown_id)
   preparation = access.preparation(db, preparation_id)
-  if db.ticks.get((breakdown_id, preparation_id))?.is_in_place == true {
-    save(edit db, edit tx, breakdown_id, preparation, is_in_place: false)
+  if db.ticks.get((breakdown_id, preparation_id)) is some(latest) and latest.is_in_place {
+    save(edit db, edit tx, breakdown_id, preparation, latest.source, is_in_place: false)
   }
 }
 
 pub fn untick_all(edit db: State, edit tx: Tx, breakdown_id: Text) {
-  ticked = on(db, breakdown_id)
-  for step in db.preparations.filter(it => is_in_place(ticked, it.id)) {
-    save(edit db, edit tx, breakdown_id, step, is_in_place: false)
+  for step in copy db.preparations {
+    if db.ticks.get((breakdown_id, step.id)) is some(latest) and latest.is_in_place {
+      save(edit db, edit tx, breakdown_id, step, latest.source, is_in_place: false)
+    }
   }
 }
 
@@ -82,7 +85,7 @@ pub fn tick_ordinary_steps(edit db: State, edit tx: Tx, breakdown_id: Text, step
   for step in steps {
     if step.details.is_safety_step or db.ticks.has((breakdown_id, step.id)) { continue }
     if first_missing(db, on(db, breakdown_id), step) is none {
-      save(edit db, edit tx, breakdown_id, step, is_in_place: true)
+      save(edit db, edit tx, breakdown_id, step, :attempt, is_in_place: true)
     }
   }
 }
@@ -92,11 +95,12 @@ fn save(
   edit tx: Tx,
   breakdown_id: Str,
   preparation: Preparation,
+  source: TickSource,
   is_in_place: Bool,
 ) {
   key = (Text(breakdown_id), copy preparation.id)
   revision = (db.ticks.get(key)?.revision else 0) + 1
-  db.ticks.put(key, Tick { is_in_place, by: tx.user_id, at: tx.now, revision })
+  db.ticks.put(key, Tick { is_in_place, by: tx.user_id, at: tx.now, revision, source })
   name = preparation.details.name
   log.add(edit db, edit tx, breakdown_id, if is_in_place { :ticked(name) } else { :unticked(name) })
 }
@@ -105,19 +109,21 @@ pub fn on(db: State, breakdown_id: Str) -> Ticks {
   Map.of(db.ticks.all().under(breakdown_id).to_list(), ((key, tick)) => (copy key.1, copy tick))
 }
 
-pub fn is_in_place(ticks: Ticks, preparation_id: Str) -> Bool {
-  ticks.get(preparation_id)?.is_in_place == true
+// A lead may have made it a safety step since an attempt ticked it, and then that tick is no good.
+pub fn is_in_place(ticks: Ticks, preparation: Preparation) -> Bool {
+  latest = ticks.get(preparation.id) else return false
+  latest.is_in_place and (latest.source is :person or not preparation.details.is_safety_step)
 }
 
 // Returns something that this preparation needs, even indirectly, and that isn't in place.
 fn first_missing(db: State, ticks: Ticks, preparation: Preparation) -> Preparation? {
   needed = checklist.steps_for(db.preparations, preparation.details.needs)
-  needed.first_where(step => not is_in_place(ticks, step.id))
+  needed.first_where(step => not is_in_place(ticks, step))
 }
 
 // Warns of such things as a guard that's off while the power is back on.
 pub fn warnings(db: State, ticks: Ticks) -> List<Text> {
-  db.preparations.filter(it => is_in_place(ticks, it.id)).filter_map(placed => {
+  db.preparations.filter(it => is_in_place(ticks, it)).filter_map(placed => {
     missing = try first_missing(db, ticks, placed)
     "“{placed.details.name}” is in place, but “{missing.details.name}” isn't."
   })
@@ -132,7 +138,8 @@ pub fn step(db: State, ticks: Ticks, preparation: Preparation) -> Step {
     instructions: preparation.details.instructions,
     is_safety_step: preparation.details.is_safety_step,
     revision: latest?.revision else 0,
-    in_place: if latest is some(tick) and tick.is_in_place {
+    was_ticked: latest?.source == :person,
+    in_place: if latest is some(tick) and is_in_place(ticks, preparation) {
       Placed { by: account.name_of(db, tick.by), at: tick.at }
     } else {
       none

@@ -1,8 +1,9 @@
 import test_tabs { css }
 import server/scenarios { becomes_true, wait }
+import ./attempts
 import ./breakdowns
 import ./main { play }
-import ./plant { set_up }
+import ./plant { post, set_up }
 
 with scenarios
 
@@ -36,7 +37,54 @@ test "a step can't be ticked before what it needs, and a second tick changes not
   })
 }
 
+test "a preparation that becomes a safety step is only in place if a person ticked it" {
+  play(() => {
+    plant = set_up()
+    dust = post(plant.bo, plant.jam, "Dust rails", 1, [plant.ladder])
+    id = plant.start()
+    _ = plant.ann.send(Server.attempts.record(id, plant.wipe, false))
+    expect plant.in_place(id) == ["Fetch ladder"] and plant.order(id)[0] == "Dust rails 1"
+
+    // Undoing a tick that nobody made doesn't count as having made it.
+    if each(false, true) { plant.bo.send(Server.ticks.untick(id, plant.ladder)) }
+    plant.make_ladder_a_safety_step()
+    expect plant.in_place(id).is_empty() and plant.order(id)[0] == "Dust rails 4"
+    recording = Server.attempts.record(id, dust, false)
+    expect plant.bo.send(recording) fails e and e.message.contains("“Fetch ladder”")
+
+    plant.bo.send(Server.ticks.tick(id, plant.ladder, plant.look(id).steps[2].revision))
+    expect plant.look(id).steps[2].in_place?.by == "bo" and plant.bo.send(recording) is :counted
+  })
+}
+
+test "a preparation that a person ticked stays in place when it becomes a safety step" {
+  play(() => {
+    plant = set_up()
+    id = plant.start()
+    plant.bo.send(Server.ticks.tick(id, plant.ladder, 0))
+    _ = plant.ann.send(Server.attempts.record(id, plant.wipe, false))
+    plant.make_ladder_a_safety_step()
+    expect plant.look(id).steps[2].in_place?.by == "bo"
+  })
+}
+
 // ## Through the page
+
+test "a fix in hand waits for a tick once its preparation has become a safety step" with test_tabs {
+  play(() => {
+    plant = set_up()
+    _ = post(plant.bo, plant.jam, "Dust rails", 1, [plant.ladder])
+    id = plant.start()
+    _ = plant.ann.send(Server.attempts.record(id, plant.wipe, false))
+    tab = plant.ann.open_tab("/breakdowns/{id}")
+    tab.click("Try Dust rails")
+    plant.make_ladder_a_safety_step()
+    expect becomes_true(5s, () => tab.is_disabled("It worked"))
+    expect tab.count(css(".in-place")) == 0 and tab.count(css(".alert")) == 0
+    tab.click(css(".in-hand li button"))
+    expect tab.is_enabled("It worked")
+  })
+}
 
 test "a tick reorders everyone's list, and an undo that leaves a guard off warns them"
     with test_tabs {

@@ -12,7 +12,7 @@ import ./fix_forms { NewFix }
 
 // This stays where it is while ticks reorder the list, so a result can't land on the wrong fix.
 pub view InHand(now: Situation, held: Untried) {
-  live is_ready = held.fix.steps.all(step => not step.is_safety_step or step.revision > 0)
+  live is_ready = held.fix.steps.all(step => not step.is_safety_step or step.was_ticked)
 
   task come_into_view { Window.focus("in-hand") }
 
@@ -35,7 +35,7 @@ pub view InHand(now: Situation, held: Untried) {
       </p>
     }
     for step in held.fix.steps
-        if step.is_safety_step and step.revision > 0 and step.in_place is none {
+        if step.is_safety_step and step.was_ticked and step.in_place is none {
       <p class="alert danger" role="alert">
         "“{step.name}” has been undone. Keep clear until it's back in place."
       </p>
