@@ -32,7 +32,8 @@ The brief leaves these open. Each says what the app does today.
 - Only a lead can take a safety step off a fix.
 - A safety step is only in place because someone ticked it, and anyone can untick it for as long as
   the breakdown goes on. Once that has ended, nothing is shown as in place.
-- An attempt can't be recorded until each of its safety steps has been ticked on that breakdown.
+- An attempt can't be recorded until a person has ticked each of its safety steps on that
+  breakdown, and ticked them afresh if it has been reopened.
 
 ### The order
 - The remaining fixes are in order of their chance of success per minute, best first.
@@ -54,9 +55,10 @@ The brief leaves these open. Each says what the app does today.
 - A safety step that was ticked and then undone still lets its fix be recorded, since the power has
   to go back on to test a fix.
 - A step can't be ticked before what it needs. If that's undone later, everyone sees a warning.
-- Reopening a breakdown takes away its success and all its ticks. It's refused if the fault has had
-  another breakdown since, or has been retired.
-- A tick or a result that arrives late is refused if someone has undone or corrected it meanwhile.
+- Reopening a breakdown takes away its success and all its ticks, as if nothing had been ticked or
+  undone. It's refused if the fault has had another breakdown since, or has been retired.
+- A tick or a result that arrives late is refused if someone has undone or corrected it meanwhile,
+  or has reopened the breakdown.
 - Of two fixes with the same success per minute, the quicker goes first, and then the older.
 - Editing a fix keeps its record. A retired fix isn't offered, but whoever has it in hand is warned,
   and can still record it.

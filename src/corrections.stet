@@ -47,7 +47,7 @@ export mutation reopen(edit db: State, edit tx: Tx, id: Text, corrections_seen: 
   }
 
   log.add(edit db, edit tx, id, :reopened)
-  ticks.untick_all(edit db, edit tx, id)
+  ticks.clear_all(edit db, edit tx, id)
 }
 
 pub fn why_not_reopen(db: State, id: Str, breakdown: Breakdown, now: Moment) -> Str? {

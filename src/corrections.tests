@@ -5,6 +5,7 @@ import ./breakdowns
 import ./faults
 import ./main { play }
 import ./plant { set_up }
+import ./ticks
 
 with scenarios
 
@@ -45,6 +46,56 @@ test "a fix that didn't hold loses its success, and nothing is taken to be in pl
     tab.click("False alarm")
     tab.click("Close it")
     expect plant.look(id).end?.outcome == :false_alarm
+  })
+}
+
+test "after a reopening, no fix is recorded until its safety steps are ticked afresh"
+    with test_tabs {
+  play(() => {
+    plant = set_up()
+    id = plant.start()
+    plant.open_up(id)
+    if each(false, true) { plant.ann.send(Server.ticks.untick(id, plant.power)) }
+    _ = plant.ann.send(Server.attempts.record(id, plant.belt, true))
+    plant.ann.send(Server.corrections.reopen(id, 0))
+    for fix in [copy plant.clear, copy plant.belt] {
+      expect plant.bo.send(Server.attempts.record(id, fix, false, 1)) fails e
+        and e.message.contains("“Cut power”")
+    }
+
+    tab = plant.bo.open_tab("/breakdowns/{id}")
+    tab.click("Try Clear chute")
+    tab.click(css(".in-hand li:nth-child(1) button"))
+    expect tab.is_disabled("Didn't work")
+    tab.click(css(".in-hand li:nth-child(2) button"))
+    tab.click("Didn't work")
+    expect plant.record(plant.clear) == (0, 1)
+  })
+}
+
+test "a tick from before a reopening doesn't say that the power is cut after it" {
+  play(() => {
+    plant = set_up()
+    id = plant.start()
+    _ = plant.ann.send(Server.attempts.record(id, plant.reset, true))
+    plant.ann.send(Server.corrections.reopen(id, 0))
+    expect plant.bo.send(Server.ticks.tick(id, plant.power, 0)) fails e
+      and e.message == "ann has reopened this breakdown. Check “Cut power”, and tick it again."
+    expect plant.in_place(id).is_empty()
+  })
+}
+
+test "after a reopening, a failure ticks its ordinary preparations again" {
+  play(() => {
+    plant = set_up()
+    id = plant.start()
+    plant.bo.send(Server.ticks.tick(id, plant.ladder, 0))
+    _ = plant.ann.send(Server.attempts.record(id, plant.reset, true))
+    plant.ann.send(Server.corrections.reopen(id, 0))
+    expect plant.look(id).log[3..].map(line => line.text)
+      == ["Reopened the breakdown", "Undone: Fetch ladder"]
+    _ = plant.ann.send(Server.attempts.record(id, plant.wipe, false, 1))
+    expect plant.in_place(id) == ["Fetch ladder"]
   })
 }
 

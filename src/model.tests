@@ -41,7 +41,7 @@ fn Model.apply(edit self, move: Move) {
     }
     :reopen if @is_fixed() => {
       @tried.retain((_, worked) => not worked)
-      for prep in @ticks.keys() { @ticks[prep] = false }
+      @ticks.clear()
     }
     _ if @is_fixed() => {}
     :tick(prep) if prep != :guard or @ticks.get(:power) == true => @ticks[prep] = true

@@ -53,10 +53,11 @@ pub BreakdownIndexes is store.Indexes<Text, Breakdown> {
   }
 }
 
-// Whether a person ticked a preparation, or it was taken as done when a fix was recorded.
-pub type TickSource = person | attempt
+// A person ticked the preparation, or it was taken as done when an attempt was recorded, or a
+// reopening has cleared it.
+pub type TickSource = person | attempt | reopening
 
-// The latest word on one preparation on one breakdown. There's no row until it's first ticked.
+// The latest word on one preparation on one breakdown. There's no row until it's ticked or cleared.
 pub data Tick {
   is_in_place: Bool,
   by: Text,

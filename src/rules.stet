@@ -118,6 +118,18 @@ pub fn the_past_stands(before: State, after: State, tx: Tx) -> Bool {
     })
 }
 
+// The line may have run meanwhile. The new revisions stop the ticks that are still on their way.
+pub fn reopening_clears_ticks(before: State, after: State) -> Bool {
+  after.breakdowns.all_changes(before.breakdowns, (id, old_row, new_row) => {
+    old_row?.end is none or new_row?.end is not none or after.preparations.all(step => {
+      after.ticks.get((id, step.id)) is some(tick)
+        and not tick.is_in_place
+        and tick.source is :reopening
+        and tick.revision > (before.ticks.get((id, step.id))?.revision else 0)
+    })
+  })
+}
+
 pub fn hands_are_own(before: State, after: State, tx: Tx) -> Bool {
   after.hands.all_changes(before.hands, ((_, user_id), _, _) => user_id == tx.user_id)
 }

@@ -164,10 +164,29 @@ test "nobody picks up a fix for someone else" {
   expect broken_by("bo", db => db.hands.put(("today", "ann"), "wipe")).contains("someone else")
 }
 
+const cleared = Tick { ..anns_tick, is_in_place: false, by: "bo", source: :reopening }
+
+fn reopen(edit db: State, id: Text) {
+  _ = db.breakdowns.update(id, breakdown => { breakdown.end = none })
+  for step in checklist.example() { db.ticks.put((id, step.id), cleared) }
+}
+
+test "reopening a breakdown takes away all of its ticks" {
+  broken = broken_by("bo", db => {
+    reopen(edit db, "recent")
+    match each("left out", "still counts", "same revision") {
+      "left out" => db.ticks.remove(("recent", "belt"))
+      "still counts" => db.ticks.put(("recent", "belt"), Tick { ..cleared, source: :attempt })
+      else => db.ticks.put(("recent", "belt"), Tick { ..cleared, revision: 0 })
+    }
+  })
+
+  expect broken.contains("all of its ticks")
+}
+
 test "an ended breakdown's record only changes if it's reopened within an hour" {
-  reopened = Breakdown { ..stoppage, fault_id: "leak" }
   expect broken_by("bo", db => db.attempts.remove(("today", "kick"))) == ""
-  expect broken_by("bo", db => db.breakdowns.put("recent", reopened)) == ""
-  expect broken_by("bo", db => db.breakdowns.put("old", reopened)).contains("within an hour")
+  expect broken_by("bo", db => reopen(edit db, "recent")) == ""
+  expect broken_by("bo", db => reopen(edit db, "old")).contains("within an hour")
   expect broken_by("bo", db => db.attempts.remove(("old", "seal"))).contains("within an hour")
 }

@@ -48,7 +48,7 @@ export query of(user: User, db: State, now: Now, id: Text) -> Situation {
     end: breakdown.end,
     may_reopen: corrections.why_not_reopen(db, id, breakdown, now) is none,
     corrections: breakdown.corrections,
-    steps: steps_that_matter(db, ticked, remaining),
+    steps: if is_open { steps_that_matter(db, id, ticked, fixes) } else { [] },
     warnings: ticks.warnings(db, ticked),
     in_hand: untried.first_where(it => it.fix.id == db.hands.get((id, user.id))),
     remaining,
@@ -62,10 +62,18 @@ fn tried(db: State, breakdown_id: Text, fix: ShownFix) -> Tried? {
   Tried { fix, worked: attempt.worked, by: account.name_of(db, attempt.by), at: attempt.at }
 }
 
-// Those that have been ticked stay listed, so that they can be undone after their fix has failed.
-fn steps_that_matter(db: State, ticked: Ticks, remaining: [Untried]) -> List<Step> {
-  wanted = remaining.flat_map(it => it.fix.steps.map(step => step.id))
+// A step stays listed after its fix has failed, so that it can be undone, or ticked afresh after a
+// reopening.
+fn steps_that_matter(
+  db: State,
+  breakdown_id: Text,
+  ticked: Ticks,
+  fixes: [ShownFix],
+) -> List<Step> {
+  wanted = fixes
+    .filter(fix => not fix.is_retired or db.attempts.has((breakdown_id, fix.id)))
+    .flat_map(fix => fix.steps.map(step => step.id))
   db.preparations
-    .filter(it => ticked.has(it.id) or wanted.has(it.id))
+    .filter(it => ticks.has_been_in_place(ticked, it.id) or wanted.has(it.id))
     .map(it => ticks.step(db, ticked, it))
 }

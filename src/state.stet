@@ -133,6 +133,12 @@ pub State is saved_state.Stored {
     )
     proved require past_stands
 
+    fresh_start = tx.keeps_rule(
+      "reopening a breakdown takes away all of its ticks",
+      rules.reopening_clears_ticks(before, after),
+    )
+    proved require fresh_start
+
     own_hands = tx.keeps_rule(
       "nobody picks up or puts down a fix for someone else",
       rules.hands_are_own(before, after, tx),

@@ -17,7 +17,7 @@ pub data Step {
   minutes: Int,
   instructions: Text,
   is_safety_step: Bool,
-  revision: Int,     // This is 0 until it's first ticked.
+  revision: Int,     // This goes up whenever it's ticked, undone or cleared.
   was_ticked: Bool,  // A person has ticked it, though it may have been undone since.
   in_place: Placed?,
 }
@@ -37,13 +37,8 @@ export mutation tick(
   preparation = access.preparation(db, preparation_id)
   ticked = on(db, breakdown_id)
   if is_in_place(ticked, preparation) { return }
-  if ticked.get(preparation_id) is some(latest)
-      and not latest.is_in_place
-      and latest.revision != seen_revision {
-    name = account.name_of(db, latest.by)
-    fail calls.invalid(
-      "{name} has undone “{preparation.details.name}”. Check it, and tick it again."
-    )
+  if ticked.get(preparation_id) is some(latest) and latest.revision != seen_revision {
+    fail calls.invalid(why_tick_again(db, latest, preparation.details.name))
   }
 
   if first_missing(db, ticked, preparation) is some(missing) {
@@ -51,6 +46,17 @@ export mutation tick(
   }
 
   save(edit db, edit tx, breakdown_id, preparation, :person, is_in_place: true)
+}
+
+fn why_tick_again(db: State, latest: Tick, step_name: Str) -> Text {
+  name = account.name_of(db, latest.by)
+  if latest.source is :reopening {
+    "{name} has reopened this breakdown. Check “{step_name}”, and tick it again."
+  } else if latest.is_in_place {
+    "“{step_name}” has become a safety step. Check it, and tick it again."
+  } else {
+    "{name} has undone “{step_name}”. Check it, and tick it again."
+  }
 }
 
 // Nothing stands in the way of this, since the board mustn't go on saying that the power is cut
@@ -71,11 +77,10 @@ export mutation untick(edit db: State, edit tx: Tx, breakdown_id: Text, preparat
   }
 }
 
-pub fn untick_all(edit db: State, edit tx: Tx, breakdown_id: Text) {
+// Even a step that was never ticked gets a new revision, in case a tick is still on its way.
+pub fn clear_all(edit db: State, edit tx: Tx, breakdown_id: Text) {
   for step in copy db.preparations {
-    if db.ticks.get((breakdown_id, step.id)) is some(latest) and latest.is_in_place {
-      save(edit db, edit tx, breakdown_id, step, latest.source, is_in_place: false)
-    }
+    save(edit db, edit tx, breakdown_id, step, :reopening, is_in_place: false)
   }
 }
 
@@ -83,8 +88,9 @@ pub fn untick_all(edit db: State, edit tx: Tx, breakdown_id: Text) {
 // that a safety step is in place, or overrules someone's undo.
 pub fn tick_ordinary_steps(edit db: State, edit tx: Tx, breakdown_id: Text, steps: [Preparation]) {
   for step in steps {
-    if step.details.is_safety_step or db.ticks.has((breakdown_id, step.id)) { continue }
-    if first_missing(db, on(db, breakdown_id), step) is none {
+    if step.details.is_safety_step { continue }
+    ticked = on(db, breakdown_id)
+    if not has_been_in_place(ticked, step.id) and first_missing(db, ticked, step) is none {
       save(edit db, edit tx, breakdown_id, step, :attempt, is_in_place: true)
     }
   }
@@ -99,10 +105,15 @@ fn save(
   is_in_place: Bool,
 ) {
   key = (Text(breakdown_id), copy preparation.id)
-  revision = (db.ticks.get(key)?.revision else 0) + 1
+  latest = db.ticks.get(key)
+  revision = (latest?.revision else 0) + 1
   db.ticks.put(key, Tick { is_in_place, by: tx.user_id, at: tx.now, revision, source })
   name = preparation.details.name
-  log.add(edit db, edit tx, breakdown_id, if is_in_place { :ticked(name) } else { :unticked(name) })
+  if is_in_place {
+    log.add(edit db, edit tx, breakdown_id, :ticked(name))
+  } else if latest?.is_in_place == true {
+    log.add(edit db, edit tx, breakdown_id, :unticked(name))
+  }
 }
 
 pub fn on(db: State, breakdown_id: Str) -> Ticks {
@@ -113,6 +124,11 @@ pub fn on(db: State, breakdown_id: Str) -> Ticks {
 pub fn is_in_place(ticks: Ticks, preparation: Preparation) -> Bool {
   latest = ticks.get(preparation.id) else return false
   latest.is_in_place and (latest.source is :person or not preparation.details.is_safety_step)
+}
+
+// Whether it has been in place since the breakdown started, or was last reopened.
+pub fn has_been_in_place(ticks: Ticks, preparation_id: Str) -> Bool {
+  ticks.get(preparation_id) is some(latest) and latest.source is not :reopening
 }
 
 // Returns something that this preparation needs, even indirectly, and that isn't in place.
