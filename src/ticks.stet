@@ -79,15 +79,37 @@ export mutation untick(edit db: State, edit tx: Tx, breakdown_id: Text, preparat
 
 // Even a step that was never ticked gets a new revision, in case a tick is still on its way.
 pub fn clear_all(edit db: State, edit tx: Tx, breakdown_id: Text) {
-  for step in copy db.preparations {
+  spec before = db.ticks
+  steps = copy db.preparations
+  for done, step in steps {
+    invariant every key: (Text, Text) {
+      identical(db.ticks.row(key), before.row(key))
+        or is_cleared(db.ticks.row(key), before.row(key))
+    }
+
+    invariant every earlier in steps[..done] {
+      is_cleared(db.ticks.row((breakdown_id, earlier.id)), before.row((breakdown_id, earlier.id)))
+    }
+
     save(edit db, edit tx, breakdown_id, step, :reopening, is_in_place: false)
   }
+}
+
+spec fn is_cleared(latest: Tick?, earlier: Tick?) -> Bool {
+  latest is some(it)
+    and not it.is_in_place
+    and it.source is :reopening
+    and it.revision > (earlier?.revision else 0)
 }
 
 // A fix that has been tried shows that its preparations were done. But only a person's tick says
 // that a safety step is in place, or overrules someone's undo.
 pub fn tick_ordinary_steps(edit db: State, edit tx: Tx, breakdown_id: Text, steps: [Preparation]) {
   for step in steps {
+    invariant every key: (Text, Text) {
+      identical(db.ticks.row(key), (old db).ticks.row(key)) or db.ticks.row(key)?.source == :attempt
+    }
+
     if step.details.is_safety_step { continue }
     ticked = on(db, breakdown_id)
     if not has_been_in_place(ticked, step.id) and first_missing(db, ticked, step) is none {
