@@ -42,12 +42,32 @@ export mutation reopen(edit db: State, edit tx: Tx, id: Text, corrections_seen: 
     corrections: breakdown.corrections + 1,
   })
 
-  for (key, attempt) in db.attempts.all().under(id).to_list() {
-    if attempt.worked { db.attempts.remove((id, key.1)) }
-  }
-
+  remove_successes(edit db, id)
   log.add(edit db, edit tx, id, :reopened)
   ticks.clear_all(edit db, edit tx, id)
+}
+
+fn remove_successes(edit db: State, breakdown_id: Text) {
+  claim every key: (Text, Text) {
+    if key.0 == breakdown_id and (old db).attempts.row(key)?.worked == true {
+      db.attempts.row(key) is none
+    } else {
+      identical(db.attempts.row(key), (old db).attempts.row(key))
+    }
+  }
+
+  keys = db.attempts.keys_in(:under(breakdown_id))
+  for done, key in keys {
+    invariant every earlier in keys[..done] { db.attempts.row(earlier)?.worked != true }
+    invariant every other: (Text, Text) {
+      identical(db.attempts.row(other), (old db).attempts.row(other))
+        or (db.attempts.row(other) is none
+          and other.0 == breakdown_id
+          and (old db).attempts.row(other)?.worked == true)
+    }
+
+    if db.attempts.get(key)?.worked == true { db.attempts.remove(key) }
+  }
 }
 
 pub fn why_not_reopen(db: State, id: Str, breakdown: Breakdown, now: Moment) -> Str? {

@@ -100,12 +100,6 @@ pub fn safety_comes_first(before: State, after: State) -> Bool {
   })
 }
 
-pub fn success_ends_breakdown(before: State, after: State) -> Bool {
-  after.attempts.all_changes(before.attempts, ((breakdown_id, _), _, new_attempt) => {
-    new_attempt?.worked != true or after.breakdowns.get(breakdown_id)?.end?.outcome == :fixed
-  })
-}
-
 pub fn the_past_stands(before: State, after: State, tx: Tx) -> Bool {
   only_reopened = after.breakdowns.all_changes(before.breakdowns, (_, old_row, new_row) => {
     end = old_row?.end else return true

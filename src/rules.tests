@@ -29,6 +29,7 @@ const anns_tick = Tick {
 
 const fixed = End { outcome: :fixed, at: Moment.epoch() }
 const anns_failure = Attempt { worked: false, by: "ann", at: Moment.epoch() }
+const anns_success = Attempt { ..anns_failure, worked: true }
 
 fn plant() -> State {
   var db = State { preparations: checklist.example() }
@@ -41,6 +42,7 @@ fn plant() -> State {
   db.breakdowns.insert("old", Breakdown { ..stoppage, fault_id: "leak", end: long_ago })
   db.breakdowns.insert("recent", Breakdown { ..stoppage, fault_id: "leak", end: fixed })
   db.attempts.insert(("old", "seal"), anns_failure)
+  db.attempts.insert(("recent", "seal"), anns_success)
   db.faults.insert("leak", jam)
   db.fixes.insert("seal", Fix { ..quick_fix, fault_id: "leak" })
   db.fixes.insert("wipe", quick_fix)
@@ -154,9 +156,18 @@ test "a fix's safety steps are ticked before it's recorded" {
 }
 
 test "a fix that works ends its breakdown" {
-  success = Attempt { ..anns_failure, worked: true }
-  expect broken_by("ann", db => db.attempts.put(("today", "wipe"), success))
+  expect broken_by("ann", db => db.attempts.put(("today", "wipe"), anns_success))
     .contains("ends its breakdown")
+}
+
+test "a breakdown that's reopened can't keep its success" {
+  expect broken_by("bo", db => reopen(edit db, "recent")) == ""
+  keeping_it = broken_by("bo", db => {
+    reopen(edit db, "recent")
+    db.attempts.put(("recent", "seal"), anns_success)
+  })
+
+  expect keeping_it.contains("has no success")
 }
 
 test "nobody picks up a fix for someone else" {
@@ -168,6 +179,7 @@ const cleared = Tick { ..anns_tick, is_in_place: false, by: "bo", source: :reope
 
 fn reopen(edit db: State, id: Text) {
   _ = db.breakdowns.update(id, breakdown => { breakdown.end = none })
+  if db.attempts.get((id, "seal"))?.worked == true { db.attempts.remove((id, "seal")) }
   for step in checklist.example() { db.ticks.put((id, step.id), cleared) }
 }
 

@@ -4,6 +4,7 @@ import server/members
 import server/saved_state
 import server/store
 import ./checklist { Checklist }
+import ./invariants
 import ./roles { Role }
 import ./rows {
   Attempt, AttemptIndexes, Breakdown, BreakdownIndexes, Fault, Fix, FixIndexes, LogEntry, Tick,
@@ -121,12 +122,6 @@ pub State is saved_state.Stored {
     )
     proved require safety_first
 
-    success_ends = tx.keeps_rule(
-      "a fix that works ends its breakdown",
-      rules.success_ends_breakdown(before, after),
-    )
-    proved require success_ends
-
     past_stands = tx.keeps_rule(
       "an ended breakdown's record only changes if it's reopened within an hour",
       rules.the_past_stands(before, after, tx),
@@ -150,5 +145,22 @@ pub State is saved_state.Stored {
       rules.log_only_grows(before, after, tx),
     )
     proved require true_log
+  }
+
+  // This runs after every change too, and on all the rows when another release has saved them.
+  fn invariants(before: State, after: State, edit checks: saved_state.Checks) {
+    success_ends = invariants.success_ends_breakdown(before, after)
+    kept_success_ends = checks.keeps_rule("a fix that works ends its breakdown", success_ends)
+    proved require kept_success_ends
+
+    success_goes = invariants.no_success_is_left_behind(before, after)
+    kept_success_goes =
+      checks.keeps_rule("a breakdown that's no longer fixed has no success", success_goes)
+    proved require kept_success_goes
+
+    // Those two only look at what changed, and this shows that they miss nothing.
+    proved require if checks.have_passed() and success_ends and success_goes {
+      if invariants.is_valid(before) { invariants.is_valid(after) }
+    }
   }
 }

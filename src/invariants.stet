@@ -1,0 +1,33 @@
+// What's true of all the saved rows. `State.invariants` makes these tests of each change, and of
+// the rows that another release has saved.
+import ./state { State }
+
+// No breakdown has a success unless it has ended as fixed, so one that's going on has none.
+pub spec fn is_valid(db: State) -> Bool {
+  every key: (Text, Text) {
+    if db.attempts.row(key)?.worked == true { db.breakdowns.row(key.0)?.end?.outcome == :fixed }
+  }
+}
+
+pub proof fn new_state_is_valid() { claim is_valid(State {}) }
+
+pub fn success_ends_breakdown(before: State, after: State) -> Bool {
+  after.attempts.all_changes(before.attempts, ((breakdown_id, _), _, new_attempt) => {
+    new_attempt?.worked != true or after.breakdowns.get(breakdown_id)?.end?.outcome == :fixed
+  })
+}
+
+// This is the other way to break that rule: the success stays as it is, and its breakdown changes.
+pub fn no_success_is_left_behind(before: State, after: State) -> Bool {
+  after.breakdowns.all_changes(before.breakdowns, (id, old_row, new_row) => {
+    old_row?.end?.outcome != :fixed or new_row?.end?.outcome == :fixed or not has_success(after, id)
+  })
+}
+
+fn has_success(db: State, breakdown_id: Text) -> Bool {
+  claim result == any key: (Text, Text) {
+    key.0 == breakdown_id and db.attempts.row(key)?.worked == true
+  }
+
+  db.attempts.keys_in(:under(breakdown_id)).any(key => db.attempts.get(key)?.worked == true)
+}
