@@ -35,12 +35,23 @@ export query stopped(_: User, db: State) -> List<Stopped> {
 // Returns the breakdown's id. Whoever arrives second joins the first one's, or else the attempts
 // that they both record would count twice.
 export mutation start(edit db: State, edit tx: Tx, fault_id: Text) -> Text {
+  claim if succeeds { is_going_on(db, result, fault_id) }
+  claim if any id: Text { is_going_on(old db, id, fault_id) } {
+    succeeds and identical(db.breakdowns, (old db).breakdowns)
+  }
+
+  claim if db.faults.row(fault_id)?.is_retired == false { succeeds }
+
   if db.breakdowns.find(it => it.open, fault_id) is some((open_id, _)) { return open_id }
   _ = access.current_fault(db, fault_id)
   id = tx.new_id()
   db.breakdowns.insert(id, Breakdown { fault_id, started_at: tx.now, started_by: tx.user_id })
   log.add(edit db, edit tx, id, :started)
   id
+}
+
+spec fn is_going_on(db: State, id: Text, fault_id: Text) -> Bool {
+  db.breakdowns.row(id) is some(breakdown) and breakdown.fault_id == fault_id and breakdown.end is none
 }
 
 // Ends a breakdown that none of the listed fixes cured, so no fix gets the credit.

@@ -76,7 +76,8 @@ pub fn why_not_reopen(db: State, id: Str, breakdown: Breakdown, now: Moment) -> 
     return "It ended over an hour ago, so start a new breakdown."
   }
 
-  if db.breakdowns.all_with_key(it => it.fault, breakdown.fault_id).after(Text(id)).count() > 0 {
+  later = db.breakdowns.all_with_key(it => it.fault, breakdown.fault_id).after(Text(id)).count()
+  if later > 0 or db.breakdowns.count_by(it => it.open, breakdown.fault_id) > 0 {
     return "This fault has had another breakdown since."
   }
 

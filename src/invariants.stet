@@ -24,6 +24,15 @@ pub fn no_success_is_left_behind(before: State, after: State) -> Bool {
   })
 }
 
+pub fn one_breakdown_at_a_time(before: State, after: State) -> Bool {
+  after.breakdowns.all_changes(before.breakdowns, (_, old_row, new_row) => {
+    row = new_row else return true
+    row.end is not none
+      or (old_row is some(was) and was.end is none and was.fault_id == row.fault_id)
+      or after.breakdowns.count_by(it => it.open, row.fault_id) <= 1
+  })
+}
+
 fn has_success(db: State, breakdown_id: Text) -> Bool {
   claim result == any key: (Text, Text) {
     key.0 == breakdown_id and db.attempts.row(key)?.worked == true

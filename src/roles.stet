@@ -20,4 +20,9 @@ pub fn check_at_least(rank: Int, least: Role) {
 }
 
 // An admin can do all that a lead can.
-pub fn is_lead(rank: Int) -> Bool { rank >= Role.lead.rank() }
+pub fn is_lead(rank: Int) -> Bool {
+  // The saved data's rules rely on this too, so only this claim would notice a slip.
+  claim result == (rank >= 1)
+
+  rank >= Role.lead.rank()
+}

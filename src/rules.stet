@@ -3,7 +3,6 @@
 import server/saved_state { Tx }
 import ./attempts
 import ./checklist
-import ./corrections
 import ./roles
 import ./state { State }
 
@@ -100,10 +99,22 @@ pub fn safety_comes_first(before: State, after: State) -> Bool {
   })
 }
 
+// Otherwise its attempts could move to another fault, or its hour to reopen could be stretched.
+pub fn breakdowns_are_real(before: State, after: State, tx: Tx) -> Bool {
+  after.breakdowns.all_changes(before.breakdowns, (_, old_row, new_row) => {
+    row = new_row else return true
+    was = old_row
+      else return row.started_by == tx.user_id and row.started_at == tx.now and row.end is none
+    (row.fault_id, row.started_by, row.started_at) == (was.fault_id, was.started_by, was.started_at)
+      and (row.end is none or row.end == was.end or row.end?.at == tx.now)
+  })
+}
+
+// The hour is written out, so that a change to the one in corrections.stet can't pass unnoticed.
 pub fn the_past_stands(before: State, after: State, tx: Tx) -> Bool {
   only_reopened = after.breakdowns.all_changes(before.breakdowns, (_, old_row, new_row) => {
     end = old_row?.end else return true
-    new_row?.end is none and tx.now - end.at <= corrections.time_to_reopen
+    new_row?.end is none and tx.now - end.at <= 1h
   })
 
   only_reopened

@@ -170,6 +170,25 @@ test "a breakdown that's reopened can't keep its success" {
   expect keeping_it.contains("has no success")
 }
 
+test "a breakdown keeps its fault, and says truly who started it, and when it started and ended" {
+  (rule, later) = ("keeps its fault", Moment.epoch() + 1m)
+  leak = Breakdown { ..stoppage, fault_id: "leak" }
+  expect broken_by("ann", db => db.breakdowns.put("new", leak)) == ""
+  expect broken_by("bo", db => db.breakdowns.put("today", Breakdown { ..stoppage, end: fixed }))
+    == ""
+  expect broken_by("bo", db => db.breakdowns.put("new", leak)).contains(rule)
+  expect broken_by("ann", db => db.breakdowns.put("today", leak)).contains(rule)
+
+  untrue = each(
+    Breakdown { ..stoppage, started_by: "bo" },
+    Breakdown { ..stoppage, started_at: later },
+    Breakdown { ..stoppage, end: End { ..fixed, at: later } },
+  )
+  expect broken_by("ann", db => db.breakdowns.put("today", untrue)).contains(rule)
+  expect broken_by("ann", db => db.breakdowns.put("new", Breakdown { ..untrue, fault_id: "leak" }))
+    .contains(rule)
+}
+
 test "nobody picks up a fix for someone else" {
   expect broken_by("ann", db => db.hands.put(("today", "ann"), "wipe")) == ""
   expect broken_by("bo", db => db.hands.put(("today", "ann"), "wipe")).contains("someone else")
@@ -201,4 +220,9 @@ test "an ended breakdown's record only changes if it's reopened within an hour" 
   expect broken_by("bo", db => reopen(edit db, "recent")) == ""
   expect broken_by("bo", db => reopen(edit db, "old")).contains("within an hour")
   expect broken_by("bo", db => db.attempts.remove(("old", "seal"))).contains("within an hour")
+}
+
+test "a fault has at most one breakdown going on" {
+  expect broken_by("ann", db => db.breakdowns.put("second", stoppage)).contains("at most one")
+  expect broken_by("bo", db => reopen(edit db, "ended")).contains("at most one")
 }

@@ -122,6 +122,12 @@ pub State is saved_state.Stored {
     )
     proved require safety_first
 
+    real_breakdowns = tx.keeps_rule(
+      "a breakdown keeps its fault, and says truly who started it, and when it started and ended",
+      rules.breakdowns_are_real(before, after, tx),
+    )
+    proved require real_breakdowns
+
     past_stands = tx.keeps_rule(
       "an ended breakdown's record only changes if it's reopened within an hour",
       rules.the_past_stands(before, after, tx),
@@ -162,5 +168,11 @@ pub State is saved_state.Stored {
     proved require if checks.have_passed() and success_ends and success_goes {
       if invariants.is_valid(before) { invariants.is_valid(after) }
     }
+
+    one_at_a_time = checks.keeps_rule(
+      "a fault has at most one breakdown going on",
+      invariants.one_breakdown_at_a_time(before, after),
+    )
+    proved require one_at_a_time
   }
 }
