@@ -51,7 +51,9 @@ export mutation start(edit db: State, edit tx: Tx, fault_id: Text) -> Text {
 }
 
 spec fn is_going_on(db: State, id: Text, fault_id: Text) -> Bool {
-  db.breakdowns.row(id) is some(breakdown) and breakdown.fault_id == fault_id and breakdown.end is none
+  db.breakdowns.row(id) is some(breakdown)
+    and breakdown.fault_id == fault_id
+    and breakdown.end is none
 }
 
 // Ends a breakdown that none of the listed fixes cured, so no fix gets the credit.

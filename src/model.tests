@@ -1,109 +1,224 @@
-// Two technicians do anything, in any order, and the server has to agree with a plain model.
-import server/scenarios { TestClient }
-import ./attempts
-import ./corrections
-import ./main { play }
-import ./plant { Plant, set_up }
-import ./ticks
+// A plain model of the board, written from SPEC.md and NOTES.md. It shares no code with the server,
+// and model_comparison.tests runs the two side by side.
 
-type Prep = power | guard | ladder
+// There are few of everything, so that moves often meet, and fixes often tie.
+pub type Person = ann | bo | lee  // Lee is the lead.
+pub type Prep = power | guard | ladder | hatch
+pub type Job = belt | reset | wipe | clear | oil
+pub type Preps = List<Prep> where it.size <= 2
+pub type Short = Int where 1 <= it <= 12
 
-// These are in the order that the plant posts them.
-table Job | title: Str     | work: Int {
-  belt    | "Tighten belt" | 3
-  reset   | "Reset drive"  | 12
-  wipe    | "Wipe sensor"  | 5
-  clear   | "Clear chute"  | 1
+pub data PrepPlan { minutes: Short, is_safety_step: Bool, needs: Preps }
+pub data FixPlan { minutes: Short, preps: Preps }
+
+pub type Move =
+  | record(Job, Bool)
+  | tick(Prep)
+  | untick(Prep)
+  | take_back(Job)
+  | close
+  | reopen
+  | start
+  | post(Job, FixPlan)
+  | edit_fix(Job, FixPlan)
+  | retire_fix(Job, Bool)
+  | edit_prep(Prep, PrepPlan)
+  | retire_prep(Prep)
+  | set_safety_steps(Preps)
+  | wait_35_minutes
+  | restart
+
+pub data PostedFix { author: Person, plan: FixPlan, is_retired: Bool = false }
+data Placed { by: Person, is_by_hand: Bool }
+
+// This is forgotten when a breakdown starts or is reopened.
+data Progress {
+  placed: Map<Prep, Placed> = Map(),
+  touched: Set<Prep> = Set(),
+  ticked_by_hand: Set<Prep> = Set(),
 }
 
-type Move = tick(Prep) | untick(Prep) | record(Job, Bool) | take_back(Job) | reopen | start
-
-fn preps_for(job: Job) -> List<Prep> {
-  match job {
-    :belt | :clear => [:power, :guard]
-    :wipe => [:ladder]
-    :reset => []
-  }
+// A fault, and its latest breakdown.
+pub type Line {
+  pub safety_steps: Preps = [],
+  pub fixes: Map<Job, PostedFix> = Map(),  // oldest first
+  earlier: List<(Job, Bool)> = [],         // the attempts on earlier breakdowns
+  tried: List<(Job, Bool)> = [],
+  progress: Progress = Progress {},
+  ended_at: Int? = none,
+  was_reopened: Bool = false,
 }
 
-type Model {
-  earlier: List<(Job, Bool)> = [],  // the attempts on earlier breakdowns
-  tried: Map<Job, Bool> = Map(),
-  ticks: Map<Prep, Bool> = Map(),
+pub type Model {
+  pub preps: List<PrepPlan>,
+  pub line: Line = Line {},
+  other_line: Line = Line {},
+  minute: Int = 0,
 }
 
-fn Model.is_fixed(self) -> Bool { @tried.any((_, worked) => worked) }
+pub fn Model.new(preps: [PrepPlan]) -> Model { Model { preps } }
 
-fn Model.apply(edit self, move: Move) {
+pub fn Model.switch_lines(edit self) { (@line, @other_line) = (copy @other_line, copy @line) }
+
+// Returns whether the move is accepted.
+pub fn Model.apply(edit self, who: Person, move: Move) -> Bool {
   match move {
-    :start if @is_fixed() => self = Model {
-      earlier: @earlier + @tried.map((job, worked) => (job, worked)),
+    :record(job, worked) => return @record(who, job, worked)
+    :tick(prep) => return @tick(who, prep)
+    :untick(_) | :take_back(_) | :close if not @is_open() => return false
+    :untick(prep) => _ = @line.progress.placed.swap_remove(prep)
+    :take_back(job) if not @line.fixes.has(job) => return false
+    :take_back(job) => @line.tried.retain(it => it.0 != job)
+    :close => @line.ended_at = @minute
+    :reopen | :start if @is_open() => {}
+    :reopen if not @may_reopen() => return false
+    :reopen => {
+      @line.tried.retain(it => not it.1)
+      @line = Line { ..@line, progress: Progress {}, ended_at: none, was_reopened: true }
     }
-    :reopen if @is_fixed() => {
-      @tried.retain((_, worked) => not worked)
-      @ticks.clear()
+    :start => @line = Line {
+      safety_steps: @line.safety_steps,
+      fixes: @line.fixes,
+      earlier: @line.earlier + @line.tried,
     }
-    _ if @is_fixed() => {}
-    :tick(prep) if prep != :guard or @ticks.get(:power) == true => @ticks[prep] = true
-    :untick(prep) if @ticks.has(prep) => @ticks[prep] = false
-    :take_back(job) => _ = @tried.swap_remove(job)
-    :record(job, worked)
-        if not @tried.has(job) and preps_for(job).all(it => it == :ladder or @ticks.has(it)) => {
-      @tried[job] = worked
-      if job == :wipe and not worked and not @ticks.has(:ladder) { @ticks[:ladder] = true }
+    :post(job, _) if @line.fixes.has(job) => return false
+    :post(job, plan) => @line.fixes[job] = PostedFix { author: who, plan }
+    :edit_fix(job, _) | :retire_fix(job, _) if not @may_change(who, job) => return false
+    :edit_fix(job, plan) => {
+      kept = @with_needs(plan.preps)
+      lost = @with_needs(@fix(job).plan.preps).filter(it => not kept.has(it))
+      if who != :lee and lost.any(it => @is_safety_step(it)) { return false }
+      @line.fixes[job] = PostedFix { ..@fix(job), plan }
     }
-    else => {}
+    :retire_fix(job, is_retired) => @line.fixes[job] = PostedFix { ..@fix(job), is_retired }
+    :edit_prep(prep, plan) if plan.needs.any(need => Int(need) >= Int(prep)) => return false
+    :edit_prep(prep, plan) => @preps[Int(prep)] = plan
+    :set_safety_steps(preps) => @line.safety_steps = preps
+    :wait_35_minutes => @minute += 35
+    :retire_prep(_) | :restart => {}
   }
+
+  true
+}
+
+fn Model.tick(edit self, who: Person, prep: Prep) -> Bool {
+  if not @is_open() { return false }
+  if @placed_by(prep) is not none { return true }
+
+  // A tick for a step that isn't on the screen can only be a late one.
+  if @line.was_reopened and not @listed_steps().has(prep) { return false }
+  if not @has_its_needs(prep) { return false }
+  @place(prep, Placed { by: who, is_by_hand: true })
+  true
+}
+
+fn Model.record(edit self, who: Person, job: Job, worked: Bool) -> Bool {
+  if @has_tried(job) { return @line.tried.has((job, worked)) }
+  if not @is_open() or not @line.fixes.has(job) { return false }
+  steps = @steps(job)
+  if steps.any(it => @is_safety_step(it) and not @line.progress.ticked_by_hand.has(it)) {
+    return false
+  }
+
+  @line.tried.push((job, worked))
+  if worked { @line.ended_at = @minute }
+  for prep in steps {
+    if worked or @is_safety_step(prep) or @line.progress.touched.has(prep) { continue }
+    if @has_its_needs(prep) { @place(prep, Placed { by: who, is_by_hand: false }) }
+  }
+
+  true
+}
+
+fn Model.place(edit self, prep: Prep, placed: Placed) {
+  @line.progress.placed[prep] = placed
+  @line.progress.touched.add(prep)
+  if placed.is_by_hand { @line.progress.ticked_by_hand.add(prep) }
+}
+
+pub fn Model.is_open(self) -> Bool { @line.ended_at is none }
+pub fn Model.may_reopen(self) -> Bool { @line.ended_at is some(at) and @minute - at <= 60 }
+
+fn Model.fix(self, job: Job) -> PostedFix { @line.fixes.get(job) else panic("not posted") }
+fn Model.has_tried(self, job: Job) -> Bool { @line.tried.any(it => it.0 == job) }
+fn Model.is_safety_step(self, prep: Prep) -> Bool { @preps[Int(prep)].is_safety_step }
+
+fn Model.may_change(self, who: Person, job: Job) -> Bool {
+  @line.fixes.has(job) and (who == :lee or who == @fix(job).author)
+}
+
+fn Model.placed_by(self, prep: Prep) -> Person? {
+  placed = try @line.progress.placed.get(prep)
+  if @is_open() and (placed.is_by_hand or not @is_safety_step(prep)) { placed.by } else { none }
+}
+
+fn Model.has_its_needs(self, prep: Prep) -> Bool {
+  @with_needs(@preps[Int(prep)].needs).all(need => @placed_by(need) is not none)
+}
+
+fn Model.with_needs(self, wanted: [Prep]) -> List<Prep> {
+  needed = wanted.flat_map(prep => @with_needs(@preps[Int(prep)].needs))
+  Prep.all.filter(prep => wanted.has(prep) or needed.has(prep))
+}
+
+pub fn Model.steps(self, job: Job) -> List<Prep> {
+  @with_needs(@line.safety_steps + @fix(job).plan.preps)
+}
+
+fn Model.results(self, job: Job, worked: Bool) -> Int {
+  (@line.earlier + @line.tried).count(it => it == (job, worked))
 }
 
 fn Model.minutes(self, job: Job) -> Int {
-  to_do = preps_for(job).filter(prep => @ticks.get(prep) != true)
-  job.work + to_do.sum(prep => [4, 6, 3][Int(prep)])
+  to_do = @steps(job).filter(prep => @placed_by(prep) is none)
+  @fix(job).plan.minutes + to_do.sum(prep => @preps[Int(prep)].minutes)
 }
 
-fn Model.order(self) -> List<Text> {
-  left = Job.all.filter(job => not @is_fixed() and not @tried.has(job))
-  ranked = left.sorted_by(job => {
-    results = @earlier.filter(it => it.0 == job)
-    minutes_per_success =
-      1_000_000 * @minutes(job) * (results.size + 2) / (results.count(it => it.1) + 1)
+fn Model.best_first(self, jobs: [Job]) -> List<Job> {
+  jobs.filter(job => not @fix(job).is_retired).sorted_by(job => {
+    (worked, failed) = (@results(job, true), @results(job, false))
+    minutes_per_success = 1_000_000 * @minutes(job) * (worked + failed + 2) / (worked + 1)
     (minutes_per_success, @minutes(job))
   })
-
-  ranked.map(job => "{job.title} {@minutes(job)}")
 }
 
-fn send(plant: Plant, who: TestClient, id: Str, move: Move) {
-  preps = [copy plant.power, copy plant.guard, copy plant.ladder]
-  jobs = [copy plant.belt, copy plant.reset, copy plant.wipe, copy plant.clear]
-  seen = plant.look(id)
-  match move {
-    :tick(prep) => {
-      revision = seen.steps.first_where(it => it.id == preps[Int(prep)])?.revision else 0
-      who.send(Server.ticks.tick(id, preps[Int(prep)], revision))
-    }
-    :untick(prep) => who.send(Server.ticks.untick(id, preps[Int(prep)]))
-    :record(job, worked) =>
-      _ = who.send(Server.attempts.record(id, jobs[Int(job)], worked, seen.corrections))
-    :take_back(job) => who.send(Server.corrections.take_back(id, jobs[Int(job)], seen.corrections))
-    :reopen => who.send(Server.corrections.reopen(id, seen.corrections))
-    :start => {}
-  }
+fn Model.listed_steps(self) -> List<Prep> {
+  if not @is_open() { return [] }
+  jobs = @line.fixes.keys().filter(job => not @fix(job).is_retired or @has_tried(job))
+  touched = Prep.all.filter(prep => @line.progress.touched.has(prep))
+  @with_needs(touched + jobs.flat_map(job => @steps(job)))
 }
 
-test "the order always matches a plain model" (moves: [(Bool, Move); 30]) with scenarios {
-  set_time_limit(2m)
-  play(() => {
-    plant = set_up()
-    var model = Model {}, id = plant.start()
-    for (is_ann, move) in moves {
-      if move is :start { id = plant.start() }
-      send(plant, if is_ann { plant.ann } else { plant.bo }, id, move) catch refusal {
-        expect refusal.kind is :invalid
-      }
+// ## What the screens should show
 
-      model.apply(move)
-      expect plant.order(id) == model.order()
-    }
-  })
+pub fn Model.remaining(self) -> List<Text> {
+  untried = @line.fixes.keys().filter(job => @is_open() and not @has_tried(job))
+  @best_first(untried).map(job => @fix_text(job))
+}
+
+pub fn Model.already_tried(self) -> List<Text> {
+  @line.tried.map(((job, worked)) => "{worked}: {@fix_text(job)}")
+}
+
+pub fn Model.checklist(self) -> List<Text> { @listed_steps().map(prep => @step_text(prep)) }
+
+pub fn Model.warnings(self) -> Int {
+  Prep.all.count(prep => @placed_by(prep) is not none and not @has_its_needs(prep))
+}
+
+// A fault's own screen has nothing in place.
+pub fn Model.ranked(self) -> List<Text> {
+  idle = Model { ..self, line: Line { ..@line, progress: Progress {} } }
+  idle.best_first(@line.fixes.keys()).map(job => idle.fix_text(job))
+}
+
+fn Model.fix_text(self, job: Job) -> Text {
+  steps = @steps(job).map(prep => @step_text(prep)).join(", ")
+  record = "{@results(job, true)} to {@results(job, false)}"
+  "{job.name}, {record}, {@fix(job).plan.minutes} of {@minutes(job)} min, after: {steps}"
+}
+
+fn Model.step_text(self, prep: Prep) -> Text {
+  was_ticked = @is_open() and @line.progress.ticked_by_hand.has(prep)
+  "{prep.name} {@is_safety_step(prep)} {was_ticked} {@placed_by(prep)?.name else "-"}"
 }

@@ -1,0 +1,219 @@
+// A crew does anything, in any order, on two faults of any plant. After each move, the server has
+// to agree with model.tests about whether it's accepted, and about all that the screens show.
+import calls { Edit }
+import server/scenarios { TestClient, kill, start, wait }
+import ./account { joined }
+import ./attempts
+import ./breakdowns
+import ./corrections
+import ./faults { FaultDetails }
+import ./fixes { FixDetails }
+import ./main { play }
+import ./model { FixPlan, Job, Model, Move, Person, Prep, PrepPlan, Preps }
+import ./offers { ShownFix }
+import ./people { invited }
+import ./preparations { PreparationDetails }
+import ./situation { Situation }
+import ./ticks { Step }
+
+// The last three stand for several moves, without which few runs would get as far as a record.
+type Turn =
+  | single(Move)
+  | switch_lines
+  | work_through(Job, Bool)
+  | fix_and_reopen(Job)
+  | flip_safety(Prep)
+
+data Layout { preps: [PrepPlan; 4], safety_steps: Preps, fixes: [FixPlan; 4] }
+
+type Ids { fault: Text, breakdown: Text, fixes: Map<Job, Text> = Map() }
+type Trial { crew: List<TestClient>, preps: List<Text>, ids: Ids, other_ids: Ids, model: Model }
+
+test "the board agrees with a plain model, on any plant" (
+  layout: Layout,
+  turns: [(Person, Turn); 30],
+) with scenarios {
+  set_time_limit(5m)
+  play(() => compare(layout, turns))
+}
+
+// This plant has long chains of steps, which a generated one often lacks.
+test "the board agrees with a plain model, on a plant with a guard" (turns: [(Person, Turn); 30])
+    with scenarios {
+  set_time_limit(5m)
+  layout = Layout {
+    preps: [
+      PrepPlan { minutes: 4, is_safety_step: true, needs: [] },
+      PrepPlan { minutes: 6, is_safety_step: true, needs: [:power] },
+      PrepPlan { minutes: 3, is_safety_step: false, needs: [] },
+      PrepPlan { minutes: 2, is_safety_step: false, needs: [:guard, :ladder] },
+    ],
+    safety_steps: [],
+    fixes: [
+      FixPlan { minutes: 3, preps: [:guard] },
+      FixPlan { minutes: 12, preps: [] },
+      FixPlan { minutes: 5, preps: [:ladder] },
+      FixPlan { minutes: 1, preps: [:hatch] },
+    ],
+  }
+
+  play(() => compare(layout, turns))
+}
+
+fn compare(layout: Layout, turns: [(Person, Turn)]) {
+  var trial = set_up(layout)
+  for (who, turn) in turns {
+    match turn {
+      :single(move) => trial.make(who, move)
+      :switch_lines => trial.switch_lines()
+      :work_through(job, worked) => trial.work_through(who, job, worked)
+      :fix_and_reopen(job) => {
+        trial.work_through(who, job, true)
+        trial.make(who, :reopen)
+      }
+      :flip_safety(prep) => {
+        plan = copy trial.model.preps[Int(prep)]
+        trial.make(who, :edit_prep(prep, PrepPlan {
+          ..plan,
+          is_safety_step: not plan.is_safety_step,
+        }))
+      }
+    }
+  }
+}
+
+fn set_up(layout: Layout) -> Trial {
+  (lee, _) = invited("lee", :lead)
+  plain = PrepPlan { minutes: 1, is_safety_step: false, needs: [] }
+  var trial = Trial {
+    preps: Prep.all.map(prep => lee.send(Server.preparations.add(prep_details([], prep, plain)))),
+    ids: broken_down(lee, "Jam"),
+    other_ids: broken_down(lee, "Leak"),
+    crew: [joined("ann"), joined("bo"), lee],
+    model: Model(Prep.all.map(_ => plain)),
+  }
+
+  for i, plan in layout.preps {
+    needs = plan.needs.filter(need => Int(need) < i)
+    trial.make(:lee, :edit_prep(Prep.all[i], PrepPlan { ..plan, needs }))
+  }
+
+  for i, plan in layout.fixes[..2] { trial.make(:bo, :post(Job.all[i], plan)) }
+  trial.switch_lines()
+  trial.make(:lee, :set_safety_steps(layout.safety_steps))
+  for i, plan in layout.fixes { trial.make(:ann, :post(Job.all[i], plan)) }
+  trial
+}
+
+fn broken_down(lee: TestClient, title: Str) -> Ids {
+  fault = lee.send(Server.faults.add(FaultDetails { machine: "Packer", title }))
+  Ids { breakdown: lee.send(Server.breakdowns.start(fault)), fault }
+}
+
+fn Trial.switch_lines(edit self) {
+  (@ids, @other_ids) = (copy @other_ids, copy @ids)
+  @model.switch_lines()
+  @check_screens()
+}
+
+// This ticks only the safety steps, and leaves the rest to the attempt.
+fn Trial.work_through(edit self, who: Person, job: Job, worked: Bool) {
+  if not @model.is_open() { @make(who, :start) }
+  if not @model.line.fixes.has(job) { return }
+  for prep in @model.steps(job) {
+    if @model.preps[Int(prep)].is_safety_step { @make(who, :tick(prep)) }
+  }
+
+  @make(who, :record(job, worked))
+}
+
+fn Trial.make(edit self, who: Person, move: Move) {
+  var is_accepted = true
+  @send(copy @crew[Int(who)], move) catch refusal {
+    expect refusal.kind is :invalid | :forbidden | :not_found
+    is_accepted = false
+  }
+
+  expect (move, is_accepted) == (move, @model.apply(who, move))
+  @check_screens()
+}
+
+fn Trial.check_screens(self) {
+  seen = @look()
+  expect seen.remaining.map(it => fix_text(it.fix)) == @model.remaining()
+  expect seen.tried.map(it => "{it.worked}: {fix_text(it.fix)}") == @model.already_tried()
+  expect seen.steps.map(step_text) == @model.checklist()
+  expect seen.warnings.size == @model.warnings()
+  expect (seen.end is none, seen.may_reopen) == (@model.is_open(), @model.may_reopen())
+  posted = @crew[0].send(Server.fixes.for_fault(@ids.fault))
+  expect posted.ranked.map(fix_text) == @model.ranked()
+}
+
+fn Trial.look(self) -> Situation { @crew[0].send(Server.situation.of(@ids.breakdown)) }
+
+fn fix_text(fix: ShownFix) -> Text {
+  steps = fix.steps.map(step_text).join(", ")
+  record = "{fix.worked} to {fix.failed}"
+  "{fix.details.title}, {record}, {fix.details.minutes} of {fix.minutes_from_here} min, after: {steps}"
+}
+
+fn step_text(step: Step) -> Text {
+  "{step.name} {step.is_safety_step} {step.was_ticked} {step.in_place?.by else "-"}"
+}
+
+// The lead makes the changes that only a lead may.
+fn Trial.send(edit self, who: TestClient, move: Move) {
+  (id, seen, lee) = (copy @ids.breakdown, @look(), copy @crew[Int(Person.lee)])
+  match move {
+    :record(job, worked) =>
+      _ = who.send(Server.attempts.record(id, @fix_id(job), worked, seen.corrections))
+    :tick(prep) => {
+      revision = seen.steps.first_where(it => it.name == prep.name)?.revision else 0
+      who.send(Server.ticks.tick(id, @preps[Int(prep)], revision))
+    }
+    :untick(prep) => who.send(Server.ticks.untick(id, @preps[Int(prep)]))
+    :take_back(job) => who.send(Server.corrections.take_back(id, @fix_id(job), seen.corrections))
+    :close => who.send(Server.breakdowns.close(id, false, seen.corrections))
+    :reopen => who.send(Server.corrections.reopen(id, seen.corrections))
+    :start => @ids.breakdown = who.send(Server.breakdowns.start(@ids.fault))
+    :post(job, plan) =>
+      @ids.fixes[job] = who.send(Server.fixes.post(@ids.fault, fix_details(@preps, job, plan)))
+    :edit_fix(job, plan) => {
+      was = fix_details(@preps, job, @model.line.fixes.get(job)?.plan else plan)
+      _ = who.send(Server.fixes.update(@fix_id(job), Edit.of(was, fix_details(@preps, job, plan))))
+    }
+    :retire_fix(job, is_retired) => who.send(Server.fixes.set_retired(@fix_id(job), is_retired))
+    :edit_prep(prep, plan) => {
+      was = prep_details(@preps, prep, @model.preps[Int(prep)])
+      change = Edit.of(was, prep_details(@preps, prep, plan))
+      _ = lee.send(Server.preparations.update(@preps[Int(prep)], change))
+    }
+    :retire_prep(prep) => lee.send(Server.preparations.set_retired(@preps[Int(prep)], true))
+    :set_safety_steps(preps) => {
+      changed = FaultDetails { ..seen.fault.details, safety_steps: ids_of(@preps, preps) }
+      _ = lee.send(Server.faults.update(@ids.fault, Edit.of(seen.fault.details, changed)))
+    }
+    :wait_35_minutes => wait(35m)
+    :restart => {
+      kill()
+      start([])
+    }
+  }
+}
+
+fn Trial.fix_id(self, job: Job) -> Text { @ids.fixes.get(job) else "not posted" }
+
+fn ids_of(ids: [Text], preps: [Prep]) -> List<Text> { preps.map(prep => copy ids[Int(prep)]) }
+
+fn fix_details(ids: [Text], job: Job, plan: FixPlan) -> FixDetails {
+  FixDetails { title: job.name, minutes: plan.minutes, preparations: ids_of(ids, plan.preps) }
+}
+
+fn prep_details(ids: [Text], prep: Prep, plan: PrepPlan) -> PreparationDetails {
+  PreparationDetails {
+    name: prep.name,
+    minutes: plan.minutes,
+    is_safety_step: plan.is_safety_step,
+    needs: ids_of(ids, plan.needs),
+  }
+}
