@@ -2,6 +2,7 @@
 import server/backend { Now, User }
 import ./access
 import ./account
+import ./checklist
 import ./corrections
 import ./faults { ListedFault }
 import ./hands
@@ -73,7 +74,6 @@ fn steps_that_matter(
   wanted = fixes
     .filter(fix => not fix.is_retired or db.attempts.has((breakdown_id, fix.id)))
     .flat_map(fix => fix.steps.map(step => step.id))
-  db.preparations
-    .filter(it => ticks.has_been_in_place(ticked, it.id) or wanted.has(it.id))
-    .map(it => ticks.step(db, ticked, it))
+  touched = ticked.keys().filter(id => ticks.has_been_in_place(ticked, id))
+  checklist.steps_for(db.preparations, touched + wanted).map(it => ticks.step(db, ticked, it))
 }

@@ -1,9 +1,12 @@
+import calls { Edit }
 import test_tabs { css }
 import server/scenarios { becomes_true, wait }
 import ./attempts
 import ./breakdowns
+import ./fixes
 import ./main { play }
 import ./plant { post, set_up }
+import ./preparations { PreparationDetails }
 
 with scenarios
 
@@ -65,6 +68,25 @@ test "a preparation that a person ticked stays in place when it becomes a safety
     _ = plant.ann.send(Server.attempts.record(id, plant.wipe, false))
     plant.make_ladder_a_safety_step()
     expect plant.look(id).steps[2].in_place?.by == "bo"
+  })
+}
+
+test "what a step in place comes to need is listed above it, even if no fix has it" {
+  play(() => {
+    plant = set_up()
+    id = plant.start()
+    plant.bo.send(Server.ticks.tick(id, plant.ladder, 0))
+    plant.ann.send(Server.fixes.set_retired(plant.wipe, true))
+    rope = PreparationDetails { name: "Rope off", minutes: 2, is_safety_step: true }
+    rope_id = plant.lee.send(Server.preparations.add(rope))
+    plant.lee.send(Server.preparations.move(rope_id, plant.ladder))
+    ladder = plant.lee.send(Server.preparations.list())[3].details
+    change = Edit.of(ladder, PreparationDetails { ..ladder, needs: [rope_id] })
+    _ = plant.lee.send(Server.preparations.update(plant.ladder, change))
+
+    expect plant.look(id).warnings == ["“Fetch ladder” is in place, but “Rope off” isn't."]
+    expect plant.look(id).steps.map(step => step.name)
+      == ["Cut power", "Remove guard", "Rope off", "Fetch ladder"]
   })
 }
 
