@@ -6,6 +6,7 @@ import ./account
 import ./checklist { Preparation }
 import ./corrections
 import ./log
+import ./promises
 import ./ranking { Record }
 import ./rows { Attempt, Breakdown, End, Fix }
 import ./state { State }
@@ -113,6 +114,9 @@ fn steps_of(db: State, fix: Fix) -> List<Preparation> {
 
 // This is counted from the attempts each time, so there's no total that could drift from them.
 pub fn record_of(db: State, fix_id: Str) -> Record {
+  claim result.worked == promises.attempts_at(db, fix_id, true)
+  claim result.failed == promises.attempts_at(db, fix_id, false)
+
   Record {
     worked: u32(db.attempts.count_by(it => it.worked, fix_id)),
     failed: u32(db.attempts.count_by(it => it.failed, fix_id)),

@@ -29,7 +29,7 @@ pub fn is_in_order(steps: [Preparation]) -> Bool {
   true
 }
 
-spec fn has_no_repeats(steps: [Preparation]) -> Bool {
+pub spec fn has_no_repeats(steps: [Preparation]) -> Bool {
   every i in 0..steps.size {
     every j in 0..i { steps[j].id != steps[i].id }
   }

@@ -4,7 +4,8 @@ import server/backend { User }
 import ./access
 import ./account
 import ./attempts
-import ./checklist
+import ./checklist { Preparation }
+import ./promises
 import ./ranking { Candidate, Offer }
 import ./rows { Fault, Fix, FixDetails }
 import ./state { State }
@@ -25,14 +26,59 @@ pub data ShownFix {
 }
 
 pub fn best_first(db: State, user: User, fault_id: Str, ticked: Ticks) -> List<ShownFix> {
+  claim if succeeds {
+    every id: Text {
+      result.any(it => it.id == id) == (db.fixes.row(id)?.fault_id == fault_id)
+    }
+  }
+
+  claim if succeeds { promises.is_best_first(result) }
+  claim if succeeds {
+    every it in result {
+      promises.shows_fix(db, it)
+        and every step in it.steps { promises.shows_tick(db, step, ticked.get(step.id)) }
+    }
+  }
+
   fault = access.fault(db, fault_id)
-  in_place = db.preparations.filter(it => ticks.is_in_place(ticked, it)).map(it => it.id)
+  in_place = ticks.ids_in_place(db.preparations, ticked)
   fixes = db.fixes.all_with_key(it => it.fault, fault_id).to_list()
   offers = fixes.map(((id, fix)) => offer(db, fault, id, fix, in_place))
-  ranking.best_first(offers).map(it => shown(db, user, it, ticked))
+  prove every it in offers { is_true_offer(db, in_place, it) }
+  prove offers.all_distinct(it => it.id)
+  prove every id: Text {
+    offers.any(it => it.id == id) == (db.fixes.row(id)?.fault_id == fault_id)
+  }
+
+  spec unsorted = offers
+  ranked = ranking.best_first(offers)
+  proof permutation_distinct(ranked, unsorted, it => it.id)
+  proof permutation_has_same_items(ranked, unsorted)
+  prove every it in ranked { is_true_offer(db, in_place, it) }
+  listed = ranked.map(it => shown(db, user, it, ticked))
+  prove every later in 0..listed.size {
+    every earlier in 0..later { not promises.is_better_bet(listed[later], listed[earlier]) }
+  } by {
+    same_figures_same_order(ranked[later], ranked[earlier], listed[later], listed[earlier])
+  }
+
+  listed
 }
 
-fn offer(db: State, fault: Fault, id: Str, fix: Fix, in_place: [Text]) -> Offer {
+spec fn has_figures_of(fix: ShownFix, offered: Offer) -> Bool {
+  fix.worked == offered.record.worked
+    and fix.failed == offered.record.failed
+    and fix.minutes_from_here == offered.minutes
+}
+
+proof fn same_figures_same_order(a: Offer, b: Offer, shown_a: ShownFix, shown_b: ShownFix) {
+  require has_figures_of(shown_a, a), has_figures_of(shown_b, b)
+  claim promises.is_better_bet(shown_a, shown_b)
+    == (ranking.does_more_per_minute(a, b)
+      or (not ranking.does_more_per_minute(b, a) and a.minutes < b.minutes))
+}
+
+fn offer(db: State, fault: Fault, id: Text, fix: Fix, in_place: [Text]) -> Offer {
   // Whatever its record, a fix comes with its fault's safety steps and with its own.
   claim every step in db.preparations {
     if fault.details.safety_steps.has(step.id) or fix.details.preparations.has(step.id) {
@@ -41,6 +87,10 @@ fn offer(db: State, fault: Fault, id: Str, fix: Fix, in_place: [Text]) -> Offer 
   }
 
   claim checklist.needs_come_first(result.steps)
+  claim result.id == id
+  claim if db.fixes.row(id) == fix and db.faults.row(fix.fault_id) == fault {
+    is_true_offer(db, in_place, result)
+  }
 
   ranking.offer(db.preparations, in_place, Candidate {
     id,
@@ -50,14 +100,69 @@ fn offer(db: State, fault: Fault, id: Str, fix: Fix, in_place: [Text]) -> Offer 
   })
 }
 
+// This carries what's known of each offer through the sort.
+spec fn is_true_offer(db: State, in_place: [Text], offered: Offer) -> Bool {
+  opaque
+  to_do = offered.steps.filter(step => not in_place.has(step.id))
+  db.fixes.row(offered.id) is some(fix)
+    and offered.record.worked == promises.attempts_at(db, offered.id, true)
+    and offered.record.failed == promises.attempts_at(db, offered.id, false)
+    and offered.minutes == fix.details.minutes + to_do.sum(step => step.details.minutes)
+    and are_true_steps(db, fix, offered.steps)
+}
+
+spec fn are_true_steps(db: State, fix: Fix, steps: [Preparation]) -> Bool {
+  opaque
+  checklist.needs_come_first(steps)
+    and checklist.has_no_repeats(steps)
+    and every listed in db.preparations {
+      if promises.asks_for(db, fix, listed.id) { steps.has(listed) }
+    }
+    and every step in steps {
+      db.preparations.has(step)
+        and (promises.asks_for(db, fix, step.id)
+          or steps.any(other => other.details.needs.has(step.id)))
+    }
+}
+
+proof fn same_steps(db: State, fix: Fix, offered: [Preparation], steps: [Step]) {
+  require are_true_steps(db, fix, offered), promises.is_checklist(db, steps)
+  require steps.size == offered.size, every i in 0..steps.size { steps[i].id == offered[i].id }
+  claim promises.are_steps_of(db, fix, steps)
+}
+
 fn shown(db: State, user: User, offered: Offer, ticked: Ticks) -> ShownFix {
   claim result.steps.map(step => step.id) == offered.steps.map(step => step.id)
+  claim result.id == offered.id and has_figures_of(result, offered)
+  claim every step in result.steps { promises.shows_tick(db, step, ticked.get(step.id)) }
+  claim if is_true_offer(db, ticks.ids_in_place(db.preparations, ticked), offered) {
+    promises.shows_fix(db, result)
+  }
 
   fix = db.fixes.get(offered.id) else panic("the offer was made from this row")
   chance = offered.record.chance()
+  steps = ticks.as_steps(db, ticked, offered.steps)
+  spec in_place = ticks.ids_in_place(db.preparations, ticked)
+  prove if are_true_steps(db, fix, offered.steps) { promises.are_steps_of(db, fix, steps) } by {
+    same_steps(db, fix, offered.steps, steps)
+  }
+
+  prove if are_true_steps(db, fix, offered.steps) {
+    identical(
+      offered.steps.filter(it => not in_place.has(it.id)),
+      offered.steps.filter(it => not ticks.is_in_place(ticked, it)),
+    )
+  } by {
+    filter_same(
+      offered.steps,
+      it => not in_place.has(it.id),
+      it => not ticks.is_in_place(ticked, it),
+    )
+  }
+
   ShownFix {
     id: offered.id,
-    steps: offered.steps.map(it => ticks.step(db, ticked, it)),
+    steps,
     details: fix.details,
     author: account.name_of(db, fix.author_id),
     worked: offered.record.worked,

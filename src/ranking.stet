@@ -55,6 +55,13 @@ pub fn best_first(take offers: List<Offer>) -> List<Offer> {
     every earlier in 0..later { not does_more_per_minute(result[later], result[earlier]) }
   }
 
+  claim every later in 0..result.size {
+    every earlier in 0..later {
+      does_more_per_minute(result[earlier], result[later])
+        or result[earlier].minutes <= result[later].minutes
+    }
+  }
+
   // Nobody is sent to a fix while a quicker one with as good a record waits further down.
   claim every later in 0..result.size {
     every earlier in 0..later { not is_plainly_better(result[later], result[earlier]) }
@@ -90,7 +97,7 @@ fn goes_before(a: Offer, b: Offer) -> Bool {
 }
 
 // (successes + 1) / (attempts + 2) / minutes is higher for `a`, with the divisions multiplied out.
-spec fn does_more_per_minute(a: Offer, b: Offer) -> Bool {
+pub spec fn does_more_per_minute(a: Offer, b: Offer) -> Bool {
   opaque
   (a.record.worked + 1) * ((b.record.worked + b.record.failed + 2) * b.minutes)
     > (b.record.worked + 1) * ((a.record.worked + a.record.failed + 2) * a.minutes)

@@ -75,5 +75,5 @@ fn steps_that_matter(
     .filter(fix => not fix.is_retired or db.attempts.has((breakdown_id, fix.id)))
     .flat_map(fix => fix.steps.map(step => step.id))
   touched = ticked.keys().filter(id => ticks.has_been_in_place(ticked, id))
-  checklist.steps_for(db.preparations, touched + wanted).map(it => ticks.step(db, ticked, it))
+  ticks.as_steps(db, ticked, checklist.steps_for(db.preparations, touched + wanted))
 }

@@ -3,8 +3,9 @@ import calls
 import server/backend { Tx }
 import ./access
 import ./account
-import ./checklist { Preparation }
+import ./checklist { Checklist, Preparation }
 import ./log
+import ./promises
 import ./rows { Tick, TickSource }
 import ./state { State }
 
@@ -138,7 +139,9 @@ fn save(
   }
 }
 
-pub fn on(db: State, breakdown_id: Str) -> Ticks {
+pub fn on(db: State, breakdown_id: Text) -> Ticks {
+  claim every id: Text { result.get(id) == db.ticks.row((breakdown_id, id)) }
+
   Map.of(db.ticks.all().under(breakdown_id).to_list(), ((key, tick)) => (copy key.1, copy tick))
 }
 
@@ -167,7 +170,33 @@ pub fn warnings(db: State, ticks: Ticks) -> List<Text> {
   })
 }
 
-pub fn step(db: State, ticks: Ticks, preparation: Preparation) -> Step {
+pub fn ids_in_place(listed: Checklist, ticks: Ticks) -> List<Text> {
+  claim every it in listed { result.has(it.id) == is_in_place(ticks, it) }
+
+  listed.filter(it => is_in_place(ticks, it)).map(it => it.id)
+}
+
+pub fn as_steps(db: State, ticks: Ticks, preparations: [Preparation]) -> List<Step> {
+  claim result.size == preparations.size
+  claim every i in 0..result.size {
+    promises.describes(result[i], preparations[i])
+      and (result[i].in_place is not none) == is_in_place(ticks, preparations[i])
+  }
+
+  claim every it in result { promises.shows_tick(db, it, ticks.get(it.id)) }
+  claim promises.minutes_to_prepare(result)
+    == preparations.filter(it => not is_in_place(ticks, it)).sum(it => it.details.minutes)
+  claim if checklist.is_in_order(preparations) and preparations.all(it => db.preparations.has(it)) {
+    promises.is_checklist(db, result)
+  }
+
+  preparations.map(it => step(db, ticks, it))
+}
+
+fn step(db: State, ticks: Ticks, preparation: Preparation) -> Step {
+  claim promises.describes(result, preparation)
+  claim promises.shows_tick(db, result, ticks.get(preparation.id))
+
   latest = ticks.get(preparation.id)
   Step {
     id: preparation.id,

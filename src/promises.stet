@@ -1,0 +1,111 @@
+// What it means for a screen to be true to the saved rows. The queries' claims are written in these
+// terms, which come from SPEC.md and NOTES.md, and call none of the code that they judge.
+import ./checklist { Preparation }
+import ./offers { ShownFix }
+import ./rows { Fix, Tick }
+import ./state { State }
+import ./ticks { Step }
+
+// ## One fix
+
+// It has its own words, working time, record and steps, and is charged for just those steps that
+// aren't shown as in place.
+pub spec fn shows_fix(db: State, shown: ShownFix) -> Bool {
+  opaque
+  db.fixes.row(shown.id) is some(fix)
+    and shown.details == fix.details
+    and shown.is_retired == fix.is_retired
+    and shown.worked == attempts_at(db, shown.id, true)
+    and shown.failed == attempts_at(db, shown.id, false)
+    and are_steps_of(db, fix, shown.steps)
+    and shown.minutes_from_here == fix.details.minutes + minutes_to_prepare(shown.steps)
+}
+
+// This counts the attempts on every breakdown. One that never reached the fix has no row for it.
+pub spec fn attempts_at(db: State, fix_id: Str, worked: Bool) -> Int {
+  db.attempts.contents()
+    .filter((key, attempt) => key.1 == fix_id and attempt.worked == worked)
+    .size()
+}
+
+pub spec fn minutes_to_prepare(steps: [Step]) -> Int {
+  steps.sum(step => if step.in_place is none { step.minutes } else { 0 })
+}
+
+// The fix's own steps, its fault's and all that those need are there, once each, and no others.
+pub spec fn are_steps_of(db: State, fix: Fix, steps: [Step]) -> Bool {
+  opaque
+  has_all = every listed in db.preparations {
+    if asks_for(db, fix, listed.id) { steps.any(step => step.id == listed.id) }
+  }
+
+  has_no_others = every step in steps {
+    asks_for(db, fix, step.id) or any listed in db.preparations {
+      listed.details.needs.has(step.id) and steps.any(other => other.id == listed.id)
+    }
+  }
+
+  has_all and has_no_others and is_checklist(db, steps)
+}
+
+pub spec fn asks_for(db: State, fix: Fix, step_id: Text) -> Bool {
+  fix.details.preparations.has(step_id)
+    or db.faults.row(fix.fault_id)?.details.safety_steps.has(step_id) == true
+}
+
+// Each step is as the lead listed it, and comes once, after all that it needs.
+pub spec fn is_checklist(db: State, steps: [Step]) -> Bool {
+  opaque
+  steps.all_distinct(step => step.id) and every i in 0..steps.size {
+    any listed in db.preparations {
+      describes(steps[i], listed) and every need in listed.details.needs {
+        any j in 0..i { steps[j].id == need }
+      }
+    }
+  }
+}
+
+pub spec fn describes(step: Step, listed: Preparation) -> Bool {
+  step.id == listed.id
+    and step.name == listed.details.name
+    and step.instructions == listed.details.instructions
+    and step.minutes == listed.details.minutes
+    and step.is_safety_step == listed.details.is_safety_step
+}
+
+// ## What's in place
+
+// A step is in place just while its latest tick says so, and for a safety step that has to be a
+// person's tick. It's shown in the name of whoever made that tick.
+pub spec fn shows_tick(db: State, step: Step, latest: Tick?) -> Bool {
+  opaque
+  is_by_person = latest?.source == :person
+  is_in_place = latest?.is_in_place == true and (is_by_person or not step.is_safety_step)
+  (step.in_place is not none) == is_in_place
+    and step.was_ticked == is_by_person
+    and step.revision == (latest?.revision else 0)
+    and if step.in_place is some(placed) and latest is some(tick) {
+      placed.by == (db.names.row(tick.by) else "") and placed.at == tick.at
+    }
+}
+
+// ## The order
+
+// `a` has more success per minute than `b`, or else as much, and is quicker.
+pub spec fn is_better_bet(a: ShownFix, b: ShownFix) -> Bool {
+  opaque
+
+  // The chance is (successes + 1) / (attempts + 2), and the divisions are multiplied out.
+  score_a = (a.worked + 1) * ((b.worked + b.failed + 2) * b.minutes_from_here)
+  score_b = (b.worked + 1) * ((a.worked + a.failed + 2) * a.minutes_from_here)
+  score_a > score_b or (score_a == score_b and a.minutes_from_here < b.minutes_from_here)
+}
+
+// No fix comes twice, or after one that's a worse bet.
+pub spec fn is_best_first(fixes: [ShownFix]) -> Bool {
+  every later in 0..fixes.size {
+    every earlier in 0..later {
+      fixes[earlier].id != fixes[later].id and not is_better_bet(fixes[later], fixes[earlier])
+    }
+  }
+}
