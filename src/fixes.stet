@@ -6,6 +6,7 @@ import server/backend { Tx, User }
 import ./access
 import ./offers { ShownFix }
 import ./preparations
+import ./promises
 import ./rows { Fix }
 import ./state { State }
 
@@ -15,6 +16,21 @@ pub type FixDetails = rows.FixDetails
 pub data FaultFixes { ranked: List<ShownFix>, retired: List<ShownFix> }
 
 export query for_fault(user: User, db: State, fault_id: Text) -> FaultFixes {
+  claim succeeds == (db.faults.row(fault_id) is not none)
+  claim if succeeds {
+    every id: Text {
+      result.ranked.any(it => it.id == id)
+        == (db.fixes.row(id) is some(fix) and fix.fault_id == fault_id and not fix.is_retired)
+    }
+  }
+
+  claim if succeeds { promises.is_best_first(result.ranked) }
+  claim if succeeds {
+    every it in result.ranked + result.retired {
+      promises.shows_fix(db, it) and it.steps.all(step => step.in_place is none)
+    }
+  }
+
   shown = offers.best_first(db, user, fault_id, Map())
   FaultFixes {
     ranked: shown.filter(fix => not fix.is_retired),

@@ -26,6 +26,7 @@ pub data ShownFix {
 }
 
 pub fn best_first(db: State, user: User, fault_id: Str, ticked: Ticks) -> List<ShownFix> {
+  claim succeeds == (db.faults.row(fault_id) is not none)
   claim if succeeds {
     every id: Text {
       result.any(it => it.id == id) == (db.fixes.row(id)?.fault_id == fault_id)

@@ -89,7 +89,30 @@ pub spec fn shows_tick(db: State, step: Step, latest: Tick?) -> Bool {
     }
 }
 
+// Once a breakdown has ended, its ticks count for nothing.
+pub spec fn tick_on(db: State, breakdown_id: Text, step_id: Text) -> Tick? {
+  if is_going_on(db, breakdown_id) { db.ticks.row((breakdown_id, step_id)) } else { none }
+}
+
+pub spec fn is_going_on(db: State, breakdown_id: Text) -> Bool {
+  db.breakdowns.row(breakdown_id) is some(breakdown) and breakdown.end is none
+}
+
+pub spec fn shows_fix_on(db: State, breakdown_id: Text, shown: ShownFix) -> Bool {
+  opaque
+  shows_fix(db, shown)
+    and every step in shown.steps { shows_tick(db, step, tick_on(db, breakdown_id, step.id)) }
+}
+
 // ## The order
+
+pub spec fn is_left_to_try(db: State, breakdown_id: Text, fix_id: Text) -> Bool {
+  is_going_on(db, breakdown_id)
+    and db.fixes.row(fix_id) is some(fix)
+    and fix.fault_id == db.breakdowns.row(breakdown_id)?.fault_id
+    and not fix.is_retired
+    and db.attempts.row((breakdown_id, fix_id)) is none
+}
 
 // `a` has more success per minute than `b`, or else as much, and is quicker.
 pub spec fn is_better_bet(a: ShownFix, b: ShownFix) -> Bool {

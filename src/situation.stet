@@ -8,6 +8,7 @@ import ./faults { ListedFault }
 import ./hands
 import ./log
 import ./offers { ShownFix }
+import ./promises
 import ./rows { End }
 import ./state { State }
 import ./ticks { Step, Ticks }
@@ -31,6 +32,41 @@ pub data Untried { fix: ShownFix, others_trying: List<Text> }
 pub data Tried { fix: ShownFix, worked: Bool, by: Text, at: Moment }
 
 export query of(user: User, db: State, now: Now, id: Text) -> Situation {
+  claim succeeds == (db.breakdowns.row(id) is some(row) and db.faults.row(row.fault_id) is not none)
+
+  // The remaining fixes are just the fault's untried, current ones, best first.
+  claim if succeeds {
+    every fix_id: Text {
+      result.remaining.any(it => it.fix.id == fix_id) == promises.is_left_to_try(db, id, fix_id)
+    }
+  }
+
+  claim if succeeds { promises.is_best_first(result.remaining.map(it => it.fix)) }
+
+  // Each of the fault's fixes that has an attempt here is listed as tried, with its result.
+  claim if succeeds {
+    result.tried.all(it => db.attempts.row((id, it.fix.id))?.worked == it.worked)
+      and every fix_id: Text {
+        if db.attempts.row((id, fix_id)) is not none
+            and db.fixes.row(fix_id)?.fault_id == db.breakdowns.row(id)?.fault_id {
+          result.tried.any(it => it.fix.id == fix_id)
+        }
+      }
+  }
+
+  // Wherever a fix is, it has its own record, working time and steps, as they stand here.
+  claim if succeeds {
+    result.remaining.all(it => promises.shows_fix_on(db, id, it.fix))
+      and result.tried.all(it => promises.shows_fix_on(db, id, it.fix))
+      and if result.in_hand is some(it) { promises.shows_fix_on(db, id, it.fix) }
+  }
+
+  claim if succeeds {
+    promises.is_checklist(db, result.steps) and every step in result.steps {
+      promises.shows_tick(db, step, promises.tick_on(db, id, step.id))
+    }
+  }
+
   breakdown = access.breakdown(db, id)
   is_open = breakdown.end is none
 
