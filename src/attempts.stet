@@ -40,6 +40,19 @@ export mutation record(
     }
   }
 
+  // Nor does it pass any tick off as a person's.
+  claim every key: (Text, Text) {
+    identical(db.ticks.row(key), (old db).ticks.row(key)) or db.ticks.row(key)?.source == :attempt
+  }
+
+  // A proper attempt is always counted, and a colleague who agrees with it is never refused.
+  claim if is_proper(old db, breakdown_id, fix_id, corrections_seen) {
+    match (old db).attempts.row((breakdown_id, fix_id)) {
+      none => succeeds and result is :counted
+      some(earlier) => if earlier.worked == worked { succeeds and result is not :counted }
+    }
+  }
+
   fix = access.fix_for(db, access.breakdown(db, breakdown_id), fix_id)
   if db.attempts.get((breakdown_id, fix_id)) is some(earlier) {
     check_agrees(db, earlier, worked)
@@ -70,6 +83,19 @@ export mutation record(
   }
 
   :counted
+}
+
+// It's for one of an open breakdown's fixes, from a screen that's up to date, and a person has
+// ticked each of its safety steps.
+spec fn is_proper(db: State, breakdown_id: Text, fix_id: Text, corrections_seen: Int) -> Bool {
+  db.breakdowns.row(breakdown_id) is some(breakdown)
+    and breakdown.end is none
+    and breakdown.corrections == corrections_seen
+    and db.fixes.row(fix_id) is some(fix)
+    and fix.fault_id == breakdown.fault_id
+    and every step in steps_of(db, fix) {
+      if step.details.is_safety_step { db.ticks.row((breakdown_id, step.id))?.source == :person }
+    }
 }
 
 fn check_agrees(db: State, earlier: Attempt, worked: Bool) {
@@ -107,6 +133,10 @@ fn steps_of(db: State, fix: Fix) -> List<Preparation> {
   }
 
   claim checklist.needs_come_first(result)
+  claim every step in result {
+    db.preparations.has(step)
+      and (promises.asks_for(db, fix, step.id) or result.any(it => it.details.needs.has(step.id)))
+  }
 
   fault = db.faults.get(fix.fault_id) else panic("a fault is never deleted")
   checklist.steps_for(db.preparations, fix.preparations_for(fault))

@@ -64,6 +64,9 @@ export mutation close(
   is_false_alarm: Bool,
   corrections_seen: Int = 0,
 ) {
+  // The fixes that it never reached get neither a success nor a failure.
+  claim identical(db.attempts, (old db).attempts)
+
   breakdown = access.open_breakdown(db, id)
   corrections.check_none_since(breakdown, corrections_seen)
   outcome: Outcome = if is_false_alarm { :false_alarm } else { :fixed_another_way }

@@ -4,6 +4,7 @@ import calls
 import server/backend { Tx }
 import ./access
 import ./log
+import ./promises
 import ./rows { Breakdown }
 import ./state { State }
 import ./ticks
@@ -19,6 +20,9 @@ export mutation take_back(
   fix_id: Text,
   corrections_seen: Int,
 ) {
+  claim db.attempts.differs_only_at((old db).attempts, (breakdown_id, fix_id))
+  claim if succeeds { db.attempts.row((breakdown_id, fix_id)) is none }
+
   breakdown = access.open_breakdown(db, breakdown_id)
   fix = access.fix_for(db, breakdown, fix_id)
   if not db.attempts.has((breakdown_id, fix_id)) { return }
@@ -31,6 +35,15 @@ export mutation take_back(
 // The fix that seemed to work loses its success. The line may have run meanwhile, so every
 // preparation has to be ticked afresh.
 export mutation reopen(edit db: State, edit tx: Tx, id: Text, corrections_seen: Int) {
+  // Its failures stand, and so do other breakdowns' attempts.
+  claim every key: (Text, Text) {
+    if key.0 != id or (old db).attempts.row(key)?.worked != true {
+      identical(db.attempts.row(key), (old db).attempts.row(key))
+    }
+  }
+
+  claim if succeeds { promises.is_going_on(db, id) }
+
   breakdown = access.breakdown(db, id)
   if breakdown.end is none { return }
   check_none_since(breakdown, corrections_seen)

@@ -98,6 +98,12 @@ pub spec fn is_going_on(db: State, breakdown_id: Text) -> Bool {
   db.breakdowns.row(breakdown_id) is some(breakdown) and breakdown.end is none
 }
 
+pub spec fn is_in_place(db: State, breakdown_id: Text, listed: Preparation) -> Bool {
+  tick_on(db, breakdown_id, listed.id) is some(tick)
+    and tick.is_in_place
+    and (tick.source is :person or not listed.details.is_safety_step)
+}
+
 pub spec fn shows_fix_on(db: State, breakdown_id: Text, shown: ShownFix) -> Bool {
   opaque
   shows_fix(db, shown)

@@ -34,6 +34,17 @@ export mutation tick(
   preparation_id: Text,
   seen_revision: Int,
 ) {
+  claim db.ticks.differs_only_at((old db).ticks, (breakdown_id, preparation_id))
+  claim every listed in db.preparations {
+    if listed.id == preparation_id {
+      // It's refused just if it's late, or something that it needs isn't in place.
+      succeeds
+          == (promises.is_in_place(old db, breakdown_id, listed)
+            or may_tick(old db, breakdown_id, listed, seen_revision))
+        and if succeeds { promises.is_in_place(db, breakdown_id, listed) }
+    }
+  }
+
   _ = access.open_breakdown(db, breakdown_id)
   preparation = access.preparation(db, preparation_id)
   ticked = on(db, breakdown_id)
@@ -47,6 +58,14 @@ export mutation tick(
   }
 
   save(edit db, edit tx, breakdown_id, preparation, :person, is_in_place: true)
+}
+
+spec fn may_tick(db: State, breakdown_id: Text, listed: Preparation, seen_revision: Int) -> Bool {
+  promises.is_going_on(db, breakdown_id)
+    and (db.ticks.row((breakdown_id, listed.id))?.revision else seen_revision) == seen_revision
+    and every needed in checklist.steps_for(db.preparations, listed.details.needs) {
+      promises.is_in_place(db, breakdown_id, needed)
+    }
 }
 
 fn why_tick_again(db: State, latest: Tick, step_name: Str) -> Text {
