@@ -54,6 +54,11 @@ const only_for_admins = """
   /_calls/people/set_disabled
   """
 
+// A `:shared` route isn't otherwise tried by a visitor. These are all that one needs to sign in.
+const only_for_the_crew = """
+  /_calls/* except /_calls/account/join /_calls/account/sign_in /_calls/reset/* /_calls/sign_out
+  """
+
 // This is called for each of two users, on one server. If the test can't make an export work, it
 // prints a line to add here, and a release waits for that.
 fn set_up_users(name: Str) -> Customer {
@@ -70,7 +75,11 @@ fn set_up_users(name: Str) -> Customer {
       "/_calls/faults/* except /_calls/faults/list /_calls/faults/one",
       "/_calls/preparations/* except /_calls/preparations/list",
     ],
-    refused: [(signed_out, "/_calls/account/my_name"), (clerk, only_for_admins)],
+    refused: [
+      (signed_out, "/_calls/account/my_name"),
+      (clerk, only_for_admins),
+      (anonymous(), only_for_the_crew),
+    ],
     leavers: [(leaver, admin.new_call(Server.people.set_disabled(leaver_id, true)))],
   }
 }
@@ -82,8 +91,14 @@ fn add_rows(lead: TestClient, user: TestClient, name: Str) {
   hatch = PreparationDetails { ..power, name: "Open {name}", needs: [power_id] }
   hatch_id = lead.send(Server.preparations.add(hatch))
   _ = lead.send(Server.preparations.update(hatch_id, Edit.of(hatch, hatch)))
+  ladder = PreparationDetails { name: "Ladder for {name}", minutes: 3, is_safety_step: false }
+  ladder_id = lead.send(Server.preparations.add(ladder))
+  _ = lead.send(Server.preparations.update(ladder_id, Edit.of(ladder, ladder)))
   fault = lead.send(Server.faults.add(FaultDetails { machine: name, title: "Jam" }))
   fix = FixDetails { title: "Clear it", minutes: 5 }
   fix_id = user.send(Server.fixes.post(fault, fix))
   _ = user.send(Server.fixes.update(fix_id, Edit.of(fix, fix)))
+  prepared = FixDetails { title: "Climb in", minutes: 5, preparations: [hatch_id, ladder_id] }
+  prepared_id = user.send(Server.fixes.post(fault, prepared))
+  _ = user.send(Server.fixes.update(prepared_id, Edit.of(prepared, prepared)))
 }

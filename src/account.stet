@@ -29,6 +29,9 @@ export mutation join(
 ) by anyone {
   safe to repeat
 
+  // Whoever joins sees the whole board, so only people who were invited may.
+  claim fails
+
   if not anyone_may_join { fail calls.forbidden("You need an invitation to join.") }
   account_mail.check_can_send()
   backend.sign_up_with_code(edit session, email, password, code, database, (draft, user) => {

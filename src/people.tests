@@ -58,3 +58,26 @@ test "an admin can disable another, even the first, but not themselves" with sce
     expect ann.send(Server.people.set_disabled(ann_id, true)) fails e and e.kind is :forbidden
   })
 }
+
+test "a lead invites a technician, who can't invite anyone" with scenarios {
+  play(() => {
+    ((lee, _), since) = (invited("lee", :lead), checkpoint())
+    lee.send(Server.people.invite("cy", "cy@example.com", :technician))
+    anonymous().send(Server.reset.set_password(mailed_code("cy", since), "a-password"))
+    cy = signed_in("cy")
+    expect not cy.send(Server.account.is_lead())
+    expect cy.send(Server.people.invite("di", "di@example.com", :technician)) fails e
+      and e.kind is :forbidden
+  })
+}
+
+test "a lead can't rename or demote someone by inviting them again" with scenarios {
+  play(() => {
+    ((lee, _), _, admin) = (invited("lee", :lead), invited("ann"), signed_in("admin"))
+    admin.send(Server.people.invite("cy", "cy@example.com", :admin))
+    before = admin.send(Server.people.list())
+    address = each("ann@example.com", "admin@example.com", "cy@example.com")
+    expect lee.send(Server.people.invite("Someone else", address, :technician)) fails _
+    expect admin.send(Server.people.list()) == before
+  })
+}
