@@ -49,6 +49,28 @@ test "an attempt that three people record at once counts once" {
   })
 }
 
+test "of two fixes that are recorded as working at once, just one gets the success" {
+  play(() => {
+    simulate(only: [], () => {
+      plant = set_up()
+      (id, crew) =
+        (plant.start(), [(copy plant.ann, copy plant.wipe), (copy plant.bo, copy plant.reset)])
+      successes = tasks.map_index(2, i => {
+        _ = crew[i].0.send(Server.attempts.record(id, crew[i].1, true)) catch refusal {
+          expect refusal.message.contains("already ended")
+          return 0
+        }
+
+        1
+      })
+
+      expect successes.sum() == 1
+      expect plant.record(plant.wipe) == (successes[0], 0)
+      expect plant.record(plant.reset) == (successes[1], 0)
+    })
+  })
+}
+
 test "it still counts once after a restart, and a different result is refused" {
   play(() => {
     plant = set_up()

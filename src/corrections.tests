@@ -1,3 +1,4 @@
+import tasks
 import test_tabs { css }
 import server/scenarios { wait }
 import ./attempts
@@ -135,5 +136,30 @@ test "a press that arrives late doesn't undo a correction" {
     _ = plant.ann.send(Server.attempts.record(id, plant.reset, true, 1))
     expect plant.bo.send(Server.corrections.reopen(id, 0)) fails e and e.message.contains(stale)
     expect plant.record(plant.wipe) == (0, 1) and plant.record(plant.reset) == (1, 0)
+  })
+}
+
+test "a reopening and a new report at the same time leave one breakdown going on" {
+  play(() => {
+    simulate(only: [], () => {
+      plant = set_up()
+      id = plant.start()
+      _ = plant.ann.send(Server.attempts.record(id, plant.wipe, true))
+      ids = tasks.map_index(2, i => {
+        if i == 0 { return some(plant.start()) }
+        plant.bo.send(Server.corrections.reopen(id, 0)) catch refusal {
+          expect refusal.message.contains("another breakdown")
+          return none
+        }
+
+        some(copy id)
+      })
+
+      // Either the report joins the reopened breakdown, or the old one keeps its success.
+      is_reopened = ids[1] is not none
+      expect plant.lee.send(Server.breakdowns.stopped()).map(it => some(copy it.id)) == [ids[0]]
+      expect (ids[0] == id) == is_reopened
+      expect plant.record(plant.wipe) == if is_reopened { (0, 0) } else { (1, 0) }
+    })
   })
 }

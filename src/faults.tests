@@ -31,7 +31,10 @@ test "a fault can't be listed twice for one machine" {
     _ = lee.send(Server.faults.add(jam))
     again = FaultDetails { machine: "packer ", title: "CARTON JAM" }
     expect lee.send(Server.faults.add(again)) fails e and e.message.contains("already listed")
-    _ = lee.send(Server.faults.add(FaultDetails { ..jam, machine: "Wrapper" }))
+    other = FaultDetails { ..jam, machine: "Wrapper" }
+    id = lee.send(Server.faults.add(other))
+    expect lee.send(Server.faults.update(id, Edit.of(other, again))) fails e
+      and e.message.contains("already listed")
   })
 }
 

@@ -62,6 +62,9 @@ test "a fix needs a new name, listed preparations, a current fault and an accoun
     plant = set_up()
     expect post(plant.bo, plant.jam, "tighten BELT", 1, []) fails e
       and e.message.contains("already has")
+    renamed = Edit.of(FixDetails { title: "Reset drive", minutes: 12 }, belt)
+    expect plant.ann.send(Server.fixes.update(plant.reset, renamed)) fails e
+      and e.message.contains("already has")
     expect post(plant.bo, plant.jam, "Kick it", 1, ["gone"]) fails e
       and e.message.contains("isn't on the list")
     expect post(plant.bo, "gone", "Kick it", 1, []) fails e and e.kind is :not_found

@@ -100,6 +100,9 @@ test "preparations can't need each other or something unknown, or share a name" 
     }
 
     expect lee.send(Server.preparations.add(power)) fails e and e.message.contains("already listed")
+    renamed = Edit.of(power, PreparationDetails { ..power, name: "fetch LADDER" })
+    expect lee.send(Server.preparations.update(power_id, renamed)) fails e
+      and e.message.contains("already listed")
   })
 }
 

@@ -155,6 +155,17 @@ test "a fix's safety steps are ticked before it's recorded" {
     .contains("safety steps are ticked")
 }
 
+test "only a person's tick lets a fix be recorded, even if it has been undone since" {
+  source = each(TickSource.person, :attempt, :reopening)
+  var before = plant(), tx = saved_state.fake_tx("ann", Moment.epoch())
+  before.ticks.put(("today", "power"), anns_tick)
+  before.ticks.put(("today", "guard"), Tick { ..anns_tick, is_in_place: false, source })
+  var after = copy before
+  after.attempts.put(("today", "tighten"), anns_failure)
+  saved_state.run_rules(before, after, edit tx)
+  expect (tx.broken_rule is none) == (source is :person)
+}
+
 test "a fix that works ends its breakdown" {
   expect broken_by("ann", db => db.attempts.put(("today", "wipe"), anns_success))
     .contains("ends its breakdown")
