@@ -20,8 +20,6 @@ pub fn is_in_order(steps: [Preparation]) -> Bool {
   claim result == (has_no_repeats(steps) and needs_come_first(steps))
 
   for i, step in steps {
-    invariant has_no_repeats(steps[..i]) and needs_come_first(steps[..i])
-
     if has_id(steps[..i], step.id) { return false }
     if not step.details.needs.all(need => has_id(steps[..i], need)) { return false }
   }
@@ -65,7 +63,6 @@ pub fn steps_for(checklist: Checklist, wanted: [Text]) -> List<Preparation> {
   // Going up the list reaches each preparation after all those that might need it.
   var steps = List<Preparation>()
   for at, listed in reverse checklist {
-    invariant has_no_repeats(steps)
     invariant every step in steps {
       any k in at..checklist.size { checklist[k] == step }
     }

@@ -45,6 +45,8 @@ pub fn best_first(db: State, user: User, fault_id: Str, ticked: Ticks) -> List<S
   in_place = ticks.ids_in_place(db.preparations, ticked)
   fixes = db.fixes.all_with_key(it => it.fault, fault_id).to_list()
   offers = fixes.map(((id, fix)) => offer(db, fault, id, fix, in_place))
+
+  // What's true of the offers before the sort is still true after it.
   prove every it in offers { is_true_offer(db, in_place, it) }
   prove offers.all_distinct(it => it.id)
   prove every id: Text {
@@ -56,6 +58,7 @@ pub fn best_first(db: State, user: User, fault_id: Str, ticked: Ticks) -> List<S
   proof permutation_distinct(ranked, unsorted, it => it.id)
   proof permutation_has_same_items(ranked, unsorted)
   prove every it in ranked { is_true_offer(db, in_place, it) }
+
   listed = ranked.map(it => shown(db, user, it, ticked))
   prove every later in 0..listed.size {
     every earlier in 0..later { not promises.is_better_bet(listed[later], listed[earlier]) }

@@ -55,6 +55,7 @@ pub fn best_first(take offers: List<Offer>) -> List<Offer> {
     every earlier in 0..later { not does_more_per_minute(result[later], result[earlier]) }
   }
 
+  // Of two with the same success per minute, the quicker goes first.
   claim every later in 0..result.size {
     every earlier in 0..later {
       does_more_per_minute(result[earlier], result[later])
@@ -77,12 +78,9 @@ pub fn best_first(take offers: List<Offer>) -> List<Offer> {
     order_is_consistent(a, b, c)
   }
 
+  // This is what the sort needs, in order to promise anything.
   prove is_strict_weak_order(offers, goes_before)
   offers.sort_with(goes_before)
-  prove every later in 0..offers.size {
-    every earlier in 0..later { not goes_before(offers[later], offers[earlier]) }
-  }
-
   offers
 }
 
