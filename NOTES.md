@@ -12,6 +12,9 @@ The brief leaves these open. Each says what the app does today.
    technician is told whose it is and how to correct it.
 4. **Do two identical machines share a fault?** No. A fault belongs to one machine, and has at most
    one breakdown at a time. Breakdowns don't share ticks, even on the same machine.
+5. **What if a lead makes a preparation a safety step while it's in place?** A person's tick stands.
+   One that came from recording a failure stops counting, with no line in the log, so the step shows
+   as not in place until someone ticks it.
 
 ## Rules that must always hold
 ### Who may do what
@@ -30,8 +33,9 @@ The brief leaves these open. Each says what the app does today.
   Those are its own, its fault's, and whatever they need in turn.
 - A preparation is always listed after those that it needs.
 - Only a lead can take a safety step off a fix.
-- A safety step is only in place because someone ticked it, and anyone can untick it for as long as
-  the breakdown goes on. Once that has ended, nothing is shown as in place.
+- A safety step is only in place because someone ticked it, even if it wasn't a safety step then.
+  Anyone can untick it for as long as the breakdown goes on. Once that has ended, nothing is shown
+  as in place.
 - An attempt can't be recorded until a person has ticked each of its safety steps on that
   breakdown, and ticked them afresh if it has been reopened.
 
@@ -45,8 +49,8 @@ The brief leaves these open. Each says what the app does today.
 ### The record
 - When two technicians record the same attempt on one breakdown, it counts once.
 - A fault has at most one breakdown going on.
-- A fix that works ends its breakdown, and no attempt is recorded on one that has ended, unless
-  it's reopened within an hour.
+- A fix that works ends its breakdown, so one that's going on has no success. No attempt is recorded
+  on one that has ended, unless it's reopened within an hour.
 - Faults, preparations and fixes are retired, and never deleted. A log is only added to.
 
 ## Other rules
@@ -65,7 +69,8 @@ The brief leaves these open. Each says what the app does today.
 - A retired preparation stays on the fixes and faults that have it.
 - Two preparations, two faults of one machine, or two fixes of one fault can't share a name.
 - A fix or a preparation takes 1 to 1,440 whole minutes.
-- A change to a preparation applies at once, even to breakdowns that are going on. One that becomes
-  a safety step keeps its tick only if a person made it, and otherwise has to be ticked.
+- A change to a preparation applies at once, even to breakdowns that are going on.
+- "What's in place" lists the steps of the remaining and the tried fixes, any that have been ticked,
+  and whatever those need.
 - The history's totals are for breakdowns that started in the last 30 days and have ended, without
   the false alarms. Two that overlap both count in full.

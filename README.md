@@ -18,20 +18,42 @@ NOTES.md has the rules and the open questions. To read the code, start with src/
 
 ## What's proved
 
+About what the server sends for a breakdown or a fault, whatever rows are saved (src/promises.stet has the terms):
+
 | Proved | Only tested |
 |-|-|
-| A fix's steps include its own, its fault's and all that those need, each after what it needs, whatever its record and whatever is in place | That the queries send those steps, and the page draws them before the fix |
-| Sorting loses no fix, and puts none above one with more success per minute, or above a quicker one whose record is as good | That each fix is given its own record, and that the remaining ones reach the page in that order |
-| A fix is charged its working time and just the steps that aren't in place | Looking up its working time, and which steps are in place |
-| An untried fix has a 50% chance, and recording one fix changes no other's attempts | Counting a fix's attempts |
-| Recording an attempt that's already there changes no attempt, and none is ever overwritten | That a second technician joins the first one's breakdown, and that a proper attempt is accepted |
-| An attempt is only saved on an open breakdown of its fault, once its safety steps have been ticked. A success ends the breakdown | That a step can't be ticked before what it needs, and that a late tick or result is refused |
-| Recording never ticks a safety step, and an undo always works while the breakdown is open | The warnings that follow an undo |
-| An ended breakdown and its attempts only change if it's reopened within an hour | That reopening takes away the success and the ticks |
-| Only a lead changes faults and preparations, or takes a safety step off a fix. Only its author or a lead changes a fix | That visitors see nothing, and technicians see no email addresses |
-| Fixes, ticks, attempts and log lines are saved in the caller's own name. Faults, preparations, fixes, breakdowns and log lines are never deleted | The history's figures |
+| A breakdown's remaining fixes are just its fault's untried, current ones, once each, and there are none after it ends. The rest that have an attempt there are listed as tried. A fault's ranking has just its current fixes | Which fix is in hand, and who else is trying it |
+| They're in order of success per minute, and the quicker of two equal bets goes first | That the older goes first after that |
+| Each fix that's sent has its own working time, and its own successes and failures from every breakdown. An untried one is ranked at 50% | The percentages that are shown |
+| Each has its own steps, its fault's and all that those need, and no others, each after what it needs, whatever its record. It's charged its working time and just the steps that aren't in place | Which steps are under "What's in place", and the warnings that follow an undo |
+| A step is in place just while its latest tick says so, and for a safety step that has to be a person's tick. Nothing is in place after the end | The history's figures |
 
-The proofs take Stet's store on trust, and none is about the page. The tests also cover people who act at once, lost and late requests, a lost connection and a restart, and compare random breakdowns with a plain model. No table is private, since everyone who can sign in may see every row.
+About every change that any route can save:
+
+| Proved | Only tested |
+|-|-|
+| A tick only counts as a person's if it's saved in their name, with no other tick, and no change to an attempt, a breakdown or a preparation | |
+| An attempt is only saved on an open breakdown of its fault, once a person has ticked each of its safety steps, and is never overwritten | That a late result is refused |
+| A breakdown that has a success has ended as fixed. A fault has at most one breakdown going on | |
+| An ended breakdown and its attempts only change if it's reopened within an hour. Reopening takes away its success and all its ticks | That a proper reopening is accepted, and that one is refused after a later breakdown or the fault's retirement |
+| Only a lead changes faults and preparations, or takes a safety step off a fix. Only its author or a lead changes a fix | That their proper changes are accepted, and that names aren't shared |
+| Fixes, breakdowns, ticks, attempts and log lines are saved in the caller's own name. Faults, preparations, fixes, breakdowns and log lines are never deleted | What the log says |
+
+About one route each, so a new route would need its own claims:
+
+| Proved | Only tested |
+|-|-|
+| A proper attempt is counted. Recording one that's already there changes no attempt, and recording one fix changes no other's. Recording never ticks a safety step | Which ordinary preparations a failure ticks |
+| A tick is accepted unless it's late, or something that it needs isn't in place. An undo always works while the breakdown is open | |
+| A second report of a fault joins the breakdown that's going on | |
+| Closing a breakdown changes no attempt, taking one back removes no other, and reopening keeps the failures | That a proper closing or taking back is accepted |
+| Joining without an invitation is refused | Signing in, invitations and roles. That a visitor gets nothing from any route but those for signing in, and that technicians can't tell email addresses |
+
+**Where the proofs stop.** They take Stet's store and accounts on trust, and say nothing of a call that panics, which saves nothing. None is about the page, so that it draws each fix after its steps, and in the order that it was sent, is only tested. No table is private, since everyone who can sign in may see every row.
+
+**Checked at run time, and not proved.** That only a lead sets someone else's name is checked at each change. Rows that another release saved are checked as the server starts, for a success on a breakdown that isn't fixed, and for two open breakdowns of one fault.
+
+**The tests** also cover people who act at once, lost and late requests, a lost connection and a restart. src/model_comparison.tests runs a crew's random moves on generated plants, where fixes and preparations are edited during a breakdown, and compares every refusal, order and step with a plain model.
 
 ## Stet's parts
 The page uses Stet's look, data table, sortable list, dialogs, toasts, menus and combobox. It leaves two that might have fitted:
@@ -47,3 +69,5 @@ For a hosting service, run `stet release --verify --target x86_64-linux-gnu` and
 - DATA is the folder that it saves in, which has to be on a disk that lasts. After the first start, set DATA_THERE=1, so that it won't start empty if that disk is missing. Back it up with `out/backup --from FOLDER --to NEW_FOLDER`, and never with cp.
 - ADMIN_EMAIL and ADMIN_PASSWORD add an admin. Use an address that's yours, since its mail can reset the password. If no admin can sign in, a new address adds another.
 - SMTP is the mail relay's HOST:PORT, and SMTP_LOGIN is user:password@HOST if it needs a login. MAIL_FROM is the sender's address, and SITE_URL is where a mail's links lead.
+
+If your data is from before ticks said who or what made them, upgrade while no breakdown is going on, or its safety steps will have to be ticked again. Going back afterward takes a backup.
