@@ -26,7 +26,7 @@ About what the server sends for a breakdown or a fault, whatever rows are saved 
 | They're in order of success per minute, and the quicker of two equal bets goes first | That the older goes first after that |
 | Each fix that's sent has its own working time, and its own successes and failures from every breakdown. An untried one is ranked at 50% | The percentages that are shown |
 | Each has its own steps, its fault's and all that those need, and no others, each after what it needs, whatever its record. It's charged its working time and just the steps that aren't in place | Which steps are under "What's in place", and the warnings that follow an undo |
-| A step is in place just while its latest tick says so, and for a safety step that has to be a person's tick. Nothing is in place after the end | The history's figures |
+| A step is in place just while its latest tick says so, and for a safety step that has to be a person's tick. Nothing is in place after the end, or in a fault's ranking | The history's figures |
 
 About every change that any route can save:
 
