@@ -74,6 +74,15 @@ test "a fix needs a new name, listed preparations, a current fault and an accoun
   })
 }
 
+// A list of 55,000 would otherwise be saved, and sent to everyone who opens the fault.
+test "a fix can't name a preparation twice" {
+  play(() => {
+    plant = set_up()
+    expect post(plant.bo, plant.jam, "Kick it", 1, [plant.guard, plant.ladder, plant.guard]) fails e
+      and e.message == "Choose each preparation only once."
+  })
+}
+
 // ## Through the page
 
 test "a fault's screen has each fix after its steps, with its figures" with test_tabs {
