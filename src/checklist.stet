@@ -45,6 +45,16 @@ pub fn has_id(steps: [Preparation], id: Str) -> Bool { steps.any(step => step.id
 
 pub fn has_all(steps: [Preparation], ids: [Text]) -> Bool { ids.all(id => has_id(steps, id)) }
 
+pub fn is_once_each(ids: [Text]) -> Bool {
+  claim result == ids.all_distinct(id => id)
+
+  for i, id in ids {
+    if ids[..i].has(id) { return false }
+  }
+
+  true
+}
+
 // Returns the wanted preparations, with whatever they need in turn, in the order to do them.
 pub fn steps_for(checklist: Checklist, wanted: [Text]) -> List<Preparation> {
   // No step is left out, and nobody is sent to do one before what it needs, or twice.

@@ -37,6 +37,24 @@ pub fn steps_are_listed(before: State, after: State) -> Bool {
     )
 }
 
+// With the rule above, this means that no list of steps is longer than the plant's own.
+pub fn steps_are_named_once(before: State, after: State) -> Bool {
+  after.faults.all_new_values(
+    before.faults,
+    fault => fault.details.safety_steps,
+    ids => checklist.is_once_each(ids),
+  )
+    and after.fixes.all_new_values(
+      before.fixes,
+      fix => fix.details.preparations,
+      ids => checklist.is_once_each(ids),
+    )
+    and after.preparations.all(step => {
+      checklist.is_once_each(step.details.needs)
+        or before.preparations.any(was => was.details.needs == step.details.needs)
+    })
+}
+
 pub fn fixes_are_own(before: State, after: State, tx: Tx) -> Bool {
   after.fixes.all_changes(before.fixes, (_, old_fix, new_fix) => {
     was = old_fix else return new_fix?.author_id == tx.user_id

@@ -105,6 +105,17 @@ test "a fault or a fix only names listed preparations" {
   expect broken_by("lee", :lead, db => db.faults.put("jam", unknown)).contains("only names listed")
 }
 
+test "a fault, a fix or a preparation names each of its steps once" {
+  ids: List<Text> = ["power", "ladder", "power"]
+  broken = broken_by("lee", :lead, db => match each("fault", "fix", "preparation") {
+    "fault" => _ = db.faults.update("jam", fault => { fault.details.safety_steps = ids })
+    "fix" => set_steps(edit db, ids)
+    else => db.preparations[2].details.needs = ids
+  })
+
+  expect broken.contains("each of its steps once")
+}
+
 test "a log is only added to, in the writer's own name, and its breakdown is never deleted" {
   expect broken_by("ann", db => db.log.put(("today", "2"), anns_entry)) == ""
   expect broken_by("bo", db => db.log.put(("today", "2"), anns_entry)).contains("a log is")

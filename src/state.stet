@@ -86,6 +86,12 @@ pub State is saved_state.Stored {
     )
     proved require steps_listed
 
+    steps_once = tx.keeps_rule(
+      "a fault, a fix or a preparation names each of its steps once",
+      rules.steps_are_named_once(before, after),
+    )
+    proved require steps_once
+
     own_fixes = tx.keeps_rule(
       "a fix is its author's, and only they or a lead can change it",
       rules.fixes_are_own(before, after, tx),
