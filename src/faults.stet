@@ -58,7 +58,7 @@ fn name_key(details: FaultDetails) -> (Text, Text) {
 }
 
 fn check_details(db: State, id: Str, details: FaultDetails) {
-  preparations.check_are_listed(db, details.safety_steps)
+  preparations.check_steps(db, details.safety_steps)
 
   // A fault that was listed twice would split its fixes and their records.
   for row in db.faults.all() {

@@ -67,7 +67,7 @@ export mutation set_retired(edit db: State, edit tx: Tx, id: Text, is_retired: B
 }
 
 fn check_details(db: State, id: Str, fix: Fix) {
-  preparations.check_are_listed(db, fix.details.preparations)
+  preparations.check_steps(db, fix.details.preparations)
 
   // A fix that was posted twice would split its record.
   title = unicode.name_key(fix.details.title)

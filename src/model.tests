@@ -62,6 +62,7 @@ pub fn Model.switch_lines(edit self) { (@line, @other_line) = (copy @other_line,
 
 // Returns whether the move is accepted.
 pub fn Model.apply(edit self, who: Person, move: Move) -> Bool {
+  if names_a_step_twice(move) { return false }
   match move {
     :record(job, worked) => return @record(who, job, worked)
     :tick(prep) => return @tick(who, prep)
@@ -99,6 +100,17 @@ pub fn Model.apply(edit self, who: Person, move: Move) -> Bool {
   }
 
   true
+}
+
+fn names_a_step_twice(move: Move) -> Bool {
+  preps = match move {
+    :post(_, plan) | :edit_fix(_, plan) => copy plan.preps
+    :edit_prep(_, plan) => copy plan.needs
+    :set_safety_steps(steps) => copy steps
+    else => return false
+  }
+
+  Set.of(preps).size < preps.size
 }
 
 fn Model.tick(edit self, who: Person, prep: Prep) -> Bool {

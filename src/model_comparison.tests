@@ -94,15 +94,21 @@ fn set_up(layout: Layout) -> Trial {
   }
 
   for i, plan in layout.preps {
-    needs = plan.needs.filter(need => Int(need) < i)
+    needs = once_each(plan.needs).filter(need => Int(need) < i)
     trial.make(:lee, :edit_prep(Prep.all[i], PrepPlan { ..plan, needs }))
   }
 
-  for i, plan in layout.fixes[..2] { trial.make(:bo, :post(Job.all[i], plan)) }
+  fixes = layout.fixes.map(plan => FixPlan { ..plan, preps: once_each(plan.preps) })
+  for i, plan in fixes[..2] { trial.make(:bo, :post(Job.all[i], plan)) }
   trial.switch_lines()
-  trial.make(:lee, :set_safety_steps(layout.safety_steps))
-  for i, plan in layout.fixes { trial.make(:ann, :post(Job.all[i], plan)) }
+  trial.make(:lee, :set_safety_steps(once_each(layout.safety_steps)))
+  for i, plan in fixes { trial.make(:ann, :post(Job.all[i], plan)) }
   trial
+}
+
+// A repeat would be refused, and leave the plant smaller. The turns still try them.
+fn once_each(preps: Preps) -> Preps {
+  if preps is [first, second] and first == second { [first] } else { copy preps }
 }
 
 fn broken_down(lee: TestClient, title: Str) -> Ids {

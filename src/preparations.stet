@@ -22,6 +22,7 @@ export mutation add(_: Staff, edit db: State, edit tx: Tx, details: PreparationD
   id = tx.new_id()
   check_is_unique(db, id, details.name)
   db.preparations = in_order(copy db.preparations + [Preparation { id, details }])
+  check_once_each(details.needs)
   id
 }
 
@@ -37,6 +38,7 @@ export mutation update(
   var changed: List<Preparation> = db.preparations
   changed[at].details = details
   db.preparations = in_order(changed)
+  check_once_each(details.needs)
   details
 }
 
@@ -57,10 +59,17 @@ export mutation set_retired(_: Staff, edit db: State, id: Text, is_retired: Bool
   db.preparations[at].is_retired = is_retired
 }
 
-pub fn check_are_listed(db: State, ids: [Text]) {
+pub fn check_steps(db: State, ids: [Text]) {
   if not checklist.has_all(db.preparations, ids) {
     fail calls.invalid("One of those preparations isn't on the list.")
   }
+
+  check_once_each(ids)
+}
+
+// This is only quick once the ids are known to be listed, since a long list then soon repeats.
+fn check_once_each(ids: [Text]) {
+  if not checklist.is_once_each(ids) { fail calls.invalid("Choose each preparation only once.") }
 }
 
 fn position_of(listed: [Preparation], id: Str) -> Size {

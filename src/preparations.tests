@@ -106,6 +106,18 @@ test "preparations can't need each other or something unknown, or share a name" 
   })
 }
 
+test "a preparation can't need another twice" {
+  play(() => {
+    (lee, _) = invited("lee", :lead)
+    (power_id, _, ladder_id) = list_three(lee)
+    ladder = lee.send(Server.preparations.list())[2].details
+    twice = PreparationDetails { ..ladder, name: "Climb up", needs: [power_id, power_id] }
+    expect lee.send(Server.preparations.add(twice)) fails e and e.message.contains("only once")
+    expect lee.send(Server.preparations.update(ladder_id, Edit.of(ladder, twice))) fails e
+      and e.message.contains("only once")
+  })
+}
+
 test "a technician can't change the preparations, and a visitor can't see them" {
   play(() => {
     (ann, (id, _, _)) = (joined("ann"), list_three(invited("lee", :lead).0))
