@@ -74,6 +74,14 @@ test "a fix needs a new name, listed preparations, a current fault and an accoun
   })
 }
 
+test "a fix can't be posted again with a second space in its name" {
+  play(() => {
+    plant = set_up()
+    expect post(plant.bo, plant.jam, "Clear  chute", 1, []) fails e
+      and e.message.contains("already has")
+  })
+}
+
 // A list of 55,000 would otherwise be saved, and sent to everyone who opens the fault.
 test "a fix can't name a preparation twice" {
   play(() => {
