@@ -67,7 +67,8 @@ The brief leaves these open. Each says what the app does today.
 - Editing a fix keeps its record. A retired fix isn't offered, but whoever has it in hand is warned,
   and can still record it.
 - A retired preparation stays on the fixes and faults that have it.
-- Two preparations, two faults of one machine, or two fixes of one fault can't share a name.
+- Two preparations, two faults of one machine, or two fixes of one fault can't share a name. Case,
+  extra spaces and invisible characters make no difference.
 - A fix, a fault or a preparation that names the same step twice is refused.
 - A fix or a preparation takes 1 to 1,440 whole minutes.
 - A change to a preparation applies at once, even to breakdowns that are going on.

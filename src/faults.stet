@@ -1,9 +1,9 @@
 // The known faults, which leads list.
 import calls
 import calls { Edit }
-import unicode
 import server/backend { Staff, Tx, User }
 import ./access
+import ./names
 import ./preparations
 import ./rows { Fault }
 import ./state { State }
@@ -54,7 +54,7 @@ export mutation set_retired(_: Staff, edit db: State, id: Text, is_retired: Bool
 }
 
 fn name_key(details: FaultDetails) -> (Text, Text) {
-  (unicode.name_key(details.machine), unicode.name_key(details.title))
+  (names.key(details.machine), names.key(details.title))
 }
 
 fn check_details(db: State, id: Str, details: FaultDetails) {

@@ -1,9 +1,9 @@
 // The fixes that technicians post.
 import calls
 import calls { Edit }
-import unicode
 import server/backend { Tx, User }
 import ./access
+import ./names
 import ./offers { ShownFix }
 import ./preparations
 import ./promises
@@ -70,9 +70,9 @@ fn check_details(db: State, id: Str, fix: Fix) {
   preparations.check_steps(db, fix.details.preparations)
 
   // A fix that was posted twice would split its record.
-  title = unicode.name_key(fix.details.title)
+  title = names.key(fix.details.title)
   for row in db.fixes.all_with_key(it => it.fault, fix.fault_id) {
-    if row.key() != id and unicode.name_key(row.value().details.title) == title {
+    if row.key() != id and names.key(row.value().details.title) == title {
       fail calls.invalid("This fault already has a fix by that name.", field: "title")
     }
   }

@@ -1,9 +1,9 @@
 // The preparations, which leads list in the order in which they're done.
 import calls
 import calls { Edit }
-import unicode
 import server/backend { Staff, Tx, User }
 import ./checklist { Checklist, Preparation }
+import ./names
 import ./state { State }
 
 pub type PreparationDetails = checklist.PreparationDetails
@@ -78,9 +78,7 @@ fn position_of(listed: [Preparation], id: Str) -> Size {
 
 // If one were listed twice, a fix would be charged for it while it's in place under the other name.
 fn check_is_unique(db: State, id: Str, name: Str) {
-  if db.preparations.any(
-    it => it.id != id and unicode.name_key(it.details.name) == unicode.name_key(name)
-  ) {
+  if db.preparations.any(it => it.id != id and names.key(it.details.name) == names.key(name)) {
     fail calls.invalid("That preparation is already listed.", field: "name")
   }
 }
