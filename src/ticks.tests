@@ -60,6 +60,25 @@ test "a preparation that becomes a safety step is only in place if a person tick
   })
 }
 
+test "an attempt's tick is gone for good once it's a safety step, and the log says so" {
+  play(() => {
+    plant = set_up()
+    id = plant.start()
+    _ = plant.ann.send(Server.attempts.record(id, plant.wipe, false))
+    plant.make_ladder_a_safety_step()
+    expect plant.look(id).log.map(line => "{line.by}: {line.text}")[1..] == [
+      "ann: Done: Fetch ladder",
+      "ann: Didn't work: Wipe sensor",
+      "lee: Not in place, as it's now a safety step and needs a tick: Fetch ladder",
+    ]
+
+    ladder = plant.lee.send(Server.preparations.list())[2].details
+    change = Edit.of(ladder, PreparationDetails { ..ladder, is_safety_step: false })
+    _ = plant.lee.send(Server.preparations.update(plant.ladder, change))
+    expect plant.in_place(id).is_empty()
+  })
+}
+
 test "a preparation that a person ticked stays in place when it becomes a safety step" {
   play(() => {
     plant = set_up()
