@@ -153,6 +153,28 @@ fn Trial.check_screens(self) {
   expect (seen.end is none, seen.may_reopen) == (@model.is_open(), @model.may_reopen())
   posted = @crew[0].send(Server.fixes.for_fault(@ids.fault))
   expect posted.ranked.map(fix_text) == @model.ranked()
+  check_log(seen)
+}
+
+// Someone who only reads the log has to come to the same view as someone who reads the lists.
+fn check_log(seen: Situation) {
+  for prep in Prep.all {
+    placed = seen.steps.first_where(it => it.name == prep.name)?.in_place
+    if seen.end is none {
+      expect (prep, last_said(seen, "Done", prep.name)) == (prep, placed?.by)
+    }
+  }
+
+  for job in Job.all {
+    failure = seen.tried.first_where(it => it.fix.details.title == job.name and not it.worked)
+    expect (job, last_said(seen, "Didn't work", job.name)) == (job, failure?.by)
+  }
+}
+
+// Returns who wrote the log's last word on this step or fix, if that word is `what`.
+fn last_said(seen: Situation, what: Str, name: Str) -> Text? {
+  line = try seen.log.last_where(it => it.text.ends_with(name) and not it.text.contains("it too"))
+  if line.text.starts_with(what) { copy line.by } else { none }
 }
 
 fn Trial.look(self) -> Situation { @crew[0].send(Server.situation.of(@ids.breakdown)) }
