@@ -12,9 +12,6 @@ The brief leaves these open. Each says what the app does today.
    technician is told whose it is and how to correct it.
 4. **Do two identical machines share a fault?** No. A fault belongs to one machine, and has at most
    one breakdown at a time. Breakdowns don't share ticks, even on the same machine.
-5. **What if a lead makes a preparation a safety step while it's in place?** A person's tick stands.
-   One that came from recording a failure stops counting, with no line in the log, so the step shows
-   as not in place until someone ticks it.
 
 ## Rules that must always hold
 ### Who may do what
@@ -56,6 +53,8 @@ The brief leaves these open. Each says what the app does today.
 ## Other rules
 - Recording a failure ticks the fix's ordinary preparations, unless someone has undone one, or what
   it needs isn't in place.
+- If a lead makes a preparation a safety step while it's in place, a person's tick stands. One that
+  came from recording a failure is taken away, and the log says so.
 - A safety step that was ticked and then undone still lets its fix be recorded, since the power has
   to go back on to test a fix.
 - A step can't be ticked before what it needs. If that's undone later, everyone sees a warning.

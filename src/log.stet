@@ -39,6 +39,7 @@ fn describe(event: Event) -> Text {
     :started => "Started the breakdown"
     :ticked(name) => "Done: {name}"
     :unticked(name) => "Undone: {name}"
+    :needs_tick(name) => "Not in place, as it's now a safety step and needs a tick: {name}"
     :worked(title) => "Worked: {title}"
     :failed(title) => "Didn't work: {title}"
     :agreed(title) => "Recorded it too, and it counts once: {title}"

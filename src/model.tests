@@ -93,7 +93,13 @@ pub fn Model.apply(edit self, who: Person, move: Move) -> Bool {
     }
     :retire_fix(job, is_retired) => @line.fixes[job] = PostedFix { ..@fix(job), is_retired }
     :edit_prep(prep, plan) if plan.needs.any(need => Int(need) >= Int(prep)) => return false
-    :edit_prep(prep, plan) => @preps[Int(prep)] = plan
+    :edit_prep(prep, plan) => {
+      @preps[Int(prep)] = plan
+      if plan.is_safety_step {
+        @line.progress.placed.retain((it, placed) => it != prep or placed.is_by_hand)
+        @other_line.progress.placed.retain((it, placed) => it != prep or placed.is_by_hand)
+      }
+    }
     :set_safety_steps(preps) => @line.safety_steps = preps
     :wait_35_minutes => @minute += 35
     :retire_prep(_) | :restart => {}
@@ -160,8 +166,7 @@ fn Model.may_change(self, who: Person, job: Job) -> Bool {
 }
 
 fn Model.placed_by(self, prep: Prep) -> Person? {
-  placed = try @line.progress.placed.get(prep)
-  if @is_open() and (placed.is_by_hand or not @is_safety_step(prep)) { placed.by } else { none }
+  if @is_open() { @line.progress.placed.get(prep)?.by } else { none }
 }
 
 fn Model.has_its_needs(self, prep: Prep) -> Bool {

@@ -5,6 +5,7 @@ import server/backend { Staff, Tx, User }
 import ./checklist { Checklist, Preparation }
 import ./names
 import ./state { State }
+import ./ticks
 
 pub type PreparationDetails = checklist.PreparationDetails
 
@@ -29,6 +30,7 @@ export mutation add(_: Staff, edit db: State, edit tx: Tx, details: PreparationD
 export mutation update(
   _: Staff,
   edit db: State,
+  edit tx: Tx,
   id: Text,
   change: Edit<PreparationDetails>,
 ) -> PreparationDetails {
@@ -39,6 +41,10 @@ export mutation update(
   changed[at].details = details
   db.preparations = in_order(changed)
   check_once_each(details.needs)
+  if details.is_safety_step {
+    ticks.drop_attempts_ticks(edit db, edit tx, id, details.name)
+  }
+
   details
 }
 

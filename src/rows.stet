@@ -91,5 +91,6 @@ pub type Event =
   | fixed_another_way
   | false_alarm
   | note(Note)
+  | needs_tick(Text)
 
 pub data LogEntry { at: Moment, by: Text, event: Event }

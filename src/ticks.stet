@@ -50,7 +50,7 @@ export mutation tick(
   ticked = on(db, breakdown_id)
   if is_in_place(ticked, preparation) { return }
   if ticked.get(preparation_id) is some(latest) and latest.revision != seen_revision {
-    fail calls.invalid(why_tick_again(db, latest, preparation.details.name))
+    fail calls.invalid(why_tick_again(db, latest, preparation))
   }
 
   if first_missing(db, ticked, preparation) is some(missing) {
@@ -68,11 +68,11 @@ spec fn may_tick(db: State, breakdown_id: Text, listed: Preparation, seen_revisi
     }
 }
 
-fn why_tick_again(db: State, latest: Tick, step_name: Str) -> Text {
-  name = account.name_of(db, latest.by)
+fn why_tick_again(db: State, latest: Tick, preparation: Preparation) -> Text {
+  (name, step_name) = (account.name_of(db, latest.by), preparation.details.name)
   if latest.source is :reopening {
     "{name} has reopened this breakdown. Check “{step_name}”, and tick it again."
-  } else if latest.is_in_place {
+  } else if latest.source is :attempt and preparation.details.is_safety_step {
     "“{step_name}” has become a safety step. Check it, and tick it again."
   } else {
     "{name} has undone “{step_name}”. Check it, and tick it again."
@@ -138,6 +138,23 @@ pub fn tick_ordinary_steps(edit db: State, edit tx: Tx, breakdown_id: Text, step
   }
 }
 
+// For a preparation that's now a safety step. People's own ticks stand.
+pub fn drop_attempts_ticks(edit db: State, edit tx: Tx, preparation_id: Text, name: Text) {
+  for (breakdown_id, _) in db.breakdowns.all_by(it => it.open).to_list() {
+    invariant every other: (Text, Text) {
+      identical(db.ticks.row(other), (old db).ticks.row(other))
+        or db.ticks.row(other)?.source == :attempt
+    }
+
+    key = (copy breakdown_id, copy preparation_id)
+    latest = db.ticks.get(key) else continue
+    if latest.is_in_place and latest.source is :attempt {
+      put(edit db, tx, key, :attempt, is_in_place: false)
+      log.add(edit db, edit tx, breakdown_id, :needs_tick(name))
+    }
+  }
+}
+
 fn save(
   edit db: State,
   edit tx: Tx,
@@ -147,15 +164,19 @@ fn save(
   is_in_place: Bool,
 ) {
   key = (Text(breakdown_id), copy preparation.id)
-  latest = db.ticks.get(key)
-  revision = (latest?.revision else 0) + 1
-  db.ticks.put(key, Tick { is_in_place, by: tx.user_id, at: tx.now, revision, source })
+  was_in_place = db.ticks.get(key)?.is_in_place == true
+  put(edit db, tx, key, source, is_in_place)
   name = preparation.details.name
   if is_in_place {
     log.add(edit db, edit tx, breakdown_id, :ticked(name))
-  } else if latest?.is_in_place == true {
+  } else if was_in_place {
     log.add(edit db, edit tx, breakdown_id, :unticked(name))
   }
+}
+
+fn put(edit db: State, tx: Tx, key: (Text, Text), source: TickSource, is_in_place: Bool) {
+  revision = (db.ticks.get(key)?.revision else 0) + 1
+  db.ticks.put(key, Tick { is_in_place, by: tx.user_id, at: tx.now, revision, source })
 }
 
 pub fn on(db: State, breakdown_id: Text) -> Ticks {
@@ -164,7 +185,7 @@ pub fn on(db: State, breakdown_id: Text) -> Ticks {
   Map.of(db.ticks.all().under(breakdown_id).to_list(), ((key, tick)) => (copy key.1, copy tick))
 }
 
-// A lead may have made it a safety step since an attempt ticked it, and then that tick is no good.
+// An attempt's tick never does for a safety step, even in rows that an earlier release saved.
 pub fn is_in_place(ticks: Ticks, preparation: Preparation) -> Bool {
   latest = ticks.get(preparation.id) else return false
   latest.is_in_place and (latest.source is :person or not preparation.details.is_safety_step)
