@@ -1,6 +1,7 @@
 import tasks
 import test_tabs { css }
 import server/scenarios { anonymous, becomes_true, wait }
+import ./attempts
 import ./log
 import ./main { play }
 import ./plant { set_up }
@@ -69,6 +70,20 @@ test "a breakdown shows on everyone's board, with its time, until it's closed" w
     expect ann.texts(css(".log span"))
       == ["Started the breakdown", "The air was off.", "Closed it as fixed another way"]
     expect ann.count(css(".fix")) == 0 and not board.is_visible("Stopped now")
+  })
+}
+
+test "the log and the tried fixes say on which day each thing happened" with test_tabs {
+  play(() => {
+    plant = set_up()
+    id = plant.start()
+    _ = plant.ann.send(Server.attempts.record(id, plant.reset, false))
+    wait(72h)
+    plant.bo.send(Server.log.add_note(id, "Still waiting for the part."))
+    tab = plant.lee.open_tab("/breakdowns/{id}")
+    expect tab.texts(css(".log small"))[1..]
+      == ["Mar 1, 2027, 9:00 AM · ann", "Mar 4, 2027, 9:00 AM · bo"]
+    expect tab.has_text(css(".tried .badge"), "Mar 1, 2027, 9:00 AM")
   })
 }
 
