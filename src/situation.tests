@@ -34,8 +34,8 @@ test "a technician works down the list until the line runs" {
     expect tab.texts(css(".clock span")) == ["Fixed after", "14 min"]
     expect tab.texts(css(".tried .step-name, .tried h3"))
       == ["Cut power", "Remove guard", "Clear chute", "Cut power", "Remove guard", "Tighten belt"]
-    expect tab.has_text(css(".badge.danger"), "Didn't work for ann at 9:11")
-    expect tab.has_text(css(".badge.success"), "Worked for ann at 9:14")
+    expect tab.has_text(css(".badge.danger"), "Didn't work for ann on Mar 1, 2027, 9:11")
+    expect tab.has_text(css(".badge.success"), "Worked for ann on Mar 1, 2027, 9:14")
 
     tab.click("Carton jam")
     expect tab.texts(css(".fix h3"))

@@ -137,7 +137,7 @@ pub view AlreadyTried(now: Situation) {
         <FixCard fix={it.fix}>
           view remark() {
             <span class="badge" class.success={it.worked} class.danger={not it.worked}>
-              "{if it.worked { "Worked" } else { "Didn't work" }} for {it.by} at {locale.moment_time(it.at)}"
+              "{if it.worked { "Worked" } else { "Didn't work" }} for {it.by} on {locale.date_time(it.at)}"
             </span>
           }
           if now.end is none {

@@ -9,9 +9,7 @@ pub view BreakdownLog(id: Text, lines: [Line]) {
       for line in lines {
         <li class.note={line.is_note}>
           <span class="prose">{line.text}</span>
-          <small class="muted" title={locale.date_time(line.at)}>
-            "{locale.moment_time(line.at)} · {line.by}"
-          </small>
+          <small class="muted">"{locale.date_time(line.at)} · {line.by}"</small>
         </li>
       }
     </ol>
