@@ -114,3 +114,21 @@ test "a fix that's posted during a breakdown joins everyone's list" with test_ta
     expect becomes_true(5s, () => ann.texts(css(".first h3")) == ["Turn the air on"])
   })
 }
+
+test "a fix that's being typed can still be posted after a colleague ends the breakdown"
+    with test_tabs {
+  play(() => {
+    plant = set_up()
+    id = plant.start()
+    tab = plant.bo.open_tab("/breakdowns/{id}")
+    tab.click("Post a fix")
+    tab.click("Cut power")
+    tab.type("The fix", "Turn the air on")
+    tab.type("Minutes of work", "1")
+    plant.ann.send(Server.breakdowns.close(id, false))
+    wait(5s)
+    tab.click("Post")
+    tab.click("Carton jam")
+    expect tab.texts(css(".first .step-name, .first h3")) == ["Cut power", "Turn the air on"]
+  })
+}
