@@ -5,10 +5,8 @@ import widgets/toasts
 import ../../src/attempts
 import ../../src/corrections
 import ../../src/hands
-import ../../src/preparations { ListedPreparation }
 import ../../src/situation { Situation, Untried }
 import ./fix_card { FixCard, FixSheet, HowTheOrderWorks }
-import ./fix_forms { NewFix }
 
 // This stays where it is while ticks reorder the list, so a result can't land on the wrong fix.
 pub view InHand(now: Situation, held: Untried) {
@@ -86,9 +84,8 @@ view OthersTrying(names: [Text]) {
   }
 }
 
-pub view Remaining(now: Situation, listed: [ListedPreparation]) {
+pub view Remaining(now: Situation, on.post) {
   live waiting = now.remaining.filter(it => it.fix.id != now.in_hand?.fix.id)
-  var is_posting = false
 
   <section class="stack remaining">
     <header class="row">
@@ -96,7 +93,7 @@ pub view Remaining(now: Situation, listed: [ListedPreparation]) {
         {if now.in_hand is none and now.tried.is_empty() { "Try first" } else { "Try next" }}
       </h2>
       <span class="badge">"{@waiting.size} left"</span>
-      <button class="ghost end" on.click={@is_posting = true}>
+      <button class="ghost end" on.click={on.post()}>
         <Icon name={icons.plus}/>"Post a fix"
       </button>
     </header>
@@ -123,9 +120,6 @@ pub view Remaining(now: Situation, listed: [ListedPreparation]) {
       <HowTheOrderWorks/>
     }
   </section>
-  if @is_posting {
-    <NewFix fault={now.fault} listed={listed} on.close={@is_posting = false}/>
-  }
 }
 
 pub view AlreadyTried(now: Situation) {
@@ -157,16 +151,11 @@ pub view AlreadyTried(now: Situation) {
 }
 
 // The best time to write a new fix down is just after it has worked.
-pub view ShareWhatWorked(now: Situation, listed: [ListedPreparation]) {
-  var is_posting = false
-
+pub view ShareWhatWorked(on.post) {
   <div class="card row">
     <p class="words">
       "None of the listed fixes did it. Post what did, so that it's on the list next time."
     </p>
-    <button class="primary" on.click={@is_posting = true}>"Post a fix"</button>
+    <button class="primary" on.click={on.post()}>"Post a fix"</button>
   </div>
-  if @is_posting {
-    <NewFix fault={now.fault} listed={listed} on.close={@is_posting = false}/>
-  }
 }

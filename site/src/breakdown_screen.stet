@@ -11,12 +11,14 @@ import ../../src/situation { Situation }
 import ./breakdown_fixes { AlreadyTried, InHand, Remaining, ShareWhatWorked }
 import ./breakdown_log { BreakdownLog }
 import ./downtime { RunningTime, length_text }
+import ./fix_forms { NewFix }
 import ./layout { Shell }
 import ./step_list { StepList }
 
 view BreakdownScreen(id: Text) at "/breakdowns/{id}" in Shell {
   live now = await Server.situation.of(id)
   live listed = await Server.preparations.list()
+  var is_posting = false
 
   <title>{@now.fault.details.title}</title>
   <Banner now={@now}/>
@@ -42,9 +44,9 @@ view BreakdownScreen(id: Text) at "/breakdowns/{id}" in Shell {
   <div class="workspace">
     <div class="stack">
       if @now.in_hand is some(held) { <InHand now={@now} held={held} key={held.fix.id}/> }
-      if @now.end is none { <Remaining now={@now} listed={@listed}/> }
+      if @now.end is none { <Remaining now={@now} on.post={@is_posting = true}/> }
       if @now.end?.outcome == :fixed_another_way and not @now.fault.is_retired {
-        <ShareWhatWorked now={@now} listed={@listed}/>
+        <ShareWhatWorked on.post={@is_posting = true}/>
       }
       if @now.end is not none or not @now.tried.is_empty() { <AlreadyTried now={@now}/> }
     </div>
@@ -61,6 +63,11 @@ view BreakdownScreen(id: Text) at "/breakdowns/{id}" in Shell {
       <BreakdownLog id={id} lines={@now.log}/>
     </aside>
   </div>
+
+  // This is outside the parts that come and go, so that it stays when the breakdown ends.
+  if @is_posting {
+    <NewFix fault={@now.fault} listed={@listed} on.close={@is_posting = false}/>
+  }
 }
 
 view Banner(now: Situation) {
