@@ -180,3 +180,18 @@ test "a phone has a link to what's in place, with a count" with test_tabs {
     expect tab.is_visible("What's in place (2)") and not tab.overflows_horizontally(css("main"))
   })
 }
+
+test "a phone shows whether a step with a long word in its name is in place" with test_tabs {
+  play(() => {
+    plant = set_up()
+    name = "Hauptschalterverriegelungsprüfung"
+    lock = PreparationDetails { name, minutes: 2, is_safety_step: true }
+    lock_id = plant.lee.send(Server.preparations.add(lock))
+    _ = post(plant.bo, plant.jam, "Swap fuse", 1, [lock_id])
+    id = plant.start()
+    plant.bo.send(Server.ticks.tick(id, lock_id, 0))
+    tab = plant.bo.open_tab("/breakdowns/{id}")
+    tab.resize(390, 800)
+    expect not tab.overflows_horizontally(css("main"))
+  })
+}
