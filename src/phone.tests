@@ -1,0 +1,76 @@
+import test_tabs { css }
+import server/scenarios
+import ./attempts
+import ./breakdowns
+import ./faults { FaultDetails }
+import ./fixes { FixDetails }
+import ./hands
+import ./log
+import ./main { play }
+import ./people { invited }
+import ./preparations { PreparationDetails }
+import ./ticks
+
+// The longest that a name can be, with nowhere to break it.
+fn word(letter: Str) -> Text { letter.repeat(100) }
+
+test "every screen fits a phone, whatever people have typed" with scenarios, test_tabs {
+  set_time_limit(2m)
+  play(() => {
+    ((lee, _), text) = (invited("l".repeat(60), :lead), "w".repeat(1_000))
+    step = PreparationDetails {
+      name: word("a"),
+      minutes: 9,
+      is_safety_step: true,
+      instructions: text,
+    }
+
+    first = lee.send(Server.preparations.add(step))
+    second = lee.send(Server.preparations.add(PreparationDetails {
+      ..step,
+      name: word("b"),
+      needs: [first],
+    }))
+
+    details = FaultDetails {
+      machine: word("c"),
+      title: word("d"),
+      symptoms: text,
+      safety_steps: [second],
+    }
+
+    fault = lee.send(Server.faults.add(details))
+    fixes = ["e", "f", "g"].map(letter => {
+      lee.send(Server.fixes.post(fault, FixDetails {
+        title: word(letter),
+        minutes: 9,
+        instructions: text,
+      }))
+    })
+
+    lee.send(Server.breakdowns.close(lee.send(Server.breakdowns.start(fault)), false))
+    id = lee.send(Server.breakdowns.start(fault))
+    for step_id in [copy first, copy second] { lee.send(Server.ticks.tick(id, step_id, 0)) }
+    _ = lee.send(Server.attempts.record(id, fixes[0], false))
+    lee.send(Server.hands.pick_up(id, fixes[1]))
+    lee.send(Server.ticks.untick(id, first))
+    lee.send(Server.log.add_note(id, text))
+
+    tab = lee.open_tab("/")
+    tab.resize(390, 800)
+    screens: List<Text> = [
+      "/",
+      "/faults/{fault}",
+      "/breakdowns/{id}",
+      "/preparations",
+      "/history",
+      "/people",
+    ]
+    too_wide = screens.filter(address => {
+      tab.visit(address)
+      tab.overflows_horizontally(css("main"))
+    })
+
+    expect too_wide == []
+  })
+}
