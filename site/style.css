@@ -33,6 +33,8 @@ fieldset[name=code] { display: contents }
 
 /* Pieces that several screens share */
 
+/* A name may have one very long word. */
+.step-name, hgroup, .alert, .costs > li { overflow-wrap: anywhere }
 .big { min-height: 3rem; padding-inline: 1.25rem; font-weight: 600 }
 .prose { white-space: pre-line; overflow-wrap: anywhere }
 .minutes { font-variant-numeric: tabular-nums; white-space: nowrap }
@@ -157,7 +159,7 @@ fieldset[name=code] { display: contents }
   border-radius: calc(var(--radius) * 1.5); background: var(--success-soft); --tone: var(--success);
 }
 .banner.down, .tile.down { background: var(--destructive-soft); --tone: var(--destructive) }
-.banner > hgroup { flex: 1 1 20rem; min-width: 0; overflow-wrap: anywhere }
+.banner > hgroup { flex: 1 1 20rem; min-width: 0 }
 .banner h1 a { color: inherit; text-decoration: none }
 .banner h1 a:hover { text-decoration: underline }
 .banner .machine, .tile.down .machine { color: var(--tone) }
