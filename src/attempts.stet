@@ -53,6 +53,11 @@ export mutation record(
     }
   }
 
+  // A result that was sent before a correction isn't counted after it.
+  claim if (old db).breakdowns.row(breakdown_id)?.corrections != corrections_seen {
+    identical(db.attempts, (old db).attempts)
+  }
+
   fix = access.fix_for(db, access.breakdown(db, breakdown_id), fix_id)
   if db.attempts.get((breakdown_id, fix_id)) is some(earlier) {
     check_agrees(db, earlier, worked)
@@ -88,11 +93,9 @@ export mutation record(
 // It's for one of an open breakdown's fixes, from a screen that's up to date, and a person has
 // ticked each of its safety steps.
 spec fn is_proper(db: State, breakdown_id: Text, fix_id: Text, corrections_seen: Int) -> Bool {
-  db.breakdowns.row(breakdown_id) is some(breakdown)
-    and breakdown.end is none
-    and breakdown.corrections == corrections_seen
+  promises.is_as_seen(db, breakdown_id, corrections_seen)
     and db.fixes.row(fix_id) is some(fix)
-    and fix.fault_id == breakdown.fault_id
+    and fix.fault_id == db.breakdowns.row(breakdown_id)?.fault_id
     and every step in steps_of(db, fix) {
       if step.details.is_safety_step { db.ticks.row((breakdown_id, step.id))?.source == :person }
     }

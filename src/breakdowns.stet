@@ -4,6 +4,7 @@ import ./access
 import ./account
 import ./corrections
 import ./log
+import ./promises
 import ./rows { Breakdown, End, Outcome }
 import ./state { State }
 
@@ -66,6 +67,12 @@ export mutation close(
 ) {
   // The fixes that it never reached get neither a success nor a failure.
   claim identical(db.attempts, (old db).attempts)
+
+  claim succeeds == promises.is_as_seen(old db, id, corrections_seen)
+  claim if succeeds {
+    db.breakdowns.row(id)?.end?.outcome
+      == if is_false_alarm { Outcome.false_alarm } else { Outcome.fixed_another_way }
+  }
 
   breakdown = access.open_breakdown(db, id)
   corrections.check_none_since(breakdown, corrections_seen)

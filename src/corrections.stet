@@ -23,6 +23,12 @@ export mutation take_back(
   claim db.attempts.differs_only_at((old db).attempts, (breakdown_id, fix_id))
   claim if succeeds { db.attempts.row((breakdown_id, fix_id)) is none }
 
+  // A result can always be taken back while its breakdown goes on, unless the press is late.
+  claim if (old db).attempts.row((breakdown_id, fix_id)) is not none
+      and db.fixes.row(fix_id)?.fault_id == (old db).breakdowns.row(breakdown_id)?.fault_id {
+    succeeds == promises.is_as_seen(old db, breakdown_id, corrections_seen)
+  }
+
   breakdown = access.open_breakdown(db, breakdown_id)
   fix = access.fix_for(db, breakdown, fix_id)
   if not db.attempts.has((breakdown_id, fix_id)) { return }
@@ -43,6 +49,9 @@ export mutation reopen(edit db: State, edit tx: Tx, id: Text, corrections_seen: 
   }
 
   claim if succeeds { promises.is_going_on(db, id) }
+  claim if (old db).breakdowns.row(id)?.corrections != corrections_seen {
+    identical(db.breakdowns, (old db).breakdowns)
+  }
 
   breakdown = access.breakdown(db, id)
   if breakdown.end is none { return }

@@ -98,6 +98,11 @@ pub spec fn is_going_on(db: State, breakdown_id: Text) -> Bool {
   db.breakdowns.row(breakdown_id) is some(breakdown) and breakdown.end is none
 }
 
+// It's going on, and has had no correction that the caller's screen didn't show.
+pub spec fn is_as_seen(db: State, breakdown_id: Text, corrections_seen: Int) -> Bool {
+  is_going_on(db, breakdown_id) and db.breakdowns.row(breakdown_id)?.corrections == corrections_seen
+}
+
 pub spec fn is_in_place(db: State, breakdown_id: Text, listed: Preparation) -> Bool {
   tick_on(db, breakdown_id, listed.id) is some(tick)
     and tick.is_in_place

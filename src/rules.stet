@@ -153,6 +153,24 @@ pub fn reopening_clears_ticks(before: State, after: State) -> Bool {
   })
 }
 
+// A press is known to be late by these two numbers, so no change may leave them behind.
+pub fn late_presses_can_be_told(before: State, after: State) -> Bool {
+  after.ticks.all_changes(before.ticks, (_, old_tick, new_tick) => {
+    (new_tick?.revision else 0) > (old_tick?.revision else 0)
+  })
+    and after.attempts.all_changes(before.attempts, ((breakdown_id, _), old_attempt, _) => {
+      old_attempt is none or corrections(after, breakdown_id) > corrections(before, breakdown_id)
+    })
+    and after.breakdowns.all_changes(before.breakdowns, (_, old_row, new_row) => {
+      (some(was), some(row)) = (old_row, new_row) else return true
+      row.corrections > was.corrections or (row.corrections == was.corrections and was.end is none)
+    })
+}
+
+fn corrections(db: State, breakdown_id: Str) -> Int {
+  db.breakdowns.get(breakdown_id)?.corrections else 0
+}
+
 pub fn hands_are_own(before: State, after: State, tx: Tx) -> Bool {
   after.hands.all_changes(before.hands, ((_, user_id), _, _) => user_id == tx.user_id)
 }

@@ -218,10 +218,35 @@ test "nobody picks up a fix for someone else" {
 
 const cleared = Tick { ..anns_tick, is_in_place: false, by: "bo", source: :reopening }
 
+fn count_correction(edit db: State, id: Text) {
+  _ = db.breakdowns.update(id, breakdown => { breakdown.corrections += 1 })
+}
+
 fn reopen(edit db: State, id: Text) {
   _ = db.breakdowns.update(id, breakdown => { breakdown.end = none })
+  count_correction(edit db, id)
   if db.attempts.get((id, "seal"))?.worked == true { db.attempts.remove((id, "seal")) }
   for step in checklist.example() { db.ticks.put((id, step.id), cleared) }
+}
+
+fn take_back(edit db: State) {
+  db.attempts.remove(("today", "kick"))
+  count_correction(edit db, "today")
+}
+
+test "each tick, undo and correction is numbered" {
+  broken = broken_by("ann", db => match each("tick", "take back", "reopen") {
+    "tick" => db.ticks.put(("today", "power"), Tick { ..anns_tick, revision: 0 })
+    "take back" => db.attempts.remove(("today", "kick"))
+    else => {
+      db.breakdowns.put("ended", stoppage)
+      for step in checklist.example() {
+        db.ticks.put(("ended", step.id), Tick { ..cleared, by: "ann" })
+      }
+    }
+  })
+
+  expect broken.contains("is numbered")
 }
 
 test "reopening a breakdown takes away all of its ticks" {
@@ -238,7 +263,7 @@ test "reopening a breakdown takes away all of its ticks" {
 }
 
 test "an ended breakdown's record only changes if it's reopened within an hour" {
-  expect broken_by("bo", db => db.attempts.remove(("today", "kick"))) == ""
+  expect broken_by("bo", db => take_back(edit db)) == ""
   expect broken_by("bo", db => reopen(edit db, "recent")) == ""
   expect broken_by("bo", db => reopen(edit db, "old")).contains("within an hour")
   expect broken_by("bo", db => db.attempts.remove(("old", "seal"))).contains("within an hour")

@@ -146,6 +146,12 @@ pub State is saved_state.Stored {
     )
     proved require fresh_start
 
+    lateness_shows = tx.keeps_rule(
+      "each tick, undo and correction is numbered",
+      rules.late_presses_can_be_told(before, after),
+    )
+    proved require lateness_shows
+
     own_hands = tx.keeps_rule(
       "nobody picks up or puts down a fix for someone else",
       rules.hands_are_own(before, after, tx),
