@@ -92,7 +92,11 @@ pub fn people_tick_one_at_a_time(before: State, after: State) -> Bool {
     after.ticks.all_changes(before.ticks, (other, _, _) => other == key)
       and after.attempts.all_changes(before.attempts, (_, _, _) => false)
       and after.breakdowns.all_changes(before.breakdowns, (_, _, _) => false)
+      and after.hands.all_changes(before.hands, (_, _, _) => false)
+      and after.fixes.all_changes(before.fixes, (_, _, _) => false)
+      and after.faults.all_changes(before.faults, (_, _, _) => false)
       and after.preparations == before.preparations
+      and after.log.all_changes(before.log, (_, _, entry) => entry?.event is some(:ticked(_)))
   })
 }
 

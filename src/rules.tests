@@ -135,10 +135,14 @@ test "a tick is only a person's if they made it by itself" {
   source = each(TickSource.person, :attempt)
   broken = broken_by("ann", :lead, db => {
     db.ticks.put(("today", "ladder"), Tick { ..anns_tick, source })
-    match each("tick", "attempt", "breakdown", "preparation") {
+    match each("tick", "attempt", "breakdown", "hand", "fix", "fault", "log", "preparation") {
       "tick" => db.ticks.put(("today", "power"), Tick { ..anns_tick, source: :attempt })
       "attempt" => db.attempts.put(("today", "wipe"), anns_failure)
       "breakdown" => db.breakdowns.put("new", Breakdown { ..stoppage, fault_id: "leak" })
+      "hand" => db.hands.put(("today", "ann"), "wipe")
+      "fix" => db.fixes.put("new", quick_fix)
+      "fault" => db.faults.put("new", jam)
+      "log" => db.log.put(("today", "2"), anns_entry)
       else => db.preparations[1].details.is_safety_step = true
     }
   })

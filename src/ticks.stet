@@ -82,6 +82,7 @@ fn why_tick_again(db: State, latest: Tick, preparation: Preparation) -> Text {
 // Nothing stands in the way of this, since the board mustn't go on saying that the power is cut
 // when it isn't.
 export mutation untick(edit db: State, edit tx: Tx, breakdown_id: Text, preparation_id: Text) {
+  claim db.ticks.differs_only_at((old db).ticks, (breakdown_id, preparation_id))
   claim succeeds
     == (db.breakdowns.row(breakdown_id) is some(breakdown)
       and breakdown.end is none
