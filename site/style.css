@@ -35,6 +35,7 @@ fieldset[name=code] { display: contents }
 
 /* A name may have one very long word. */
 .step-name, hgroup, .alert, .costs > li { overflow-wrap: anywhere }
+
 .big { min-height: 3rem; padding-inline: 1.25rem; font-weight: 600 }
 .prose { white-space: pre-line; overflow-wrap: anywhere }
 .minutes { font-variant-numeric: tabular-nums; white-space: nowrap }

@@ -50,7 +50,7 @@ export mutation reopen(edit db: State, edit tx: Tx, id: Text, corrections_seen: 
 
   claim if succeeds { promises.is_going_on(db, id) }
   claim if (old db).breakdowns.row(id)?.corrections != corrections_seen {
-    identical(db.breakdowns, (old db).breakdowns)
+    identical(db.breakdowns, (old db).breakdowns) and identical(db.ticks, (old db).ticks)
   }
 
   breakdown = access.breakdown(db, id)

@@ -51,7 +51,9 @@ pub fn steps_are_named_once(before: State, after: State) -> Bool {
     )
     and after.preparations.all(step => {
       checklist.is_once_each(step.details.needs)
-        or before.preparations.any(was => was.details.needs == step.details.needs)
+        or before.preparations.any(
+          was => was.id == step.id and was.details.needs == step.details.needs
+        )
     })
 }
 
