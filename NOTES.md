@@ -3,15 +3,40 @@
 ## Open questions
 The brief leaves these open. Each says what the app does today.
 
-1. **What chance does an untried fix get?** Every fix starts at 50%, and its attempts move it from
+### These could hurt someone, so settle them before a release
+1. **Should two breakdowns of one machine share their ticks?** They don't. If one crew puts the
+   power back on, the other's screen still says that it's cut, with no warning. An undo or an ending
+   could instead warn every open breakdown of that machine.
+2. **Should a breakdown end while a colleague has another fix in hand?** It does. Whoever ends it
+   isn't asked, and the colleague's screen just turns green, though they may be inside the machine.
+   Both could be warned instead.
+3. **How long does an undone safety step let fixes be recorded?** Until the breakdown ends, for any
+   fix and anyone, since the power has to go back on to test a fix. So the next shift can record one
+   without cutting the power again, though it's warned. An undone tick could instead do for just the
+   fixes that were in hand at the time.
+4. **May an author bring back a fix that a lead has retired?** Yes, even if it was retired as unsafe.
+   They can also rename it, and post it afresh without its safety steps. Only a fault's own safety
+   steps are out of their reach. A lead's retirement could be final, and new fixes could need a
+   lead's approval.
+
+### The rest
+5. **What chance does an untried fix get?** Every fix starts at 50%, and its attempts move it from
    there: the chance is (successes + 1) / (attempts + 2). With the bare rate, an untried fix would
    have no score, one lucky try would beat 19 out of 20, and one failure would bury a fix for good.
-2. **Does recording an attempt put its preparations in place?** Ordinary ones, yes. A safety step,
-   never: the board only says that the power is cut when a person has ticked that step.
-3. **What if two technicians disagree about one attempt?** The first result stands, and the second
+6. **Has a fix that didn't hold failed?** No. It loses its success, and is offered again as untried,
+   often first. Recording its failure takes fresh ticks of its safety steps, and without that, the
+   next fix to work counts as "fixed at the first try". Reopening could record the failure instead.
+7. **Do a false alarm's failures count?** Yes, even if the wrong fault was reported. They could be
+   left out of the fixes' records.
+8. **Does recording an attempt put its preparations in place?** Ordinary ones, yes, in the name of
+   whoever recorded it, and they stay in place if it's taken back. A safety step, never: the board
+   only says that the power is cut when a person has ticked that step.
+9. **What if two technicians disagree about one attempt?** The first result stands, and the second
    technician is told whose it is and how to correct it.
-4. **Do two identical machines share a fault?** No. A fault belongs to one machine, and has at most
-   one breakdown at a time. Breakdowns don't share ticks, even on the same machine.
+10. **Do two identical machines share a fault?** No. A fault belongs to one machine, and has at most
+    one breakdown at a time.
+11. **Should there be a limit on what one person adds?** There's none on fixes or notes, and neither
+    can be deleted. A script that posted thousands could keep a fault's screens from loading.
 
 ## Rules that must always hold
 ### Who may do what
@@ -65,7 +90,11 @@ The brief leaves these open. Each says what the app does today.
 - Of two fixes with the same success per minute, the quicker goes first, and then the older.
 - Editing a fix keeps its record. A retired fix isn't offered, but whoever has it in hand is warned,
   and can still record it.
+- A fix stays in someone's hand until they put it down or pick up another. So they're shown as on it
+  again if its result is taken back, or the breakdown is reopened.
 - A retired preparation stays on the fixes and faults that have it.
+- If a fault's safety step is made an ordinary preparation, it still goes before each fix, but no
+  longer needs a tick.
 - Two preparations, two faults of one machine, or two fixes of one fault can't share a name. Case,
   extra spaces and invisible characters make no difference.
 - A fix, a fault or a preparation that names the same step twice is refused.

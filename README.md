@@ -2,7 +2,7 @@
 
 A troubleshooting board for a factory. A lead lists the known faults and the preparations, such as cutting the power. Technicians post their fixes. When a line stops, the board puts the fixes in order of their chance of success per minute, each after its safety steps. As the crew ticks off preparations and records attempts, it reorders the rest on everyone's screen. A history shows which faults cost the most time.
 
-The board shows what people have told it. It doesn't replace a lockout procedure.
+The board shows what people have told it. It doesn't replace a lockout procedure. A screen that loses its connection can be 30 seconds behind before it says so.
 
 ## Starting it
 
@@ -32,28 +32,30 @@ About every change that any route can save:
 
 | Proved | Only tested |
 |-|-|
-| A tick only counts as a person's if it's saved in their name, with no other tick, and no change to an attempt, a breakdown or a preparation | |
-| An attempt is only saved on an open breakdown of its fault, once a person has ticked each of its safety steps, and is never overwritten | That a late result is refused |
+| A tick only counts as a person's if it's saved in their name, with no other tick, no other kind of log line, and no change to an attempt, a breakdown, a fix in hand or the lists | That no other route makes such a tick |
+| An attempt is only saved on an open breakdown of its fault, once a person has ticked each of its safety steps, and is never overwritten | |
+| Each tick, undo, taking back and reopening is numbered, so that a late press can be told from a fresh one | That the page sends the numbers that it showed |
+| A fault, a fix or a preparation is only given listed steps, once each | |
 | A breakdown that has a success has ended as fixed. A fault has at most one breakdown going on | |
 | An ended breakdown and its attempts only change if it's reopened within an hour. Reopening takes away its success and all its ticks | That a proper reopening is accepted, and that one is refused after a later breakdown or the fault's retirement |
 | Only a lead changes faults and preparations, or takes a safety step off a fix. Only its author or a lead changes a fix | That their proper changes are accepted, and that names aren't shared |
-| Fixes, breakdowns, ticks, attempts and log lines are saved in the caller's own name. Faults, preparations, fixes, breakdowns and log lines are never deleted | What the log says |
+| Fixes, breakdowns, ticks, attempts and log lines are saved in the caller's own name. Faults, preparations, fixes, breakdowns and log lines are never deleted | What the log says, and that it agrees with the screen |
 
 About one route each, so a new route would need its own claims:
 
 | Proved | Only tested |
 |-|-|
-| A proper attempt is counted. Recording one that's already there changes no attempt, and recording one fix changes no other's. Recording never ticks a safety step | Which ordinary preparations a failure ticks |
-| A tick is accepted unless it's late, or something that it needs isn't in place. An undo always works while the breakdown is open | |
+| A proper attempt is counted, and one that was sent before a correction isn't. Recording one that's already there changes no attempt, and recording one fix changes no other's. Recording never ticks a safety step | Which ordinary preparations a failure ticks |
+| On an open breakdown, a tick is accepted unless it's late, or something that it needs isn't in place, and an undo always works. Neither changes another step's tick | That an attempt's tick is taken away when its step becomes a safety step |
 | A second report of a fault joins the breakdown that's going on | |
-| Closing a breakdown changes no attempt, taking one back removes no other, and reopening keeps the failures | That a proper closing or taking back is accepted |
+| Closing a breakdown changes no attempt, taking one back removes no other, and reopening keeps the failures. None of them takes effect if it's late. Otherwise an open breakdown can always be closed, with the outcome that was chosen, and its results taken back | |
 | Joining without an invitation is refused | Signing in, invitations and roles. That a visitor gets nothing from any route but those for signing in, and that technicians can't tell email addresses |
 
 **Where the proofs stop.** They take Stet's store and accounts on trust, and say nothing of a call that panics, which saves nothing. None is about the page, so that it draws each fix after its steps, and in the order that it was sent, is only tested. No table is private, since everyone who can sign in may see every row.
 
 **Checked at run time, and not proved.** That only a lead sets someone else's name is checked at each change. Rows that another release saved are checked as the server starts, for a success on a breakdown that isn't fixed, and for two open breakdowns of one fault.
 
-**The tests** also cover people who act at once, lost and late requests, a lost connection and a restart. src/model_comparison.tests runs a crew's random moves on generated plants, where fixes and preparations are edited during a breakdown, and compares every refusal, order and step with a plain model.
+**The tests** also cover people who act at once, lost and late requests, a lost connection and a restart. src/model_comparison.tests runs a crew's random moves on generated plants, where fixes and preparations are edited during a breakdown, and compares every refusal, order and step with a plain model, and the log with the screen. Others try names that only look different, colleagues' changes while a form is open, and the longest words on a phone.
 
 ## Stet's parts
 The page uses Stet's look, data table, sortable list, dialogs, toasts, menus and combobox. It leaves two that might have fitted:
@@ -70,4 +72,4 @@ For a hosting service, run `stet release --verify --target x86_64-linux-gnu` and
 - ADMIN_EMAIL and ADMIN_PASSWORD add an admin. Use an address that's yours, since its mail can reset the password. If no admin can sign in, a new address adds another.
 - SMTP is the mail relay's HOST:PORT, and SMTP_LOGIN is user:password@HOST if it needs a login. MAIL_FROM is the sender's address, and SITE_URL is where a mail's links lead.
 
-If your data is from before ticks said who or what made them, upgrade while no breakdown is going on, or its safety steps will have to be ticked again. Going back afterward takes a backup.
+If your data is from before ticks said who or what made them, upgrade while no breakdown is going on, or its safety steps will have to be ticked again. Going back afterward takes a backup. So does going back once a log says that a step has become a safety step.
