@@ -19,25 +19,6 @@ The brief leaves these open. Each says what the app does today.
    steps are out of their reach. A lead's retirement could be final, and new fixes could need a
    lead's approval.
 
-### The rest
-5. **What chance does an untried fix get?** Every fix starts at 50%, and its attempts move it from
-   there: the chance is (successes + 1) / (attempts + 2). With the bare rate, an untried fix would
-   have no score, one lucky try would beat 19 out of 20, and one failure would bury a fix for good.
-6. **Has a fix that didn't hold failed?** No. It loses its success, and is offered again as untried,
-   often first. Recording its failure takes fresh ticks of its safety steps, and without that, the
-   next fix to work counts as "fixed at the first try". Reopening could record the failure instead.
-7. **Do a false alarm's failures count?** Yes, even if the wrong fault was reported. They could be
-   left out of the fixes' records.
-8. **Does recording an attempt put its preparations in place?** Ordinary ones, yes, in the name of
-   whoever recorded it, and they stay in place if it's taken back. A safety step, never: the board
-   only says that the power is cut when a person has ticked that step.
-9. **What if two technicians disagree about one attempt?** The first result stands, and the second
-   technician is told whose it is and how to correct it.
-10. **Do two identical machines share a fault?** No. A fault belongs to one machine, and has at most
-    one breakdown at a time.
-11. **Should there be a limit on what one person adds?** There's none on fixes or notes, and neither
-    can be deleted. A script that posted thousands could keep a fault's screens from loading.
-
 ## Rules that must always hold
 ### Who may do what
 - Only people who were invited can sign in, and a visitor sees nothing.
@@ -76,8 +57,17 @@ The brief leaves these open. Each says what the app does today.
 - Faults, preparations and fixes are retired, and never deleted. A log is only added to.
 
 ## Other rules
-- Recording a failure ticks the fix's ordinary preparations, unless someone has undone one, or what
-  it needs isn't in place.
+- A fix's chance is (successes + 1) / (attempts + 2), so an untried one starts at 50%.
+- A fix that didn't hold hasn't failed. It loses its success, and is offered again as untried.
+  Recording its failure takes fresh ticks of its safety steps.
+- A false alarm's failures count in the fixes' records.
+- If two technicians disagree about one attempt, the first result stands. The second is told whose
+  it is, and how to correct it.
+- A fault belongs to one machine, so two identical machines don't share one.
+- There's no limit on how many fixes or notes one person adds.
+- Recording a failure ticks the fix's ordinary preparations, in the name of whoever recorded it,
+  unless someone has undone one, or what it needs isn't in place. They stay in place if the failure
+  is taken back. It never ticks a safety step.
 - If a lead makes a preparation a safety step while it's in place, a person's tick stands. One that
   came from recording a failure is taken away, and the log says so.
 - A safety step that was ticked and then undone still lets its fix be recorded, since the power has
