@@ -1,0 +1,75 @@
+// Three breakdowns that are going on at once, two of them on one machine. Lee is the lead, and Ann
+// and Bo are technicians.
+import test_tabs { BrowserTab, css }
+import server/scenarios { TestClient }
+import ./account { joined }
+import ./breakdowns
+import ./faults { FaultDetails }
+import ./fixes
+import ./people { invited }
+import ./plant { post }
+import ./preparations { list_three }
+import ./situation { Situation }
+import ./ticks
+
+pub type Crews {
+  pub lee: TestClient,
+  pub ann: TestClient,
+  pub bo: TestClient,
+
+  pub power: Text,   // a safety step of 4 minutes
+  pub guard: Text,   // a safety step of 6 minutes, which needs the power cut
+  pub ladder: Text,  // 3 minutes, and no fix has it
+
+  pub jam: Text,    // the breakdown on "Packer", with Ann's fixes:
+  pub clear: Text,  // 2 minutes and the guard
+  pub belt: Text,   // 5 minutes and the guard
+
+  pub leak: Text,  // the breakdown on "packer", with:
+  pub hose: Text,  // 8 minutes and the guard
+
+  pub drip: Text,  // the breakdown on "Filler", with:
+  pub seal: Text,  // 3 minutes and the power
+}
+
+pub fn three_breakdowns() -> Crews {
+  ((lee, _), ann, bo) = (invited("lee", :lead), joined("ann"), joined("bo"))
+  (power, guard, ladder) = list_three(lee)
+  (jam_fault, jam) = break_down(lee, "Packer", "Jam")
+  (leak_fault, leak) = break_down(lee, "packer", "Leak")
+  (drip_fault, drip) = break_down(lee, "Filler", "Drip")
+  clear = post(ann, jam_fault, "Clear chute", 2, [guard])
+  belt = post(ann, jam_fault, "Tighten belt", 5, [guard])
+  hose = post(bo, leak_fault, "Change hose", 8, [guard])
+  seal = post(bo, drip_fault, "Replace seal", 3, [power])
+  Crews { lee, ann, bo, power, guard, ladder, jam, clear, belt, leak, hose, drip, seal }
+}
+
+// Lists a fault and starts a breakdown of it, and returns both ids.
+pub fn break_down(lead: TestClient, machine: Str, title: Str) -> (Text, Text) {
+  fault = lead.send(Server.faults.add(FaultDetails { machine, title }))
+  breakdown = lead.send(Server.breakdowns.start(fault))
+  (fault, breakdown)
+}
+
+pub fn Crews.look(self, breakdown: Str) -> Situation { @lee.send(Server.situation.of(breakdown)) }
+
+pub fn Crews.in_place(self, breakdown: Str) -> List<Text> {
+  @look(breakdown).steps.filter(step => step.in_place is not none).map(step => step.name)
+}
+
+pub fn Crews.log(self, breakdown: Str) -> List<Text> {
+  @look(breakdown).log.map(line => "{line.by}: {line.text}")
+}
+
+// Ticks a step from a screen that's up to date.
+pub fn Crews.tick(self, who: TestClient, breakdown: Str, step: Str) {
+  revision = @look(breakdown).steps.first_where(it => it.id == step)?.revision else 0
+  who.send(Server.ticks.tick(breakdown, step, revision))
+}
+
+pub fn Crews.open_up(self, who: TestClient, breakdown: Str) {
+  for step in [copy @power, copy @guard] { @tick(who, breakdown, step) }
+}
+
+pub fn alerts(tab: BrowserTab) -> List<Text> { tab.texts(css(".alert")) }

@@ -1,0 +1,1 @@
+// A machine may have several faults, and so several breakdowns at once.
