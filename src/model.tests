@@ -5,6 +5,7 @@
 pub type Person = ann | bo | lee  // Lee is the lead.
 pub type Prep = power | guard | ladder | hatch
 pub type Job = belt | reset | wipe | clear | oil
+pub type Machine = packer | shouted_packer | filler  // The first two are spellings of one name.
 pub type Preps = List<Prep> where it.size <= 2
 pub type Short = Int where 1 <= it <= 12
 
@@ -25,6 +26,7 @@ pub type Move =
   | edit_prep(Prep, PrepPlan)
   | retire_prep(Prep)
   | set_safety_steps(Preps)
+  | set_machine(Machine)
   | wait_35_minutes
   | restart
 
@@ -36,10 +38,13 @@ data Progress {
   placed: Map<Prep, Placed> = Map(),
   touched: Set<Prep> = Set(),
   ticked_by_hand: Set<Prep> = Set(),
+  overruled: Set<Prep> = Set(),          // The other crew has undone it, in place here or not.
+  taken_away: Map<Prep, Person> = Map(),  // It was in place, and hasn't been ticked since.
 }
 
 // A fault, and its latest breakdown.
 pub type Line {
+  machine: Machine = :packer,
   pub safety_steps: Preps = [],
   pub fixes: Map<Job, PostedFix> = Map(),  // oldest first
   earlier: List<(Job, Bool)> = [],         // the attempts on earlier breakdowns
@@ -67,10 +72,10 @@ pub fn Model.apply(edit self, who: Person, move: Move) -> Bool {
     :record(job, worked) => return @record(who, job, worked)
     :tick(prep) => return @tick(who, prep)
     :untick(_) | :take_back(_) | :close if not @is_open() => return false
-    :untick(prep) => _ = @line.progress.placed.swap_remove(prep)
+    :untick(prep) => if @line.undo(prep) { @undo_on_other_line(who, prep) }
     :take_back(job) if not @line.fixes.has(job) => return false
     :take_back(job) => @line.tried.retain(it => it.0 != job)
-    :close => @line.ended_at = @minute
+    :close => @end(who)
     :reopen | :start if @is_open() => {}
     :reopen if not @may_reopen() => return false
     :reopen => {
@@ -78,6 +83,7 @@ pub fn Model.apply(edit self, who: Person, move: Move) -> Bool {
       @line = Line { ..@line, progress: Progress {}, ended_at: none, was_reopened: true }
     }
     :start => @line = Line {
+      machine: @line.machine,
       safety_steps: @line.safety_steps,
       fixes: @line.fixes,
       earlier: @line.earlier + @line.tried,
@@ -101,6 +107,7 @@ pub fn Model.apply(edit self, who: Person, move: Move) -> Bool {
       }
     }
     :set_safety_steps(preps) => @line.safety_steps = preps
+    :set_machine(machine) => @line.machine = machine
     :wait_35_minutes => @minute += 35
     :retire_prep(_) | :restart => {}
   }
@@ -124,7 +131,8 @@ fn Model.tick(edit self, who: Person, prep: Prep) -> Bool {
   if @placed_by(prep) is not none { return true }
 
   // A tick for a step that isn't on the screen can only be a late one.
-  if @line.was_reopened and not @listed_steps().has(prep) { return false }
+  has_changed = @line.was_reopened or @line.progress.overruled.has(prep)
+  if has_changed and not @listed_steps().has(prep) { return false }
   if not @has_its_needs(prep) { return false }
   @place(prep, Placed { by: who, is_by_hand: true })
   true
@@ -139,9 +147,10 @@ fn Model.record(edit self, who: Person, job: Job, worked: Bool) -> Bool {
   }
 
   @line.tried.push((job, worked))
-  if worked { @line.ended_at = @minute }
+  if worked { @end(who) }
   for prep in steps {
     if worked or @is_safety_step(prep) or @line.progress.touched.has(prep) { continue }
+    if @line.progress.overruled.has(prep) { continue }
     if @has_its_needs(prep) { @place(prep, Placed { by: who, is_by_hand: false }) }
   }
 
@@ -151,7 +160,29 @@ fn Model.record(edit self, who: Person, job: Job, worked: Bool) -> Bool {
 fn Model.place(edit self, prep: Prep, placed: Placed) {
   @line.progress.placed[prep] = placed
   @line.progress.touched.add(prep)
+  _ = @line.progress.taken_away.swap_remove(prep)
   if placed.is_by_hand { @line.progress.ticked_by_hand.add(prep) }
+}
+
+// Returns whether it was in place.
+fn Line.undo(edit self, prep: Prep) -> Bool { @progress.placed.swap_remove(prep) is not none }
+
+fn Model.undo_on_other_line(edit self, who: Person, prep: Prep) {
+  if not @has_company() { return }
+  @other_line.progress.overruled.add(prep)
+  if @other_line.undo(prep) { @other_line.progress.taken_away[prep] = who }
+}
+
+fn Model.end(edit self, who: Person) {
+  @line.ended_at = @minute
+  for prep in Prep.all {
+    if @is_safety_step(prep) { @undo_on_other_line(who, prep) }
+  }
+}
+
+// Whether the other line's breakdown is going on, and on this machine.
+pub fn Model.has_company(self) -> Bool {
+  @other_line.ended_at is none and (@line.machine is :filler) == (@other_line.machine is :filler)
 }
 
 pub fn Model.is_open(self) -> Bool { @line.ended_at is none }
@@ -173,7 +204,7 @@ fn Model.has_its_needs(self, prep: Prep) -> Bool {
   @with_needs(@preps[Int(prep)].needs).all(need => @placed_by(need) is not none)
 }
 
-fn Model.with_needs(self, wanted: [Prep]) -> List<Prep> {
+pub fn Model.with_needs(self, wanted: [Prep]) -> List<Prep> {
   needed = wanted.flat_map(prep => @with_needs(@preps[Int(prep)].needs))
   Prep.all.filter(prep => wanted.has(prep) or needed.has(prep))
 }
@@ -219,8 +250,13 @@ pub fn Model.already_tried(self) -> List<Text> {
 
 pub fn Model.checklist(self) -> List<Text> { @listed_steps().map(prep => @step_text(prep)) }
 
-pub fn Model.warnings(self) -> Int {
-  Prep.all.count(prep => @placed_by(prep) is not none and not @has_its_needs(prep))
+// How each warning begins.
+pub fn Model.warnings(self) -> List<Text> {
+  if not @is_open() { return [] }
+  undoers = Prep.all.filter(prep => @is_safety_step(prep))
+    .filter_map(prep => @line.progress.taken_away.get(prep).map(who => copy who))
+  exposed = Prep.all.filter(prep => @placed_by(prep) is not none and not @has_its_needs(prep))
+  undoers.map(who => Text(who.name)) + exposed.map(prep => "“{prep.name}”")
 }
 
 // A fault's own screen has nothing in place.

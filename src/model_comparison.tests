@@ -9,20 +9,21 @@ import ./corrections
 import ./faults { FaultDetails }
 import ./fixes { FixDetails }
 import ./main { play }
-import ./model { FixPlan, Job, Model, Move, Person, Prep, PrepPlan, Preps }
+import ./model { FixPlan, Job, Machine, Model, Move, Person, Prep, PrepPlan, Preps }
 import ./offers { ShownFix }
 import ./people { invited }
 import ./preparations { PreparationDetails }
 import ./situation { Situation }
 import ./ticks { Step }
 
-// The last three stand for several moves, without which few runs would get as far as a record.
+// The last four stand for several moves, without which few runs would get as far as a record.
 type Turn =
   | single(Move)
   | switch_lines
   | work_through(Job, Bool)
   | fix_and_reopen(Job)
   | flip_safety(Prep)
+  | undo_under_others(Prep)
 
 data Layout { preps: [PrepPlan; 4], safety_steps: Preps, fixes: [FixPlan; 4] }
 
@@ -70,6 +71,13 @@ fn compare(layout: Layout, turns: [(Person, Turn)]) {
       :fix_and_reopen(job) => {
         trial.work_through(who, job, true)
         trial.make(who, :reopen)
+      }
+      :undo_under_others(prep) => {
+        trial.put_in_place(who, prep)
+        trial.switch_lines()
+        trial.put_in_place(who, prep)
+        trial.make(who, :untick(prep))
+        trial.switch_lines()
       }
       :flip_safety(prep) => {
         plan = copy trial.model.preps[Int(prep)]
@@ -122,6 +130,11 @@ fn Trial.switch_lines(edit self) {
   @check_screens()
 }
 
+fn Trial.put_in_place(edit self, who: Person, prep: Prep) {
+  if not @model.is_open() { @make(who, :start) }
+  for step in @model.with_needs([prep]) { @make(who, :tick(step)) }
+}
+
 // This ticks only the safety steps, and leaves the rest to the attempt.
 fn Trial.work_through(edit self, who: Person, job: Job, worked: Bool) {
   if not @model.is_open() { @make(who, :start) }
@@ -149,7 +162,7 @@ fn Trial.check_screens(self) {
   expect seen.remaining.map(it => fix_text(it.fix)) == @model.remaining()
   expect seen.tried.map(it => "{it.worked}: {fix_text(it.fix)}") == @model.already_tried()
   expect seen.steps.map(step_text) == @model.checklist()
-  expect seen.warnings.size == @model.warnings()
+  expect seen.warnings.map(it => Text(it.cut(' ').0)) == @model.warnings()
   expect (seen.end is none, seen.may_reopen) == (@model.is_open(), @model.may_reopen())
   posted = @crew[0].send(Server.fixes.for_fault(@ids.fault))
   expect posted.ranked.map(fix_text) == @model.ranked()
@@ -221,12 +234,22 @@ fn Trial.send(edit self, who: TestClient, move: Move) {
       changed = FaultDetails { ..seen.fault.details, safety_steps: ids_of(@preps, preps) }
       _ = lee.send(Server.faults.update(@ids.fault, Edit.of(seen.fault.details, changed)))
     }
+    :set_machine(machine) => {
+      changed = FaultDetails { ..seen.fault.details, machine: machine_name(machine) }
+      _ = lee.send(Server.faults.update(@ids.fault, Edit.of(seen.fault.details, changed)))
+    }
     :wait_35_minutes => wait(35m)
     :restart => {
       kill()
       start([])
     }
   }
+}
+
+table machine_name(machine: Machine) -> Str {
+  :packer         => "Packer"
+  :shouted_packer => " PACK\u{ad}ER"
+  :filler         => "Filler"
 }
 
 fn Trial.fix_id(self, job: Job) -> Text { @ids.fixes.get(job) else "not posted" }

@@ -3,6 +3,7 @@
 import server/saved_state { Tx }
 import ./attempts
 import ./checklist
+import ./names
 import ./roles
 import ./state { State }
 
@@ -100,6 +101,51 @@ pub fn people_tick_one_at_a_time(before: State, after: State) -> Bool {
       and after.preparations == before.preparations
       and after.log.all_changes(before.log, (_, _, entry) => entry?.event is some(:ticked(_)))
   })
+}
+
+// An attempt's tick that goes because its step is now a safety step says nothing about the machine.
+pub fn undoing_reaches_the_machine(before: State, after: State) -> Bool {
+  after.ticks.all_changes(before.ticks, ((id, step_id), old_tick, new_tick) => {
+    was = old_tick else return true
+    if not was.is_in_place or new_tick?.is_in_place == true or not is_open(before, id) {
+      return true
+    }
+
+    (was.source is :attempt
+        and after.preparations.any(it => it.id == step_id and it.details.is_safety_step))
+      or open_on_its_machine(after, id).all(other => is_newly_undone(before, after, other, step_id))
+  })
+}
+
+pub fn ending_undoes_safety_steps(before: State, after: State) -> Bool {
+  after.breakdowns.all_changes(before.breakdowns, (id, old_row, new_row) => {
+    old_row?.end is not none
+      or new_row?.end is none
+      or open_on_its_machine(after, id).all(other => {
+        after.preparations.all(step => {
+          not step.details.is_safety_step or is_newly_undone(before, after, other, step.id)
+        })
+      })
+  })
+}
+
+// The new revision stops a tick that's still on its way.
+fn is_newly_undone(before: State, after: State, breakdown_id: Text, step_id: Text) -> Bool {
+  after.ticks.get((breakdown_id, step_id)) is some(tick)
+    and not tick.is_in_place
+    and tick.revision > (before.ticks.get((breakdown_id, step_id))?.revision else 0)
+}
+
+// This includes the breakdown itself, if it's open.
+fn open_on_its_machine(db: State, breakdown_id: Text) -> List<Text> {
+  machine = machine_of(db, breakdown_id)
+  db.breakdowns.all_by(it => it.open).keys().filter(id => machine_of(db, id) == machine)
+}
+
+fn machine_of(db: State, breakdown_id: Text) -> Text? {
+  breakdown = try db.breakdowns.get(breakdown_id)
+  fault = try db.faults.get(breakdown.fault_id)
+  names.key(fault.details.machine)
 }
 
 pub fn attempts_are_real(before: State, after: State, tx: Tx) -> Bool {

@@ -53,7 +53,10 @@ fn plant() -> State {
 
 // Returns the name of the rule that stops `user_id` from making this edit to the plant, or "".
 fn broken_by(user_id: Str, role: Role = :technician, make_edit: fn(edit State)) -> Text {
-  before = plant()
+  broken_from(plant(), user_id, role, make_edit)
+}
+
+fn broken_from(before: State, user_id: Str, role: Role, make_edit: fn(edit State)) -> Text {
   var after = copy before, tx = saved_state.fake_tx(user_id, Moment.epoch(), role.rank())
   make_edit(edit after)
   saved_state.run_rules(before, after, edit tx)
@@ -151,8 +154,43 @@ test "a tick is only a person's if they made it by itself" {
 }
 
 test "an undo doesn't turn into a person's tick" {
-  undone = Tick { ..anns_tick, is_in_place: false }
   expect broken_by("ann", db => db.ticks.put(("today", "power"), undone)).contains("by itself")
+}
+
+// Like `broken_by`, with the power cut on "today", and on a second breakdown that's on `machine`.
+fn broken_with_company(machine: Str, make_edit: fn(edit State)) -> Text {
+  var before = plant()
+  before.faults.put("leak", Fault { details: FaultDetails { ..jam.details, machine } })
+  before.breakdowns.put("beside", Breakdown { ..stoppage, fault_id: "leak" })
+  for id in ["today", "beside"] { before.ticks.put((id, "power"), anns_tick) }
+  broken_from(before, "ann", :technician, make_edit)
+}
+
+const undone = Tick { ..anns_tick, is_in_place: false, revision: 2 }
+
+test "a step that's undone is undone on every open breakdown of its machine" {
+  expect broken_with_company("Filler", db => db.ticks.put(("today", "power"), undone)) == ""
+  expect broken_with_company("PACKER ", db => db.ticks.put(("today", "power"), undone))
+    .contains("every open breakdown")
+  on_both = broken_with_company("PACKER ", db => {
+    for id in ["today", "beside"] { db.ticks.put((id, "power"), undone) }
+  })
+
+  expect on_both == ""
+}
+
+test "ending a breakdown leaves no safety step in place on its machine, or on its way there" {
+  (machine, steps_undone) = (each("Filler", "PACKER "), each(0, 1, 2))
+  broken = broken_with_company(machine, db => {
+    db.breakdowns.put("today", Breakdown { ..stoppage, end: fixed })
+    if steps_undone > 0 { db.ticks.put(("beside", "power"), undone) }
+    if steps_undone > 1 {
+      db.ticks.put(("beside", "guard"), Tick { ..undone, source: :attempt })
+    }
+  })
+
+  is_enough = machine == "Filler" or steps_undone == 2
+  expect if is_enough { broken == "" } else { broken.contains("no safety step in place") }
 }
 
 test "an attempt is recorded once, in one's own name, on an open breakdown of its fault" {

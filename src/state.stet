@@ -152,6 +152,18 @@ pub State is saved_state.Stored {
     )
     proved require lateness_shows
 
+    shared_undo = tx.keeps_rule(
+      "a step that's undone is undone on every open breakdown of its machine",
+      rules.undoing_reaches_the_machine(before, after),
+    )
+    proved require shared_undo
+
+    may_start = tx.keeps_rule(
+      "ending a breakdown leaves no safety step in place on its machine",
+      rules.ending_undoes_safety_steps(before, after),
+    )
+    proved require may_start
+
     own_hands = tx.keeps_rule(
       "nobody picks up or puts down a fix for someone else",
       rules.hands_are_own(before, after, tx),
