@@ -4,9 +4,6 @@
 The brief leaves these open. Each says what the app does today.
 
 ### These could hurt someone, so settle them before a release
-1. **Should two breakdowns of one machine share their ticks?** They don't. If one crew puts the
-   power back on, the other's screen still says that it's cut, with no warning. An undo or an ending
-   could instead warn every open breakdown of that machine.
 2. **Should a breakdown end while a colleague has another fix in hand?** It does. Whoever ends it
    isn't asked, and the colleague's screen just turns green, though they may be inside the machine.
    Both could be warned instead.
@@ -39,6 +36,10 @@ The brief leaves these open. Each says what the app does today.
 - A safety step is only in place because someone ticked it, even if it wasn't a safety step then.
   Anyone can untick it for as long as the breakdown goes on. Once that has ended, nothing is shown
   as in place.
+- Once a step is undone, no open breakdown of that machine shows it in place until it's ticked
+  there again.
+- Ending a breakdown undoes every safety step on the machine's other open breakdowns. Reopening
+  doesn't bring them back.
 - An attempt can't be recorded until a person has ticked each of its safety steps on that
   breakdown, and ticked them afresh if it has been reopened.
 
@@ -64,10 +65,15 @@ The brief leaves these open. Each says what the app does today.
 - If two technicians disagree about one attempt, the first result stands. The second is told whose
   it is, and how to correct it.
 - A fault belongs to one machine, so two identical machines don't share one.
+- Two faults are on one machine if their machines' names are the same, compared as other names are.
+  A breakdown's screen links to that machine's other open breakdowns, and each crew ticks its own
+  steps. Changing a fault's machine changes no tick.
+- Where a step is undone from another breakdown, the log says who did it, and from which. For a
+  safety step, so does a warning, until it's ticked again or the warned breakdown ends.
 - There's no limit on how many fixes or notes one person adds.
 - Recording a failure ticks the fix's ordinary preparations, in the name of whoever recorded it,
-  unless someone has undone one, or what it needs isn't in place. They stay in place if the failure
-  is taken back. It never ticks a safety step.
+  unless someone has undone one on that machine meanwhile, or what it needs isn't in place. They
+  stay in place if the failure is taken back. It never ticks a safety step.
 - If a lead makes a preparation a safety step while it's in place, a person's tick stands. One that
   came from recording a failure is taken away, and the log says so.
 - A safety step that was ticked and then undone still lets its fix be recorded, since the power has
@@ -76,7 +82,8 @@ The brief leaves these open. Each says what the app does today.
 - Reopening a breakdown takes away its success and all its ticks, as if nothing had been ticked or
   undone. It's refused if the fault has had another breakdown since, or has been retired.
 - A tick or a result that arrives late is refused if someone has undone or corrected it meanwhile,
-  or has reopened the breakdown.
+  or has reopened the breakdown. That goes for an undo or an ending on the machine's other
+  breakdowns too.
 - Of two fixes with the same success per minute, the quicker goes first, and then the older.
 - Editing a fix keeps its record. A retired fix isn't offered, but whoever has it in hand is warned,
   and can still record it.

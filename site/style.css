@@ -34,7 +34,7 @@ fieldset[name=code] { display: contents }
 /* Pieces that several screens share */
 
 /* A name may have one very long word. */
-.step-name, hgroup, .alert, .costs > li { overflow-wrap: anywhere }
+.step-name, hgroup, .alert, .beside, .costs > li { overflow-wrap: anywhere }
 
 .big { min-height: 3rem; padding-inline: 1.25rem; font-weight: 600 }
 .prose { white-space: pre-line; overflow-wrap: anywhere }

@@ -5,10 +5,11 @@ import ./access
 import ./account
 import ./checklist { Preparation }
 import ./corrections
+import ./endings
 import ./log
 import ./promises
 import ./ranking { Record }
-import ./rows { Attempt, Breakdown, End, Fix }
+import ./rows { Attempt, Fix }
 import ./state { State }
 import ./ticks
 
@@ -40,9 +41,13 @@ export mutation record(
     }
   }
 
-  // Nor does it pass any tick off as a person's.
+  // Nor does it pass any tick off as a person's. Elsewhere it can only undo steps, on its machine.
   claim every key: (Text, Text) {
-    identical(db.ticks.row(key), (old db).ticks.row(key)) or db.ticks.row(key)?.source == :attempt
+    identical(db.ticks.row(key), (old db).ticks.row(key))
+      or (key.0 == breakdown_id and db.ticks.row(key)?.source == :attempt)
+      or (worked
+        and promises.is_beside(old db, breakdown_id, key.0)
+        and db.ticks.row(key)?.is_in_place == false)
   }
 
   // A proper attempt is always counted, and a colleague who agrees with it is never refused.
@@ -76,11 +81,7 @@ export mutation record(
 
   db.attempts.insert((breakdown_id, fix_id), Attempt { worked, by: tx.user_id, at: tx.now })
   if worked {
-    db.breakdowns.put(breakdown_id, Breakdown {
-      ..breakdown,
-      end: End { outcome: :fixed, at: tx.now },
-    })
-
+    endings.end(edit db, edit tx, breakdown_id, breakdown, :fixed)
     log.add(edit db, edit tx, breakdown_id, :worked(fix.details.title))
   } else {
     ticks.tick_ordinary_steps(edit db, edit tx, breakdown_id, steps_of(db, fix))

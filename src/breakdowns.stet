@@ -3,9 +3,10 @@ import server/backend { Tx, User }
 import ./access
 import ./account
 import ./corrections
+import ./endings
 import ./log
 import ./promises
-import ./rows { Breakdown, End, Outcome }
+import ./rows { Breakdown, Outcome }
 import ./state { State }
 
 pub data Stopped {
@@ -77,6 +78,6 @@ export mutation close(
   breakdown = access.open_breakdown(db, id)
   corrections.check_none_since(breakdown, corrections_seen)
   outcome: Outcome = if is_false_alarm { :false_alarm } else { :fixed_another_way }
-  db.breakdowns.put(id, Breakdown { ..breakdown, end: End { outcome, at: tx.now } })
+  endings.end(edit db, edit tx, id, breakdown, outcome)
   log.add(edit db, edit tx, id, if is_false_alarm { :false_alarm } else { :fixed_another_way })
 }

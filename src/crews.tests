@@ -5,7 +5,6 @@ import server/scenarios { TestClient }
 import ./account { joined }
 import ./breakdowns
 import ./faults { FaultDetails }
-import ./fixes
 import ./people { invited }
 import ./plant { post }
 import ./preparations { list_three }

@@ -39,6 +39,8 @@ fn describe(event: Event) -> Text {
     :started => "Started the breakdown"
     :ticked(name) => "Done: {name}"
     :unticked(name) => "Undone: {name}"
+    :undone_from(name, fault) => "Undone from the breakdown “{fault}”: {name}"
+    :undone_by_ending(name, fault) => "Undone by ending the breakdown “{fault}”: {name}"
     :needs_tick(name) => "Not in place, as it's now a safety step and needs a tick: {name}"
     :worked(title) => "Worked: {title}"
     :failed(title) => "Didn't work: {title}"

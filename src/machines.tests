@@ -1,10 +1,13 @@
 // Two crews on one machine.
+import tasks
 import test_tabs { BrowserTab, css }
 import server/scenarios { becomes_true, wait }
+import ./attempts
 import ./breakdowns
 import ./corrections
-import ./crews { alerts, three_breakdowns }
+import ./crews { alerts, break_down, three_breakdowns }
 import ./main { play }
+import ./plant { post }
 import ./ticks
 
 with scenarios
@@ -80,5 +83,87 @@ test "a tick that's held up can't say that the power is cut after another crew h
     expect crews.log(crews.leak).size == 1 and crews.look(crews.leak).warnings == []
     crews.tick(crews.bo, crews.leak, crews.power)
     expect crews.in_place(crews.leak) == ["Cut power"]
+  })
+}
+
+test "a breakdown's screen links to the machine's other open breakdowns" with test_tabs {
+  play(() => {
+    crews = three_breakdowns()
+    (tab, links) = (crews.bo.open_tab("/breakdowns/{crews.jam}"), css(".beside a"))
+    expect tab.texts(links) == ["Leak"]
+    tab.click("Leak")
+    expect tab.address().ends_with(crews.leak) and tab.texts(links) == ["Jam"]
+    crews.ann.send(Server.breakdowns.close(crews.jam, true))
+    expect becomes_true(5s, () => tab.count(css(".beside")) == 0)
+    expect crews.look(crews.drip).beside == []
+  })
+}
+
+test "a fix that works undoes the safety steps of every other crew on the machine, and no more" {
+  play(() => {
+    crews = three_breakdowns()
+    (fault, rattle) = break_down(crews.lee, " PACKER", "Rattle")
+    kick = post(crews.ann, fault, "Kick it", 1, [])
+    for id in [copy crews.jam, copy crews.leak, copy crews.drip] { crews.open_up(crews.bo, id) }
+    crews.tick(crews.bo, crews.leak, crews.ladder)
+    _ = crews.ann.send(Server.attempts.record(rattle, kick, true))
+    expect crews.in_place(crews.jam) == [] and crews.in_place(crews.leak) == ["Fetch ladder"]
+    expect crews.in_place(crews.drip) == ["Cut power", "Remove guard"]
+
+    // A warning outlasts later undoing, but not its own breakdown.
+    warnings = crews.look(crews.leak).warnings
+    crews.lee.send(Server.breakdowns.close(crews.jam, true))
+    expect warnings.size == 2 and crews.look(crews.leak).warnings == warnings
+    crews.bo.send(Server.breakdowns.close(crews.leak, true))
+    expect crews.look(crews.leak).warnings == []
+    crews.bo.send(Server.corrections.reopen(crews.leak, 0))
+    expect crews.look(crews.leak).warnings == []
+  })
+}
+
+test "an ordinary step is undone without a warning, and a failure doesn't put it back" {
+  play(() => {
+    crews = three_breakdowns()
+    climb = post(crews.bo, crews.look(crews.leak).fault.id, "Climb up", 1, [crews.ladder])
+    was_in_place = each(false, true)
+    if was_in_place { crews.tick(crews.bo, crews.leak, crews.ladder) }
+    crews.tick(crews.ann, crews.jam, crews.ladder)
+    crews.ann.send(Server.ticks.untick(crews.jam, crews.ladder))
+    expect crews.log(crews.leak).has("ann: Undone from the breakdown “Jam”: Fetch ladder")
+      == was_in_place
+    _ = crews.bo.send(Server.attempts.record(crews.leak, climb, false))
+    expect crews.in_place(crews.leak) == [] and crews.look(crews.leak).warnings == []
+  })
+}
+
+test "an undo that comes twice leaves the other crew's fresh tick alone" {
+  play(() => {
+    crews = three_breakdowns()
+    undo = Server.ticks.untick(crews.jam, crews.power)
+    crews.tick(crews.ann, crews.jam, crews.power)
+    crews.ann.send(undo)
+    crews.tick(crews.bo, crews.leak, crews.power)
+    crews.lee.send(undo)
+    expect crews.in_place(crews.leak) == ["Cut power"]
+  })
+}
+
+test "a tick and another crew's undo at the same time leave the step undone" {
+  play(() => {
+    simulate(only: [], () => {
+      crews = three_breakdowns()
+      crews.tick(crews.ann, crews.jam, crews.power)
+      _ = tasks.map_index(2, i => {
+        if i == 0 {
+          return crews.ann.send(Server.ticks.untick(crews.jam, crews.power))
+        }
+
+        crews.bo.send(Server.ticks.tick(crews.leak, crews.power, 0)) catch refusal {
+          expect refusal.message.contains("ann has undone")
+        }
+      })
+
+      expect crews.in_place(crews.jam) == [] and crews.in_place(crews.leak) == []
+    })
   })
 }

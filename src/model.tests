@@ -38,7 +38,7 @@ data Progress {
   placed: Map<Prep, Placed> = Map(),
   touched: Set<Prep> = Set(),
   ticked_by_hand: Set<Prep> = Set(),
-  overruled: Set<Prep> = Set(),          // The other crew has undone it, in place here or not.
+  overruled: Set<Prep> = Set(),           // The other crew has undone it, in place here or not.
   taken_away: Map<Prep, Person> = Map(),  // It was in place, and hasn't been ticked since.
 }
 
@@ -253,7 +253,8 @@ pub fn Model.checklist(self) -> List<Text> { @listed_steps().map(prep => @step_t
 // How each warning begins.
 pub fn Model.warnings(self) -> List<Text> {
   if not @is_open() { return [] }
-  undoers = Prep.all.filter(prep => @is_safety_step(prep))
+  undoers = Prep.all
+    .filter(prep => @is_safety_step(prep))
     .filter_map(prep => @line.progress.taken_away.get(prep).map(who => copy who))
   exposed = Prep.all.filter(prep => @placed_by(prep) is not none and not @has_its_needs(prep))
   undoers.map(who => Text(who.name)) + exposed.map(prep => "“{prep.name}”")

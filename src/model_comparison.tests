@@ -163,6 +163,8 @@ fn Trial.check_screens(self) {
   expect seen.tried.map(it => "{it.worked}: {fix_text(it.fix)}") == @model.already_tried()
   expect seen.steps.map(step_text) == @model.checklist()
   expect seen.warnings.map(it => Text(it.cut(' ').0)) == @model.warnings()
+  expect seen.beside.map(it => it.id)
+    == [copy @other_ids.breakdown].filter(_ => @model.has_company())
   expect (seen.end is none, seen.may_reopen) == (@model.is_open(), @model.may_reopen())
   posted = @crew[0].send(Server.fixes.for_fault(@ids.fault))
   expect posted.ranked.map(fix_text) == @model.ranked()

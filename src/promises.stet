@@ -1,6 +1,8 @@
 // What it means for a screen to be true to the saved rows. The queries' claims are written in these
-// terms, which come from SPEC.md and NOTES.md, and call none of the code that they judge.
+// terms, which come from SPEC.md and NOTES.md, and call none of the code that they judge,
+// apart from `names.key`.
 import ./checklist { Preparation }
+import ./names
 import ./offers { ShownFix }
 import ./rows { Fix, Tick }
 import ./state { State }
@@ -113,6 +115,21 @@ pub spec fn shows_fix_on(db: State, breakdown_id: Text, shown: ShownFix) -> Bool
   opaque
   shows_fix(db, shown)
     and every step in shown.steps { shows_tick(db, step, tick_on(db, breakdown_id, step.id)) }
+}
+
+// ## One machine
+
+// `other_id` is another breakdown of the same machine, and is going on.
+pub spec fn is_beside(db: State, breakdown_id: Text, other_id: Text) -> Bool {
+  other_id != breakdown_id
+    and is_going_on(db, other_id)
+    and machine_of(db, other_id) == machine_of(db, breakdown_id)
+}
+
+spec fn machine_of(db: State, breakdown_id: Text) -> Text? {
+  breakdown = try db.breakdowns.row(breakdown_id)
+  fault = try db.faults.row(breakdown.fault_id)
+  names.key(fault.details.machine)
 }
 
 // ## The order

@@ -54,8 +54,11 @@ pub BreakdownIndexes is store.Indexes<Text, Breakdown> {
 }
 
 // A person ticked the preparation, or it was taken as done when an attempt was recorded, or a
-// reopening has cleared it.
-pub type TickSource = person | attempt | reopening
+// reopening has cleared it, or it was undone on another breakdown before it was ever in place here.
+pub type TickSource = person | attempt | reopening | elsewhere
+
+// Who undid a step from another breakdown of the machine, and what its fault was called then.
+pub data Elsewhere { by: Text, fault: Text, is_ending: Bool }
 
 // The latest word on one preparation on one breakdown. There's no row until it's ticked or cleared.
 pub data Tick {
@@ -65,6 +68,7 @@ pub data Tick {
   revision: Int,
   // An undo leaves this as it was. A row from before it was saved isn't taken for a person's.
   source: TickSource = :attempt,
+  undone_from: Elsewhere? = none,
 }
 
 pub data Attempt { worked: Bool, by: Text, at: Moment }
@@ -78,7 +82,7 @@ pub AttemptIndexes is store.Indexes<(Text, Text), Attempt> {
   }
 }
 
-// An event keeps the name that its preparation or fix had at the time.
+// An event keeps the name that its preparation, fix or fault had at the time.
 pub type Event =
   | started
   | ticked(Text)
@@ -92,5 +96,7 @@ pub type Event =
   | false_alarm
   | note(Note)
   | needs_tick(Text)
+  | undone_from(step: Text, fault: Text)
+  | undone_by_ending(step: Text, fault: Text)
 
 pub data LogEntry { at: Moment, by: Text, event: Event }

@@ -7,6 +7,7 @@ import ./corrections
 import ./faults { ListedFault }
 import ./hands
 import ./log
+import ./machines
 import ./offers { ShownFix }
 import ./promises
 import ./rows { End }
@@ -20,6 +21,7 @@ pub data Situation {
   end: End?,
   may_reopen: Bool,
   corrections: Int,
+  beside: List<Beside>,  // the machine's other open breakdowns
   steps: List<Step>,
   warnings: List<Text>,
   in_hand: Untried?,  // This is the user's own. It's also among the remaining, unless it's retired.
@@ -28,6 +30,7 @@ pub data Situation {
   log: List<log.Line>,
 }
 
+pub data Beside { key id: Text, title: Text }
 pub data Untried { fix: ShownFix, others_trying: List<Text> }
 pub data Tried { fix: ShownFix, worked: Bool, by: Text, at: Moment }
 
@@ -85,6 +88,8 @@ export query of(user: User, db: State, now: Now, id: Text) -> Situation {
     end: breakdown.end,
     may_reopen: corrections.why_not_reopen(db, id, breakdown, now) is none,
     corrections: breakdown.corrections,
+    beside: machines.others_open(db, id)
+      .map(other_id => Beside { id: other_id, title: machines.fault_of(db, other_id).title }),
     steps: if is_open { steps_that_matter(db, id, ticked, fixes) } else { [] },
     warnings: ticks.warnings(db, ticked),
     in_hand: untried.first_where(it => it.fix.id == db.hands.get((id, user.id))),

@@ -5,8 +5,9 @@ import ./access
 import ./account
 import ./checklist { Checklist, Preparation }
 import ./log
+import ./machines
 import ./promises
-import ./rows { Tick, TickSource }
+import ./rows { Elsewhere, Tick, TickSource }
 import ./state { State }
 
 pub type Ticks = Map<Text, Tick>  // by preparation
@@ -82,7 +83,13 @@ fn why_tick_again(db: State, latest: Tick, preparation: Preparation) -> Text {
 // Nothing stands in the way of this, since the board mustn't go on saying that the power is cut
 // when it isn't.
 export mutation untick(edit db: State, edit tx: Tx, breakdown_id: Text, preparation_id: Text) {
-  claim db.ticks.differs_only_at((old db).ticks, (breakdown_id, preparation_id))
+  // No other step changes, and no other machine.
+  claim every key: (Text, Text) {
+    identical(db.ticks.row(key), (old db).ticks.row(key))
+      or (key.1 == preparation_id
+        and (key.0 == breakdown_id or promises.is_beside(db, breakdown_id, key.0)))
+  }
+
   claim succeeds
     == (db.breakdowns.row(breakdown_id) is some(breakdown)
       and breakdown.end is none
@@ -95,7 +102,47 @@ export mutation untick(edit db: State, edit tx: Tx, breakdown_id: Text, preparat
   preparation = access.preparation(db, preparation_id)
   if db.ticks.get((breakdown_id, preparation_id)) is some(latest) and latest.is_in_place {
     save(edit db, edit tx, breakdown_id, preparation, latest.source, is_in_place: false)
+    undo_on_others(edit db, edit tx, breakdown_id, [preparation], is_ending: false)
   }
+}
+
+// Undoes these steps on the other open breakdowns of this one's machine.
+pub fn undo_on_others(
+  edit db: State,
+  edit tx: Tx,
+  breakdown_id: Text,
+  steps: [Preparation],
+  is_ending: Bool,
+) {
+  cause = Elsewhere { by: tx.user_id, fault: machines.fault_of(db, breakdown_id).title, is_ending }
+  for other_id in machines.others_open(db, breakdown_id) {
+    for step in steps { undo_from(edit db, edit tx, other_id, step, cause) }
+  }
+}
+
+// Even a step that isn't in place gets a new revision, in case a tick is still on its way.
+fn undo_from(edit db: State, edit tx: Tx, breakdown_id: Text, step: Preparation, cause: Elsewhere) {
+  key = (copy breakdown_id, copy step.id)
+  var tick = db.ticks.get(key)
+    else Tick { is_in_place: false, by: tx.user_id, at: tx.now, revision: 0, source: :elsewhere }
+  if tick.is_in_place {
+    tick.undone_from = cause
+    log.add(
+      edit db,
+      edit tx,
+      breakdown_id,
+      if cause.is_ending {
+        :undone_by_ending(step.details.name, cause.fault)
+      } else {
+        :undone_from(step.details.name, cause.fault)
+      },
+    )
+  } else if tick.source is :reopening {
+    tick.source = :elsewhere
+  }
+
+  revision = tick.revision + 1
+  db.ticks.put(key, Tick { ..tick, is_in_place: false, by: tx.user_id, at: tx.now, revision })
 }
 
 // Even a step that was never ticked gets a new revision, in case a tick is still on its way.
@@ -133,7 +180,8 @@ pub fn tick_ordinary_steps(edit db: State, edit tx: Tx, breakdown_id: Text, step
 
     if step.details.is_safety_step { continue }
     ticked = on(db, breakdown_id)
-    if not has_been_in_place(ticked, step.id) and first_missing(db, ticked, step) is none {
+    is_untouched = ticked.get(step.id)?.source is none | some(:reopening)
+    if is_untouched and first_missing(db, ticked, step) is none {
       save(edit db, edit tx, breakdown_id, step, :attempt, is_in_place: true)
     }
   }
@@ -194,7 +242,7 @@ pub fn is_in_place(ticks: Ticks, preparation: Preparation) -> Bool {
 
 // Whether it has been in place since the breakdown started, or was last reopened.
 pub fn has_been_in_place(ticks: Ticks, preparation_id: Str) -> Bool {
-  ticks.get(preparation_id) is some(latest) and latest.source is not :reopening
+  ticks.get(preparation_id) is some(latest) and latest.source is :person | :attempt
 }
 
 // Returns something that this preparation needs, even indirectly, and that isn't in place.
@@ -203,9 +251,20 @@ fn first_missing(db: State, ticks: Ticks, preparation: Preparation) -> Preparati
   needed.first_where(step => not is_in_place(ticks, step))
 }
 
-// Warns of such things as a guard that's off while the power is back on.
+// Warns of the safety steps that another crew has undone, and of such things as a guard that's off
+// while the power is back on.
 pub fn warnings(db: State, ticks: Ticks) -> List<Text> {
-  db.preparations.filter(it => is_in_place(ticks, it)).filter_map(placed => {
+  undone = db.preparations.filter(it => it.details.is_safety_step).filter_map(lost => {
+    cause = try ticks.get(lost.id)?.undone_from
+    (who, name) = (account.name_of(db, cause.by), lost.details.name)
+    if cause.is_ending {
+      "{who} has ended the breakdown “{cause.fault}”, so this machine may be started. “{name}” is undone."
+    } else {
+      "{who} has undone “{name}” from the breakdown “{cause.fault}”, on this machine."
+    }
+  })
+
+  undone + db.preparations.filter(it => is_in_place(ticks, it)).filter_map(placed => {
     missing = try first_missing(db, ticks, placed)
     "“{placed.details.name}” is in place, but “{missing.details.name}” isn't."
   })

@@ -31,6 +31,12 @@ view BreakdownScreen(id: Text) at "/breakdowns/{id}" in Shell {
   for warning in @now.warnings {
     <p class="alert danger" role="alert"><Icon name={icons.triangle_alert}/>{warning}</p>
   }
+  if not @now.beside.is_empty() {
+    <nav class="row beside" aria-label="Other breakdowns of this machine">
+      <strong>"This machine is also down for:"</strong>
+      for other in @now.beside { <a href="/breakdowns/{other.id}">{other.title}</a> }
+    </nav>
+  }
   if @now.end is none {
     <nav class="row jumps" aria-label="On this screen">
       if not @now.steps.is_empty() {
