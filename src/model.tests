@@ -16,6 +16,8 @@ pub type Move =
   | record(Job, Bool)
   | tick(Prep)
   | untick(Prep)
+  | pick_up(Job)
+  | put_down
   | take_back(Job)
   | close
   | reopen
@@ -49,6 +51,7 @@ pub type Line {
   pub fixes: Map<Job, PostedFix> = Map(),  // oldest first
   earlier: List<(Job, Bool)> = [],         // the attempts on earlier breakdowns
   tried: List<(Job, Bool)> = [],
+  hands: Map<Person, Job> = Map(),
   progress: Progress = Progress {},
   ended_at: Int? = none,
   was_reopened: Bool = false,
@@ -73,8 +76,12 @@ pub fn Model.apply(edit self, who: Person, move: Move) -> Bool {
     :tick(prep) => return @tick(who, prep)
     :untick(_) | :take_back(_) | :close if not @is_open() => return false
     :untick(prep) => if @line.undo(prep) { @undo_on_other_line(who, prep) }
+    :pick_up(job) if not @is_open() or not @line.fixes.has(job) or @has_tried(job) => return false
+    :pick_up(job) => @line.hands[who] = job
+    :put_down => _ = @line.hands.swap_remove(who)
     :take_back(job) if not @line.fixes.has(job) => return false
     :take_back(job) => @line.tried.retain(it => it.0 != job)
+    :close if not @at_work(who, none).is_empty() => return false
     :close => @end(who)
     :reopen | :start if @is_open() => {}
     :reopen if not @may_reopen() => return false
@@ -146,6 +153,7 @@ fn Model.record(edit self, who: Person, job: Job, worked: Bool) -> Bool {
     return false
   }
 
+  if worked and not @at_work(who, job).is_empty() { return false }
   @line.tried.push((job, worked))
   if worked { @end(who) }
   for prep in steps {
@@ -178,6 +186,17 @@ fn Model.end(edit self, who: Person) {
   for prep in Prep.all {
     if @is_safety_step(prep) { @undo_on_other_line(who, prep) }
   }
+}
+
+// The colleagues who have an untried fix in hand, on this line and then on the other.
+pub fn Model.at_work(self, who: Person, recorded: Job?) -> List<(Person, Job)> {
+  here = @line.at_work(who).filter(it => it.1 != recorded)
+  if @has_company() { here + @other_line.at_work(who) } else { here }
+}
+
+fn Line.at_work(self, who: Person) -> List<(Person, Job)> {
+  held = @hands.map((person, job) => (person, job))
+  held.filter(((person, job)) => person != who and not @tried.any(it => it.0 == job))
 }
 
 // Whether the other line's breakdown is going on, and on this machine.

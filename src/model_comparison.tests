@@ -8,6 +8,7 @@ import ./breakdowns
 import ./corrections
 import ./faults { FaultDetails }
 import ./fixes { FixDetails }
+import ./hands
 import ./main { play }
 import ./model { FixPlan, Job, Machine, Model, Move, Person, Prep, PrepPlan, Preps }
 import ./offers { ShownFix }
@@ -16,7 +17,7 @@ import ./preparations { PreparationDetails }
 import ./situation { Situation }
 import ./ticks { Step }
 
-// The last four stand for several moves, without which few runs would get as far as a record.
+// The last five stand for several moves, without which few runs would get as far as a record.
 type Turn =
   | single(Move)
   | switch_lines
@@ -24,6 +25,7 @@ type Turn =
   | fix_and_reopen(Job)
   | flip_safety(Prep)
   | undo_under_others(Prep)
+  | end_under(Person, Job)
 
 data Layout { preps: [PrepPlan; 4], safety_steps: Preps, fixes: [FixPlan; 4] }
 
@@ -78,6 +80,10 @@ fn compare(layout: Layout, turns: [(Person, Turn)]) {
         trial.put_in_place(who, prep)
         trial.make(who, :untick(prep))
         trial.switch_lines()
+      }
+      :end_under(colleague, job) => {
+        trial.make(colleague, :pick_up(job))
+        trial.make(who, :close)
       }
       :flip_safety(prep) => {
         plan = copy trial.model.preps[Int(prep)]
@@ -215,6 +221,8 @@ fn Trial.send(edit self, who: TestClient, move: Move) {
       who.send(Server.ticks.tick(id, @preps[Int(prep)], revision))
     }
     :untick(prep) => who.send(Server.ticks.untick(id, @preps[Int(prep)]))
+    :pick_up(job) => who.send(Server.hands.pick_up(id, @fix_id(job)))
+    :put_down => who.send(Server.hands.put_down(id))
     :take_back(job) => who.send(Server.corrections.take_back(id, @fix_id(job), seen.corrections))
     :close => who.send(Server.breakdowns.close(id, false, seen.corrections))
     :reopen => who.send(Server.corrections.reopen(id, seen.corrections))

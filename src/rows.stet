@@ -33,7 +33,16 @@ pub FixIndexes is store.Indexes<Text, Fix> {
 // `fixed` means that one of the listed fixes worked.
 pub type Outcome = fixed | fixed_another_way | false_alarm
 
-pub data End { outcome: Outcome, at: Moment }
+// A fix that someone has in hand.
+pub data Hand { breakdown_id: Text, user_id: Text, fix_id: Text }
+
+// The last two are empty if it ended before they were saved.
+pub data End {
+  outcome: Outcome,
+  at: Moment,
+  by: Text = "",
+  interrupted: List<Hand> = [],  // the untried fixes that colleagues had in hand on its machine
+}
 
 pub data Breakdown {
   fault_id: Text,

@@ -5,6 +5,7 @@ import ./attempts
 import ./checklist
 import ./names
 import ./roles
+import ./rows { Hand }
 import ./state { State }
 
 pub fn names_are_own(before: State, after: State, tx: Tx) -> Bool {
@@ -126,6 +127,20 @@ pub fn ending_undoes_safety_steps(before: State, after: State) -> Bool {
           not step.details.is_safety_step or is_newly_undone(before, after, other, step.id)
         })
       })
+  })
+}
+
+// Their warnings come from this list, so an ending that overlooks someone can't be saved.
+pub fn ending_accounts_for_colleagues(before: State, after: State, tx: Tx) -> Bool {
+  after.breakdowns.all_changes(before.breakdowns, (id, old_row, new_row) => {
+    (none, some(end)) = (old_row?.end, new_row?.end) else return true
+    end.by == tx.user_id and open_on_its_machine(before, id).all(open_id => {
+      before.hands.all().under(open_id).to_list().all((((_, user_id), fix_id)) => {
+        user_id == tx.user_id
+          or after.attempts.has((open_id, fix_id))
+          or end.interrupted.has(Hand { breakdown_id: open_id, user_id, fix_id })
+      })
+    })
   })
 }
 

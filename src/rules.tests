@@ -4,7 +4,7 @@ import server/saved_state
 import ./checklist
 import ./roles { Role }
 import ./rows {
-  Attempt, Breakdown, End, Fault, FaultDetails, Fix, FixDetails, LogEntry, Tick, TickSource,
+  Attempt, Breakdown, End, Fault, FaultDetails, Fix, FixDetails, Hand, LogEntry, Tick, TickSource,
 }
 
 const jam = Fault { details: FaultDetails { machine: "Packer", title: "Jam" } }
@@ -27,7 +27,7 @@ const anns_tick = Tick {
   source: :person,
 }
 
-const fixed = End { outcome: :fixed, at: Moment.epoch() }
+const fixed = End { outcome: :fixed, at: Moment.epoch(), by: "ann" }
 const anns_failure = Attempt { worked: false, by: "ann", at: Moment.epoch() }
 const anns_success = Attempt { ..anns_failure, worked: true }
 
@@ -157,13 +157,17 @@ test "an undo doesn't turn into a person's tick" {
   expect broken_by("ann", db => db.ticks.put(("today", "power"), undone)).contains("by itself")
 }
 
-// Like `broken_by`, with the power cut on "today", and on a second breakdown that's on `machine`.
+// The power is cut on "today", and on a second breakdown that's on `machine`.
+fn with_company(machine: Str) -> State {
+  var db = plant()
+  db.faults.put("leak", Fault { details: FaultDetails { ..jam.details, machine } })
+  db.breakdowns.put("beside", Breakdown { ..stoppage, fault_id: "leak" })
+  for id in ["today", "beside"] { db.ticks.put((id, "power"), anns_tick) }
+  db
+}
+
 fn broken_with_company(machine: Str, make_edit: fn(edit State)) -> Text {
-  var before = plant()
-  before.faults.put("leak", Fault { details: FaultDetails { ..jam.details, machine } })
-  before.breakdowns.put("beside", Breakdown { ..stoppage, fault_id: "leak" })
-  for id in ["today", "beside"] { before.ticks.put((id, "power"), anns_tick) }
-  broken_from(before, "ann", :technician, make_edit)
+  broken_from(with_company(machine), "ann", :technician, make_edit)
 }
 
 const undone = Tick { ..anns_tick, is_in_place: false, revision: 2 }
@@ -191,6 +195,29 @@ test "ending a breakdown leaves no safety step in place on its machine, or on it
 
   is_enough = machine == "Filler" or steps_undone == 2
   expect if is_enough { broken == "" } else { broken.contains("no safety step in place") }
+}
+
+test "an ending says who made it, and which colleagues were at work on the machine" {
+  held = Hand { breakdown_id: each("today", "beside"), user_id: "bo", fix_id: "wipe" }
+  var before = with_company("PACKER ")
+  before.hands.put((held.breakdown_id, held.user_id), held.fix_id)
+  before.hands.put(("today", "ann"), "tighten")
+  before.hands.put(("today", "cy"), "kick")  // That has been tried.
+  proper = End { ..fixed, interrupted: [held] }
+  end = each(
+    proper,
+    fixed,
+    End { ..proper, by: "bo" },
+    End { ..proper, interrupted: [Hand { ..held, fix_id: "tighten" }] },
+  )
+
+  broken = broken_from(before, "ann", :technician, db => {
+    db.breakdowns.put("today", Breakdown { ..stoppage, end })
+    db.ticks.put(("beside", "power"), undone)
+    db.ticks.put(("beside", "guard"), Tick { ..undone, source: :elsewhere })
+  })
+
+  expect if end == proper { broken == "" } else { broken.contains("colleagues were at work") }
 }
 
 test "an attempt is recorded once, in one's own name, on an open breakdown of its fault" {
@@ -238,7 +265,8 @@ test "a breakdown keeps its fault, and says truly who started it, and when it st
   (rule, later) = ("keeps its fault", Moment.epoch() + 1m)
   leak = Breakdown { ..stoppage, fault_id: "leak" }
   expect broken_by("ann", db => db.breakdowns.put("new", leak)) == ""
-  expect broken_by("bo", db => db.breakdowns.put("today", Breakdown { ..stoppage, end: fixed }))
+  by_bo = End { ..fixed, by: "bo" }
+  expect broken_by("bo", db => db.breakdowns.put("today", Breakdown { ..stoppage, end: by_bo }))
     == ""
   expect broken_by("bo", db => db.breakdowns.put("new", leak)).contains(rule)
   expect broken_by("ann", db => db.breakdowns.put("today", leak)).contains(rule)

@@ -164,6 +164,12 @@ pub State is saved_state.Stored {
     )
     proved require may_start
 
+    nobody_overlooked = tx.keeps_rule(
+      "an ending says who made it, and which colleagues were at work on the machine",
+      rules.ending_accounts_for_colleagues(before, after, tx),
+    )
+    proved require nobody_overlooked
+
     own_hands = tx.keeps_rule(
       "nobody picks up or puts down a fix for someone else",
       rules.hands_are_own(before, after, tx),
