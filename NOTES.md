@@ -4,9 +4,6 @@
 The brief leaves these open. Each says what the app does today.
 
 ### These could hurt someone, so settle them before a release
-2. **Should a breakdown end while a colleague has another fix in hand?** It does. Whoever ends it
-   isn't asked, and the colleague's screen just turns green, though they may be inside the machine.
-   Both could be warned instead.
 3. **How long does an undone safety step let fixes be recorded?** Until the breakdown ends, for any
    fix and anyone, since the power has to go back on to test a fix. So the next shift can record one
    without cutting the power again, though it's warned. An undone tick could instead do for just the
@@ -40,6 +37,8 @@ The brief leaves these open. Each says what the app does today.
   there again.
 - Ending a breakdown undoes every safety step on the machine's other open breakdowns. Reopening
   doesn't bring them back.
+- Nobody ends a breakdown without being told of each colleague who has another untried fix in hand
+  on that machine. They can always confirm, and nothing is saved until they do.
 - An attempt can't be recorded until a person has ticked each of its safety steps on that
   breakdown, and ticked them afresh if it has been reopened.
 
@@ -70,6 +69,10 @@ The brief leaves these open. Each says what the app does today.
   steps. Changing a fault's machine changes no tick.
 - Where a step is undone from another breakdown, the log says who did it, and from which. For a
   safety step, so does a warning, until it's ticked again or the warned breakdown ends.
+- Whoever ends a breakdown is asked again if a colleague has picked up a fix that wasn't shown, even
+  one who was shown with another. The log names those in the question that was confirmed.
+- On an ended breakdown, a colleague who had an untried fix in hand on that machine is warned, while
+  they have that fix in hand and the breakdown isn't reopened. The ending gives their fix no result.
 - There's no limit on how many fixes or notes one person adds.
 - Recording a failure ticks the fix's ordinary preparations, in the name of whoever recorded it,
   unless someone has undone one on that machine meanwhile, or what it needs isn't in place. They

@@ -34,7 +34,7 @@ fieldset[name=code] { display: contents }
 /* Pieces that several screens share */
 
 /* A name may have one very long word. */
-.step-name, hgroup, .alert, .beside, .costs > li { overflow-wrap: anywhere }
+.step-name, hgroup, .alert, .beside, .log, .costs > li { overflow-wrap: anywhere }
 
 .big { min-height: 3rem; padding-inline: 1.25rem; font-weight: 600 }
 .prose { white-space: pre-line; overflow-wrap: anywhere }
@@ -168,6 +168,13 @@ fieldset[name=code] { display: contents }
 .clock > .minutes { font-size: 1.9rem; font-weight: 700; line-height: 1.1 }
 .tile.down { border-color: var(--destructive) }
 .tile > .clock { margin-top: auto; padding-top: .5rem }
+
+.interrupted {
+  display: flex; flex-wrap: wrap; align-items: center; gap: 1rem; padding: 1.25rem;
+  color: #fff; background: #b3161c; font-size: 1.1rem; outline: none; scroll-margin-top: 5rem;
+}
+.interrupted > svg { width: 2.5rem; height: 2.5rem; color: inherit }
+.interrupted strong { font-size: 1.4rem; line-height: 1.2 }
 
 .workspace {
   display: grid; grid-template-columns: minmax(0, 1fr) 22.5rem; align-items: start; gap: 1.5rem;

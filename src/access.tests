@@ -19,6 +19,7 @@ test "each route keeps users apart" with scenarios {
     :shared("/_calls/attempts/*"),
     :shared("/_calls/breakdowns/*"),
     :shared("/_calls/corrections/*"),
+    :shared("/_calls/endings/*"),
     :shared("/_calls/hands/*"),
     :shared("/_calls/history/*"),
     :shared("/_calls/log/*"),

@@ -5,7 +5,7 @@ import ./access
 import ./account
 import ./checklist { Preparation }
 import ./corrections
-import ./endings
+import ./endings { Hand }
 import ./log
 import ./promises
 import ./ranking { Record }
@@ -23,6 +23,7 @@ export mutation record(
   fix_id: Text,
   worked: Bool,
   corrections_seen: Int = 0,
+  shown: List<Hand> = [],
 ) -> Recorded {
   // Whoever comes second changes no fix's record, and whoever comes first is counted as they said.
   claim if (old db).attempts.row((breakdown_id, fix_id)) is not none {
@@ -50,13 +51,19 @@ export mutation record(
         and db.ticks.row(key)?.is_in_place == false)
   }
 
-  // A proper attempt is always counted, and a colleague who agrees with it is never refused.
+  spec is_informed = promises.has_been_shown(old db, breakdown_id, (old tx).user_id, fix_id, shown)
+
+  // A proper attempt is always counted, and a colleague who agrees with it is never refused. But a
+  // success waits until the caller has been shown everyone else who is at work on the machine.
   claim if is_proper(old db, breakdown_id, fix_id, corrections_seen) {
     match (old db).attempts.row((breakdown_id, fix_id)) {
-      none => succeeds and result is :counted
+      none => succeeds == (not worked or is_informed) and if succeeds { result is :counted }
       some(earlier) => if earlier.worked == worked { succeeds and result is not :counted }
     }
   }
+
+  // No other call ends the breakdown.
+  claim if not (worked and is_informed) { identical(db.breakdowns, (old db).breakdowns) }
 
   // A result that was sent before a correction isn't counted after it.
   claim if (old db).breakdowns.row(breakdown_id)?.corrections != corrections_seen {
@@ -81,7 +88,7 @@ export mutation record(
 
   db.attempts.insert((breakdown_id, fix_id), Attempt { worked, by: tx.user_id, at: tx.now })
   if worked {
-    endings.end(edit db, edit tx, breakdown_id, breakdown, :fixed)
+    endings.end(edit db, edit tx, breakdown_id, breakdown, :fixed, shown)
     log.add(edit db, edit tx, breakdown_id, :worked(fix.details.title))
   } else {
     ticks.tick_ordinary_steps(edit db, edit tx, breakdown_id, steps_of(db, fix))

@@ -3,7 +3,7 @@ import server/backend { Tx, User }
 import ./access
 import ./account
 import ./corrections
-import ./endings
+import ./endings { Hand }
 import ./log
 import ./promises
 import ./rows { Breakdown, Outcome }
@@ -65,11 +65,14 @@ export mutation close(
   id: Text,
   is_false_alarm: Bool,
   corrections_seen: Int = 0,
+  shown: List<Hand> = [],
 ) {
   // The fixes that it never reached get neither a success nor a failure.
   claim identical(db.attempts, (old db).attempts)
 
-  claim succeeds == promises.is_as_seen(old db, id, corrections_seen)
+  claim succeeds
+    == (promises.is_as_seen(old db, id, corrections_seen)
+      and promises.has_been_shown(old db, id, tx.user_id, none, shown))
   claim if succeeds {
     db.breakdowns.row(id)?.end?.outcome
       == if is_false_alarm { Outcome.false_alarm } else { Outcome.fixed_another_way }
@@ -78,6 +81,6 @@ export mutation close(
   breakdown = access.open_breakdown(db, id)
   corrections.check_none_since(breakdown, corrections_seen)
   outcome: Outcome = if is_false_alarm { :false_alarm } else { :fixed_another_way }
-  endings.end(edit db, edit tx, id, breakdown, outcome)
+  endings.end(edit db, edit tx, id, breakdown, outcome, shown)
   log.add(edit db, edit tx, id, if is_false_alarm { :false_alarm } else { :fixed_another_way })
 }

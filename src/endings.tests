@@ -1,6 +1,10 @@
 // Ending a breakdown while colleagues are at work on its machine.
+import tasks
 import test_tabs { BrowserTab, css }
 import server/scenarios { becomes_true, wait }
+import ./attempts
+import ./breakdowns
+import ./corrections
 import ./crews { Crews, alerts, three_breakdowns }
 import ./fixes
 import ./hands
@@ -23,7 +27,7 @@ fn asked_about(tab: BrowserTab) -> List<Text> { tab.texts(css("dialog h3, dialog
 // The successes and failures of "Clear chute", and then of "Tighten belt".
 fn records(crews: Crews) -> List<(Int, Int)> {
   posted = crews.lee.send(Server.fixes.for_fault(crews.look(crews.jam).fault.id))
-  posted.ranked.map(fix => (fix.worked, fix.failed))
+  posted.ranked.sorted_by(fix => fix.details.minutes).map(fix => (fix.worked, fix.failed))
 }
 
 test "whoever ends a breakdown is asked about a colleague at work, who is then warned"
@@ -37,6 +41,7 @@ test "whoever ends a breakdown is asked about a colleague at work, who is then w
     expect asked_about(ann) == ["Tighten belt", "bo is on it, for “Jam”"]
     expect ann.texts(css("dialog .step-name, dialog h3"))
       == ["Cut power", "Remove guard", "Tighten belt"]
+    expect ann.count(css("dialog .in-place")) == 0  // That could stop being true while it's open.
     ann.click("Cancel")
     expect crews.look(crews.jam) == before and ann.count(css("dialog")) == 0
 
@@ -112,5 +117,98 @@ test "there's no question about a colleague who has the same fix in hand" with t
       () => bo.is_visible("ann had already recorded that, so it counts once."),
     )
     expect records(crews) == [(1, 0), (0, 0)] and alerts(bo) == []
+  })
+}
+
+fn shown_to_ann(crews: Crews) -> List<Hand> {
+  crews.ann.send(Server.endings.colleagues(crews.jam, none)).map(it => it.hand)
+}
+
+test "a confirmation covers a colleague who has since put the fix down, but not another fix" {
+  play(() => {
+    crews = both_at_work()
+    closing = Server.breakdowns.close(crews.jam, true, 0, shown_to_ann(crews))
+    crews.bo.send(Server.hands.pick_up(crews.jam, crews.clear))
+    expect crews.ann.send(closing) fails e and e.message == "bo has a fix in hand on this machine."
+    crews.bo.send(Server.hands.put_down(crews.jam))
+    crews.ann.send(closing)
+    expect crews.log(crews.jam)[3] == "ann: Was shown who still had a fix in hand: bo"
+  })
+}
+
+test "a retired fix is still in hand, and a failed one only if that's taken back" {
+  play(() => {
+    crews = both_at_work()
+    crews.lee.send(Server.fixes.set_retired(crews.belt, true))
+    expect shown_to_ann(crews).size == 1
+    _ = crews.bo.send(Server.attempts.record(crews.jam, crews.belt, false))
+    expect shown_to_ann(crews) == []
+    crews.lee.send(Server.corrections.take_back(crews.jam, crews.belt, 0))
+    expect shown_to_ann(crews).size == 1
+  })
+}
+
+test "the log only names real people, once each, whatever a caller says that they were shown" {
+  play(() => {
+    crews = both_at_work()
+    hand = copy shown_to_ann(crews)[0]
+    shown = List.filled(1_000, hand) + [Hand { ..hand, user_id: "nobody" }]
+    crews.ann.send(Server.breakdowns.close(crews.jam, true, 0, shown))
+    expect crews.log(crews.jam)[3] == "ann: Was shown who still had a fix in hand: bo"
+  })
+}
+
+test "someone at work on the machine's other breakdown is warned on both screens" with test_tabs {
+  play(() => {
+    crews = three_breakdowns()
+    crews.tick(crews.bo, crews.leak, crews.power)
+    crews.bo.send(Server.hands.pick_up(crews.leak, crews.hose))
+    crews.ann.send(Server.breakdowns.close(crews.jam, true, 0, shown_to_ann(crews)))
+    bo = crews.bo.open_tab("/breakdowns/{crews.jam}")
+    expect bo.is_visible("ann has ended this breakdown, and the machine may be started.")
+    bo.click("Leak")
+    expect alerts(bo)[0].starts_with("ann has ended the breakdown “Jam”")
+    bo.click("Put it down")
+    bo.back()
+    expect becomes_true(5s, () => alerts(bo) == [])
+  })
+}
+
+test "the question gives way to the warning if the colleague ends the breakdown first"
+    with test_tabs {
+  play(() => {
+    crews = both_at_work()
+    address = "/breakdowns/{crews.jam}"
+    (ann, bo) = (crews.ann.open_tab(address), crews.bo.open_tab(address))
+    for tab in [copy ann, copy bo] { tab.click("It worked") }
+    bo.click("End it anyway")
+    expect becomes_true(5s, () => ann.is_focused(css(".interrupted")))
+    expect ann.count(css("dialog")) == 0 and records(crews) == [(0, 0), (1, 0)]
+  })
+}
+
+test "of an ending and a picking up at the same time, just one is saved" {
+  play(() => {
+    simulate(only: [], () => {
+      crews = three_breakdowns()
+      is_saved = tasks.map_index(2, i => {
+        if i == 0 {
+          crews.ann.send(Server.breakdowns.close(crews.jam, true)) catch refusal {
+            expect refusal.code == refusals.ask_first
+            return false
+          }
+        } else {
+          crews.bo.send(Server.hands.pick_up(crews.jam, crews.belt)) catch refusal {
+            expect refusal.message.contains("already ended")
+            return false
+          }
+        }
+
+        true
+      })
+
+      expect is_saved[0] != is_saved[1]
+      expect (crews.look(crews.jam).end is not none) == is_saved[0]
+    })
   })
 }

@@ -3,6 +3,7 @@ import calls
 import server/backend { Tx }
 import ./access
 import ./account
+import ./rows { Hand }
 import ./state { State }
 
 export mutation pick_up(edit db: State, edit tx: Tx, breakdown_id: Text, fix_id: Text) {
@@ -24,4 +25,14 @@ pub fn others_trying(db: State, breakdown_id: Str, fix_id: Str, user_id: Str) ->
   hands.filter_map((((_, holder), held)) => {
     if held == fix_id and holder != user_id { account.name_of(db, holder) } else { none }
   })
+}
+
+// A fix stays in hand after it's tried, in case that's taken back, but nobody is then at work on
+// it.
+pub fn untried(db: State, breakdown_id: Text) -> List<Hand> {
+  db.hands.all()
+    .under(breakdown_id)
+    .to_list()
+    .map((((_, user_id), fix_id)) => Hand { breakdown_id, user_id, fix_id })
+    .filter(hand => not db.attempts.has((breakdown_id, hand.fix_id)))
 }

@@ -46,6 +46,7 @@ fn describe(event: Event) -> Text {
     :failed(title) => "Didn't work: {title}"
     :agreed(title) => "Recorded it too, and it counts once: {title}"
     :taken_back(title) => "Took back the result: {title}"
+    :was_shown(names) => "Was shown who still had a fix in hand: {names.join(", ")}"
     :reopened => "Reopened the breakdown"
     :fixed_another_way => "Closed it as fixed another way"
     :false_alarm => "Closed it as a false alarm"

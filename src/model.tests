@@ -20,6 +20,7 @@ pub type Move =
   | put_down
   | take_back(Job)
   | close
+  | end_anyway(Job?)  // A success or else a closing, confirmed if there's a question.
   | reopen
   | start
   | post(Job, FixPlan)
@@ -54,6 +55,7 @@ pub type Line {
   hands: Map<Person, Job> = Map(),
   progress: Progress = Progress {},
   ended_at: Int? = none,
+  warned: Map<Person, Person> = Map(),  // Who ended it while they had a fix in hand here.
   was_reopened: Bool = false,
 }
 
@@ -72,13 +74,20 @@ pub fn Model.switch_lines(edit self) { (@line, @other_line) = (copy @other_line,
 pub fn Model.apply(edit self, who: Person, move: Move) -> Bool {
   if names_a_step_twice(move) { return false }
   match move {
+    :record(job, true) if not @has_tried(job) and not @at_work(who, job).is_empty() => return false
     :record(job, worked) => return @record(who, job, worked)
+    :end_anyway(_) if not @is_open() => return false
+    :end_anyway(some(job)) => return @record(who, job, true)
+    :end_anyway(none) => @end(who)
     :tick(prep) => return @tick(who, prep)
     :untick(_) | :take_back(_) | :close if not @is_open() => return false
     :untick(prep) => if @line.undo(prep) { @undo_on_other_line(who, prep) }
     :pick_up(job) if not @is_open() or not @line.fixes.has(job) or @has_tried(job) => return false
     :pick_up(job) => @line.hands[who] = job
-    :put_down => _ = @line.hands.swap_remove(who)
+    :put_down => {
+      _ = @line.hands.swap_remove(who)
+      _ = @line.warned.swap_remove(who)
+    }
     :take_back(job) if not @line.fixes.has(job) => return false
     :take_back(job) => @line.tried.retain(it => it.0 != job)
     :close if not @at_work(who, none).is_empty() => return false
@@ -87,7 +96,13 @@ pub fn Model.apply(edit self, who: Person, move: Move) -> Bool {
     :reopen if not @may_reopen() => return false
     :reopen => {
       @line.tried.retain(it => not it.1)
-      @line = Line { ..@line, progress: Progress {}, ended_at: none, was_reopened: true }
+      @line = Line {
+        ..@line,
+        progress: Progress {},
+        ended_at: none,
+        warned: Map(),
+        was_reopened: true,
+      }
     }
     :start => @line = Line {
       machine: @line.machine,
@@ -153,7 +168,6 @@ fn Model.record(edit self, who: Person, job: Job, worked: Bool) -> Bool {
     return false
   }
 
-  if worked and not @at_work(who, job).is_empty() { return false }
   @line.tried.push((job, worked))
   if worked { @end(who) }
   for prep in steps {
@@ -183,6 +197,7 @@ fn Model.undo_on_other_line(edit self, who: Person, prep: Prep) {
 
 fn Model.end(edit self, who: Person) {
   @line.ended_at = @minute
+  for (colleague, _) in @line.at_work(who) { @line.warned[colleague] = who }
   for prep in Prep.all {
     if @is_safety_step(prep) { @undo_on_other_line(who, prep) }
   }
@@ -278,6 +293,8 @@ pub fn Model.warnings(self) -> List<Text> {
   exposed = Prep.all.filter(prep => @placed_by(prep) is not none and not @has_its_needs(prep))
   undoers.map(who => Text(who.name)) + exposed.map(prep => "“{prep.name}”")
 }
+
+pub fn Model.interrupted_by(self, who: Person) -> Text? { Text((try @line.warned.get(who)).name) }
 
 // A fault's own screen has nothing in place.
 pub fn Model.ranked(self) -> List<Text> {

@@ -6,6 +6,7 @@ import ./account { joined }
 import ./attempts
 import ./breakdowns
 import ./corrections
+import ./endings
 import ./faults { FaultDetails }
 import ./fixes { FixDetails }
 import ./hands
@@ -84,6 +85,7 @@ fn compare(layout: Layout, turns: [(Person, Turn)]) {
       :end_under(colleague, job) => {
         trial.make(colleague, :pick_up(job))
         trial.make(who, :close)
+        trial.make(who, :end_anyway(none))
       }
       :flip_safety(prep) => {
         plan = copy trial.model.preps[Int(prep)]
@@ -150,11 +152,12 @@ fn Trial.work_through(edit self, who: Person, job: Job, worked: Bool) {
   }
 
   @make(who, :record(job, worked))
+  if worked { @make(who, :end_anyway(job)) }
 }
 
 fn Trial.make(edit self, who: Person, move: Move) {
   var is_accepted = true
-  @send(copy @crew[Int(who)], move) catch refusal {
+  @send(who, move) catch refusal {
     expect refusal.kind is :invalid | :forbidden | :not_found
     is_accepted = false
   }
@@ -175,6 +178,17 @@ fn Trial.check_screens(self) {
   posted = @crew[0].send(Server.fixes.for_fault(@ids.fault))
   expect posted.ranked.map(fix_text) == @model.ranked()
   check_log(seen)
+  if seen.end is not none { @check_interruptions() }
+}
+
+// The model only follows the fixes that were in hand on this breakdown itself.
+fn Trial.check_interruptions(self) {
+  for person in Person.all {
+    warning = @crew[Int(person)].send(Server.situation.of(@ids.breakdown)).interruption
+    is_here = warning?.breakdown_ids.has(@ids.breakdown) == true
+    expect (person, if is_here { warning?.by } else { none })
+      == (person, @model.interrupted_by(person))
+  }
 }
 
 // Someone who only reads the log has to come to the same view as someone who reads the lists.
@@ -211,7 +225,8 @@ fn step_text(step: Step) -> Text {
 }
 
 // The lead makes the changes that only a lead may.
-fn Trial.send(edit self, who: TestClient, move: Move) {
+fn Trial.send(edit self, person: Person, move: Move) {
+  who = copy @crew[Int(person)]
   (id, seen, lee) = (copy @ids.breakdown, @look(), copy @crew[Int(Person.lee)])
   match move {
     :record(job, worked) =>
@@ -225,6 +240,18 @@ fn Trial.send(edit self, who: TestClient, move: Move) {
     :put_down => who.send(Server.hands.put_down(id))
     :take_back(job) => who.send(Server.corrections.take_back(id, @fix_id(job), seen.corrections))
     :close => who.send(Server.breakdowns.close(id, false, seen.corrections))
+    :end_anyway(job) => {
+      fix_id = job.map(it => @fix_id(it))
+      asked = who.send(Server.endings.colleagues(id, fix_id))
+      expect asked.map(it => "{it.name} {it.fix.details.title}").sorted()
+        == @model.at_work(person, job).map(it => "{it.0.name} {it.1.name}").sorted()
+      shown = asked.map(it => it.hand)
+      match fix_id {
+        some(worked) =>
+          _ = who.send(Server.attempts.record(id, worked, true, seen.corrections, shown))
+        none => who.send(Server.breakdowns.close(id, true, seen.corrections, shown))
+      }
+    }
     :reopen => who.send(Server.corrections.reopen(id, seen.corrections))
     :start => @ids.breakdown = who.send(Server.breakdowns.start(@ids.fault))
     :post(job, plan) =>

@@ -2,6 +2,8 @@ import test_tabs { css }
 import server/scenarios
 import ./attempts
 import ./breakdowns
+import ./crews { break_down }
+import ./endings
 import ./faults { FaultDetails }
 import ./fixes { FixDetails }
 import ./hands
@@ -53,7 +55,11 @@ test "every screen fits a phone, whatever people have typed" with scenarios, tes
     for step_id in [copy first, copy second] { lee.send(Server.ticks.tick(id, step_id, 0)) }
     _ = lee.send(Server.attempts.record(id, fixes[0], false))
     lee.send(Server.hands.pick_up(id, fixes[1]))
-    lee.send(Server.ticks.untick(id, first))
+    (mo, _) = invited("m".repeat(60))
+    mo.send(Server.hands.pick_up(id, fixes[2]))
+    (_, beside) = break_down(lee, word("c"), word("h"))
+    lee.send(Server.ticks.tick(beside, first, 0))
+    lee.send(Server.ticks.untick(beside, first))
     lee.send(Server.log.add_note(id, text))
 
     tab = lee.open_tab("/")
@@ -72,5 +78,13 @@ test "every screen fits a phone, whatever people have typed" with scenarios, tes
     })
 
     expect too_wide == []
+
+    tab.visit("/breakdowns/{id}")
+    tab.click("It worked")
+    expect not tab.overflows_horizontally(css("dialog"))
+    shown = mo.send(Server.endings.colleagues(id, none)).map(it => it.hand)
+    mo.send(Server.breakdowns.close(id, true, 0, shown))
+    expect scenarios.becomes_true(5s, () => tab.count(css(".interrupted")) == 1)
+    expect not tab.overflows_horizontally(css("main"))
   })
 }

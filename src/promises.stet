@@ -4,7 +4,7 @@
 import ./checklist { Preparation }
 import ./names
 import ./offers { ShownFix }
-import ./rows { Fix, Tick }
+import ./rows { Fix, Hand, Tick }
 import ./state { State }
 import ./ticks { Step }
 
@@ -124,6 +124,30 @@ pub spec fn is_beside(db: State, breakdown_id: Text, other_id: Text) -> Bool {
   other_id != breakdown_id
     and is_going_on(db, other_id)
     and machine_of(db, other_id) == machine_of(db, breakdown_id)
+}
+
+// Someone has an untried fix in hand, on this breakdown or on one beside it.
+pub spec fn is_at_work(db: State, breakdown_id: Text, hand: Hand) -> Bool {
+  (hand.breakdown_id == breakdown_id or is_beside(db, breakdown_id, hand.breakdown_id))
+    and db.hands.row((hand.breakdown_id, hand.user_id)) == hand.fix_id
+    and db.attempts.row((hand.breakdown_id, hand.fix_id)) is none
+}
+
+// `shown` has each of the user's colleagues who is at work, with their fix, unless that's the one
+// that's being recorded here.
+pub spec fn has_been_shown(
+  db: State,
+  breakdown_id: Text,
+  user_id: Text,
+  recorded: Text?,
+  shown: [Hand],
+) -> Bool {
+  every hand: Hand {
+    is_recorded = hand.breakdown_id == breakdown_id and hand.fix_id == recorded
+    if is_at_work(db, breakdown_id, hand) and hand.user_id != user_id and not is_recorded {
+      shown.has(hand)
+    }
+  }
 }
 
 spec fn machine_of(db: State, breakdown_id: Text) -> Text? {

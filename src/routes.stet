@@ -6,6 +6,7 @@ import ./account_mail
 import ./attempts
 import ./breakdowns
 import ./corrections
+import ./endings
 import ./faults
 import ./fixes
 import ./hands
@@ -31,6 +32,7 @@ pub fn add(edit router: backend.Router) {
   attempts.add_routes(edit router)
   breakdowns.add_routes(edit router)
   corrections.add_routes(edit router)
+  endings.add_routes(edit router)
   faults.add_routes(edit router)
   fixes.add_routes(edit router)
   hands.add_routes(edit router)

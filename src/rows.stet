@@ -91,7 +91,7 @@ pub AttemptIndexes is store.Indexes<(Text, Text), Attempt> {
   }
 }
 
-// An event keeps the name that its preparation, fix or fault had at the time.
+// An event keeps the name that each step, fix, fault or colleague had at the time.
 pub type Event =
   | started
   | ticked(Text)
@@ -107,5 +107,6 @@ pub type Event =
   | needs_tick(Text)
   | undone_from(step: Text, fault: Text)
   | undone_by_ending(step: Text, fault: Text)
+  | was_shown(List<Text>)
 
 pub data LogEntry { at: Moment, by: Text, event: Event }

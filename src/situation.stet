@@ -24,6 +24,7 @@ pub data Situation {
   beside: List<Beside>,  // the machine's other open breakdowns
   steps: List<Step>,
   warnings: List<Text>,
+  interruption: Interruption?,
   in_hand: Untried?,  // This is the user's own. It's also among the remaining, unless it's retired.
   remaining: List<Untried>,  // best first
   tried: List<Tried>,  // oldest first
@@ -31,6 +32,10 @@ pub data Situation {
 }
 
 pub data Beside { key id: Text, title: Text }
+
+// A colleague ended it while the user had a fix in hand on these breakdowns, and they still have.
+pub data Interruption { by: Text, breakdown_ids: List<Text> }
+
 pub data Untried { fix: ShownFix, others_trying: List<Text> }
 pub data Tried { fix: ShownFix, worked: Bool, by: Text, at: Moment }
 
@@ -92,11 +97,21 @@ export query of(user: User, db: State, now: Now, id: Text) -> Situation {
       .map(other_id => Beside { id: other_id, title: machines.fault_of(db, other_id).title }),
     steps: if is_open { steps_that_matter(db, id, ticked, fixes) } else { [] },
     warnings: ticks.warnings(db, ticked),
+    interruption: interruption(db, breakdown.end, user.id),
     in_hand: untried.first_where(it => it.fix.id == db.hands.get((id, user.id))),
     remaining,
     tried: fixes.filter_map(fix => tried(db, id, fix)).sorted_by(it => it.at),
     log: log.lines(db, id),
   }
+}
+
+fn interruption(db: State, end: End?, user_id: Str) -> Interruption? {
+  ending = try end
+  breakdown_ids = ending.interrupted
+    .filter(hand => hand.user_id == user_id and hands.untried(db, hand.breakdown_id).has(hand))
+    .map(hand => hand.breakdown_id)
+  if breakdown_ids.is_empty() { return none }
+  Interruption { by: account.name_of(db, ending.by), breakdown_ids }
 }
 
 fn tried(db: State, breakdown_id: Text, fix: ShownFix) -> Tried? {

@@ -6,13 +6,22 @@ import ../../src/attempts
 import ../../src/corrections
 import ../../src/hands
 import ../../src/situation { Situation, Untried }
+import ./ending { EndAnyway, Ending, Question, Reason, tell_if_second, try_to_end }
 import ./fix_card { FixCard, FixSheet, HowTheOrderWorks }
 
 // This stays where it is while ticks reorder the list, so a result can't land on the wrong fix.
 pub view InHand(now: Situation, held: Untried) {
   live is_ready = held.fix.steps.all(step => not step.is_safety_step or step.was_ticked)
 
+  var question: Question? = none
+
   task come_into_view { Window.focus("in-hand") }
+
+  fn record_success() {
+    reason = Reason.worked(held.fix.id)
+    @question =
+      await try_to_end(Ending { breakdown_id: now.id, corrections_seen: now.corrections, reason })
+  }
 
   <section
     id="in-hand"
@@ -43,28 +52,24 @@ pub view InHand(now: Situation, held: Untried) {
       <button
         class="big failed"
         disabled={not @is_ready}
-        on.click={await record(now, held.fix.id, false)}
+        on.click={await record_failure(now, held.fix.id)}
       >
         <Icon name={icons.x}/>"Didn't work"
       </button>
-      <button
-        class="big worked"
-        disabled={not @is_ready}
-        on.click={await record(now, held.fix.id, true)}
-      >
+      <button class="big worked" disabled={not @is_ready} on.click={await record_success()}>
         <Icon name={icons.check}/>"It worked"
       </button>
     </div>
     if not @is_ready { <small class="muted">"Tick the safety steps first."</small> }
   </section>
+  <EndAnyway question={edit @question}/>
 }
 
-fn record(now: Situation, fix_id: Text, worked: Bool) {
+fn record_failure(now: Situation, fix_id: Text) {
   (breakdown_id, corrections_seen) = (copy now.id, now.corrections)
-  match await Server.attempts.record(breakdown_id, fix_id, worked, corrections_seen) {
-    :already_counted(name) => toasts.show("{name} had already recorded that, so it counts once.")
-    :counted => if not worked { offer_take_back(breakdown_id, fix_id, corrections_seen) }
-  }
+  recorded = await Server.attempts.record(breakdown_id, fix_id, false, corrections_seen)
+  tell_if_second(recorded)
+  if recorded is :counted { offer_take_back(breakdown_id, fix_id, corrections_seen) }
 }
 
 // The fix has just moved to the foot of a long list, which is a long way to go after a slip.

@@ -11,6 +11,7 @@ import ../../src/situation { Situation }
 import ./breakdown_fixes { AlreadyTried, InHand, Remaining, ShareWhatWorked }
 import ./breakdown_log { BreakdownLog }
 import ./downtime { RunningTime, length_text }
+import ./ending { EndAnyway, Ending, Interrupted, Question, try_to_end }
 import ./fix_forms { NewFix }
 import ./layout { Shell }
 import ./step_list { StepList }
@@ -21,6 +22,7 @@ view BreakdownScreen(id: Text) at "/breakdowns/{id}" in Shell {
   var is_posting = false
 
   <title>{@now.fault.details.title}</title>
+  if @now.interruption is some(interruption) { <Interrupted interruption={interruption}/> }
   <Banner now={@now}/>
   if @now.end is none and notices.all.any(notice => notice.kind is :out_of_date) {
     <p class="alert danger" role="alert">
@@ -33,7 +35,7 @@ view BreakdownScreen(id: Text) at "/breakdowns/{id}" in Shell {
   }
   if not @now.beside.is_empty() {
     <nav class="row beside" aria-label="Other breakdowns of this machine">
-      <strong>"This machine is also down for:"</strong>
+      <strong>"Other open breakdowns of this machine:"</strong>
       for other in @now.beside { <a href="/breakdowns/{other.id}">{other.title}</a> }
     </nav>
   }
@@ -77,7 +79,7 @@ view BreakdownScreen(id: Text) at "/breakdowns/{id}" in Shell {
 }
 
 view Banner(now: Situation) {
-  <header class="banner" class.down={now.end is none}>
+  <header class="banner" class.down={now.end is none or now.interruption is not none}>
     <hgroup>
       <p class="machine">{now.fault.details.machine}</p>
       <h1><a href="/faults/{now.fault.id}">{now.fault.details.title}</a></h1>
@@ -104,13 +106,20 @@ view Banner(now: Situation) {
 }
 
 view CloseMenu(now: Situation) {
+  var question: Question? = none
+
   action close(is_false_alarm: Bool) {
     skip if running
 
-    corrections_seen = now.corrections
+    closing = Ending {
+      breakdown_id: now.id,
+      corrections_seen: now.corrections,
+      reason: :closed(is_false_alarm),
+    }
+
     detail = "It ends for everyone, and none of the listed fixes gets the credit."
     if await dialog.confirm("Close this breakdown?", detail, accept: "Close it") {
-      await Server.breakdowns.close(now.id, is_false_alarm, corrections_seen)
+      @question = await try_to_end(closing)
     }
   }
 
@@ -119,6 +128,7 @@ view CloseMenu(now: Situation) {
     <menus.MenuItem on.click={close(false)}>"Fixed another way"</menus.MenuItem>
     <menus.MenuItem on.click={close(true)}>"False alarm"</menus.MenuItem>
   </menus.Menu>
+  <EndAnyway question={edit @question}/>
 }
 
 view ReopenButton(now: Situation) {
