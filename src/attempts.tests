@@ -1,6 +1,11 @@
 import tasks
-import server/scenarios { anonymous, kill, start }
+import test_tabs { css }
+import server/scenarios { anonymous, becomes_true, kill, start }
+import ./breakdowns
+import ./corrections
+import ./crews { alerts, three_breakdowns }
 import ./faults { FaultDetails }
+import ./hands
 import ./main { play }
 import ./plant { post, set_up }
 import ./preparations { PreparationDetails }
@@ -147,5 +152,99 @@ test "nothing is recorded by a visitor, for another fault's fix, or after the en
     _ = plant.ann.send(Server.attempts.record(id, plant.wipe, true))
     expect plant.bo.send(recording) fails e and e.message.contains("already ended")
     expect plant.record(plant.reset) == (0, 0)
+  })
+}
+
+// ## Steps that have been undone
+
+test "an undone safety step counts for the fix that was in hand, and not for the next" {
+  play(() => {
+    crews = three_breakdowns()
+    (ann, bo, jam) = (crews.ann, crews.bo, crews.jam)
+    crews.open_up(ann, jam)
+    ann.send(Server.hands.pick_up(jam, crews.clear))
+    for step in [copy crews.guard, copy crews.power] { ann.send(Server.ticks.untick(jam, step)) }
+    expect ann.send(Server.attempts.record(jam, crews.clear, false)) is :counted
+    ann.send(Server.corrections.take_back(jam, crews.clear, 0))
+    expect ann.send(Server.attempts.record(jam, crews.clear, false, 1)) is :counted
+
+    bo.send(Server.hands.pick_up(jam, crews.belt))
+    recording = Server.attempts.record(jam, crews.belt, false, 1)
+    expect bo.send(recording) fails e and e.message.contains("“Cut power”")
+    crews.tick(bo, jam, crews.power)
+    expect bo.send(recording) fails e and e.message.contains("“Remove guard”")
+    crews.tick(bo, jam, crews.guard)
+    expect bo.send(recording) is :counted
+  })
+}
+
+test "it counts for a fix that had been tried, and only its last undoing matters" {
+  play(() => {
+    crews = three_breakdowns()
+    (ann, jam) = (crews.ann, crews.jam)
+    crews.open_up(ann, jam)
+    _ = ann.send(Server.attempts.record(jam, crews.clear, false))
+    ann.send(Server.hands.pick_up(jam, crews.belt))
+    ann.send(Server.ticks.untick(jam, crews.power))
+    ann.send(Server.hands.put_down(jam))
+    crews.tick(ann, jam, crews.power)
+    ann.send(Server.ticks.untick(jam, crews.power))
+
+    ann.send(Server.corrections.take_back(jam, crews.clear, 0))
+    expect ann.send(Server.attempts.record(jam, crews.clear, false, 1)) is :counted
+    expect ann.send(Server.attempts.record(jam, crews.belt, false, 1)) fails e
+      and e.message.contains("“Cut power”")
+  })
+}
+
+test "a step that another crew undoes still counts for the fix in hand" with test_tabs {
+  play(() => {
+    crews = three_breakdowns()
+    crews.open_up(crews.bo, crews.leak)
+    bo = crews.bo.open_tab("/breakdowns/{crews.leak}")
+    bo.click("Try Change hose")
+    crews.tick(crews.ann, crews.jam, crews.power)
+    crews.ann.send(Server.ticks.untick(crews.jam, crews.power))
+    expect becomes_true(5s, () => alerts(bo).any(it => it.starts_with("ann has undone")))
+    bo.click("Didn't work")
+    expect bo.texts(css(".tried h3")) == ["Change hose"]
+  })
+}
+
+test "it doesn't count for one that's picked up afterward, even if the other crew undoes it again" {
+  play(() => {
+    crews = three_breakdowns()
+    crews.open_up(crews.bo, crews.leak)
+    crews.ann.send(Server.breakdowns.close(crews.jam, true))
+    crews.bo.send(Server.hands.pick_up(crews.leak, crews.hose))
+    crews.ann.send(Server.corrections.reopen(crews.jam, 0))
+    crews.open_up(crews.ann, crews.jam)
+    for step in [copy crews.guard, copy crews.power] {
+      crews.ann.send(Server.ticks.untick(crews.jam, step))
+    }
+
+    expect crews.bo.send(Server.attempts.record(crews.leak, crews.hose, false)) fails e
+      and e.message.contains("“Cut power”")
+  })
+}
+
+test "the screen asks for the steps that have to be ticked again" with test_tabs {
+  play(() => {
+    crews = three_breakdowns()
+    crews.open_up(crews.ann, crews.jam)
+    for step in [copy crews.guard, copy crews.power] {
+      crews.ann.send(Server.ticks.untick(crews.jam, step))
+    }
+
+    bo = crews.bo.open_tab("/breakdowns/{crews.jam}")
+    bo.click("Try Tighten belt")
+    expect bo.is_disabled("Didn't work") and bo.is_disabled("It worked")
+    expect bo.is_visible("Tick “Cut power” and “Remove guard” again before you record this fix.")
+    bo.click(css(".in-hand li:nth-child(1) button"))
+    expect bo.is_disabled("Didn't work")
+    expect bo.is_visible("Tick “Remove guard” again before you record this fix.")
+    bo.click(css(".in-hand li:nth-child(2) button"))
+    bo.click("Didn't work")
+    expect bo.texts(css(".tried h3")) == ["Tighten belt"]
   })
 }
