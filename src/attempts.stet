@@ -82,7 +82,7 @@ export mutation record(
 
   breakdown = access.open_breakdown(db, breakdown_id)
   corrections.check_none_since(breakdown, corrections_seen)
-  if unticked_safety_step(db, breakdown_id, fix) is some(step) {
+  if unticked_safety_step(db, breakdown_id, fix_id, fix) is some(step) {
     fail calls.invalid("Tick the safety step “{step.details.name}” before you record this fix.")
   }
 
@@ -99,13 +99,13 @@ export mutation record(
 }
 
 // It's for one of an open breakdown's fixes, from a screen that's up to date, and a person has
-// ticked each of its safety steps.
+// ticked each of its safety steps for it.
 spec fn is_proper(db: State, breakdown_id: Text, fix_id: Text, corrections_seen: Int) -> Bool {
   promises.is_as_seen(db, breakdown_id, corrections_seen)
     and db.fixes.row(fix_id) is some(fix)
     and fix.fault_id == db.breakdowns.row(breakdown_id)?.fault_id
     and every step in steps_of(db, fix) {
-      if step.details.is_safety_step { db.ticks.row((breakdown_id, step.id))?.source == :person }
+      if step.details.is_safety_step { promises.is_ticked_for(db, breakdown_id, step.id, fix_id) }
     }
 }
 
@@ -122,10 +122,10 @@ fn check_agrees(db: State, earlier: Attempt, worked: Bool) {
 }
 
 // A step that has been undone since still counts, as the power has to go back on to test a fix.
-pub fn unticked_safety_step(db: State, breakdown_id: Text, fix: Fix) -> Preparation? {
+pub fn unticked_safety_step(db: State, breakdown_id: Text, fix_id: Text, fix: Fix) -> Preparation? {
   claim if succeeds {
     (result is none) == (every step in steps_of(db, fix) {
-      if step.details.is_safety_step { db.ticks.row((breakdown_id, step.id))?.source == :person }
+      if step.details.is_safety_step { promises.is_ticked_for(db, breakdown_id, step.id, fix_id) }
     })
   }
 

@@ -41,6 +41,7 @@ data Progress {
   placed: Map<Prep, Placed> = Map(),
   touched: Set<Prep> = Set(),
   ticked_by_hand: Set<Prep> = Set(),
+  under_way: Map<Prep, List<Job>> = Map(),  // when it was last undone
   overruled: Set<Prep> = Set(),           // The other crew has undone it, in place here or not.
   taken_away: Map<Prep, Person> = Map(),  // It was in place, and hasn't been ticked since.
 }
@@ -164,10 +165,7 @@ fn Model.record(edit self, who: Person, job: Job, worked: Bool) -> Bool {
   if @has_tried(job) { return @line.tried.has((job, worked)) }
   if not @is_open() or not @line.fixes.has(job) { return false }
   steps = @steps(job)
-  if steps.any(it => @is_safety_step(it) and not @line.progress.ticked_by_hand.has(it)) {
-    return false
-  }
-
+  if not @steps_to_tick(job).is_empty() { return false }
   @line.tried.push((job, worked))
   if worked { @end(who) }
   for prep in steps {
@@ -179,6 +177,13 @@ fn Model.record(edit self, who: Person, job: Job, worked: Bool) -> Bool {
   true
 }
 
+pub fn Model.steps_to_tick(self, job: Job) -> List<Prep> {
+  @steps(job).filter(prep => {
+    counts = @placed_by(prep) is not none or @line.progress.under_way.get(prep)?.has(job) == true
+    @is_safety_step(prep) and not (counts and @line.progress.ticked_by_hand.has(prep))
+  })
+}
+
 fn Model.place(edit self, prep: Prep, placed: Placed) {
   @line.progress.placed[prep] = placed
   @line.progress.touched.add(prep)
@@ -187,7 +192,11 @@ fn Model.place(edit self, prep: Prep, placed: Placed) {
 }
 
 // Returns whether it was in place.
-fn Line.undo(edit self, prep: Prep) -> Bool { @progress.placed.swap_remove(prep) is not none }
+fn Line.undo(edit self, prep: Prep) -> Bool {
+  if @progress.placed.swap_remove(prep) is none { return false }
+  @progress.under_way[prep] = @hands.values() + @tried.map(it => it.0)
+  true
+}
 
 fn Model.undo_on_other_line(edit self, who: Person, prep: Prep) {
   if not @has_company() { return }

@@ -18,7 +18,7 @@ import ./preparations { PreparationDetails }
 import ./situation { Situation }
 import ./ticks { Step }
 
-// The last five stand for several moves, without which few runs would get as far as a record.
+// The last six stand for several moves, without which few runs would get as far as a record.
 type Turn =
   | single(Move)
   | switch_lines
@@ -27,6 +27,7 @@ type Turn =
   | flip_safety(Prep)
   | undo_under_others(Prep)
   | end_under(Person, Job)
+  | test_run(Job, then: Job)
 
 data Layout { preps: [PrepPlan; 4], safety_steps: Preps, fixes: [FixPlan; 4] }
 
@@ -86,6 +87,13 @@ fn compare(layout: Layout, turns: [(Person, Turn)]) {
         trial.make(colleague, :pick_up(job))
         trial.make(who, :close)
         trial.make(who, :end_anyway(none))
+      }
+      :test_run(job, next) => {
+        trial.put_in_place(who, :guard)
+        trial.make(who, :pick_up(job))
+        trial.make(who, :untick(:power))
+        trial.make(who, :pick_up(next))
+        for it in [next, job] { trial.make(who, :record(it, false)) }
       }
       :flip_safety(prep) => {
         plan = copy trial.model.preps[Int(prep)]

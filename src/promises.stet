@@ -111,6 +111,13 @@ pub spec fn is_in_place(db: State, breakdown_id: Text, listed: Preparation) -> B
     and (tick.source is :person or not listed.details.is_safety_step)
 }
 
+// A person has ticked it, and it's either still in place or was undone with this fix under way.
+pub spec fn is_ticked_for(db: State, breakdown_id: Text, step_id: Text, fix_id: Text) -> Bool {
+  db.ticks.row((breakdown_id, step_id)) is some(tick)
+    and tick.source is :person
+    and (tick.is_in_place or tick.counts_for.has(fix_id))
+}
+
 pub spec fn shows_fix_on(db: State, breakdown_id: Text, shown: ShownFix) -> Bool {
   opaque
   shows_fix(db, shown)

@@ -78,6 +78,7 @@ pub data Tick {
   // An undo leaves this as it was. A row from before it was saved isn't taken for a person's.
   source: TickSource = :attempt,
   undone_from: Elsewhere? = none,
+  counts_for: Set<Text> = Set(),  // the fixes that were in hand or tried when it was undone
 }
 
 pub data Attempt { worked: Bool, by: Text, at: Moment }

@@ -180,7 +180,20 @@ pub fn safety_comes_first(before: State, after: State) -> Bool {
   after.attempts.all_changes(before.attempts, ((breakdown_id, fix_id), _, new_attempt) => {
     new_attempt is none
       or (before.fixes.get(fix_id) is some(fix)
-        and attempts.unticked_safety_step(before, breakdown_id, fix) is none)
+        and attempts.unticked_safety_step(before, breakdown_id, fix_id, fix) is none)
+  })
+}
+
+// The list is made as the step is undone, so no fix can join it afterward.
+pub fn undone_steps_count_for_fixes_under_way(before: State, after: State) -> Bool {
+  after.ticks.all_changes(before.ticks, ((id, _), old_tick, new_tick) => {
+    (some(was), some(tick)) = (old_tick, new_tick) else return true
+    if tick.is_in_place or tick.source is not :person { return true }
+    if not was.is_in_place { return tick.counts_for == was.counts_for }
+    held = after.hands.all().under(id).values()
+    tick.counts_for.all(fix_id => held.has(fix_id) or after.attempts.has((id, fix_id)))
+      and held.all(fix_id => tick.counts_for.has(fix_id))
+      and after.attempts.keys_in(:under(id)).all(key => tick.counts_for.has(key.1))
   })
 }
 

@@ -27,6 +27,7 @@ const anns_tick = Tick {
   source: :person,
 }
 
+const undone = Tick { ..anns_tick, is_in_place: false, revision: 2 }
 const fixed = End { outcome: :fixed, at: Moment.epoch(), by: "ann" }
 const anns_failure = Attempt { worked: false, by: "ann", at: Moment.epoch() }
 const anns_success = Attempt { ..anns_failure, worked: true }
@@ -161,6 +162,7 @@ test "an undo doesn't turn into a person's tick" {
 fn with_company(machine: Str) -> State {
   var db = plant()
   db.faults.put("leak", Fault { details: FaultDetails { ..jam.details, machine } })
+  db.attempts.remove(("today", "kick"))
   db.breakdowns.put("beside", Breakdown { ..stoppage, fault_id: "leak" })
   for id in ["today", "beside"] { db.ticks.put((id, "power"), anns_tick) }
   db
@@ -169,8 +171,6 @@ fn with_company(machine: Str) -> State {
 fn broken_with_company(machine: Str, make_edit: fn(edit State)) -> Text {
   broken_from(with_company(machine), "ann", :technician, make_edit)
 }
-
-const undone = Tick { ..anns_tick, is_in_place: false, revision: 2 }
 
 test "a step that's undone is undone on every open breakdown of its machine" {
   expect broken_with_company("Filler", db => db.ticks.put(("today", "power"), undone)) == ""
@@ -202,7 +202,8 @@ test "an ending says who made it, and which colleagues were at work on the machi
   var before = with_company("PACKER ")
   before.hands.put((held.breakdown_id, held.user_id), held.fix_id)
   before.hands.put(("today", "ann"), "tighten")
-  before.hands.put(("today", "cy"), "kick")  // That has been tried.
+  before.hands.put(("today", "cy"), "kick")
+  before.attempts.put(("today", "kick"), anns_failure)
   proper = End { ..fixed, interrupted: [held] }
   end = each(
     proper,
@@ -213,7 +214,7 @@ test "an ending says who made it, and which colleagues were at work on the machi
 
   broken = broken_from(before, "ann", :technician, db => {
     db.breakdowns.put("today", Breakdown { ..stoppage, end })
-    db.ticks.put(("beside", "power"), undone)
+    db.ticks.put(("beside", "power"), Tick { ..undone, source: :elsewhere })
     db.ticks.put(("beside", "guard"), Tick { ..undone, source: :elsewhere })
   })
 
@@ -235,15 +236,35 @@ test "a fix's safety steps are ticked before it's recorded" {
     .contains("safety steps are ticked")
 }
 
-test "only a person's tick lets a fix be recorded, even if it has been undone since" {
-  source = each(TickSource.person, :attempt, :reopening)
+test "only a person's tick lets a fix be recorded, and once it's undone, only a fix under way" {
+  (source, under_way) = (each(TickSource.all), each("tighten", "wipe"))
   var before = plant(), tx = saved_state.fake_tx("ann", Moment.epoch())
   before.ticks.put(("today", "power"), anns_tick)
-  before.ticks.put(("today", "guard"), Tick { ..anns_tick, is_in_place: false, source })
+  before.ticks.put(("today", "guard"), Tick { ..undone, source, counts_for: Set.of([under_way]) })
   var after = copy before
   after.attempts.put(("today", "tighten"), anns_failure)
   saved_state.run_rules(before, after, edit tx)
-  expect (tx.broken_rule is none) == (source is :person)
+  expect (tx.broken_rule is none) == (source is :person and under_way == "tighten")
+}
+
+test "an undone step counts for just the fixes that were in hand or tried at the time" {
+  was_in_place = each(true, false)
+  var before = plant()
+  before.hands.put(("today", "bo"), "wipe")
+  before.ticks.put(("today", "power"), Tick {
+    ..anns_tick,
+    is_in_place: was_in_place,
+    counts_for: Set.of(["kick"]),
+  })
+
+  fixes = each("kick", "wipe", "kick wipe", "kick wipe tighten")
+  counts_for = Set.of(fixes.split(' ').list().map(id => Text(id)))
+  broken = broken_from(before, "ann", :technician, db => {
+    db.ticks.put(("today", "power"), Tick { ..undone, counts_for })
+  })
+
+  is_right = fixes == if was_in_place { "kick wipe" } else { "kick" }
+  expect if is_right { broken == "" } else { broken.contains("in hand or tried") }
 }
 
 test "a fix that works ends its breakdown" {

@@ -128,6 +128,12 @@ pub State is saved_state.Stored {
     )
     proved require safety_first
 
+    undone_ticks = tx.keeps_rule(
+      "an undone step counts for just the fixes that were in hand or tried at the time",
+      rules.undone_steps_count_for_fixes_under_way(before, after),
+    )
+    proved require undone_ticks
+
     real_breakdowns = tx.keeps_rule(
       "a breakdown keeps its fault, and says truly who started it, and when it started and ended",
       rules.breakdowns_are_real(before, after, tx),
