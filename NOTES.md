@@ -4,10 +4,6 @@
 The brief leaves these open. Each says what the app does today.
 
 ### These could hurt someone, so settle them before a release
-3. **How long does an undone safety step let fixes be recorded?** Until the breakdown ends, for any
-   fix and anyone, since the power has to go back on to test a fix. So the next shift can record one
-   without cutting the power again, though it's warned. An undone tick could instead do for just the
-   fixes that were in hand at the time.
 4. **May an author bring back a fix that a lead has retired?** Yes, even if it was retired as unsafe.
    They can also rename it, and post it afresh without its safety steps. Only a fault's own safety
    steps are out of their reach. A lead's retirement could be final, and new fixes could need a
@@ -41,6 +37,8 @@ The brief leaves these open. Each says what the app does today.
   on that machine. They can always confirm, and nothing is saved until they do.
 - An attempt can't be recorded until a person has ticked each of its safety steps on that
   breakdown, and ticked them afresh if it has been reopened.
+- An undone safety step counts only for the fixes that, when it was last undone, were in someone's
+  hand or already tried on that breakdown. Any other fix needs it ticked again.
 
 ### The order
 - The remaining fixes are in order of their chance of success per minute, best first.
@@ -79,8 +77,6 @@ The brief leaves these open. Each says what the app does today.
   stay in place if the failure is taken back. It never ticks a safety step.
 - If a lead makes a preparation a safety step while it's in place, a person's tick stands. One that
   came from recording a failure is taken away, and the log says so.
-- A safety step that was ticked and then undone still lets its fix be recorded, since the power has
-  to go back on to test a fix.
 - A step can't be ticked before what it needs. If that's undone later, everyone sees a warning.
 - Reopening a breakdown takes away its success and all its ticks, as if nothing had been ticked or
   undone. It's refused if the fault has had another breakdown since, or has been retired.

@@ -121,7 +121,6 @@ fn check_agrees(db: State, earlier: Attempt, worked: Bool) {
   )
 }
 
-// A step that has been undone since still counts, as the power has to go back on to test a fix.
 pub fn unticked_safety_step(db: State, breakdown_id: Text, fix_id: Text, fix: Fix) -> Preparation? {
   claim if succeeds {
     (result is none) == (every step in steps_of(db, fix) {
@@ -130,7 +129,8 @@ pub fn unticked_safety_step(db: State, breakdown_id: Text, fix_id: Text, fix: Fi
   }
 
   steps_of(db, fix).first_where(step => {
-    step.details.is_safety_step and db.ticks.get((breakdown_id, step.id))?.source != :person
+    step.details.is_safety_step
+      and not ticks.counts_for(db.ticks.get((breakdown_id, step.id)), fix_id)
   })
 }
 

@@ -101,6 +101,7 @@ test "a fix is only recorded once its safety steps are ticked, and recording nev
     plant.ann.send(Server.ticks.tick(id, plant.guard, 0))
 
     // They put everything back, in order to test the fix.
+    plant.ann.send(Server.hands.pick_up(id, plant.clear))
     plant.ann.send(Server.ticks.untick(id, plant.guard))
     plant.ann.send(Server.ticks.untick(id, plant.power))
     expect plant.ann.send(recording) is :counted and plant.in_place(id).is_empty()
@@ -133,6 +134,7 @@ test "recording a fix doesn't tick a preparation that needs the power cut, once 
     ])
     id = plant.start()
     plant.bo.send(Server.ticks.tick(id, plant.power, 0))
+    plant.bo.send(Server.hands.pick_up(id, fix))
     plant.bo.send(Server.ticks.untick(id, plant.power))
     _ = plant.bo.send(Server.attempts.record(id, fix, false))
     expect plant.in_place(id).is_empty()

@@ -4,6 +4,7 @@ import server/scenarios { wait }
 import ./attempts
 import ./breakdowns
 import ./faults
+import ./hands
 import ./main { play }
 import ./plant { set_up }
 import ./ticks
@@ -56,6 +57,7 @@ test "after a reopening, no fix is recorded until its safety steps are ticked af
     plant = set_up()
     id = plant.start()
     plant.open_up(id)
+    plant.ann.send(Server.hands.pick_up(id, plant.belt))
     if each(false, true) { plant.ann.send(Server.ticks.untick(id, plant.power)) }
     _ = plant.ann.send(Server.attempts.record(id, plant.belt, true))
     plant.ann.send(Server.corrections.reopen(id, 0))

@@ -42,8 +42,8 @@ data Progress {
   touched: Set<Prep> = Set(),
   ticked_by_hand: Set<Prep> = Set(),
   under_way: Map<Prep, List<Job>> = Map(),  // when it was last undone
-  overruled: Set<Prep> = Set(),           // The other crew has undone it, in place here or not.
-  taken_away: Map<Prep, Person> = Map(),  // It was in place, and hasn't been ticked since.
+  overruled: Set<Prep> = Set(),             // The other crew has undone it, in place here or not.
+  taken_away: Map<Prep, Person> = Map(),    // It was in place, and hasn't been ticked since.
 }
 
 // A fault, and its latest breakdown.

@@ -36,7 +36,12 @@ pub data Beside { key id: Text, title: Text }
 // A colleague ended it while the user had a fix in hand on these breakdowns, and they still have.
 pub data Interruption { by: Text, breakdown_ids: List<Text> }
 
-pub data Untried { fix: ShownFix, others_trying: List<Text> }
+pub data Untried {
+  fix: ShownFix,
+  others_trying: List<Text>,
+  to_tick: List<Text>,  // the ids of the safety steps without which it can't be recorded
+}
+
 pub data Tried { fix: ShownFix, worked: Bool, by: Text, at: Moment }
 
 export query of(user: User, db: State, now: Now, id: Text) -> Situation {
@@ -81,9 +86,12 @@ export query of(user: User, db: State, now: Now, id: Text) -> Situation {
   // Once it has ended, the line may be running, so nothing can be taken to be in place.
   ticked: Ticks = if is_open { ticks.on(db, id) } else { Map() }
   fixes = offers.best_first(db, user, breakdown.fault_id, ticked)
-  untried = fixes
-    .filter(fix => is_open and not db.attempts.has((id, fix.id)))
-    .map(fix => Untried { fix, others_trying: hands.others_trying(db, id, fix.id, user.id) })
+  untried = fixes.filter(fix => is_open and not db.attempts.has((id, fix.id))).map(fix => Untried {
+    fix,
+    others_trying: hands.others_trying(db, id, fix.id, user.id),
+    to_tick: to_tick(ticked, fix),
+  })
+
   remaining = untried.filter(it => not it.fix.is_retired)
 
   Situation {
@@ -112,6 +120,12 @@ fn interruption(db: State, end: End?, user_id: Str) -> Interruption? {
     .map(hand => hand.breakdown_id)
   if breakdown_ids.is_empty() { return none }
   Interruption { by: account.name_of(db, ending.by), breakdown_ids }
+}
+
+fn to_tick(ticked: Ticks, fix: ShownFix) -> List<Text> {
+  fix.steps
+    .filter(step => step.is_safety_step and not ticks.counts_for(ticked.get(step.id), fix.id))
+    .map(step => step.id)
 }
 
 fn tried(db: State, breakdown_id: Text, fix: ShownFix) -> Tried? {

@@ -127,6 +127,7 @@ fn undo_from(edit db: State, edit tx: Tx, breakdown_id: Text, step: Preparation,
     else Tick { is_in_place: false, by: tx.user_id, at: tx.now, revision: 0, source: :elsewhere }
   if tick.is_in_place {
     tick.undone_from = cause
+    tick.counts_for = fixes_under_way(db, breakdown_id)
     log.add(
       edit db,
       edit tx,
@@ -225,7 +226,22 @@ fn save(
 
 fn put(edit db: State, tx: Tx, key: (Text, Text), source: TickSource, is_in_place: Bool) {
   revision = (db.ticks.get(key)?.revision else 0) + 1
-  db.ticks.put(key, Tick { is_in_place, by: tx.user_id, at: tx.now, revision, source })
+  var tick = Tick { is_in_place, by: tx.user_id, at: tx.now, revision, source }
+  if source is :person and not is_in_place { tick.counts_for = fixes_under_way(db, key.0) }
+  db.ticks.put(key, tick)
+}
+
+// The fixes that are in someone's hand, or have been tried.
+fn fixes_under_way(db: State, breakdown_id: Text) -> Set<Text> {
+  tried = db.attempts.keys_in(:under(breakdown_id)).map(key => key.1)
+  Set.of(db.hands.all().under(breakdown_id).values() + tried)
+}
+
+// An undone tick still counts for some fixes, as the power has to go back on to test one.
+pub fn counts_for(latest: Tick?, fix_id: Str) -> Bool {
+  latest is some(tick)
+    and tick.source is :person
+    and (tick.is_in_place or tick.counts_for.has(fix_id))
 }
 
 pub fn on(db: State, breakdown_id: Text) -> Ticks {

@@ -11,7 +11,10 @@ import ./fix_card { FixCard, FixSheet, HowTheOrderWorks }
 
 // This stays where it is while ticks reorder the list, so a result can't land on the wrong fix.
 pub view InHand(now: Situation, held: Untried) {
-  live is_ready = held.fix.steps.all(step => not step.is_safety_step or step.was_ticked)
+  live is_ready = held.to_tick.is_empty()
+  live to_tick_again = held.fix.steps
+    .filter(step => step.was_ticked and held.to_tick.has(step.id))
+    .map(step => "“{step.name}”")
 
   var question: Question? = none
 
@@ -60,7 +63,13 @@ pub view InHand(now: Situation, held: Untried) {
         <Icon name={icons.check}/>"It worked"
       </button>
     </div>
-    if not @is_ready { <small class="muted">"Tick the safety steps first."</small> }
+    if not @to_tick_again.is_empty() {
+      <p class="alert warning">
+        "Tick {locale.list(@to_tick_again)} again before you record this fix."
+      </p>
+    } else if not @is_ready {
+      <small class="muted">"Tick the safety steps first."</small>
+    }
   </section>
   <EndAnyway question={edit @question}/>
 }
