@@ -1,5 +1,6 @@
 import test_tabs { css }
-import server/scenarios { anonymous }
+import server/scenarios { anonymous, becomes_true }
+import ./attempts
 import ./faults { FaultDetails }
 import ./main { play }
 import ./plant { Plant, post, set_up }
@@ -91,6 +92,32 @@ test "a fix can't name a preparation twice" {
   })
 }
 
+test "only a lead can restore or edit a retired fix, whoever retired it" {
+  play(() => {
+    plant = set_up()
+    id = plant.start()
+    plant.open_up(id)
+    _ = plant.ann.send(Server.attempts.record(id, plant.belt, false))
+    each(plant.lee, plant.ann).send(Server.fixes.set_retired(plant.belt, true))
+
+    saved = FixDetails { ..belt, preparations: [plant.guard] }
+    rename = Server.fixes.update(plant.belt, Edit.of(saved, FixDetails { ..saved, title: "Old" }))
+    restore = Server.fixes.set_retired(plant.belt, false)
+    refusal = "Only a lead can restore or edit a retired fix."
+    expect plant.ann.send(restore) fails e and e.message == refusal
+    expect plant.ann.send(rename) fails e and e.message == refusal
+    expect post(plant.ann, plant.jam, "Tighten belt", 3, []) fails e
+      and e.message.contains("already has")
+
+    // Retiring it again changes nothing, so that isn't refused.
+    plant.ann.send(Server.fixes.set_retired(plant.belt, true))
+    _ = plant.lee.send(Server.fixes.update(plant.belt, Edit.of(saved, saved)))
+    plant.lee.send(restore)
+    expect ranked(plant).size == 4 and plant.record(plant.belt) == (0, 1)
+    expect plant.ann.send(rename).title == "Old"
+  })
+}
+
 // ## Through the page
 
 test "a fault's screen has each fix after its steps, with its figures" with test_tabs {
@@ -109,7 +136,7 @@ test "a fault's screen has each fix after its steps, with its figures" with test
   })
 }
 
-test "a technician posts a fix, edits it, retires it and restores it" with test_tabs {
+test "a technician posts a fix, edits it and retires it, and a lead restores it" with test_tabs {
   play(() => {
     plant = set_up()
     tab = plant.bo.open_tab("/faults/{plant.jam}")
@@ -132,10 +159,21 @@ test "a technician posts a fix, edits it, retires it and restores it" with test_
 
     tab.click("Change Reseat plug")
     tab.click("Retire")
+    expect tab.has_text(css("dialog"), "Only a lead can bring it back.")
+    tab.click("Cancel")
+    expect tab.count(css(".place")) == 5
+    tab.click("Change Reseat plug")
+    tab.click("Retire")
+    tab.click("Retire it")
     expect tab.count(css(".place")) == 4
     tab.click("1 retired fix")
-    tab.click("Change Reseat plug")
-    tab.click("Restore")
+    expect tab.is_visible("Reseat plug") and not tab.is_visible("Change Reseat plug")
+
+    lee = plant.lee.open_tab("/faults/{plant.jam}")
+    lee.click("1 retired fix")
+    lee.click("Change Reseat plug")
+    lee.click("Restore")
+    expect becomes_true(5s, () => tab.is_visible("Change Reseat plug"))
     expect tab.count(css(".place")) == 5
   })
 }
