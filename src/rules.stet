@@ -68,6 +68,10 @@ pub fn fixes_are_own(before: State, after: State, tx: Tx) -> Bool {
   })
 }
 
+pub fn retired_fixes_stay(before: State, after: State, tx: Tx) -> Bool {
+  roles.is_lead(tx.role) or after.fixes.all_old_rows(before.fixes, fix => not fix.is_retired)
+}
+
 pub fn safety_steps_stay(before: State, after: State, tx: Tx) -> Bool {
   roles.is_lead(tx.role) or after.fixes.all_changes(before.fixes, (_, old_fix, new_fix) => {
     (some(was), some(fix)) = (old_fix, new_fix) else return true

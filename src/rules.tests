@@ -97,6 +97,15 @@ test "a fix stays its author's and its fault's, and only they or a lead can chan
   expect broken_by("ann", db => db.fixes.remove("tighten")).contains("never deleted")
 }
 
+test "only a lead changes a retired fix" {
+  var before = plant()
+  before.fixes.put("wipe", Fix { ..quick_fix, is_retired: true })
+  changed = each(quick_fix, Fix { ..anns_fix, is_retired: true })
+  expect broken_from(before, "lee", :lead, db => db.fixes.put("wipe", changed)) == ""
+  expect broken_from(before, "ann", :technician, db => db.fixes.put("wipe", changed))
+    .contains("a retired fix")
+}
+
 test "only a lead can take a safety step off a fix, even one that it has indirectly" {
   expect broken_by("ann", db => set_steps(edit db, ["guard"])) == ""
   expect broken_by("ann", db => set_steps(edit db, ["power", "ladder"])).contains("safety step")

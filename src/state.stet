@@ -98,6 +98,10 @@ pub State is saved_state.Stored {
     )
     proved require own_fixes
 
+    retirement_stands =
+      tx.keeps_rule("only a lead changes a retired fix", rules.retired_fixes_stay(before, after, tx))
+    proved require retirement_stands
+
     steps_stay = tx.keeps_rule(
       "only a lead can take a safety step off a fix",
       rules.safety_steps_stay(before, after, tx),
