@@ -1,13 +1,7 @@
 # Notes
 
 ## Open questions
-The brief leaves these open. Each says what the app does today.
-
-### These could hurt someone, so settle them before a release
-4. **May an author bring back a fix that a lead has retired?** Yes, even if it was retired as unsafe.
-   They can also rename it, and post it afresh without its safety steps. Only a fault's own safety
-   steps are out of their reach. A lead's retirement could be final, and new fixes could need a
-   lead's approval.
+None.
 
 ## Rules that must always hold
 ### Who may do what
@@ -18,6 +12,7 @@ The brief leaves these open. Each says what the app does today.
   That includes correcting a colleague's result, which the log shows.
 - A **lead** also lists the faults and the preparations, changes or retires anyone's fix, and
   invites technicians.
+- Only a lead changes a retired fix, whoever retired it.
 - An **admin** also gives out roles.
 - Nobody posts a fix, ticks a step, records an attempt or writes in a log in someone else's name.
 
@@ -88,6 +83,8 @@ The brief leaves these open. Each says what the app does today.
   and can still record it.
 - A fix stays in someone's hand until they put it down or pick up another. So they're shown as on it
   again if its result is taken back, or the breakdown is reopened.
+- A technician who retires their own fix is told first that only a lead can bring it back. A
+  retired fix keeps its name from being used again.
 - A retired preparation stays on the fixes and faults that have it.
 - If a fault's safety step is made an ordinary preparation, it still goes before each fix, but no
   longer needs a tick.

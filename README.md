@@ -4,6 +4,8 @@ A troubleshooting board for a factory. A lead lists the known faults and the pre
 
 The board shows what people have told it. It doesn't replace a lockout procedure. A screen that loses its connection can be 30 seconds behind before it says so.
 
+New fixes need no approval. Only a lead can bring back a retired fix, but anyone can post a similar one under another name, with whichever steps they choose. So steps that always apply belong on the fault.
+
 ## Starting it
 
     ADMIN_EMAIL=you@example.com ADMIN_PASSWORD=a-long-password stet run --watch

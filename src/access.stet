@@ -38,13 +38,19 @@ pub fn fix_for(db: State, stoppage: Breakdown, id: Str) -> Fix {
 
 // The page asks this too, so it offers only what the server would allow.
 pub fn may_change_fix(user_id: Str, rank: Int, saved: Fix) -> Bool {
-  saved.author_id == user_id or roles.is_lead(rank)
+  roles.is_lead(rank) or (saved.author_id == user_id and not saved.is_retired)
 }
 
-pub fn fix_to_change(db: State, tx: Tx, id: Str) -> Fix {
+// An author may retire a fix that has just been retired, since that changes nothing.
+pub fn fix_to_change(db: State, tx: Tx, id: Str, is_retiring: Bool = false) -> Fix {
   saved = fix(db, id)
-  if not may_change_fix(tx.user_id, tx.role, saved) {
+  if may_change_fix(tx.user_id, tx.role, saved) { return saved }
+  if saved.author_id != tx.user_id {
     fail calls.forbidden("Only its author or a lead can change a fix.")
+  }
+
+  if not is_retiring {
+    fail calls.forbidden("Only a lead can restore or edit a retired fix.")
   }
 
   saved

@@ -62,7 +62,7 @@ export mutation update(
 }
 
 export mutation set_retired(edit db: State, edit tx: Tx, id: Text, is_retired: Bool) {
-  saved = access.fix_to_change(db, tx, id)
+  saved = access.fix_to_change(db, tx, id, is_retiring: is_retired)
   db.fixes.put(id, Fix { ..saved, is_retired })
 }
 

@@ -114,7 +114,8 @@ pub fn Model.apply(edit self, who: Person, move: Move) -> Bool {
     :post(job, _) if @line.fixes.has(job) => return false
     :post(job, plan) => @line.fixes[job] = PostedFix { author: who, plan }
     :edit_fix(job, _) | :retire_fix(job, _) if not @may_change(who, job) => return false
-    :edit_fix(job, _) | :retire_fix(job, false) if who != :lee and @fix(job).is_retired => return false
+    :edit_fix(job, _) | :retire_fix(job, false) if who != :lee and @fix(job).is_retired =>
+      return false
     :edit_fix(job, plan) => {
       kept = @with_needs(plan.preps)
       lost = @with_needs(@fix(job).plan.preps).filter(it => not kept.has(it))

@@ -98,8 +98,10 @@ pub State is saved_state.Stored {
     )
     proved require own_fixes
 
-    retirement_stands =
-      tx.keeps_rule("only a lead changes a retired fix", rules.retired_fixes_stay(before, after, tx))
+    retirement_stands = tx.keeps_rule(
+      "only a lead changes a retired fix",
+      rules.retired_fixes_stay(before, after, tx),
+    )
     proved require retirement_stands
 
     steps_stay = tx.keeps_rule(

@@ -1,6 +1,7 @@
 // One fault, between breakdowns.
 import icons { Icon }
 import router
+import widgets/dialog
 import widgets/menus
 import ../../src/account
 import ../../src/breakdowns
@@ -57,13 +58,13 @@ view FaultScreen(id: Text) at "/faults/{id}" in Shell {
       "This fault has been retired, so it takes no new fixes or breakdowns."
     </p>
   }
-  <Fixes fault={@fault} posted={@posted} listed={@listed}/>
+  <Fixes fault={@fault} posted={@posted} listed={@listed} is_lead={@is_lead}/>
   if @is_editing {
     <FaultEditor saved={@fault} listed={@listed} on.close={@is_editing = false}/>
   }
 }
 
-view Fixes(fault: ListedFault, posted: FaultFixes, listed: [ListedPreparation]) {
+view Fixes(fault: ListedFault, posted: FaultFixes, listed: [ListedPreparation], is_lead: Bool) {
   var is_posting = false
   var editing_id: Text? = none
 
@@ -81,7 +82,7 @@ view Fixes(fault: ListedFault, posted: FaultFixes, listed: [ListedPreparation]) 
       <ol class="fixes">
         for i, fix in posted.ranked {
           <FixCard fix={fix} place={i + 1}>
-            <FixMenu fix={fix} on.edit={@editing_id = fix.id}/>
+            <FixMenu fix={fix} is_lead={is_lead} on.edit={@editing_id = fix.id}/>
           </FixCard>
         }
       </ol>
@@ -92,7 +93,9 @@ view Fixes(fault: ListedFault, posted: FaultFixes, listed: [ListedPreparation]) 
         <summary>{posted.retired.size.with_noun("retired fix", "retired fixes")}</summary>
         <ul class="fixes">
           for fix in posted.retired {
-            <FixCard fix={fix}><FixMenu fix={fix} on.edit={@editing_id = fix.id}/></FixCard>
+            <FixCard fix={fix}>
+              <FixMenu fix={fix} is_lead={is_lead} on.edit={@editing_id = fix.id}/>
+            </FixCard>
           }
         </ul>
       </details>
@@ -106,13 +109,22 @@ view Fixes(fault: ListedFault, posted: FaultFixes, listed: [ListedPreparation]) 
   }
 }
 
-view FixMenu(fix: ShownFix, on.edit) {
+view FixMenu(fix: ShownFix, is_lead: Bool, on.edit) {
+  action set_retired(is_retired: Bool) {
+    skip if running
+
+    detail = "Only a lead can bring it back."
+    if is_lead or await dialog.confirm("Retire this fix?", detail, accept: "Retire it") {
+      await Server.fixes.set_retired(fix.id, is_retired)
+    }
+  }
+
   <div class="fix-menu">
     if fix.may_change {
       <menus.Menu class="ghost icon" aria-label="Change {fix.details.title}">
         view label() { <Icon name={icons.ellipsis_vertical}/> }
         <menus.MenuItem on.click={on.edit()}>"Edit"</menus.MenuItem>
-        <menus.MenuItem on.click={Server.fixes.set_retired(fix.id, not fix.is_retired)}>
+        <menus.MenuItem on.click={set_retired(not fix.is_retired)}>
           if fix.is_retired { "Restore" } else { "Retire" }
         </menus.MenuItem>
       </menus.Menu>
