@@ -38,7 +38,7 @@ export mutation record(
   // The board never comes to say that the power is cut just because a fix was recorded.
   claim every step in db.preparations {
     if step.details.is_safety_step {
-      db.ticks.row((breakdown_id, step.id)) == (old db).ticks.row((breakdown_id, step.id))
+      identical(db.ticks.row((breakdown_id, step.id)), (old db).ticks.row((breakdown_id, step.id)))
     }
   }
 
@@ -65,6 +65,32 @@ export mutation record(
   // No other call ends the breakdown.
   claim if not (worked and is_informed) { identical(db.breakdowns, (old db).breakdowns) }
 
+  // The saved data's rules are too slow to prove without these limits on what changes.
+  claim tx.user_id == (old tx).user_id
+  claim db.breakdowns.differs_only_at((old db).breakdowns, breakdown_id)
+  claim identical(db, State {
+    ..old db,
+    ticks: db.ticks,
+    log: db.log,
+    breakdowns: db.breakdowns,
+    attempts: db.attempts,
+  })
+
+  claim every other: Text {
+    promises.machine_of(db, other) == promises.machine_of(old db, other)
+  }
+
+  // A success is an ending like any other, and nothing else undoes a step.
+  claim if succeeds and worked and result is :counted {
+    promises.is_going_on(old db, breakdown_id)
+      and endings.has_ended(old db, db, tx, breakdown_id, fix_id)
+  } else {
+    identical(db.breakdowns, (old db).breakdowns) and every key: (Text, Text) {
+      identical(db.ticks.row(key), (old db).ticks.row(key))
+        or db.ticks.row(key)?.is_in_place == true
+    }
+  }
+
   // A result that was sent before a correction isn't counted after it.
   claim if (old db).breakdowns.row(breakdown_id)?.corrections != corrections_seen {
     identical(db.attempts, (old db).attempts)
@@ -86,15 +112,15 @@ export mutation record(
     fail calls.invalid("Tick the safety step “{step.details.name}” before you record this fix.")
   }
 
-  db.attempts.insert((breakdown_id, fix_id), Attempt { worked, by: tx.user_id, at: tx.now })
   if worked {
-    endings.end(edit db, edit tx, breakdown_id, breakdown, :fixed, shown)
+    endings.end(edit db, edit tx, breakdown_id, breakdown, :fixed, fix_id, shown)
     log.add(edit db, edit tx, breakdown_id, :worked(fix.details.title))
   } else {
     ticks.tick_ordinary_steps(edit db, edit tx, breakdown_id, steps_of(db, fix))
     log.add(edit db, edit tx, breakdown_id, :failed(fix.details.title))
   }
 
+  db.attempts.insert((breakdown_id, fix_id), Attempt { worked, by: tx.user_id, at: tx.now })
   :counted
 }
 

@@ -81,6 +81,6 @@ export mutation close(
   breakdown = access.open_breakdown(db, id)
   corrections.check_none_since(breakdown, corrections_seen)
   outcome: Outcome = if is_false_alarm { :false_alarm } else { :fixed_another_way }
-  endings.end(edit db, edit tx, id, breakdown, outcome, shown)
+  endings.end(edit db, edit tx, id, breakdown, outcome, none, shown)
   log.add(edit db, edit tx, id, if is_false_alarm { :false_alarm } else { :fixed_another_way })
 }

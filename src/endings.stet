@@ -21,16 +21,24 @@ pub data Colleague { key hand: Hand, name: Text, fault: Text, fix: ShownFix }
 
 // Those whom the user has to be shown before ending this breakdown. The page doesn't refresh this,
 // so it shows no step as in place.
-export query colleagues(
-  user: User,
-  db: State,
-  id: Text,
-  fix_that_worked: Text?,
-) -> List<Colleague> {
+export query colleagues(user: User, db: State, id: Text, recorded: Text?) -> List<Colleague> {
+  claim if succeeds {
+    every hand: Hand {
+      result.map(it => it.hand).has(hand) == promises.is_at_work(db, id, user.id, recorded, hand)
+    }
+  }
+
+  claim if succeeds {
+    every it in result {
+      it.fix.id == it.hand.fix_id and promises.shows_fix(db, it.fix)
+    }
+  }
+
   _ = access.open_breakdown(db, id)
-  held = at_work(db, id, user.id).filter(hand => hand.fix_id != fix_that_worked)
+  held = at_work(db, id, user.id, recorded)
   fault_ids = Set.of(held.map(hand => access.fix(db, hand.fix_id).fault_id))
   fixes = fault_ids.keys().flat_map(fault_id => offers.best_first(db, user, fault_id, Map()))
+  prove every it in fixes { promises.shows_fix(db, it) }
   held.map(hand => Colleague {
     hand,
     name: account.name_of(db, hand.user_id),
@@ -40,16 +48,34 @@ export query colleagues(
   })
 }
 
-// `shown` is what the caller has been shown, and has confirmed.
+// `recorded` is the fix that worked, if one did, and `shown` is what the caller has confirmed.
 pub fn end(
   edit db: State,
   edit tx: Tx,
   id: Text,
   breakdown: Breakdown,
   outcome: Outcome,
+  recorded: Text?,
   shown: [Hand],
 ) {
-  interrupted = at_work(db, id, tx.user_id)
+  proved require db.breakdowns.row(id) == breakdown
+  claim succeeds == promises.has_been_shown(old db, id, tx.user_id, recorded, shown)
+  claim if fails { identical(db, old db) }
+  claim identical(db, State { ..old db, ticks: db.ticks, log: db.log, breakdowns: db.breakdowns })
+  claim db.breakdowns.differs_only_at((old db).breakdowns, id)
+  claim log.has_only_grown(old db, db, tx)
+  claim every other: Text {
+    promises.machine_of(db, other) == promises.machine_of(old db, other)
+  }
+
+  claim if succeeds {
+    db.breakdowns.row(id) is some(row)
+      and identical(row, Breakdown { ..breakdown, end: row.end })
+      and row.end?.outcome == outcome
+      and has_ended(old db, db, tx, id, recorded)
+  }
+
+  interrupted = at_work(db, id, tx.user_id, recorded)
   if interrupted.first_where(hand => not shown.has(hand)) is some(hand) {
     name = account.name_of(db, hand.user_id)
     fail calls.invalid("{name} has a fix in hand on this machine.").with_code(refusals.ask_first)
@@ -64,9 +90,36 @@ pub fn end(
   db.breakdowns.put(id, Breakdown { ..breakdown, end: ending })
 }
 
-// The untried fixes that the user's colleagues have in hand, here and elsewhere on the machine.
-fn at_work(db: State, id: Text, user_id: Text) -> List<Hand> {
-  ([copy id] + machines.others_open(db, id))
-    .flat_map(open_id => hands.untried(db, open_id))
-    .filter(hand => hand.user_id != user_id)
+// The caller has ended it, and just their colleagues at work are warned. Every safety step on the
+// machine's other open breakdowns is undone, and no other tick has changed.
+pub spec fn has_ended(before: State, after: State, tx: Tx, id: Text, recorded: Text?) -> Bool {
+  after.breakdowns.row(id)?.end is some(it)
+    and it.at == tx.now
+    and it.by == tx.user_id
+    and every hand: Hand {
+      it.interrupted.has(hand) == promises.is_at_work(before, id, tx.user_id, recorded, hand)
+    }
+    and every key: (Text, Text) {
+      if promises.is_beside(before, id, key.0)
+          and before.preparations.any(step => step.id == key.1 and step.details.is_safety_step) {
+        ticks.is_undone(before, tx, key, after.ticks.row(key))
+      } else {
+        identical(after.ticks.row(key), before.ticks.row(key))
+      }
+    }
+}
+
+fn at_work(db: State, id: Text, user_id: Text, recorded: Text?) -> List<Hand> {
+  claim every hand: Hand {
+    result.has(hand) == promises.is_at_work(db, id, user_id, recorded, hand)
+  }
+
+  here = hands.untried(db, id).filter(hand => hand.fix_id != recorded)
+  others = machines.others_open(db, id)
+  beside = others.flat_map(other_id => hands.untried(db, other_id))
+  prove every hand: Hand {
+    beside.has(hand) == (others.has(hand.breakdown_id) and promises.is_untried(db, hand))
+  }
+
+  (here + beside).filter(hand => hand.user_id != user_id)
 }

@@ -3,6 +3,7 @@ import calls
 import server/backend { Tx }
 import ./access
 import ./account
+import ./promises
 import ./rows { Hand }
 import ./state { State }
 
@@ -30,6 +31,10 @@ pub fn others_trying(db: State, breakdown_id: Str, fix_id: Str, user_id: Str) ->
 // A fix stays in hand after it's tried, in case that's taken back, but nobody is then at work on
 // it.
 pub fn untried(db: State, breakdown_id: Text) -> List<Hand> {
+  claim every hand: Hand {
+    result.has(hand) == (hand.breakdown_id == breakdown_id and promises.is_untried(db, hand))
+  }
+
   db.hands.all()
     .under(breakdown_id)
     .to_list()

@@ -14,6 +14,16 @@ pub fn add(edit db: State, edit tx: Tx, breakdown_id: Str, take event: Event) {
   db.log.insert((breakdown_id, tx.new_id()), LogEntry { at: tx.now, by: tx.user_id, event })
 }
 
+pub spec fn has_only_grown(before: State, after: State, tx: Tx) -> Bool {
+  every key: (Text, Text) {
+    identical(after.log.row(key), before.log.row(key))
+      or (before.log.row(key) is none
+        and after.log.row(key) is some(it)
+        and it.by == tx.user_id
+        and it.at == tx.now)
+  }
+}
+
 // A note may also be added afterward, as when the cause is found.
 export mutation add_note(edit db: State, edit tx: Tx, breakdown_id: Text, note: Note) {
   _ = access.breakdown(db, breakdown_id)

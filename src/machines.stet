@@ -4,15 +4,20 @@ import ./promises
 import ./rows { FaultDetails }
 import ./state { State }
 
-// The other breakdowns that are going on on this one's machine.
+// The other breakdowns of this one's machine that are going on.
 pub fn others_open(db: State, breakdown_id: Text) -> List<Text> {
   claim every id: Text { result.has(id) == promises.is_beside(db, breakdown_id, id) }
 
-  machine = names.key(fault_of(db, breakdown_id).machine)
-  db.breakdowns
-    .all_by(it => it.open)
-    .keys()
-    .filter(id => id != breakdown_id and names.key(fault_of(db, id).machine) == machine)
+  machine = machine_of(db, breakdown_id)
+  open = db.breakdowns.all_by(it => it.open).keys()
+  prove every id: Text { open.has(id) == promises.is_going_on(db, id) }
+  open.filter(id => id != breakdown_id and machine_of(db, id) == machine)
+}
+
+fn machine_of(db: State, breakdown_id: Text) -> Text {
+  claim promises.machine_of(db, breakdown_id) == result
+
+  names.key(fault_of(db, breakdown_id).machine)
 }
 
 pub fn fault_of(db: State, breakdown_id: Text) -> FaultDetails {

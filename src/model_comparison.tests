@@ -178,9 +178,9 @@ fn Trial.check_screens(self) {
   seen = @look()
   expect seen.remaining.map(it => fix_text(it.fix)) == @model.remaining()
   expect seen.tried.map(it => "{it.worked}: {fix_text(it.fix)}") == @model.already_tried()
-  for it in seen.remaining {
-    job = Job.from_name(it.fix.details.title) else panic("not a job")
-    expect it.to_tick == ids_of(@preps, @model.steps_to_tick(job))
+  if seen.in_hand is some(held) {
+    job = Job.from_name(held.fix.details.title) else panic("not a job")
+    expect seen.to_tick == ids_of(@preps, @model.steps_to_tick(job))
   }
 
   expect seen.steps.map(step_text) == @model.checklist()

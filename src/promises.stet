@@ -111,6 +111,15 @@ pub spec fn is_in_place(db: State, breakdown_id: Text, listed: Preparation) -> B
     and (tick.source is :person or not listed.details.is_safety_step)
 }
 
+// These are just the fixes that are in someone's hand on the breakdown, or have been tried there.
+pub spec fn are_under_way(db: State, breakdown_id: Text, fix_ids: Set<Text>) -> Bool {
+  every fix_id: Text {
+    fix_ids.has(fix_id)
+      == (db.attempts.row((breakdown_id, fix_id)) is not none
+        or any key: (Text, Text) { key.0 == breakdown_id and db.hands.row(key) == fix_id })
+  }
+}
+
 // A person has ticked it, and it's either still in place or was undone with this fix under way.
 pub spec fn is_ticked_for(db: State, breakdown_id: Text, step_id: Text, fix_id: Text) -> Bool {
   db.ticks.row((breakdown_id, step_id)) is some(tick)
@@ -133,15 +142,29 @@ pub spec fn is_beside(db: State, breakdown_id: Text, other_id: Text) -> Bool {
     and machine_of(db, other_id) == machine_of(db, breakdown_id)
 }
 
-// Someone has an untried fix in hand, on this breakdown or on one beside it.
-pub spec fn is_at_work(db: State, breakdown_id: Text, hand: Hand) -> Bool {
-  (hand.breakdown_id == breakdown_id or is_beside(db, breakdown_id, hand.breakdown_id))
-    and db.hands.row((hand.breakdown_id, hand.user_id)) == hand.fix_id
+pub spec fn is_untried(db: State, hand: Hand) -> Bool {
+  db.hands.row((hand.breakdown_id, hand.user_id)) == hand.fix_id
     and db.attempts.row((hand.breakdown_id, hand.fix_id)) is none
 }
 
-// `shown` has each of the user's colleagues who is at work, with their fix, unless that's the one
-// that's being recorded here.
+// One of the user's colleagues has this untried fix in hand, on this breakdown or on one beside it.
+// The fix that's being recorded here doesn't count.
+pub spec fn is_at_work(
+  db: State,
+  breakdown_id: Text,
+  user_id: Text,
+  recorded: Text?,
+  hand: Hand,
+) -> Bool {
+  hand.user_id != user_id
+    and is_untried(db, hand)
+    and if hand.breakdown_id == breakdown_id {
+      hand.fix_id != recorded
+    } else {
+      is_beside(db, breakdown_id, hand.breakdown_id)
+    }
+}
+
 pub spec fn has_been_shown(
   db: State,
   breakdown_id: Text,
@@ -150,17 +173,20 @@ pub spec fn has_been_shown(
   shown: [Hand],
 ) -> Bool {
   every hand: Hand {
-    is_recorded = hand.breakdown_id == breakdown_id and hand.fix_id == recorded
-    if is_at_work(db, breakdown_id, hand) and hand.user_id != user_id and not is_recorded {
-      shown.has(hand)
-    }
+    if is_at_work(db, breakdown_id, user_id, recorded, hand) { shown.has(hand) }
   }
 }
 
-spec fn machine_of(db: State, breakdown_id: Text) -> Text? {
+pub spec fn machine_of(db: State, breakdown_id: Text) -> Text? {
   breakdown = try db.breakdowns.row(breakdown_id)
   fault = try db.faults.row(breakdown.fault_id)
-  names.key(fault.details.machine)
+  name_key(fault.details.machine)
+}
+
+// This has an answer for every name, so that a proof needn't show that `names.key` returns.
+spec fn name_key(name: Text) -> Text {
+  opaque
+  if names.key(name) returns _ { names.key(name) } else { name }
 }
 
 // ## The order

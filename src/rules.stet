@@ -3,7 +3,9 @@
 import server/saved_state { Tx }
 import ./attempts
 import ./checklist
+import ./hands
 import ./names
+import ./promises
 import ./roles
 import ./rows { Hand }
 import ./state { State }
@@ -118,19 +120,15 @@ pub fn undoing_reaches_the_machine(before: State, after: State) -> Bool {
 
     (was.source is :attempt
         and after.preparations.any(it => it.id == step_id and it.details.is_safety_step))
-      or open_on_its_machine(after, id).all(other => is_newly_undone(before, after, other, step_id))
+      or is_undone_on_machine(before, after, id, step_id)
   })
 }
 
 pub fn ending_undoes_safety_steps(before: State, after: State) -> Bool {
   after.breakdowns.all_changes(before.breakdowns, (id, old_row, new_row) => {
-    old_row?.end is not none
-      or new_row?.end is none
-      or open_on_its_machine(after, id).all(other => {
-        after.preparations.all(step => {
-          not step.details.is_safety_step or is_newly_undone(before, after, other, step.id)
-        })
-      })
+    old_row?.end is not none or new_row?.end is none or after.preparations.all(step => {
+      not step.details.is_safety_step or is_undone_on_machine(before, after, id, step.id)
+    })
   })
 }
 
@@ -138,14 +136,43 @@ pub fn ending_undoes_safety_steps(before: State, after: State) -> Bool {
 pub fn ending_accounts_for_colleagues(before: State, after: State, tx: Tx) -> Bool {
   after.breakdowns.all_changes(before.breakdowns, (id, old_row, new_row) => {
     (none, some(end)) = (old_row?.end, new_row?.end) else return true
-    end.by == tx.user_id and open_on_its_machine(before, id).all(open_id => {
-      before.hands.all().under(open_id).to_list().all((((_, user_id), fix_id)) => {
-        user_id == tx.user_id
-          or after.attempts.has((open_id, fix_id))
-          or end.interrupted.has(Hand { breakdown_id: open_id, user_id, fix_id })
-      })
-    })
+    end.by == tx.user_id and leaves_nobody_out(before, after, id, tx.user_id, end.interrupted)
   })
+}
+
+fn leaves_nobody_out(before: State, after: State, id: Text, user_id: Text, listed: [Hand]) -> Bool {
+  claim result == every hand: Hand {
+    if promises.is_going_on(before, hand.breakdown_id)
+        and promises.machine_of(before, hand.breakdown_id) == promises.machine_of(before, id)
+        and promises.is_untried(before, hand) {
+      hand.user_id == user_id
+        or after.attempts.row((hand.breakdown_id, hand.fix_id)) is not none
+        or listed.has(hand)
+    }
+  }
+
+  open = open_on_its_machine(before, id)
+  held = open.flat_map(open_id => hands.untried(before, open_id))
+  prove every hand: Hand {
+    held.has(hand) == (open.has(hand.breakdown_id) and promises.is_untried(before, hand))
+  }
+
+  held.all(hand => {
+    hand.user_id == user_id
+      or after.attempts.has((hand.breakdown_id, hand.fix_id))
+      or listed.has(hand)
+  })
+}
+
+fn is_undone_on_machine(before: State, after: State, id: Text, step_id: Text) -> Bool {
+  claim result == every other: Text {
+    if promises.is_going_on(after, other)
+        and promises.machine_of(after, other) == promises.machine_of(after, id) {
+      is_newly_undone(before, after, other, step_id)
+    }
+  }
+
+  open_on_its_machine(after, id).all(other => is_newly_undone(before, after, other, step_id))
 }
 
 // The new revision stops a tick that's still on its way.
@@ -157,11 +184,21 @@ fn is_newly_undone(before: State, after: State, breakdown_id: Text, step_id: Tex
 
 // This includes the breakdown itself, if it's open.
 fn open_on_its_machine(db: State, breakdown_id: Text) -> List<Text> {
+  claim every id: Text {
+    result.has(id)
+      == (promises.is_going_on(db, id)
+        and promises.machine_of(db, id) == promises.machine_of(db, breakdown_id))
+  }
+
   machine = machine_of(db, breakdown_id)
-  db.breakdowns.all_by(it => it.open).keys().filter(id => machine_of(db, id) == machine)
+  open = db.breakdowns.all_by(it => it.open).keys()
+  prove every id: Text { open.has(id) == promises.is_going_on(db, id) }
+  open.filter(id => machine_of(db, id) == machine)
 }
 
 fn machine_of(db: State, breakdown_id: Text) -> Text? {
+  claim result == promises.machine_of(db, breakdown_id)
+
   breakdown = try db.breakdowns.get(breakdown_id)
   fault = try db.faults.get(breakdown.fault_id)
   names.key(fault.details.machine)
@@ -194,11 +231,17 @@ pub fn undone_steps_count_for_fixes_under_way(before: State, after: State) -> Bo
     (some(was), some(tick)) = (old_tick, new_tick) else return true
     if tick.is_in_place or tick.source is not :person { return true }
     if not was.is_in_place { return tick.counts_for == was.counts_for }
-    held = after.hands.all().under(id).values()
-    tick.counts_for.all(fix_id => held.has(fix_id) or after.attempts.has((id, fix_id)))
-      and held.all(fix_id => tick.counts_for.has(fix_id))
-      and after.attempts.keys_in(:under(id)).all(key => tick.counts_for.has(key.1))
+    are_under_way(after, id, tick.counts_for)
   })
+}
+
+fn are_under_way(db: State, breakdown_id: Text, fix_ids: Set<Text>) -> Bool {
+  claim result == promises.are_under_way(db, breakdown_id, fix_ids)
+
+  held = db.hands.keys_in(:under(breakdown_id)).filter_map(key => db.hands.get(key))
+  fix_ids.all(fix_id => held.has(fix_id) or db.attempts.has((breakdown_id, fix_id)))
+    and held.all(fix_id => fix_ids.has(fix_id))
+    and db.attempts.keys_in(:under(breakdown_id)).all(key => fix_ids.has(key.1))
 }
 
 // Otherwise its attempts could move to another fault, or its hour to reopen could be stretched.

@@ -25,6 +25,7 @@ pub data Situation {
   steps: List<Step>,
   warnings: List<Text>,
   interruption: Interruption?,
+  to_tick: List<Text>,  // the ids of the safety steps that the fix in hand is waiting for
   in_hand: Untried?,  // This is the user's own. It's also among the remaining, unless it's retired.
   remaining: List<Untried>,  // best first
   tried: List<Tried>,  // oldest first
@@ -36,12 +37,7 @@ pub data Beside { key id: Text, title: Text }
 // A colleague ended it while the user had a fix in hand on these breakdowns, and they still have.
 pub data Interruption { by: Text, breakdown_ids: List<Text> }
 
-pub data Untried {
-  fix: ShownFix,
-  others_trying: List<Text>,
-  to_tick: List<Text>,  // the ids of the safety steps without which it can't be recorded
-}
-
+pub data Untried { fix: ShownFix, others_trying: List<Text> }
 pub data Tried { fix: ShownFix, worked: Bool, by: Text, at: Moment }
 
 export query of(user: User, db: State, now: Now, id: Text) -> Situation {
@@ -80,19 +76,23 @@ export query of(user: User, db: State, now: Now, id: Text) -> Situation {
     }
   }
 
+  claim if succeeds {
+    every other: Text {
+      result.beside.any(it => it.id == other) == promises.is_beside(db, id, other)
+    }
+  }
+
   breakdown = access.breakdown(db, id)
   is_open = breakdown.end is none
 
   // Once it has ended, the line may be running, so nothing can be taken to be in place.
   ticked: Ticks = if is_open { ticks.on(db, id) } else { Map() }
   fixes = offers.best_first(db, user, breakdown.fault_id, ticked)
-  untried = fixes.filter(fix => is_open and not db.attempts.has((id, fix.id))).map(fix => Untried {
-    fix,
-    others_trying: hands.others_trying(db, id, fix.id, user.id),
-    to_tick: to_tick(ticked, fix),
-  })
-
+  untried = fixes
+    .filter(fix => is_open and not db.attempts.has((id, fix.id)))
+    .map(fix => Untried { fix, others_trying: hands.others_trying(db, id, fix.id, user.id) })
   remaining = untried.filter(it => not it.fix.is_retired)
+  in_hand = copy untried.first_where(it => it.fix.id == db.hands.get((id, user.id)))
 
   Situation {
     id,
@@ -106,7 +106,8 @@ export query of(user: User, db: State, now: Now, id: Text) -> Situation {
     steps: if is_open { steps_that_matter(db, id, ticked, fixes) } else { [] },
     warnings: ticks.warnings(db, ticked),
     interruption: interruption(db, breakdown.end, user.id),
-    in_hand: untried.first_where(it => it.fix.id == db.hands.get((id, user.id))),
+    to_tick: to_tick(ticked, in_hand),
+    in_hand,
     remaining,
     tried: fixes.filter_map(fix => tried(db, id, fix)).sorted_by(it => it.at),
     log: log.lines(db, id),
@@ -122,7 +123,8 @@ fn interruption(db: State, end: End?, user_id: Str) -> Interruption? {
   Interruption { by: account.name_of(db, ending.by), breakdown_ids }
 }
 
-fn to_tick(ticked: Ticks, fix: ShownFix) -> List<Text> {
+fn to_tick(ticked: Ticks, in_hand: Untried?) -> List<Text> {
+  fix = in_hand?.fix else return []
   fix.steps
     .filter(step => step.is_safety_step and not ticks.counts_for(ticked.get(step.id), fix.id))
     .map(step => step.id)

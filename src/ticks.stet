@@ -114,14 +114,67 @@ pub fn undo_on_others(
   steps: [Preparation],
   is_ending: Bool,
 ) {
-  cause = Elsewhere { by: tx.user_id, fault: machines.fault_of(db, breakdown_id).title, is_ending }
-  for other_id in machines.others_open(db, breakdown_id) {
-    for step in steps { undo_from(edit db, edit tx, other_id, step, cause) }
+  claim identical(db, State { ..old db, ticks: db.ticks, log: db.log })
+  claim log.has_only_grown(old db, db, tx)
+  claim every key: (Text, Text) {
+    if promises.is_beside(old db, breakdown_id, key.0) and checklist.has_id(steps, key.1) {
+      is_undone(old db, tx, key, db.ticks.row(key))
+    } else {
+      identical(db.ticks.row(key), (old db).ticks.row(key))
+    }
   }
+
+  cause = Elsewhere { by: tx.user_id, fault: machines.fault_of(db, breakdown_id).title, is_ending }
+  others = machines.others_open(db, breakdown_id)
+  for done, other_id in others {
+    invariant every key: (Text, Text) {
+      if others[..done].has(key.0) and checklist.has_id(steps, key.1) {
+        is_undone(old db, tx, key, db.ticks.row(key))
+      } else {
+        identical(db.ticks.row(key), (old db).ticks.row(key))
+      }
+    }
+
+    for at, step in steps {
+      invariant every key: (Text, Text) {
+        if (others[..done].has(key.0) and checklist.has_id(steps, key.1))
+            or (key.0 == other_id and checklist.has_id(steps[..at], key.1)) {
+          is_undone(old db, tx, key, db.ticks.row(key))
+        } else {
+          identical(db.ticks.row(key), (old db).ticks.row(key))
+        }
+      }
+
+      undo_from(edit db, edit tx, other_id, step, cause)
+    }
+  }
+}
+
+// `latest` is a fresh undo of the tick that `before` has under this key.
+pub spec fn is_undone(before: State, tx: Tx, key: (Text, Text), latest: Tick?) -> Bool {
+  earlier = before.ticks.row(key)
+  latest is some(it)
+    and not it.is_in_place
+    and it.by == tx.user_id
+    and it.at == tx.now
+    and it.revision > (earlier?.revision else 0)
+    and (it.source == :person) == (earlier?.source == :person)
+    and if earlier is some(was) {
+      if was.is_in_place {
+        promises.are_under_way(before, key.0, it.counts_for)
+      } else {
+        identical(it.counts_for, was.counts_for)
+      }
+    }
 }
 
 // Even a step that isn't in place gets a new revision, in case a tick is still on its way.
 fn undo_from(edit db: State, edit tx: Tx, breakdown_id: Text, step: Preparation, cause: Elsewhere) {
+  claim identical(db, State { ..old db, ticks: db.ticks, log: db.log })
+  claim log.has_only_grown(old db, db, tx)
+  claim db.ticks.differs_only_at((old db).ticks, (breakdown_id, step.id))
+  claim is_undone(old db, tx, (breakdown_id, step.id), db.ticks.row((breakdown_id, step.id)))
+
   key = (copy breakdown_id, copy step.id)
   var tick = db.ticks.get(key)
     else Tick { is_in_place: false, by: tx.user_id, at: tx.now, revision: 0, source: :elsewhere }
@@ -176,7 +229,8 @@ spec fn is_cleared(latest: Tick?, earlier: Tick?) -> Bool {
 pub fn tick_ordinary_steps(edit db: State, edit tx: Tx, breakdown_id: Text, steps: [Preparation]) {
   for step in steps {
     invariant every key: (Text, Text) {
-      identical(db.ticks.row(key), (old db).ticks.row(key)) or db.ticks.row(key)?.source == :attempt
+      identical(db.ticks.row(key), (old db).ticks.row(key))
+        or (db.ticks.row(key)?.source == :attempt and db.ticks.row(key)?.is_in_place == true)
     }
 
     if step.details.is_safety_step { continue }
@@ -233,8 +287,20 @@ fn put(edit db: State, tx: Tx, key: (Text, Text), source: TickSource, is_in_plac
 
 // The fixes that are in someone's hand, or have been tried.
 fn fixes_under_way(db: State, breakdown_id: Text) -> Set<Text> {
+  claim promises.are_under_way(db, breakdown_id, result)
+
   tried = db.attempts.keys_in(:under(breakdown_id)).map(key => key.1)
-  Set.of(db.hands.all().under(breakdown_id).values() + tried)
+  held = db.hands.keys_in(:under(breakdown_id)).filter_map(key => db.hands.get(key))
+  prove every fix_id: Text {
+    tried.has(fix_id) == (db.attempts.row((breakdown_id, fix_id)) is not none)
+  }
+
+  prove every fix_id: Text {
+    held.has(fix_id)
+      == any key: (Text, Text) { key.0 == breakdown_id and db.hands.row(key) == fix_id }
+  }
+
+  Set.of(held + tried)
 }
 
 // An undone tick still counts for some fixes, as the power has to go back on to test one.
@@ -245,7 +311,7 @@ pub fn counts_for(latest: Tick?, fix_id: Str) -> Bool {
 }
 
 pub fn on(db: State, breakdown_id: Text) -> Ticks {
-  claim every id: Text { result.get(id) == db.ticks.row((breakdown_id, id)) }
+  claim every id: Text { identical(result.get(id), db.ticks.row((breakdown_id, id))) }
 
   Map.of(db.ticks.all().under(breakdown_id).to_list(), ((key, tick)) => (copy key.1, copy tick))
 }

@@ -11,9 +11,9 @@ import ./fix_card { FixCard, FixSheet, HowTheOrderWorks }
 
 // This stays where it is while ticks reorder the list, so a result can't land on the wrong fix.
 pub view InHand(now: Situation, held: Untried) {
-  live is_ready = held.to_tick.is_empty()
+  live is_ready = now.to_tick.is_empty()
   live to_tick_again = held.fix.steps
-    .filter(step => step.was_ticked and held.to_tick.has(step.id))
+    .filter(step => step.was_ticked and now.to_tick.has(step.id))
     .map(step => "“{step.name}”")
 
   var question: Question? = none
