@@ -227,6 +227,11 @@ spec fn is_cleared(latest: Tick?, earlier: Tick?) -> Bool {
 // A fix that has been tried shows that its preparations were done. But only a person's tick says
 // that a safety step is in place, or overrules someone's undo.
 pub fn tick_ordinary_steps(edit db: State, edit tx: Tx, breakdown_id: Text, steps: [Preparation]) {
+  claim every key: (Text, Text) {
+    identical(db.ticks.row(key), (old db).ticks.row(key))
+      or steps.any(it => it.id == key.1 and not it.details.is_safety_step)
+  }
+
   for step in steps {
     invariant every key: (Text, Text) {
       identical(db.ticks.row(key), (old db).ticks.row(key))
