@@ -1,7 +1,13 @@
 # Notes
 
 ## Open questions
-None.
+Each says what the app does today.
+1. **Should an ending warn someone on the machine's other breakdown, if no safety step is in place
+   there?** Their own screen doesn't, since nothing was undone. Whoever ends it is still shown them,
+   and the ended breakdown's screen warns them. That warning could go on both screens.
+2. **Should a lead be able to change a fault's machine during its breakdown?** They can, and no tick
+   changes. So an undo from before a misspelled name was corrected never reaches it. The change
+   could instead undo its safety steps.
 
 ## Rules that must always hold
 ### Who may do what
@@ -59,7 +65,7 @@ None.
 - A fault belongs to one machine, so two identical machines don't share one.
 - Two faults are on one machine if their machines' names are the same, compared as other names are.
   A breakdown's screen links to that machine's other open breakdowns, and each crew ticks its own
-  steps. Changing a fault's machine changes no tick.
+  steps.
 - Where a step is undone from another breakdown, the log says who did it, and from which. For a
   safety step, so does a warning, until it's ticked again or the warned breakdown ends.
 - Whoever ends a breakdown is asked again if a colleague has picked up a fix that wasn't shown, even
