@@ -2,12 +2,12 @@
 
 ## Open questions
 Each says what the app does today.
-1. **Should an ending warn someone on the machine's other breakdown, if no safety step is in place
-   there?** Their own screen doesn't, since nothing was undone. Whoever ends it is still shown them,
-   and the ended breakdown's screen warns them. That warning could go on both screens.
-2. **Should a lead be able to change a fault's machine during its breakdown?** They can, and no tick
-   changes. So an undo from before a misspelled name was corrected never reaches it. The change
-   could instead undo its safety steps.
+1. **Should a put-back that arrives late be refused?** It always works, as an undo does. So if it's
+   held up while a colleague cuts the power again, it undoes their tick, and the step is no longer
+   owed. An open breakdown is warned, but once theirs has ended, only the log shows it.
+2. **Should an open breakdown list what its machine owes from earlier?** It only shows the put-backs
+   that one of its fixes needs. A guard that was left off is on no other screen until the machine's
+   last breakdown ends.
 
 ## Rules that must always hold
 ### Who may do what
@@ -16,8 +16,8 @@ Each says what the app does today.
   see email addresses.
 - A **technician** posts fixes, changes or retires their own, and works on any breakdown.
   That includes correcting a colleague's result, which the log shows.
-- A **lead** also lists the faults and the preparations, changes or retires anyone's fix, and
-  invites technicians.
+- A **lead** also lists the faults, the preparations and their put-backs, changes or retires
+  anyone's fix, and invites technicians.
 - Only a lead changes a retired fix, whoever retired it.
 - An **admin** also gives out roles.
 - Nobody posts a fix, ticks a step, records an attempt or writes in a log in someone else's name.
@@ -26,7 +26,7 @@ Each says what the app does today.
 - A fix is always shown after its safety steps, whatever its record, and even if they're in place.
   Those are its own, its fault's, and whatever they need in turn.
 - A preparation is always listed after those that it needs.
-- Only a lead can take a safety step off a fix.
+- Only a lead can take a safety step off a fix, or off the steps that it needs put back.
 - A safety step is only in place because someone ticked it, even if it wasn't a safety step then.
   Anyone can untick it for as long as the breakdown goes on. Once that has ended, nothing is shown
   as in place.
@@ -41,10 +41,23 @@ Each says what the app does today.
 - An undone safety step counts only for the fixes that, when it was last undone, were in someone's
   hand or already tried on that breakdown. Any other fix needs it ticked again.
 
+### Putting back
+- A machine *owes* a step once that's in place on any of its breakdowns. It stays owed until a
+  person undoes it or ticks its put-back, on any of them. Nothing else that takes a tick away
+  changes that, such as an ending or a reopening.
+- Anyone can tick a put-back, even after the breakdown has ended. It's an undo: it always works, is
+  logged, and reaches the machine's open breakdowns.
+- A fix's put-backs are the owed steps that it names, or that need those, even indirectly. No result
+  is saved for it while its machine owes one.
+- A put-back is always listed after those of the owed steps that need its step.
+- No current fix needs a step both in place and put back.
+- A fault doesn't move to another machine while it has an open breakdown, or one of its breakdowns
+  left a step that's still owed.
+
 ### The order
 - The remaining fixes are in order of their chance of success per minute, best first.
-- A fix's minutes are its working time and its preparations, each counted once. A preparation
-  that's already in place costs nothing.
+- A fix's minutes are its working time, its preparations and its put-backs, each counted once. A
+  preparation that's already in place costs nothing, and a fault's ranking charges no put-back.
 - An untried fix counts as neither a success nor a failure, and nor does one that a breakdown ended
   without reaching.
 
@@ -67,11 +80,13 @@ Each says what the app does today.
   A breakdown's screen links to that machine's other open breakdowns, and each crew ticks its own
   steps.
 - Where a step is undone from another breakdown, the log says who did it, and from which. For a
-  safety step, so does a warning, until it's ticked again or the warned breakdown ends.
+  safety step, so does a warning, until it's ticked again or the warned breakdown ends. One ending
+  makes one warning at the top, and one on the fix in hand.
 - Whoever ends a breakdown is asked again if a colleague has picked up a fix that wasn't shown, even
   one who was shown with another. The log names those in the question that was confirmed.
-- On an ended breakdown, a colleague who had an untried fix in hand on that machine is warned, while
-  they have that fix in hand and the breakdown isn't reopened. The ending gives their fix no result.
+- A colleague who had an untried fix in hand on the machine is warned of an ending, on the ended
+  breakdown and on their own, unless it's reopened. The warning goes for good once they put that fix
+  down or pick up another. The ending gives their fix no result.
 - There's no limit on how many fixes or notes one person adds.
 - Recording a failure ticks the fix's ordinary preparations, in the name of whoever recorded it,
   unless someone has undone one on that machine meanwhile, or what it needs isn't in place. They
@@ -97,7 +112,22 @@ Each says what the app does today.
 - Two preparations, two faults of one machine, or two fixes of one fault can't share a name. Case,
   extra spaces and invisible characters make no difference.
 - A fix, a fault or a preparation that names the same step twice is refused.
-- A fix or a preparation takes 1 to 1,440 whole minutes.
+- A fix or a preparation takes 1 to 1,440 whole minutes, and a put-back 0 to 1,440.
+- A put-back with no words of its own is "Undo" and the step's name, and takes 0 minutes by default.
+- After a success, the machine also owes the ordinary steps that a failure would have ticked.
+  Breakdowns that ended before there were put-backs add nothing.
+- Ticking the put-back of a step that's no longer owed changes nothing. Nor does undoing a step that
+  isn't in place on that breakdown, so it stays owed.
+- Put-backs are listed in the reverse of the lead's order, and can be ticked in any. A fix shows
+  them after its steps and before its title, and a refused result names the first.
+- A put-back names each colleague on that machine whose untried fix in hand needs the step. That
+  includes one who is still warned of an ending, of this breakdown or of one that left a step owed.
+- A technician also can't take an ordinary step off what a fix needs put back, if a safety step
+  needs it and would go with it.
+- A change that would make a current fix need a step both in place and put back is refused, naming
+  both. A retired fix may, and then can't be restored. A retired fault's fixes count as current.
+- Once a machine has no open breakdown, the last to end lists every put-back that's owed, with their
+  total minutes. The Board links to it under "Still to put back". Its downtime doesn't change.
 - A change to a preparation applies at once, even to breakdowns that are going on.
 - "What's in place" lists the steps of the remaining and the tried fixes, any that have been ticked,
   and whatever those need.
