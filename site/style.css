@@ -70,6 +70,7 @@ fieldset[name=code] { display: contents }
 }
 .preparation > .row { --gap: 0 }
 .needs { font-size: .875rem; color: var(--primary-text) }
+.put-back-by { font-size: .875rem }
 
 /* The board */
 

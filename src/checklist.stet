@@ -1,5 +1,5 @@
 // The plant's preparations, in the order in which they're done, and which of them a job takes.
-import ./values { Description, Minutes, Title }
+import ./values { Description, Minutes, PutBackMinutes, Title }
 
 pub data PreparationDetails {
   name: Title,
@@ -7,6 +7,13 @@ pub data PreparationDetails {
   is_safety_step: Bool,
   instructions: Description = "",
   needs: List<Text> = [],  // The ids of the preparations that have to be in place first.
+  put_back: Title? = none,
+  put_back_minutes: PutBackMinutes = 0,
+}
+
+// The default isn't saved, so that it follows the step's name.
+pub fn PreparationDetails.put_back_words(self) -> Text {
+  if @put_back is some(words) { Text(words) } else { "Undo {@name}" }
 }
 
 // One that's retired is no longer offered, but stays on the fixes that have it.

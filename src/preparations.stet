@@ -9,12 +9,18 @@ import ./ticks
 
 pub type PreparationDetails = checklist.PreparationDetails
 
-pub data ListedPreparation { key id: Text, details: PreparationDetails, is_retired: Bool }
+pub data ListedPreparation {
+  key id: Text,
+  details: PreparationDetails,
+  put_back_words: Text,
+  is_retired: Bool,
+}
 
 export query list(_: User, db: State) -> List<ListedPreparation> {
   db.preparations.map(it => ListedPreparation {
     id: it.id,
     details: it.details,
+    put_back_words: it.details.put_back_words(),
     is_retired: it.is_retired,
   })
 }

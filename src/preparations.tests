@@ -53,6 +53,36 @@ test "a lead adds, edits and retires preparations, and a technician reads them" 
   })
 }
 
+test "a lead edits a put-back, and the default follows the step's name" with test_tabs {
+  play(() => {
+    (lee, _) = invited("lee", :lead)
+    _ = list_three(lee)
+    tab = lee.open_tab("/preparations")
+    tab.click("Edit Cut power")
+    tab.type("Put back by", "Restore power")
+    tab.type("Put-back minutes", each("1441", "-1"))
+    tab.click("Save")
+    expect tab.is_visible("Enter whole minutes, from 0 to 1,440.")
+    tab.type("Put-back minutes", "1440")
+    tab.click("Save")
+    tab.click("Edit Fetch ladder")
+    tab.type("Name", "Ladder")
+    tab.click("Save")
+
+    reader = joined("ann").open_tab("/preparations")
+    expect reader.texts(css(".put-back-by")) == [
+      "Put back by: Restore power, 1440 min",
+      "Put back by: Undo Remove guard, 0 min",
+      "Put back by: Undo Ladder, 0 min",
+    ]
+
+    tab.click("Edit Cut power")
+    tab.type("Put back by", "")
+    tab.click("Save")
+    expect tab.texts(css(".put-back-by"))[0] == "Put back by: Undo Cut power, 1440 min"
+  })
+}
+
 test "a lead moves a preparation on the page, and one that can't move goes back" with test_tabs {
   play(() => {
     (lee, _) = invited("lee", :lead)

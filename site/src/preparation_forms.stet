@@ -56,6 +56,15 @@ view PreparationFields(edit draft: Draft<PreparationDetails>, above: [ListedPrep
     "This is a safety step"
   </label>
   <label>"How it's done" <textarea value={edit @draft.instructions}></textarea></label>
+  <div class="name-and-minutes">
+    <Field label="Put back by" placeholder="Undo {@draft.name.text()}" value={edit @draft.put_back}/>
+    <Field
+      label="Put-back minutes"
+      inputmode="numeric"
+      value={edit @draft.put_back_minutes}
+      required
+    />
+  </div>
   <PreparationPicker
     legend="Only after"
     hint="These come with it wherever it's used, even if a fix doesn't mention them."

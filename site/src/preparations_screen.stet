@@ -103,6 +103,9 @@ view PreparationRow(shown: ListedPreparation, listed: [ListedPreparation], child
       if shown.is_retired { " " <span class="badge">"Retired"</span> }
       if not @details.instructions.is_blank() { <p class="muted prose">{@details.instructions}</p> }
       if not @needs.is_empty() { <p class="needs">"Only after: {locale.list(@needs)}"</p> }
+      <p class="muted put-back-by">
+        "Put back by: {shown.put_back_words}, {@details.put_back_minutes} min"
+      </p>
     </div>
     <span class="minutes">"{@details.minutes} min"</span>
     <div class="row">children()</div>
