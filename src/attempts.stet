@@ -7,6 +7,7 @@ import ./checklist { Preparation }
 import ./corrections
 import ./endings { Hand }
 import ./log
+import ./owing
 import ./promises
 import ./ranking { Record }
 import ./rows { Attempt, Fix }
@@ -74,6 +75,7 @@ export mutation record(
     log: db.log,
     breakdowns: db.breakdowns,
     attempts: db.attempts,
+    left: db.left,
   })
 
   claim every other: Text {
@@ -113,7 +115,9 @@ export mutation record(
   }
 
   if worked {
+    unticked = ticks.taken_as_done(db, breakdown_id, steps_of(db, fix))
     endings.end(edit db, edit tx, breakdown_id, breakdown, :fixed, fix_id, shown)
+    owing.leave(edit db, breakdown_id, unticked.map(step => step.id))
     log.add(edit db, edit tx, breakdown_id, :worked(fix.details.title))
   } else {
     ticks.tick_ordinary_steps(edit db, edit tx, breakdown_id, steps_of(db, fix))

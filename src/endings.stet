@@ -9,6 +9,7 @@ import ./hands
 import ./log
 import ./machines
 import ./offers { ShownFix }
+import ./owing
 import ./promises
 import ./rows { Breakdown, End, Outcome }
 import ./state { State }
@@ -61,7 +62,14 @@ pub fn end(
   proved require db.breakdowns.row(id) == breakdown
   claim succeeds == promises.has_been_shown(old db, id, tx.user_id, recorded, shown)
   claim if fails { identical(db, old db) }
-  claim identical(db, State { ..old db, ticks: db.ticks, log: db.log, breakdowns: db.breakdowns })
+  claim identical(db, State {
+    ..old db,
+    ticks: db.ticks,
+    log: db.log,
+    breakdowns: db.breakdowns,
+    left: db.left,
+  })
+
   claim db.breakdowns.differs_only_at((old db).breakdowns, id)
   claim log.has_only_grown(old db, db, tx)
   claim every other: Text {
@@ -84,6 +92,7 @@ pub fn end(
   names = Set.of(shown.map(hand => hand.user_id)).filter_map(user_id => db.names.get(user_id))
   if not names.is_empty() { log.add(edit db, edit tx, id, :was_shown(names)) }
 
+  owing.leave_all_in_place(edit db, id)
   safety_steps = db.preparations.filter(it => it.details.is_safety_step)
   ticks.undo_on_others(edit db, edit tx, id, safety_steps, is_ending: true)
   ending = End { outcome, at: tx.now, by: tx.user_id, interrupted }

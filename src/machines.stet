@@ -14,7 +14,33 @@ pub fn others_open(db: State, breakdown_id: Text) -> List<Text> {
   open.filter(id => id != breakdown_id and machine_of(db, id) == machine)
 }
 
-fn machine_of(db: State, breakdown_id: Text) -> Text {
+pub fn faults_on(db: State, machine: Text) -> List<Text> {
+  claim every id: Text {
+    result.has(id) == (promises.machine_of_fault(db, id) == machine)
+  }
+
+  db.faults.all_with_key(it => it.machine, machine).keys()
+}
+
+pub fn open_on(db: State, machine: Text) -> List<Text> {
+  claim every id: Text {
+    result.has(id) == (promises.is_going_on(db, id) and promises.machine_of(db, id) == machine)
+  }
+
+  faults_on(db, machine).flat_map(id => db.breakdowns.all_with_key(it => it.open, id).keys())
+}
+
+// The breakdown that ended last on this machine, once none is going on there.
+pub fn last_to_end(db: State, machine: Text) -> Text? {
+  if not open_on(db, machine).is_empty() { return none }
+
+  // A fault's breakdowns end in the order that they start.
+  latest = faults_on(db, machine)
+    .flat_map(id => db.breakdowns.all_with_key(it => it.fault, id).reversed().limit(1).to_list())
+  copy latest.max_by(((_, breakdown)) => breakdown.end?.at.ms() else 0)?.0
+}
+
+pub fn machine_of(db: State, breakdown_id: Text) -> Text {
   claim promises.machine_of(db, breakdown_id) == result
 
   names.key(fault_of(db, breakdown_id).machine)

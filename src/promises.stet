@@ -179,7 +179,11 @@ pub spec fn has_been_shown(
 
 pub spec fn machine_of(db: State, breakdown_id: Text) -> Text? {
   breakdown = try db.breakdowns.row(breakdown_id)
-  fault = try db.faults.row(breakdown.fault_id)
+  machine_of_fault(db, breakdown.fault_id)
+}
+
+pub spec fn machine_of_fault(db: State, fault_id: Text) -> Text? {
+  fault = try db.faults.row(fault_id)
   name_key(fault.details.machine)
 }
 
@@ -187,6 +191,19 @@ pub spec fn machine_of(db: State, breakdown_id: Text) -> Text? {
 spec fn name_key(name: Text) -> Text {
   opaque
   if names.key(name) returns _ { names.key(name) } else { name }
+}
+
+// ## Putting back
+
+// The step is in place on one of the machine's open breakdowns, or one of its faults' has left it.
+pub spec fn owes(db: State, machine: Text?, step_id: Text) -> Bool {
+  is_placed = any id: Text {
+    machine_of(db, id) == machine and tick_on(db, id, step_id)?.is_in_place == true
+  }
+
+  is_placed or any fault_id: Text {
+    machine_of_fault(db, fault_id) == machine and db.left.row((fault_id, step_id)) is not none
+  }
 }
 
 // ## The order

@@ -14,6 +14,7 @@ import ./history
 import ./log
 import ./people
 import ./preparations
+import ./put_backs
 import ./reset
 import ./situation
 import ./state { database }
@@ -40,6 +41,7 @@ pub fn add(edit router: backend.Router) {
   log.add_routes(edit router)
   people.add_routes(edit router)
   preparations.add_routes(edit router)
+  put_backs.add_routes(edit router)
   reset.add_routes(edit router)
   situation.add_routes(edit router)
   ticks.add_routes(edit router)

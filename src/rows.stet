@@ -1,5 +1,6 @@
 // The rows of the saved tables.
 import server/store
+import ./names
 import ./values { Description, Minutes, Note, Title }
 
 pub data FaultDetails {
@@ -10,6 +11,12 @@ pub data FaultDetails {
 }
 
 pub data Fault { details: FaultDetails, is_retired: Bool = false }
+
+pub data FaultIndexes { machine: store.Index<Text> }
+
+pub FaultIndexes is store.Indexes<Text, Fault> {
+  fn add_keys(edit self, _id: Text, fault: Fault) { @machine.add(names.key(fault.details.machine)) }
+}
 
 pub data FixDetails {
   title: Title,
@@ -109,5 +116,6 @@ pub type Event =
   | undone_from(step: Text, fault: Text)
   | undone_by_ending(step: Text, fault: Text)
   | was_shown(List<Text>)
+  | put_back(Text)
 
 pub data LogEntry { at: Moment, by: Text, event: Event }

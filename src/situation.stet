@@ -10,6 +10,7 @@ import ./log
 import ./machines
 import ./offers { ShownFix }
 import ./promises
+import ./put_backs { PutBack }
 import ./rows { End }
 import ./state { State }
 import ./ticks { Step, Ticks }
@@ -29,6 +30,7 @@ pub data Situation {
   in_hand: Untried?,  // This is the user's own. It's also among the remaining, unless it's retired.
   remaining: List<Untried>,  // best first
   tried: List<Tried>,  // oldest first
+  to_put_back: List<PutBack>,  // all that the machine owes, if this was the last to end there
   log: List<log.Line>,
 }
 
@@ -87,6 +89,7 @@ export query of(user: User, db: State, now: Now, id: Text) -> Situation {
 
   // Once it has ended, the line may be running, so nothing can be taken to be in place.
   ticked: Ticks = if is_open { ticks.on(db, id) } else { Map() }
+  is_last = not is_open and machines.last_to_end(db, machines.machine_of(db, id)) == id
   fixes = offers.best_first(db, user, breakdown.fault_id, ticked)
   untried = fixes
     .filter(fix => is_open and not db.attempts.has((id, fix.id)))
@@ -110,6 +113,7 @@ export query of(user: User, db: State, now: Now, id: Text) -> Situation {
     in_hand,
     remaining,
     tried: fixes.filter_map(fix => tried(db, id, fix)).sorted_by(it => it.at),
+    to_put_back: if is_last { put_backs.owed(db, id) } else { [] },
     log: log.lines(db, id),
   }
 }

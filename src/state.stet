@@ -7,7 +7,8 @@ import ./checklist { Checklist }
 import ./invariants
 import ./roles { Role }
 import ./rows {
-  Attempt, AttemptIndexes, Breakdown, BreakdownIndexes, Fault, Fix, FixIndexes, LogEntry, Tick,
+  Attempt, AttemptIndexes, Breakdown, BreakdownIndexes, Fault, FaultIndexes, Fix, FixIndexes,
+  LogEntry, Tick,
 }
 import ./rules
 
@@ -21,7 +22,7 @@ pub type State {
   pub names: store.Table<Text, UserName> = store.Table(),
   // This is one value and not a table, since it's short, and its order is part of it.
   pub preparations: Checklist = [],
-  pub faults: store.Table<Text, Fault> = store.Table(),
+  pub faults: store.Table<Text, Fault, store.InMemory, FaultIndexes> = store.Table(),
   pub fixes: store.Table<Text, Fix, store.InMemory, FixIndexes> = store.Table(),
   pub breakdowns: store.Table<Text, Breakdown, store.InMemory, BreakdownIndexes> = store.Table(),
   pub ticks: store.Table<(Text, Text), Tick> = store.Table(),  // by breakdown and preparation
@@ -30,6 +31,9 @@ pub type State {
   pub attempts: store.Table<(Text, Text), Attempt, store.InMemory, AttemptIndexes> = store.Table(),
   pub hands: store.Table<(Text, Text), Text> = store.Table(),    // a fix, by breakdown and user
   pub log: store.Table<(Text, Text), LogEntry> = store.Table(),  // by breakdown, and then in order
+
+  // The latest breakdown to leave a step that's still owed, by fault and preparation.
+  pub left: store.Table<(Text, Text), Text> = store.Table(),
 }
 
 pub State is store.Tables
@@ -66,6 +70,7 @@ pub State is saved_state.Stored {
       attempts: _,
       hands: _,
       log: _,
+      left: _,
     } = after
 
     tx.guard_rule("only a lead can set someone else's name", rules.names_are_own(before, after, tx))

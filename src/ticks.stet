@@ -6,6 +6,7 @@ import ./account
 import ./checklist { Checklist, Preparation }
 import ./log
 import ./machines
+import ./owing
 import ./promises
 import ./rows { Elsewhere, Tick, TickSource }
 import ./state { State }
@@ -103,6 +104,7 @@ export mutation untick(edit db: State, edit tx: Tx, breakdown_id: Text, preparat
   if db.ticks.get((breakdown_id, preparation_id)) is some(latest) and latest.is_in_place {
     save(edit db, edit tx, breakdown_id, preparation, latest.source, is_in_place: false)
     undo_on_others(edit db, edit tx, breakdown_id, [preparation], is_ending: false)
+    owing.settle(edit db, breakdown_id, preparation_id)
   }
 }
 
@@ -168,8 +170,15 @@ pub spec fn is_undone(before: State, tx: Tx, key: (Text, Text), latest: Tick?) -
     }
 }
 
-// Even a step that isn't in place gets a new revision, in case a tick is still on its way.
-fn undo_from(edit db: State, edit tx: Tx, breakdown_id: Text, step: Preparation, cause: Elsewhere) {
+// Even a step that isn't in place gets a new revision, in case a tick is still on its way. If
+// it's undone from this breakdown itself, that's for the caller to log.
+pub fn undo_from(
+  edit db: State,
+  edit tx: Tx,
+  breakdown_id: Text,
+  step: Preparation,
+  elsewhere: Elsewhere?,
+) {
   claim identical(db, State { ..old db, ticks: db.ticks, log: db.log })
   claim log.has_only_grown(old db, db, tx)
   claim db.ticks.differs_only_at((old db).ticks, (breakdown_id, step.id))
@@ -179,18 +188,20 @@ fn undo_from(edit db: State, edit tx: Tx, breakdown_id: Text, step: Preparation,
   var tick = db.ticks.get(key)
     else Tick { is_in_place: false, by: tx.user_id, at: tx.now, revision: 0, source: :elsewhere }
   if tick.is_in_place {
-    tick.undone_from = cause
+    tick.undone_from = elsewhere
     tick.counts_for = fixes_under_way(db, breakdown_id)
-    log.add(
-      edit db,
-      edit tx,
-      breakdown_id,
-      if cause.is_ending {
-        :undone_by_ending(step.details.name, cause.fault)
-      } else {
-        :undone_from(step.details.name, cause.fault)
-      },
-    )
+    if elsewhere is some(cause) {
+      log.add(
+        edit db,
+        edit tx,
+        breakdown_id,
+        if cause.is_ending {
+          :undone_by_ending(step.details.name, cause.fault)
+        } else {
+          :undone_from(step.details.name, cause.fault)
+        },
+      )
+    }
   } else if tick.source is :reopening {
     tick.source = :elsewhere
   }
@@ -226,24 +237,35 @@ spec fn is_cleared(latest: Tick?, earlier: Tick?) -> Bool {
 
 // A fix that has been tried shows that its preparations were done. But only a person's tick says
 // that a safety step is in place, or overrules someone's undo.
+pub fn taken_as_done(db: State, breakdown_id: Text, steps: [Preparation]) -> List<Preparation> {
+  claim every step in result { steps.has(step) and not step.details.is_safety_step }
+
+  ticked = on(db, breakdown_id)
+  var done = List<Preparation>()
+  for step in steps {
+    if step.details.is_safety_step { continue }
+    is_untouched = ticked.get(step.id)?.source is none | some(:reopening)
+    has_its_needs = checklist.steps_for(db.preparations, step.details.needs)
+      .all(needed => is_in_place(ticked, needed) or checklist.has_id(done, needed.id))
+    if is_untouched and has_its_needs { done.push(step) }
+  }
+
+  done
+}
+
 pub fn tick_ordinary_steps(edit db: State, edit tx: Tx, breakdown_id: Text, steps: [Preparation]) {
   claim every key: (Text, Text) {
     identical(db.ticks.row(key), (old db).ticks.row(key))
       or steps.any(it => it.id == key.1 and not it.details.is_safety_step)
   }
 
-  for step in steps {
+  for step in taken_as_done(db, breakdown_id, steps) {
     invariant every key: (Text, Text) {
       identical(db.ticks.row(key), (old db).ticks.row(key))
         or (db.ticks.row(key)?.source == :attempt and db.ticks.row(key)?.is_in_place == true)
     }
 
-    if step.details.is_safety_step { continue }
-    ticked = on(db, breakdown_id)
-    is_untouched = ticked.get(step.id)?.source is none | some(:reopening)
-    if is_untouched and first_missing(db, ticked, step) is none {
-      save(edit db, edit tx, breakdown_id, step, :attempt, is_in_place: true)
-    }
+    save(edit db, edit tx, breakdown_id, step, :attempt, is_in_place: true)
   }
 }
 
@@ -258,6 +280,7 @@ pub fn drop_attempts_ticks(edit db: State, edit tx: Tx, preparation_id: Text, na
     key = (copy breakdown_id, copy preparation_id)
     latest = db.ticks.get(key) else continue
     if latest.is_in_place and latest.source is :attempt {
+      owing.leave(edit db, breakdown_id, [preparation_id])
       put(edit db, tx, key, :attempt, is_in_place: false)
       log.add(edit db, edit tx, breakdown_id, :needs_tick(name))
     }

@@ -57,7 +57,11 @@ view PreparationFields(edit draft: Draft<PreparationDetails>, above: [ListedPrep
   </label>
   <label>"How it's done" <textarea value={edit @draft.instructions}></textarea></label>
   <div class="name-and-minutes">
-    <Field label="Put back by" placeholder="Undo {@draft.name.text()}" value={edit @draft.put_back}/>
+    <Field
+      label="Put back by"
+      placeholder="Undo {@draft.name.text()}"
+      value={edit @draft.put_back}
+    />
     <Field
       label="Put-back minutes"
       inputmode="numeric"

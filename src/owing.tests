@@ -1,0 +1,135 @@
+// What a machine owes, as the list on its last breakdown shows it.
+import calls { Edit }
+import tasks
+import server/scenarios
+import ./attempts
+import ./corrections
+import ./crews { break_down }
+import ./main { play }
+import ./packer { set_up_packer }
+import ./plant { post }
+import ./preparations { PreparationDetails }
+import ./put_backs
+import ./ticks
+
+with scenarios
+
+test "a step stays owed through later breakdowns, until a person undoes it on any of them" {
+  play(() => {
+    packer = set_up_packer()
+    packer.tick_both(packer.ann, packer.jam)
+    packer.close(packer.ann, packer.jam)
+    expect packer.to_put_back(packer.jam) == ["Refit guard", "Restore power"]
+
+    leak = packer.start_leak()
+    expect packer.to_put_back(packer.jam) == [] and packer.to_put_back(leak) == []
+    packer.tick(packer.bo, leak, packer.power)
+
+    // The guard isn't in place here, so its undo can only be a late one.
+    for step in [copy packer.power, copy packer.guard] {
+      packer.bo.send(Server.ticks.untick(leak, step))
+    }
+
+    packer.close(packer.bo, leak)
+    expect packer.to_put_back(packer.jam) == [] and packer.to_put_back(leak) == ["Refit guard"]
+  })
+}
+
+test "the list is on the last breakdown to end, even if that was the first to start" {
+  play(() => {
+    packer = set_up_packer()
+    leak = packer.start_leak()
+    packer.tick(packer.bo, leak, packer.power)
+    packer.close(packer.bo, leak)
+    packer.close(packer.ann, packer.jam)
+    expect packer.to_put_back(leak) == [] and packer.to_put_back(packer.jam) == ["Restore power"]
+
+    packer.bo.send(Server.corrections.reopen(leak, 0))
+    packer.close(packer.bo, leak)
+    expect packer.to_put_back(leak) == ["Restore power"] and packer.to_put_back(packer.jam) == []
+  })
+}
+
+test "a success owes just the ordinary steps that a failure would have ticked" {
+  play(() => {
+    packer = set_up_packer()
+    hatch = PreparationDetails {
+      name: "Hatch",
+      minutes: 1,
+      is_safety_step: false,
+      needs: [packer.ladder],
+    }
+
+    hatch_id = packer.lee.send(Server.preparations.add(hatch))
+    climb = post(packer.ann, packer.jam_fault, "Climb in", 5, [hatch_id])
+    was_undone = each(false, true)
+    if was_undone {
+      packer.tick(packer.ann, packer.jam, packer.ladder)
+      packer.ann.send(Server.ticks.untick(packer.jam, packer.ladder))
+    }
+
+    worked = each(false, true)
+    _ = packer.ann.send(Server.attempts.record(packer.jam, climb, worked))
+    if not worked { packer.close(packer.ann, packer.jam) }
+    expect packer.to_put_back(packer.jam).join(", ")
+      == if was_undone { "" } else { "Undo Hatch, Undo Ladder" }
+  })
+}
+
+test "a step stays owed when it loses its tick by becoming a safety step, and when it's retired" {
+  play(() => {
+    packer = set_up_packer()
+    _ = packer.ann.send(Server.attempts.record(packer.jam, packer.wipe, false))
+    ladder = packer.lee.send(Server.preparations.list())[3].details
+    change = Edit.of(ladder, PreparationDetails { ..ladder, is_safety_step: true })
+    _ = packer.lee.send(Server.preparations.update(packer.ladder, change))
+    packer.lee.send(Server.preparations.set_retired(packer.ladder, true))
+    expect packer.in_place(packer.jam) == []
+    packer.close(packer.ann, packer.jam)
+    expect packer.to_put_back(packer.jam) == ["Undo Ladder"]
+  })
+}
+
+test "a put-back on an ended breakdown reaches the machine's open ones, and no other machine" {
+  play(() => {
+    packer = set_up_packer()
+    (_, drip) = break_down(packer.lee, "Filler", "Drip")
+    for id in [copy packer.jam, copy drip] { packer.tick(packer.ann, id, packer.power) }
+    for id in [copy packer.jam, copy drip] { packer.close(packer.ann, id) }
+    leak = packer.start_leak()
+    packer.tick_both(packer.bo, leak)
+
+    packer.ann.send(Server.put_backs.tick(packer.jam, packer.power))
+    expect packer.in_place(leak) == ["Remove guard"]
+    expect packer.log(packer.jam).last() == "ann: Put back: Restore power"
+    expect packer.log(leak).last() == "ann: Undone from the breakdown “Jam”: Cut power"
+    packer.close(packer.bo, leak)
+    expect packer.to_put_back(leak) == ["Refit guard"]
+    expect packer.to_put_back(drip) == ["Restore power"]
+  })
+}
+
+test "a tick that's held up can't say that the power is cut after it has been put back" {
+  play(() => {
+    packer = set_up_packer()
+    leak = packer.start_leak()
+    held_up = Server.ticks.tick(packer.jam, packer.power, 0)
+    packer.tick(packer.bo, leak, packer.power)
+    packer.bo.send(Server.put_backs.tick(each(copy leak, copy packer.jam), packer.power))
+    expect packer.ann.send(held_up) fails e and e.message.starts_with("bo has undone “Cut power”.")
+  })
+}
+
+test "two people who tick one put-back at the same time both succeed, and it's logged once" {
+  play(() => {
+    simulate(only: [], () => {
+      packer = set_up_packer()
+      packer.tick_both(packer.ann, packer.jam)
+      packer.close(packer.ann, packer.jam)
+      crew = [copy packer.ann, copy packer.bo]
+      _ = tasks.map_index(2, i => crew[i].send(Server.put_backs.tick(packer.jam, packer.guard)))
+      expect packer.to_put_back(packer.jam) == ["Restore power"]
+      expect packer.log(packer.jam).count(line => line.ends_with("Put back: Refit guard")) == 1
+    })
+  })
+}

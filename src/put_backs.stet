@@ -1,0 +1,41 @@
+// Putting back the steps that a machine owes.
+import server/backend { Tx }
+import ./access
+import ./checklist { Preparation }
+import ./log
+import ./owing
+import ./state { State }
+import ./ticks
+
+// `id` is its step's.
+pub data PutBack { key id: Text, words: Text, minutes: Int, is_safety_step: Bool }
+
+// Like any undo, this always works, and changes nothing if the step is back already.
+export mutation tick(edit db: State, edit tx: Tx, breakdown_id: Text, preparation_id: Text) {
+  breakdown = access.breakdown(db, breakdown_id)
+  preparation = access.preparation(db, preparation_id)
+  if not owing.steps(db, breakdown_id).has(preparation_id) { return }
+
+  log.add(edit db, edit tx, breakdown_id, :put_back(preparation.details.put_back_words()))
+  if breakdown.end is none {
+    ticks.undo_from(edit db, edit tx, breakdown_id, preparation, none)
+  }
+
+  ticks.undo_on_others(edit db, edit tx, breakdown_id, [preparation], is_ending: false)
+  owing.settle(edit db, breakdown_id, preparation_id)
+}
+
+// All that this breakdown's machine owes. What was done last is put back first.
+pub fn owed(db: State, breakdown_id: Text) -> List<PutBack> {
+  ids = owing.steps(db, breakdown_id)
+  db.preparations.reversed().filter(step => ids.has(step.id)).map(step => put_back(step))
+}
+
+fn put_back(step: Preparation) -> PutBack {
+  PutBack {
+    id: step.id,
+    words: step.details.put_back_words(),
+    minutes: step.details.put_back_minutes,
+    is_safety_step: step.details.is_safety_step,
+  }
+}
