@@ -79,7 +79,7 @@ fieldset[name=code] { display: contents }
   color: var(--primary-text);
 }
 .search { width: 100%; max-width: 32rem; min-height: 2.75rem }
-.stopped { margin-bottom: 2.5rem }
+.stopped, .unfinished { margin-bottom: 2.5rem }
 .tiles {
   display: grid; grid-template-columns: repeat(auto-fill, minmax(min(100%, 19rem), 1fr)); gap: 1rem;
   padding: 0; list-style: none;
@@ -90,6 +90,7 @@ fieldset[name=code] { display: contents }
   text-decoration: none; overflow-wrap: anywhere;
 }
 .tile:hover { border-color: var(--primary) }
+.unfinished .tile { border-color: var(--primary); background: var(--selected) }
 .tile > strong { font-size: 1.125rem }
 .symptoms {
   display: -webkit-box; -webkit-box-orient: vertical; -webkit-line-clamp: 2; overflow: hidden;
@@ -233,6 +234,7 @@ aside .step-list { font-size: .9rem }
   .step-list .prose { font-size: .9rem }
 }
 
+.workspace .after-repair { border: 2px solid var(--primary) }
 .workspace .in-hand { --gap: .9rem; border: 2px solid var(--primary); outline: none }
 .in-hand > .words { flex: none }
 .in-hand h3 { margin: 0; font-size: 1.5rem }

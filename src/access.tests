@@ -90,7 +90,13 @@ fn set_up_users(name: Str) -> Customer {
 fn add_rows(lead: TestClient, user: TestClient, name: Str) {
   power = PreparationDetails { name: "Isolate {name}", minutes: 4, is_safety_step: true }
   power_id = lead.send(Server.preparations.add(power))
-  hatch = PreparationDetails { ..power, name: "Open {name}", needs: [power_id], put_back: "Shut it" }
+  hatch = PreparationDetails {
+    ..power,
+    name: "Open {name}",
+    needs: [power_id],
+    put_back: "Shut it",
+  }
+
   hatch_id = lead.send(Server.preparations.add(hatch))
   _ = lead.send(Server.preparations.update(hatch_id, Edit.of(hatch, hatch)))
   ladder = PreparationDetails { name: "Ladder for {name}", minutes: 3, is_safety_step: false }

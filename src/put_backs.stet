@@ -1,8 +1,10 @@
 // Putting back the steps that a machine owes.
-import server/backend { Tx }
+import server/backend { Tx, User }
 import ./access
 import ./checklist { Preparation }
 import ./log
+import ./machines
+import ./names
 import ./owing
 import ./state { State }
 import ./ticks
@@ -23,6 +25,26 @@ export mutation tick(edit db: State, edit tx: Tx, breakdown_id: Text, preparatio
 
   ticks.undo_on_others(edit db, edit tx, breakdown_id, [preparation], is_ending: false)
   owing.settle(edit db, breakdown_id, preparation_id)
+}
+
+// The last breakdown of a machine that still owes some steps.
+pub data Unfinished { key id: Text, machine: Text, title: Text, steps: Int, minutes: Int }
+
+// The machines that owe a step and have no breakdown going on, by name.
+export query unfinished(_: User, db: State) -> List<Unfinished> {
+  fault_ids = Set.of(db.left.all().keys().map(key => key.0)).keys()
+  owing_machines = Set.of(fault_ids.map(id => names.key(access.fault(db, id).details.machine)))
+  owing_machines.keys().sorted().filter_map(machine => {
+    id = try machines.last_to_end(db, machine)
+    (fault, put_backs) = (machines.fault_of(db, id), owed(db, id))
+    Unfinished {
+      id,
+      machine: fault.machine,
+      title: fault.title,
+      steps: put_backs.size,
+      minutes: put_backs.sum(it => it.minutes),
+    }
+  })
 }
 
 // All that this breakdown's machine owes. What was done last is put back first.

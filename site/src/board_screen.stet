@@ -5,6 +5,7 @@ import ../../src/account
 import ../../src/breakdowns { Stopped }
 import ../../src/faults { ListedFault }
 import ../../src/preparations
+import ../../src/put_backs { Unfinished }
 import ./downtime { RunningTime }
 import ./fault_forms { NewFault }
 import ./layout { Shell }
@@ -12,6 +13,7 @@ import ./layout { Shell }
 view BoardScreen(edit search: Text = "") at "/" in Shell {
   live known = await Server.faults.list()
   live stopped = await Server.breakdowns.stopped()
+  live unfinished = await Server.put_backs.unfinished()
   live listed = await Server.preparations.list()
   live is_lead = await Server.account.is_lead()
   live found = @known.filter(fault => matches(fault, @search))
@@ -19,6 +21,7 @@ view BoardScreen(edit search: Text = "") at "/" in Shell {
   var is_adding = false
 
   if not @stopped.is_empty() { <StoppedNow stopped={@stopped}/> }
+  if not @unfinished.is_empty() { <StillToPutBack unfinished={@unfinished}/> }
   <header>
     <hgroup>
       <h1>"What's wrong?"</h1>
@@ -71,6 +74,23 @@ view StoppedNow(stopped: [Stopped]) {
           <strong>{breakdown.title}</strong>
           <span class="muted">"Reported by {breakdown.started_by}"</span>
           <span class="clock"><span>"Down for"</span><RunningTime since={breakdown.since}/></span>
+        </a>
+      </li>
+    }
+  </ul>
+}
+
+view StillToPutBack(unfinished: [Unfinished]) {
+  <h2>"Still to put back"</h2>
+  <ul class="tiles unfinished">
+    for breakdown in unfinished {
+      <li>
+        <a class="card tile" href="/breakdowns/{breakdown.id}">
+          <span class="machine">{breakdown.machine}</span>
+          <strong>{breakdown.title}</strong>
+          <span class="muted">
+            "{breakdown.steps.with_noun("step", "steps")}, {breakdown.minutes} min in all"
+          </span>
         </a>
       </li>
     }

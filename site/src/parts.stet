@@ -5,8 +5,17 @@ import widgets/dialog
 import ../../src/preparations { ListedPreparation }
 
 // A safety step is marked by a shape as well as a color.
-pub view StepIcon(is_safety_step: Bool) {
-  if is_safety_step {
+pub view StepIcon(is_safety_step: Bool, is_put_back: Bool = false) {
+  if is_put_back {
+    <span
+      class="step-icon"
+      class.safety={is_safety_step}
+      role="img"
+      aria-label={if is_safety_step { "Puts back a safety step" } else { "Puts back a step" }}
+    >
+      <Icon name={icons.rotate_ccw}/>
+    </span>
+  } else if is_safety_step {
     <span class="step-icon safety" role="img" aria-label="Safety step">
       <Icon name={icons.triangle_alert}/>
     </span>

@@ -1,0 +1,83 @@
+// Putting a machine back after the repair, on the page.
+import test_tabs { BrowserTab, css }
+import server/scenarios { becomes_true, kill, start, wait }
+import ./attempts
+import ./corrections
+import ./history
+import ./main { play }
+import ./packer { set_up_packer }
+
+with scenarios, test_tabs
+
+fn listed(tab: BrowserTab) -> List<Text> {
+  tab.texts(css(".after-repair .badge, .after-repair .step-name"))
+}
+
+fn on_the_board(tab: BrowserTab) -> List<Text> { tab.texts(css(".unfinished .tile > *")) }
+
+test "after a fix has worked, its breakdown and the Board say what's still to put back" {
+  play(() => {
+    packer = set_up_packer()
+    packer.tick_both(packer.ann, packer.jam)
+    wait(20m)
+    _ = packer.ann.send(Server.attempts.record(packer.jam, packer.wipe, true))
+    ann = packer.ann.open_tab("/breakdowns/{packer.jam}")
+    expect listed(ann) == ["10 min in all", "Undo Ladder", "Refit guard", "Restore power"]
+    expect ann.texts(css(".put-backs small")) == ["0 min", "7 min", "3 min"]
+    expect ann.count(css(".in-place")) == 0 and ann.texts(css(".clock .minutes")) == ["20 min"]
+    ann.click("Board")
+    expect ann.is_visible("Still to put back")
+    expect on_the_board(ann) == ["Packer", "Jam", "3 steps, 10 min in all"]
+    ann.close()
+
+    downtime = packer.lee.send(Server.history.last_30_days()).downtime
+    wait(48h)
+    kill()
+    start([])
+    (lee, bo) = (packer.lee.open_tab("/"), packer.bo.open_tab("/"))
+    expect on_the_board(lee) == ["Packer", "Jam", "3 steps, 10 min in all"]
+    bo.click(css(".unfinished a"))
+    bo.click("Tick Undo Ladder")
+    bo.click("Tick Refit guard")
+    expect listed(bo) == ["3 min in all", "Restore power"]
+    bo.click("Tick Restore power")
+    expect listed(bo) == [] and becomes_true(5s, () => not lee.is_visible("Still to put back"))
+    expect packer.log(packer.jam)[4..]
+      == ["bo: Put back: Undo Ladder", "bo: Put back: Refit guard", "bo: Put back: Restore power"]
+    expect bo.texts(css(".clock .minutes")) == ["20 min"]
+    expect packer.lee.send(Server.history.last_30_days()).downtime == downtime
+  })
+}
+
+test "there's no list until the machine's last breakdown has ended, and then only on that" {
+  play(() => {
+    packer = set_up_packer()
+    leak = packer.start_leak()
+    packer.tick_both(packer.bo, leak)
+    packer.close(packer.ann, packer.jam)
+    (ann, bo) = (packer.ann.open_tab("/breakdowns/{packer.jam}"), packer.bo.open_tab("/"))
+    expect packer.in_place(leak) == [] and listed(ann) == [] and on_the_board(bo) == []
+
+    packer.close(packer.bo, leak)
+    expect becomes_true(5s, () => on_the_board(bo) == ["Packer", "Leak", "2 steps, 10 min in all"])
+    bo.click(css(".unfinished a"))
+    expect bo.address().ends_with(leak)
+    expect listed(bo) == ["10 min in all", "Refit guard", "Restore power"] and listed(ann) == []
+  })
+}
+
+test "a reopening takes the machine off the Board's list, and what wasn't put back stays owed" {
+  play(() => {
+    packer = set_up_packer()
+    packer.tick_both(packer.ann, packer.jam)
+    _ = packer.ann.send(Server.attempts.record(packer.jam, packer.clear, true))
+    ann = packer.ann.open_tab("/breakdowns/{packer.jam}")
+    ann.click("Tick Refit guard")
+    packer.ann.send(Server.corrections.reopen(packer.jam, 0))
+    expect packer.in_place(packer.jam) == [] and becomes_true(5s, () => listed(ann) == [])
+    expect on_the_board(packer.bo.open_tab("/")) == []
+
+    packer.close(packer.ann, packer.jam)
+    expect becomes_true(5s, () => listed(ann) == ["3 min in all", "Restore power"])
+  })
+}
