@@ -62,6 +62,13 @@ pub fn check_keeps_safety_steps(db: State, tx: Tx, saved: Fix, changed: Fix) {
   if checklist.lost_safety_step(db.preparations, had, has) is some(step) {
     fail calls.forbidden("Only a lead can take the safety step “{step.details.name}” off a fix.")
   }
+
+  (named, names) = (saved.details.needs_put_back, changed.details.needs_put_back)
+  if checklist.lost_put_back(db.preparations, named, names) is some(step) {
+    fail calls.forbidden(
+      "Only a lead can take the safety step “{step.details.name}” off what a fix needs put back."
+    )
+  }
 }
 
 pub fn breakdown(db: State, id: Str) -> Breakdown {

@@ -31,6 +31,7 @@ test "each route keeps users apart" with scenarios {
     :shared("/_calls/fixes/for_fault"),
     :shared("/_calls/fixes/post"),
     :shared_input("/_calls/fixes/update", "preparations"),
+    :shared_input("/_calls/fixes/update", "needs_put_back"),
     :shared("/_calls/preparations/list"),
   ])
 }
@@ -103,7 +104,7 @@ fn add_rows(lead: TestClient, user: TestClient, name: Str) {
   ladder_id = lead.send(Server.preparations.add(ladder))
   _ = lead.send(Server.preparations.update(ladder_id, Edit.of(ladder, ladder)))
   fault = lead.send(Server.faults.add(FaultDetails { machine: name, title: "Jam" }))
-  fix = FixDetails { title: "Clear it", minutes: 5 }
+  fix = FixDetails { title: "Clear it", minutes: 5, needs_put_back: [ladder_id] }
   fix_id = user.send(Server.fixes.post(fault, fix))
   _ = user.send(Server.fixes.update(fix_id, Edit.of(fix, fix)))
   prepared = FixDetails { title: "Climb in", minutes: 5, preparations: [hatch_id, ladder_id] }

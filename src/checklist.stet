@@ -108,3 +108,26 @@ pub fn lost_safety_step(checklist: Checklist, had: [Text], has: [Text]) -> Prepa
   steps_for(checklist, had)
     .first_where(step => step.details.is_safety_step and not has_id(kept, step.id))
 }
+
+// Returns the ids of the named preparations and of all that need those, even indirectly.
+pub fn to_be_back(checklist: Checklist, named: [Text]) -> List<Text> {
+  // Going down the list reaches each preparation after all that it needs.
+  var ids = List<Text>()
+  for listed in checklist {
+    if named.has(listed.id) or listed.details.needs.any(need => ids.has(need)) {
+      ids.push(listed.id)
+    }
+  }
+
+  ids
+}
+
+// Returns a safety step that a job would no longer name, or no longer need put back at all.
+pub fn lost_put_back(checklist: Checklist, had: [Text], has: [Text]) -> Preparation? {
+  (before, after) = (to_be_back(checklist, had), to_be_back(checklist, has))
+  checklist.first_where(step => {
+    step.details.is_safety_step
+      and ((had.has(step.id) and not has.has(step.id))
+        or (before.has(step.id) and not after.has(step.id)))
+  })
+}

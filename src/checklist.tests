@@ -25,6 +25,23 @@ test "a job takes what it asks for and what that needs, in the checklist's order
   expect ids_for(["guard", "ladder", "power", "guard"]) == ["power", "ladder", "guard"]
 }
 
+test "what needs a step has to be back with it, even indirectly" {
+  expect to_be_back(example(), []).is_empty()
+  expect to_be_back(example(), ["power"]) == ["power", "guard", "belt"]
+  expect to_be_back(example(), ["belt", "ladder"]) == ["ladder", "belt"]
+}
+
+test "a safety step is lost from what's put back if it's no longer named, or no longer reached" {
+  expect lost_put_back(example(), ["power", "ladder", "belt"], ["power"]) is none
+  expect lost_put_back(example(), ["power", "guard"], ["power"])?.id == "guard"
+  climbing: Checklist = [
+    preparation("ladder", 3, is_safety_step: false),
+    preparation("harness", 2, needs: ["ladder"]),
+  ]
+  expect lost_put_back(climbing, ["ladder"], [])?.id == "harness"
+  expect lost_put_back(climbing, ["ladder"], ["harness"]) is none
+}
+
 test "a checklist can't repeat a preparation, or have one before what it needs" {
   (power, guard) = (preparation("power", 4), preparation("guard", 6, needs: ["power"]))
   expect is_in_order([power, guard])

@@ -3,6 +3,7 @@ import calls
 import calls { Edit }
 import server/backend { Staff, Tx, User }
 import ./access
+import ./clashes
 import ./names
 import ./preparations
 import ./rows { Fault }
@@ -59,6 +60,7 @@ fn name_key(details: FaultDetails) -> (Text, Text) {
 
 fn check_details(db: State, id: Str, details: FaultDetails) {
   preparations.check_steps(db, details.safety_steps)
+  clashes.check_fault(db, id, Fault { details })
 
   // A fault that was listed twice would split its fixes and their records.
   for row in db.faults.all() {

@@ -3,6 +3,7 @@ import calls
 import calls { Edit }
 import server/backend { Tx, User }
 import ./access
+import ./clashes
 import ./names
 import ./offers { ShownFix }
 import ./preparations
@@ -63,11 +64,15 @@ export mutation update(
 
 export mutation set_retired(edit db: State, edit tx: Tx, id: Text, is_retired: Bool) {
   saved = access.fix_to_change(db, tx, id, is_retiring: is_retired)
-  db.fixes.put(id, Fix { ..saved, is_retired })
+  fix = Fix { ..saved, is_retired }
+  clashes.check_fix(db.preparations, access.fault(db, fix.fault_id), fix)
+  db.fixes.put(id, fix)
 }
 
 fn check_details(db: State, id: Str, fix: Fix) {
   preparations.check_steps(db, fix.details.preparations)
+  preparations.check_steps(db, fix.details.needs_put_back)
+  clashes.check_fix(db.preparations, access.fault(db, fix.fault_id), fix)
 
   // A fix that was posted twice would split its record.
   title = names.key(fix.details.title)

@@ -1,5 +1,7 @@
 // What's true of all the saved rows. `State.invariants` makes these tests of each change, and of
 // the rows that another release has saved.
+import ./clashes
+import ./rows { Fix }
 import ./state { State }
 
 // No breakdown has a success unless it has ended as fixed, so one that's going on has none.
@@ -39,4 +41,25 @@ fn has_success(db: State, breakdown_id: Text) -> Bool {
   }
 
   db.attempts.keys_in(:under(breakdown_id)).any(key => db.attempts.get(key)?.worked == true)
+}
+
+// A fix's steps depend on its own row, its fault's, and the list of preparations.
+pub fn no_fix_clashes(before: State, after: State) -> Bool {
+  if after.preparations != before.preparations {
+    return after.fixes.all().values().all(fix => can_be_done(after, fix))
+  }
+
+  after.fixes.all_changes(before.fixes, (_, _, row) => {
+    fix = row else return true
+    can_be_done(after, fix)
+  })
+    and after.faults.all_changes(before.faults, (id, old_row, new_row) => {
+      old_row?.details.safety_steps == new_row?.details.safety_steps
+        or after.fixes.all_with_key(it => it.fault, id).values().all(fix => can_be_done(after, fix))
+    })
+}
+
+fn can_be_done(db: State, fix: Fix) -> Bool {
+  fault = db.faults.get(fix.fault_id) else return true
+  clashes.step_of(db.preparations, fault, fix) is none
 }

@@ -15,6 +15,7 @@ pub data ShownFix {
   key id: Text,
   steps: List<Step>,
   details: FixDetails,
+  needs_put_back: List<Text>,  // the names of the steps that it names, whether or not they're owed
   author: Text,
   worked: Int,
   failed: Int,
@@ -168,6 +169,10 @@ fn shown(db: State, user: User, offered: Offer, ticked: Ticks) -> ShownFix {
     id: offered.id,
     steps,
     details: fix.details,
+    needs_put_back: db.preparations
+      .filter(step => fix.details.needs_put_back.has(step.id))
+      .map(step => Text(step.details.name))
+      .reversed(),
     author: account.name_of(db, fix.author_id),
     worked: offered.record.worked,
     failed: offered.record.failed,

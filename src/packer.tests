@@ -5,6 +5,7 @@ import ./breakdowns
 import ./crews { break_down }
 import ./endings
 import ./faults { FaultDetails }
+import ./fixes { FixDetails }
 import ./people { invited }
 import ./plant { post }
 import ./preparations { PreparationDetails }
@@ -25,6 +26,7 @@ pub type Packer {
   pub jam: Text,    // its open breakdown, with Ann's fixes:
   pub clear: Text,  // 2 minutes and the guard
   pub wipe: Text,   // 10 minutes and the ladder
+  pub servo: Text,  // 4 minutes and the barrier, and needs the power put back
 
   pub leak_fault: Text,  // This has no breakdown yet.
   pub hose: Text,        // 8 minutes and the guard
@@ -55,6 +57,13 @@ pub fn set_up_packer() -> Packer {
   leak_fault = lee.send(Server.faults.add(FaultDetails { machine: "Packer", title: "Leak" }))
   clear = post(ann, jam_fault, "Clear chute", 2, [guard])
   wipe = post(ann, jam_fault, "Wipe sensor", 10, [ladder])
+  servo = ann.send(Server.fixes.post(jam_fault, FixDetails {
+    title: "Re-home servo",
+    minutes: 4,
+    preparations: [barrier],
+    needs_put_back: [power],
+  }))
+
   hose = post(ann, leak_fault, "Change hose", 8, [guard])
   Packer {
     lee,
@@ -68,6 +77,7 @@ pub fn set_up_packer() -> Packer {
     jam,
     clear,
     wipe,
+    servo,
     leak_fault,
     hose,
   }

@@ -3,6 +3,7 @@ import calls
 import calls { Edit }
 import server/backend { Staff, Tx, User }
 import ./checklist { Checklist, Preparation }
+import ./clashes
 import ./names
 import ./state { State }
 import ./ticks
@@ -28,7 +29,7 @@ export query list(_: User, db: State) -> List<ListedPreparation> {
 export mutation add(_: Staff, edit db: State, edit tx: Tx, details: PreparationDetails) -> Text {
   id = tx.new_id()
   check_is_unique(db, id, details.name)
-  db.preparations = in_order(copy db.preparations + [Preparation { id, details }])
+  save(edit db, copy db.preparations + [Preparation { id, details }])
   check_once_each(details.needs)
   id
 }
@@ -45,7 +46,7 @@ export mutation update(
   check_is_unique(db, id, details.name)
   var changed: List<Preparation> = db.preparations
   changed[at].details = details
-  db.preparations = in_order(changed)
+  save(edit db, changed)
   check_once_each(details.needs)
   if details.is_safety_step {
     ticks.drop_attempts_ticks(edit db, edit tx, id, details.name)
@@ -63,12 +64,19 @@ export mutation move(_: Staff, edit db: State, id: Text, before: Text?) {
     if before is some(next) { position_of(changed, next) } else { changed.size },
     moved,
   )
-  db.preparations = in_order(changed)
+  save(edit db, changed)
 }
 
 export mutation set_retired(_: Staff, edit db: State, id: Text, is_retired: Bool) {
-  at = position_of(db.preparations, id)
-  db.preparations[at].is_retired = is_retired
+  var changed: List<Preparation> = db.preparations
+  changed[position_of(db.preparations, id)].is_retired = is_retired
+  save(edit db, changed)
+}
+
+fn save(edit db: State, take changed: List<Preparation>) {
+  listed = in_order(changed)
+  clashes.check_preparations(db, listed)
+  db.preparations = listed
 }
 
 pub fn check_steps(db: State, ids: [Text]) {

@@ -23,6 +23,7 @@ pub data FixDetails {
   minutes: Minutes,  // This is the working time, without the preparations.
   preparations: List<Text> = [],
   instructions: Description = "",
+  needs_put_back: List<Text> = [],  // The ids of the preparations that mustn't be in place for it.
 }
 
 pub data Fix { fault_id: Text, author_id: Text, details: FixDetails, is_retired: Bool = false }

@@ -39,6 +39,11 @@ pub fn steps_are_listed(before: State, after: State) -> Bool {
       fix => fix.details.preparations,
       ids => checklist.has_all(after.preparations, ids),
     )
+    and after.fixes.all_new_values(
+      before.fixes,
+      fix => fix.details.needs_put_back,
+      ids => checklist.has_all(after.preparations, ids),
+    )
 }
 
 // With the rule above, this means that no list of steps is longer than the plant's own.
@@ -51,6 +56,11 @@ pub fn steps_are_named_once(before: State, after: State) -> Bool {
     and after.fixes.all_new_values(
       before.fixes,
       fix => fix.details.preparations,
+      ids => checklist.is_once_each(ids),
+    )
+    and after.fixes.all_new_values(
+      before.fixes,
+      fix => fix.details.needs_put_back,
       ids => checklist.is_once_each(ids),
     )
     and after.preparations.all(step => {
@@ -78,9 +88,12 @@ pub fn safety_steps_stay(before: State, after: State, tx: Tx) -> Bool {
   roles.is_lead(tx.role) or after.fixes.all_changes(before.fixes, (_, old_fix, new_fix) => {
     (some(was), some(fix)) = (old_fix, new_fix) else return true
     was.details == fix.details
-      or checklist.lost_safety_step(
+      or (checklist.lost_safety_step(
         after.preparations, was.details.preparations, fix.details.preparations,
       ) is none
+        and checklist.lost_put_back(
+          after.preparations, was.details.needs_put_back, fix.details.needs_put_back,
+        ) is none)
   })
 }
 

@@ -112,7 +112,21 @@ test "only a lead can take a safety step off a fix, even one that it has indirec
   expect broken_by("lee", :lead, db => set_steps(edit db, [])) == ""
 }
 
+fn set_put_backs(edit db: State, ids: List<Text>) {
+  _ = db.fixes.update("wipe", fix => { fix.details.needs_put_back = ids })
+}
+
+test "only a lead can take a safety step off what a fix needs put back" {
+  var before = plant()
+  set_put_backs(edit before, ["power", "ladder"])
+  expect broken_from(before, "ann", :technician, db => set_put_backs(edit db, ["power"])) == ""
+  expect broken_from(before, "ann", :technician, db => set_put_backs(edit db, ["guard", "ladder"]))
+    .contains("safety step")
+  expect broken_from(before, "lee", :lead, db => set_put_backs(edit db, [])) == ""
+}
+
 test "a fault or a fix only names listed preparations" {
+  expect broken_by("ann", db => set_put_backs(edit db, ["gone"])).contains("only names listed")
   expect broken_by("ann", db => set_steps(edit db, ["belt", "gone"])).contains("only names listed")
   unknown = Fault { details: FaultDetails { ..jam.details, safety_steps: ["gone"] } }
   expect broken_by("lee", :lead, db => db.faults.put("jam", unknown)).contains("only names listed")
@@ -120,9 +134,10 @@ test "a fault or a fix only names listed preparations" {
 
 test "a fault, a fix or a preparation names each of its steps once" {
   ids: List<Text> = ["power", "ladder", "power"]
-  broken = broken_by("lee", :lead, db => match each("fault", "fix", "preparation") {
+  broken = broken_by("lee", :lead, db => match each("fault", "fix", "live fix", "preparation") {
     "fault" => _ = db.faults.update("jam", fault => { fault.details.safety_steps = ids })
     "fix" => set_steps(edit db, ids)
+    "live fix" => set_put_backs(edit db, ids)
     else => db.preparations[2].details.needs = ids
   })
 
@@ -372,4 +387,18 @@ test "an ended breakdown's record only changes if it's reopened within an hour" 
 test "a fault has at most one breakdown going on" {
   expect broken_by("ann", db => db.breakdowns.put("second", stoppage)).contains("at most one")
   expect broken_by("bo", db => reopen(edit db, "ended")).contains("at most one")
+}
+
+test "no current fix needs a step both in place and put back" {
+  is_retired = each(false, true)
+  var before = plant()
+  details = FixDetails { ..quick_fix.details, preparations: ["ladder"], needs_put_back: ["power"] }
+  before.fixes.put("wipe", Fix { ..quick_fix, details, is_retired })
+  broken = broken_from(before, "lee", :lead, db => match each("fix", "fault", "preparation") {
+    "fix" => set_put_backs(edit db, ["ladder"])
+    "fault" => _ = db.faults.update("jam", fault => { fault.details.safety_steps = ["guard"] })
+    else => db.preparations[1].details.needs = ["power"]
+  })
+
+  expect if is_retired { broken == "" } else { broken.contains("both in place and put back") }
 }

@@ -221,5 +221,11 @@ pub State is saved_state.Stored {
       invariants.one_breakdown_at_a_time(before, after),
     )
     proved require one_at_a_time
+
+    no_clash = checks.keeps_rule(
+      "no current fix needs a step both in place and put back",
+      invariants.no_fix_clashes(before, after),
+    )
+    proved require no_clash
   }
 }

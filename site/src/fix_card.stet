@@ -1,6 +1,7 @@
 // How a fix is shown. Every screen draws one through `FixCard` or `FixSheet`, which both put its
 // steps first.
 import icons { Icon }
+import locale
 import ../../src/offers { ShownFix }
 import ../../src/ticks { Step }
 import ./parts { StepIcon }
@@ -48,6 +49,11 @@ view StepChip(step: Step) {
 
 view FixWords(fix: ShownFix) {
   <h3>{fix.details.title}</h3>
+  if not fix.needs_put_back.is_empty() {
+    <p class="needs">
+      "Live fix. Needs {locale.list(fix.needs_put_back.map(name => "“{name}”"))} put back."
+    </p>
+  }
   if not fix.details.instructions.is_blank() { <p class="prose">{fix.details.instructions}</p> }
   <p class="muted record">
     "{record_of(fix)} · {fix.details.minutes} min of work · from {fix.author}"

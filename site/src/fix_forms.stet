@@ -66,6 +66,13 @@ view FixFields(edit draft: Draft<FixDetails>, fault: ListedFault, listed: [Liste
     choices={listed.filter(it => not fault.details.safety_steps.has(it.id))}
     chosen={edit @draft.preparations}
   />
+  <PreparationPicker
+    legend="What has to be put back first?"
+    hint="For a live fix, such as one that needs the power on. Whatever needs these goes back too."
+    choices={listed}
+    chosen={edit @draft.needs_put_back}
+    is_put_back
+  />
   <div class="name-and-minutes">
     <Field
       label="The fix"

@@ -30,6 +30,7 @@ pub view PreparationPicker(
   hint: Str,
   choices: [ListedPreparation],
   edit chosen: Draft<List<Text>>,
+  is_put_back: Bool = false,
 ) {
   live ticked = @chosen.value() else []
   live offered = choices.filter(choice => not choice.is_retired or @ticked.has(choice.id))
@@ -42,13 +43,18 @@ pub view PreparationPicker(
         <label>
           <input
             type="checkbox"
-            aria-label={choice.details.name}
+            aria-label="{choice.details.name}{if is_put_back { " put back" } else { "" }}"
             value={choice.id}
             checked={edit @chosen}
           />
-          <StepIcon is_safety_step={choice.details.is_safety_step}/>
+          <StepIcon is_safety_step={choice.details.is_safety_step} is_put_back={is_put_back}/>
           <span>{choice.details.name}</span>
-          <span class="muted end">"{choice.details.minutes} min"</span>
+          minutes: Int = if is_put_back {
+            choice.details.put_back_minutes
+          } else {
+            choice.details.minutes
+          }
+          <span class="muted end">"{minutes} min"</span>
         </label>
       }
     </fieldset>
