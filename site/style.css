@@ -135,6 +135,8 @@ fieldset[name=code] { display: contents }
 .step > .minutes {
   display: flex; align-items: center; gap: .15rem; font-weight: 400; color: var(--muted-foreground);
 }
+.step.put-back { flex-wrap: wrap }
+.needed-by { justify-self: start; white-space: normal; overflow-wrap: anywhere }
 .step.in-place { background: var(--success-soft) }
 .step.in-place > .minutes { color: var(--success) }
 

@@ -114,6 +114,10 @@ export mutation record(
     fail calls.invalid("Tick the safety step “{step.details.name}” before you record this fix.")
   }
 
+  if first_put_back(db, breakdown_id, fix) is some(step) {
+    fail calls.invalid("Tick “{step.details.put_back_words()}” before you record this fix.")
+  }
+
   if worked {
     unticked = ticks.taken_as_done(db, breakdown_id, steps_of(db, fix))
     endings.end(edit db, edit tx, breakdown_id, breakdown, :fixed, fix_id, shown)
@@ -164,7 +168,12 @@ pub fn unticked_safety_step(db: State, breakdown_id: Text, fix_id: Text, fix: Fi
   })
 }
 
-fn steps_of(db: State, fix: Fix) -> List<Preparation> {
+pub fn first_put_back(db: State, breakdown_id: Text, fix: Fix) -> Preparation? {
+  ids = checklist.to_be_back(db.preparations, fix.details.needs_put_back)
+  owing.steps(db, breakdown_id).first_where(step => ids.has(step.id))
+}
+
+pub fn steps_of(db: State, fix: Fix) -> List<Preparation> {
   // The saved data's rule relies on this too, so only this claim would notice a missing step.
   claim every step in db.preparations {
     if fix.details.preparations.has(step.id)

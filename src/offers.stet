@@ -6,6 +6,7 @@ import ./account
 import ./attempts
 import ./checklist { Preparation }
 import ./promises
+import ./put_backs { PutBack }
 import ./ranking { Candidate, Offer }
 import ./rows { Fault, Fix, FixDetails }
 import ./state { State }
@@ -14,6 +15,7 @@ import ./ticks { Step, Ticks }
 pub data ShownFix {
   key id: Text,
   steps: List<Step>,
+  put_backs: List<PutBack>,
   details: FixDetails,
   needs_put_back: List<Text>,  // the names of the steps that it names, whether or not they're owed
   author: Text,
@@ -26,7 +28,14 @@ pub data ShownFix {
   may_change: Bool,
 }
 
-pub fn best_first(db: State, user: User, fault_id: Str, ticked: Ticks) -> List<ShownFix> {
+// `owed` is all that the machine owes, if the fixes are for a breakdown that's going on.
+pub fn best_first(
+  db: State,
+  user: User,
+  fault_id: Str,
+  ticked: Ticks,
+  owed: [PutBack] = [],
+) -> List<ShownFix> {
   claim succeeds == (db.faults.row(fault_id) is not none)
   claim if succeeds {
     every id: Text {
@@ -45,10 +54,10 @@ pub fn best_first(db: State, user: User, fault_id: Str, ticked: Ticks) -> List<S
   fault = access.fault(db, fault_id)
   in_place = ticks.ids_in_place(db.preparations, ticked)
   fixes = db.fixes.all_with_key(it => it.fault, fault_id).to_list()
-  offers = fixes.map(((id, fix)) => offer(db, fault, id, fix, in_place))
+  offers = fixes.map(((id, fix)) => offer(db, fault, id, fix, in_place, owed))
 
   // What's true of the offers before the sort is still true after it.
-  prove every it in offers { is_true_offer(db, in_place, it) }
+  prove every it in offers { is_true_offer(db, in_place, owed, it) }
   prove offers.all_distinct(it => it.id)
   prove every id: Text {
     offers.any(it => it.id == id) == (db.fixes.row(id)?.fault_id == fault_id)
@@ -58,9 +67,9 @@ pub fn best_first(db: State, user: User, fault_id: Str, ticked: Ticks) -> List<S
   ranked = ranking.best_first(offers)
   proof permutation_distinct(ranked, unsorted, it => it.id)
   proof permutation_has_same_items(ranked, unsorted)
-  prove every it in ranked { is_true_offer(db, in_place, it) }
+  prove every it in ranked { is_true_offer(db, in_place, owed, it) }
 
-  listed = ranked.map(it => shown(db, user, it, ticked))
+  listed = ranked.map(it => shown(db, user, it, ticked, owed))
   prove every later in 0..listed.size {
     every earlier in 0..later { not promises.is_better_bet(listed[later], listed[earlier]) }
   } by {
@@ -83,7 +92,7 @@ proof fn same_figures_same_order(a: Offer, b: Offer, shown_a: ShownFix, shown_b:
       or (not ranking.does_more_per_minute(b, a) and a.minutes < b.minutes))
 }
 
-fn offer(db: State, fault: Fault, id: Text, fix: Fix, in_place: [Text]) -> Offer {
+fn offer(db: State, fault: Fault, id: Text, fix: Fix, in_place: [Text], owed: [PutBack]) -> Offer {
   // Whatever its record, a fix comes with its fault's safety steps and with its own.
   claim every step in db.preparations {
     if fault.details.safety_steps.has(step.id) or fix.details.preparations.has(step.id) {
@@ -94,7 +103,7 @@ fn offer(db: State, fault: Fault, id: Text, fix: Fix, in_place: [Text]) -> Offer
   claim checklist.needs_come_first(result.steps)
   claim result.id == id
   claim if db.fixes.row(id) == fix and db.faults.row(fix.fault_id) == fault {
-    is_true_offer(db, in_place, result)
+    is_true_offer(db, in_place, owed, result)
   }
 
   ranking.offer(db.preparations, in_place, Candidate {
@@ -102,17 +111,26 @@ fn offer(db: State, fault: Fault, id: Text, fix: Fix, in_place: [Text]) -> Offer
     working_minutes: fix.details.minutes,
     preparations: fix.preparations_for(fault),
     record: attempts.record_of(db, id),
+    put_back_minutes: put_backs_of(db, fix, owed).sum(it => it.minutes),
   })
 }
 
+fn put_backs_of(db: State, fix: Fix, owed: [PutBack]) -> List<PutBack> {
+  ids = checklist.to_be_back(db.preparations, fix.details.needs_put_back)
+  owed.filter(it => ids.has(it.id))
+}
+
 // This carries what's known of each offer through the sort.
-spec fn is_true_offer(db: State, in_place: [Text], offered: Offer) -> Bool {
+spec fn is_true_offer(db: State, in_place: [Text], owed: [PutBack], offered: Offer) -> Bool {
   opaque
   to_do = offered.steps.filter(step => not in_place.has(step.id))
   db.fixes.row(offered.id) is some(fix)
     and offered.record.worked == promises.attempts_at(db, offered.id, true)
     and offered.record.failed == promises.attempts_at(db, offered.id, false)
-    and offered.minutes == fix.details.minutes + to_do.sum(step => step.details.minutes)
+    and offered.minutes
+      == fix.details.minutes
+        + to_do.sum(step => step.details.minutes)
+        + promises.put_backs_of(db, fix.details, owed).sum(it => it.minutes)
     and are_true_steps(db, fix, offered.steps)
 }
 
@@ -136,11 +154,11 @@ proof fn same_steps(db: State, fix: Fix, offered: [Preparation], steps: [Step]) 
   claim promises.are_steps_of(db, fix, steps)
 }
 
-fn shown(db: State, user: User, offered: Offer, ticked: Ticks) -> ShownFix {
+fn shown(db: State, user: User, offered: Offer, ticked: Ticks, owed: [PutBack]) -> ShownFix {
   claim result.steps.map(step => step.id) == offered.steps.map(step => step.id)
   claim result.id == offered.id and has_figures_of(result, offered)
   claim every step in result.steps { promises.shows_tick(db, step, ticked.get(step.id)) }
-  claim if is_true_offer(db, ticks.ids_in_place(db.preparations, ticked), offered) {
+  claim if is_true_offer(db, ticks.ids_in_place(db.preparations, ticked), owed, offered) {
     promises.shows_fix(db, result)
   }
 
@@ -168,6 +186,7 @@ fn shown(db: State, user: User, offered: Offer, ticked: Ticks) -> ShownFix {
   ShownFix {
     id: offered.id,
     steps,
+    put_backs: put_backs_of(db, fix, owed),
     details: fix.details,
     needs_put_back: db.preparations
       .filter(step => fix.details.needs_put_back.has(step.id))

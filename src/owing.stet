@@ -1,11 +1,17 @@
 // What a machine owes: each step that's in place on one of its open breakdowns, and each that a
 // breakdown has left. So whatever takes a tick away, other than a person's undo, has to `leave` it.
+import ./checklist { Preparation }
 import ./machines
 import ./promises
 import ./state { State }
 
-// The ids of the steps that this breakdown's machine owes.
-pub fn steps(db: State, breakdown_id: Text) -> Set<Text> {
+// The steps that this breakdown's machine owes. What was done last is put back first.
+pub fn steps(db: State, breakdown_id: Text) -> List<Preparation> {
+  ids = step_ids(db, breakdown_id)
+  db.preparations.filter(step => ids.has(step.id)).reversed()
+}
+
+pub fn step_ids(db: State, breakdown_id: Text) -> Set<Text> {
   claim every step_id: Text {
     result.has(step_id) == promises.owes(db, promises.machine_of(db, breakdown_id), step_id)
   }
@@ -35,9 +41,9 @@ fn in_place(db: State, breakdown_id: Text) -> List<Text> {
     .map(key => key.1)
 }
 
-pub fn leave(edit db: State, breakdown_id: Text, step_ids: [Text]) {
+pub fn leave(edit db: State, breakdown_id: Text, ids: [Text]) {
   breakdown = db.breakdowns.get(breakdown_id) else panic("a breakdown is never deleted")
-  for step_id in step_ids { db.left.put((breakdown.fault_id, step_id), breakdown_id) }
+  for step_id in ids { db.left.put((breakdown.fault_id, step_id), breakdown_id) }
 }
 
 // An ending takes ticks away from every open breakdown of its machine.

@@ -95,6 +95,11 @@ pub fn Packer.in_place(self, breakdown: Str) -> List<Text> {
   @look(breakdown).steps.filter(step => step.in_place is not none).map(step => step.name)
 }
 
+// Each remaining fix and the minutes that it would take, best first.
+pub fn Packer.order(self, breakdown: Str) -> List<Text> {
+  @look(breakdown).remaining.map(it => "{it.fix.details.title} {it.fix.minutes_from_here}")
+}
+
 pub fn Packer.to_put_back(self, breakdown: Str) -> List<Text> {
   @look(breakdown).to_put_back.map(it => it.words)
 }

@@ -4,14 +4,15 @@
 import ./checklist { Preparation }
 import ./names
 import ./offers { ShownFix }
-import ./rows { Fix, Hand, Tick }
+import ./put_backs { PutBack }
+import ./rows { Fix, FixDetails, Hand, Tick }
 import ./state { State }
 import ./ticks { Step }
 
 // ## One fix
 
 // It has its own words, working time, record and steps, and is charged for just those steps that
-// aren't shown as in place.
+// aren't shown as in place, and for the put-backs that it's shown with.
 pub spec fn shows_fix(db: State, shown: ShownFix) -> Bool {
   opaque
   db.fixes.row(shown.id) is some(fix)
@@ -20,7 +21,10 @@ pub spec fn shows_fix(db: State, shown: ShownFix) -> Bool {
     and shown.worked == attempts_at(db, shown.id, true)
     and shown.failed == attempts_at(db, shown.id, false)
     and are_steps_of(db, fix, shown.steps)
-    and shown.minutes_from_here == fix.details.minutes + minutes_to_prepare(shown.steps)
+    and shown.minutes_from_here
+      == fix.details.minutes
+        + minutes_to_prepare(shown.steps)
+        + shown.put_backs.sum(it => it.minutes)
 }
 
 // This counts the attempts on every breakdown. One that never reached the fix has no row for it.
@@ -204,6 +208,21 @@ pub spec fn owes(db: State, machine: Text?, step_id: Text) -> Bool {
   is_placed or any fault_id: Text {
     machine_of_fault(db, fault_id) == machine and db.left.row((fault_id, step_id)) is not none
   }
+}
+
+// The ids of the steps that are named, or that need those, even indirectly.
+pub spec fn to_be_back(listed: [Preparation], named: [Text]) -> [Text] {
+  last = listed.last() else return []
+  earlier = to_be_back(listed[..listed.size - 1], named)
+  if named.has(last.id) or last.details.needs.any(need => earlier.has(need)) {
+    earlier + [last.id]
+  } else {
+    earlier
+  }
+}
+
+pub spec fn put_backs_of(db: State, fix: FixDetails, owed: [PutBack]) -> [PutBack] {
+  owed.filter(it => to_be_back(db.preparations, fix.needs_put_back).has(it.id))
 }
 
 // ## The order

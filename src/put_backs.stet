@@ -1,22 +1,31 @@
 // Putting back the steps that a machine owes.
 import server/backend { Tx, User }
 import ./access
-import ./checklist { Preparation }
+import ./account
+import ./attempts
+import ./hands
 import ./log
 import ./machines
 import ./names
 import ./owing
+import ./rows { Hand }
 import ./state { State }
 import ./ticks
+import ./values { PutBackMinutes }
 
-// `id` is its step's.
-pub data PutBack { key id: Text, words: Text, minutes: Int, is_safety_step: Bool }
+pub data PutBack {
+  key id: Text,  // its step's
+  words: Text,
+  minutes: PutBackMinutes,
+  is_safety_step: Bool,
+  needed_by: List<Text>,  // the colleagues whose fix in hand needs the step in place
+}
 
 // Like any undo, this always works, and changes nothing if the step is back already.
 export mutation tick(edit db: State, edit tx: Tx, breakdown_id: Text, preparation_id: Text) {
   breakdown = access.breakdown(db, breakdown_id)
   preparation = access.preparation(db, preparation_id)
-  if not owing.steps(db, breakdown_id).has(preparation_id) { return }
+  if not owing.step_ids(db, breakdown_id).has(preparation_id) { return }
 
   log.add(edit db, edit tx, breakdown_id, :put_back(preparation.details.put_back_words()))
   if breakdown.end is none {
@@ -36,28 +45,43 @@ export query unfinished(_: User, db: State) -> List<Unfinished> {
   owing_machines = Set.of(fault_ids.map(id => names.key(access.fault(db, id).details.machine)))
   owing_machines.keys().sorted().filter_map(machine => {
     id = try machines.last_to_end(db, machine)
-    (fault, put_backs) = (machines.fault_of(db, id), owed(db, id))
+    (fault, steps) = (machines.fault_of(db, id), owing.steps(db, id))
     Unfinished {
       id,
       machine: fault.machine,
       title: fault.title,
-      steps: put_backs.size,
-      minutes: put_backs.sum(it => it.minutes),
+      steps: steps.size,
+      minutes: steps.sum(it => it.details.put_back_minutes),
     }
   })
 }
 
-// All that this breakdown's machine owes. What was done last is put back first.
-pub fn owed(db: State, breakdown_id: Text) -> List<PutBack> {
-  ids = owing.steps(db, breakdown_id)
-  db.preparations.reversed().filter(step => ids.has(step.id)).map(step => put_back(step))
-}
-
-fn put_back(step: Preparation) -> PutBack {
-  PutBack {
+// All that this breakdown's machine owes, as `user_id` is shown it.
+pub fn owed(db: State, user_id: Str, breakdown_id: Text) -> List<PutBack> {
+  colleagues = at_work(db, breakdown_id).filter(hand => hand.user_id != user_id)
+  needs = colleagues.map(hand => (copy hand.user_id, steps_in_hand(db, hand)))
+  owing.steps(db, breakdown_id).map(step => PutBack {
     id: step.id,
     words: step.details.put_back_words(),
     minutes: step.details.put_back_minutes,
     is_safety_step: step.details.is_safety_step,
-  }
+    needed_by: Set.of(needs.filter(it => it.1.has(step.id)).map(it => it.0))
+      .map(id => account.name_of(db, id)),
+  })
+}
+
+// Someone who was at work when their breakdown ended may still be inside, while the machine is
+// apart. So they count until they put the fix down, if it's this breakdown or one that left a step.
+fn at_work(db: State, breakdown_id: Text) -> List<Hand> {
+  machine = machines.machine_of(db, breakdown_id)
+  leavers = owing.left_on(db, machine).filter_map(key => db.left.get(key))
+  Set.of(machines.open_on(db, machine) + leavers + [breakdown_id]).keys().flat_map(id => {
+    end = db.breakdowns.get(id)?.end
+    hands.untried(db, id).filter(hand => end?.interrupted.has(hand) != false)
+  })
+}
+
+fn steps_in_hand(db: State, hand: Hand) -> Set<Text> {
+  fix = db.fixes.get(hand.fix_id) else panic("a fix is never deleted")
+  Set.of(attempts.steps_of(db, fix).map(step => step.id))
 }

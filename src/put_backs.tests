@@ -3,6 +3,7 @@ import test_tabs { BrowserTab, css }
 import server/scenarios { becomes_true, kill, start, wait }
 import ./attempts
 import ./corrections
+import ./hands
 import ./history
 import ./main { play }
 import ./packer { set_up_packer }
@@ -76,8 +77,26 @@ test "a reopening takes the machine off the Board's list, and what wasn't put ba
     packer.ann.send(Server.corrections.reopen(packer.jam, 0))
     expect packer.in_place(packer.jam) == [] and becomes_true(5s, () => listed(ann) == [])
     expect on_the_board(packer.bo.open_tab("/")) == []
+    expect packer.order(packer.jam) == ["Re-home servo 8", "Clear chute 12", "Wipe sensor 13"]
 
     packer.close(packer.ann, packer.jam)
     expect becomes_true(5s, () => listed(ann) == ["3 min in all", "Restore power"])
+  })
+}
+
+test "the list names a colleague who was at work when it ended, until they put their fix down" {
+  play(() => {
+    packer = set_up_packer()
+    leak = packer.start_leak()
+    packer.tick_both(packer.bo, leak)
+    packer.bo.send(Server.hands.pick_up(leak, packer.hose))
+    packer.ann.send(Server.hands.pick_up(leak, packer.hose))
+    endings = each([copy leak, copy packer.jam], [copy packer.jam, copy leak])
+    for id in endings { packer.close(packer.ann, id) }
+    lee = packer.lee.open_tab("/breakdowns/{endings[1]}")
+    expect lee.texts(css(".needed-by"))
+      == ["bo still needs it in place", "bo still needs it in place"]
+    packer.bo.send(Server.hands.put_down(leak))
+    expect becomes_true(5s, () => lee.count(css(".needed-by")) == 0) and listed(lee).size == 3
   })
 }

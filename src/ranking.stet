@@ -22,7 +22,13 @@ pub fn Record.chance(self) -> Chance {
   Chance { good: Int(@worked) + 1, all: Int(@worked) + @failed + 2 }
 }
 
-pub data Candidate { id: Text, working_minutes: Minutes, preparations: List<Text>, record: Record }
+pub data Candidate {
+  id: Text,
+  working_minutes: Minutes,
+  preparations: List<Text>,
+  record: Record,
+  put_back_minutes: Size = 0,
+}
 
 // A fix as it's offered. `steps` come before it, and `minutes` is what it would take from here.
 pub data Offer { id: Text, steps: List<Preparation>, record: Record, minutes: Size }
@@ -40,12 +46,16 @@ pub fn offer(listed: Checklist, in_place: [Text], fix: Candidate) -> Offer {
 
   claim result.minutes
     == fix.working_minutes
+      + fix.put_back_minutes
       + result.steps.filter(step => not in_place.has(step.id)).sum(step => step.details.minutes)
-  claim if result.steps.all(step => in_place.has(step.id)) { result.minutes == fix.working_minutes }
+  claim if result.steps.all(step => in_place.has(step.id)) {
+    result.minutes == fix.working_minutes + fix.put_back_minutes
+  }
 
   steps = checklist.steps_for(listed, fix.preparations)
   to_prepare = steps.filter(step => not in_place.has(step.id)).sum(step => step.details.minutes)
-  Offer { id: fix.id, steps, record: fix.record, minutes: fix.working_minutes + to_prepare }
+  minutes = fix.working_minutes + to_prepare + fix.put_back_minutes
+  Offer { id: fix.id, steps, record: fix.record, minutes }
 }
 
 // Fixes that tie go quickest first, and then stay in the order that they were given in.

@@ -89,13 +89,14 @@ export query of(user: User, db: State, now: Now, id: Text) -> Situation {
 
   // Once it has ended, the line may be running, so nothing can be taken to be in place.
   ticked: Ticks = if is_open { ticks.on(db, id) } else { Map() }
-  is_last = not is_open and machines.last_to_end(db, machines.machine_of(db, id)) == id
-  fixes = offers.best_first(db, user, breakdown.fault_id, ticked)
+  owed: List<PutBack> = if is_open { put_backs.owed(db, user.id, id) } else { [] }
+  fixes = offers.best_first(db, user, breakdown.fault_id, ticked, owed)
   untried = fixes
     .filter(fix => is_open and not db.attempts.has((id, fix.id)))
     .map(fix => Untried { fix, others_trying: hands.others_trying(db, id, fix.id, user.id) })
   remaining = untried.filter(it => not it.fix.is_retired)
   in_hand = copy untried.first_where(it => it.fix.id == db.hands.get((id, user.id)))
+  is_last = not is_open and machines.last_to_end(db, machines.machine_of(db, id)) == id
 
   Situation {
     id,
@@ -113,7 +114,7 @@ export query of(user: User, db: State, now: Now, id: Text) -> Situation {
     in_hand,
     remaining,
     tried: fixes.filter_map(fix => tried(db, id, fix)).sorted_by(it => it.at),
-    to_put_back: if is_last { put_backs.owed(db, id) } else { [] },
+    to_put_back: if is_last { put_backs.owed(db, user.id, id) } else { [] },
     log: log.lines(db, id),
   }
 }

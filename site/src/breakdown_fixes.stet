@@ -11,7 +11,7 @@ import ./fix_card { FixCard, FixSheet, HowTheOrderWorks }
 
 // This stays where it is while ticks reorder the list, so a result can't land on the wrong fix.
 pub view InHand(now: Situation, held: Untried) {
-  live is_ready = now.to_tick.is_empty()
+  live is_ready = now.to_tick.is_empty() and held.fix.put_backs.is_empty()
   live to_tick_again = held.fix.steps
     .filter(step => step.was_ticked and now.to_tick.has(step.id))
     .map(step => "“{step.name}”")
@@ -67,8 +67,10 @@ pub view InHand(now: Situation, held: Untried) {
       <p class="alert warning">
         "Tick {locale.list(@to_tick_again)} again before you record this fix."
       </p>
-    } else if not @is_ready {
+    } else if not now.to_tick.is_empty() {
       <small class="muted">"Tick the safety steps first."</small>
+    } else if held.fix.put_backs.first() is some(put_back) {
+      <p class="alert warning">"Tick “{put_back.words}” before you record this fix."</p>
     }
   </section>
   <EndAnyway question={edit @question}/>

@@ -1,18 +1,21 @@
 // How a fix is shown. Every screen draws one through `FixCard` or `FixSheet`, which both put its
-// steps first.
+// steps first, and then its put-backs.
 import icons { Icon }
 import locale
 import ../../src/offers { ShownFix }
+import ../../src/put_backs { PutBack }
 import ../../src/ticks { Step }
 import ./parts { StepIcon }
+import ./put_back_list { NeededBy, PutBackList }
 import ./step_list { StepList }
 
 // `place` is its position in the order, if it's in the running. `children` are its buttons.
 pub view FixCard(fix: ShownFix, place: Int? = none, remark: view(), children: view()) {
   <li class="fix" class.first={place == 1}>
-    if not fix.steps.is_empty() {
+    if not fix.steps.is_empty() or not fix.put_backs.is_empty() {
       <ol class="steps" aria-label="Before this fix">
         for step in fix.steps { <StepChip step={step}/> }
+        for put_back in fix.put_backs { <PutBackChip put_back={put_back}/> }
       </ol>
     }
     if place is some(number) { <span class="place">"{number}"</span> }
@@ -30,6 +33,9 @@ pub view FixSheet(breakdown_id: Text, fix: ShownFix) {
   if not fix.steps.is_empty() {
     <StepList breakdown_id={breakdown_id} steps={fix.steps} with_instructions/>
   }
+  if not fix.put_backs.is_empty() {
+    <PutBackList breakdown_id={breakdown_id} owed={fix.put_backs}/>
+  }
   <div class="words"><FixWords fix={fix}/></div>
 }
 
@@ -44,6 +50,15 @@ view StepChip(step: Step) {
         "{step.minutes} min"
       }
     </span>
+  </li>
+}
+
+view PutBackChip(put_back: PutBack) {
+  <li class="step put-back" class.safety={put_back.is_safety_step}>
+    <StepIcon is_safety_step={put_back.is_safety_step} is_put_back/>
+    <span class="step-name">{put_back.words}</span>
+    <span class="minutes">"{put_back.minutes} min"</span>
+    <NeededBy names={put_back.needed_by}/>
   </li>
 }
 
@@ -86,7 +101,7 @@ pub view HowTheOrderWorks() {
   <details class="muted how">
     <summary>"How the order is worked out"</summary>
     <p>
-      "The fix with the best chance for each minute goes first. Its minutes are its working time and any preparations that aren't in place yet."
+      "The fix with the best chance for each minute goes first. Its minutes are its working time and any preparations that aren't in place yet. During a breakdown, a live fix also takes the time to put back what's in its way."
     </p>
     <p>
       "A fix that hasn't been tried has a 50% chance, and each attempt moves that. One success makes it 67%, one failure makes it 33%, and 8 successes in 10 make it 75%."

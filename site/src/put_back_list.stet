@@ -1,4 +1,5 @@
 // Put-backs to tick off.
+import locale
 import ../../src/put_backs { PutBack }
 import ./parts { StepIcon }
 
@@ -28,8 +29,17 @@ pub view PutBackList(breakdown_id: Text, owed: [PutBack]) {
             <span class="step-name">{put_back.words}</span>
           </span>
           <small class="muted">"{put_back.minutes} min"</small>
+          <NeededBy names={put_back.needed_by}/>
         </div>
       </li>
     }
   </ol>
+}
+
+pub view NeededBy(names: [Text]) {
+  if not names.is_empty() {
+    <span class="badge danger needed-by">
+      "{locale.list(names)} still {if names.size == 1 { "needs" } else { "need" }} it in place"
+    </span>
+  }
 }
