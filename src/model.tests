@@ -9,13 +9,14 @@ pub type Machine = packer | shouted_packer | filler  // The first two are spelli
 pub type Preps = List<Prep> where it.size <= 2
 pub type Short = Int where 1 <= it <= 12
 
-pub data PrepPlan { minutes: Short, is_safety_step: Bool, needs: Preps }
-pub data FixPlan { minutes: Short, preps: Preps }
+pub data PrepPlan { minutes: Short, is_safety_step: Bool, needs: Preps, back_minutes: Short = 1 }
+pub data FixPlan { minutes: Short, preps: Preps, back: Preps = [] }
 
 pub type Move =
   | record(Job, Bool)
   | tick(Prep)
   | untick(Prep)
+  | put_back(Prep)
   | pick_up(Job)
   | put_down
   | take_back(Job)
@@ -58,6 +59,9 @@ pub type Line {
   ended_at: Int? = none,
   warned: Map<Person, Person> = Map(),  // Who ended it while they had a fix in hand here.
   was_reopened: Bool = false,
+  // It has been in place on this fault, and nobody has said that it's back.
+  owes: Set<Prep> = Set(),
+  ending: Int = 0,  // This is higher on the line that ended last.
 }
 
 pub type Model {
@@ -73,6 +77,20 @@ pub fn Model.switch_lines(edit self) { (@line, @other_line) = (copy @other_line,
 
 // Returns whether the move is accepted.
 pub fn Model.apply(edit self, who: Person, move: Move) -> Bool {
+  var changed = copy self
+  if not changed.make(who, move) or changed.has_clash() { return false }
+  self = changed
+  true
+}
+
+fn Model.has_clash(self) -> Bool {
+  [copy @line, copy @other_line].any(line => line.fixes.any((_, fix) => {
+    steps = @with_needs(line.safety_steps + fix.plan.preps)
+    not fix.is_retired and @needing(fix.plan.back).any(prep => steps.has(prep))
+  }))
+}
+
+fn Model.make(edit self, who: Person, move: Move) -> Bool {
   if names_a_step_twice(move) { return false }
   match move {
     :record(job, true) if not @has_tried(job) and not @at_work(who, job).is_empty() => return false
@@ -82,7 +100,12 @@ pub fn Model.apply(edit self, who: Person, move: Move) -> Bool {
     :end_anyway(none) => @end(who)
     :tick(prep) => return @tick(who, prep)
     :untick(_) | :take_back(_) | :close if not @is_open() => return false
-    :untick(prep) => if @line.undo(prep) { @undo_on_other_line(who, prep) }
+    :untick(prep) => if @line.undo(prep) { @say_back(who, prep) }
+    :put_back(prep) => if @owes(prep) {
+      _ = @line.undo(prep)
+      @line.progress.overruled.add(prep)
+      @say_back(who, prep)
+    }
     :pick_up(job) if not @is_open() or not @line.fixes.has(job) or @has_tried(job) => return false
     :pick_up(job) => @line.hands[who] = job
     :put_down => {
@@ -110,6 +133,7 @@ pub fn Model.apply(edit self, who: Person, move: Move) -> Bool {
       safety_steps: @line.safety_steps,
       fixes: @line.fixes,
       earlier: @line.earlier + @line.tried,
+      owes: @line.owes,
     }
     :post(job, _) if @line.fixes.has(job) => return false
     :post(job, plan) => @line.fixes[job] = PostedFix { author: who, plan }
@@ -119,7 +143,10 @@ pub fn Model.apply(edit self, who: Person, move: Move) -> Bool {
     :edit_fix(job, plan) => {
       kept = @with_needs(plan.preps)
       lost = @with_needs(@fix(job).plan.preps).filter(it => not kept.has(it))
-      if who != :lee and lost.any(it => @is_safety_step(it)) { return false }
+      was_back = copy @fix(job).plan.back
+      no_longer_back = was_back.filter(it => not plan.back.has(it))
+        + @needing(was_back).filter(it => not @needing(plan.back).has(it))
+      if who != :lee and (lost + no_longer_back).any(it => @is_safety_step(it)) { return false }
       @line.fixes[job] = PostedFix { ..@fix(job), plan }
     }
     :retire_fix(job, is_retired) => @line.fixes[job] = PostedFix { ..@fix(job), is_retired }
@@ -142,6 +169,7 @@ pub fn Model.apply(edit self, who: Person, move: Move) -> Bool {
 
 fn names_a_step_twice(move: Move) -> Bool {
   preps = match move {
+    :post(_, plan) | :edit_fix(_, plan) if Set.of(plan.back).size < plan.back.size => return true
     :post(_, plan) | :edit_fix(_, plan) => copy plan.preps
     :edit_prep(_, plan) => copy plan.needs
     :set_safety_steps(steps) => copy steps
@@ -167,13 +195,20 @@ fn Model.record(edit self, who: Person, job: Job, worked: Bool) -> Bool {
   if @has_tried(job) { return @line.tried.has((job, worked)) }
   if not @is_open() or not @line.fixes.has(job) { return false }
   steps = @steps(job)
-  if not @steps_to_tick(job).is_empty() { return false }
+  if not @steps_to_tick(job).is_empty() or not @put_backs(job).is_empty() { return false }
   @line.tried.push((job, worked))
-  if worked { @end(who) }
+  var failed = copy self
   for prep in steps {
-    if worked or @is_safety_step(prep) or @line.progress.touched.has(prep) { continue }
+    if @is_safety_step(prep) or @line.progress.touched.has(prep) { continue }
     if @line.progress.overruled.has(prep) { continue }
-    if @has_its_needs(prep) { @place(prep, Placed { by: who, is_by_hand: false }) }
+    if failed.has_its_needs(prep) { failed.place(prep, Placed { by: who, is_by_hand: false }) }
+  }
+
+  if worked {
+    @line.owes = failed.line.owes
+    @end(who)
+  } else {
+    self = failed
   }
 
   true
@@ -189,6 +224,7 @@ pub fn Model.steps_to_tick(self, job: Job) -> List<Prep> {
 fn Model.place(edit self, prep: Prep, placed: Placed) {
   @line.progress.placed[prep] = placed
   @line.progress.touched.add(prep)
+  @line.owes.add(prep)
   _ = @line.progress.taken_away.swap_remove(prep)
   if placed.is_by_hand { @line.progress.ticked_by_hand.add(prep) }
 }
@@ -200,6 +236,12 @@ fn Line.undo(edit self, prep: Prep) -> Bool {
   true
 }
 
+fn Model.say_back(edit self, who: Person, prep: Prep) {
+  _ = @line.owes.swap_remove(prep)
+  if @is_one_machine() { _ = @other_line.owes.swap_remove(prep) }
+  @undo_on_other_line(who, prep)
+}
+
 fn Model.undo_on_other_line(edit self, who: Person, prep: Prep) {
   if not @has_company() { return }
   @other_line.progress.overruled.add(prep)
@@ -208,6 +250,7 @@ fn Model.undo_on_other_line(edit self, who: Person, prep: Prep) {
 
 fn Model.end(edit self, who: Person) {
   @line.ended_at = @minute
+  @line.ending = @other_line.ending + 1
   for (colleague, _) in @line.at_work(who) { @line.warned[colleague] = who }
   for prep in Prep.all {
     if @is_safety_step(prep) { @undo_on_other_line(who, prep) }
@@ -226,8 +269,14 @@ fn Line.at_work(self, who: Person) -> List<(Person, Job)> {
 }
 
 // Whether the other line's breakdown is going on, and on this machine.
-pub fn Model.has_company(self) -> Bool {
-  @other_line.ended_at is none and (@line.machine is :filler) == (@other_line.machine is :filler)
+pub fn Model.has_company(self) -> Bool { @other_line.ended_at is none and @is_one_machine() }
+
+fn Model.is_one_machine(self) -> Bool {
+  (@line.machine is :filler) == (@other_line.machine is :filler)
+}
+
+fn Model.owes(self, prep: Prep) -> Bool {
+  @line.owes.has(prep) or (@is_one_machine() and @other_line.owes.has(prep))
 }
 
 pub fn Model.is_open(self) -> Bool { @line.ended_at is none }
@@ -258,13 +307,23 @@ pub fn Model.steps(self, job: Job) -> List<Prep> {
   @with_needs(@line.safety_steps + @fix(job).plan.preps)
 }
 
+fn Model.needing(self, named: [Prep]) -> List<Prep> {
+  Prep.all.filter(prep => @with_needs([prep]).any(need => named.has(need)))
+}
+
+pub fn Model.put_backs(self, job: Job) -> List<Prep> {
+  @needing(@fix(job).plan.back).filter(prep => @is_open() and @owes(prep)).reversed()
+}
+
 fn Model.results(self, job: Job, worked: Bool) -> Int {
   (@line.earlier + @line.tried).count(it => it == (job, worked))
 }
 
 fn Model.minutes(self, job: Job) -> Int {
   to_do = @steps(job).filter(prep => @placed_by(prep) is none)
-  @fix(job).plan.minutes + to_do.sum(prep => @preps[Int(prep)].minutes)
+  @fix(job).plan.minutes
+    + to_do.sum(prep => @preps[Int(prep)].minutes)
+    + @put_backs(job).sum(prep => @preps[Int(prep)].back_minutes)
 }
 
 fn Model.best_first(self, jobs: [Job]) -> List<Job> {
@@ -307,16 +366,35 @@ pub fn Model.warnings(self) -> List<Text> {
 
 pub fn Model.interrupted_by(self, who: Person) -> Text? { Text((try @line.warned.get(who)).name) }
 
-// A fault's own screen has nothing in place.
+pub fn Model.to_put_back(self) -> List<Text> {
+  is_last = not @is_one_machine() or (not @has_company() and @line.ending > @other_line.ending)
+  Prep.all
+    .filter(prep => not @is_open() and is_last and @owes(prep))
+    .reversed()
+    .map(prep => @put_back_text(prep))
+}
+
+// A fault's own screen has nothing in place, and nothing owed.
 pub fn Model.ranked(self) -> List<Text> {
-  idle = Model { ..self, line: Line { ..@line, progress: Progress {} } }
+  idle = Model {
+    ..self,
+    line: Line { ..@line, progress: Progress {}, owes: Set() },
+    other_line: Line {},
+  }
+
   idle.best_first(@line.fixes.keys()).map(job => idle.fix_text(job))
 }
 
 fn Model.fix_text(self, job: Job) -> Text {
-  steps = @steps(job).map(prep => @step_text(prep)).join(", ")
+  steps = (
+    @steps(job).map(prep => @step_text(prep)) + @put_backs(job).map(prep => @put_back_text(prep))
+  ).join(", ")
   record = "{@results(job, true)} to {@results(job, false)}"
   "{job.name}, {record}, {@fix(job).plan.minutes} of {@minutes(job)} min, after: {steps}"
+}
+
+fn Model.put_back_text(self, prep: Prep) -> Text {
+  "Undo {prep.name} {@preps[Int(prep)].back_minutes}"
 }
 
 fn Model.step_text(self, prep: Prep) -> Text {

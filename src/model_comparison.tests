@@ -15,10 +15,11 @@ import ./model { FixPlan, Job, Machine, Model, Move, Person, Prep, PrepPlan, Pre
 import ./offers { ShownFix }
 import ./people { invited }
 import ./preparations { PreparationDetails }
+import ./put_backs { PutBack }
 import ./situation { Situation }
 import ./ticks { Step }
 
-// The last six stand for several moves, without which few runs would get as far as a record.
+// The last seven stand for several moves, without which few runs would get as far as a record.
 type Turn =
   | single(Move)
   | switch_lines
@@ -28,6 +29,7 @@ type Turn =
   | undo_under_others(Prep)
   | end_under(Person, Job)
   | test_run(Job, then: Job)
+  | put_back_for(Job, opened: Prep)
 
 data Layout { preps: [PrepPlan; 4], safety_steps: Preps, fixes: [FixPlan; 4] }
 
@@ -48,16 +50,16 @@ test "the board agrees with a plain model, on a plant with a guard" (turns: [(Pe
   set_time_limit(5m)
   layout = Layout {
     preps: [
-      PrepPlan { minutes: 4, is_safety_step: true, needs: [] },
-      PrepPlan { minutes: 6, is_safety_step: true, needs: [:power] },
+      PrepPlan { minutes: 4, is_safety_step: true, needs: [], back_minutes: 3 },
+      PrepPlan { minutes: 6, is_safety_step: true, needs: [:power], back_minutes: 7 },
       PrepPlan { minutes: 3, is_safety_step: false, needs: [] },
       PrepPlan { minutes: 2, is_safety_step: false, needs: [:guard, :ladder] },
     ],
     safety_steps: [],
     fixes: [
       FixPlan { minutes: 3, preps: [:guard] },
-      FixPlan { minutes: 12, preps: [] },
-      FixPlan { minutes: 5, preps: [:ladder] },
+      FixPlan { minutes: 12, preps: [], back: [:power] },
+      FixPlan { minutes: 5, preps: [:ladder], back: [:guard] },
       FixPlan { minutes: 1, preps: [:hatch] },
     ],
   }
@@ -95,6 +97,17 @@ fn compare(layout: Layout, turns: [(Person, Turn)]) {
         trial.make(who, :pick_up(next))
         for it in [next, job] { trial.make(who, :record(it, false)) }
       }
+      :put_back_for(job, opened) => {
+        trial.switch_lines()
+        trial.put_in_place(who, opened)
+        trial.switch_lines()
+        trial.work_through(who, job, false)
+        if not trial.model.line.fixes.has(job) { continue }
+        for prep in trial.model.put_backs(job) {
+          trial.make(who, :put_back(prep))
+          trial.make(who, :record(job, false))
+        }
+      }
       :flip_safety(prep) => {
         plan = copy trial.model.preps[Int(prep)]
         trial.make(who, :edit_prep(prep, PrepPlan {
@@ -122,7 +135,13 @@ fn set_up(layout: Layout) -> Trial {
     trial.make(:lee, :edit_prep(Prep.all[i], PrepPlan { ..plan, needs }))
   }
 
-  fixes = layout.fixes.map(plan => FixPlan { ..plan, preps: once_each(plan.preps) })
+  // A fix that clashed would be refused too.
+  fixes = layout.fixes.map(plan => {
+    steps = trial.model.with_needs(layout.safety_steps + plan.preps)
+    back = once_each(plan.back).filter(prep => not steps.has(prep))
+    FixPlan { ..plan, preps: once_each(plan.preps), back }
+  })
+
   for i, plan in fixes[..2] { trial.make(:bo, :post(Job.all[i], plan)) }
   trial.switch_lines()
   trial.make(:lee, :set_safety_steps(once_each(layout.safety_steps)))
@@ -185,6 +204,9 @@ fn Trial.check_screens(self) {
 
   expect seen.steps.map(step_text) == @model.checklist()
   expect seen.warnings.map(it => Text(it.cut(' ').0)) == @model.warnings()
+  expect seen.to_put_back.map(put_back_text) == @model.to_put_back()
+  on_the_board = @crew[0].send(Server.put_backs.unfinished()).first_where(it => it.id == seen.id)
+  expect (on_the_board?.steps else 0) == seen.to_put_back.size
   expect seen.beside.map(it => it.id)
     == [copy @other_ids.breakdown].filter(_ => @model.has_company())
   expect (seen.end is none, seen.may_reopen) == (@model.is_open(), @model.may_reopen())
@@ -228,10 +250,12 @@ fn last_said(seen: Situation, what: Str, name: Str) -> Text? {
 fn Trial.look(self) -> Situation { @crew[0].send(Server.situation.of(@ids.breakdown)) }
 
 fn fix_text(fix: ShownFix) -> Text {
-  steps = fix.steps.map(step_text).join(", ")
+  steps = (fix.steps.map(step_text) + fix.put_backs.map(put_back_text)).join(", ")
   record = "{fix.worked} to {fix.failed}"
   "{fix.details.title}, {record}, {fix.details.minutes} of {fix.minutes_from_here} min, after: {steps}"
 }
+
+fn put_back_text(put_back: PutBack) -> Text { "{put_back.words} {put_back.minutes}" }
 
 fn step_text(step: Step) -> Text {
   "{step.name} {step.is_safety_step} {step.was_ticked} {step.in_place?.by else "-"}"
@@ -249,6 +273,7 @@ fn Trial.send(edit self, person: Person, move: Move) {
       who.send(Server.ticks.tick(id, @preps[Int(prep)], revision))
     }
     :untick(prep) => who.send(Server.ticks.untick(id, @preps[Int(prep)]))
+    :put_back(prep) => who.send(Server.put_backs.tick(id, @preps[Int(prep)]))
     :pick_up(job) => who.send(Server.hands.pick_up(id, @fix_id(job)))
     :put_down => who.send(Server.hands.put_down(id))
     :take_back(job) => who.send(Server.corrections.take_back(id, @fix_id(job), seen.corrections))
@@ -307,7 +332,12 @@ fn Trial.fix_id(self, job: Job) -> Text { @ids.fixes.get(job) else "not posted" 
 fn ids_of(ids: [Text], preps: [Prep]) -> List<Text> { preps.map(prep => copy ids[Int(prep)]) }
 
 fn fix_details(ids: [Text], job: Job, plan: FixPlan) -> FixDetails {
-  FixDetails { title: job.name, minutes: plan.minutes, preparations: ids_of(ids, plan.preps) }
+  FixDetails {
+    title: job.name,
+    minutes: plan.minutes,
+    preparations: ids_of(ids, plan.preps),
+    needs_put_back: ids_of(ids, plan.back),
+  }
 }
 
 fn prep_details(ids: [Text], prep: Prep, plan: PrepPlan) -> PreparationDetails {
@@ -316,5 +346,6 @@ fn prep_details(ids: [Text], prep: Prep, plan: PrepPlan) -> PreparationDetails {
     minutes: plan.minutes,
     is_safety_step: plan.is_safety_step,
     needs: ids_of(ids, plan.needs),
+    put_back_minutes: plan.back_minutes,
   }
 }
