@@ -2,12 +2,12 @@
 // person can act on, so these only stop one that has a bug.
 import server/saved_state { Tx }
 import ./attempts
-import ./checklist
+import ./checklist { Preparation }
 import ./hands
 import ./names
 import ./promises
 import ./roles
-import ./rows { Hand }
+import ./rows { Event, Hand }
 import ./state { State }
 
 pub fn names_are_own(before: State, after: State, tx: Tx) -> Bool {
@@ -215,6 +215,60 @@ fn machine_of(db: State, breakdown_id: Text) -> Text? {
   breakdown = try db.breakdowns.get(breakdown_id)
   fault = try db.faults.get(breakdown.fault_id)
   names.key(fault.details.machine)
+}
+
+// These are the ways for a step to stop being owed: its row goes, its tick does, or the breakdown
+// that has the tick ends.
+pub fn owed_steps_stay(before: State, after: State) -> Bool {
+  after.left.all_changes(before.left, ((fault_id, step_id), _, row) => {
+    row is not none or is_said_to_be_back(before, after, fault_id, step_id)
+  })
+    and after.ticks.all_changes(before.ticks, (key, _, tick) => {
+      tick?.is_in_place == true or is_accounted_for(before, after, key)
+    })
+    and after.breakdowns.all_changes(before.breakdowns, (id, _, _) => {
+      is_open(after, id)
+        or before.ticks.keys_in(:under(id)).all(key => is_accounted_for(before, after, key))
+    })
+}
+
+// If this tick was in place, its step has been left owing, or else a person says that it's back.
+fn is_accounted_for(before: State, after: State, key: (Text, Text)) -> Bool {
+  breakdown = before.breakdowns.get(key.0) else return true
+  breakdown.end is not none
+    or before.ticks.get(key)?.is_in_place != true
+    or after.left.has((breakdown.fault_id, key.1))
+    or is_said_to_be_back(before, after, breakdown.fault_id, key.1)
+}
+
+// The change logs the step's undo or its put-back on this fault's machine. A reopening logs undos
+// too, so it also has to leave every breakdown as it was.
+fn is_said_to_be_back(before: State, after: State, fault_id: Text, step_id: Text) -> Bool {
+  machine = before.faults.get(fault_id).map(fault => names.key(fault.details.machine))
+  after.breakdowns.all_changes(before.breakdowns, (_, _, _) => false)
+    and before.preparations.any(step => {
+      step.id == step_id and not after.log.all_changes(before.log, ((id, _), _, entry) => {
+        not (entry is some(line)
+          and says_back(line.event, step)
+          and machine_of(before, id) == machine)
+      })
+    })
+}
+
+fn says_back(event: Event, step: Preparation) -> Bool {
+  match event {
+    :unticked(name) => name == step.details.name
+    :put_back(words) => words == step.details.put_back_words()
+    else => false
+  }
+}
+
+pub fn put_backs_come_first(before: State, after: State) -> Bool {
+  after.attempts.all_changes(before.attempts, ((breakdown_id, fix_id), _, new_attempt) => {
+    new_attempt is none
+      or (before.fixes.get(fix_id) is some(fix)
+        and attempts.first_put_back(before, breakdown_id, fix) is none)
+  })
 }
 
 pub fn attempts_are_real(before: State, after: State, tx: Tx) -> Bool {

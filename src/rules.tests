@@ -4,7 +4,8 @@ import server/saved_state
 import ./checklist
 import ./roles { Role }
 import ./rows {
-  Attempt, Breakdown, End, Fault, FaultDetails, Fix, FixDetails, Hand, LogEntry, Tick, TickSource,
+  Attempt, Breakdown, End, Event, Fault, FaultDetails, Fix, FixDetails, Hand, LogEntry, Tick,
+  TickSource,
 }
 
 const jam = Fault { details: FaultDetails { machine: "Packer", title: "Jam" } }
@@ -196,12 +197,28 @@ fn broken_with_company(machine: Str, make_edit: fn(edit State)) -> Text {
   broken_from(with_company(machine), "ann", :technician, make_edit)
 }
 
+fn say(edit db: State, breakdown_id: Text, event: Event) {
+  db.log.put((breakdown_id, "2"), LogEntry { ..anns_entry, event })
+}
+
+fn undo_power(edit db: State, tick: Tick = undone) {
+  db.ticks.put(("today", "power"), tick)
+  say(edit db, "today", :unticked("power"))
+}
+
+// An ending has to leave the power owed.
+fn end_today(edit db: State, end: End) {
+  db.breakdowns.put("today", Breakdown { ..stoppage, end })
+  db.left.put(("jam", "power"), "today")
+  db.left.put(("leak", "power"), "beside")
+}
+
 test "a step that's undone is undone on every open breakdown of its machine" {
-  expect broken_with_company("Filler", db => db.ticks.put(("today", "power"), undone)) == ""
-  expect broken_with_company("PACKER ", db => db.ticks.put(("today", "power"), undone))
-    .contains("every open breakdown")
+  expect broken_with_company("Filler", db => undo_power(edit db)) == ""
+  expect broken_with_company("PACKER ", db => undo_power(edit db)).contains("every open breakdown")
   on_both = broken_with_company("PACKER ", db => {
-    for id in ["today", "beside"] { db.ticks.put((id, "power"), undone) }
+    undo_power(edit db)
+    db.ticks.put(("beside", "power"), undone)
   })
 
   expect on_both == ""
@@ -210,7 +227,7 @@ test "a step that's undone is undone on every open breakdown of its machine" {
 test "ending a breakdown leaves no safety step in place on its machine, or on its way there" {
   (machine, steps_undone) = (each("Filler", "PACKER "), each(0, 1, 2))
   broken = broken_with_company(machine, db => {
-    db.breakdowns.put("today", Breakdown { ..stoppage, end: fixed })
+    end_today(edit db, fixed)
     if steps_undone > 0 { db.ticks.put(("beside", "power"), undone) }
     if steps_undone > 1 {
       db.ticks.put(("beside", "guard"), Tick { ..undone, source: :attempt })
@@ -237,7 +254,7 @@ test "an ending says who made it, and which colleagues were at work on the machi
   )
 
   broken = broken_from(before, "ann", :technician, db => {
-    db.breakdowns.put("today", Breakdown { ..stoppage, end })
+    end_today(edit db, end)
     db.ticks.put(("beside", "power"), Tick { ..undone, source: :elsewhere })
     db.ticks.put(("beside", "guard"), Tick { ..undone, source: :elsewhere })
   })
@@ -284,7 +301,7 @@ test "an undone step counts for just the fixes that were in hand or tried at the
   fixes = each("kick", "wipe", "kick wipe", "kick wipe tighten")
   counts_for = Set.of(fixes.split(' ').list().map(id => Text(id)))
   broken = broken_from(before, "ann", :technician, db => {
-    db.ticks.put(("today", "power"), Tick { ..undone, counts_for })
+    undo_power(edit db, Tick { ..undone, counts_for })
   })
 
   is_right = fixes == if was_in_place { "kick wipe" } else { "kick" }
@@ -401,4 +418,53 @@ test "no current fix needs a step both in place and put back" {
   })
 
   expect if is_retired { broken == "" } else { broken.contains("both in place and put back") }
+}
+
+test "a step stays owed unless the log says that it's back, on its own machine" {
+  var before = with_company("Filler")
+  before.left.put(("jam", "power"), "ended")
+  (said_on, event) = (
+    each("today", "beside"),
+    each(Event.unticked("power"), :put_back("Undo power"), :unticked("guard"), :note("It's back")),
+  )
+
+  broken = broken_from(before, "ann", :technician, db => {
+    db.left.remove(("jam", "power"))
+    say(edit db, said_on, event)
+  })
+
+  is_said = said_on == "today" and event is :unticked("power") | :put_back(_)
+  expect if is_said { broken == "" } else { broken.contains("stays owed") }
+}
+
+test "a step stays owed when its tick is taken away, or its breakdown ends or is reopened" {
+  rule = "stays owed"
+  expect broken_with_company("Filler", db => db.ticks.put(("today", "power"), undone))
+    .contains(rule)
+  ending = broken_with_company("Filler", db => {
+    end_today(edit db, fixed)
+    db.left.remove(("jam", "power"))
+  })
+
+  var before = plant()
+  before.left.put(("leak", "power"), "recent")
+  reopening = broken_from(before, "bo", :technician, db => {
+    reopen(edit db, "recent")
+    db.left.remove(("leak", "power"))
+    db.log.put(("recent", "2"), LogEntry { ..anns_entry, by: "bo", event: :unticked("power") })
+  })
+
+  expect ending.contains(rule) and reopening.contains(rule)
+}
+
+test "no result is saved for a fix while its machine owes one of its put-backs" {
+  (machine, step) = (each("Filler", "PACKER "), each("power", "belt", "ladder"))
+  var before = plant()
+  before.faults.put("leak", Fault { details: FaultDetails { ..jam.details, machine } })
+  before.left.put(("leak", step), "recent")
+  set_put_backs(edit before, ["power"])
+  broken =
+    broken_from(before, "ann", :technician, db => db.attempts.put(("today", "wipe"), anns_failure))
+  is_clear = machine == "Filler" or step == "ladder"
+  expect if is_clear { broken == "" } else { broken.contains("one of its put-backs") }
 }

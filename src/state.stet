@@ -198,6 +198,18 @@ pub State is saved_state.Stored {
       rules.log_only_grows(before, after, tx),
     )
     proved require true_log
+
+    still_owed = tx.keeps_rule(
+      "a step that was in place stays owed until a person says that it's back",
+      rules.owed_steps_stay(before, after),
+    )
+    proved require still_owed
+
+    back_first = tx.keeps_rule(
+      "no result is saved for a fix while its machine owes one of its put-backs",
+      rules.put_backs_come_first(before, after),
+    )
+    proved require back_first
   }
 
   // This runs after every change too, and on all the rows when another release has saved them.
