@@ -41,8 +41,27 @@ export mutation update(
   fault = access.fault(db, id)
   details = change.over(fault.details)
   check_details(db, id, details)
+  if names.key(details.machine) != names.key(fault.details.machine) { check_may_move(db, id) }
   db.faults.put(id, Fault { ..fault, details })
   details
+}
+
+// Its ticks and what it has left would move with it, to a machine that was never taken apart.
+fn check_may_move(db: State, id: Text) {
+  if db.breakdowns.count_by(it => it.open, id) > 0 {
+    fail calls.invalid(
+      "This fault has a breakdown going on. Move it to another machine when that has ended.",
+      field: "machine",
+    )
+  }
+
+  if db.left.keys_in(:under(id)).first() is some((_, step_id)) {
+    words = access.preparation(db, step_id).details.put_back_words()
+    fail calls.invalid(
+      "A breakdown of this fault left a step to put back. Move it to another machine when “{words}” has been ticked.",
+      field: "machine",
+    )
+  }
 }
 
 export mutation set_retired(_: Staff, edit db: State, id: Text, is_retired: Bool) {

@@ -19,7 +19,7 @@ import ./put_backs { PutBack }
 import ./situation { Situation }
 import ./ticks { Step }
 
-// The last seven stand for several moves, without which few runs would get as far as a record.
+// The last eight stand for several moves, without which few runs would get as far as a record.
 type Turn =
   | single(Move)
   | switch_lines
@@ -30,6 +30,7 @@ type Turn =
   | end_under(Person, Job)
   | test_run(Job, then: Job)
   | put_back_for(Job, opened: Prep)
+  | move_when_done(Machine)
 
 data Layout { preps: [PrepPlan; 4], safety_steps: Preps, fixes: [FixPlan; 4] }
 
@@ -107,6 +108,15 @@ fn compare(layout: Layout, turns: [(Person, Turn)]) {
           trial.make(who, :put_back(prep))
           trial.make(who, :record(job, false))
         }
+      }
+      :move_when_done(machine) => {
+        trial.make(who, :end_anyway(none))
+        for prep in Prep.all {
+          trial.make(who, :put_back(prep))
+          trial.make(who, :set_machine(machine))
+        }
+
+        trial.make(who, :start)
       }
       :flip_safety(prep) => {
         plan = copy trial.model.preps[Int(prep)]

@@ -1,12 +1,14 @@
 // What a machine owes, as the list on its last breakdown shows it.
 import calls { Edit }
 import tasks
+import test_tabs { css }
 import server/scenarios
 import ./attempts
 import ./corrections
 import ./crews { break_down }
+import ./faults { FaultDetails }
 import ./main { play }
-import ./packer { set_up_packer }
+import ./packer { Packer, set_up_packer }
 import ./plant { post }
 import ./preparations { PreparationDetails }
 import ./put_backs
@@ -131,5 +133,44 @@ test "two people who tick one put-back at the same time both succeed, and it's l
       expect packer.to_put_back(packer.jam) == ["Restore power"]
       expect packer.log(packer.jam).count(line => line.ends_with("Put back: Refit guard")) == 1
     })
+  })
+}
+
+fn move(packer: Packer, fault_id: Str, machine: Str) {
+  was = packer.lee.send(Server.faults.one(fault_id)).details
+  _ = packer.lee.send(Server.faults.update(fault_id, Edit.of(was, FaultDetails { ..was, machine })))
+}
+
+test "a fault can't move to another machine until its breakdown has ended and been put back"
+    with test_tabs {
+  play(() => {
+    packer = set_up_packer()
+    leak = packer.start_leak()
+    packer.close(packer.ann, packer.jam)
+    expect move(packer, packer.leak_fault, "Packer 2") fails e and e.message.contains("going on")
+    move(packer, packer.leak_fault, "PACKER")
+
+    packer.tick(packer.bo, leak, packer.power)
+    packer.close(packer.bo, leak)
+    tab = packer.lee.open_tab("/faults/{packer.leak_fault}")
+    tab.click("Edit fault")
+    tab.type("Machine", "Packer 2")
+    tab.click("Save")
+    expect tab.has_text(css(".field-error"), "when “Restore power” has been ticked.")
+    packer.bo.send(Server.put_backs.tick(leak, packer.power))
+    tab.click("Save")
+    expect packer.look(leak).fault.details.machine == "Packer 2"
+  })
+}
+
+test "a fault that left nothing can move, and the list stays with the machine that owes it" {
+  play(() => {
+    packer = set_up_packer()
+    leak = packer.start_leak()
+    packer.tick(packer.bo, leak, packer.power)
+    for id in [copy leak, copy packer.jam] { packer.close(packer.bo, id) }
+    move(packer, packer.jam_fault, "Packer 2")
+    expect packer.to_put_back(packer.jam) == [] and packer.to_put_back(leak) == ["Restore power"]
+    expect packer.bo.send(Server.put_backs.unfinished()).map(it => it.id) == [leak]
   })
 }

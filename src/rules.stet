@@ -263,6 +263,16 @@ fn says_back(event: Event, step: Preparation) -> Bool {
   }
 }
 
+pub fn faults_only_move_when_done(before: State, after: State) -> Bool {
+  after.faults.all_changes(before.faults, (id, old_row, new_row) => {
+    (some(was), some(fault)) = (old_row, new_row) else return true
+    was.details.machine == fault.details.machine
+      or names.key(was.details.machine) == names.key(fault.details.machine)
+      or (before.breakdowns.count_by(it => it.open, id) == 0
+        and before.left.keys_in(:under(id)).is_empty())
+  })
+}
+
 pub fn put_backs_come_first(before: State, after: State) -> Bool {
   after.attempts.all_changes(before.attempts, ((breakdown_id, fix_id), _, new_attempt) => {
     new_attempt is none

@@ -205,6 +205,12 @@ pub State is saved_state.Stored {
     )
     proved require still_owed
 
+    stays_put = tx.keeps_rule(
+      "a fault stays on its machine while it has an open breakdown, or has left a step owed",
+      rules.faults_only_move_when_done(before, after),
+    )
+    proved require stays_put
+
     back_first = tx.keeps_rule(
       "no result is saved for a fix while its machine owes one of its put-backs",
       rules.put_backs_come_first(before, after),
