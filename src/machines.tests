@@ -61,7 +61,10 @@ test "an ending undoes the safety steps on the machine's other breakdown, for go
       "ann: Undone by ending the breakdown “Jam”: Remove guard",
     ]
     expect alerts(bo) == [
-      "ann has ended the breakdown “Jam”, so this machine may be started. “Cut power” is undone.",
+      "ann has ended the breakdown “Jam”, so this machine may be started. “Cut power” and “Remove guard” are undone.",
+    ]
+    crews.tick(crews.bo, crews.leak, crews.power)
+    expect crews.look(crews.leak).warnings == [
       "ann has ended the breakdown “Jam”, so this machine may be started. “Remove guard” is undone.",
     ]
   })
@@ -113,7 +116,10 @@ test "a fix that works undoes the safety steps of every other crew on the machin
     // A warning outlasts later undoing, but not its own breakdown.
     warnings = crews.look(crews.leak).warnings
     crews.lee.send(Server.breakdowns.close(crews.jam, true))
-    expect warnings.size == 2 and crews.look(crews.leak).warnings == warnings
+    expect warnings == [
+      "ann has ended the breakdown “Rattle”, so this machine may be started. “Cut power” and “Remove guard” are undone.",
+    ]
+    expect crews.look(crews.leak).warnings == warnings
     crews.bo.send(Server.breakdowns.close(crews.leak, true))
     expect crews.look(crews.leak).warnings == []
     crews.bo.send(Server.corrections.reopen(crews.leak, 0))

@@ -36,6 +36,7 @@ pub type Move =
 
 pub data PostedFix { author: Person, plan: FixPlan, is_retired: Bool = false }
 data Placed { by: Person, is_by_hand: Bool }
+data Undoer { who: Person, is_ending: Bool }
 
 // This is forgotten when a breakdown starts or is reopened.
 data Progress {
@@ -44,7 +45,7 @@ data Progress {
   ticked_by_hand: Set<Prep> = Set(),
   under_way: Map<Prep, List<Job>> = Map(),  // when it was last undone
   overruled: Set<Prep> = Set(),             // The other crew has undone it, in place here or not.
-  taken_away: Map<Prep, Person> = Map(),    // It was in place, and hasn't been ticked since.
+  taken_away: Map<Prep, Undoer> = Map(),    // It was in place, and hasn't been ticked since.
 }
 
 // A fault, and its latest breakdown.
@@ -242,13 +243,13 @@ fn Line.undo(edit self, prep: Prep) -> Bool {
 fn Model.say_back(edit self, who: Person, prep: Prep) {
   _ = @line.owes.swap_remove(prep)
   if @is_one_machine() { _ = @other_line.owes.swap_remove(prep) }
-  @undo_on_other_line(who, prep)
+  @undo_on_other_line(Undoer { who, is_ending: false }, prep)
 }
 
-fn Model.undo_on_other_line(edit self, who: Person, prep: Prep) {
+fn Model.undo_on_other_line(edit self, undoer: Undoer, prep: Prep) {
   if not @has_company() { return }
   @other_line.progress.overruled.add(prep)
-  if @other_line.undo(prep) { @other_line.progress.taken_away[prep] = who }
+  if @other_line.undo(prep) { @other_line.progress.taken_away[prep] = undoer }
 }
 
 fn Model.end(edit self, who: Person) {
@@ -256,7 +257,7 @@ fn Model.end(edit self, who: Person) {
   @line.ending = @other_line.ending + 1
   for (colleague, _) in @line.at_work(who) { @line.warned[colleague] = who }
   for prep in Prep.all {
-    if @is_safety_step(prep) { @undo_on_other_line(who, prep) }
+    if @is_safety_step(prep) { @undo_on_other_line(Undoer { who, is_ending: true }, prep) }
   }
 }
 
@@ -360,11 +361,14 @@ pub fn Model.checklist(self) -> List<Text> { @listed_steps().map(prep => @step_t
 // How each warning begins.
 pub fn Model.warnings(self) -> List<Text> {
   if not @is_open() { return [] }
-  undoers = Prep.all
-    .filter(prep => @is_safety_step(prep))
-    .filter_map(prep => @line.progress.taken_away.get(prep).map(who => copy who))
+  var undoers = List<Undoer>()
+  for prep in Prep.all.filter(prep => @is_safety_step(prep)) {
+    undoer = @line.progress.taken_away.get(prep) else continue
+    if not (undoer.is_ending and undoers.has(undoer)) { undoers.push(undoer) }
+  }
+
   exposed = Prep.all.filter(prep => @placed_by(prep) is not none and not @has_its_needs(prep))
-  undoers.map(who => Text(who.name)) + exposed.map(prep => "“{prep.name}”")
+  undoers.map(it => Text(it.who.name)) + exposed.map(prep => "“{prep.name}”")
 }
 
 pub fn Model.interrupted_by(self, who: Person) -> Text? { Text((try @line.warned.get(who)).name) }

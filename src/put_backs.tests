@@ -3,6 +3,7 @@ import test_tabs { BrowserTab, css }
 import server/scenarios { becomes_true, kill, start, wait }
 import ./attempts
 import ./corrections
+import ./crews { alerts }
 import ./hands
 import ./history
 import ./main { play }
@@ -58,6 +59,9 @@ test "there's no list until the machine's last breakdown has ended, and then onl
     packer.close(packer.ann, packer.jam)
     (ann, bo) = (packer.ann.open_tab("/breakdowns/{packer.jam}"), packer.bo.open_tab("/"))
     expect packer.in_place(leak) == [] and listed(ann) == [] and on_the_board(bo) == []
+    expect alerts(packer.bo.open_tab("/breakdowns/{leak}")) == [
+      "ann has ended the breakdown “Jam”, so this machine may be started. “Cut power” and “Remove guard” are undone.",
+    ]
 
     packer.close(packer.bo, leak)
     expect becomes_true(5s, () => on_the_board(bo) == ["Packer", "Leak", "2 steps, 10 min in all"])

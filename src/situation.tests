@@ -117,6 +117,11 @@ test "someone who has a fix in hand is warned when a colleague puts the power ba
     warning = "“Cut power” has been undone. Keep clear until it's back in place."
     expect becomes_true(5s, () => tab.texts(css(".in-hand .alert")) == [warning])
     expect tab.is_enabled("Didn't work")
+
+    plant.bo.send(Server.ticks.untick(id, plant.guard))
+    both =
+      "“Cut power” and “Remove guard” have been undone. Keep clear until they're back in place."
+    expect becomes_true(5s, () => tab.texts(css(".in-hand .alert")) == [both])
   })
 }
 

@@ -15,6 +15,9 @@ pub view InHand(now: Situation, held: Untried) {
   live to_tick_again = held.fix.steps
     .filter(step => step.was_ticked and now.to_tick.has(step.id))
     .map(step => "“{step.name}”")
+  live undone = held.fix.steps
+    .filter(step => step.is_safety_step and step.was_ticked and step.in_place is none)
+    .map(step => "“{step.name}”")
 
   var question: Question? = none
 
@@ -44,10 +47,10 @@ pub view InHand(now: Situation, held: Untried) {
         "This fix has been retired since you picked it up. Ask why before you go on."
       </p>
     }
-    for step in held.fix.steps
-        if step.is_safety_step and step.was_ticked and step.in_place is none {
+    if not @undone.is_empty() {
+      (has, it_is) = if @undone.size == 1 { ("has", "it's") } else { ("have", "they're") }
       <p class="alert danger" role="alert">
-        "“{step.name}” has been undone. Keep clear until it's back in place."
+        "{locale.list(@undone)} {has} been undone. Keep clear until {it_is} back in place."
       </p>
     }
     <FixSheet breakdown_id={now.id} fix={held.fix}/>
