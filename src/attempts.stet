@@ -76,6 +76,7 @@ export mutation record(
     breakdowns: db.breakdowns,
     attempts: db.attempts,
     left: db.left,
+    interruptions: db.interruptions,
   })
 
   claim every other: Text {

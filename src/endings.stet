@@ -68,6 +68,7 @@ pub fn end(
     log: db.log,
     breakdowns: db.breakdowns,
     left: db.left,
+    interruptions: db.interruptions,
   })
 
   claim db.breakdowns.differs_only_at((old db).breakdowns, id)
@@ -92,6 +93,7 @@ pub fn end(
   names = Set.of(shown.map(hand => hand.user_id)).filter_map(user_id => db.names.get(user_id))
   if not names.is_empty() { log.add(edit db, edit tx, id, :was_shown(names)) }
 
+  hands.interrupt(edit db, interrupted, id)
   owing.leave_all_in_place(edit db, id)
   safety_steps = db.preparations.filter(it => it.details.is_safety_step)
   ticks.undo_on_others(edit db, edit tx, id, safety_steps, is_ending: true)

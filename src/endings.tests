@@ -9,6 +9,7 @@ import ./crews { Crews, alerts, three_breakdowns }
 import ./fixes
 import ./hands
 import ./main { play }
+import ./plant { post }
 
 with scenarios
 
@@ -171,6 +172,73 @@ test "someone at work on the machine's other breakdown is warned on both screens
     bo.click("Put it down")
     bo.back()
     expect becomes_true(5s, () => alerts(bo) == [])
+  })
+}
+
+test "an ending warns a colleague on their own breakdown, until they put that fix down"
+    with test_tabs {
+  play(() => {
+    crews = three_breakdowns()
+    tighten = post(crews.bo, crews.look(crews.leak).fault.id, "Tighten clip", 1, [])
+    crews.bo.send(Server.hands.pick_up(crews.leak, crews.hose))
+    bo = crews.bo.open_tab("/breakdowns/{crews.leak}")
+    crews.ann.send(Server.breakdowns.close(crews.jam, true, 0, shown_to_ann(crews)))
+    warning = "ann has ended the breakdown “Jam”, so this machine may be started."
+    expect becomes_true(5s, () => bo.is_visible(warning)) and bo.is_focused(css(".interrupted"))
+    expect crews.look(crews.leak).interruption is none
+
+    // A press that comes twice isn't a putting down.
+    crews.bo.send(Server.hands.pick_up(crews.leak, crews.hose))
+    bo.reload()
+    expect bo.is_visible(warning) and bo.is_focused(css(".interrupted"))
+
+    if each("down", "another") == "down" {
+      bo.click("Put it down")
+    } else {
+      crews.bo.send(Server.hands.pick_up(crews.leak, tighten))
+    }
+
+    crews.bo.send(Server.hands.pick_up(crews.leak, crews.hose))
+    expect becomes_true(
+      5s,
+      () => bo.texts(css(".in-hand h3")) == ["Change hose"] and alerts(bo) == [],
+    )
+    bo.visit("/breakdowns/{crews.jam}")
+    expect alerts(bo) == []
+
+    // Another ending is another warning.
+    crews.ann.send(Server.corrections.reopen(crews.jam, 0))
+    crews.ann.send(Server.breakdowns.close(crews.jam, true, 1, shown_to_ann(crews)))
+    bo.visit("/breakdowns/{crews.leak}")
+    expect bo.is_visible(warning)
+  })
+}
+
+test "one ending gives the other crew one red box at the top, and one on the fix in hand"
+    with test_tabs {
+  play(() => {
+    crews = three_breakdowns()
+    crews.open_up(crews.bo, crews.leak)
+    crews.bo.send(Server.hands.pick_up(crews.leak, crews.hose))
+    crews.ann.send(Server.breakdowns.close(crews.jam, true, 0, shown_to_ann(crews)))
+    bo = crews.bo.open_tab("/breakdowns/{crews.leak}")
+    (ended, undone) = (
+      "ann has ended the breakdown “Jam”, so this machine may be started.",
+      "“Cut power” and “Remove guard” are undone.",
+    )
+
+    expect bo.count(css(".alert.danger")) == 2 and bo.count(css(".in-hand .alert.danger")) == 1
+    expect bo.texts(css(".interrupted .words > *"))
+      == [ended, undone, "Get clear of it now. You still have a fix in hand."]
+
+    // The steps are still undone, whatever becomes of the fix or the ending.
+    if each("down", "reopen") == "down" {
+      bo.click("Put it down")
+    } else {
+      crews.ann.send(Server.corrections.reopen(crews.jam, 0))
+    }
+
+    expect becomes_true(5s, () => bo.texts(css("main > .alert")) == ["{ended} {undone}"])
   })
 }
 

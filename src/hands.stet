@@ -13,11 +13,30 @@ export mutation pick_up(edit db: State, edit tx: Tx, breakdown_id: Text, fix_id:
     fail calls.invalid("Someone has just tried that fix.")
   }
 
+  if db.hands.get((breakdown_id, tx.user_id)) == fix_id { return }
   db.hands.put((breakdown_id, tx.user_id), fix_id)
+  db.interruptions.put((breakdown_id, tx.user_id), Set())
 }
 
 export mutation put_down(edit db: State, edit tx: Tx, breakdown_id: Text) {
   db.hands.remove((breakdown_id, tx.user_id))
+}
+
+pub fn interrupt(edit db: State, held: [Hand], ended_id: Text) {
+  for hand in held {
+    key = (copy hand.breakdown_id, copy hand.user_id)
+    var ids = db.interruptions.get(key) else Set()
+    ids.add(ended_id)
+    db.interruptions.put(key, ids)
+  }
+}
+
+// Whether it has been in hand ever since that breakdown ended, and is still untried. A fix that an
+// earlier release saw picked up has no row, and is taken to have been held all along.
+pub fn is_interrupted_by(db: State, hand: Hand, ended_id: Text) -> Bool {
+  db.breakdowns.get(ended_id)?.end?.interrupted.has(hand) == true
+    and untried(db, hand.breakdown_id).has(hand)
+    and db.interruptions.get((hand.breakdown_id, hand.user_id))?.has(ended_id) != false
 }
 
 // The names of those who have this fix in hand, apart from `user_id`.

@@ -59,6 +59,7 @@ pub type Line {
   progress: Progress = Progress {},
   ended_at: Int? = none,
   warned: Map<Person, Person> = Map(),  // Who ended it while they had a fix in hand here.
+  warned_beside: Map<Person, List<(Int, Person)>> = Map(),  // the other line's endings, and whose
   was_reopened: Bool = false,
   // It has been in place on this fault, and nobody has said that it's back.
   owes: Set<Prep> = Set(),
@@ -108,10 +109,14 @@ fn Model.make(edit self, who: Person, move: Move) -> Bool {
       @say_back(who, prep)
     }
     :pick_up(job) if not @is_open() or not @line.fixes.has(job) or @has_tried(job) => return false
-    :pick_up(job) => @line.hands[who] = job
+    :pick_up(job) => {
+      if @line.hands.get(who) != job { _ = @line.warned_beside.swap_remove(who) }
+      @line.hands[who] = job
+    }
     :put_down => {
       _ = @line.hands.swap_remove(who)
       _ = @line.warned.swap_remove(who)
+      _ = @line.warned_beside.swap_remove(who)
     }
     :take_back(job) if not @line.fixes.has(job) => return false
     :take_back(job) => @line.tried.retain(it => it.0 != job)
@@ -121,6 +126,10 @@ fn Model.make(edit self, who: Person, move: Move) -> Bool {
     :reopen if not @may_reopen() => return false
     :reopen => {
       @line.tried.retain(it => not it.1)
+      for _, edit endings in @other_line.warned_beside {
+        endings.retain(it => it.0 != @line.ending)
+      }
+
       @line = Line {
         ..@line,
         progress: Progress {},
@@ -135,6 +144,7 @@ fn Model.make(edit self, who: Person, move: Move) -> Bool {
       fixes: @line.fixes,
       earlier: @line.earlier + @line.tried,
       owes: @line.owes,
+      ending: @line.ending,
     }
     :post(job, _) if @line.fixes.has(job) => return false
     :post(job, plan) => @line.fixes[job] = PostedFix { author: who, plan }
@@ -254,7 +264,11 @@ fn Model.undo_on_other_line(edit self, undoer: Undoer, prep: Prep) {
 
 fn Model.end(edit self, who: Person) {
   @line.ended_at = @minute
-  @line.ending = @other_line.ending + 1
+  @line.ending = max(@line.ending, @other_line.ending) + 1
+  for (colleague, _) in @other_line.at_work(who).filter(_ => @has_company()) {
+    @other_line.warned_beside.get_or_insert(colleague, []).push((@line.ending, who))
+  }
+
   for (colleague, _) in @line.at_work(who) { @line.warned[colleague] = who }
   for prep in Prep.all {
     if @is_safety_step(prep) { @undo_on_other_line(Undoer { who, is_ending: true }, prep) }
@@ -358,20 +372,25 @@ pub fn Model.already_tried(self) -> List<Text> {
 
 pub fn Model.checklist(self) -> List<Text> { @listed_steps().map(prep => @step_text(prep)) }
 
-// How each warning begins.
-pub fn Model.warnings(self) -> List<Text> {
+// How each warning begins. The ending that interrupted the viewer has a warning of its own.
+pub fn Model.warnings(self, viewer: Person) -> List<Text> {
   if not @is_open() { return [] }
   var undoers = List<Undoer>()
   for prep in Prep.all.filter(prep => @is_safety_step(prep)) {
     undoer = @line.progress.taken_away.get(prep) else continue
-    if not (undoer.is_ending and undoers.has(undoer)) { undoers.push(undoer) }
+    is_shown = undoers.has(undoer) or @interrupted_by(viewer) == undoer.who.name
+    if not (undoer.is_ending and is_shown) { undoers.push(undoer) }
   }
 
   exposed = Prep.all.filter(prep => @placed_by(prep) is not none and not @has_its_needs(prep))
   undoers.map(it => Text(it.who.name)) + exposed.map(prep => "“{prep.name}”")
 }
 
-pub fn Model.interrupted_by(self, who: Person) -> Text? { Text((try @line.warned.get(who)).name) }
+pub fn Model.interrupted_by(self, who: Person) -> Text? {
+  if not @is_open() { return Text((try @line.warned.get(who)).name) }
+  if @has_tried(try @line.hands.get(who)) { return none }
+  Text((try @line.warned_beside.get(who)?.last()).1.name)
+}
 
 pub fn Model.to_put_back(self) -> List<Text> {
   is_last = not @is_one_machine() or (not @has_company() and @line.ending > @other_line.ending)

@@ -19,7 +19,7 @@ import ./put_backs { PutBack }
 import ./situation { Situation }
 import ./ticks { Step }
 
-// The last eight stand for several moves, without which few runs would get as far as a record.
+// The last nine stand for several moves, without which few runs would get as far as a record.
 type Turn =
   | single(Move)
   | switch_lines
@@ -28,6 +28,7 @@ type Turn =
   | flip_safety(Prep)
   | undo_under_others(Prep)
   | end_under(Person, Job)
+  | end_beside(Person, Job)
   | test_run(Job, then: Job)
   | put_back_for(Job, opened: Prep)
   | move_when_done(Machine)
@@ -90,6 +91,12 @@ fn compare(layout: Layout, turns: [(Person, Turn)]) {
         trial.make(colleague, :pick_up(job))
         trial.make(who, :close)
         trial.make(who, :end_anyway(none))
+      }
+      :end_beside(colleague, job) => {
+        trial.make(colleague, :pick_up(job))
+        trial.switch_lines()
+        trial.make(who, :end_anyway(none))
+        trial.switch_lines()
       }
       :test_run(job, next) => {
         trial.put_in_place(who, :guard)
@@ -213,7 +220,7 @@ fn Trial.check_screens(self) {
   }
 
   expect seen.steps.map(step_text) == @model.checklist()
-  expect seen.warnings.map(it => Text(it.cut(' ').0)) == @model.warnings()
+  expect seen.warnings.map(it => Text(it.cut(' ').0)) == @model.warnings(:ann)
   expect seen.to_put_back.map(put_back_text) == @model.to_put_back()
   on_the_board = @crew[0].send(Server.put_backs.unfinished()).first_where(it => it.id == seen.id)
   expect (on_the_board?.steps else 0) == seen.to_put_back.size
@@ -223,7 +230,7 @@ fn Trial.check_screens(self) {
   posted = @crew[0].send(Server.fixes.for_fault(@ids.fault))
   expect posted.ranked.map(fix_text) == @model.ranked()
   check_log(seen)
-  if seen.end is not none { @check_interruptions() }
+  @check_interruptions()
 }
 
 // The model only follows the fixes that were in hand on this breakdown itself.

@@ -379,6 +379,13 @@ pub fn hands_are_own(before: State, after: State, tx: Tx) -> Bool {
   after.hands.all_changes(before.hands, ((_, user_id), _, _) => user_id == tx.user_id)
 }
 
+pub fn interruptions_stay(before: State, after: State, tx: Tx) -> Bool {
+  after.interruptions.all_changes(before.interruptions, ((_, user_id), old_row, new_row) => {
+    was = old_row else return true
+    user_id == tx.user_id or (new_row is some(ids) and was.all(id => ids.has(id)))
+  })
+}
+
 fn is_open(db: State, breakdown_id: Str) -> Bool {
   db.breakdowns.get(breakdown_id) is some(breakdown) and breakdown.end is none
 }

@@ -348,6 +348,21 @@ test "nobody picks up a fix for someone else" {
   expect broken_by("bo", db => db.hands.put(("today", "ann"), "wipe")).contains("someone else")
 }
 
+test "nobody clears someone else's warning of an ending" {
+  var before = plant()
+  before.interruptions.put(("today", "ann"), Set.of(["recent"]))
+  (user, ids) = (each("ann", "bo"), each("old", "old recent"))
+  broken = broken_from(before, user, :lead, db => {
+    db.interruptions.put(("today", "ann"), Set.of(ids.split(' ').list().map(id => Text(id))))
+  })
+
+  expect if user == "ann" or ids != "old" {
+    broken == ""
+  } else {
+    broken.contains("else's warning")
+  }
+}
+
 const cleared = Tick { ..anns_tick, is_in_place: false, by: "bo", source: :reopening }
 
 fn count_correction(edit db: State, id: Text) {

@@ -11,7 +11,7 @@ import ./machines
 import ./offers { ShownFix }
 import ./promises
 import ./put_backs { PutBack }
-import ./rows { End }
+import ./rows { Elsewhere, End, Hand }
 import ./state { State }
 import ./ticks { Step, Ticks }
 
@@ -36,8 +36,13 @@ pub data Situation {
 
 pub data Beside { key id: Text, title: Text }
 
-// A colleague ended it while the user had a fix in hand on these breakdowns, and they still have.
-pub data Interruption { by: Text, breakdown_ids: List<Text> }
+// A colleague ended a breakdown while the user had a fix in hand, and they haven't put it down.
+pub data Interruption {
+  by: Text,
+  breakdown_ids: List<Text>,  // where they have it in hand
+  other_fault: Text? = none,  // if it wasn't this breakdown that ended
+  undone: Text? = none,       // what that ending undid here, which `warnings` then leaves out
+}
 
 pub data Untried { fix: ShownFix, others_trying: List<Text> }
 pub data Tried { fix: ShownFix, worked: Bool, by: Text, at: Moment }
@@ -97,6 +102,7 @@ export query of(user: User, db: State, now: Now, id: Text) -> Situation {
   remaining = untried.filter(it => not it.fix.is_retired)
   in_hand = copy untried.first_where(it => it.fix.id == db.hands.get((id, user.id)))
   is_last = not is_open and machines.last_to_end(db, machines.machine_of(db, id)) == id
+  ending: Elsewhere? = if is_open { ending_beside(db, id, user.id) } else { none }
 
   Situation {
     id,
@@ -108,8 +114,11 @@ export query of(user: User, db: State, now: Now, id: Text) -> Situation {
     beside: machines.others_open(db, id)
       .map(other_id => Beside { id: other_id, title: machines.fault_of(db, other_id).title }),
     steps: if is_open { steps_that_matter(db, id, ticked, fixes) } else { [] },
-    warnings: ticks.warnings(db, ticked),
-    interruption: interruption(db, breakdown.end, user.id),
+    warnings: ticks.warnings(db, ticked, already_shown: ending),
+    interruption: match breakdown.end {
+      some(end) => interruption(db, id, end, user.id)
+      none => ending.map(it => interruption_beside(db, id, ticked, it))
+    },
     to_tick: to_tick(ticked, in_hand),
     in_hand,
     remaining,
@@ -119,13 +128,31 @@ export query of(user: User, db: State, now: Now, id: Text) -> Situation {
   }
 }
 
-fn interruption(db: State, end: End?, user_id: Str) -> Interruption? {
-  ending = try end
-  breakdown_ids = ending.interrupted
-    .filter(hand => hand.user_id == user_id and hands.untried(db, hand.breakdown_id).has(hand))
+fn interruption(db: State, id: Text, end: End, user_id: Str) -> Interruption? {
+  breakdown_ids = end.interrupted
+    .filter(hand => hand.user_id == user_id and hands.is_interrupted_by(db, hand, id))
     .map(hand => hand.breakdown_id)
   if breakdown_ids.is_empty() { return none }
-  Interruption { by: account.name_of(db, ending.by), breakdown_ids }
+  Interruption { by: account.name_of(db, end.by), breakdown_ids }
+}
+
+// The latest ending on the machine since the user picked up the fix that they have in hand here.
+fn ending_beside(db: State, id: Text, user_id: Text) -> Elsewhere? {
+  hand = Hand { breakdown_id: id, user_id, fix_id: try db.hands.get((id, user_id)) }
+  endings = (try db.interruptions.get((id, user_id)))
+    .filter(ended_id => hands.is_interrupted_by(db, hand, ended_id))
+    .filter_map(ended_id => (copy ended_id, try db.breakdowns.get(ended_id)?.end))
+  (latest_id, end) = try endings.max_by(it => it.1.at.ms())
+  Elsewhere { by: end.by, fault: machines.fault_of(db, latest_id).title, is_ending: true }
+}
+
+fn interruption_beside(db: State, id: Text, ticked: Ticks, ending: Elsewhere) -> Interruption {
+  Interruption {
+    by: account.name_of(db, ending.by),
+    breakdown_ids: [id],
+    other_fault: ending.fault,
+    undone: ticks.undone_by(db, ticked, ending),
+  }
 }
 
 fn to_tick(ticked: Ticks, in_hand: Untried?) -> List<Text> {

@@ -34,6 +34,9 @@ pub type State {
 
   // The latest breakdown to leave a step that's still owed, by fault and preparation.
   pub left: store.Table<(Text, Text), Text> = store.Table(),
+
+  // The breakdowns that have ended on the machine since a fix was picked up, keyed as `hands` is.
+  pub interruptions: store.Table<(Text, Text), Set<Text>> = store.Table(),
 }
 
 pub State is store.Tables
@@ -71,6 +74,7 @@ pub State is saved_state.Stored {
       hands: _,
       log: _,
       left: _,
+      interruptions: _,
     } = after
 
     tx.guard_rule("only a lead can set someone else's name", rules.names_are_own(before, after, tx))
@@ -192,6 +196,12 @@ pub State is saved_state.Stored {
       rules.hands_are_own(before, after, tx),
     )
     proved require own_hands
+
+    own_warnings = tx.keeps_rule(
+      "nobody clears someone else's warning of an ending",
+      rules.interruptions_stay(before, after, tx),
+    )
+    proved require own_warnings
 
     true_log = tx.keeps_rule(
       "a log is only added to, in the writer's own name",

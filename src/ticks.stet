@@ -362,15 +362,15 @@ fn first_missing(db: State, ticks: Ticks, preparation: Preparation) -> Preparati
 }
 
 // Warns of the safety steps that another crew has undone, and of such things as a guard that's off
-// while the power is back on.
-pub fn warnings(db: State, ticks: Ticks) -> List<Text> {
+// while the power is back on. It leaves out an ending that's `already_shown`.
+pub fn warnings(db: State, ticks: Ticks, already_shown: Elsewhere?) -> List<Text> {
   var undone = List<Text>(), endings = List<Elsewhere>()
   for lost in db.preparations.filter(it => it.details.is_safety_step) {
     cause = ticks.get(lost.id)?.undone_from else continue
     (who, name) = (account.name_of(db, cause.by), lost.details.name)
     if not cause.is_ending {
       undone.push("{who} has undone “{name}” from the breakdown “{cause.fault}”, on this machine.")
-    } else if not endings.has(cause) {
+    } else if cause != already_shown and not endings.has(cause) {
       endings.push(cause)
       steps = undone_by(db, ticks, cause) else panic("it has undone this step")
       undone.push(

@@ -21,7 +21,9 @@ pub view InHand(now: Situation, held: Untried) {
 
   var question: Question? = none
 
-  task come_into_view { Window.focus("in-hand") }
+  task come_into_view {
+    if now.interruption is none { Window.focus("in-hand") }
+  }
 
   fn record_success() {
     reason = Reason.worked(held.fix.id)

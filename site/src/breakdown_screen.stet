@@ -23,7 +23,9 @@ view BreakdownScreen(id: Text) at "/breakdowns/{id}" in Shell {
   var is_posting = false
 
   <title>{@now.fault.details.title}</title>
-  if @now.interruption is some(interruption) { <Interrupted interruption={interruption}/> }
+  if @now.interruption is some(interruption) {
+    <Interrupted interruption={interruption} key={interruption.other_fault else ""}/>
+  }
   <Banner now={@now}/>
   if @now.end is none and notices.all.any(notice => notice.kind is :out_of_date) {
     <p class="alert danger" role="alert">

@@ -96,14 +96,27 @@ pub view Interrupted(interruption: Interruption) {
   <div id="interrupted" class="alert danger interrupted" role="alert" tabindex="-1">
     <Icon name={icons.triangle_alert}/>
     <div class="words">
-      <strong>"{interruption.by} has ended this breakdown, and the machine may be started."</strong>
+      if interruption.other_fault is some(fault) {
+        <strong>
+          "{interruption.by} has ended the breakdown “{fault}”, so this machine may be started."
+        </strong>
+      } else {
+        <strong>
+          "{interruption.by} has ended this breakdown, and the machine may be started."
+        </strong>
+      }
+      if interruption.undone is some(steps) { <p>{steps}</p> }
       <p>"Get clear of it now. You still have a fix in hand."</p>
     </div>
-    <button
-      class="big"
-      on.click={for id in copy interruption.breakdown_ids { await Server.hands.put_down(id) }}
-    >
-      "Put it down"
-    </button>
+
+    // On a breakdown that's going on, the fix in hand has this button.
+    if interruption.other_fault is none {
+      <button
+        class="big"
+        on.click={for id in copy interruption.breakdown_ids { await Server.hands.put_down(id) }}
+      >
+        "Put it down"
+      </button>
+    }
   </div>
 }
