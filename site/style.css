@@ -136,7 +136,7 @@ fieldset[name=code] { display: contents }
   display: flex; align-items: center; gap: .15rem; font-weight: 400; color: var(--muted-foreground);
 }
 .step.put-back { flex-wrap: wrap }
-.needed-by { justify-self: start; white-space: normal; overflow-wrap: anywhere }
+.needed-by { flex: 0 1 auto; justify-self: start; white-space: normal; overflow-wrap: anywhere }
 .step.in-place { background: var(--success-soft) }
 .step.in-place > .minutes { color: var(--success) }
 

@@ -25,14 +25,14 @@ test "a fix can't be posted if it needs a step both ways, even indirectly" with 
     tab = packer.ann.open_tab("/faults/{packer.jam_fault}")
     tab.click("Post a fix")
     tab.click("Remove guard")
-    tab.click("Cut power put back")
+    tab.click("Restore power")
     tab.type("The fix", "Jog it")
     tab.type("Minutes of work", "1")
     tab.click("Post")
     expect tab.is_visible("“Jog it”, for “Jam”, would need “Cut power” both in place and put back.")
 
     tab.click("Remove guard")
-    tab.click("Ladder put back")
+    tab.click("Undo Ladder")
     tab.click("Post")
     expect tab.texts(css(".first h3, .first .needs"))
       == ["Jog it", "Live fix. Needs “Ladder” and “Cut power” put back."]

@@ -86,9 +86,9 @@ test "a live fix waits for what another crew has in place, and says who needs it
     expect packer.in_place(packer.jam) == [] and order(ann).ends_with("Re-home servo 15")
     expect ann.texts(css(".put-back .step-name, .needed-by")) == [
       "Refit guard",
-      "bo still needs it in place",
+      "bo still needs “Remove guard”",
       "Restore power",
-      "bo still needs it in place",
+      "bo still needs “Cut power”",
     ]
 
     ann.click("Try Re-home servo")

@@ -25,6 +25,7 @@ test "every screen fits a phone, whatever people have typed" with scenarios, tes
       minutes: 9,
       is_safety_step: true,
       instructions: text,
+      put_back: word("z"),
     }
 
     first = lee.send(Server.preparations.add(step))
@@ -57,7 +58,13 @@ test "every screen fits a phone, whatever people have typed" with scenarios, tes
     lee.send(Server.hands.pick_up(id, fixes[1]))
     (mo, _) = invited("m".repeat(60))
     mo.send(Server.hands.pick_up(id, fixes[2]))
-    (_, beside) = break_down(lee, word("c"), word("h"))
+    (other_fault, beside) = break_down(lee, word("c"), word("h"))
+    live_fixes = ["i", "j"].map(letter => {
+      live_fix = FixDetails { title: word(letter), minutes: 9, needs_put_back: [first] }
+      lee.send(Server.fixes.post(other_fault, live_fix))
+    })
+
+    lee.send(Server.hands.pick_up(beside, live_fixes[0]))
     lee.send(Server.ticks.tick(beside, first, 0))
     lee.send(Server.ticks.untick(beside, first))
     lee.send(Server.log.add_note(id, text))
@@ -68,6 +75,8 @@ test "every screen fits a phone, whatever people have typed" with scenarios, tes
       "/",
       "/faults/{fault}",
       "/breakdowns/{id}",
+      "/breakdowns/{beside}",
+      "/faults/{other_fault}",
       "/preparations",
       "/history",
       "/people",
@@ -86,5 +95,13 @@ test "every screen fits a phone, whatever people have typed" with scenarios, tes
     mo.send(Server.breakdowns.close(id, true, 0, shown))
     expect scenarios.becomes_true(5s, () => tab.count(css(".interrupted")) == 1)
     expect not tab.overflows_horizontally(css("main"))
+    tab.visit("/breakdowns/{beside}")
+    expect tab.count(css(".interrupted")) == 1 and not tab.overflows_horizontally(css("main"))
+
+    lee.send(Server.breakdowns.close(beside, true))
+    for address in ["/breakdowns/{beside}", "/"] {
+      tab.visit(address)
+      expect tab.is_visible("Still to put back") and not tab.overflows_horizontally(css("main"))
+    }
   })
 }

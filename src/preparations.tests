@@ -60,10 +60,10 @@ test "a lead edits a put-back, and the default follows the step's name" with tes
     tab = lee.open_tab("/preparations")
     tab.click("Edit Cut power")
     tab.type("Put back by", "Restore power")
-    tab.type("Put-back minutes", each("1441", "-1"))
+    tab.type("Minutes to undo", each("1441", "-1"))
     tab.click("Save")
     expect tab.is_visible("Enter whole minutes, from 0 to 1,440.")
-    tab.type("Put-back minutes", "1440")
+    tab.type("Minutes to undo", "1440")
     tab.click("Save")
     tab.click("Edit Fetch ladder")
     tab.type("Name", "Ladder")

@@ -15,6 +15,7 @@ import ./values { PutBackMinutes }
 
 pub data PutBack {
   key id: Text,  // its step's
+  step_name: Text,
   words: Text,
   minutes: PutBackMinutes,
   is_safety_step: Bool,
@@ -62,6 +63,7 @@ pub fn owed(db: State, user_id: Str, breakdown_id: Text) -> List<PutBack> {
   needs = colleagues.map(hand => (copy hand.user_id, steps_in_hand(db, hand)))
   owing.steps(db, breakdown_id).map(step => PutBack {
     id: step.id,
+    step_name: step.details.name,
     words: step.details.put_back_words(),
     minutes: step.details.put_back_minutes,
     is_safety_step: step.details.is_safety_step,

@@ -99,7 +99,7 @@ test "the list names a colleague who was at work when it ended, until they put t
     for id in endings { packer.close(packer.ann, id) }
     lee = packer.lee.open_tab("/breakdowns/{endings[1]}")
     expect lee.texts(css(".needed-by"))
-      == ["bo still needs it in place", "bo still needs it in place"]
+      == ["bo still needs “Remove guard”", "bo still needs “Cut power”"]
     packer.bo.send(Server.hands.put_down(leak))
     expect becomes_true(5s, () => lee.count(css(".needed-by")) == 0) and listed(lee).size == 3
   })

@@ -58,7 +58,7 @@ view PutBackChip(put_back: PutBack) {
     <StepIcon is_safety_step={put_back.is_safety_step} is_put_back/>
     <span class="step-name">{put_back.words}</span>
     <span class="minutes">"{put_back.minutes} min"</span>
-    <NeededBy names={put_back.needed_by}/>
+    <NeededBy put_back={put_back}/>
   </li>
 }
 

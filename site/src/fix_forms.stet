@@ -68,7 +68,7 @@ view FixFields(edit draft: Draft<FixDetails>, fault: ListedFault, listed: [Liste
   />
   <PreparationPicker
     legend="What has to be put back first?"
-    hint="For a live fix, such as one that needs the power on. Whatever needs these goes back too."
+    hint="Only for a live fix, such as one that needs the power on. What has to go back before these is added for you."
     choices={listed}
     chosen={edit @draft.needs_put_back}
     is_put_back

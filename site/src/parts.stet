@@ -40,20 +40,16 @@ pub view PreparationPicker(
       <legend>{legend}</legend>
       <p class="muted">{hint}</p>
       for choice in @offered {
+        (words, minutes) = if is_put_back {
+          (copy choice.put_back_words, Int(choice.details.put_back_minutes))
+        } else {
+          (Text(choice.details.name), Int(choice.details.minutes))
+        }
+
         <label>
-          <input
-            type="checkbox"
-            aria-label="{choice.details.name}{if is_put_back { " put back" } else { "" }}"
-            value={choice.id}
-            checked={edit @chosen}
-          />
+          <input type="checkbox" aria-label={words} value={choice.id} checked={edit @chosen}/>
           <StepIcon is_safety_step={choice.details.is_safety_step} is_put_back={is_put_back}/>
-          <span>{choice.details.name}</span>
-          minutes: Int = if is_put_back {
-            choice.details.put_back_minutes
-          } else {
-            choice.details.minutes
-          }
+          <span>{words}</span>
           <span class="muted end">"{minutes} min"</span>
         </label>
       }

@@ -63,7 +63,7 @@ view PreparationFields(edit draft: Draft<PreparationDetails>, above: [ListedPrep
       value={edit @draft.put_back}
     />
     <Field
-      label="Put-back minutes"
+      label="Minutes to undo"
       inputmode="numeric"
       value={edit @draft.put_back_minutes}
       required

@@ -29,17 +29,20 @@ pub view PutBackList(breakdown_id: Text, owed: [PutBack]) {
             <span class="step-name">{put_back.words}</span>
           </span>
           <small class="muted">"{put_back.minutes} min"</small>
-          <NeededBy names={put_back.needed_by}/>
+          <NeededBy put_back={put_back}/>
         </div>
       </li>
     }
   </ol>
 }
 
-pub view NeededBy(names: [Text]) {
+// This names the step, since "needs it" beside "Refit guard" would read as the opposite.
+pub view NeededBy(put_back: PutBack) {
+  names = put_back.needed_by
+
   if not names.is_empty() {
     <span class="badge danger needed-by">
-      "{locale.list(names)} still {if names.size == 1 { "needs" } else { "need" }} it in place"
+      "{locale.list(names)} still {if names.size == 1 { "needs" } else { "need" }} “{put_back.step_name}”"
     </span>
   }
 }
