@@ -31,7 +31,16 @@
 .sign-in-again::backdrop { background: var(--background) }
 fieldset[name=code] { display: contents }
 
+/* At this width the look puts its nav along the bottom. */
+@media (width <= 48rem) {
+  :root { --above-bar: calc(4.25rem + env(safe-area-inset-bottom)) }
+  .toasts { --toasts-inset: auto 1rem var(--above-bar) auto }
+  #notices { bottom: var(--above-bar) }
+}
+
 /* Pieces that several screens share */
+
+main > section { border-top: 1px solid var(--border) }
 
 /* A name may have one very long word. */
 .step-name, hgroup, .alert, .beside, .log, .costs > li { overflow-wrap: anywhere }

@@ -10,6 +10,7 @@ import ./hands
 import ./log
 import ./main { play }
 import ./people { invited }
+import ./plant { set_up }
 import ./preparations { PreparationDetails }
 import ./ticks
 
@@ -103,5 +104,22 @@ test "every screen fits a phone, whatever people have typed" with scenarios, tes
       tab.visit(address)
       expect tab.is_visible("Still to put back") and not tab.overflows_horizontally(css("main"))
     }
+  })
+}
+
+test "a notice leaves the bottom bar clear" with scenarios, test_tabs {
+  set_time_limit(2m)
+  play(() => {
+    plant = set_up()
+    tab = plant.ann.open_tab("/breakdowns/{plant.start()}")
+    tab.resize(each(390, 768), 800)
+    tab.click("Try Reset drive")
+    tab.click("Didn't work")
+    bar = tab.bounding_box(css(".shell nav:not(main *)"))
+    expect bar.y > 700.0 and not tab.bounding_box(css(".toast")).overlaps(bar)
+
+    tab.click("Tick Remove guard")
+    expect tab.has_text(css("#notices"), "has to be in place first")
+    expect not tab.bounding_box(css("#notices")).overlaps(bar)
   })
 }
