@@ -6,6 +6,7 @@ import ./account
 import ./checklist { Preparation }
 import ./corrections
 import ./endings { Hand }
+import ./hands
 import ./log
 import ./owing
 import ./promises
@@ -79,6 +80,7 @@ export mutation record(
     interruptions: db.interruptions,
   })
 
+  claim hands.keeps_interruptions(old db, db) and owing.keeps_all(old db, db)
   claim every other: Text {
     promises.machine_of(db, other) == promises.machine_of(old db, other)
   }
@@ -87,6 +89,7 @@ export mutation record(
   claim if succeeds and worked and result is :counted {
     promises.is_going_on(old db, breakdown_id)
       and endings.has_ended(old db, db, tx, breakdown_id, fix_id)
+      and owing.has_left_all(old db, db, breakdown_id)
   } else {
     identical(db.breakdowns, (old db).breakdowns) and every key: (Text, Text) {
       identical(db.ticks.row(key), (old db).ticks.row(key))
@@ -134,11 +137,12 @@ export mutation record(
 }
 
 // It's for one of an open breakdown's fixes, from a screen that's up to date, and a person has
-// ticked each of its safety steps for it.
+// ticked each of its safety steps for it. Its machine owes none of its put-backs.
 spec fn is_proper(db: State, breakdown_id: Text, fix_id: Text, corrections_seen: Int) -> Bool {
   promises.is_as_seen(db, breakdown_id, corrections_seen)
     and db.fixes.row(fix_id) is some(fix)
     and fix.fault_id == db.breakdowns.row(breakdown_id)?.fault_id
+    and promises.has_no_put_back(db, breakdown_id, fix)
     and every step in steps_of(db, fix) {
       if step.details.is_safety_step { promises.is_ticked_for(db, breakdown_id, step.id, fix_id) }
     }
@@ -170,6 +174,11 @@ pub fn unticked_safety_step(db: State, breakdown_id: Text, fix_id: Text, fix: Fi
 }
 
 pub fn first_put_back(db: State, breakdown_id: Text, fix: Fix) -> Preparation? {
+  claim if succeeds {
+    (result is none) == promises.has_no_put_back(db, breakdown_id, fix)
+  }
+
+  if fix.details.needs_put_back.is_empty() { return none }
   ids = checklist.to_be_back(db.preparations, fix.details.needs_put_back)
   owing.steps(db, breakdown_id).first_where(step => ids.has(step.id))
 }

@@ -1,4 +1,5 @@
 // The plant's preparations, in the order in which they're done, and which of them a job takes.
+import ./promises
 import ./values { Description, Minutes, PutBackMinutes, Title }
 
 pub data PreparationDetails {
@@ -111,9 +112,13 @@ pub fn lost_safety_step(checklist: Checklist, had: [Text], has: [Text]) -> Prepa
 
 // Returns the ids of the named preparations and of all that need those, even indirectly.
 pub fn to_be_back(checklist: Checklist, named: [Text]) -> List<Text> {
+  claim result == promises.to_be_back(checklist, named)
+
   // Going down the list reaches each preparation after all that it needs.
   var ids = List<Text>()
-  for listed in checklist {
+  for done, listed in checklist {
+    invariant ids == promises.to_be_back(checklist[..done], named)
+
     if named.has(listed.id) or listed.details.needs.any(need => ids.has(need)) {
       ids.push(listed.id)
     }

@@ -73,6 +73,8 @@ pub fn end(
 
   claim db.breakdowns.differs_only_at((old db).breakdowns, id)
   claim log.has_only_grown(old db, db, tx)
+  claim hands.keeps_interruptions(old db, db)
+  claim if succeeds { owing.has_left_all(old db, db, id) }
   claim every other: Text {
     promises.machine_of(db, other) == promises.machine_of(old db, other)
   }

@@ -4,8 +4,10 @@ import calls { Edit }
 import server/backend { Staff, Tx, User }
 import ./access
 import ./clashes
+import ./machines
 import ./names
 import ./preparations
+import ./promises
 import ./rows { Fault }
 import ./state { State }
 
@@ -27,7 +29,7 @@ pub fn listed(id: Str, fault: Fault) -> ListedFault {
 
 export mutation add(_: Staff, edit db: State, edit tx: Tx, details: FaultDetails) -> Text {
   id = tx.new_id()
-  check_details(db, id, details)
+  check_details(db, id, Fault { details })
   db.faults.insert(id, Fault { details })
   id
 }
@@ -40,14 +42,16 @@ export mutation update(
 ) -> FaultDetails {
   fault = access.fault(db, id)
   details = change.over(fault.details)
-  check_details(db, id, details)
-  if names.key(details.machine) != names.key(fault.details.machine) { check_may_move(db, id) }
+  check_details(db, id, Fault { ..fault, details })
+  if machines.key(details) != machines.key(fault.details) { check_may_move(db, id) }
   db.faults.put(id, Fault { ..fault, details })
   details
 }
 
 // Its ticks and what it has left would move with it, to a machine that was never taken apart.
 fn check_may_move(db: State, id: Text) {
+  claim succeeds == promises.is_done_with(db, id)
+
   if db.breakdowns.count_by(it => it.open, id) > 0 {
     fail calls.invalid(
       "This fault has a breakdown going on. Move it to another machine when that has ended.",
@@ -77,9 +81,10 @@ fn name_key(details: FaultDetails) -> (Text, Text) {
   (names.key(details.machine), names.key(details.title))
 }
 
-fn check_details(db: State, id: Str, details: FaultDetails) {
+fn check_details(db: State, id: Str, fault: Fault) {
+  details = fault.details
   preparations.check_steps(db, details.safety_steps)
-  clashes.check_fault(db, id, Fault { details })
+  clashes.check_fault(db, id, fault)
 
   // A fault that was listed twice would split its fixes and their records.
   for row in db.faults.all() {

@@ -28,7 +28,9 @@ export query for_fault(user: User, db: State, fault_id: Text) -> FaultFixes {
   claim if succeeds { promises.is_best_first(result.ranked) }
   claim if succeeds {
     every it in result.ranked + result.retired {
-      promises.shows_fix(db, it) and it.steps.all(step => step.in_place is none)
+      promises.shows_fix(db, it)
+        and it.steps.all(step => step.in_place is none)
+        and it.put_backs.is_empty()
     }
   }
 

@@ -23,11 +23,22 @@ export mutation put_down(edit db: State, edit tx: Tx, breakdown_id: Text) {
 }
 
 pub fn interrupt(edit db: State, held: [Hand], ended_id: Text) {
+  claim identical(db, State { ..old db, interruptions: db.interruptions })
+  claim keeps_interruptions(old db, db)
+
   for hand in held {
     key = (copy hand.breakdown_id, copy hand.user_id)
     var ids = db.interruptions.get(key) else Set()
     ids.add(ended_id)
     db.interruptions.put(key, ids)
+  }
+}
+
+pub spec fn keeps_interruptions(before: State, after: State) -> Bool {
+  every key: (Text, Text) {
+    if before.interruptions.row(key) is some(was) {
+      after.interruptions.row(key) is some(ids) and was.all(id => ids.has(id))
+    }
   }
 }
 

@@ -1,7 +1,6 @@
 // What's true of all the saved rows. `State.invariants` makes these tests of each change, and of
 // the rows that another release has saved.
 import ./clashes
-import ./rows { Fix }
 import ./state { State }
 
 // No breakdown has a success unless it has ended as fixed, so one that's going on has none.
@@ -45,21 +44,31 @@ fn has_success(db: State, breakdown_id: Text) -> Bool {
 
 // A fix's steps depend on its own row, its fault's, and the list of preparations.
 pub fn no_fix_clashes(before: State, after: State) -> Bool {
-  if after.preparations != before.preparations {
-    return after.fixes.all().values().all(fix => can_be_done(after, fix))
-  }
-
-  after.fixes.all_changes(before.fixes, (_, _, row) => {
-    fix = row else return true
-    can_be_done(after, fix)
-  })
+  if after.preparations != before.preparations { return has_no_clash(after) }
+  after.fixes.all_changes(before.fixes, (id, _, _) => can_be_done(after, id))
     and after.faults.all_changes(before.faults, (id, old_row, new_row) => {
-      old_row?.details.safety_steps == new_row?.details.safety_steps
-        or after.fixes.all_with_key(it => it.fault, id).values().all(fix => can_be_done(after, fix))
+      old_row?.details.safety_steps == new_row?.details.safety_steps or has_no_clash_on(after, id)
     })
 }
 
-fn can_be_done(db: State, fix: Fix) -> Bool {
+fn has_no_clash(db: State) -> Bool {
+  claim result == every id: Text { clashes.is_clear(db, db.preparations, id) }
+
+  db.fixes.all().keys().all(id => can_be_done(db, id))
+}
+
+fn has_no_clash_on(db: State, fault_id: Text) -> Bool {
+  claim result == every id: Text {
+    db.fixes.row(id)?.fault_id != fault_id or clashes.is_clear(db, db.preparations, id)
+  }
+
+  db.fixes.all_with_key(it => it.fault, fault_id).keys().all(id => can_be_done(db, id))
+}
+
+fn can_be_done(db: State, fix_id: Text) -> Bool {
+  claim result == clashes.is_clear(db, db.preparations, fix_id)
+
+  fix = db.fixes.get(fix_id) else return true
   fault = db.faults.get(fix.fault_id) else return true
   clashes.step_of(db.preparations, fault, fix) is none
 }

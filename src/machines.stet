@@ -27,7 +27,23 @@ pub fn open_on(db: State, machine: Text) -> List<Text> {
     result.has(id) == (promises.is_going_on(db, id) and promises.machine_of(db, id) == machine)
   }
 
-  faults_on(db, machine).flat_map(id => db.breakdowns.all_with_key(it => it.open, id).keys())
+  fault_ids = faults_on(db, machine)
+  open = fault_ids.flat_map(fault_id => open_of(db, fault_id))
+  prove every id: Text {
+    open.has(id)
+      == (db.breakdowns.row(id) is some(it) and it.end is none and fault_ids.has(it.fault_id))
+  }
+
+  open
+}
+
+fn open_of(db: State, fault_id: Text) -> List<Text> {
+  claim every id: Text {
+    result.has(id)
+      == (db.breakdowns.row(id) is some(it) and it.end is none and it.fault_id == fault_id)
+  }
+
+  db.breakdowns.all_with_key(it => it.open, fault_id).keys()
 }
 
 // The breakdown that ended last on this machine, once none is going on there.
@@ -43,7 +59,13 @@ pub fn last_to_end(db: State, machine: Text) -> Text? {
 pub fn machine_of(db: State, breakdown_id: Text) -> Text {
   claim promises.machine_of(db, breakdown_id) == result
 
-  names.key(fault_of(db, breakdown_id).machine)
+  key(fault_of(db, breakdown_id))
+}
+
+pub fn key(fault: FaultDetails) -> Text {
+  claim result == promises.name_key(fault.machine)
+
+  names.key(fault.machine)
 }
 
 pub fn fault_of(db: State, breakdown_id: Text) -> FaultDetails {

@@ -47,6 +47,7 @@ pub fn best_first(
   claim if succeeds {
     every it in result {
       promises.shows_fix(db, it)
+        and it.put_backs == promises.put_backs_of(db, it.details, owed)
         and every step in it.steps { promises.shows_tick(db, step, ticked.get(step.id)) }
     }
   }
@@ -116,6 +117,8 @@ fn offer(db: State, fault: Fault, id: Text, fix: Fix, in_place: [Text], owed: [P
 }
 
 fn put_backs_of(db: State, fix: Fix, owed: [PutBack]) -> List<PutBack> {
+  claim identical(result[..], promises.put_backs_of(db, fix.details, owed))
+
   ids = checklist.to_be_back(db.preparations, fix.details.needs_put_back)
   owed.filter(it => ids.has(it.id))
 }
@@ -156,6 +159,7 @@ proof fn same_steps(db: State, fix: Fix, offered: [Preparation], steps: [Step]) 
 
 fn shown(db: State, user: User, offered: Offer, ticked: Ticks, owed: [PutBack]) -> ShownFix {
   claim result.steps.map(step => step.id) == offered.steps.map(step => step.id)
+  claim result.put_backs == promises.put_backs_of(db, result.details, owed)
   claim result.id == offered.id and has_figures_of(result, offered)
   claim every step in result.steps { promises.shows_tick(db, step, ticked.get(step.id)) }
   claim if is_true_offer(db, ticks.ids_in_place(db.preparations, ticked), owed, offered) {

@@ -4,9 +4,22 @@ import ./checklist { Preparation }
 import ./machines
 import ./promises
 import ./state { State }
+import ./ticks
 
 // The steps that this breakdown's machine owes. What was done last is put back first.
 pub fn steps(db: State, breakdown_id: Text) -> List<Preparation> {
+  claim every step in result { db.preparations.has(step) }
+  claim every step in db.preparations {
+    checklist.has_id(result, step.id)
+      == promises.owes(db, promises.machine_of(db, breakdown_id), step.id)
+  }
+
+  claim every later in 0..result.size {
+    every earlier in 0..later {
+      promises.is_listed_above(db, result[later].id, result[earlier].id)
+    }
+  }
+
   ids = step_ids(db, breakdown_id)
   db.preparations.filter(step => ids.has(step.id)).reversed()
 }
@@ -18,7 +31,22 @@ pub fn step_ids(db: State, breakdown_id: Text) -> Set<Text> {
 
   machine = machines.machine_of(db, breakdown_id)
   placed = machines.open_on(db, machine).flat_map(id => in_place(db, id))
-  Set.of(placed + left_on(db, machine).map(key => key.1))
+  prove every step_id: Text {
+    placed.has(step_id) == any id: Text {
+      promises.machine_of(db, id) == machine
+        and promises.tick_on(db, id, step_id)?.is_in_place == true
+    }
+  }
+
+  left = left_on(db, machine).map(key => key.1)
+  prove every step_id: Text {
+    left.has(step_id) == any fault_id: Text {
+      promises.machine_of_fault(db, fault_id) == machine
+        and db.left.row((fault_id, step_id)) is not none
+    }
+  }
+
+  Set.of(placed + left)
 }
 
 // Each fault of the machine, with each step that its breakdowns have left.
@@ -28,7 +56,21 @@ pub fn left_on(db: State, machine: Text) -> List<(Text, Text)> {
       == (db.left.row(key) is not none and promises.machine_of_fault(db, key.0) == machine)
   }
 
-  machines.faults_on(db, machine).flat_map(fault_id => db.left.keys_in(:under(fault_id)))
+  fault_ids = machines.faults_on(db, machine)
+  keys = fault_ids.flat_map(fault_id => left_by(db, fault_id))
+  prove every key: (Text, Text) {
+    keys.has(key) == (fault_ids.has(key.0) and db.left.row(key) is not none)
+  }
+
+  keys
+}
+
+fn left_by(db: State, fault_id: Text) -> List<(Text, Text)> {
+  claim every key: (Text, Text) {
+    result.has(key) == (key.0 == fault_id and db.left.row(key) is not none)
+  }
+
+  db.left.keys_in(:under(fault_id))
 }
 
 fn in_place(db: State, breakdown_id: Text) -> List<Text> {
@@ -36,26 +78,72 @@ fn in_place(db: State, breakdown_id: Text) -> List<Text> {
     result.has(step_id) == (db.ticks.row((breakdown_id, step_id))?.is_in_place == true)
   }
 
-  db.ticks.keys_in(:under(breakdown_id))
-    .filter(key => db.ticks.get(key)?.is_in_place == true)
-    .map(key => key.1)
+  ticked = ticks.on(db, breakdown_id)
+  ticked.keys().filter(id => ticked.get(id)?.is_in_place == true)
 }
 
 pub fn leave(edit db: State, breakdown_id: Text, ids: [Text]) {
+  claim identical(db, State { ..old db, left: db.left })
+  claim every key: (Text, Text) {
+    (db.left.row(key) is not none)
+      == ((old db).left.row(key) is not none
+        or (db.breakdowns.row(breakdown_id)?.fault_id == key.0 and ids.has(key.1)))
+  }
+
   breakdown = db.breakdowns.get(breakdown_id) else panic("a breakdown is never deleted")
   for step_id in ids { db.left.put((breakdown.fault_id, step_id), breakdown_id) }
 }
 
 // An ending takes ticks away from every open breakdown of its machine.
 pub fn leave_all_in_place(edit db: State, breakdown_id: Text) {
+  claim identical(db, State { ..old db, left: db.left })
+  claim has_left_all(old db, db, breakdown_id)
+
   for id in machines.open_on(db, machines.machine_of(db, breakdown_id)) {
     leave(edit db, id, in_place(db, id))
   }
 }
 
+pub spec fn has_left_all(before: State, after: State, breakdown_id: Text) -> Bool {
+  keeps_all(before, after) and every key: (Text, Text) {
+    if promises.tick_on(before, key.0, key.1)?.is_in_place == true
+        and promises.machine_of(before, key.0) == promises.machine_of(before, breakdown_id) {
+      before.breakdowns.row(key.0) is some(it) and after.left.row((it.fault_id, key.1)) is not none
+    }
+  }
+}
+
+pub spec fn keeps_all(before: State, after: State) -> Bool {
+  every key: (Text, Text) {
+    if before.left.row(key) is not none { after.left.row(key) is not none }
+  }
+}
+
 // A person has said that the step is back.
 pub fn settle(edit db: State, breakdown_id: Text, step_id: Text) {
+  claim identical(db, State { ..old db, left: db.left })
+  claim is_settled(old db, db, breakdown_id, step_id)
+
   for fault_id in machines.faults_on(db, machines.machine_of(db, breakdown_id)) {
     db.left.remove((fault_id, step_id))
   }
+}
+
+// None of the machine's faults has left the step any longer, and no other row has changed.
+pub spec fn is_settled(before: State, after: State, breakdown_id: Text, step_id: Text) -> Bool {
+  every key: (Text, Text) {
+    if key.1 == step_id
+        and promises.machine_of_fault(before, key.0) == promises.machine_of(before, breakdown_id) {
+      after.left.row(key) is none
+    } else {
+      identical(after.left.row(key), before.left.row(key))
+    }
+  }
+}
+
+// The step is settled, and the log says so.
+pub spec fn is_put_back(before: State, after: State, breakdown_id: Text, step_id: Text) -> Bool {
+  identical(after, State { ..before, ticks: after.ticks, log: after.log, left: after.left })
+    and is_settled(before, after, breakdown_id, step_id)
+    and promises.says_it_is_back(before, after, promises.machine_of(before, breakdown_id), step_id)
 }

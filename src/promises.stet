@@ -5,7 +5,7 @@ import ./checklist { Preparation }
 import ./names
 import ./offers { ShownFix }
 import ./put_backs { PutBack }
-import ./rows { Fix, FixDetails, Hand, Tick }
+import ./rows { Event, Fix, FixDetails, Hand, Tick }
 import ./state { State }
 import ./ticks { Step }
 
@@ -134,6 +134,7 @@ pub spec fn is_ticked_for(db: State, breakdown_id: Text, step_id: Text, fix_id: 
 pub spec fn shows_fix_on(db: State, breakdown_id: Text, shown: ShownFix) -> Bool {
   opaque
   shows_fix(db, shown)
+    and shows_put_backs(db, breakdown_id, shown)
     and every step in shown.steps { shows_tick(db, step, tick_on(db, breakdown_id, step.id)) }
 }
 
@@ -144,6 +145,13 @@ pub spec fn is_beside(db: State, breakdown_id: Text, other_id: Text) -> Bool {
   other_id != breakdown_id
     and is_going_on(db, other_id)
     and machine_of(db, other_id) == machine_of(db, breakdown_id)
+}
+
+pub spec fn has_none_going_on(db: State, breakdown_id: Text) -> Bool {
+  opaque
+  every id: Text {
+    not is_going_on(db, id) or machine_of(db, id) != machine_of(db, breakdown_id)
+  }
 }
 
 pub spec fn is_untried(db: State, hand: Hand) -> Bool {
@@ -192,7 +200,7 @@ pub spec fn machine_of_fault(db: State, fault_id: Text) -> Text? {
 }
 
 // This has an answer for every name, so that a proof needn't show that `names.key` returns.
-spec fn name_key(name: Text) -> Text {
+pub spec fn name_key(name: Text) -> Text {
   opaque
   if names.key(name) returns _ { names.key(name) } else { name }
 }
@@ -210,8 +218,37 @@ pub spec fn owes(db: State, machine: Text?, step_id: Text) -> Bool {
   }
 }
 
+// The change logs the step's undo or its put-back on this machine.
+pub spec fn says_it_is_back(before: State, after: State, machine: Text?, step_id: Text) -> Bool {
+  before.preparations.any(it => it.id == step_id and logs_undo(before, after, machine, it))
+}
+
+spec fn logs_undo(before: State, after: State, machine: Text?, listed: Preparation) -> Bool {
+  any key: (Text, Text) {
+    machine_of(before, key.0) == machine
+      and after.log.row(key) != before.log.row(key)
+      and after.log.row(key) is some(line)
+      and says_back(line.event, listed)
+  }
+}
+
+spec fn says_back(event: Event, listed: Preparation) -> Bool {
+  event == :unticked(listed.details.name)
+    or (event is :put_back(words) and are_its_words(listed, words))
+}
+
+// The fault has no breakdown going on, and none has left a step that's still owed.
+pub spec fn is_done_with(db: State, fault_id: Text) -> Bool {
+  (every id: Text {
+    not is_going_on(db, id) or db.breakdowns.row(id)?.fault_id != fault_id
+  }) and every key: (Text, Text) { key.0 != fault_id or db.left.row(key) is none }
+}
+
 // The ids of the steps that are named, or that need those, even indirectly.
 pub spec fn to_be_back(listed: [Preparation], named: [Text]) -> [Text] {
+  claim if named.is_empty() { result.is_empty() }
+  claim every id in result { listed.any(it => it.id == id) }
+
   last = listed.last() else return []
   earlier = to_be_back(listed[..listed.size - 1], named)
   if named.has(last.id) or last.details.needs.any(need => earlier.has(need)) {
@@ -223,6 +260,100 @@ pub spec fn to_be_back(listed: [Preparation], named: [Text]) -> [Text] {
 
 pub spec fn put_backs_of(db: State, fix: FixDetails, owed: [PutBack]) -> [PutBack] {
   owed.filter(it => to_be_back(db.preparations, fix.needs_put_back).has(it.id))
+}
+
+pub spec fn has_no_put_back(db: State, breakdown_id: Text, fix: Fix) -> Bool {
+  every listed in db.preparations {
+    if to_be_back(db.preparations, fix.details.needs_put_back).has(listed.id) {
+      not owes(db, machine_of(db, breakdown_id), listed.id)
+    }
+  }
+}
+
+// While a breakdown goes on, a fix has just the owed steps that it needs back. After that, none.
+pub spec fn shows_put_backs(db: State, breakdown_id: Text, shown: ShownFix) -> Bool {
+  opaque
+  if not is_going_on(db, breakdown_id) { return shown.put_backs.is_empty() }
+  ids = to_be_back(db.preparations, shown.details.needs_put_back)
+  are_put_backs(db, shown.put_backs) and every listed in db.preparations {
+    shown.put_backs.any(it => it.id == listed.id)
+      == (ids.has(listed.id) and owes(db, machine_of(db, breakdown_id), listed.id))
+  }
+}
+
+pub spec fn is_all_owed(db: State, breakdown_id: Text, shown: [PutBack]) -> Bool {
+  opaque
+  are_put_backs(db, shown) and every listed in db.preparations {
+    shown.any(it => it.id == listed.id) == owes(db, machine_of(db, breakdown_id), listed.id)
+  }
+}
+
+// Each is as the lead listed it, and they come once each, in the reverse of the lead's order.
+pub spec fn are_put_backs(db: State, shown: [PutBack]) -> Bool {
+  shown.all(it => db.preparations.any(listed => puts_back(it, listed)))
+    and every later in 0..shown.size {
+      every earlier in 0..later { is_listed_above(db, shown[later].id, shown[earlier].id) }
+    }
+}
+
+pub spec fn puts_back(shown: PutBack, listed: Preparation) -> Bool {
+  shown.id == listed.id
+    and shown.minutes == listed.details.put_back_minutes
+    and are_its_words(listed, shown.words)
+}
+
+spec fn are_its_words(listed: Preparation, words: Text) -> Bool {
+  if listed.details.put_back is some(own) {
+    words == own
+  } else {
+    words == "Undo {listed.details.name}"
+  }
+}
+
+pub spec fn is_listed_above(db: State, first_id: Text, second_id: Text) -> Bool {
+  opaque
+  any second in 0..db.preparations.size {
+    any first in 0..second {
+      db.preparations[first].id == first_id and db.preparations[second].id == second_id
+    }
+  }
+}
+
+// Nobody is sent to restore the power before a guard that's off has been refitted.
+pub proof fn what_needs_a_step_goes_back_first(
+  db: State,
+  breakdown_id: Text,
+  fix: ShownFix,
+  list: [PutBack],
+) {
+  claim if shows_put_backs(db, breakdown_id, fix) {
+    is_in_safe_order(db, breakdown_id, fix.put_backs)
+  }
+
+  claim if is_all_owed(db, breakdown_id, list) { is_in_safe_order(db, breakdown_id, list) }
+
+  whatever_needs_it_goes_too(db.preparations, fix.details.needs_put_back)
+}
+
+spec fn is_in_safe_order(db: State, breakdown_id: Text, shown: [PutBack]) -> Bool {
+  every at in 0..shown.size {
+    every listed in db.preparations {
+      if listed.details.needs.has(shown[at].id)
+          and owes(db, machine_of(db, breakdown_id), listed.id) {
+        shown[..at].any(it => it.id == listed.id)
+      }
+    }
+  }
+}
+
+proof fn whatever_needs_it_goes_too(listed: [Preparation], named: [Text]) {
+  require checklist.needs_come_first(listed), checklist.has_no_repeats(listed)
+  claim every step in listed {
+    to_be_back(listed, named).has(step.id)
+      == (named.has(step.id) or step.details.needs.any(need => to_be_back(listed, named).has(need)))
+  }
+
+  if not listed.is_empty() { whatever_needs_it_goes_too(listed[..listed.size - 1], named) }
 }
 
 // ## The order

@@ -3,11 +3,12 @@ import server/backend { Tx, User }
 import ./access
 import ./account
 import ./attempts
+import ./checklist
 import ./hands
 import ./log
 import ./machines
-import ./names
 import ./owing
+import ./promises
 import ./rows { Hand }
 import ./state { State }
 import ./ticks
@@ -24,6 +25,20 @@ pub data PutBack {
 
 // Like any undo, this always works, and changes nothing if the step is back already.
 export mutation tick(edit db: State, edit tx: Tx, breakdown_id: Text, preparation_id: Text) {
+  spec machine = promises.machine_of(old db, breakdown_id)
+  claim succeeds
+    == ((old db).breakdowns.row(breakdown_id) is not none
+      and checklist.has_id((old db).preparations, preparation_id))
+  claim if succeeds { not promises.owes(db, machine, preparation_id) }
+
+  // No other step changes, and no other machine.
+  claim every key: (Text, Text) {
+    identical(db.ticks.row(key), (old db).ticks.row(key))
+      or (key.1 == preparation_id and promises.machine_of(old db, key.0) == machine)
+  }
+
+  claim identical(db, old db) or owing.is_put_back(old db, db, breakdown_id, preparation_id)
+
   breakdown = access.breakdown(db, breakdown_id)
   preparation = access.preparation(db, preparation_id)
   if not owing.step_ids(db, breakdown_id).has(preparation_id) { return }
@@ -43,7 +58,7 @@ pub data Unfinished { key id: Text, machine: Text, title: Text, steps: Int, minu
 // The machines that owe a step and have no breakdown going on, by name.
 export query unfinished(_: User, db: State) -> List<Unfinished> {
   fault_ids = Set.of(db.left.all().keys().map(key => key.0)).keys()
-  owing_machines = Set.of(fault_ids.map(id => names.key(access.fault(db, id).details.machine)))
+  owing_machines = Set.of(fault_ids.map(id => machines.key(access.fault(db, id).details)))
   owing_machines.keys().sorted().filter_map(machine => {
     id = try machines.last_to_end(db, machine)
     (fault, steps) = (machines.fault_of(db, id), owing.steps(db, id))
@@ -59,6 +74,8 @@ export query unfinished(_: User, db: State) -> List<Unfinished> {
 
 // All that this breakdown's machine owes, as `user_id` is shown it.
 pub fn owed(db: State, user_id: Str, breakdown_id: Text) -> List<PutBack> {
+  claim promises.is_all_owed(db, breakdown_id, result)
+
   colleagues = at_work(db, breakdown_id).filter(hand => hand.user_id != user_id)
   needs = colleagues.map(hand => (copy hand.user_id, steps_in_hand(db, hand)))
   owing.steps(db, breakdown_id).map(step => PutBack {

@@ -213,46 +213,73 @@ fn machine_of(db: State, breakdown_id: Text) -> Text? {
   claim result == promises.machine_of(db, breakdown_id)
 
   breakdown = try db.breakdowns.get(breakdown_id)
-  fault = try db.faults.get(breakdown.fault_id)
+  machine_of_fault(db, breakdown.fault_id)
+}
+
+fn machine_of_fault(db: State, fault_id: Text) -> Text? {
+  claim result == promises.machine_of_fault(db, fault_id)
+
+  fault = try db.faults.get(fault_id)
   names.key(fault.details.machine)
 }
 
-// These are the ways for a step to stop being owed: its row goes, its tick does, or the breakdown
-// that has the tick ends.
+// So no other change can drop what's owed on the side.
 pub fn owed_steps_stay(before: State, after: State) -> Bool {
+  is_only_an_undo(before, after) or keeps_owed_steps(before, after, (_, _) => false)
+}
+
+pub fn undos_are_logged(before: State, after: State) -> Bool {
+  keeps_owed_steps(before, after, (machine, step_id) => {
+    before.preparations.any(step => step.id == step_id and logs_undo(before, after, machine, step))
+  })
+}
+
+fn is_only_an_undo(before: State, after: State) -> Bool {
+  after.breakdowns.all_changes(before.breakdowns, (_, _, _) => false)
+    and after.attempts.all_changes(before.attempts, (_, _, _) => false)
+    and after.hands.all_changes(before.hands, (_, _, _) => false)
+    and after.fixes.all_changes(before.fixes, (_, _, _) => false)
+    and after.faults.all_changes(before.faults, (_, _, _) => false)
+    and after.preparations == before.preparations
+    and after.ticks.all_changes(before.ticks, (_, _, tick) => tick?.is_in_place != true)
+}
+
+// These are the ways for a step to stop being owed: its row goes, its tick does, or the breakdown
+// that has the tick ends. `is_back` is given the machine and the step.
+fn keeps_owed_steps(before: State, after: State, is_back: fn(Text?, Text) -> Bool) -> Bool {
   after.left.all_changes(before.left, ((fault_id, step_id), _, row) => {
-    row is not none or is_said_to_be_back(before, after, fault_id, step_id)
+    row is not none or is_back(machine_of_fault(before, fault_id), step_id)
   })
     and after.ticks.all_changes(before.ticks, (key, _, tick) => {
-      tick?.is_in_place == true or is_accounted_for(before, after, key)
+      tick?.is_in_place == true
+        or not is_lost(before, after, key)
+        or is_back(machine_of(before, key.0), key.1)
     })
     and after.breakdowns.all_changes(before.breakdowns, (id, _, _) => {
-      is_open(after, id)
-        or before.ticks.keys_in(:under(id)).all(key => is_accounted_for(before, after, key))
+      is_open(after, id) or has_left_all(before, after, id)
     })
 }
 
-// If this tick was in place, its step has been left owing, or else a person says that it's back.
-fn is_accounted_for(before: State, after: State, key: (Text, Text)) -> Bool {
-  breakdown = before.breakdowns.get(key.0) else return true
-  breakdown.end is not none
-    or before.ticks.get(key)?.is_in_place != true
-    or after.left.has((breakdown.fault_id, key.1))
-    or is_said_to_be_back(before, after, breakdown.fault_id, key.1)
+fn has_left_all(before: State, after: State, breakdown_id: Text) -> Bool {
+  claim result
+    == every key: (Text, Text) { key.0 != breakdown_id or not is_lost(before, after, key) }
+
+  before.ticks.keys_in(:under(breakdown_id)).all(key => not is_lost(before, after, key))
 }
 
-// The change logs the step's undo or its put-back on this fault's machine. A reopening logs undos
-// too, so it also has to leave every breakdown as it was.
-fn is_said_to_be_back(before: State, after: State, fault_id: Text, step_id: Text) -> Bool {
-  machine = before.faults.get(fault_id).map(fault => names.key(fault.details.machine))
-  after.breakdowns.all_changes(before.breakdowns, (_, _, _) => false)
-    and before.preparations.any(step => {
-      step.id == step_id and not after.log.all_changes(before.log, ((id, _), _, entry) => {
-        not (entry is some(line)
-          and says_back(line.event, step)
-          and machine_of(before, id) == machine)
-      })
-    })
+// This tick was in place, and its fault hasn't been left owing the step.
+fn is_lost(before: State, after: State, key: (Text, Text)) -> Bool {
+  before.breakdowns.get(key.0) is some(breakdown)
+    and breakdown.end is none
+    and before.ticks.get(key)?.is_in_place == true
+    and not after.left.has((breakdown.fault_id, key.1))
+}
+
+fn logs_undo(before: State, after: State, machine: Text?, step: Preparation) -> Bool {
+  not after.log.all_changes(before.log, ((id, _), _, entry) => {
+    line = entry else return true
+    not says_back(line.event, step) or machine_of(before, id) != machine
+  })
 }
 
 fn says_back(event: Event, step: Preparation) -> Bool {
@@ -264,13 +291,18 @@ fn says_back(event: Event, step: Preparation) -> Bool {
 }
 
 pub fn faults_only_move_when_done(before: State, after: State) -> Bool {
-  after.faults.all_changes(before.faults, (id, old_row, new_row) => {
-    (some(was), some(fault)) = (old_row, new_row) else return true
-    was.details.machine == fault.details.machine
-      or names.key(was.details.machine) == names.key(fault.details.machine)
-      or (before.breakdowns.count_by(it => it.open, id) == 0
-        and before.left.keys_in(:under(id)).is_empty())
+  after.faults.all_changes(before.faults, (id, old_row, _) => {
+    old_row is none
+      or machine_of_fault(after, id) == machine_of_fault(before, id)
+      or is_done_with(before, id)
   })
+}
+
+fn is_done_with(db: State, fault_id: Text) -> Bool {
+  claim result == promises.is_done_with(db, fault_id)
+
+  db.breakdowns.all_with_key(it => it.open, fault_id).keys().is_empty()
+    and db.left.keys_in(:under(fault_id)).is_empty()
 }
 
 pub fn put_backs_come_first(before: State, after: State) -> Bool {

@@ -449,13 +449,13 @@ test "a step stays owed unless the log says that it's back, on its own machine" 
   })
 
   is_said = said_on == "today" and event is :unticked("power") | :put_back(_)
-  expect if is_said { broken == "" } else { broken.contains("stays owed") }
+  expect if is_said { broken == "" } else { broken.contains("unless the log says") }
 }
 
 test "a step stays owed when its tick is taken away, or its breakdown ends or is reopened" {
-  rule = "stays owed"
+  rule = "stays owed, except by an undo"
   expect broken_with_company("Filler", db => db.ticks.put(("today", "power"), undone))
-    .contains(rule)
+    .contains("unless the log says")
   ending = broken_with_company("Filler", db => {
     end_today(edit db, fixed)
     db.left.remove(("jam", "power"))

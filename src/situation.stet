@@ -11,7 +11,7 @@ import ./machines
 import ./offers { ShownFix }
 import ./promises
 import ./put_backs { PutBack }
-import ./rows { Elsewhere, End, Hand }
+import ./rows { Breakdown, Elsewhere, End, Hand }
 import ./state { State }
 import ./ticks { Step, Ticks }
 
@@ -70,7 +70,8 @@ export query of(user: User, db: State, now: Now, id: Text) -> Situation {
       }
   }
 
-  // Wherever a fix is, it has its own record, working time and steps, as they stand here.
+  // Wherever a fix is, it has its own record, working time, steps and put-backs, as they stand
+  // here.
   claim if succeeds {
     result.remaining.all(it => promises.shows_fix_on(db, id, it.fix))
       and result.tried.all(it => promises.shows_fix_on(db, id, it.fix))
@@ -89,19 +90,22 @@ export query of(user: User, db: State, now: Now, id: Text) -> Situation {
     }
   }
 
+  // If there's a list of put-backs, it's complete, and no breakdown is going on there.
+  claim if succeeds and not result.to_put_back.is_empty() {
+    promises.is_all_owed(db, id, result.to_put_back) and promises.has_none_going_on(db, id)
+  }
+
   breakdown = access.breakdown(db, id)
   is_open = breakdown.end is none
 
   // Once it has ended, the line may be running, so nothing can be taken to be in place.
   ticked: Ticks = if is_open { ticks.on(db, id) } else { Map() }
-  owed: List<PutBack> = if is_open { put_backs.owed(db, user.id, id) } else { [] }
-  fixes = offers.best_first(db, user, breakdown.fault_id, ticked, owed)
+  fixes = fixes_on(db, user, id, breakdown, ticked)
   untried = fixes
     .filter(fix => is_open and not db.attempts.has((id, fix.id)))
     .map(fix => Untried { fix, others_trying: hands.others_trying(db, id, fix.id, user.id) })
   remaining = untried.filter(it => not it.fix.is_retired)
   in_hand = copy untried.first_where(it => it.fix.id == db.hands.get((id, user.id)))
-  is_last = not is_open and machines.last_to_end(db, machines.machine_of(db, id)) == id
   ending: Elsewhere? = if is_open { ending_beside(db, id, user.id) } else { none }
 
   Situation {
@@ -123,9 +127,63 @@ export query of(user: User, db: State, now: Now, id: Text) -> Situation {
     in_hand,
     remaining,
     tried: fixes.filter_map(fix => tried(db, id, fix)).sorted_by(it => it.at),
-    to_put_back: if is_last { put_backs.owed(db, user.id, id) } else { [] },
+    to_put_back: if is_open { [] } else { to_put_back(db, user.id, id) },
     log: log.lines(db, id),
   }
+}
+
+fn fixes_on(
+  db: State,
+  user: User,
+  id: Text,
+  breakdown: Breakdown,
+  ticked: Ticks,
+) -> List<ShownFix> {
+  proved require db.breakdowns.row(id) == breakdown
+  proved require every step_id: Text {
+    identical(ticked.get(step_id), promises.tick_on(db, id, step_id))
+  }
+
+  claim succeeds == (db.faults.row(breakdown.fault_id) is not none)
+  claim if succeeds {
+    every fix_id: Text {
+      result.any(it => it.id == fix_id) == (db.fixes.row(fix_id)?.fault_id == breakdown.fault_id)
+    }
+  }
+
+  claim if succeeds { promises.is_best_first(result) }
+  claim if succeeds {
+    every it in result {
+      promises.shows_fix_on(db, id, it) and db.fixes.row(it.id)?.is_retired == it.is_retired
+    }
+  }
+
+  owed: List<PutBack> = if breakdown.end is none { put_backs.owed(db, user.id, id) } else { [] }
+  fixes = offers.best_first(db, user, breakdown.fault_id, ticked, owed)
+  prove every it in fixes { promises.shows_put_backs(db, id, it) } by {
+    own_put_backs(db, id, owed, it)
+  }
+
+  fixes
+}
+
+proof fn own_put_backs(db: State, id: Text, owed: [PutBack], fix: ShownFix) {
+  require if promises.is_going_on(db, id) {
+    promises.is_all_owed(db, id, owed)
+  } else {
+    owed.is_empty()
+  }
+
+  require fix.put_backs == promises.put_backs_of(db, fix.details, owed)
+  claim promises.shows_put_backs(db, id, fix)
+}
+
+fn to_put_back(db: State, user_id: Text, id: Text) -> List<PutBack> {
+  claim result.is_empty()
+    or (promises.is_all_owed(db, id, result) and promises.has_none_going_on(db, id))
+
+  is_last = machines.last_to_end(db, machines.machine_of(db, id)) == id
+  if is_last { put_backs.owed(db, user_id, id) } else { [] }
 }
 
 fn interruption(db: State, id: Text, end: End, user_id: Str) -> Interruption? {

@@ -210,10 +210,17 @@ pub State is saved_state.Stored {
     proved require true_log
 
     still_owed = tx.keeps_rule(
-      "a step that was in place stays owed until a person says that it's back",
+      "a step that was in place stays owed, except by an undo that's made by itself",
       rules.owed_steps_stay(before, after),
     )
     proved require still_owed
+
+    // A proof can't tell from `all_changes` that a row was added. The two routes that undo a step
+    // claim this themselves.
+    tx.guard_rule(
+      "a step stays owed unless the log says who put it back",
+      rules.undos_are_logged(before, after),
+    )
 
     stays_put = tx.keeps_rule(
       "a fault stays on its machine while it has an open breakdown, or has left a step owed",

@@ -91,6 +91,7 @@ export mutation untick(edit db: State, edit tx: Tx, breakdown_id: Text, preparat
         and (key.0 == breakdown_id or promises.is_beside(db, breakdown_id, key.0)))
   }
 
+  claim identical(db, old db) or owing.is_put_back(old db, db, breakdown_id, preparation_id)
   claim succeeds
     == (db.breakdowns.row(breakdown_id) is some(breakdown)
       and breakdown.end is none
@@ -272,9 +273,12 @@ pub fn tick_ordinary_steps(edit db: State, edit tx: Tx, breakdown_id: Text, step
 // For a preparation that's now a safety step. People's own ticks stand.
 pub fn drop_attempts_ticks(edit db: State, edit tx: Tx, preparation_id: Text, name: Text) {
   for (breakdown_id, _) in db.breakdowns.all_by(it => it.open).to_list() {
+    invariant owing.keeps_all(old db, db)
     invariant every other: (Text, Text) {
       identical(db.ticks.row(other), (old db).ticks.row(other))
-        or db.ticks.row(other)?.source == :attempt
+        or (db.ticks.row(other)?.source == :attempt
+          and db.breakdowns.row(other.0) is some(it)
+          and db.left.row((it.fault_id, other.1)) is not none)
     }
 
     key = (copy breakdown_id, copy preparation_id)
