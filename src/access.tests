@@ -48,6 +48,11 @@ test "only a lead can tell what a technician's email address is" with scenarios 
       () => admin.post_call(Server.people.invite("Ann", "ann@example.com", :technician)),
       () => admin.post_call(Server.people.invite("Ann", "amy@example.com", :technician)),
     )
+
+    // The test can't make up an edit whose parts agree.
+    fault = admin.send(Server.faults.add(FaultDetails { machine: "Packer", title: "Jam" }))
+    fix = FixDetails { title: "Clear it", minutes: 5 }
+    _ = bo.send(Server.fixes.update(bo.send(Server.fixes.post(fault, fix)), Edit.of(fix, fix)))
   })
 }
 

@@ -21,7 +21,7 @@ pub type Hand = rows.Hand
 pub data Colleague { key hand: Hand, name: Text, fault: Text, fix: ShownFix }
 
 // Those whom the user has to be shown before ending this breakdown. The page doesn't refresh this,
-// so it shows no step as in place.
+// so it shows no step as in place, and no put-back.
 export query colleagues(user: User, db: State, id: Text, recorded: Text?) -> List<Colleague> {
   claim if succeeds {
     every hand: Hand {
@@ -31,7 +31,7 @@ export query colleagues(user: User, db: State, id: Text, recorded: Text?) -> Lis
 
   claim if succeeds {
     every it in result {
-      it.fix.id == it.hand.fix_id and promises.shows_fix(db, it.fix)
+      it.fix.id == it.hand.fix_id and promises.shows_fix(db, it.fix) and it.fix.put_backs.is_empty()
     }
   }
 
@@ -39,7 +39,7 @@ export query colleagues(user: User, db: State, id: Text, recorded: Text?) -> Lis
   held = at_work(db, id, user.id, recorded)
   fault_ids = Set.of(held.map(hand => access.fix(db, hand.fix_id).fault_id))
   fixes = fault_ids.keys().flat_map(fault_id => offers.best_first(db, user, fault_id, Map()))
-  prove every it in fixes { promises.shows_fix(db, it) }
+  prove every it in fixes { promises.shows_fix(db, it) and it.put_backs.is_empty() }
   held.map(hand => Colleague {
     hand,
     name: account.name_of(db, hand.user_id),
