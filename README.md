@@ -1,6 +1,6 @@
 # Which Fix to Try First
 
-A troubleshooting board for a factory. A lead lists the known faults and the preparations, such as cutting the power. Technicians post their fixes. When a line stops, the board puts the fixes in order of their chance of success per minute, each after its safety steps. As the crew ticks off preparations and records attempts, it reorders the rest on everyone's screen. Crews on one machine see each other's undoing, and whoever ends a breakdown is shown who is still at work there. A history shows which faults cost the most time.
+A troubleshooting board for a factory. A lead lists the known faults and the preparations, such as cutting the power. Technicians post their fixes. When a line stops, the board puts the fixes in order of their chance of success per minute, each after its safety steps. As the crew ticks off preparations and records attempts, it reorders the rest on everyone's screen. Crews on one machine see each other's undoing, and whoever ends a breakdown is shown who is still at work there. A live fix, such as one that needs the power on, waits until what's in its way has been put back, and is charged for that. After a repair, the board lists what's still to put back. A history shows which faults cost the most time.
 
 The board shows what people have told it. It doesn't replace a lockout procedure. A screen that loses its connection can be 30 seconds behind before it says so.
 
@@ -16,7 +16,7 @@ Open http://127.0.0.1:8081 and sign in with those. The first screen says what to
     stet prove            # proves the claims
     stet accept           # records the saved types, after they change
 
-NOTES.md has the rules and the open questions. To read the code, start with src/ranking.stet and src/checklist.stet, which work out the order and the steps, and src/state.stet, which has the data and its rules. The page starts in site/src/app.stet.
+NOTES.md has the rules and the open questions. To read the code, start with src/ranking.stet and src/checklist.stet, which work out the order and the steps, src/owing.stet, which has what a machine owes, and src/state.stet, which has the data and its rules. The page starts in site/src/app.stet.
 
 ## What's proved
 
@@ -27,8 +27,11 @@ About what the server sends for a breakdown or a fault, whatever rows are saved 
 | A breakdown's remaining fixes are just its fault's untried, current ones, once each, and there are none after it ends. The rest that have an attempt there are listed as tried. A fault's ranking has just its current fixes | Which fix is in hand, and who else is trying it |
 | They're in order of success per minute, and the quicker of two equal bets goes first | That the older goes first after that |
 | Each fix that's sent has its own working time, and its own successes and failures from every breakdown. An untried one is ranked at 50% | The percentages that are shown |
-| Each has its own steps, its fault's and all that those need, and no others, each after what it needs, whatever its record. It's charged its working time and just the steps that aren't in place | Which steps are under "What's in place", which of them the fix in hand still waits for, and the warnings that follow an undo or an ending |
+| Each has its own steps, its fault's and all that those need, and no others, each after what it needs, whatever its record. It's charged its working time, just the steps that aren't in place, and its put-backs | Which steps are under "What's in place", which of them the fix in hand still waits for, and the warnings that follow an undo or an ending |
 | A step is in place just while its latest tick says so, and for a safety step that has to be a person's tick. Nothing is in place after the end, or in a fault's ranking | The history's figures |
+| On an open breakdown, a fix's put-backs are just the owed steps that it names or that need those, once each, with the lead's words and minutes. A fault's ranking has none | The colleagues that a put-back names, and the line that says what a fix names |
+| Put-backs come in the reverse of the lead's order, and so after those of the owed steps that need their step | |
+| If a breakdown has a list of what's still to put back, that's all that its machine owes, and no breakdown is open there | That the last to end does have it, its total, and the Board's link |
 | A breakdown's screen lists just its machine's other open breakdowns | Which spellings make two machines' names the same |
 | The question before an ending lists just the colleagues who have another untried fix in hand on that machine, each with that fix and its steps | The names that it gives them |
 
@@ -39,12 +42,16 @@ About every change that any route can save:
 | A tick only counts as a person's if it's saved in their name, with no other tick, no other kind of log line, and no change to an attempt, a breakdown, a fix in hand or the lists | That no other route makes such a tick |
 | An attempt is only saved on an open breakdown of its fault, once a person has ticked each of its safety steps, and is never overwritten. An undone step counts for just the fixes that were in hand or tried there when it was undone | |
 | When a person undoes a step on an open breakdown, it's undone and numbered afresh on every open breakdown of that machine. So is every safety step when a breakdown ends | That recording a failure doesn't then put an ordinary step back |
-| An ending says who made it, and lists each colleague who had an untried fix in hand on that machine | That the warning is drawn from that list, and for how long |
+| An ending says who made it, and lists each colleague who had an untried fix in hand on that machine | That the warning is drawn from that list, on both screens, and for how long |
+| A step that's in place or owed stays owed, except by a change that ticks nothing, and changes no attempt, breakdown, fix in hand or list. So no ending, reopening, result or edit drops one | That only an undo or a put-back makes such a change, which is checked at run time. What a success adds, and that nothing else becomes owed |
+| No result is saved for a fix while its machine owes one of that fix's put-backs | That the refusal names the first |
+| No change makes a current fix need a step both in place and put back | That the refusal names both, and that other changes are accepted |
+| A fault doesn't move to another machine while it has an open breakdown, or has left a step that's still owed | That it can move otherwise |
 | Each tick, undo, taking back and reopening is numbered, so that a late press can be told from a fresh one | That the page sends the numbers that it showed |
 | A fault, a fix or a preparation is only given listed steps, once each | |
 | A breakdown that has a success has ended as fixed. A fault has at most one breakdown going on | |
 | An ended breakdown and its attempts only change if it's reopened within an hour. Reopening takes away its success and all its ticks | That a proper reopening is accepted, and that one is refused after a later breakdown or the fault's retirement |
-| Only a lead changes faults and preparations, or takes a safety step off a fix. Only its author or a lead changes a fix, and only a lead a retired one | That their proper changes are accepted, and that names aren't shared |
+| Only a lead changes faults and preparations, or takes a safety step off a fix or off what it needs put back. Only its author or a lead changes a fix, and only a lead a retired one | That their proper changes are accepted, and that names aren't shared |
 | Fixes, breakdowns, ticks, attempts and log lines are saved in the caller's own name. Faults, preparations, fixes, breakdowns and log lines are never deleted | What the log says, and that it agrees with the screen |
 
 About one route each, so a new route would need its own claims:
@@ -54,15 +61,16 @@ About one route each, so a new route would need its own claims:
 | Neither a success nor a closing ends a breakdown unless the caller has confirmed each colleague who has another untried fix in hand on that machine, with that fix | That the page only confirms what it showed, and that the log names them |
 | A proper attempt is counted, once a success has that confirmation, and one that was sent before a correction isn't. Recording one that's already there changes no attempt, and recording one fix changes no other's. Recording never ticks a safety step | Which ordinary preparations a failure ticks |
 | On an open breakdown, a tick is accepted unless it's late, or something that it needs isn't in place, and an undo always works. Neither changes another step's tick, or another machine's, and a tick stays on its own breakdown | That an attempt's tick is taken away when its step becomes a safety step |
+| Ticking a put-back always works, and the machine then doesn't owe that step. If it or an undo changes anything, the log has a line for that step on that machine. Neither changes what's owed of another step, or by another machine | That a tick which is still on its way is then refused |
 | A second report of a fault joins the breakdown that's going on | |
 | Closing a breakdown changes no attempt, taking one back removes no other, and reopening keeps the failures. None of them takes effect if it's late. Otherwise an open breakdown can always be closed once that's confirmed, with the outcome that was chosen, and its results taken back | |
 | Joining without an invitation is refused | Signing in, invitations and roles. That a visitor gets nothing from any route but those for signing in, and that technicians can't tell email addresses |
 
 **Where the proofs stop.** They take Stet's store and accounts on trust, and say nothing of a call that panics, which saves nothing. They compare machines' names with the code's own `names.key`, which is only tested. None is about the page, so that it draws each fix after its steps, and in the order that it was sent, is only tested. No table is private, since everyone who can sign in may see every row.
 
-**Checked at run time, and not proved.** That only a lead sets someone else's name is checked at each change. Rows that another release saved are checked as the server starts, for a success on a breakdown that isn't fixed, and for two open breakdowns of one fault.
+**Checked at run time, and not proved.** That only a lead sets someone else's name is checked at each change. So is that a step only stops being owed with a line in the log that says who put it back. Rows that another release saved are checked as the server starts, for a success on a breakdown that isn't fixed, for two open breakdowns of one fault, and for a fix that needs a step both ways.
 
-**The tests** also cover people who act at once, lost and late requests, a lost connection and a restart. src/model_comparison.tests runs a crew's random moves on generated plants, where fixes, preparations and machines are edited during two breakdowns, and compares every refusal, order, step and question with a plain model, and the log with the screen. Others try names that only look different, colleagues' changes while a form is open, and the longest words on a phone.
+**The tests** also cover people who act at once, lost and late requests, a lost connection and a restart. src/model_comparison.tests runs a crew's random moves on generated plants, where fixes, preparations and machines are edited during two breakdowns, and compares every refusal, order, step, put-back and question with a plain model, and the log with the screen. Others try names that only look different, colleagues' changes while a form is open, and the longest words on a phone.
 
 ## Stet's parts
 The page uses Stet's look, data table, sortable list, dialogs, toasts, menus and combobox. It leaves two that might have fitted:
@@ -79,4 +87,4 @@ For a hosting service, run `stet release --verify --target x86_64-linux-gnu` and
 - ADMIN_EMAIL and ADMIN_PASSWORD add an admin. Use an address that's yours, since its mail can reset the password. If no admin can sign in, a new address adds another.
 - SMTP is the mail relay's HOST:PORT, and SMTP_LOGIN is user:password@HOST if it needs a login. MAIL_FROM is the sender's address, and SITE_URL is where a mail's links lead.
 
-Upgrade while no breakdown is going on. What an earlier release undid or ended isn't passed on to the machine's other breakdowns, and safety steps that it saved may have to be ticked again. Going back afterward takes a backup.
+Upgrade while no breakdown is going on. What an earlier release undid or ended isn't passed on to the machine's other breakdowns, and safety steps that it saved may have to be ticked again. If it had no put-backs, only the steps that are in place on an open breakdown become owed. Going back afterward takes a backup.
