@@ -2,12 +2,12 @@
 
 ## Open questions
 Each says what the app does today.
-1. **Should a put-back that arrives late be refused?** It always works, as an undo does. So if it's
-   held up while a colleague cuts the power again, it undoes their tick, and the step is no longer
-   owed. An open breakdown is warned, but once theirs has ended, only the log shows it.
-2. **Should an open breakdown list what its machine owes from earlier?** It only shows the put-backs
-   that one of its fixes needs. A guard that was left off is on no other screen until the machine's
-   last breakdown ends.
+1. **Should taking back a put-back show its step as in place again?** It doesn't, since a step that
+   was undone is only in place once it's ticked again. The machine owes it, but a fix that needs it
+   is charged for it, and another crew stays warned of the undo, until someone ticks it.
+2. **Should a put-back be taken back after its breakdown's fault has moved to another machine?**
+   That's refused, and not offered, unless the fault moves back within the hour. It would make a
+   machine owe a step that was never done there.
 
 ## Rules that must always hold
 ### Who may do what
@@ -46,7 +46,13 @@ Each says what the app does today.
   person undoes it or ticks its put-back, on any of them. Nothing else that takes a tick away
   changes that, such as an ending or a reopening.
 - Anyone can tick a put-back, even after the breakdown has ended. It's an undo: it always works, is
-  logged, and reaches the machine's open breakdowns.
+  logged, and reaches the machine's open breakdowns. That goes for one that arrives late too.
+- For an hour, anyone can take back a put-back, on the breakdown where it was ticked, even if that
+  has ended. The offer ends for good once the step is owed again, for whatever reason. A press after
+  that is refused, says why, and changes nothing.
+- A put-back that's taken back is owed again, and nothing changes for any other step or machine.
+- Taking one back changes no result and no downtime. The log keeps the put-back's line, and adds who
+  took it back.
 - A fix's put-backs are the owed steps that it names, or that need those, even indirectly. No result
   is saved for it while its machine owes one.
 - A put-back is always listed after those of the owed steps that need its step.
@@ -128,6 +134,14 @@ Each says what the app does today.
   both. A retired fix may, and then can't be restored. A retired fault's fixes count as current.
 - Once a machine has no open breakdown, the last to end lists every put-back that's owed, with their
   total minutes. The Board links to it under "Still to put back". Its downtime doesn't change.
+- While a put-back can be taken back, its breakdown shows it as done, with who ticked it. It keeps
+  its place on the fix in hand or in the list after a repair, and costs no minutes. Someone who sees
+  it on neither has it under "Just put back". A step's own "Undo" can't be taken back.
+- Once a put-back is taken back, the step counts as left by the breakdowns that had left it or had
+  it in place. If all their faults have moved to other machines, it's left by the one where the
+  put-back was ticked.
+- An open breakdown names, in one line, the owed put-backs whose steps are in place on none of the
+  machine's open breakdowns, in the usual order. It isn't a warning, and has nothing to tick.
 - A change to a preparation applies at once, even to breakdowns that are going on.
 - "What's in place" lists the steps of the remaining and the tried fixes, any that have been ticked,
   and whatever those need.
