@@ -225,7 +225,7 @@ main > section { border-top: 1px solid var(--border) }
   display: flex; align-items: center; gap: .7rem; margin: 0; padding: .4rem .5rem;
   border-radius: var(--radius); background: var(--muted);
 }
-.step-list > .in-place { background: var(--success-soft) }
+.step-list > :is(.in-place, .done) { background: var(--success-soft) }
 .step-list .words { display: grid; flex-basis: 0 }
 .step-list .title {
   display: flex; align-items: start; gap: .4rem; font-weight: 600; line-height: 1.3;
@@ -237,7 +237,9 @@ main > section { border-top: 1px solid var(--border) }
   font-size: 1.3rem;
 }
 button.tick:hover { border-color: var(--primary) }
-.in-place > .tick { color: var(--card); border-color: var(--success); background: var(--success) }
+:is(.in-place, .done) > .tick {
+  color: var(--card); border-color: var(--success); background: var(--success);
+}
 aside .step-list { font-size: .9rem }
 .step-list small, .log small { font-size: .8rem }
 @media (width < 40rem) {
@@ -245,7 +247,8 @@ aside .step-list { font-size: .9rem }
   .step-list .prose { font-size: .9rem }
 }
 
-.workspace .after-repair { border: 2px solid var(--primary) }
+.workspace .put-back-card { border-width: 2px }
+.workspace .after-repair { border-color: var(--primary) }
 .workspace .in-hand { --gap: .9rem; border: 2px solid var(--primary); outline: none }
 .in-hand > .words { flex: none }
 .in-hand h3 { margin: 0; font-size: 1.5rem }

@@ -221,9 +221,10 @@ fn Trial.check_screens(self) {
 
   expect seen.steps.map(step_text) == @model.checklist()
   expect seen.warnings.map(it => Text(it.cut(' ').0)) == @model.warnings(:ann)
-  expect seen.to_put_back.map(put_back_text) == @model.to_put_back()
+  to_put_back = seen.put_back_list.filter(it => it.done is none)
+  expect to_put_back.map(put_back_text) == @model.to_put_back()
   on_the_board = @crew[0].send(Server.put_backs.unfinished()).first_where(it => it.id == seen.id)
-  expect (on_the_board?.steps else 0) == seen.to_put_back.size
+  expect (on_the_board?.steps else 0) == to_put_back.size
   expect seen.beside.map(it => it.id)
     == [copy @other_ids.breakdown].filter(_ => @model.has_company())
   expect (seen.end is none, seen.may_reopen) == (@model.is_open(), @model.may_reopen())

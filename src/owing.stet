@@ -82,6 +82,12 @@ fn in_place(db: State, breakdown_id: Text) -> List<Text> {
   ticked.keys().filter(id => ticked.get(id)?.is_in_place == true)
 }
 
+// The breakdowns that have the step in place on this machine, and then those that have left it.
+pub fn sources(db: State, machine: Text, step_id: Text) -> List<Text> {
+  machines.open_on(db, machine).filter(id => db.ticks.get((id, step_id))?.is_in_place == true)
+    + machines.faults_on(db, machine).filter_map(fault_id => db.left.get((fault_id, step_id)))
+}
+
 pub fn leave(edit db: State, breakdown_id: Text, ids: [Text]) {
   claim identical(db, State { ..old db, left: db.left })
   claim every key: (Text, Text) {
@@ -119,14 +125,15 @@ pub spec fn keeps_all(before: State, after: State) -> Bool {
   }
 }
 
-// A person has said that the step is back.
+// A person has said that the step is back. It has been owed since any earlier put-back, so that
+// mustn't be offered for taking back again.
 pub fn settle(edit db: State, breakdown_id: Text, step_id: Text) {
-  claim identical(db, State { ..old db, left: db.left })
+  claim identical(db, State { ..old db, left: db.left, put_back_ticks: db.put_back_ticks })
   claim is_settled(old db, db, breakdown_id, step_id)
 
-  for fault_id in machines.faults_on(db, machines.machine_of(db, breakdown_id)) {
-    db.left.remove((fault_id, step_id))
-  }
+  machine = machines.machine_of(db, breakdown_id)
+  for fault_id in machines.faults_on(db, machine) { db.left.remove((fault_id, step_id)) }
+  db.put_back_ticks.remove((machine, step_id))
 }
 
 // None of the machine's faults has left the step any longer, and no other row has changed.
@@ -143,7 +150,13 @@ pub spec fn is_settled(before: State, after: State, breakdown_id: Text, step_id:
 
 // The step is settled, and the log says so.
 pub spec fn is_put_back(before: State, after: State, breakdown_id: Text, step_id: Text) -> Bool {
-  identical(after, State { ..before, ticks: after.ticks, log: after.log, left: after.left })
+  identical(after, State {
+    ..before,
+    ticks: after.ticks,
+    log: after.log,
+    left: after.left,
+    put_back_ticks: after.put_back_ticks,
+  })
     and is_settled(before, after, breakdown_id, step_id)
     and promises.says_it_is_back(before, after, promises.machine_of(before, breakdown_id), step_id)
 }

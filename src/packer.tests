@@ -101,7 +101,12 @@ pub fn Packer.order(self, breakdown: Str) -> List<Text> {
 }
 
 pub fn Packer.to_put_back(self, breakdown: Str) -> List<Text> {
-  @look(breakdown).to_put_back.map(it => it.words)
+  @look(breakdown).put_back_list.filter(it => it.done is none).map(it => it.words)
+}
+
+// The put-backs that can be taken back there.
+pub fn Packer.done(self, breakdown: Str) -> List<Text> {
+  @look(breakdown).put_back_list.filter(it => it.done is not none).map(it => it.words)
 }
 
 pub fn Packer.log(self, breakdown: Str) -> List<Text> {

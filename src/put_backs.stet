@@ -1,18 +1,21 @@
 // Putting back the steps that a machine owes.
+import time { Milliseconds }
 import server/backend { Tx, User }
 import ./access
 import ./account
 import ./attempts
-import ./checklist
+import ./checklist { Preparation }
 import ./hands
 import ./log
 import ./machines
 import ./owing
 import ./promises
-import ./rows { Hand }
+import ./rows { Hand, PutBackTick }
 import ./state { State }
 import ./ticks
 import ./values { PutBackMinutes }
+
+const time_to_take_back = 1h
 
 pub data PutBack {
   key id: Text,  // its step's
@@ -21,7 +24,11 @@ pub data PutBack {
   minutes: PutBackMinutes,
   is_safety_step: Bool,
   needed_by: List<Text>,  // the colleagues whose fix in hand needs the step in place
+  done: Done?,            // none while it's owed
 }
+
+// A tick that can still be taken back.
+pub data Done { tick_id: Text, by: Text, time_left: Milliseconds }
 
 // Like any undo, this always works, and changes nothing if the step is back already.
 export mutation tick(edit db: State, edit tx: Tx, breakdown_id: Text, preparation_id: Text) {
@@ -43,6 +50,8 @@ export mutation tick(edit db: State, edit tx: Tx, breakdown_id: Text, preparatio
   preparation = access.preparation(db, preparation_id)
   if not owing.step_ids(db, breakdown_id).has(preparation_id) { return }
 
+  key = (machines.machine_of(db, breakdown_id), copy preparation_id)
+  sources = owing.sources(db, key.0, preparation_id)
   log.add(edit db, edit tx, breakdown_id, :put_back(preparation.details.put_back_words()))
   if breakdown.end is none {
     ticks.undo_from(edit db, edit tx, breakdown_id, preparation, none)
@@ -50,6 +59,8 @@ export mutation tick(edit db: State, edit tx: Tx, breakdown_id: Text, preparatio
 
   ticks.undo_on_others(edit db, edit tx, breakdown_id, [preparation], is_ending: false)
   owing.settle(edit db, breakdown_id, preparation_id)
+  id = tx.new_id()
+  db.put_back_ticks.put(key, PutBackTick { id, breakdown_id, by: tx.user_id, at: tx.now, sources })
 }
 
 // The last breakdown of a machine that still owes some steps.
@@ -72,21 +83,37 @@ export query unfinished(_: User, db: State) -> List<Unfinished> {
   })
 }
 
-// All that this breakdown's machine owes, as `user_id` is shown it.
-pub fn owed(db: State, user_id: Str, breakdown_id: Text) -> List<PutBack> {
-  claim promises.is_all_owed(db, breakdown_id, result)
-
+// All that this breakdown's machine owes, and the put-backs that can be taken back here, as
+// `user_id` is shown them. What was done last is put back first.
+pub fn shown_on(db: State, user_id: Str, breakdown_id: Text, now: Moment) -> List<PutBack> {
   colleagues = at_work(db, breakdown_id).filter(hand => hand.user_id != user_id)
   needs = colleagues.map(hand => (copy hand.user_id, steps_in_hand(db, hand)))
-  owing.steps(db, breakdown_id).map(step => PutBack {
-    id: step.id,
-    step_name: step.details.name,
-    words: step.details.put_back_words(),
-    minutes: step.details.put_back_minutes,
-    is_safety_step: step.details.is_safety_step,
-    needed_by: Set.of(needs.filter(it => it.1.has(step.id)).map(it => it.0))
-      .map(id => account.name_of(db, id)),
-  })
+  (machine, owed) = (machines.machine_of(db, breakdown_id), owing.step_ids(db, breakdown_id))
+  db.preparations
+    .filter(step => owed.has(step.id) or done_on(db, breakdown_id, machine, step, now) is not none)
+    .reversed()
+    .map(step => PutBack {
+      id: step.id,
+      step_name: step.details.name,
+      words: step.details.put_back_words(),
+      minutes: step.details.put_back_minutes,
+      is_safety_step: step.details.is_safety_step,
+      needed_by: Set.of(needs.filter(it => it.1.has(step.id)).map(it => it.0))
+        .map(id => account.name_of(db, id)),
+      done: if owed.has(step.id) { none } else { done_on(db, breakdown_id, machine, step, now) },
+    })
+}
+
+// The step's latest put-back on the machine, if that was ticked here within the hour.
+fn done_on(db: State, breakdown_id: Text, machine: Text, step: Preparation, now: Moment) -> Done? {
+  latest = try db.put_back_ticks.get((machine, step.id))
+  age = now - latest.at
+  if latest.breakdown_id != breakdown_id or age > time_to_take_back { return none }
+  Done {
+    tick_id: latest.id,
+    by: account.name_of(db, latest.by),
+    time_left: time_to_take_back - age,
+  }
 }
 
 // Someone who was at work when their breakdown ended may still be inside, while the machine is

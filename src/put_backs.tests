@@ -41,7 +41,8 @@ test "after a fix has worked, its breakdown and the Board say what's still to pu
     bo.click(css(".unfinished a"))
     bo.click("Tick Undo Ladder")
     bo.click("Tick Refit guard")
-    expect listed(bo) == ["3 min in all", "Restore power"]
+    expect listed(bo) == ["3 min in all", "Undo Ladder", "Refit guard", "Restore power"]
+    expect bo.texts(css(".put-backs small")) == ["Done by bo", "Done by bo", "3 min"]
     bo.click("Tick Restore power")
     expect listed(bo) == [] and becomes_true(5s, () => not lee.is_visible("Still to put back"))
     expect packer.log(packer.jam)[4..]
@@ -84,7 +85,8 @@ test "a reopening takes the machine off the Board's list, and what wasn't put ba
     expect packer.order(packer.jam) == ["Re-home servo 8", "Clear chute 12", "Wipe sensor 13"]
 
     packer.close(packer.ann, packer.jam)
-    expect becomes_true(5s, () => listed(ann) == ["3 min in all", "Restore power"])
+    expect becomes_true(5s, () => listed(ann) == ["3 min in all", "Refit guard", "Restore power"])
+    expect ann.texts(css(".put-backs small")) == ["Done by ann", "3 min"]
   })
 }
 

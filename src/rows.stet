@@ -89,6 +89,9 @@ pub data Tick {
   counts_for: Set<Text> = Set(),  // the fixes that were in hand or tried when it was undone
 }
 
+// `sources` has the breakdowns that had the step in place, and then those that had left it.
+pub data PutBackTick { id: Text, breakdown_id: Text, by: Text, at: Moment, sources: List<Text> }
+
 pub data Attempt { worked: Bool, by: Text, at: Moment }
 
 // Both are by fix.

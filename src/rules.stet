@@ -313,6 +313,22 @@ pub fn put_backs_come_first(before: State, after: State) -> Bool {
   })
 }
 
+pub fn put_back_ticks_are_own(before: State, after: State, tx: Tx) -> Bool {
+  after.put_back_ticks.all_changes(before.put_back_ticks, ((machine, _), _, new_tick) => {
+    tick = new_tick else return true
+    tick.by == tx.user_id and tick.at == tx.now and machine_of(before, tick.breakdown_id) == machine
+  })
+}
+
+// A put-back can't be taken back while its step is owed, so with this its offer never returns.
+pub fn earlier_put_backs_go(before: State, after: State, tx: Tx) -> Bool {
+  keeps_owed_steps(before, after, (machine, step_id) => {
+    name = machine else return true
+    tick = after.put_back_ticks.get((name, step_id)) else return true
+    tick.by == tx.user_id and tick.at == tx.now
+  })
+}
+
 pub fn attempts_are_real(before: State, after: State, tx: Tx) -> Bool {
   after.attempts.all_changes(
     before.attempts,

@@ -4,8 +4,8 @@ import server/saved_state
 import ./checklist
 import ./roles { Role }
 import ./rows {
-  Attempt, Breakdown, End, Event, Fault, FaultDetails, Fix, FixDetails, Hand, LogEntry, Tick,
-  TickSource,
+  Attempt, Breakdown, End, Event, Fault, FaultDetails, Fix, FixDetails, Hand, LogEntry, PutBackTick,
+  Tick, TickSource,
 }
 
 const jam = Fault { details: FaultDetails { machine: "Packer", title: "Jam" } }
@@ -492,4 +492,39 @@ test "a fault stays on its machine while it has an open breakdown, or has left a
   broken = broken_from(before, "lee", :lead, db => db.faults.put(id, moved))
   may_move = machine == "PACKER " or (id == "leak" and not has_left)
   expect if may_move { broken == "" } else { broken.contains("stays on its machine") }
+}
+
+const anns_put_back = PutBackTick {
+  id: "1",
+  breakdown_id: "today",
+  by: "ann",
+  at: Moment.epoch(),
+  sources: ["today"],
+}
+
+test "a put-back is ticked in one's own name, on a breakdown of its machine" {
+  machine = each("packer", "filler")
+  tick = each(
+    anns_put_back,
+    PutBackTick { ..anns_put_back, by: "bo" },
+    PutBackTick { ..anns_put_back, at: Moment.epoch() + 1m },
+  )
+
+  broken = broken_by("ann", db => db.put_back_ticks.put((machine, "power"), tick))
+  is_true = machine == "packer" and tick == anns_put_back
+  expect if is_true { broken == "" } else { broken.contains("a put-back is ticked") }
+}
+
+test "a step that stops being owed keeps no earlier put-back to take back" {
+  var before = with_company("Filler")
+  key = (Text("packer"), Text("power"))
+  before.put_back_ticks.put(key, PutBackTick { ..anns_put_back, at: Moment.epoch() - 1m })
+  earlier = each("kept", "removed", "replaced")
+  broken = broken_from(before, "ann", :technician, db => {
+    undo_power(edit db)
+    if earlier != "kept" { db.put_back_ticks.remove(key) }
+    if earlier == "replaced" { db.put_back_ticks.put(key, anns_put_back) }
+  })
+
+  expect if earlier == "kept" { broken.contains("no earlier put-back") } else { broken == "" }
 }

@@ -30,7 +30,9 @@ pub data Situation {
   in_hand: Untried?,  // This is the user's own. It's also among the remaining, unless it's retired.
   remaining: List<Untried>,  // best first
   tried: List<Tried>,  // oldest first
-  to_put_back: List<PutBack>,  // all that the machine owes, if this was the last to end there
+  put_backs_in_hand: List<PutBack>,  // those of the fix in hand, with the ones that are done
+  // The other put-backs that are done, and all that the machine owes if this was the last to end.
+  put_back_list: List<PutBack>,
   log: List<log.Line>,
 }
 
@@ -90,9 +92,11 @@ export query of(user: User, db: State, now: Now, id: Text) -> Situation {
     }
   }
 
-  // If there's a list of put-backs, it's complete, and no breakdown is going on there.
-  claim if succeeds and not result.to_put_back.is_empty() {
-    promises.is_all_owed(db, id, result.to_put_back) and promises.has_none_going_on(db, id)
+  // If there's a list of what's still to put back, it's complete, and no breakdown is going on
+  // there.
+  claim if succeeds and result.put_back_list.any(it => it.done is none) {
+    promises.is_all_owed(db, id, result.put_back_list.filter(it => it.done is none))
+      and promises.has_none_going_on(db, id)
   }
 
   breakdown = access.breakdown(db, id)
@@ -100,12 +104,14 @@ export query of(user: User, db: State, now: Now, id: Text) -> Situation {
 
   // Once it has ended, the line may be running, so nothing can be taken to be in place.
   ticked: Ticks = if is_open { ticks.on(db, id) } else { Map() }
-  fixes = fixes_on(db, user, id, breakdown, ticked)
+  listed = put_backs.shown_on(db, user.id, id, now)
+  fixes = fixes_on(db, user, id, breakdown, ticked, listed)
   untried = fixes
     .filter(fix => is_open and not db.attempts.has((id, fix.id)))
     .map(fix => Untried { fix, others_trying: hands.others_trying(db, id, fix.id, user.id) })
   remaining = untried.filter(it => not it.fix.is_retired)
   in_hand = copy untried.first_where(it => it.fix.id == db.hands.get((id, user.id)))
+  back_ids = checklist.to_be_back(db.preparations, in_hand?.fix.details.needs_put_back else [])
   ending: Elsewhere? = if is_open { ending_beside(db, id, user.id) } else { none }
 
   Situation {
@@ -127,7 +133,8 @@ export query of(user: User, db: State, now: Now, id: Text) -> Situation {
     in_hand,
     remaining,
     tried: fixes.filter_map(fix => tried(db, id, fix)).sorted_by(it => it.at),
-    to_put_back: if is_open { [] } else { to_put_back(db, user.id, id) },
+    put_backs_in_hand: listed.filter(it => back_ids.has(it.id)),
+    put_back_list: put_back_list(db, id, listed, back_ids),
     log: log.lines(db, id),
   }
 }
@@ -138,6 +145,7 @@ fn fixes_on(
   id: Text,
   breakdown: Breakdown,
   ticked: Ticks,
+  listed: [PutBack],
 ) -> List<ShownFix> {
   proved require db.breakdowns.row(id) == breakdown
   proved require every step_id: Text {
@@ -158,7 +166,12 @@ fn fixes_on(
     }
   }
 
-  owed: List<PutBack> = if breakdown.end is none { put_backs.owed(db, user.id, id) } else { [] }
+  owed: List<PutBack> = if breakdown.end is none {
+    listed.filter(it => it.done is none)
+  } else {
+    []
+  }
+
   fixes = offers.best_first(db, user, breakdown.fault_id, ticked, owed)
   prove every it in fixes { promises.shows_put_backs(db, id, it) } by {
     own_put_backs(db, id, owed, it)
@@ -178,12 +191,10 @@ proof fn own_put_backs(db: State, id: Text, owed: [PutBack], fix: ShownFix) {
   claim promises.shows_put_backs(db, id, fix)
 }
 
-fn to_put_back(db: State, user_id: Text, id: Text) -> List<PutBack> {
-  claim result.is_empty()
-    or (promises.is_all_owed(db, id, result) and promises.has_none_going_on(db, id))
-
+// A put-back that's done stays in reach of someone who doesn't have it on their fix in hand.
+fn put_back_list(db: State, id: Text, listed: [PutBack], in_hand: [Text]) -> List<PutBack> {
   is_last = machines.last_to_end(db, machines.machine_of(db, id)) == id
-  if is_last { put_backs.owed(db, user_id, id) } else { [] }
+  listed.filter(it => is_last or (it.done is not none and not in_hand.has(it.id)))
 }
 
 fn interruption(db: State, id: Text, end: End, user_id: Str) -> Interruption? {

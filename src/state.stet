@@ -8,7 +8,7 @@ import ./invariants
 import ./roles { Role }
 import ./rows {
   Attempt, AttemptIndexes, Breakdown, BreakdownIndexes, Fault, FaultIndexes, Fix, FixIndexes,
-  LogEntry, Tick,
+  LogEntry, PutBackTick, Tick,
 }
 import ./rules
 
@@ -34,6 +34,10 @@ pub type State {
 
   // The latest breakdown to leave a step that's still owed, by fault and preparation.
   pub left: store.Table<(Text, Text), Text> = store.Table(),
+
+  // The put-back by which a step last stopped being owed, by machine and preparation. There's no
+  // row if that was the step's own undo.
+  pub put_back_ticks: store.Table<(Text, Text), PutBackTick> = store.Table(),
 
   // The breakdowns that have ended on the machine since a fix was picked up, keyed as `hands` is.
   pub interruptions: store.Table<(Text, Text), Set<Text>> = store.Table(),
@@ -74,6 +78,7 @@ pub State is saved_state.Stored {
       hands: _,
       log: _,
       left: _,
+      put_back_ticks: _,
       interruptions: _,
     } = after
 
@@ -233,6 +238,18 @@ pub State is saved_state.Stored {
       rules.put_backs_come_first(before, after),
     )
     proved require back_first
+
+    own_put_backs = tx.keeps_rule(
+      "a put-back is ticked in one's own name, on a breakdown of its machine",
+      rules.put_back_ticks_are_own(before, after, tx),
+    )
+    proved require own_put_backs
+
+    latest_only = tx.keeps_rule(
+      "a step that stops being owed keeps no earlier put-back to take back",
+      rules.earlier_put_backs_go(before, after, tx),
+    )
+    proved require latest_only
   }
 
   // This runs after every change too, and on all the rows when another release has saved them.

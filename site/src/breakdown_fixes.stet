@@ -55,7 +55,7 @@ pub view InHand(now: Situation, held: Untried) {
         "{locale.list(@undone)} {has} been undone. Keep clear until {it_is} back in place."
       </p>
     }
-    <FixSheet breakdown_id={now.id} fix={held.fix}/>
+    <FixSheet breakdown_id={now.id} fix={held.fix} put_backs={now.put_backs_in_hand}/>
     <div class="results">
       <button
         class="big failed"

@@ -14,7 +14,7 @@ import ./downtime { RunningTime, length_text }
 import ./ending { EndAnyway, Ending, Interrupted, Question, try_to_end }
 import ./fix_forms { NewFix }
 import ./layout { Shell }
-import ./put_back_list { AfterTheRepair }
+import ./put_back_list { PutBackCard }
 import ./step_list { StepList }
 
 view BreakdownScreen(id: Text) at "/breakdowns/{id}" in Shell {
@@ -54,10 +54,10 @@ view BreakdownScreen(id: Text) at "/breakdowns/{id}" in Shell {
   }
   <div class="workspace">
     <div class="stack">
-      if not @now.to_put_back.is_empty() {
-        <AfterTheRepair breakdown_id={id} owed={@now.to_put_back}/>
-      }
       if @now.in_hand is some(held) { <InHand now={@now} held={held} key={held.fix.id}/> }
+      if not @now.put_back_list.is_empty() {
+        <PutBackCard breakdown_id={id} listed={@now.put_back_list}/>
+      }
       if @now.end is none { <Remaining now={@now} on.post={@is_posting = true}/> }
       if @now.end?.outcome == :fixed_another_way and not @now.fault.is_retired {
         <ShareWhatWorked on.post={@is_posting = true}/>

@@ -28,13 +28,14 @@ pub view FixCard(fix: ShownFix, place: Int? = none, remark: view(), children: vi
   </li>
 }
 
-// The fix that someone is working on, with its steps in full, ready to tick.
-pub view FixSheet(breakdown_id: Text, fix: ShownFix) {
+// The fix that someone is working on, with its steps in full, ready to tick. `put_backs` are its
+// own, and those that it had until they were ticked.
+pub view FixSheet(breakdown_id: Text, fix: ShownFix, put_backs: [PutBack]) {
   if not fix.steps.is_empty() {
     <StepList breakdown_id={breakdown_id} steps={fix.steps} with_instructions/>
   }
-  if not fix.put_backs.is_empty() {
-    <PutBackList breakdown_id={breakdown_id} owed={fix.put_backs}/>
+  if not put_backs.is_empty() {
+    <PutBackList breakdown_id={breakdown_id} listed={put_backs}/>
   }
   <div class="words"><FixWords fix={fix}/></div>
 }
