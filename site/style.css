@@ -240,6 +240,9 @@ button.tick:hover { border-color: var(--primary) }
 :is(.in-place, .done) > .tick {
   color: var(--card); border-color: var(--success); background: var(--success);
 }
+/* A row is as high once it's done, so that the next doesn't slide under a finger. */
+.put-backs > li { display: grid; grid-template-columns: auto minmax(0, 1fr) 5.25rem }
+.put-backs small { overflow: hidden; white-space: nowrap; text-overflow: ellipsis }
 aside .step-list { font-size: .9rem }
 .step-list small, .log small { font-size: .8rem }
 @media (width < 40rem) {
@@ -248,6 +251,7 @@ aside .step-list { font-size: .9rem }
 }
 
 .workspace .put-back-card { border-width: 2px }
+.put-back-card > header { min-height: 2rem }
 .workspace .after-repair { border-color: var(--primary) }
 .workspace .in-hand { --gap: .9rem; border: 2px solid var(--primary); outline: none }
 .in-hand > .words { flex: none }

@@ -3,11 +3,15 @@ import server/access_test { Customer }
 import server/scenarios { TestClient, anonymous }
 import server/two_worlds
 import ./account { joined, signed_in }
+import ./breakdowns
 import ./faults { FaultDetails }
 import ./fixes { FixDetails }
 import ./main { play }
 import ./people { invited }
 import ./preparations { PreparationDetails }
+import ./put_backs
+import ./situation
+import ./ticks
 
 // This fails if a user can see or change what's another's, or use what's only for leads. It finds
 // each export by itself. What the whole crew is meant to share is listed here.
@@ -53,7 +57,18 @@ test "only a lead can tell what a technician's email address is" with scenarios 
     fault = admin.send(Server.faults.add(FaultDetails { machine: "Packer", title: "Jam" }))
     fix = FixDetails { title: "Clear it", minutes: 5 }
     _ = bo.send(Server.fixes.update(bo.send(Server.fixes.post(fault, fix)), Edit.of(fix, fix)))
+    ladder = PreparationDetails { name: "Ladder", minutes: 3, is_safety_step: false }
+    slip_up(bo, fault, admin.send(Server.preparations.add(ladder)))
   })
+}
+
+// Neither test can find the id of a put-back's tick by itself.
+fn slip_up(user: TestClient, fault: Str, step: Str) {
+  id = user.send(Server.breakdowns.start(fault))
+  user.send(Server.ticks.tick(id, step, 0))
+  user.send(Server.put_backs.tick(id, step))
+  done = user.send(Server.situation.of(id)).put_back_list[0].done else panic("it was just ticked")
+  user.send(Server.put_backs.take_back(id, step, done.tick_id))
 }
 
 // List what a lower role may use after `except`, so that a route that's added later is refused too.
@@ -115,4 +130,8 @@ fn add_rows(lead: TestClient, user: TestClient, name: Str) {
   prepared = FixDetails { title: "Climb in", minutes: 5, preparations: [hatch_id, ladder_id] }
   prepared_id = user.send(Server.fixes.post(fault, prepared))
   _ = user.send(Server.fixes.update(prepared_id, Edit.of(prepared, prepared)))
+
+  // With a breakdown of the first fault, the test can't repeat an edit of its fixes.
+  leak = lead.send(Server.faults.add(FaultDetails { machine: name, title: "Leak" }))
+  slip_up(user, leak, power_id)
 }

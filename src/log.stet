@@ -52,6 +52,7 @@ fn describe(event: Event) -> Text {
     :undone_from(name, fault) => "Undone from the breakdown “{fault}”: {name}"
     :undone_by_ending(name, fault) => "Undone by ending the breakdown “{fault}”: {name}"
     :put_back(words) => "Put back: {words}"
+    :put_back_taken_back(words) => "Took back the put-back: {words}"
     :needs_tick(name) => "Not in place, as it's now a safety step and needs a tick: {name}"
     :worked(title) => "Worked: {title}"
     :failed(title) => "Didn't work: {title}"

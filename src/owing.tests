@@ -136,7 +136,7 @@ test "two people who tick one put-back at the same time both succeed, and it's l
   })
 }
 
-fn move(packer: Packer, fault_id: Str, machine: Str) {
+pub fn move(packer: Packer, fault_id: Str, machine: Str) {
   was = packer.lee.send(Server.faults.one(fault_id)).details
   _ = packer.lee.send(Server.faults.update(fault_id, Edit.of(was, FaultDetails { ..was, machine })))
 }

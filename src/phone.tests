@@ -1,3 +1,4 @@
+import calls { Edit }
 import test_tabs { css }
 import server/scenarios
 import ./attempts
@@ -9,6 +10,7 @@ import ./fixes { FixDetails }
 import ./hands
 import ./log
 import ./main { play }
+import ./packer { set_up_packer }
 import ./people { invited }
 import ./plant { set_up }
 import ./preparations { PreparationDetails }
@@ -121,5 +123,30 @@ test "a notice leaves the bottom bar clear" with scenarios, test_tabs {
     tab.click("Tick Remove guard")
     expect tab.has_text(css("#notices"), "has to be in place first")
     expect not tab.bounding_box(css("#notices")).overlaps(bar)
+  })
+}
+
+test "ticking a put-back moves no row, on the fix in hand or after a repair"
+    with scenarios, test_tabs {
+  set_time_limit(2m)
+  play(() => {
+    packer = set_up_packer()
+    guard = packer.lee.send(Server.preparations.list())[2].details
+    wordy = PreparationDetails { ..guard, put_back: "Refit the guard and its two bolts" }
+    _ = packer.lee.send(Server.preparations.update(packer.guard, Edit.of(guard, wordy)))
+    packer.tick_both(packer.ann, packer.jam)
+    packer.bo.send(Server.hands.pick_up(packer.jam, packer.clear))
+    (mo, _) = invited("m".repeat(60))
+    mo.send(Server.hands.pick_up(packer.jam, packer.servo))
+    if each(false, true) { packer.close(mo, packer.jam) }
+
+    tab = mo.open_tab("/breakdowns/{packer.jam}")
+    tab.resize(390, 1_600)
+    rows = tab.bounding_boxes(css(".put-backs > li"))
+    for words in [wordy.put_back_words(), "Restore power"] {
+      tab.click("Tick {words}")
+      expect tab.is_visible("Take back {words}") and not tab.overflows_horizontally(css("main"))
+      expect tab.bounding_boxes(css(".put-backs > li")) == rows and rows.size == 2
+    }
   })
 }

@@ -1,4 +1,5 @@
 // Putting back the steps that a machine owes.
+import calls
 import time { Milliseconds }
 import server/backend { Tx, User }
 import ./access
@@ -61,6 +62,48 @@ export mutation tick(edit db: State, edit tx: Tx, breakdown_id: Text, preparatio
   owing.settle(edit db, breakdown_id, preparation_id)
   id = tx.new_id()
   db.put_back_ticks.put(key, PutBackTick { id, breakdown_id, by: tx.user_id, at: tx.now, sources })
+}
+
+// The machine owes the step again, but it's only in place once someone ticks it. `tick_id` stops a
+// press that was held up from taking back a later tick.
+export mutation take_back(
+  edit db: State,
+  edit tx: Tx,
+  breakdown_id: Text,
+  preparation_id: Text,
+  tick_id: Text,
+) {
+  _ = access.breakdown(db, breakdown_id)
+  words = access.preparation(db, preparation_id).details.put_back_words()
+  machine = machines.machine_of(db, breakdown_id)
+  latest = db.put_back_ticks.get((machine, preparation_id))
+    else fail calls.invalid(why_not_latest(db, tick_id, words))
+  if latest.id != tick_id or latest.breakdown_id != breakdown_id {
+    fail calls.invalid(why_not_latest(db, tick_id, words))
+  }
+
+  if owing.step_ids(db, breakdown_id).has(preparation_id) {
+    fail calls.invalid("“{words}” is owed again already, so there's nothing to take back.")
+  }
+
+  if tx.now - latest.at > time_to_take_back {
+    fail calls.invalid("“{words}” was ticked over an hour ago, so it can't be taken back.")
+  }
+
+  // A fault that has moved since would carry the step to another machine.
+  sources = latest.sources.filter(id => machines.machine_of(db, id) == machine)
+  if sources.is_empty() { owing.leave(edit db, breakdown_id, [preparation_id]) }
+  for id in sources { owing.leave(edit db, id, [preparation_id]) }
+  log.add(edit db, edit tx, breakdown_id, :put_back_taken_back(words))
+}
+
+// A tick that's still saved is under the machine that its breakdown was on at the time.
+fn why_not_latest(db: State, tick_id: Text, words: Str) -> Text {
+  if db.put_back_ticks.count_by(it => it.id, tick_id) > 0 {
+    "This fault has moved to another machine since “{words}” was ticked, so that can't be taken back."
+  } else {
+    "“{words}” has been owed again since that tick, so it can't be taken back."
+  }
 }
 
 // The last breakdown of a machine that still owes some steps.

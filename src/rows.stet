@@ -92,6 +92,12 @@ pub data Tick {
 // `sources` has the breakdowns that had the step in place, and then those that had left it.
 pub data PutBackTick { id: Text, breakdown_id: Text, by: Text, at: Moment, sources: List<Text> }
 
+pub data PutBackTickIndexes { id: store.Index<Text> }
+
+pub PutBackTickIndexes is store.Indexes<(Text, Text), PutBackTick> {
+  fn add_keys(edit self, _key: (Text, Text), tick: PutBackTick) { @id.add(tick.id) }
+}
+
 pub data Attempt { worked: Bool, by: Text, at: Moment }
 
 // Both are by fix.
@@ -121,5 +127,6 @@ pub type Event =
   | undone_by_ending(step: Text, fault: Text)
   | was_shown(List<Text>)
   | put_back(Text)
+  | put_back_taken_back(Text)
 
 pub data LogEntry { at: Moment, by: Text, event: Event }

@@ -8,7 +8,7 @@ import ./invariants
 import ./roles { Role }
 import ./rows {
   Attempt, AttemptIndexes, Breakdown, BreakdownIndexes, Fault, FaultIndexes, Fix, FixIndexes,
-  LogEntry, PutBackTick, Tick,
+  LogEntry, PutBackTick, PutBackTickIndexes, Tick,
 }
 import ./rules
 
@@ -37,7 +37,8 @@ pub type State {
 
   // The put-back by which a step last stopped being owed, by machine and preparation. There's no
   // row if that was the step's own undo.
-  pub put_back_ticks: store.Table<(Text, Text), PutBackTick> = store.Table(),
+  pub put_back_ticks: store.Table<(Text, Text), PutBackTick, store.InMemory, PutBackTickIndexes> =
+    store.Table(),
 
   // The breakdowns that have ended on the machine since a fix was picked up, keyed as `hands` is.
   pub interruptions: store.Table<(Text, Text), Set<Text>> = store.Table(),

@@ -29,7 +29,8 @@ pub view PutBackList(breakdown_id: Text, listed: [PutBack]) {
   </ol>
 }
 
-// A row shows as done once its tick has been saved.
+// A row shows as done once its tick has been saved. Taking that back is a button in another place,
+// so that a second tap can't do it.
 view PutBackRow(breakdown_id: Text, put_back: PutBack) {
   live time_left = put_back.done?.time_left
 
@@ -63,6 +64,15 @@ view PutBackRow(breakdown_id: Text, put_back: PutBack) {
       </small>
       <NeededBy put_back={put_back}/>
     </div>
+    if put_back.done is some(done) {
+      <button
+        class="ghost small"
+        aria-label="Take back {put_back.words}"
+        on.click={await Server.put_backs.take_back(breakdown_id, put_back.id, done.tick_id)}
+      >
+        "Take back"
+      </button>
+    }
   </li>
 }
 
