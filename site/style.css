@@ -253,6 +253,8 @@ aside .step-list { font-size: .9rem }
 .workspace .put-back-card { border-width: 2px }
 .put-back-card > header { min-height: 2rem }
 .workspace .after-repair { border-color: var(--primary) }
+.left-over { display: flex; gap: .5rem; margin: 0; overflow-wrap: anywhere }
+.left-over > svg { flex: none; margin-top: .2rem; color: var(--primary-text) }
 .workspace .in-hand { --gap: .9rem; border: 2px solid var(--primary); outline: none }
 .in-hand > .words { flex: none }
 .in-hand h3 { margin: 0; font-size: 1.5rem }

@@ -100,6 +100,7 @@ test "every screen fits a phone, whatever people have typed" with scenarios, tes
     expect not tab.overflows_horizontally(css("main"))
     tab.visit("/breakdowns/{beside}")
     expect tab.count(css(".interrupted")) == 1 and not tab.overflows_horizontally(css("main"))
+    expect tab.count(css(".left-over")) == 1
 
     lee.send(Server.breakdowns.close(beside, true))
     for address in ["/breakdowns/{beside}", "/"] {

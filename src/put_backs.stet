@@ -147,6 +147,13 @@ pub fn shown_on(db: State, user_id: Str, breakdown_id: Text, now: Moment) -> Lis
     })
 }
 
+// Those that are owed, though their steps are in place on none of the machine's open breakdowns.
+pub fn left_over(db: State, breakdown_id: Text, shown: [PutBack]) -> List<PutBack> {
+  open = machines.open_on(db, machines.machine_of(db, breakdown_id))
+  placed = Set.of(open.flat_map(id => ticks.ids_in_place(db.preparations, ticks.on(db, id))))
+  shown.filter(it => it.done is none and not placed.has(it.id))
+}
+
 // The step's latest put-back on the machine, if that was ticked here within the hour.
 fn done_on(db: State, breakdown_id: Text, machine: Text, step: Preparation, now: Moment) -> Done? {
   latest = try db.put_back_ticks.get((machine, step.id))

@@ -33,6 +33,7 @@ pub data Situation {
   put_backs_in_hand: List<PutBack>,  // those of the fix in hand, with the ones that are done
   // The other put-backs that are done, and all that the machine owes if this was the last to end.
   put_back_list: List<PutBack>,
+  left_over: List<PutBack>,  // what's owed but in place on no breakdown, while this one goes on
   log: List<log.Line>,
 }
 
@@ -135,6 +136,7 @@ export query of(user: User, db: State, now: Now, id: Text) -> Situation {
     tried: fixes.filter_map(fix => tried(db, id, fix)).sorted_by(it => it.at),
     put_backs_in_hand: listed.filter(it => back_ids.has(it.id)),
     put_back_list: put_back_list(db, id, listed, back_ids),
+    left_over: if is_open { put_backs.left_over(db, id, listed) } else { [] },
     log: log.lines(db, id),
   }
 }

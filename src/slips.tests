@@ -3,6 +3,7 @@ import tasks
 import test_tabs { BrowserTab, css }
 import server/scenarios { TestClient, becomes_true, kill, start, wait }
 import ./attempts
+import ./breakdowns
 import ./corrections
 import ./crews { alerts, break_down }
 import ./hands
@@ -61,6 +62,8 @@ fn card(tab: BrowserTab) -> Text {
   tab.texts(css(".put-back-card header > *, .put-back-card .step-name, .put-back-card small"))
     .join(", ")
 }
+
+fn left_over(tab: BrowserTab) -> Text { tab.texts(css(".left-over")).join(", ") }
 
 fn in_hand(tab: BrowserTab) -> Text {
   tab.texts(css(".in-hand .put-backs .step-name, .in-hand .put-backs small")).join(", ")
@@ -307,5 +310,55 @@ test "a fault that moves after a put-back never makes its new machine owe the st
     move(packer, packer.leak_fault, "Filler")
     take_back(packer, packer.ann, packer.jam, packer.guard)
     expect on_the_board(packer) == ["PACKER, Jam, 1 in 7 min"]
+  })
+}
+
+test "an open breakdown names what's owed from earlier, until each step is in place again" {
+  play(() => {
+    packer = after_the_repair()
+    leak = packer.start_leak()
+    bo = packer.bo.open_tab("/breakdowns/{leak}")
+    expect left_over(bo) == "Not yet put back from earlier: “Refit guard” and “Restore power”."
+    expect alerts(bo) == [] and bo.count(css(".left-over button")) == 0
+    expect packer.order(leak) == ["Change hose 18"] and packer.look(packer.jam).left_over == []
+    bo.click("Tick Cut power")
+    expect left_over(bo) == "Not yet put back from earlier: “Refit guard”."
+    bo.click("Tick Remove guard")
+    expect left_over(bo) == ""
+  })
+}
+
+test "that line leaves out a step that another crew has in place, but not another machine's" {
+  play(() => {
+    packer = after_the_repair()
+    (leak, (_, drip)) = (packer.start_leak(), break_down(packer.lee, "Filler", "Drip"))
+    packer.tick_both(packer.lee, drip)
+    packer.tick(
+      packer.ann,
+      packer.ann.send(Server.breakdowns.start(packer.jam_fault)),
+      packer.power,
+    )
+    expect packer.look(leak).left_over.map(it => it.words) == ["Refit guard"]
+    expect packer.look(drip).left_over == []
+  })
+}
+
+test "a put-back that's taken back on an earlier breakdown reaches the one that's going on" {
+  play(() => {
+    packer = after_the_repair()
+    put_both_back(packer, packer.jam)
+    leak = packer.start_leak()
+    bo = packer.bo.open_tab("/breakdowns/{leak}")
+    expect left_over(bo) == "" and card(bo) == ""
+    ann = packer.ann.open_tab("/breakdowns/{packer.jam}")
+    ann.click("Take back Refit guard")
+    expect becomes_true(5s, () => left_over(bo) == "Not yet put back from earlier: “Refit guard”.")
+    expect card(ann) == "Just put back, Restore power, Done by bo" and on_the_board(packer) == []
+
+    packer.close(packer.bo, leak)
+    expect becomes_true(5s, () => card(bo) == "Still to put back, 7 min in all, Refit guard, 7 min")
+    ann.click("Board")
+    ann.click(css(".unfinished a"))
+    expect ann.address().ends_with(leak) and left_over(bo) == ""
   })
 }

@@ -14,7 +14,7 @@ import ./downtime { RunningTime, length_text }
 import ./ending { EndAnyway, Ending, Interrupted, Question, try_to_end }
 import ./fix_forms { NewFix }
 import ./layout { Shell }
-import ./put_back_list { PutBackCard }
+import ./put_back_list { LeftOver, PutBackCard }
 import ./step_list { StepList }
 
 view BreakdownScreen(id: Text) at "/breakdowns/{id}" in Shell {
@@ -58,6 +58,8 @@ view BreakdownScreen(id: Text) at "/breakdowns/{id}" in Shell {
       if not @now.put_back_list.is_empty() {
         <PutBackCard breakdown_id={id} listed={@now.put_back_list}/>
       }
+      // This is below the put-backs, so that it doesn't move them as it changes.
+      if not @now.left_over.is_empty() { <LeftOver owed={@now.left_over}/> }
       if @now.end is none { <Remaining now={@now} on.post={@is_posting = true}/> }
       if @now.end?.outcome == :fixed_another_way and not @now.fault.is_retired {
         <ShareWhatWorked on.post={@is_posting = true}/>

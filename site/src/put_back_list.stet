@@ -21,6 +21,13 @@ pub view PutBackCard(breakdown_id: Text, listed: [PutBack]) {
   </section>
 }
 
+pub view LeftOver(owed: [PutBack]) {
+  <p class="left-over">
+    <Icon name={icons.rotate_ccw}/>
+    <span>"Not yet put back from earlier: {locale.list(owed.map(it => "“{it.words}”"))}."</span>
+  </p>
+}
+
 pub view PutBackList(breakdown_id: Text, listed: [PutBack]) {
   <ol class="step-list put-backs" aria-label="Put-backs">
     for put_back in listed {
