@@ -17,6 +17,7 @@ pub type Move =
   | tick(Prep)
   | untick(Prep)
   | put_back(Prep)
+  | take_back_put_back(Prep)
   | pick_up(Job)
   | put_down
   | take_back(Job)
@@ -37,6 +38,9 @@ pub type Move =
 pub data PostedFix { author: Person, plan: FixPlan, is_retired: Bool = false }
 data Placed { by: Person, is_by_hand: Bool }
 data Undoer { who: Person, is_ending: Bool }
+
+// A put-back that was ticked, and which of the two faults had the step to put back.
+data Slip { by: Person, minute: Int, is_filler: Bool, was_own: Bool, was_others: Bool }
 
 // This is forgotten when a breakdown starts or is reopened.
 data Progress {
@@ -63,6 +67,7 @@ pub type Line {
   was_reopened: Bool = false,
   // It has been in place on this fault, and nobody has said that it's back.
   owes: Set<Prep> = Set(),
+  slips: Map<Prep, Slip> = Map(),  // Each was ticked on this breakdown, and not owed since.
   ending: Int = 0,  // This is higher on the line that ended last.
 }
 
@@ -81,8 +86,16 @@ pub fn Model.switch_lines(edit self) { (@line, @other_line) = (copy @other_line,
 pub fn Model.apply(edit self, who: Person, move: Move) -> Bool {
   var changed = copy self
   if not changed.make(who, move) or changed.has_clash() { return false }
+  changed.end_offers()
   self = changed
   true
+}
+
+fn Model.end_offers(edit self) {
+  owed = [copy @line, copy @other_line]
+    .flat_map(line => line.owes.map(prep => (line.machine is :filler, prep)))
+  @line.slips.retain((prep, slip) => not owed.has((slip.is_filler, prep)))
+  @other_line.slips.retain((prep, slip) => not owed.has((slip.is_filler, prep)))
 }
 
 fn Model.has_clash(self) -> Bool {
@@ -103,7 +116,21 @@ fn Model.make(edit self, who: Person, move: Move) -> Bool {
     :tick(prep) => return @tick(who, prep)
     :untick(_) | :take_back(_) | :close if not @is_open() => return false
     :untick(prep) => if @line.undo(prep) { @say_back(who, prep) }
+    :take_back_put_back(prep) => {
+      slip = @offer(prep) else return false
+      is_others = slip.was_others and @is_one_machine()
+      if is_others { @other_line.owes.add(prep) }
+      if slip.was_own or not is_others { @line.owes.add(prep) }
+    }
     :put_back(prep) => if @owes(prep) {
+      @line.slips[prep] = Slip {
+        by: who,
+        minute: @minute,
+        is_filler: @line.machine is :filler,
+        was_own: @line.owes.has(prep),
+        was_others: @is_one_machine() and @other_line.owes.has(prep),
+      }
+
       _ = @line.undo(prep)
       @line.progress.overruled.add(prep)
       @say_back(who, prep)
@@ -297,6 +324,12 @@ fn Model.owes(self, prep: Prep) -> Bool {
   @line.owes.has(prep) or (@is_one_machine() and @other_line.owes.has(prep))
 }
 
+fn Model.offer(self, prep: Prep) -> Slip? {
+  slip = try @line.slips.get(prep)
+  if @minute - slip.minute > 60 or slip.is_filler != (@line.machine is :filler) { return none }
+  slip
+}
+
 pub fn Model.is_open(self) -> Bool { @line.ended_at is none }
 pub fn Model.may_reopen(self) -> Bool { @line.ended_at is some(at) and @minute - at <= 60 }
 
@@ -392,12 +425,32 @@ pub fn Model.interrupted_by(self, who: Person) -> Text? {
   Text((try @line.warned_beside.get(who)?.last()).1.name)
 }
 
-pub fn Model.to_put_back(self) -> List<Text> {
+pub fn Model.put_back_list(self, viewer: Person) -> List<Text> {
   is_last = not @is_one_machine() or (not @has_company() and @line.ending > @other_line.ending)
-  Prep.all
-    .filter(prep => not @is_open() and is_last and @owes(prep))
-    .reversed()
-    .map(prep => @put_back_text(prep))
+  @rows(Prep.all.filter(prep => {
+    if @owes(prep) { not @is_open() and is_last } else { not @to_be_back_for(viewer).has(prep) }
+  }))
+}
+
+pub fn Model.put_backs_in_hand(self, viewer: Person) -> List<Text> { @rows(@to_be_back_for(viewer)) }
+
+fn Model.to_be_back_for(self, viewer: Person) -> List<Prep> {
+  job = @line.hands.get(viewer) else return []
+  if @is_open() and not @has_tried(job) { @needing(@fix(job).plan.back) } else { [] }
+}
+
+fn Model.rows(self, preps: [Prep]) -> List<Text> {
+  preps.reversed().filter_map(prep => {
+    if @owes(prep) { return @put_back_text(prep) }
+    "{@put_back_text(prep)} by {(try @offer(prep)).by.name}"
+  })
+}
+
+pub fn Model.left_over(self) -> List<Text> {
+  beside = Prep.all.filter(prep => @has_company() and @other_line.progress.placed.has(prep))
+  @rows(Prep.all.filter(prep => {
+    @is_open() and @owes(prep) and @placed_by(prep) is none and not beside.has(prep)
+  }))
 }
 
 // A fault's own screen has nothing in place, and nothing owed.

@@ -19,7 +19,7 @@ import ./put_backs { PutBack }
 import ./situation { Situation }
 import ./ticks { Step }
 
-// The last nine stand for several moves, without which few runs would get as far as a record.
+// The last ten stand for several moves, without which few runs would get as far as a record.
 type Turn =
   | single(Move)
   | switch_lines
@@ -32,10 +32,17 @@ type Turn =
   | test_run(Job, then: Job)
   | put_back_for(Job, opened: Prep)
   | move_when_done(Machine)
+  | slip(Prep, is_beside: Bool, meanwhile: Move)
 
 data Layout { preps: [PrepPlan; 4], safety_steps: Preps, fixes: [FixPlan; 4] }
 
-type Ids { fault: Text, breakdown: Text, fixes: Map<Job, Text> = Map() }
+type Ids {
+  fault: Text,
+  breakdown: Text,
+  fixes: Map<Job, Text> = Map(),
+  put_back_ticks: Map<Prep, Text> = Map(),
+}
+
 type Trial { crew: List<TestClient>, preps: List<Text>, ids: Ids, other_ids: Ids, model: Model }
 
 test "the board agrees with a plain model, on any plant" (
@@ -124,6 +131,15 @@ fn compare(layout: Layout, turns: [(Person, Turn)]) {
         }
 
         trial.make(who, :start)
+      }
+      :slip(prep, is_beside, meanwhile) => {
+        trial.put_in_place(who, prep)
+        if is_beside { trial.switch_lines() }
+        trial.make(who, :put_back(prep))
+        if is_beside { trial.switch_lines() }
+        trial.make(who, meanwhile)
+        if is_beside { trial.switch_lines() }
+        trial.make(who, :take_back_put_back(prep))
       }
       :flip_safety(prep) => {
         plan = copy trial.model.preps[Int(prep)]
@@ -221,10 +237,11 @@ fn Trial.check_screens(self) {
 
   expect seen.steps.map(step_text) == @model.checklist()
   expect seen.warnings.map(it => Text(it.cut(' ').0)) == @model.warnings(:ann)
-  to_put_back = seen.put_back_list.filter(it => it.done is none)
-  expect to_put_back.map(put_back_text) == @model.to_put_back()
+  expect seen.put_back_list.map(put_back_text) == @model.put_back_list(:ann)
+  expect seen.put_backs_in_hand.map(put_back_text) == @model.put_backs_in_hand(:ann)
+  expect seen.left_over.map(put_back_text) == @model.left_over()
   on_the_board = @crew[0].send(Server.put_backs.unfinished()).first_where(it => it.id == seen.id)
-  expect (on_the_board?.steps else 0) == to_put_back.size
+  expect (on_the_board?.steps else 0) == seen.put_back_list.count(it => it.done is none)
   expect seen.beside.map(it => it.id)
     == [copy @other_ids.breakdown].filter(_ => @model.has_company())
   expect (seen.end is none, seen.may_reopen) == (@model.is_open(), @model.may_reopen())
@@ -273,7 +290,10 @@ fn fix_text(fix: ShownFix) -> Text {
   "{fix.details.title}, {record}, {fix.details.minutes} of {fix.minutes_from_here} min, after: {steps}"
 }
 
-fn put_back_text(put_back: PutBack) -> Text { "{put_back.words} {put_back.minutes}" }
+fn put_back_text(put_back: PutBack) -> Text {
+  by = if put_back.done is some(done) { " by {done.by}" } else { "" }
+  "{put_back.words} {put_back.minutes}{by}"
+}
 
 fn step_text(step: Step) -> Text {
   "{step.name} {step.is_safety_step} {step.was_ticked} {step.in_place?.by else "-"}"
@@ -291,7 +311,19 @@ fn Trial.send(edit self, person: Person, move: Move) {
       who.send(Server.ticks.tick(id, @preps[Int(prep)], revision))
     }
     :untick(prep) => who.send(Server.ticks.untick(id, @preps[Int(prep)]))
-    :put_back(prep) => who.send(Server.put_backs.tick(id, @preps[Int(prep)]))
+    :put_back(prep) => {
+      who.send(Server.put_backs.tick(id, @preps[Int(prep)]))
+      after = @look()
+      row = (after.put_back_list + after.put_backs_in_hand).first_where(
+        it => it.step_name == prep.name
+      )
+      if row?.done is some(done) { @ids.put_back_ticks[prep] = done.tick_id }
+    }
+    // This is sent from the last screen that had the button, however old that is.
+    :take_back_put_back(prep) => {
+      tick_id = @ids.put_back_ticks.get(prep) else "not ticked"
+      who.send(Server.put_backs.take_back(id, @preps[Int(prep)], tick_id))
+    }
     :pick_up(job) => who.send(Server.hands.pick_up(id, @fix_id(job)))
     :put_down => who.send(Server.hands.put_down(id))
     :take_back(job) => who.send(Server.corrections.take_back(id, @fix_id(job), seen.corrections))
