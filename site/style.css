@@ -116,7 +116,7 @@ main > section { border-top: 1px solid var(--border) }
   border: 1px solid var(--border); border-radius: calc(var(--radius) * 1.5);
   background: var(--card);
 }
-.fix.first:not(.in-hand + * *) {
+.fix.first:not(.in-hand ~ * *) {
   border-color: var(--primary); box-shadow: 0 0 0 1px var(--primary);
 }
 .fix h3 { margin: 0; font-size: 1.1rem }
