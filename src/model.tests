@@ -68,7 +68,7 @@ pub type Line {
   // It has been in place on this fault, and nobody has said that it's back.
   owes: Set<Prep> = Set(),
   slips: Map<Prep, Slip> = Map(),  // Each was ticked on this breakdown, and not owed since.
-  ending: Int = 0,  // This is higher on the line that ended last.
+  ending: Int = 0,                 // This is higher on the line that ended last.
 }
 
 pub type Model {
@@ -92,8 +92,9 @@ pub fn Model.apply(edit self, who: Person, move: Move) -> Bool {
 }
 
 fn Model.end_offers(edit self) {
-  owed = [copy @line, copy @other_line]
-    .flat_map(line => line.owes.map(prep => (line.machine is :filler, prep)))
+  owed = [copy @line, copy @other_line].flat_map(
+    line => line.owes.map(prep => (line.machine is :filler, prep))
+  )
   @line.slips.retain((prep, slip) => not owed.has((slip.is_filler, prep)))
   @other_line.slips.retain((prep, slip) => not owed.has((slip.is_filler, prep)))
 }
@@ -432,7 +433,9 @@ pub fn Model.put_back_list(self, viewer: Person) -> List<Text> {
   }))
 }
 
-pub fn Model.put_backs_in_hand(self, viewer: Person) -> List<Text> { @rows(@to_be_back_for(viewer)) }
+pub fn Model.put_backs_in_hand(self, viewer: Person) -> List<Text> {
+  @rows(@to_be_back_for(viewer))
+}
 
 fn Model.to_be_back_for(self, viewer: Person) -> List<Prep> {
   job = @line.hands.get(viewer) else return []

@@ -96,8 +96,45 @@ pub fn leave(edit db: State, breakdown_id: Text, ids: [Text]) {
         or (db.breakdowns.row(breakdown_id)?.fault_id == key.0 and ids.has(key.1)))
   }
 
+  claim every key: (Text, Text) {
+    identical(db.left.row(key), (old db).left.row(key))
+      or (db.breakdowns.row(breakdown_id)?.fault_id == key.0 and ids.has(key.1))
+  }
+
   breakdown = db.breakdowns.get(breakdown_id) else panic("a breakdown is never deleted")
   for step_id in ids { db.left.put((breakdown.fault_id, step_id), breakdown_id) }
+}
+
+// A put-back has been taken back on this breakdown, and `sources` are those that owed the step.
+pub fn leave_again(edit db: State, breakdown_id: Text, step_id: Text, sources: [Text]) {
+  spec own_machine = promises.machine_of(old db, breakdown_id)
+  claim identical(db, State { ..old db, left: db.left })
+  claim promises.owes(db, own_machine, step_id)
+  claim keeps_all(old db, db) and changes_only(old db, db, own_machine, step_id)
+
+  // A fault that has moved since would carry the step to another machine.
+  machine = machines.machine_of(db, breakdown_id)
+  var ids = sources.filter(id => machines.machine_of(db, id) == machine)
+  if ids.is_empty() { ids.push(breakdown_id) }
+  prove every id in ids { promises.machine_of(old db, id) == own_machine }
+  for done, id in ids {
+    invariant identical(db, State { ..old db, left: db.left })
+    invariant keeps_all(old db, db) and changes_only(old db, db, own_machine, step_id)
+    invariant every earlier in ids[..done] {
+      db.breakdowns.row(earlier) is some(it) and db.left.row((it.fault_id, step_id)) is not none
+    }
+
+    leave(edit db, id, [step_id])
+  }
+
+  prove db.breakdowns.row(ids[0]) is some(it) and db.left.row((it.fault_id, step_id)) is not none
+}
+
+pub spec fn changes_only(before: State, after: State, machine: Text?, step_id: Text) -> Bool {
+  every key: (Text, Text) {
+    identical(after.left.row(key), before.left.row(key))
+      or (key.1 == step_id and promises.machine_of_fault(before, key.0) == machine)
+  }
 }
 
 // An ending takes ticks away from every open breakdown of its machine.
@@ -130,6 +167,13 @@ pub spec fn keeps_all(before: State, after: State) -> Bool {
 pub fn settle(edit db: State, breakdown_id: Text, step_id: Text) {
   claim identical(db, State { ..old db, left: db.left, put_back_ticks: db.put_back_ticks })
   claim is_settled(old db, db, breakdown_id, step_id)
+  claim every key: (Text, Text) {
+    if key.1 == step_id and promises.machine_of(old db, breakdown_id) == key.0 {
+      db.put_back_ticks.row(key) is none
+    } else {
+      identical(db.put_back_ticks.row(key), (old db).put_back_ticks.row(key))
+    }
+  }
 
   machine = machines.machine_of(db, breakdown_id)
   for fault_id in machines.faults_on(db, machine) { db.left.remove((fault_id, step_id)) }

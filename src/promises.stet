@@ -5,7 +5,7 @@ import ./checklist { Preparation }
 import ./names
 import ./offers { ShownFix }
 import ./put_backs { PutBack }
-import ./rows { Event, Fix, FixDetails, Hand, Tick }
+import ./rows { Event, Fix, FixDetails, Hand, PutBackTick, Tick }
 import ./state { State }
 import ./ticks { Step }
 
@@ -354,6 +354,75 @@ proof fn whatever_needs_it_goes_too(listed: [Preparation], named: [Text]) {
   }
 
   if not listed.is_empty() { whatever_needs_it_goes_too(listed[..listed.size - 1], named) }
+}
+
+// ## Taking a put-back back
+
+// The tick that this breakdown offers to take back. It's the step's latest on the machine, was made
+// here within the hour, and the step isn't owed.
+pub spec fn offer(db: State, breakdown_id: Text, step_id: Text, now: Moment) -> PutBackTick? {
+  machine = try machine_of(db, breakdown_id)
+  latest = try db.put_back_ticks.row((machine, step_id))
+  stands = latest.breakdown_id == breakdown_id and now - latest.at <= 1h
+  if stands and not owes(db, machine, step_id) { latest } else { none }
+}
+
+// They're in order, and each is either owed, or shown as done by whoever made the tick on offer.
+pub spec fn are_rows(db: State, breakdown_id: Text, now: Moment, shown: [PutBack]) -> Bool {
+  opaque
+  are_put_backs(db, shown) and every it in shown { is_row(db, breakdown_id, now, it) }
+}
+
+pub spec fn is_row(db: State, breakdown_id: Text, now: Moment, shown: PutBack) -> Bool {
+  done = shown.done else return owes(db, machine_of(db, breakdown_id), shown.id)
+  offer(db, breakdown_id, shown.id, now) is some(tick)
+    and done.tick_id == tick.id
+    and done.by == (db.names.row(tick.by) else "")
+}
+
+pub spec fn has_row(db: State, breakdown_id: Text, step_id: Text, now: Moment) -> Bool {
+  owes(db, machine_of(db, breakdown_id), step_id)
+    or offer(db, breakdown_id, step_id, now) is not none
+}
+
+pub spec fn are_all_rows(db: State, breakdown_id: Text, now: Moment, shown: [PutBack]) -> Bool {
+  opaque
+  are_rows(db, breakdown_id, now, shown) and every listed in db.preparations {
+    shown.any(it => it.id == listed.id) == has_row(db, breakdown_id, listed.id, now)
+  }
+}
+
+// The fix in hand has just the rows for `in_hand_ids`, and every other offer is in the list.
+pub spec fn shows_offers(
+  db: State,
+  breakdown_id: Text,
+  now: Moment,
+  in_hand_ids: [Text],
+  in_hand: [PutBack],
+  list: [PutBack],
+) -> Bool {
+  opaque
+  are_rows(db, breakdown_id, now, in_hand)
+    and are_rows(db, breakdown_id, now, list)
+    and every listed in db.preparations {
+      in_hand.any(it => it.id == listed.id)
+          == (in_hand_ids.has(listed.id) and has_row(db, breakdown_id, listed.id, now))
+        and if offer(db, breakdown_id, listed.id, now) is not none {
+          in_hand_ids.has(listed.id) or list.any(it => it.id == listed.id)
+        }
+    }
+}
+
+// Just the owed steps that are in place on none of the machine's open breakdowns, in order.
+pub spec fn is_all_left_over(db: State, breakdown_id: Text, shown: [PutBack]) -> Bool {
+  opaque
+  machine = machine_of(db, breakdown_id)
+  are_put_backs(db, shown) and every listed in db.preparations {
+    shown.any(it => it.id == listed.id)
+      == (owes(db, machine, listed.id) and not any id: Text {
+        machine_of(db, id) == machine and is_in_place(db, id, listed)
+      })
+  }
 }
 
 // ## The order

@@ -47,6 +47,18 @@ export mutation tick(edit db: State, edit tx: Tx, breakdown_id: Text, preparatio
 
   claim identical(db, old db) or owing.is_put_back(old db, db, breakdown_id, preparation_id)
 
+  // It can then be taken back here, and no other offer has changed.
+  claim if succeeds and promises.owes(old db, machine, preparation_id) {
+    promises.offer(db, breakdown_id, preparation_id, tx.now) is some(it)
+      and it.by == tx.user_id
+      and it.at == tx.now
+  }
+
+  claim every key: (Text, Text) {
+    identical(db.put_back_ticks.row(key), (old db).put_back_ticks.row(key))
+      or (machine == key.0 and key.1 == preparation_id)
+  }
+
   breakdown = access.breakdown(db, breakdown_id)
   preparation = access.preparation(db, preparation_id)
   if not owing.step_ids(db, breakdown_id).has(preparation_id) { return }
@@ -73,6 +85,28 @@ export mutation take_back(
   preparation_id: Text,
   tick_id: Text,
 ) {
+  spec own_machine = promises.machine_of(old db, breakdown_id)
+  claim succeeds
+    == (checklist.has_id((old db).preparations, preparation_id)
+      and promises.offer(old db, breakdown_id, preparation_id, (old tx).now)?.id == tick_id)
+  claim if fails { identical(db, old db) }
+  claim if succeeds { promises.owes(db, own_machine, preparation_id) }
+
+  // No result or downtime changes, and the board never comes to say that the power is cut.
+  claim identical(db, State { ..old db, left: db.left, log: db.log })
+
+  // No other step changes, and no other machine.
+  claim owing.changes_only(old db, db, own_machine, preparation_id)
+
+  claim log.has_only_grown(old db, db, tx)
+  claim if succeeds {
+    any key: (Text, Text) {
+      key.0 == breakdown_id
+        and (old db).log.row(key) is none
+        and db.log.row(key)?.event is some(:put_back_taken_back(_))
+    }
+  }
+
   _ = access.breakdown(db, breakdown_id)
   words = access.preparation(db, preparation_id).details.put_back_words()
   machine = machines.machine_of(db, breakdown_id)
@@ -90,11 +124,8 @@ export mutation take_back(
     fail calls.invalid("“{words}” was ticked over an hour ago, so it can't be taken back.")
   }
 
-  // A fault that has moved since would carry the step to another machine.
-  sources = latest.sources.filter(id => machines.machine_of(db, id) == machine)
-  if sources.is_empty() { owing.leave(edit db, breakdown_id, [preparation_id]) }
-  for id in sources { owing.leave(edit db, id, [preparation_id]) }
   log.add(edit db, edit tx, breakdown_id, :put_back_taken_back(words))
+  owing.leave_again(edit db, breakdown_id, preparation_id, latest.sources)
 }
 
 // A tick that's still saved is under the machine that its breakdown was on at the time.
@@ -129,33 +160,90 @@ export query unfinished(_: User, db: State) -> List<Unfinished> {
 // All that this breakdown's machine owes, and the put-backs that can be taken back here, as
 // `user_id` is shown them. What was done last is put back first.
 pub fn shown_on(db: State, user_id: Str, breakdown_id: Text, now: Moment) -> List<PutBack> {
+  claim promises.are_all_rows(db, breakdown_id, now, result)
+
   colleagues = at_work(db, breakdown_id).filter(hand => hand.user_id != user_id)
   needs = colleagues.map(hand => (copy hand.user_id, steps_in_hand(db, hand)))
   (machine, owed) = (machines.machine_of(db, breakdown_id), owing.step_ids(db, breakdown_id))
+  rows = steps_shown(db, breakdown_id, machine, owed, now).map(step => PutBack {
+    id: step.id,
+    step_name: step.details.name,
+    words: step.details.put_back_words(),
+    minutes: step.details.put_back_minutes,
+    is_safety_step: step.details.is_safety_step,
+    needed_by: Set.of(needs.filter(it => it.1.has(step.id)).map(it => it.0))
+      .map(id => account.name_of(db, id)),
+    done: if owed.has(step.id) { none } else { done_on(db, breakdown_id, machine, step, now) },
+  })
+
+  prove every it in rows { promises.is_row(db, breakdown_id, now, it) }
+  prove promises.are_put_backs(db, rows)
+  rows
+}
+
+fn steps_shown(
+  db: State,
+  breakdown_id: Text,
+  machine: Text,
+  owed: Set<Text>,
+  now: Moment,
+) -> List<Preparation> {
+  proved require promises.machine_of(db, breakdown_id) == machine
+  proved require every id: Text { owed.has(id) == promises.owes(db, machine, id) }
+  claim every step in result {
+    db.preparations.has(step) and promises.has_row(db, breakdown_id, step.id, now)
+  }
+
+  claim every step in db.preparations {
+    checklist.has_id(result, step.id) == promises.has_row(db, breakdown_id, step.id, now)
+  }
+
+  claim every later in 0..result.size {
+    every earlier in 0..later {
+      promises.is_listed_above(db, result[later].id, result[earlier].id)
+    }
+  }
+
   db.preparations
     .filter(step => owed.has(step.id) or done_on(db, breakdown_id, machine, step, now) is not none)
     .reversed()
-    .map(step => PutBack {
-      id: step.id,
-      step_name: step.details.name,
-      words: step.details.put_back_words(),
-      minutes: step.details.put_back_minutes,
-      is_safety_step: step.details.is_safety_step,
-      needed_by: Set.of(needs.filter(it => it.1.has(step.id)).map(it => it.0))
-        .map(id => account.name_of(db, id)),
-      done: if owed.has(step.id) { none } else { done_on(db, breakdown_id, machine, step, now) },
-    })
 }
 
-// Those that are owed, though their steps are in place on none of the machine's open breakdowns.
-pub fn left_over(db: State, breakdown_id: Text, shown: [PutBack]) -> List<PutBack> {
+// Those whose steps are in place on none of the machine's open breakdowns.
+pub fn left_over(db: State, breakdown_id: Text, owed: [PutBack]) -> List<PutBack> {
+  claim if promises.is_all_owed(db, breakdown_id, owed) {
+    promises.is_all_left_over(db, breakdown_id, result)
+  }
+
   open = machines.open_on(db, machines.machine_of(db, breakdown_id))
-  placed = Set.of(open.flat_map(id => ticks.ids_in_place(db.preparations, ticks.on(db, id))))
-  shown.filter(it => it.done is none and not placed.has(it.id))
+  placed = open.flat_map(id => in_place_on(db, id))
+  prove every step in db.preparations {
+    placed.has(step.id) == any id: Text { open.has(id) and promises.is_in_place(db, id, step) }
+  }
+
+  placed_ids = Set.of(placed)
+  owed.filter(it => not placed_ids.has(it.id))
+}
+
+fn in_place_on(db: State, breakdown_id: Text) -> List<Text> {
+  claim if promises.is_going_on(db, breakdown_id) {
+    every step in db.preparations {
+      result.has(step.id) == promises.is_in_place(db, breakdown_id, step)
+    }
+  }
+
+  ticks.ids_in_place(db.preparations, ticks.on(db, breakdown_id))
 }
 
 // The step's latest put-back on the machine, if that was ticked here within the hour.
 fn done_on(db: State, breakdown_id: Text, machine: Text, step: Preparation, now: Moment) -> Done? {
+  proved require promises.machine_of(db, breakdown_id) == machine
+  claim promises.owes(db, machine, step.id)
+    or match promises.offer(db, breakdown_id, step.id, now) {
+      some(tick) => result?.tick_id == tick.id and result?.by == (db.names.row(tick.by) else "")
+      none => result is none
+    }
+
   latest = try db.put_back_ticks.get((machine, step.id))
   age = now - latest.at
   if latest.breakdown_id != breakdown_id or age > time_to_take_back { return none }

@@ -100,19 +100,33 @@ export query of(user: User, db: State, now: Now, id: Text) -> Situation {
       and promises.has_none_going_on(db, id)
   }
 
+  // Each put-back that can be taken back here is shown as done, in its place, and no other is.
+  claim if succeeds {
+    named = result.in_hand?.fix.details.needs_put_back else []
+    ids = promises.to_be_back(db.preparations, named)
+    promises.shows_offers(db, id, now, ids, result.put_backs_in_hand, result.put_back_list)
+  }
+
+  claim if succeeds and promises.is_going_on(db, id) {
+    promises.is_all_left_over(db, id, result.left_over)
+  }
+
   breakdown = access.breakdown(db, id)
   is_open = breakdown.end is none
 
   // Once it has ended, the line may be running, so nothing can be taken to be in place.
   ticked: Ticks = if is_open { ticks.on(db, id) } else { Map() }
   listed = put_backs.shown_on(db, user.id, id, now)
-  fixes = fixes_on(db, user, id, breakdown, ticked, listed)
+  owed: List<PutBack> = if is_open { listed.filter(it => it.done is none) } else { [] }
+  proof owed_rows(db, id, now, listed)
+  fixes = fixes_on(db, user, id, breakdown, ticked, owed)
   untried = fixes
     .filter(fix => is_open and not db.attempts.has((id, fix.id)))
     .map(fix => Untried { fix, others_trying: hands.others_trying(db, id, fix.id, user.id) })
   remaining = untried.filter(it => not it.fix.is_retired)
   in_hand = copy untried.first_where(it => it.fix.id == db.hands.get((id, user.id)))
   back_ids = checklist.to_be_back(db.preparations, in_hand?.fix.details.needs_put_back else [])
+  (put_backs_in_hand, put_back_list) = in_hand_and_list(db, id, now, listed, back_ids)
   ending: Elsewhere? = if is_open { ending_beside(db, id, user.id) } else { none }
 
   Situation {
@@ -134,9 +148,9 @@ export query of(user: User, db: State, now: Now, id: Text) -> Situation {
     in_hand,
     remaining,
     tried: fixes.filter_map(fix => tried(db, id, fix)).sorted_by(it => it.at),
-    put_backs_in_hand: listed.filter(it => back_ids.has(it.id)),
-    put_back_list: put_back_list(db, id, listed, back_ids),
-    left_over: if is_open { put_backs.left_over(db, id, listed) } else { [] },
+    put_backs_in_hand,
+    put_back_list,
+    left_over: if is_open { put_backs.left_over(db, id, owed) } else { [] },
     log: log.lines(db, id),
   }
 }
@@ -147,11 +161,17 @@ fn fixes_on(
   id: Text,
   breakdown: Breakdown,
   ticked: Ticks,
-  listed: [PutBack],
+  owed: [PutBack],
 ) -> List<ShownFix> {
   proved require db.breakdowns.row(id) == breakdown
   proved require every step_id: Text {
     identical(ticked.get(step_id), promises.tick_on(db, id, step_id))
+  }
+
+  proved require if breakdown.end is none {
+    promises.is_all_owed(db, id, owed)
+  } else {
+    owed.is_empty()
   }
 
   claim succeeds == (db.faults.row(breakdown.fault_id) is not none)
@@ -168,18 +188,17 @@ fn fixes_on(
     }
   }
 
-  owed: List<PutBack> = if breakdown.end is none {
-    listed.filter(it => it.done is none)
-  } else {
-    []
-  }
-
   fixes = offers.best_first(db, user, breakdown.fault_id, ticked, owed)
   prove every it in fixes { promises.shows_put_backs(db, id, it) } by {
     own_put_backs(db, id, owed, it)
   }
 
   fixes
+}
+
+proof fn owed_rows(db: State, id: Text, now: Moment, listed: [PutBack]) {
+  require promises.are_all_rows(db, id, now, listed)
+  claim promises.is_all_owed(db, id, listed.filter(it => it.done is none))
 }
 
 proof fn own_put_backs(db: State, id: Text, owed: [PutBack], fix: ShownFix) {
@@ -194,9 +213,27 @@ proof fn own_put_backs(db: State, id: Text, owed: [PutBack], fix: ShownFix) {
 }
 
 // A put-back that's done stays in reach of someone who doesn't have it on their fix in hand.
-fn put_back_list(db: State, id: Text, listed: [PutBack], in_hand: [Text]) -> List<PutBack> {
-  is_last = machines.last_to_end(db, machines.machine_of(db, id)) == id
-  listed.filter(it => is_last or (it.done is not none and not in_hand.has(it.id)))
+fn in_hand_and_list(
+  db: State,
+  id: Text,
+  now: Moment,
+  listed: [PutBack],
+  in_hand_ids: [Text],
+) -> (List<PutBack>, List<PutBack>) {
+  proved require promises.are_all_rows(db, id, now, listed)
+  claim promises.shows_offers(db, id, now, in_hand_ids, result.0, result.1)
+  claim if result.1.any(it => it.done is none) {
+    promises.is_all_owed(db, id, result.1.filter(it => it.done is none))
+      and promises.has_none_going_on(db, id)
+  }
+
+  in_hand = listed.filter(it => in_hand_ids.has(it.id))
+  if machines.last_to_end(db, machines.machine_of(db, id)) == id {
+    proof owed_rows(db, id, now, listed)
+    return (in_hand, listed)
+  }
+
+  (in_hand, listed.filter(it => it.done is not none and not in_hand_ids.has(it.id)))
 }
 
 fn interruption(db: State, id: Text, end: End, user_id: Str) -> Interruption? {

@@ -92,6 +92,13 @@ export mutation untick(edit db: State, edit tx: Tx, breakdown_id: Text, preparat
   }
 
   claim identical(db, old db) or owing.is_put_back(old db, db, breakdown_id, preparation_id)
+
+  // It makes no offer to take it back.
+  claim every key: (Text, Text) {
+    identical(db.put_back_ticks.row(key), (old db).put_back_ticks.row(key))
+      or (key.1 == preparation_id and db.put_back_ticks.row(key) is none)
+  }
+
   claim succeeds
     == (db.breakdowns.row(breakdown_id) is some(breakdown)
       and breakdown.end is none
