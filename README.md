@@ -1,8 +1,10 @@
 # Which Fix to Try First
 
-A troubleshooting board for a factory. A lead lists the known faults and the preparations, such as cutting the power. Technicians post their fixes. When a line stops, the board puts the fixes in order of their chance of success per minute, each after its safety steps. As the crew ticks off preparations and records attempts, it reorders the rest on everyone's screen. Crews on one machine see each other's undoing, and whoever ends a breakdown is shown who is still at work there. A live fix, such as one that needs the power on, waits until what's in its way has been put back, and is charged for that. After a repair, the board lists what's still to put back. A history shows which faults cost the most time.
+A troubleshooting board for a factory. A lead lists the known faults and the preparations, such as cutting the power. Technicians post their fixes. When a line stops, the board puts the fixes in order of their chance of success per minute, each after its safety steps. As the crew ticks off preparations and records attempts, it reorders the rest on everyone's screen. Crews on one machine see each other's undoing, and whoever ends a breakdown is shown who is still at work there. A live fix, such as one that needs the power on, waits until what's in its way has been put back, and is charged for that. After a repair, the board lists what's still to put back, and an open breakdown names what's left from earlier. A put-back that's ticked by mistake can be taken back for an hour. A history shows which faults cost the most time.
 
 The board shows what people have told it. It doesn't replace a lockout procedure. A screen that loses its connection can be 30 seconds behind before it says so.
+
+A put-back always works, however late it arrives, and the board can't tell a late one from a fresh one. So if it's held up while a colleague cuts the power again, it undoes their tick, and the step is no longer owed. For a safety step their open breakdown is warned, but once that has ended, only the log and the breakdown where the put-back was ticked show it. Anyone can take it back there for an hour. The step is then owed again, but it's only in place once someone ticks it.
 
 New fixes need no approval. Only a lead can bring back a retired fix, but anyone can post a similar one under another name, with whichever steps they choose. So steps that always apply belong on the fault.
 
@@ -31,7 +33,9 @@ About what the server sends for a breakdown or a fault, whatever rows are saved 
 | A step is in place just while its latest tick says so, and for a safety step that has to be a person's tick. Nothing is in place after the end, or in a fault's ranking | The history's figures |
 | On an open breakdown, a fix's put-backs are just the owed steps that it names or that need those, once each, with the lead's words and minutes. A fault's ranking has none | The colleagues that a put-back names, and the line that says what a fix names |
 | Put-backs come in the reverse of the lead's order, and so after those of the owed steps that need their step | |
-| If a breakdown has a list of what's still to put back, that's all that its machine owes, and no breakdown is open there | That the last to end does have it, its total, and the Board's link |
+| If a breakdown has a list of what's still to put back, its rows that aren't done are all that its machine owes, and no breakdown is open there | That the last to end does have it, its total, and the Board's link |
+| A breakdown shows as done just the put-backs that can be taken back there, each in its place in that order, with who ticked it. They're on the fix in hand if it needs them back, and otherwise in the list | That no row moves on the screen, and that one goes after its hour without a reload |
+| An open breakdown's line has just the owed put-backs whose steps are in place on none of the machine's open breakdowns, in that order | That an ended one has no line |
 | A breakdown's screen lists just its machine's other open breakdowns | Which spellings make two machines' names the same |
 | The question before an ending lists just the colleagues who have another untried fix in hand on that machine, each with that fix and its steps | The names that it gives them |
 
@@ -45,6 +49,7 @@ About every change that any route can save:
 | An ending says who made it, and lists each colleague who had an untried fix in hand on that machine | That the warning is drawn from that list, on both screens, and for how long |
 | A step that's in place or owed stays owed, except by a change that ticks nothing, and changes no attempt, breakdown, fix in hand or list. So no ending, reopening, result or edit drops one | That only an undo or a put-back makes such a change, which is checked at run time. What a success adds, and that nothing else becomes owed |
 | No result is saved for a fix while its machine owes one of that fix's put-backs | That the refusal names the first |
+| A put-back's tick is saved in the caller's own name, under its breakdown's machine. When a step stops being owed, no put-back from an earlier time is left to take back, so an offer that has ended that way doesn't return | |
 | No change makes a current fix need a step both in place and put back | That the refusal names both, and that other changes are accepted |
 | A fault doesn't move to another machine while it has an open breakdown, or has left a step that's still owed | That it can move otherwise |
 | Each tick, undo, taking back and reopening is numbered, so that a late press can be told from a fresh one | That the page sends the numbers that it showed |
@@ -62,6 +67,8 @@ About one route each, so a new route would need its own claims:
 | A proper attempt is counted, once a success has that confirmation, and one that was sent before a correction isn't. Recording one that's already there changes no attempt, and recording one fix changes no other's. Recording never ticks a safety step | Which ordinary preparations a failure ticks |
 | On an open breakdown, a tick is accepted unless it's late, or something that it needs isn't in place, and an undo always works. Neither changes another step's tick, or another machine's, and a tick stays on its own breakdown | That an attempt's tick is taken away when its step becomes a safety step |
 | Ticking a put-back always works, and the machine then doesn't owe that step. If it or an undo changes anything, the log has a line for that step on that machine. Neither changes what's owed of another step, or by another machine | That a tick which is still on its way is then refused |
+| The put-back of an owed step can then be taken back on that breakdown, and a step's own undo makes no such offer. Taking back is accepted just if it's for the step's latest put-back on that machine, made on that breakdown within the hour, and the step isn't owed. Otherwise nothing changes | The reason that a refusal gives, and that no two ticks share an id |
+| After a put-back is taken back, its machine owes the step. No other step or machine changes, and nor does any tick, result or breakdown, and so no downtime. The log keeps its lines, and gains one in the caller's name | That line's words, and which breakdowns count as having left the step |
 | A second report of a fault joins the breakdown that's going on | |
 | Closing a breakdown changes no attempt, taking one back removes no other, and reopening keeps the failures. None of them takes effect if it's late. Otherwise an open breakdown can always be closed once that's confirmed, with the outcome that was chosen, and its results taken back | |
 | Joining without an invitation is refused | Signing in, invitations and roles. That a visitor gets nothing from any route but those for signing in, and that technicians can't tell email addresses |
@@ -70,7 +77,7 @@ About one route each, so a new route would need its own claims:
 
 **Checked at run time, and not proved.** That only a lead sets someone else's name is checked at each change. So is that a step only stops being owed with a line in the log that says who put it back. Rows that another release saved are checked as the server starts, for a success on a breakdown that isn't fixed, for two open breakdowns of one fault, and for a fix that needs a step both ways.
 
-**The tests** also cover people who act at once, lost and late requests, a lost connection and a restart. src/model_comparison.tests runs a crew's random moves on generated plants, where fixes, preparations and machines are edited during two breakdowns, and compares every refusal, order, step, put-back and question with a plain model, and the log with the screen. Others try names that only look different, colleagues' changes while a form is open, and the longest words on a phone.
+**The tests** also cover people who act at once, lost and late requests, a lost connection and a restart. src/model_comparison.tests runs a crew's random moves on generated plants, where fixes, preparations and machines are edited during two breakdowns, and compares every refusal, order, step, put-back, offer to take one back and question with a plain model, and the log with the screen. Others try names that only look different, colleagues' changes while a form is open, and the longest words on a phone.
 
 ## Stet's parts
 The page uses Stet's look, data table, sortable list, dialogs, toasts, menus and combobox. It leaves two that might have fitted:
@@ -87,4 +94,4 @@ For a hosting service, run `stet release --verify --target x86_64-linux-gnu` and
 - ADMIN_EMAIL and ADMIN_PASSWORD add an admin. Use an address that's yours, since its mail can reset the password. If no admin can sign in, a new address adds another.
 - SMTP is the mail relay's HOST:PORT, and SMTP_LOGIN is user:password@HOST if it needs a login. MAIL_FROM is the sender's address, and SITE_URL is where a mail's links lead.
 
-Upgrade while no breakdown is going on. What an earlier release undid or ended isn't passed on to the machine's other breakdowns, and safety steps that it saved may have to be ticked again. If it had no put-backs, only the steps that are in place on an open breakdown become owed. Going back afterward takes a backup.
+Upgrade while no breakdown is going on. What an earlier release undid or ended isn't passed on to the machine's other breakdowns, and safety steps that it saved may have to be ticked again. If it had no put-backs, only the steps that are in place on an open breakdown become owed. A put-back that was ticked before they could be taken back isn't offered. Going back afterward takes a backup.
