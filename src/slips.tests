@@ -18,10 +18,10 @@ import ./ticks
 with scenarios, test_tabs
 
 // "Clear chute" has worked, with the power cut and the guard off.
-fn after_the_repair() -> Packer {
+fn after_the_repair(took: Duration = 0s) -> Packer {
   packer = set_up_packer()
   packer.tick_both(packer.ann, packer.jam)
-  wait(20m)
+  wait(took)
   _ = packer.ann.send(Server.attempts.record(packer.jam, packer.clear, true))
   packer
 }
@@ -109,7 +109,7 @@ test "a ticked put-back stays on the fix in hand, and is in everyone's sight wit
 
 test "a put-back that's taken back is to tick again on everyone's screen, and the record stands" {
   play(() => {
-    packer = after_the_repair()
+    packer = after_the_repair(took: 20m)
     downtime = packer.lee.send(Server.history.last_30_days()).downtime
     wait(5m)
     bo = packer.bo.open_tab("/breakdowns/{packer.jam}")
