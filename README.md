@@ -18,9 +18,11 @@ Open http://127.0.0.1:8081 and sign in with those. The first screen says what to
     stet prove            # proves the claims
     stet accept           # records the saved types, after they change
 
-NOTES.md has the rules and the open questions. To read the code, start with src/ranking.stet and src/checklist.stet, which work out the order and the steps, src/owing.stet, which has what a machine owes, and src/state.stet, which has the data and its rules. The page starts in site/src/app.stet.
+NOTES.md has the rules and the open questions, and REVIEWS.md the known bugs. To read the code, start with src/ranking.stet and src/checklist.stet, which work out the order and the steps, src/owing.stet, which has what a machine owes, and src/state.stet, which has the data and its rules. The page starts in site/src/app.stet.
 
 ## What's proved
+
+A machine *owes* a step from when it's in place until someone undoes it or ticks its *put-back*, such as "Refit guard". A colleague is *at work* if they have an untried fix in hand on one of the machine's open breakdowns, other than the fix that's being recorded. So an ending doesn't ask about someone who still holds a fix from a breakdown that has already ended, though they may be inside.
 
 About what the server sends for a breakdown or a fault, whatever rows are saved (src/promises.stet has the terms):
 
@@ -31,46 +33,46 @@ About what the server sends for a breakdown or a fault, whatever rows are saved 
 | Each fix that's sent has its own working time, and its own successes and failures from every breakdown. An untried one is ranked at 50% | The percentages that are shown |
 | Each has its own steps, its fault's and all that those need, and no others, each after what it needs, whatever its record. It's charged its working time, just the steps that aren't in place, and its put-backs | Which steps are under "What's in place", which of them the fix in hand still waits for, and the warnings that follow an undo or an ending |
 | A step is in place just while its latest tick says so, and for a safety step that has to be a person's tick. Nothing is in place after the end, or in a fault's ranking | The history's figures |
-| On an open breakdown, a fix's put-backs are just the owed steps that it names or that need those, once each, with the lead's words and minutes. A fault's ranking has none | The colleagues that a put-back names, and the line that says what a fix names |
+| On an open breakdown, a fix's put-backs are just the owed steps that it names or that need those, once each, with the lead's words and minutes. A fault's ranking has none | The line that says what a fix names. The colleagues that a put-back names, and it can miss one (REVIEWS.md) |
 | Put-backs come in the reverse of the lead's order, and so after those of the owed steps that need their step | |
 | If a breakdown has a list of what's still to put back, its rows that aren't done are all that its machine owes, and no breakdown is open there | That the last to end does have it, its total, and the Board's link |
-| A breakdown shows as done just the put-backs that can be taken back there, each in its place in that order, with who ticked it. They're on the fix in hand if it needs them back, and otherwise in the list | That no row moves on the screen, and that one goes after its hour without a reload |
+| A breakdown shows as done just the put-backs that can be taken back there, each in its place in that order, with who ticked it. They're on the fix in hand if it needs them back, and otherwise in the list | That a row goes after its hour without a reload. That no row moves on the screen, though they do if a tick raises a warning (REVIEWS.md) |
 | An open breakdown's line has just the owed put-backs whose steps are in place on none of the machine's open breakdowns, in that order | That an ended one has no line |
 | A breakdown's screen lists just its machine's other open breakdowns | Which spellings make two machines' names the same |
-| The question before an ending lists just the colleagues who have another untried fix in hand on that machine, each with that fix and its steps | The names that it gives them |
+| The question before an ending lists just the colleagues at work, each with their fix and its steps | The names that it gives them |
 
 About every change that any route can save:
 
 | Proved | Only tested |
 |-|-|
-| A tick only counts as a person's if it's saved in their name, with no other tick, no other kind of log line, and no change to an attempt, a breakdown, a fix in hand or the lists | That no other route makes such a tick |
+| A tick only counts as a person's if it's saved by itself, in their name. So no result, ending or edit can make one | That only pressing a step's tick makes one |
 | An attempt is only saved on an open breakdown of its fault, once a person has ticked each of its safety steps, and is never overwritten. An undone step counts for just the fixes that were in hand or tried there when it was undone | |
-| When a person undoes a step on an open breakdown, it's undone and numbered afresh on every open breakdown of that machine. So is every safety step when a breakdown ends | That recording a failure doesn't then put an ordinary step back |
-| An ending says who made it, and lists each colleague who had an untried fix in hand on that machine | That the warning is drawn from that list, on both screens, and for how long |
-| A step that's in place or owed stays owed, except by a change that ticks nothing, and changes no attempt, breakdown, fix in hand or list. So no ending, reopening, result or edit drops one | That only an undo or a put-back makes such a change, which is checked at run time. What a success adds, and that nothing else becomes owed |
+| When a person undoes a step on an open breakdown, it's undone on every open breakdown of that machine. So is every safety step when a breakdown ends | That recording a failure doesn't then put an ordinary step back |
+| An ending says who made it, and lists each colleague who was at work | That the warning is drawn from that list, on both screens, and for how long |
+| No ending, reopening, result or edit makes a machine stop owing a step | Which ordinary steps are owed after a success, and that nothing else becomes owed |
 | No result is saved for a fix while its machine owes one of that fix's put-backs | That the refusal names the first |
-| A put-back's tick is saved in the caller's own name, under its breakdown's machine. When a step stops being owed, no put-back from an earlier time is left to take back, so an offer that has ended that way doesn't return | |
+| A put-back is ticked in the caller's own name, for its breakdown's machine. Once its step has been owed again, it can never be taken back | |
 | No change makes a current fix need a step both in place and put back | That the refusal names both, and that other changes are accepted |
 | A fault doesn't move to another machine while it has an open breakdown, or has left a step that's still owed | That it can move otherwise |
-| Each tick, undo, taking back and reopening is numbered, so that a late press can be told from a fresh one | That the page sends the numbers that it showed |
+| Each tick, undo and reopening is numbered, and so is taking back a result. That's how a late tick or result is told from a fresh one. A late undo or put-back isn't, and always works | That the page sends the numbers that it showed |
 | A fault, a fix or a preparation is only given listed steps, once each | |
 | A breakdown that has a success has ended as fixed. A fault has at most one breakdown going on | |
-| An ended breakdown and its attempts only change if it's reopened within an hour. Reopening takes away its success and all its ticks | That a proper reopening is accepted, and that one is refused after a later breakdown or the fault's retirement |
-| Only a lead changes faults and preparations, or takes a safety step off a fix or off what it needs put back. Only its author or a lead changes a fix, and only a lead a retired one | That their proper changes are accepted, and that names aren't shared |
+| An ended breakdown's outcome, downtime and attempts only change if it's reopened within an hour. Reopening takes away its success and all its ticks | That a reopening in that hour is accepted, and that one is refused after a later breakdown or the fault's retirement |
+| Only a lead changes faults and preparations, or takes a safety step off a fix. Only its author or a lead changes a fix, and only a lead a retired one | That only a lead takes a safety step off what a fix needs put back. That the changes which people may make are accepted, and that names aren't shared |
 | Fixes, breakdowns, ticks, attempts and log lines are saved in the caller's own name. Faults, preparations, fixes, breakdowns and log lines are never deleted | What the log says, and that it agrees with the screen |
 
 About one route each, so a new route would need its own claims:
 
 | Proved | Only tested |
 |-|-|
-| Neither a success nor a closing ends a breakdown unless the caller has confirmed each colleague who has another untried fix in hand on that machine, with that fix | That the page only confirms what it showed, and that the log names them |
-| A proper attempt is counted, once a success has that confirmation, and one that was sent before a correction isn't. Recording one that's already there changes no attempt, and recording one fix changes no other's. Recording never ticks a safety step | Which ordinary preparations a failure ticks |
+| Neither a success nor a closing ends a breakdown unless the caller has confirmed each colleague at work, with their fix | That the page only confirms what it showed, and that the log names them |
+| On an open breakdown, an attempt is counted once its safety steps and put-backs are ticked and, for a success, that confirmation is given. It isn't if a result was taken back or the breakdown reopened after it was sent. The same attempt counts once, and changes no other fix's record. Recording never ticks a safety step | Which ordinary preparations a failure ticks |
 | On an open breakdown, a tick is accepted unless it's late, or something that it needs isn't in place, and an undo always works. Neither changes another step's tick, or another machine's, and a tick stays on its own breakdown | That an attempt's tick is taken away when its step becomes a safety step |
-| Ticking a put-back always works, and the machine then doesn't owe that step. If it or an undo changes anything, the log has a line for that step on that machine. Neither changes what's owed of another step, or by another machine | That a tick which is still on its way is then refused |
-| The put-back of an owed step can then be taken back on that breakdown, and a step's own undo makes no such offer. Taking back is accepted just if it's for the step's latest put-back on that machine, made on that breakdown within the hour, and the step isn't owed. Otherwise nothing changes | The reason that a refusal gives, and that no two ticks share an id |
+| Ticking a put-back always works, and the machine then doesn't owe that step. A put-back or an undo that changes anything is logged. Neither changes what's owed of another step, or by another machine | That a tick which is still on its way is then refused |
+| A put-back can be taken back for an hour, on the breakdown where it was ticked, as long as it's that step's latest on the machine and the step isn't owed. Any other press is refused, and changes nothing. A step's own undo can't be taken back | The reason that a refusal gives, and that no two ticks share an id |
 | After a put-back is taken back, its machine owes the step. No other step or machine changes, and nor does any tick, result or breakdown, and so no downtime. The log keeps its lines, and gains one in the caller's name | That line's words, and which breakdowns count as having left the step |
 | A second report of a fault joins the breakdown that's going on | |
-| Closing a breakdown changes no attempt, taking one back removes no other, and reopening keeps the failures. None of them takes effect if it's late. Otherwise an open breakdown can always be closed once that's confirmed, with the outcome that was chosen, and its results taken back | |
+| Closing a breakdown changes no attempt, taking back a result removes no other, and reopening keeps the failures. None of them takes effect if a result was taken back or the breakdown reopened after it was sent. Otherwise an open breakdown's results can always be taken back, and it can always be closed with the chosen outcome, once the colleagues at work are confirmed | |
 | Joining without an invitation is refused | Signing in, invitations and roles. That a visitor gets nothing from any route but those for signing in, and that technicians can't tell email addresses |
 
 **Where the proofs stop.** They take Stet's store and accounts on trust, and say nothing of a call that panics, which saves nothing. They compare machines' names with the code's own `names.key`, which is only tested. None is about the page, so that it draws each fix after its steps, and in the order that it was sent, is only tested. No table is private, since everyone who can sign in may see every row.
