@@ -1,13 +1,7 @@
 # Notes
 
 ## Open questions
-Each says what the app does today.
-1. **Should taking back a put-back show its step as in place again?** It doesn't, since a step that
-   was undone is only in place once it's ticked again. The machine owes it, but a fix that needs it
-   is charged for it, and another crew stays warned of the undo, until someone ticks it.
-2. **Should a put-back be taken back after its breakdown's fault has moved to another machine?**
-   That's refused, and not offered, unless the fault moves back within the hour. It would make a
-   machine owe a step that was never done there.
+None.
 
 ## Rules that must always hold
 ### Who may do what
@@ -51,6 +45,10 @@ Each says what the app does today.
   has ended. The offer ends for good once the step is owed again, for whatever reason. A press after
   that is refused, says why, and changes nothing.
 - A put-back that's taken back is owed again, and nothing changes for any other step or machine.
+- Taking one back doesn't show its step as in place. Until someone ticks the step, a fix that needs
+  it is charged for it, and another crew stays warned of the undo.
+- A put-back isn't offered or taken back once its breakdown's fault has moved to another machine,
+  unless the fault moves back within the hour.
 - Taking one back changes no result and no downtime. The log keeps the put-back's line, and adds who
   took it back.
 - A fix's put-backs are the owed steps that it names, or that need those, even indirectly. No result
