@@ -174,3 +174,40 @@ test "a fault that left nothing can move, and the list stays with the machine th
     expect packer.bo.send(Server.put_backs.unfinished()).map(it => it.id) == [leak]
   })
 }
+
+test "a machine can't be split in two while someone is at work on another of its faults" {
+  play(() => {
+    packer = set_up_packer()
+    packer.close(packer.ann, packer.jam)
+    (drip_fault, drip) = break_down(packer.lee, "Filler", "Drip")
+    packer.close(packer.lee, drip)
+
+    // This one has never had a breakdown.
+    details = FaultDetails { machine: "Packer", title: "Stall" }
+    stall = packer.lee.send(Server.faults.add(details))
+    leak = packer.start_leak()
+    packer.tick_both(packer.bo, leak)
+    expect move(packer, stall, "Case packer") fails e
+      and e.message.starts_with("This machine has a breakdown going on, “Leak”.")
+    expect packer.lee.send(Server.faults.one(stall)).details == details
+
+    renamed = FaultDetails { ..details, title: "Slow stall" }
+    _ = packer.lee.send(Server.faults.update(stall, Edit.of(details, renamed)))
+    move(packer, stall, "PACKER")
+    move(packer, drip_fault, "Packer")
+
+    packer.close(packer.bo, leak)
+    for (step, words) in [
+      (copy packer.guard, "Refit guard"),
+      (copy packer.power, "Restore power"),
+    ] {
+      expect move(packer, stall, "Case packer") fails e
+        and e.message.starts_with("This machine still owes a step")
+        and e.message.ends_with("when “{words}” has been ticked.")
+      packer.bo.send(Server.put_backs.tick(leak, step))
+    }
+
+    for id in [copy stall, copy packer.leak_fault] { move(packer, id, "Case packer") }
+    expect packer.look(leak).fault.details.machine == "Case packer"
+  })
+}
