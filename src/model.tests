@@ -200,7 +200,7 @@ fn Model.make(edit self, who: Person, move: Move) -> Bool {
     :set_safety_steps(preps) => @line.safety_steps = preps
     :set_machine(machine)
       if (machine is :filler) != (@line.machine is :filler)
-        and (@is_open() or not @line.owes.is_empty()) => return false
+        and (@is_open() or @has_company() or Prep.all.any(prep => @owes(prep))) => return false
     :set_machine(machine) => @line.machine = machine
     :wait_35_minutes => @minute += 35
     :retire_prep(_) | :restart => {}

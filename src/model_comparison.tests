@@ -124,13 +124,21 @@ fn compare(layout: Layout, turns: [(Person, Turn)]) {
         }
       }
       :move_when_done(machine) => {
-        trial.make(who, :end_anyway(none))
+        for _ in 0..2 {
+          trial.make(who, :end_anyway(none))
+          trial.make(who, :set_machine(machine))
+          trial.switch_lines()
+        }
+
         for prep in Prep.all {
           trial.make(who, :put_back(prep))
           trial.make(who, :set_machine(machine))
         }
 
-        trial.make(who, :start)
+        for _ in 0..2 {
+          trial.make(who, :start)
+          trial.switch_lines()
+        }
       }
       :slip(prep, is_beside, meanwhile) => {
         trial.put_in_place(who, prep)

@@ -237,6 +237,12 @@ spec fn says_back(event: Event, listed: Preparation) -> Bool {
     or (event is :put_back(words) and are_its_words(listed, words))
 }
 
+// The machine has no breakdown going on, and owes no step.
+pub spec fn is_at_rest(db: State, machine: Text?) -> Bool {
+  (every id: Text { not is_going_on(db, id) or machine_of(db, id) != machine })
+    and every step_id: Text { not owes(db, machine, step_id) }
+}
+
 // The fault has no breakdown going on, and none has left a step that's still owed.
 pub spec fn is_done_with(db: State, fault_id: Text) -> Bool {
   (every id: Text {

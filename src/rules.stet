@@ -4,7 +4,9 @@ import server/saved_state { Tx }
 import ./attempts
 import ./checklist { Preparation }
 import ./hands
+import ./machines
 import ./names
+import ./owing
 import ./promises
 import ./roles
 import ./rows { Event, Hand }
@@ -290,19 +292,17 @@ fn says_back(event: Event, step: Preparation) -> Bool {
   }
 }
 
-pub fn faults_only_move_when_done(before: State, after: State) -> Bool {
-  after.faults.all_changes(before.faults, (id, old_row, _) => {
-    old_row is none
-      or machine_of_fault(after, id) == machine_of_fault(before, id)
-      or is_done_with(before, id)
+pub fn faults_only_leave_machines_at_rest(before: State, after: State) -> Bool {
+  after.faults.all_changes(before.faults, (id, _, _) => {
+    machine = machine_of_fault(before, id) else return true
+    machine_of_fault(after, id) == machine or is_at_rest(before, machine)
   })
 }
 
-fn is_done_with(db: State, fault_id: Text) -> Bool {
-  claim result == promises.is_done_with(db, fault_id)
+fn is_at_rest(db: State, machine: Text) -> Bool {
+  claim result == promises.is_at_rest(db, machine)
 
-  db.breakdowns.all_with_key(it => it.open, fault_id).keys().is_empty()
-    and db.left.keys_in(:under(fault_id)).is_empty()
+  machines.open_on(db, machine).is_empty() and owing.left_on(db, machine).is_empty()
 }
 
 pub fn put_backs_come_first(before: State, after: State) -> Bool {

@@ -484,14 +484,19 @@ test "no result is saved for a fix while its machine owes one of its put-backs" 
   expect if is_clear { broken == "" } else { broken.contains("one of its put-backs") }
 }
 
-test "a fault stays on its machine while it has an open breakdown, or has left a step owed" {
-  (id, machine, has_left) = (each("jam", "leak"), each("Filler", "PACKER "), each(false, true))
+test "no fault leaves a machine that has an open breakdown or owes a step" {
+  (id, machine) = (each("jam", "leak"), each("Filler", "PACKER "))
+  (is_open, has_left) = (each(false, true), each(false, true))
   var before = plant()
+  if not is_open {
+    before.breakdowns.put("today", Breakdown { ..stoppage, end: fixed })
+  }
+
   if has_left { before.left.put(("leak", "power"), "recent") }
   moved = Fault { details: FaultDetails { ..jam.details, machine } }
   broken = broken_from(before, "lee", :lead, db => db.faults.put(id, moved))
-  may_move = machine == "PACKER " or (id == "leak" and not has_left)
-  expect if may_move { broken == "" } else { broken.contains("stays on its machine") }
+  may_move = machine == "PACKER " or not (is_open or has_left)
+  expect if may_move { broken == "" } else { broken.contains("no fault leaves") }
 }
 
 const anns_put_back = PutBackTick {

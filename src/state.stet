@@ -229,8 +229,8 @@ pub State is saved_state.Stored {
     )
 
     stays_put = tx.keeps_rule(
-      "a fault stays on its machine while it has an open breakdown, or has left a step owed",
-      rules.faults_only_move_when_done(before, after),
+      "no fault leaves a machine that has an open breakdown or owes a step",
+      rules.faults_only_leave_machines_at_rest(before, after),
     )
     proved require stays_put
 
