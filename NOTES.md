@@ -55,8 +55,7 @@ None.
   is saved for it while its machine owes one.
 - A put-back is always listed after those of the owed steps that need its step.
 - No current fix needs a step both in place and put back.
-- A fault doesn't move to another machine while it has an open breakdown, or one of its breakdowns
-  left a step that's still owed.
+- No fault leaves a machine that has an open breakdown or owes a step.
 
 ### The order
 - The remaining fixes are in order of their chance of success per minute, best first.
@@ -83,6 +82,8 @@ None.
 - Two faults are on one machine if their machines' names are the same, compared as other names are.
   A breakdown's screen links to that machine's other open breakdowns, and each crew ticks its own
   steps.
+- A refused move names the machine's open breakdown, or else its first put-back. Another spelling of
+  the same name isn't a move, and a fault can always move onto a busy machine.
 - Where a step is undone from another breakdown, the log says who did it, and from which. For a
   safety step, so does a warning, until it's ticked again or the warned breakdown ends. One ending
   makes one warning at the top, and one on the fix in hand.

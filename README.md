@@ -6,6 +6,8 @@ The board shows what people have told it. It doesn't replace a lockout procedure
 
 A put-back always works, however late it arrives, and the board can't tell a late one from a fresh one. So if it's held up while a colleague cuts the power again, it undoes their tick, and the step is no longer owed. For a safety step their open breakdown is warned, but once that has ended, only the log and the breakdown where the put-back was ticked show it. Anyone can take it back there for an hour. The step is then owed again, but it's only in place once someone ticks it.
 
+A machine is renamed a fault at a time, while it has no open breakdown and owes no step. It counts as two machines until all its faults have moved, so move them all in one sitting.
+
 New fixes need no approval. Only a lead can bring back a retired fix, but anyone can post a similar one under another name, with whichever steps they choose. So steps that always apply belong on the fault.
 
 ## Starting it
@@ -53,7 +55,7 @@ About every change that any route can save:
 | No result is saved for a fix while its machine owes one of that fix's put-backs | That the refusal names the first |
 | A put-back is ticked in the caller's own name, for its breakdown's machine. Once its step has been owed again, it can never be taken back | |
 | No change makes a current fix need a step both in place and put back | That the refusal names both, and that other changes are accepted |
-| A fault doesn't move to another machine while it has an open breakdown, or has left a step that's still owed | That it can move otherwise |
+| No fault leaves a machine that has an open breakdown or owes a step | That it can move otherwise, and the reason that a refusal gives |
 | Each tick, undo and reopening is numbered, and so is taking back a result. That's how a late tick or result is told from a fresh one. A late undo or put-back isn't, and always works | That the page sends the numbers that it showed |
 | A fault, a fix or a preparation is only given listed steps, once each | |
 | A breakdown that has a success has ended as fixed. A fault has at most one breakdown going on | |

@@ -6,6 +6,7 @@ import ./access
 import ./clashes
 import ./machines
 import ./names
+import ./owing
 import ./preparations
 import ./promises
 import ./rows { Fault }
@@ -43,26 +44,29 @@ export mutation update(
   fault = access.fault(db, id)
   details = change.over(fault.details)
   check_details(db, id, Fault { ..fault, details })
-  if machines.key(details) != machines.key(fault.details) { check_may_move(db, id) }
+  machine = machines.key(fault.details)
+  if machines.key(details) != machine { check_at_rest(db, machine) }
   db.faults.put(id, Fault { ..fault, details })
   details
 }
 
-// Its ticks and what it has left would move with it, to a machine that was never taken apart.
-fn check_may_move(db: State, id: Text) {
-  claim succeeds == promises.is_done_with(db, id)
+// A fault that left would count as on another machine, where nobody is at work and nothing is owed.
+fn check_at_rest(db: State, machine: Text) {
+  claim succeeds == promises.is_at_rest(db, machine)
 
-  if db.breakdowns.count_by(it => it.open, id) > 0 {
+  if machines.open_on(db, machine).first() is some(id) {
+    title = machines.fault_of(db, id).title
     fail calls.invalid(
-      "This fault has a breakdown going on. Move it to another machine when that has ended.",
+      "This machine has a breakdown going on, “{title}”. Move the fault when that has ended.",
       field: "machine",
     )
   }
 
-  if db.left.keys_in(:under(id)).first() is some((_, step_id)) {
-    words = access.preparation(db, step_id).details.put_back_words()
+  owed = owing.left_on(db, machine).map(key => key.1)
+  if not owed.is_empty() {
+    first = db.preparations.last_where(it => owed.has(it.id)) else panic("a step is never deleted")
     fail calls.invalid(
-      "A breakdown of this fault left a step to put back. Move it to another machine when “{words}” has been ticked.",
+      "This machine still owes a step that a breakdown left to put back. Move the fault when “{first.details.put_back_words()}” has been ticked.",
       field: "machine",
     )
   }

@@ -163,15 +163,15 @@ test "a fault can't move to another machine until its breakdown has ended and be
   })
 }
 
-test "a fault that left nothing can move, and the list stays with the machine that owes it" {
+test "a fault that left nothing stays too, and so does the list of what its machine owes" {
   play(() => {
     packer = set_up_packer()
     leak = packer.start_leak()
     packer.tick(packer.bo, leak, packer.power)
     for id in [copy leak, copy packer.jam] { packer.close(packer.bo, id) }
-    move(packer, packer.jam_fault, "Packer 2")
-    expect packer.to_put_back(packer.jam) == [] and packer.to_put_back(leak) == ["Restore power"]
-    expect packer.bo.send(Server.put_backs.unfinished()).map(it => it.id) == [leak]
+    expect move(packer, packer.jam_fault, "Packer 2") fails e and e.message.contains("owes a step")
+    expect packer.to_put_back(packer.jam) == ["Restore power"] and packer.to_put_back(leak) == []
+    expect packer.bo.send(Server.put_backs.unfinished()).map(it => it.id) == [packer.jam]
   })
 }
 

@@ -243,13 +243,6 @@ pub spec fn is_at_rest(db: State, machine: Text?) -> Bool {
     and every step_id: Text { not owes(db, machine, step_id) }
 }
 
-// The fault has no breakdown going on, and none has left a step that's still owed.
-pub spec fn is_done_with(db: State, fault_id: Text) -> Bool {
-  (every id: Text {
-    not is_going_on(db, id) or db.breakdowns.row(id)?.fault_id != fault_id
-  }) and every key: (Text, Text) { key.0 != fault_id or db.left.row(key) is none }
-}
-
 // The ids of the steps that are named, or that need those, even indirectly.
 pub spec fn to_be_back(listed: [Preparation], named: [Text]) -> [Text] {
   claim if named.is_empty() { result.is_empty() }

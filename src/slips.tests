@@ -270,8 +270,10 @@ test "taking back a late put-back makes its step owed by the crew that had it, b
     expect packer.in_place(leak) == [] and packer.look(leak).warnings.size == 1
 
     packer.close(packer.bo, leak)
-    expect move(packer, packer.leak_fault, "Filler") fails e and e.message.contains("left a step")
-    move(packer, packer.jam_fault, "Filler")
+    for id in [copy packer.leak_fault, copy packer.jam_fault] {
+      expect move(packer, id, "Filler") fails e and e.message.contains("owes a step")
+    }
+
     expect on_the_board(packer) == ["Packer, Leak, 1 in 3 min"]
   })
 }
