@@ -137,15 +137,12 @@ fn Model.make(edit self, who: Person, move: Move) -> Bool {
       @say_back(who, prep)
     }
     :pick_up(job) if not @is_open() or not @line.fixes.has(job) or @has_tried(job) => return false
-    :pick_up(job) => {
-      if @line.hands.get(who) != job { _ = @line.warned_beside.swap_remove(who) }
+    :pick_up(job) => if @line.hands.get(who) != job {
+      @line.put_down(who)
+      if @other_line.ended_at is not none { @other_line.put_down(who) }
       @line.hands[who] = job
     }
-    :put_down => {
-      _ = @line.hands.swap_remove(who)
-      _ = @line.warned.swap_remove(who)
-      _ = @line.warned_beside.swap_remove(who)
-    }
+    :put_down => @line.put_down(who)
     :take_back(job) if not @line.fixes.has(job) => return false
     :take_back(job) => @line.tried.retain(it => it.0 != job)
     :close if not @at_work(who, none).is_empty() => return false
@@ -269,6 +266,12 @@ fn Model.place(edit self, prep: Prep, placed: Placed) {
   @line.owes.add(prep)
   _ = @line.progress.taken_away.swap_remove(prep)
   if placed.is_by_hand { @line.progress.ticked_by_hand.add(prep) }
+}
+
+fn Line.put_down(edit self, who: Person) {
+  _ = @hands.swap_remove(who)
+  _ = @warned.swap_remove(who)
+  _ = @warned_beside.swap_remove(who)
 }
 
 // Returns whether it was in place.

@@ -44,6 +44,12 @@ pub type Outcome = fixed | fixed_another_way | false_alarm
 // A fix that someone has in hand.
 pub data Hand { breakdown_id: Text, user_id: Text, fix_id: Text }
 
+pub data HandIndexes { user: store.Index<Text> }
+
+pub HandIndexes is store.Indexes<(Text, Text), Text> {
+  fn add_keys(edit self, key: (Text, Text), _fix_id: Text) { @user.add(key.1) }
+}
+
 // The last two are empty if it ended before they were saved.
 pub data End {
   outcome: Outcome,

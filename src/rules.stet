@@ -427,6 +427,25 @@ pub fn hands_are_own(before: State, after: State, tx: Tx) -> Bool {
   after.hands.all_changes(before.hands, ((_, user_id), _, _) => user_id == tx.user_id)
 }
 
+pub fn picking_up_puts_down_the_ended(before: State, after: State) -> Bool {
+  after.hands.all_changes(before.hands, (key, old_fix, new_fix) => {
+    new_fix is none or new_fix == old_fix or keeps_just_open_ones(before, after, key)
+  })
+}
+
+fn keeps_just_open_ones(before: State, after: State, picked_up: (Text, Text)) -> Bool {
+  claim result == every key: (Text, Text) {
+    if key.1 == picked_up.1 and key != picked_up and before.hands.row(key) is not none {
+      (after.hands.row(key) is not none) == promises.is_going_on(before, key.0)
+    }
+  }
+
+  before.hands
+    .all_with_key(it => it.user, picked_up.1)
+    .keys()
+    .all(key => key == picked_up or after.hands.has(key) == is_open(before, key.0))
+}
+
 pub fn interruptions_stay(before: State, after: State, tx: Tx) -> Bool {
   after.interruptions.all_changes(before.interruptions, ((_, user_id), old_row, new_row) => {
     was = old_row else return true

@@ -348,6 +348,19 @@ test "nobody picks up a fix for someone else" {
   expect broken_by("bo", db => db.hands.put(("today", "ann"), "wipe")).contains("someone else")
 }
 
+test "picking up a fix puts down just those that are held on breakdowns that have ended" {
+  var before = with_company("Filler")
+  for id in ["ended", "beside"] { before.hands.put((id, "ann"), "wipe") }
+  before.hands.put(("ended", "bo"), "wipe")
+  put_down = each("", "ended", "beside", "ended beside")
+  broken = broken_from(before, "ann", :technician, db => {
+    db.hands.put(("today", "ann"), "wipe")
+    for id in put_down.split(' ') { db.hands.remove((id, "ann")) }
+  })
+
+  expect if put_down == "ended" { broken == "" } else { broken.contains("puts down just those") }
+}
+
 test "nobody clears someone else's warning of an ending" {
   var before = plant()
   before.interruptions.put(("today", "ann"), Set.of(["recent"]))

@@ -8,7 +8,7 @@ import ./invariants
 import ./roles { Role }
 import ./rows {
   Attempt, AttemptIndexes, Breakdown, BreakdownIndexes, Fault, FaultIndexes, Fix, FixIndexes,
-  LogEntry, PutBackTick, PutBackTickIndexes, Tick,
+  HandIndexes, LogEntry, PutBackTick, PutBackTickIndexes, Tick,
 }
 import ./rules
 
@@ -29,7 +29,9 @@ pub type State {
 
   // By breakdown and fix, so there's no room for the same attempt twice.
   pub attempts: store.Table<(Text, Text), Attempt, store.InMemory, AttemptIndexes> = store.Table(),
-  pub hands: store.Table<(Text, Text), Text> = store.Table(),    // a fix, by breakdown and user
+
+  // A fix, by breakdown and user.
+  pub hands: store.Table<(Text, Text), Text, store.InMemory, HandIndexes> = store.Table(),
   pub log: store.Table<(Text, Text), LogEntry> = store.Table(),  // by breakdown, and then in order
 
   // The latest breakdown to leave a step that's still owed, by fault and preparation.
@@ -202,6 +204,12 @@ pub State is saved_state.Stored {
       rules.hands_are_own(before, after, tx),
     )
     proved require own_hands
+
+    moved_on = tx.keeps_rule(
+      "picking up a fix puts down just those that are held on breakdowns that have ended",
+      rules.picking_up_puts_down_the_ended(before, after),
+    )
+    proved require moved_on
 
     own_warnings = tx.keeps_rule(
       "nobody clears someone else's warning of an ending",
