@@ -90,8 +90,8 @@ None.
 - Whoever ends a breakdown is asked again if a colleague has picked up a fix that wasn't shown, even
   one who was shown with another. The log names those in the question that was confirmed.
 - A colleague who had an untried fix in hand on the machine is warned of an ending, on the ended
-  breakdown and on their own, unless it's reopened. The warning goes for good once they put that fix
-  down or pick up another. The ending gives their fix no result.
+  breakdown and on their own, unless it's reopened. The warning goes for good once that fix is out
+  of their hand. The ending gives their fix no result.
 - There's no limit on how many fixes or notes one person adds.
 - Recording a failure ticks the fix's ordinary preparations, in the name of whoever recorded it,
   unless someone has undone one on that machine meanwhile, or what it needs isn't in place. They
@@ -107,8 +107,10 @@ None.
 - Of two fixes with the same success per minute, the quicker goes first, and then the older.
 - Editing a fix keeps its record. A retired fix isn't offered, but whoever has it in hand is warned,
   and can still record it.
-- A fix stays in someone's hand until they put it down or pick up another. So they're shown as on it
-  again if its result is taken back, or the breakdown is reopened.
+- A fix stays in someone's hand until they put it down or pick up another there. So they're shown as
+  on it again if its result is taken back, or the breakdown is reopened.
+- Picking up a fix, on any machine, puts down whatever that person holds on breakdowns that have
+  ended. What they hold on other open ones stays, and so does its warning.
 - A technician who retires their own fix is told first that only a lead can bring it back. A
   retired fix keeps its name from being used again.
 - A retired preparation stays on the fixes and faults that have it.

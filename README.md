@@ -51,6 +51,7 @@ About every change that any route can save:
 | An attempt is only saved on an open breakdown of its fault, once a person has ticked each of its safety steps, and is never overwritten. An undone step counts for just the fixes that were in hand or tried there when it was undone | |
 | When a person undoes a step on an open breakdown, it's undone on every open breakdown of that machine. So is every safety step when a breakdown ends | That recording a failure doesn't then put an ordinary step back |
 | An ending says who made it, and lists each colleague who was at work | That the warning is drawn from that list, on both screens, and for how long |
+| Picking up a fix puts down what that person holds on ended breakdowns, and nothing on other open ones | That its warning then goes |
 | No ending, reopening, result or edit makes a machine stop owing a step | Which ordinary steps are owed after a success, and that nothing else becomes owed |
 | No result is saved for a fix while its machine owes one of that fix's put-backs | That the refusal names the first |
 | A put-back is ticked in the caller's own name, for its breakdown's machine. Once its step has been owed again, it can never be taken back | |

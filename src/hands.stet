@@ -14,8 +14,38 @@ export mutation pick_up(edit db: State, edit tx: Tx, breakdown_id: Text, fix_id:
   }
 
   if db.hands.get((breakdown_id, tx.user_id)) == fix_id { return }
+  put_down_ended(edit db, tx.user_id)
   db.hands.put((breakdown_id, tx.user_id), fix_id)
   db.interruptions.put((breakdown_id, tx.user_id), Set())
+}
+
+fn put_down_ended(edit db: State, user_id: Text) {
+  claim identical(db, State { ..old db, hands: db.hands })
+  claim every key: (Text, Text) {
+    if key.1 == user_id and not promises.is_going_on(old db, key.0) {
+      db.hands.row(key) is none
+    } else {
+      identical(db.hands.row(key), (old db).hands.row(key))
+    }
+  }
+
+  held = db.hands.all_with_key(it => it.user, user_id).keys()
+  ended = held.filter(key => not is_open(db, key.0))
+  for done, key in ended {
+    invariant every other: (Text, Text) {
+      if ended[..done].has(other) {
+        db.hands.row(other) is none
+      } else {
+        identical(db.hands.row(other), (old db).hands.row(other))
+      }
+    }
+
+    db.hands.remove(key)
+  }
+}
+
+fn is_open(db: State, breakdown_id: Text) -> Bool {
+  db.breakdowns.get(breakdown_id) is some(breakdown) and breakdown.end is none
 }
 
 export mutation put_down(edit db: State, edit tx: Tx, breakdown_id: Text) {
