@@ -1,6 +1,6 @@
 // Someone who still has a fix in hand from a breakdown that has ended, and so may be inside.
 import test_tabs { css }
-import server/scenarios { becomes_true }
+import server/scenarios { becomes_true, wait }
 import ./attempts
 import ./corrections
 import ./crews { alerts, break_down }
@@ -10,6 +10,8 @@ import ./main { play }
 import ./packer { Packer, set_up_packer }
 import ./plant { post }
 import ./situation
+import ./breakdowns
+import ./put_backs
 
 with scenarios, test_tabs
 
@@ -39,6 +41,138 @@ fn at_work(packer: Packer, breakdown: Str) -> List<Text> {
 // Each put-back on its list, and whom that names.
 fn named(packer: Packer, breakdown: Str) -> List<Text> {
   packer.look(breakdown).put_back_list.map(it => ([copy it.words] + it.needed_by).join(", "))
+}
+
+// Ann starts another breakdown of the fault, and ticks both steps.
+fn open_up_again(packer: Packer, fault: Str) -> Text {
+  id = packer.ann.send(Server.breakdowns.start(fault))
+  packer.tick_both(packer.ann, id)
+  id
+}
+
+test "a second ending asks about someone who is still warned of the first, and names them" {
+  play(() => {
+    (packer, _) = after_the_first_ending()
+    again = open_up_again(packer, packer.jam_fault)
+    ann = packer.ann.open_tab("/breakdowns/{again}")
+    ann.click(each("Try Clear chute", "Try Tighten belt"))
+    before = packer.look(again)
+    ann.click("It worked")
+    expect ann.texts(css("dialog h3, dialog .trying")) == ["Tighten belt", "bo is on it, for “Jam”"]
+    ann.click("Cancel")
+    expect packer.look(again) == before
+    ann.click("It worked")
+    ann.click("End it anyway")
+    expect packer.log(again).has("ann: Was shown who still had a fix in hand: bo")
+    expect ann.texts(css(".needed-by"))
+      == ["bo still needs “Remove guard”", "bo still needs “Cut power”"]
+
+    bo = packer.bo.open_tab("/breakdowns/{again}")
+    expect bo.is_visible("ann has ended this breakdown, and the machine may be started.")
+    bo.click("Put it down")
+    expect alerts(bo) == [] and named(packer, again) == ["Refit guard", "Restore power"]
+  })
+}
+
+test "so does an ending of another fault of that machine, but not of another machine" {
+  play(() => {
+    (packer, _) = after_the_first_ending()
+    (leak, (_, drip)) = (packer.start_leak(), break_down(packer.lee, "Filler", "Drip"))
+    expect at_work(packer, leak) == ["bo: Tighten belt"] and at_work(packer, drip) == []
+    expect packer.lee.send(Server.breakdowns.close(leak, true)) fails e
+      and e.message == "bo has a fix in hand on this machine."
+    packer.lee.send(Server.breakdowns.close(drip, true))
+
+    // His own breakdown tells him of the latest ending.
+    bo = packer.bo.open_tab("/breakdowns/{packer.jam}")
+    wait(1m)
+    packer.close(packer.lee, leak)
+    warning = "lee has ended the breakdown “Leak”, so this machine may be started."
+    expect becomes_true(5s, () => bo.is_visible(warning))
+    bo.click("Put it down")
+    expect alerts(bo) == []
+  })
+}
+
+test "nobody is asked about them once those steps are all put back, or the fix is put down" {
+  play(() => {
+    (packer, _) = after_the_first_ending()
+    meanwhile = each("guard", "both", "both, and one taken back", "down")
+    if meanwhile == "down" {
+      packer.bo.send(Server.hands.put_down(packer.jam))
+    } else {
+      packer.ann.send(Server.put_backs.tick(packer.jam, packer.guard))
+    }
+
+    if meanwhile.starts_with("both") {
+      packer.ann.send(Server.put_backs.tick(packer.jam, packer.power))
+    }
+
+    if meanwhile.ends_with("taken back") {
+      tick_id = packer.look(packer.jam).put_back_list[1].done?.tick_id else panic("it isn't done")
+      packer.ann.send(Server.put_backs.take_back(packer.jam, packer.power, tick_id))
+    }
+
+    again = open_up_again(packer, packer.jam_fault)
+    is_at_work = meanwhile is "guard" | "both, and one taken back"
+    expect at_work(packer, again).size == if is_at_work { 1 } else { 0 }
+    succeed(packer, again, packer.clear)
+    expect named(packer, again).join("; ")
+      == if is_at_work {
+        "Refit guard, bo; Restore power, bo"
+      } else {
+        "Refit guard; Restore power"
+      }
+
+    warning = packer.bo.send(Server.situation.of(packer.jam)).interruption
+    expect (warning is none) == (meanwhile == "down")
+  })
+}
+
+test "they still count after a later ending that didn't warn them" {
+  play(() => {
+    (packer, _) = after_the_first_ending()
+    again = open_up_again(packer, packer.jam_fault)
+    if each("his own", "reopened") == "his own" {
+      packer.close(packer.bo, again)
+    } else {
+      packer.close(packer.ann, again)
+      packer.ann.send(Server.corrections.reopen(again, 0))
+    }
+
+    expect at_work(packer, packer.start_leak()) == ["bo: Tighten belt"]
+  })
+}
+
+test "an ending leaves whatever its machine owes, even if none of that was ticked there" {
+  play(() => {
+    packer = set_up_packer()
+    packer.tick_both(packer.ann, packer.jam)
+    packer.close(packer.ann, packer.jam)
+    leak = packer.start_leak()
+    packer.bo.send(Server.hands.pick_up(leak, packer.hose))
+    packer.close(packer.ann, leak)
+    again = packer.ann.send(Server.breakdowns.start(packer.jam_fault))
+    expect at_work(packer, again) == ["bo: Change hose"]
+  })
+}
+
+test "someone who is warned of an ending is asked about, and warned, even if their own fix works" {
+  play(() => {
+    packer = set_up_packer()
+    leak = packer.start_leak()
+    packer.tick_both(packer.bo, leak)
+    packer.bo.send(Server.hands.pick_up(leak, packer.hose))
+    packer.close(packer.ann, packer.jam)
+    expect at_work(packer, leak) == ["bo: Change hose"]
+    expect packer.ann.send(Server.attempts.record(leak, packer.hose, true)) fails e
+      and e.message == "bo has a fix in hand on this machine."
+    wait(1m)
+    succeed(packer, leak, packer.hose)
+    expect named(packer, leak) == ["Refit guard, bo", "Restore power, bo"]
+    expect packer.bo.open_tab("/breakdowns/{leak}")
+      .is_visible("ann has ended this breakdown, and the machine may be started.")
+  })
 }
 
 test "picking up a fix on another of the machine's breakdowns ends the warning" {
