@@ -3,6 +3,7 @@ import calls
 import server/backend { Tx }
 import ./access
 import ./account
+import ./owing
 import ./promises
 import ./rows { Hand }
 import ./state { State }
@@ -72,12 +73,35 @@ pub spec fn keeps_interruptions(before: State, after: State) -> Bool {
   }
 }
 
-// Whether it has been in hand ever since that breakdown ended, and is still untried. A fix that an
-// earlier release saw picked up has no row, and is taken to have been held all along.
+// Whether it has been in hand ever since that breakdown ended. A result ends the warning, unless it's
+// a success that was confirmed over this very fix. A fix that an earlier release saw picked up has
+// no row, and is taken to have been held all along.
 pub fn is_interrupted_by(db: State, hand: Hand, ended_id: Text) -> Bool {
-  db.breakdowns.get(ended_id)?.end?.interrupted.has(hand) == true
-    and untried(db, hand.breakdown_id).has(hand)
-    and db.interruptions.get((hand.breakdown_id, hand.user_id))?.has(ended_id) != false
+  claim result == promises.is_warned_of(db, hand, ended_id)
+
+  key = (copy hand.breakdown_id, copy hand.user_id)
+  db.hands.get(key) == hand.fix_id
+    and listed_by(db, ended_id).has(hand)
+    and db.interruptions.get(key)?.has(ended_id) != false
+    and (not db.attempts.has((hand.breakdown_id, hand.fix_id))
+      or listed_by(db, hand.breakdown_id).has(hand))
+}
+
+fn listed_by(db: State, ended_id: Text) -> List<Hand> {
+  db.breakdowns.get(ended_id)?.end?.interrupted else []
+}
+
+pub fn warned_of(db: State, ended_id: Text) -> List<Hand> {
+  claim every hand: Hand { result.has(hand) == promises.is_warned_of(db, hand, ended_id) }
+
+  listed_by(db, ended_id).filter(hand => is_interrupted_by(db, hand, ended_id))
+}
+
+// Someone who is warned of an ending may be inside for as long as the machine is apart from it.
+pub fn still_inside(db: State, machine: Text) -> List<Hand> {
+  claim every hand: Hand { result.has(hand) == promises.may_be_inside(db, machine, hand) }
+
+  owing.endings_on(db, machine).flat_map(id => warned_of(db, id))
 }
 
 // The names of those who have this fix in hand, apart from `user_id`.

@@ -39,8 +39,12 @@ pub data PostedFix { author: Person, plan: FixPlan, is_retired: Bool = false }
 data Placed { by: Person, is_by_hand: Bool }
 data Undoer { who: Person, is_ending: Bool }
 
-// A put-back that was ticked, and which of the two faults had the step to put back.
-data Slip { by: Person, minute: Int, is_filler: Bool, was_own: Bool, was_others: Bool }
+// A put-back that was ticked, and which breakdowns of the two faults had the step to put back.
+data Slip { by: Person, minute: Int, is_filler: Bool, own: List<Int>, others: List<Int> }
+
+// `held_on` is the number of a breakdown.
+data Held { who: Person, job: Job, held_on: Int }
+data Warned { held: Held, ended: Int, by: Person }
 
 // This is forgotten when a breakdown starts or is reopened.
 data Progress {
@@ -54,6 +58,7 @@ data Progress {
 
 // A fault, and its latest breakdown.
 pub type Line {
+  number: Int = 0,  // This is even for one fault's breakdowns, and odd for the other's.
   machine: Machine = :packer,
   pub safety_steps: Preps = [],
   pub fixes: Map<Job, PostedFix> = Map(),  // oldest first
@@ -62,11 +67,9 @@ pub type Line {
   hands: Map<Person, Job> = Map(),
   progress: Progress = Progress {},
   ended_at: Int? = none,
-  warned: Map<Person, Person> = Map(),  // Who ended it while they had a fix in hand here.
-  warned_beside: Map<Person, List<(Int, Person)>> = Map(),  // the other line's endings, and whose
   was_reopened: Bool = false,
-  // It has been in place on this fault, and nobody has said that it's back.
-  owes: Set<Prep> = Set(),
+  // The breakdowns that have had it in place or ended with it owed, since anyone said that it's back.
+  owes: Map<Prep, List<Int>> = Map(),
   slips: Map<Prep, Slip> = Map(),  // Each was ticked on this breakdown, and not owed since.
   ending: Int = 0,                 // This is higher on the line that ended last.
 }
@@ -74,7 +77,8 @@ pub type Line {
 pub type Model {
   pub preps: List<PrepPlan>,
   pub line: Line = Line {},
-  other_line: Line = Line {},
+  other_line: Line = Line { number: 1 },
+  warned: List<Warned> = [],  // oldest first
   minute: Int = 0,
 }
 
@@ -93,7 +97,7 @@ pub fn Model.apply(edit self, who: Person, move: Move) -> Bool {
 
 fn Model.end_offers(edit self) {
   owed = [copy @line, copy @other_line].flat_map(
-    line => line.owes.map(prep => (line.machine is :filler, prep))
+    line => line.owes.keys().map(prep => (line.machine is :filler, prep))
   )
   @line.slips.retain((prep, slip) => not owed.has((slip.is_filler, prep)))
   @other_line.slips.retain((prep, slip) => not owed.has((slip.is_filler, prep)))
@@ -113,23 +117,27 @@ fn Model.make(edit self, who: Person, move: Move) -> Bool {
     :record(job, worked) => return @record(who, job, worked)
     :end_anyway(_) if not @is_open() => return false
     :end_anyway(some(job)) => return @record(who, job, true)
-    :end_anyway(none) => @end(who)
+    :end_anyway(none) => @end(who, @holding(who, none))
     :tick(prep) => return @tick(who, prep)
     :untick(_) | :take_back(_) | :close if not @is_open() => return false
     :untick(prep) => if @line.undo(prep) { @say_back(who, prep) }
     :take_back_put_back(prep) => {
       slip = @offer(prep) else return false
-      is_others = slip.was_others and @is_one_machine()
-      if is_others { @other_line.owes.add(prep) }
-      if slip.was_own or not is_others { @line.owes.add(prep) }
+      is_others = not slip.others.is_empty() and @is_one_machine()
+      if is_others { @other_line.owes[prep] = slip.others }
+      if not slip.own.is_empty() {
+        @line.owes[prep] = slip.own
+      } else if not is_others {
+        @line.leave(prep)
+      }
     }
     :put_back(prep) => if @owes(prep) {
       @line.slips[prep] = Slip {
         by: who,
         minute: @minute,
         is_filler: @line.machine is :filler,
-        was_own: @line.owes.has(prep),
-        was_others: @is_one_machine() and @other_line.owes.has(prep),
+        own: @line.owes.get(prep) else [],
+        others: (@other_line.owes.get(prep) else []).filter(_ => @is_one_machine()),
       }
 
       _ = @line.undo(prep)
@@ -138,38 +146,38 @@ fn Model.make(edit self, who: Person, move: Move) -> Bool {
     }
     :pick_up(job) if not @is_open() or not @line.fixes.has(job) or @has_tried(job) => return false
     :pick_up(job) => if @line.hands.get(who) != job {
-      @line.put_down(who)
-      if @other_line.ended_at is not none { @other_line.put_down(who) }
+      if @other_line.ended_at is not none { _ = @other_line.hands.swap_remove(who) }
+      kept: Int? = if @other_line.ended_at is none { @other_line.number } else { none }
+      @warned.retain(it => it.held.who != who or it.held.held_on == kept)
       @line.hands[who] = job
     }
-    :put_down => @line.put_down(who)
+    :put_down => {
+      _ = @line.hands.swap_remove(who)
+      @warned.retain(it => it.held.who != who or it.held.held_on != @line.number)
+    }
     :take_back(job) if not @line.fixes.has(job) => return false
     :take_back(job) => @line.tried.retain(it => it.0 != job)
     :close if not @at_work(who, none).is_empty() => return false
-    :close => @end(who)
+    :close => @end(who, [])
     :reopen | :start if @is_open() => {}
     :reopen if not @may_reopen() => return false
     :reopen => {
       @line.tried.retain(it => not it.1)
-      for _, edit endings in @other_line.warned_beside {
-        endings.retain(it => it.0 != @line.ending)
-      }
-
-      @line = Line {
-        ..@line,
-        progress: Progress {},
-        ended_at: none,
-        warned: Map(),
-        was_reopened: true,
-      }
+      @warned.retain(it => it.ended != @line.number)
+      @line = Line { ..@line, progress: Progress {}, ended_at: none, was_reopened: true }
     }
-    :start => @line = Line {
-      machine: @line.machine,
-      safety_steps: @line.safety_steps,
-      fixes: @line.fixes,
-      earlier: @line.earlier + @line.tried,
-      owes: @line.owes,
-      ending: @line.ending,
+    :start => {
+      standing = @still_warned()
+      @warned.retain(it => it.held.held_on != @line.number or standing.has(it))
+      @line = Line {
+        number: @line.number + 2,
+        machine: @line.machine,
+        safety_steps: @line.safety_steps,
+        fixes: @line.fixes,
+        earlier: @line.earlier + @line.tried,
+        owes: @line.owes,
+        ending: @line.ending,
+      }
     }
     :post(job, _) if @line.fixes.has(job) => return false
     :post(job, plan) => @line.fixes[job] = PostedFix { author: who, plan }
@@ -235,6 +243,7 @@ fn Model.record(edit self, who: Person, job: Job, worked: Bool) -> Bool {
   if not @is_open() or not @line.fixes.has(job) { return false }
   steps = @steps(job)
   if not @steps_to_tick(job).is_empty() or not @put_backs(job).is_empty() { return false }
+  colleagues = @holding(who, job)
   @line.tried.push((job, worked))
   var failed = copy self
   for prep in steps {
@@ -245,7 +254,7 @@ fn Model.record(edit self, who: Person, job: Job, worked: Bool) -> Bool {
 
   if worked {
     @line.owes = failed.line.owes
-    @end(who)
+    @end(who, colleagues)
   } else {
     self = failed
   }
@@ -263,16 +272,12 @@ pub fn Model.steps_to_tick(self, job: Job) -> List<Prep> {
 fn Model.place(edit self, prep: Prep, placed: Placed) {
   @line.progress.placed[prep] = placed
   @line.progress.touched.add(prep)
-  @line.owes.add(prep)
+  @line.leave(prep)
   _ = @line.progress.taken_away.swap_remove(prep)
   if placed.is_by_hand { @line.progress.ticked_by_hand.add(prep) }
 }
 
-fn Line.put_down(edit self, who: Person) {
-  _ = @hands.swap_remove(who)
-  _ = @warned.swap_remove(who)
-  _ = @warned_beside.swap_remove(who)
-}
+fn Line.leave(edit self, prep: Prep) { @owes.get_or_insert(prep, []).push(@number) }
 
 // Returns whether it was in place.
 fn Line.undo(edit self, prep: Prep) -> Bool {
@@ -293,28 +298,47 @@ fn Model.undo_on_other_line(edit self, undoer: Undoer, prep: Prep) {
   if @other_line.undo(prep) { @other_line.progress.taken_away[prep] = undoer }
 }
 
-fn Model.end(edit self, who: Person) {
+fn Model.end(edit self, who: Person, colleagues: [Held]) {
   @line.ended_at = @minute
   @line.ending = max(@line.ending, @other_line.ending) + 1
-  for (colleague, _) in @other_line.at_work(who).filter(_ => @has_company()) {
-    @other_line.warned_beside.get_or_insert(colleague, []).push((@line.ending, who))
-  }
-
-  for (colleague, _) in @line.at_work(who) { @line.warned[colleague] = who }
+  for held in colleagues { @warned.push(Warned { held, ended: @line.number, by: who }) }
   for prep in Prep.all {
+    if @owes(prep) { @line.leave(prep) }
     if @is_safety_step(prep) { @undo_on_other_line(Undoer { who, is_ending: true }, prep) }
   }
 }
 
-// The colleagues who have an untried fix in hand, on this line and then on the other.
 pub fn Model.at_work(self, who: Person, recorded: Job?) -> List<(Person, Job)> {
-  here = @line.at_work(who).filter(it => it.1 != recorded)
-  if @has_company() { here + @other_line.at_work(who) } else { here }
+  @holding(who, recorded).map(it => (it.who, it.job))
 }
 
-fn Line.at_work(self, who: Person) -> List<(Person, Job)> {
-  held = @hands.map((person, job) => (person, job))
-  held.filter(((person, job)) => person != who and not @tried.any(it => it.0 == job))
+// The colleagues who have an untried fix in hand on the machine's open breakdowns, or are still
+// warned of an ending that has left a step owed.
+fn Model.holding(self, who: Person, recorded: Job?) -> List<Held> {
+  here = @line.untried().filter(it => @is_open() and it.job != recorded)
+  beside = @other_line.untried().filter(_ => @has_company())
+  leavers = @line.owes.values() + @other_line.owes.values().filter(_ => @is_one_machine())
+  inside = @still_warned().filter(it => leavers.any(ids => ids.has(it.ended))).map(it => it.held)
+  Set.of(here + beside + inside).keys().filter(it => it.who != who)
+}
+
+fn Line.untried(self) -> List<Held> {
+  @hands.map((who, job) => Held { who, job, held_on: @number })
+    .filter(held => not @tried.any(it => it.0 == held.job))
+}
+
+// A result ends a warning, unless its own ending warned them again.
+fn Model.still_warned(self) -> List<Warned> {
+  @warned.filter(warned => {
+    (held, line) = (warned.held, @line_of(warned.held))
+    line.number != held.held_on
+      or line.untried().has(held)
+      or @warned.any(it => it.held == held and it.ended == held.held_on)
+  })
+}
+
+fn Model.line_of(self, held: Held) -> Line {
+  if held.held_on % 2 == @line.number % 2 { copy @line } else { copy @other_line }
 }
 
 // Whether the other line's breakdown is going on, and on this machine.
@@ -424,9 +448,19 @@ pub fn Model.warnings(self, viewer: Person) -> List<Text> {
 }
 
 pub fn Model.interrupted_by(self, who: Person) -> Text? {
-  if not @is_open() { return Text((try @line.warned.get(who)).name) }
-  if @has_tried(try @line.hands.get(who)) { return none }
-  Text((try @line.warned_beside.get(who)?.last()).1.name)
+  here = @still_warned().filter(it => it.ended == @line.number or it.held.held_on == @line.number)
+  Text((try here.last_where(it => it.held.who == who)).by.name)
+}
+
+// The colleagues whom this step's put-back names.
+pub fn Model.needed_by(self, viewer: Person, prep: Prep) -> List<Text> {
+  warned_here = @still_warned().filter(it => it.ended == @line.number).map(it => it.held)
+  needing = (@holding(viewer, none) + warned_here).filter(held => {
+    line = @line_of(held)
+    @with_needs(line.safety_steps + (line.fixes.get(held.job)?.plan.preps else [])).has(prep)
+  })
+
+  Person.all.filter(who => who != viewer and needing.any(it => it.who == who)).map(it => it.name)
 }
 
 pub fn Model.put_back_list(self, viewer: Person) -> List<Text> {
@@ -463,7 +497,7 @@ pub fn Model.left_over(self) -> List<Text> {
 pub fn Model.ranked(self) -> List<Text> {
   idle = Model {
     ..self,
-    line: Line { ..@line, progress: Progress {}, owes: Set() },
+    line: Line { ..@line, progress: Progress {}, owes: Map() },
     other_line: Line {},
   }
 

@@ -19,7 +19,7 @@ import ./put_backs { PutBack }
 import ./situation { Situation }
 import ./ticks { Step }
 
-// The last ten stand for several moves, without which few runs would get as far as a record.
+// The last eleven stand for several moves, without which few runs would get as far as a record.
 type Turn =
   | single(Move)
   | switch_lines
@@ -29,6 +29,7 @@ type Turn =
   | undo_under_others(Prep)
   | end_under(Person, Job)
   | end_beside(Person, Job)
+  | end_twice(Person, Job, is_beside: Bool, meanwhile: Move)
   | test_run(Job, then: Job)
   | put_back_for(Job, opened: Prep)
   | move_when_done(Machine)
@@ -104,6 +105,16 @@ fn compare(layout: Layout, turns: [(Person, Turn)]) {
         trial.switch_lines()
         trial.make(who, :end_anyway(none))
         trial.switch_lines()
+      }
+      :end_twice(colleague, job, is_beside, meanwhile) => {
+        trial.put_in_place(who, :guard)
+        trial.make(colleague, :pick_up(job))
+        trial.make(who, :end_anyway(none))
+        trial.make(who, meanwhile)
+        if is_beside { trial.switch_lines() }
+        trial.put_in_place(who, :guard)
+        trial.work_through(who, job, true)
+        trial.make(who, :end_anyway(none))
       }
       :test_run(job, next) => {
         trial.put_in_place(who, :guard)
@@ -248,6 +259,11 @@ fn Trial.check_screens(self) {
   expect seen.put_back_list.map(put_back_text) == @model.put_back_list(:ann)
   expect seen.put_backs_in_hand.map(put_back_text) == @model.put_backs_in_hand(:ann)
   expect seen.left_over.map(put_back_text) == @model.left_over()
+  for row in seen.put_back_list + seen.put_backs_in_hand + seen.left_over {
+    prep = Prep.from_name(row.step_name) else panic("not a preparation")
+    expect (prep, row.needed_by.sorted()) == (prep, @model.needed_by(:ann, prep))
+  }
+
   on_the_board = @crew[0].send(Server.put_backs.unfinished()).first_where(it => it.id == seen.id)
   expect (on_the_board?.steps else 0) == seen.put_back_list.count(it => it.done is none)
   expect seen.beside.map(it => it.id)
@@ -259,13 +275,10 @@ fn Trial.check_screens(self) {
   @check_interruptions()
 }
 
-// The model only follows the fixes that were in hand on this breakdown itself.
 fn Trial.check_interruptions(self) {
   for person in Person.all {
     warning = @crew[Int(person)].send(Server.situation.of(@ids.breakdown)).interruption
-    is_here = warning?.breakdown_ids.has(@ids.breakdown) == true
-    expect (person, if is_here { warning?.by } else { none })
-      == (person, @model.interrupted_by(person))
+    expect (person, warning?.by) == (person, @model.interrupted_by(person))
   }
 }
 

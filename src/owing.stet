@@ -3,6 +3,7 @@
 import ./checklist { Preparation }
 import ./machines
 import ./promises
+import ./rows { Left }
 import ./state { State }
 import ./ticks
 
@@ -65,6 +66,13 @@ pub fn left_on(db: State, machine: Text) -> List<(Text, Text)> {
   keys
 }
 
+// The endings that have left a step which the machine still owes.
+pub fn endings_on(db: State, machine: Text) -> List<Text> {
+  claim every id: Text { result.has(id) == promises.has_left_a_step(db, machine, id) }
+
+  Set.of(left_on(db, machine).flat_map(key => db.left.get(key)?.endings.keys() else [])).keys()
+}
+
 fn left_by(db: State, fault_id: Text) -> List<(Text, Text)> {
   claim every key: (Text, Text) {
     result.has(key) == (key.0 == fault_id and db.left.row(key) is not none)
@@ -85,7 +93,7 @@ fn in_place(db: State, breakdown_id: Text) -> List<Text> {
 // The breakdowns that have the step in place on this machine, and then those that have left it.
 pub fn sources(db: State, machine: Text, step_id: Text) -> List<Text> {
   machines.open_on(db, machine).filter(id => db.ticks.get((id, step_id))?.is_in_place == true)
-    + machines.faults_on(db, machine).filter_map(fault_id => db.left.get((fault_id, step_id)))
+    + machines.faults_on(db, machine).filter_map(fault_id => db.left.get((fault_id, step_id))?.latest)
 }
 
 pub fn leave(edit db: State, breakdown_id: Text, ids: [Text]) {
@@ -102,7 +110,9 @@ pub fn leave(edit db: State, breakdown_id: Text, ids: [Text]) {
   }
 
   breakdown = db.breakdowns.get(breakdown_id) else panic("a breakdown is never deleted")
-  for step_id in ids { db.left.put((breakdown.fault_id, step_id), breakdown_id) }
+  for step_id in ids {
+    db.left.put((breakdown.fault_id, step_id), Left { latest: breakdown_id, endings: Set() })
+  }
 }
 
 // A put-back has been taken back on this breakdown, and `sources` are those that owed the step.

@@ -159,8 +159,34 @@ pub spec fn is_untried(db: State, hand: Hand) -> Bool {
     and db.attempts.row((hand.breakdown_id, hand.fix_id)) is none
 }
 
-// One of the user's colleagues has this untried fix in hand, on this breakdown or on one beside it.
-// The fix that's being recorded here doesn't count.
+// That breakdown's ending listed this fix, which has been in hand ever since. It has no result,
+// unless that's the success whose own ending listed it.
+pub spec fn is_warned_of(db: State, hand: Hand, ended_id: Text) -> Bool {
+  key = (hand.breakdown_id, hand.user_id)
+  is_listed_by(db, hand, ended_id)
+    and db.hands.row(key) == hand.fix_id
+    and db.interruptions.row(key)?.has(ended_id) != false
+    and (is_untried(db, hand) or is_listed_by(db, hand, hand.breakdown_id))
+}
+
+spec fn is_listed_by(db: State, hand: Hand, ended_id: Text) -> Bool {
+  db.breakdowns.row(ended_id)?.end is some(end) and end.interrupted.has(hand)
+}
+
+// They're still warned of an ending that left a step which the machine still owes.
+pub spec fn may_be_inside(db: State, machine: Text?, hand: Hand) -> Bool {
+  opaque
+  any id: Text { has_left_a_step(db, machine, id) and is_warned_of(db, hand, id) }
+}
+
+pub spec fn has_left_a_step(db: State, machine: Text?, ended_id: Text) -> Bool {
+  any key: (Text, Text) {
+    machine_of_fault(db, key.0) == machine and db.left.row(key)?.endings.has(ended_id) == true
+  }
+}
+
+// One of the user's colleagues may be inside since an earlier ending, whichever fix is recorded. Or
+// they have another untried fix in hand on this breakdown, or any on one beside it.
 pub spec fn is_at_work(
   db: State,
   breakdown_id: Text,
@@ -168,13 +194,13 @@ pub spec fn is_at_work(
   recorded: Text?,
   hand: Hand,
 ) -> Bool {
-  hand.user_id != user_id
-    and is_untried(db, hand)
-    and if hand.breakdown_id == breakdown_id {
-      hand.fix_id != recorded
-    } else {
-      is_beside(db, breakdown_id, hand.breakdown_id)
-    }
+  is_on_it = is_untried(db, hand) and if hand.breakdown_id == breakdown_id {
+    hand.fix_id != recorded
+  } else {
+    is_beside(db, breakdown_id, hand.breakdown_id)
+  }
+
+  hand.user_id != user_id and (is_on_it or may_be_inside(db, machine_of(db, breakdown_id), hand))
 }
 
 pub spec fn has_been_shown(

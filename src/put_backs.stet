@@ -258,7 +258,7 @@ fn done_on(db: State, breakdown_id: Text, machine: Text, step: Preparation, now:
 // apart. So they count until they put the fix down, if it's this breakdown or one that left a step.
 fn at_work(db: State, breakdown_id: Text) -> List<Hand> {
   machine = machines.machine_of(db, breakdown_id)
-  leavers = owing.left_on(db, machine).filter_map(key => db.left.get(key))
+  leavers = owing.left_on(db, machine).filter_map(key => db.left.get(key)?.latest)
   Set.of(machines.open_on(db, machine) + leavers + [breakdown_id]).keys().flat_map(id => {
     end = db.breakdowns.get(id)?.end
     hands.untried(db, id).filter(hand => end?.interrupted.has(hand) != false)

@@ -95,7 +95,18 @@ pub data Tick {
   counts_for: Set<Text> = Set(),  // the fixes that were in hand or tried when it was undone
 }
 
-// `sources` has the breakdowns that had the step in place, and then those that had left it.
+// Which of a fault's breakdowns have left a step that's still owed. Of those before the latest, only
+// the ones whose endings warned someone matter.
+pub data Left { latest: Text, endings: Set<Text> }
+
+pub Left is store.Row {
+  version = 2
+
+  // An earlier release only saved the latest.
+  fn upgrade(take old: Text) -> Left { Left { latest: old, endings: Set.of([old]) } }
+}
+
+// `sources` has the breakdowns that had left the step, or had it in place.
 pub data PutBackTick { id: Text, breakdown_id: Text, by: Text, at: Moment, sources: List<Text> }
 
 pub data PutBackTickIndexes { id: store.Index<Text> }

@@ -151,8 +151,39 @@ pub fn ending_undoes_safety_steps(before: State, after: State) -> Bool {
 pub fn ending_accounts_for_colleagues(before: State, after: State, tx: Tx) -> Bool {
   after.breakdowns.all_changes(before.breakdowns, (id, old_row, new_row) => {
     (none, some(end)) = (old_row?.end, new_row?.end) else return true
-    end.by == tx.user_id and leaves_nobody_out(before, after, id, tx.user_id, end.interrupted)
+    end.by == tx.user_id
+      and leaves_nobody_out(before, after, id, tx.user_id, end.interrupted)
+      and forgets_nobody_inside(before, id, tx.user_id, end.interrupted)
   })
+}
+
+fn forgets_nobody_inside(db: State, id: Text, user_id: Text, listed: [Hand]) -> Bool {
+  claim if promises.machine_of(db, id) is not none {
+    result == every hand: Hand {
+      if promises.may_be_inside(db, promises.machine_of(db, id), hand) {
+        hand.user_id == user_id or listed.has(hand)
+      }
+    }
+  }
+
+  machine = machine_of(db, id) else return true
+  hands.still_inside(db, machine).all(hand => hand.user_id == user_id or listed.has(hand))
+}
+
+// So nothing but putting a step back makes the machine forget who may be inside.
+pub fn endings_leave_what_is_owed(before: State, after: State) -> Bool {
+  after.left.all_changes(before.left, (_, old_row, new_row) => {
+    (some(was), some(row)) = (old_row, new_row) else return true
+    was.endings.all(id => row.endings.has(id))
+  })
+    and after.breakdowns.all_changes(before.breakdowns, (id, old_row, new_row) => {
+      (some(was), some(end)) = (old_row, new_row?.end) else return true
+      was.end is not none
+        or end.interrupted.is_empty()
+        or owing.step_ids(before, id).all(step_id => {
+          after.left.get((was.fault_id, step_id))?.endings.has(id) == true
+        })
+    })
 }
 
 fn leaves_nobody_out(before: State, after: State, id: Text, user_id: Text, listed: [Hand]) -> Bool {

@@ -4,8 +4,8 @@ import server/saved_state
 import ./checklist
 import ./roles { Role }
 import ./rows {
-  Attempt, Breakdown, End, Event, Fault, FaultDetails, Fix, FixDetails, Hand, LogEntry, PutBackTick,
-  Tick, TickSource,
+  Attempt, Breakdown, End, Event, Fault, FaultDetails, Fix, FixDetails, Hand, Left, LogEntry,
+  PutBackTick, Tick, TickSource,
 }
 
 const jam = Fault { details: FaultDetails { machine: "Packer", title: "Jam" } }
@@ -32,6 +32,8 @@ const undone = Tick { ..anns_tick, is_in_place: false, revision: 2 }
 const fixed = End { outcome: :fixed, at: Moment.epoch(), by: "ann" }
 const anns_failure = Attempt { worked: false, by: "ann", at: Moment.epoch() }
 const anns_success = Attempt { ..anns_failure, worked: true }
+
+fn left_by(id: Text) -> Left { Left { latest: id, endings: Set.of([id]) } }
 
 fn plant() -> State {
   var db = State { preparations: checklist.example() }
@@ -209,8 +211,8 @@ fn undo_power(edit db: State, tick: Tick = undone) {
 // An ending has to leave the power owed.
 fn end_today(edit db: State, end: End) {
   db.breakdowns.put("today", Breakdown { ..stoppage, end })
-  db.left.put(("jam", "power"), "today")
-  db.left.put(("leak", "power"), "beside")
+  db.left.put(("jam", "power"), left_by("today"))
+  db.left.put(("leak", "power"), left_by("beside"))
 }
 
 test "a step that's undone is undone on every open breakdown of its machine" {
@@ -260,6 +262,41 @@ test "an ending says who made it, and which colleagues were at work on the machi
   })
 
   expect if end == proper { broken == "" } else { broken.contains("colleagues were at work") }
+}
+
+test "an ending lists a colleague who is still warned of one that left a step owed" {
+  held = Hand { breakdown_id: "ended", user_id: "bo", fix_id: "wipe" }
+  (is_held, is_owed, is_listed) = (each(false, true), each(false, true), each(false, true))
+  var before = plant()
+  before.breakdowns.put("ended", Breakdown {
+    ..stoppage,
+    end: End { ..fixed, interrupted: [held] },
+  })
+
+  if is_held { before.hands.put(("ended", "bo"), "wipe") }
+  if is_owed { before.left.put(("jam", "power"), left_by("ended")) }
+  broken = broken_from(before, "ann", :technician, db => {
+    end = End { ..fixed, interrupted: [held].filter(_ => is_listed) }
+    db.breakdowns.put("today", Breakdown { ..stoppage, end })
+    _ = db.left.update(("jam", "power"), row => { row.endings.add("today") })
+  })
+
+  is_enough = is_listed or not (is_held and is_owed)
+  expect if is_enough { broken == "" } else { broken.contains("colleagues were at work") }
+}
+
+test "an ending that warns someone leaves all that its machine owes, until each step is back" {
+  held = Hand { breakdown_id: "today", user_id: "bo", fix_id: "wipe" }
+  var before = plant()
+  before.left.put(("jam", "power"), left_by("ended"))
+  ids = each("ended", "today", "ended today")
+  broken = broken_from(before, "ann", :technician, db => {
+    db.breakdowns.put("today", Breakdown { ..stoppage, end: End { ..fixed, interrupted: [held] } })
+    endings = Set.of(ids.split(' ').list().map(id => Text(id)))
+    db.left.put(("jam", "power"), Left { latest: "today", endings })
+  })
+
+  expect if ids == "ended today" { broken == "" } else { broken.contains("leaves all that") }
 }
 
 test "an attempt is recorded once, in one's own name, on an open breakdown of its fault" {
@@ -450,7 +487,7 @@ test "no current fix needs a step both in place and put back" {
 
 test "a step stays owed unless the log says that it's back, on its own machine" {
   var before = with_company("Filler")
-  before.left.put(("jam", "power"), "ended")
+  before.left.put(("jam", "power"), left_by("ended"))
   (said_on, event) = (
     each("today", "beside"),
     each(Event.unticked("power"), :put_back("Undo power"), :unticked("guard"), :note("It's back")),
@@ -475,7 +512,7 @@ test "a step stays owed when its tick is taken away, or its breakdown ends or is
   })
 
   var before = plant()
-  before.left.put(("leak", "power"), "recent")
+  before.left.put(("leak", "power"), left_by("recent"))
   reopening = broken_from(before, "bo", :technician, db => {
     reopen(edit db, "recent")
     db.left.remove(("leak", "power"))
@@ -489,7 +526,7 @@ test "no result is saved for a fix while its machine owes one of its put-backs" 
   (machine, step) = (each("Filler", "PACKER "), each("power", "belt", "ladder"))
   var before = plant()
   before.faults.put("leak", Fault { details: FaultDetails { ..jam.details, machine } })
-  before.left.put(("leak", step), "recent")
+  before.left.put(("leak", step), left_by("recent"))
   set_put_backs(edit before, ["power"])
   broken =
     broken_from(before, "ann", :technician, db => db.attempts.put(("today", "wipe"), anns_failure))
@@ -505,7 +542,7 @@ test "no fault leaves a machine that has an open breakdown or owes a step" {
     before.breakdowns.put("today", Breakdown { ..stoppage, end: fixed })
   }
 
-  if has_left { before.left.put(("leak", "power"), "recent") }
+  if has_left { before.left.put(("leak", "power"), left_by("recent")) }
   moved = Fault { details: FaultDetails { ..jam.details, machine } }
   broken = broken_from(before, "lee", :lead, db => db.faults.put(id, moved))
   may_move = machine == "PACKER " or not (is_open or has_left)

@@ -8,7 +8,7 @@ import ./invariants
 import ./roles { Role }
 import ./rows {
   Attempt, AttemptIndexes, Breakdown, BreakdownIndexes, Fault, FaultIndexes, Fix, FixIndexes,
-  HandIndexes, LogEntry, PutBackTick, PutBackTickIndexes, Tick,
+  HandIndexes, Left, LogEntry, PutBackTick, PutBackTickIndexes, Tick,
 }
 import ./rules
 
@@ -34,8 +34,7 @@ pub type State {
   pub hands: store.Table<(Text, Text), Text, store.InMemory, HandIndexes> = store.Table(),
   pub log: store.Table<(Text, Text), LogEntry> = store.Table(),  // by breakdown, and then in order
 
-  // The latest breakdown to leave a step that's still owed, by fault and preparation.
-  pub left: store.Table<(Text, Text), Text> = store.Table(),
+  pub left: store.Table<(Text, Text), Left> = store.Table(),  // by fault and preparation
 
   // The put-back by which a step last stopped being owed, by machine and preparation. There's no
   // row if that was the step's own undo.
@@ -228,6 +227,12 @@ pub State is saved_state.Stored {
       rules.owed_steps_stay(before, after),
     )
     proved require still_owed
+
+    still_inside = tx.keeps_rule(
+      "an ending that warns someone leaves all that its machine owes, until each step is back",
+      rules.endings_leave_what_is_owed(before, after),
+    )
+    proved require still_inside
 
     // A proof can't tell from `all_changes` that a row was added. The two routes that undo a step
     // claim this themselves.
