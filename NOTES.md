@@ -1,7 +1,10 @@
 # Notes
 
 ## Open questions
-None.
+Each says what the app does today.
+1. **Which steps has an ending left?** All that its machine owes just after it, including any from
+   earlier breakdowns, since a guard that's off is off whoever ticked it. So a step that's never put
+   back, even a ladder, keeps a warned colleague at work until they put their fix down.
 
 ## Rules that must always hold
 ### Who may do what
@@ -28,8 +31,11 @@ None.
   there again.
 - Ending a breakdown undoes every safety step on the machine's other open breakdowns. Reopening
   doesn't bring them back.
-- Nobody ends a breakdown without being told of each colleague who has another untried fix in hand
-  on that machine. They can always confirm, and nothing is saved until they do.
+- Nobody ends a breakdown without being told of each colleague at work on that machine. They can
+  always confirm, and nothing is saved until they do.
+- Someone is *at work* if they have an untried fix in hand on one of the machine's open breakdowns,
+  other than the fix that's being recorded. So is someone who is still warned of an ending, whichever
+  fix is recorded, while any step that the ending left is still owed.
 - An attempt can't be recorded until a person has ticked each of its safety steps on that
   breakdown, and ticked them afresh if it has been reopened.
 - An undone safety step counts only for the fixes that, when it was last undone, were in someone's
@@ -89,9 +95,11 @@ None.
   makes one warning at the top, and one on the fix in hand.
 - Whoever ends a breakdown is asked again if a colleague has picked up a fix that wasn't shown, even
   one who was shown with another. The log names those in the question that was confirmed.
-- A colleague who had an untried fix in hand on the machine is warned of an ending, on the ended
-  breakdown and on their own, unless it's reopened. The warning goes for good once that fix is out
-  of their hand. The ending gives their fix no result.
+- A colleague who was at work on the machine is warned of an ending, on the ended breakdown and on
+  their own, unless it's reopened. Their own shows the latest. The warning goes for good once that
+  fix is out of their hand. The ending gives their fix no result, unless it's the one that worked.
+- A step that's put back and then ticked again isn't one that an earlier ending left. It is if the
+  put-back is taken back.
 - There's no limit on how many fixes or notes one person adds.
 - Recording a failure ticks the fix's ordinary preparations, in the name of whoever recorded it,
   unless someone has undone one on that machine meanwhile, or what it needs isn't in place. They
@@ -127,8 +135,8 @@ None.
   isn't in place on that breakdown, so it stays owed.
 - Put-backs are listed in the reverse of the lead's order, and can be ticked in any. A fix shows
   them after its steps and before its title, and a refused result names the first.
-- A put-back names each colleague on that machine whose untried fix in hand needs the step. That
-  includes one who is still warned of an ending, of this breakdown or of one that left a step owed.
+- A put-back names each colleague at work on that machine whose fix needs the step, and any such who
+  is still warned of this breakdown's own ending.
 - A technician also can't take an ordinary step off what a fix needs put back, if a safety step
   needs it and would go with it.
 - A change that would make a current fix need a step both in place and put back is refused, naming

@@ -6,6 +6,8 @@ The board shows what people have told it. It doesn't replace a lockout procedure
 
 A put-back always works, however late it arrives, and the board can't tell a late one from a fresh one. So if it's held up while a colleague cuts the power again, it undoes their tick, and the step is no longer owed. For a safety step their open breakdown is warned, but once that has ended, only the log and the breakdown where the put-back was ticked show it. Anyone can take it back there for an hour. The step is then owed again, but it's only in place once someone ticks it.
 
+Someone who is warned of an ending counts as at work until their fix is put down, or the steps that the ending left have all been put back. Once those are all put back, nobody is asked about them, though their own screen still warns them.
+
 A machine is renamed a fault at a time, while it has no open breakdown and owes no step. It counts as two machines until all its faults have moved, so move them all in one sitting.
 
 New fixes need no approval. Only a lead can bring back a retired fix, but anyone can post a similar one under another name, with whichever steps they choose. So steps that always apply belong on the fault.
@@ -24,7 +26,7 @@ NOTES.md has the rules and the open questions, and REVIEWS.md the known bugs. To
 
 ## What's proved
 
-A machine *owes* a step from when it's in place until someone undoes it or ticks its *put-back*, such as "Refit guard". A colleague is *at work* if they have an untried fix in hand on one of the machine's open breakdowns, other than the fix that's being recorded. So an ending doesn't ask about someone who still holds a fix from a breakdown that has already ended, though they may be inside.
+A machine *owes* a step from when it's in place until someone undoes it or ticks its *put-back*, such as "Refit guard". A colleague is *at work* if they have an untried fix in hand on one of the machine's open breakdowns, other than the fix that's being recorded. They also are if they're still warned of an ending, and a step that it left is still owed.
 
 About what the server sends for a breakdown or a fault, whatever rows are saved (src/promises.stet has the terms):
 
@@ -35,7 +37,7 @@ About what the server sends for a breakdown or a fault, whatever rows are saved 
 | Each fix that's sent has its own working time, and its own successes and failures from every breakdown. An untried one is ranked at 50% | The percentages that are shown |
 | Each has its own steps, its fault's and all that those need, and no others, each after what it needs, whatever its record. It's charged its working time, just the steps that aren't in place, and its put-backs | Which steps are under "What's in place", which of them the fix in hand still waits for, and the warnings that follow an undo or an ending |
 | A step is in place just while its latest tick says so, and for a safety step that has to be a person's tick. Nothing is in place after the end, or in a fault's ranking | The history's figures |
-| On an open breakdown, a fix's put-backs are just the owed steps that it names or that need those, once each, with the lead's words and minutes. A fault's ranking has none | The line that says what a fix names. The colleagues that a put-back names, and it can miss one (REVIEWS.md) |
+| On an open breakdown, a fix's put-backs are just the owed steps that it names or that need those, once each, with the lead's words and minutes. A fault's ranking has none | The line that says what a fix names. The colleagues that a put-back names |
 | Put-backs come in the reverse of the lead's order, and so after those of the owed steps that need their step | |
 | If a breakdown has a list of what's still to put back, its rows that aren't done are all that its machine owes, and no breakdown is open there | That the last to end does have it, its total, and the Board's link |
 | A breakdown shows as done just the put-backs that can be taken back there, each in its place in that order, with who ticked it. They're on the fix in hand if it needs them back, and otherwise in the list | That a row goes after its hour without a reload. That no row moves on the screen, though they do if a tick raises a warning (REVIEWS.md) |
@@ -51,6 +53,7 @@ About every change that any route can save:
 | An attempt is only saved on an open breakdown of its fault, once a person has ticked each of its safety steps, and is never overwritten. An undone step counts for just the fixes that were in hand or tried there when it was undone | |
 | When a person undoes a step on an open breakdown, it's undone on every open breakdown of that machine. So is every safety step when a breakdown ends | That recording a failure doesn't then put an ordinary step back |
 | An ending says who made it, and lists each colleague who was at work | That the warning is drawn from that list, on both screens, and for how long |
+| An ending that warns someone counts as having left every step that its machine owed, and goes on counting for as long as that step is left | That it also counts for the ordinary steps of the fix that worked, and again once a put-back is taken back |
 | Picking up a fix puts down what that person holds on ended breakdowns, and nothing on other open ones | That its warning then goes |
 | No ending, reopening, result or edit makes a machine stop owing a step | Which ordinary steps are owed after a success, and that nothing else becomes owed |
 | No result is saved for a fix while its machine owes one of that fix's put-backs | That the refusal names the first |
@@ -82,7 +85,7 @@ About one route each, so a new route would need its own claims:
 
 **Checked at run time, and not proved.** That only a lead sets someone else's name is checked at each change. So is that a step only stops being owed with a line in the log that says who put it back. Rows that another release saved are checked as the server starts, for a success on a breakdown that isn't fixed, for two open breakdowns of one fault, and for a fix that needs a step both ways.
 
-**The tests** also cover people who act at once, lost and late requests, a lost connection and a restart. src/model_comparison.tests runs a crew's random moves on generated plants, where fixes, preparations and machines are edited during two breakdowns, and compares every refusal, order, step, put-back, offer to take one back and question with a plain model, and the log with the screen. Others try names that only look different, colleagues' changes while a form is open, and the longest words on a phone.
+**The tests** also cover people who act at once, lost and late requests, a lost connection and a restart. src/model_comparison.tests runs a crew's random moves on generated plants, where fixes, preparations and machines are edited during two breakdowns, and compares every refusal, order, step, put-back, offer to take one back, question and warning with a plain model, and the log with the screen. Others try names that only look different, colleagues' changes while a form is open, and the longest words on a phone.
 
 ## Stet's parts
 The page uses Stet's look, data table, sortable list, dialogs, toasts, menus and combobox. It leaves two that might have fitted:
@@ -99,4 +102,4 @@ For a hosting service, run `stet release --verify --target x86_64-linux-gnu` and
 - ADMIN_EMAIL and ADMIN_PASSWORD add an admin. Use an address that's yours, since its mail can reset the password. If no admin can sign in, a new address adds another.
 - SMTP is the mail relay's HOST:PORT, and SMTP_LOGIN is user:password@HOST if it needs a login. MAIL_FROM is the sender's address, and SITE_URL is where a mail's links lead.
 
-Upgrade while no breakdown is going on. What an earlier release undid or ended isn't passed on to the machine's other breakdowns, and safety steps that it saved may have to be ticked again. If it had no put-backs, only the steps that are in place on an open breakdown become owed. A put-back that was ticked before they could be taken back isn't offered. Going back afterward takes a backup.
+Upgrade while no breakdown is going on. What an earlier release undid or ended isn't passed on to the machine's other breakdowns, and safety steps that it saved may have to be ticked again. If it had no put-backs, only the steps that are in place on an open breakdown become owed. A put-back that was ticked before they could be taken back isn't offered. Someone who is still warned at the upgrade may only count as at work if that ending was its fault's latest to leave a step. Going back afterward takes a backup.

@@ -90,6 +90,7 @@ export mutation record(
     promises.is_going_on(old db, breakdown_id)
       and endings.has_ended(old db, db, tx, breakdown_id, fix_id)
       and owing.has_left_all(old db, db, breakdown_id)
+      and endings.has_left_what_is_owed(old db, db, breakdown_id)
   } else {
     identical(db.breakdowns, (old db).breakdowns) and every key: (Text, Text) {
       identical(db.ticks.row(key), (old db).ticks.row(key))

@@ -75,6 +75,7 @@ pub fn end(
   claim log.has_only_grown(old db, db, tx)
   claim hands.keeps_interruptions(old db, db)
   claim if succeeds { owing.has_left_all(old db, db, id) }
+  claim if succeeds { has_left_what_is_owed(old db, db, id) }
   claim every other: Text {
     promises.machine_of(db, other) == promises.machine_of(old db, other)
   }
@@ -95,12 +96,23 @@ pub fn end(
   names = Set.of(shown.map(hand => hand.user_id)).filter_map(user_id => db.names.get(user_id))
   if not names.is_empty() { log.add(edit db, edit tx, id, :was_shown(names)) }
 
+  owed = owing.step_ids(db, id).keys()
   hands.interrupt(edit db, interrupted, id)
   owing.leave_all_in_place(edit db, id)
   safety_steps = db.preparations.filter(it => it.details.is_safety_step)
   ticks.undo_on_others(edit db, edit tx, id, safety_steps, is_ending: true)
   ending = End { outcome, at: tx.now, by: tx.user_id, interrupted }
   db.breakdowns.put(id, Breakdown { ..breakdown, end: ending })
+  owing.leave(edit db, id, owed)
+}
+
+// What was owed from earlier counts too, since a guard that's off is off whoever ticked it.
+pub spec fn has_left_what_is_owed(before: State, after: State, id: Text) -> Bool {
+  every step_id: Text {
+    if promises.owes(before, promises.machine_of(before, id), step_id) {
+      owing.remembers(after, id, step_id)
+    }
+  }
 }
 
 // The caller has ended it, and just their colleagues at work are warned. Every safety step on the
@@ -134,5 +146,6 @@ fn at_work(db: State, id: Text, user_id: Text, recorded: Text?) -> List<Hand> {
     beside.has(hand) == (others.has(hand.breakdown_id) and promises.is_untried(db, hand))
   }
 
-  (here + beside).filter(hand => hand.user_id != user_id)
+  inside = hands.still_inside(db, machines.machine_of(db, id))
+  Set.of(here + beside + inside).keys().filter(hand => hand.user_id != user_id)
 }

@@ -76,7 +76,7 @@ pub spec fn keeps_interruptions(before: State, after: State) -> Bool {
 // Whether it has been in hand ever since that breakdown ended. A result ends the warning, unless it's
 // a success that was confirmed over this very fix. A fix that an earlier release saw picked up has
 // no row, and is taken to have been held all along.
-pub fn is_interrupted_by(db: State, hand: Hand, ended_id: Text) -> Bool {
+fn is_interrupted_by(db: State, hand: Hand, ended_id: Text) -> Bool {
   claim result == promises.is_warned_of(db, hand, ended_id)
 
   key = (copy hand.breakdown_id, copy hand.user_id)
@@ -101,7 +101,13 @@ pub fn warned_of(db: State, ended_id: Text) -> List<Hand> {
 pub fn still_inside(db: State, machine: Text) -> List<Hand> {
   claim every hand: Hand { result.has(hand) == promises.may_be_inside(db, machine, hand) }
 
-  owing.endings_on(db, machine).flat_map(id => warned_of(db, id))
+  endings = owing.endings_on(db, machine)
+  warned = endings.flat_map(id => warned_of(db, id))
+  prove every hand: Hand {
+    warned.has(hand) == endings.any(id => promises.is_warned_of(db, hand, id))
+  }
+
+  Set.of(warned).keys()
 }
 
 // The names of those who have this fix in hand, apart from `user_id`.

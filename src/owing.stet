@@ -90,10 +90,11 @@ fn in_place(db: State, breakdown_id: Text) -> List<Text> {
   ticked.keys().filter(id => ticked.get(id)?.is_in_place == true)
 }
 
-// The breakdowns that have the step in place on this machine, and then those that have left it.
+// The breakdowns that have left the step on this machine, and then those that have it in place.
 pub fn sources(db: State, machine: Text, step_id: Text) -> List<Text> {
-  machines.open_on(db, machine).filter(id => db.ticks.get((id, step_id))?.is_in_place == true)
-    + machines.faults_on(db, machine).filter_map(fault_id => db.left.get((fault_id, step_id))?.latest)
+  left = machines.faults_on(db, machine).filter_map(fault_id => db.left.get((fault_id, step_id)))
+  left.flat_map(it => it.endings.keys() + [it.latest])
+    + machines.open_on(db, machine).filter(id => db.ticks.get((id, step_id))?.is_in_place == true)
 }
 
 pub fn leave(edit db: State, breakdown_id: Text, ids: [Text]) {
@@ -109,9 +110,23 @@ pub fn leave(edit db: State, breakdown_id: Text, ids: [Text]) {
       or (db.breakdowns.row(breakdown_id)?.fault_id == key.0 and ids.has(key.1))
   }
 
+  claim keeps_all(old db, db)
+  claim every step_id in ids { remembers(db, breakdown_id, step_id) }
+
   breakdown = db.breakdowns.get(breakdown_id) else panic("a breakdown is never deleted")
+  has_warned = breakdown.end?.interrupted.is_empty() == false
   for step_id in ids {
-    db.left.put((breakdown.fault_id, step_id), Left { latest: breakdown_id, endings: Set() })
+    key = (copy breakdown.fault_id, copy step_id)
+    var endings = db.left.get(key)?.endings else Set()
+    if has_warned { endings.add(breakdown_id) }
+    db.left.put(key, Left { latest: breakdown_id, endings })
+  }
+}
+
+// If the breakdown's ending warned anyone, it's among those that have left the step.
+pub spec fn remembers(db: State, breakdown_id: Text, step_id: Text) -> Bool {
+  if db.breakdowns.row(breakdown_id) is some(it) and it.end?.interrupted.is_empty() == false {
+    db.left.row((it.fault_id, step_id))?.endings.has(breakdown_id) == true
   }
 }
 
@@ -168,7 +183,9 @@ pub spec fn has_left_all(before: State, after: State, breakdown_id: Text) -> Boo
 
 pub spec fn keeps_all(before: State, after: State) -> Bool {
   every key: (Text, Text) {
-    if before.left.row(key) is not none { after.left.row(key) is not none }
+    if before.left.row(key) is some(was) {
+      after.left.row(key) is some(it) and was.endings.all(id => it.endings.has(id))
+    }
   }
 }
 

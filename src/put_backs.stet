@@ -254,15 +254,13 @@ fn done_on(db: State, breakdown_id: Text, machine: Text, step: Preparation, now:
   }
 }
 
-// Someone who was at work when their breakdown ended may still be inside, while the machine is
-// apart. So they count until they put the fix down, if it's this breakdown or one that left a step.
+// Those whom this breakdown's ending warned are named even once all is put back, so that no row
+// changes its height as it's ticked.
 fn at_work(db: State, breakdown_id: Text) -> List<Hand> {
   machine = machines.machine_of(db, breakdown_id)
-  leavers = owing.left_on(db, machine).filter_map(key => db.left.get(key)?.latest)
-  Set.of(machines.open_on(db, machine) + leavers + [breakdown_id]).keys().flat_map(id => {
-    end = db.breakdowns.get(id)?.end
-    hands.untried(db, id).filter(hand => end?.interrupted.has(hand) != false)
-  })
+  machines.open_on(db, machine).flat_map(id => hands.untried(db, id))
+    + hands.still_inside(db, machine)
+    + hands.warned_of(db, breakdown_id)
 }
 
 fn steps_in_hand(db: State, hand: Hand) -> Set<Text> {

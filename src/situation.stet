@@ -11,7 +11,7 @@ import ./machines
 import ./offers { ShownFix }
 import ./promises
 import ./put_backs { PutBack }
-import ./rows { Breakdown, Elsewhere, End, Hand }
+import ./rows { Breakdown, Elsewhere, End }
 import ./state { State }
 import ./ticks { Step, Ticks }
 
@@ -42,7 +42,7 @@ pub data Beside { key id: Text, title: Text }
 // A colleague ended a breakdown while the user had a fix in hand, and they haven't put it down.
 pub data Interruption {
   by: Text,
-  breakdown_ids: List<Text>,  // where they have it in hand
+  to_put_down: List<Text>,  // where they have it in hand, unless this breakdown is going on
   other_fault: Text? = none,  // if it wasn't this breakdown that ended
   undone: Text? = none,       // what that ending undid here, which `warnings` then leaves out
 }
@@ -127,7 +127,7 @@ export query of(user: User, db: State, now: Now, id: Text) -> Situation {
   in_hand = copy untried.first_where(it => it.fix.id == db.hands.get((id, user.id)))
   back_ids = checklist.to_be_back(db.preparations, in_hand?.fix.details.needs_put_back else [])
   (put_backs_in_hand, put_back_list) = in_hand_and_list(db, id, now, listed, back_ids)
-  ending: Elsewhere? = if is_open { ending_beside(db, id, user.id) } else { none }
+  ending = latest_ending(db, id, user.id)
 
   Situation {
     id,
@@ -139,11 +139,8 @@ export query of(user: User, db: State, now: Now, id: Text) -> Situation {
     beside: machines.others_open(db, id)
       .map(other_id => Beside { id: other_id, title: machines.fault_of(db, other_id).title }),
     steps: if is_open { steps_that_matter(db, id, ticked, fixes) } else { [] },
-    warnings: ticks.warnings(db, ticked, already_shown: ending),
-    interruption: match breakdown.end {
-      some(end) => interruption(db, id, end, user.id)
-      none => ending.map(it => interruption_beside(db, id, ticked, it))
-    },
+    warnings: ticks.warnings(db, ticked, already_shown: ending?.cause),
+    interruption: ending.map(it => interruption(db, id, user.id, ticked, it)),
     to_tick: to_tick(ticked, in_hand),
     in_hand,
     remaining,
@@ -236,30 +233,33 @@ fn in_hand_and_list(
   (in_hand, listed.filter(it => it.done is not none and not in_hand_ids.has(it.id)))
 }
 
-fn interruption(db: State, id: Text, end: End, user_id: Str) -> Interruption? {
-  breakdown_ids = end.interrupted
-    .filter(hand => hand.user_id == user_id and hands.is_interrupted_by(db, hand, id))
-    .map(hand => hand.breakdown_id)
-  if breakdown_ids.is_empty() { return none }
-  Interruption { by: account.name_of(db, end.by), breakdown_ids }
+data Ending { id: Text, at: Moment, cause: Elsewhere }
+
+// The latest that the user is warned of, out of this breakdown's own ending and those since they
+// picked up the fix that they have in hand here.
+fn latest_ending(db: State, id: Text, user_id: Text) -> Ending? {
+  since = db.interruptions.get((id, user_id))?.keys() else []
+  endings = ([copy id] + since)
+    .filter(ended_id => hands.warned_of(db, ended_id).any(hand => {
+      hand.user_id == user_id and (ended_id == id or hand.breakdown_id == id)
+    }))
+    .filter_map(ended_id => {
+      end = try db.breakdowns.get(ended_id)?.end
+      fault = machines.fault_of(db, ended_id).title
+      Ending { id: ended_id, at: end.at, cause: Elsewhere { by: end.by, fault, is_ending: true } }
+    })
+  copy endings.max_by(it => it.at.ms())
 }
 
-// The latest ending on the machine since the user picked up the fix that they have in hand here.
-fn ending_beside(db: State, id: Text, user_id: Text) -> Elsewhere? {
-  hand = Hand { breakdown_id: id, user_id, fix_id: try db.hands.get((id, user_id)) }
-  endings = (try db.interruptions.get((id, user_id)))
-    .filter(ended_id => hands.is_interrupted_by(db, hand, ended_id))
-    .filter_map(ended_id => (copy ended_id, try db.breakdowns.get(ended_id)?.end))
-  (latest_id, end) = try endings.max_by(it => it.1.at.ms())
-  Elsewhere { by: end.by, fault: machines.fault_of(db, latest_id).title, is_ending: true }
-}
-
-fn interruption_beside(db: State, id: Text, ticked: Ticks, ending: Elsewhere) -> Interruption {
+fn interruption(db: State, id: Text, user_id: Text, ticked: Ticks, ending: Ending) -> Interruption {
+  has_ended = db.breakdowns.get(id)?.end is not none
   Interruption {
-    by: account.name_of(db, ending.by),
-    breakdown_ids: [id],
-    other_fault: ending.fault,
-    undone: ticks.undone_by(db, ticked, ending),
+    by: account.name_of(db, ending.cause.by),
+    to_put_down: hands.warned_of(db, ending.id)
+      .filter(hand => has_ended and hand.user_id == user_id)
+      .map(hand => hand.breakdown_id),
+    other_fault: if ending.id == id { none } else { ending.cause.fault },
+    undone: ticks.undone_by(db, ticked, ending.cause),
   }
 }
 

@@ -110,10 +110,10 @@ pub view Interrupted(interruption: Interruption) {
     </div>
 
     // On a breakdown that's going on, the fix in hand has this button.
-    if interruption.other_fault is none {
+    if not interruption.to_put_down.is_empty() {
       <button
         class="big"
-        on.click={for id in copy interruption.breakdown_ids { await Server.hands.put_down(id) }}
+        on.click={for id in copy interruption.to_put_down { await Server.hands.put_down(id) }}
       >
         "Put it down"
       </button>
