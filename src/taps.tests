@@ -1,0 +1,84 @@
+// A press can raise a warning or take one away, which slides another button under the finger.
+import test_tabs { BoundingBox, BrowserTab, css }
+import server/scenarios { wait }
+import ./hands
+import ./main { play }
+import ./packer { Packer, set_up_packer }
+
+with scenarios, test_tabs
+
+fn open_jam(packer: Packer, width: Int) -> BrowserTab {
+  tab = packer.ann.open_tab("/")
+  tab.resize(width, 800)
+  tab.visit("/breakdowns/{packer.jam}")
+  tab
+}
+
+// Taps the middle of a place on the screen, whatever is there by now.
+fn tap_at(tab: BrowserTab, spot: BoundingBox) {
+  page = tab.bounding_box(css("html"))
+  (x, y) = (spot.x + spot.width / 2.0, spot.y + spot.height / 2.0)
+  tab.finger_down(css("html"), x - page.x, y - page.y)
+  tab.finger_up()
+}
+
+// The page takes a quicker second tap for half of a double one, and drops it.
+fn tap_twice(tab: BrowserTab, target: Str) {
+  tab.hover(target)
+  spot = tab.bounding_box(target)
+  tap_at(tab, spot)
+  wait(600ms)
+  tap_at(tab, spot)
+}
+
+fn in_hand(label: Str) -> Text { css(".in-hand button[aria-label='{label}']") }
+
+test "a second tap after undoing a step doesn't undo the next, or put the fix down" {
+  set_time_limit(2m)
+  play(() => {
+    packer = set_up_packer()
+    packer.tick_both(packer.ann, packer.jam)
+    packer.ann.send(Server.hands.pick_up(packer.jam, packer.clear))
+    tab = open_jam(packer, each(390, 768, 1280))
+    (undone, kept) = each(("Remove guard", "Cut power"), ("Cut power", "Remove guard"))
+    tap_twice(tab, in_hand("Undo {undone}"))
+    expect packer.in_place(packer.jam) == [kept]
+    expect tab.texts(css(".in-hand .alert"))
+      == ["“{undone}” has been undone. Keep clear until it's back in place."]
+  })
+}
+
+test "a second tap after restoring the power doesn't tick the guard's put-back" {
+  set_time_limit(2m)
+  play(() => {
+    packer = set_up_packer()
+    packer.tick_both(packer.ann, packer.jam)
+    packer.tick(packer.ann, packer.jam, packer.barrier)
+    packer.ann.send(Server.hands.pick_up(packer.jam, packer.servo))
+    tab = open_jam(packer, each(390, 768, 1280))
+    tap_twice(tab, in_hand("Tick Restore power"))
+    expect packer.done(packer.jam) == ["Restore power"]
+    expect packer.in_place(packer.jam) == ["Barrier", "Remove guard"]
+  })
+}
+
+test "a tap on another spot works at once, and on the same spot after two seconds" {
+  set_time_limit(2m)
+  play(() => {
+    packer = set_up_packer()
+    packer.ann.send(Server.hands.pick_up(packer.jam, packer.clear))
+    tab = open_jam(packer, each(390, 768, 1280))
+    for name in ["Cut power", "Remove guard"] {
+      tap_at(tab, tab.bounding_box(in_hand("Tick {name}")))
+      wait(600ms)
+    }
+
+    expect packer.in_place(packer.jam) == ["Cut power", "Remove guard"]
+    spot = tab.bounding_box(in_hand("Undo Remove guard"))
+    tap_at(tab, spot)
+    wait(2_100ms)
+    expect tab.bounding_box(in_hand("Undo Cut power")).overlaps(spot)
+    tap_at(tab, spot)
+    expect packer.in_place(packer.jam) == []
+  })
+}
