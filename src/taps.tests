@@ -4,6 +4,7 @@ import server/scenarios { wait }
 import ./hands
 import ./main { play }
 import ./packer { Packer, set_up_packer }
+import ./put_backs
 
 with scenarios, test_tabs
 
@@ -81,4 +82,57 @@ test "a tap on another spot works at once, and on the same spot after two second
     tap_at(tab, spot)
     expect packer.in_place(packer.jam) == []
   })
+}
+
+// Between them, these have every list of steps and of put-backs.
+type Screen = fix_in_hand | live_fix_in_hand | no_fix | after_the_repair
+
+test "whichever step or put-back is pressed, that spot does nothing for two seconds" {
+  set_time_limit(5m)
+  play(() => {
+    packer = set_up_packer()
+    packer.tick_both(packer.ann, packer.jam)
+    match each(Screen.all) {
+      :fix_in_hand => packer.ann.send(Server.hands.pick_up(packer.jam, packer.clear))
+      :live_fix_in_hand => packer.ann.send(Server.hands.pick_up(packer.jam, packer.servo))
+      :no_fix => packer.ann.send(Server.put_backs.tick(packer.jam, packer.guard))
+      :after_the_repair => packer.close(packer.ann, packer.jam)
+    }
+
+    tab = open_jam(packer, each(390, 768, 1280))
+
+    // Each row is pressed there and back, unless the first press takes it away.
+    for list in [
+      ".in-hand .put-backs",
+      ".in-hand > ol:first-of-type",
+      ".put-back-card",
+      "#in-place",
+    ] {
+      for row in reverse 1..=tab.count(css("{list} li")) {
+        button = css("{list} li:nth-child({row}) button")
+        for _ in 0..2 {
+          if tab.count(button) == 1 { press_and_fumble(packer, tab, button) }
+        }
+      }
+    }
+  })
+}
+
+// The later taps are at two corners of the button, since a finger never lands just where it did.
+fn press_and_fumble(packer: Packer, tab: BrowserTab, button: Str) {
+  tab.hover(button)
+  (label, spot) = (tab.name_of(button), tab.bounding_box(button))
+  tap_at(tab, spot)
+  before = what_ann_has(packer, tab)
+  for (x, y) in [(spot.x, spot.y), (spot.x + spot.width, spot.y + spot.height)] {
+    wait(900ms)
+    tap_at(tab, BoundingBox { x: x - 1.0, y: y - 1.0, width: 2.0, height: 2.0 })
+    expect (label, what_ann_has(packer, tab)) == (label, before)
+  }
+
+  wait(600ms)
+}
+
+fn what_ann_has(packer: Packer, tab: BrowserTab) -> List<Text> {
+  packer.log(packer.jam) + tab.texts(css(".in-hand h3, dialog")) + [tab.address()]
 }
