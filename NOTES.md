@@ -106,6 +106,8 @@ Each says what the app does today.
   stay in place if the failure is taken back. It never ticks a safety step.
 - If a lead makes a preparation a safety step while it's in place, a person's tick stands. One that
   came from recording a failure is taken away, and the log says so.
+- For two seconds after someone ticks, undoes or takes back a step or a put-back, a tap on that spot
+  of their screen does nothing. The two seconds start again when the server's answer comes.
 - A step can't be ticked before what it needs. If that's undone later, everyone sees a warning.
 - Reopening a breakdown takes away its success and all its ticks, as if nothing had been ticked or
   undone. It's refused if the fault has had another breakdown since, or has been retired.

@@ -40,7 +40,7 @@ About what the server sends for a breakdown or a fault, whatever rows are saved 
 | On an open breakdown, a fix's put-backs are just the owed steps that it names or that need those, once each, with the lead's words and minutes. A fault's ranking has none | The line that says what a fix names. The colleagues that a put-back names |
 | Put-backs come in the reverse of the lead's order, and so after those of the owed steps that need their step | |
 | If a breakdown has a list of what's still to put back, its rows that aren't done are all that its machine owes, and no breakdown is open there | That the last to end does have it, its total, and the Board's link |
-| A breakdown shows as done just the put-backs that can be taken back there, each in its place in that order, with who ticked it. They're on the fix in hand if it needs them back, and otherwise in the list | That a row goes after its hour without a reload. That no row moves on the screen, though they do if a tick raises a warning (REVIEWS.md) |
+| A breakdown shows as done just the put-backs that can be taken back there, each in its place in that order, with who ticked it. They're on the fix in hand if it needs them back, and otherwise in the list | That a row goes after its hour without a reload. That no row moves on the screen unless a tick raises a warning, and that a second tap on the spot does nothing |
 | An open breakdown's line has just the owed put-backs whose steps are in place on none of the machine's open breakdowns, in that order | That an ended one has no line |
 | A breakdown's screen lists just its machine's other open breakdowns | Which spellings make two machines' names the same |
 | The question before an ending lists just the colleagues at work, each with their fix and its steps | The names that it gives them |

@@ -243,6 +243,11 @@ button.tick:hover { border-color: var(--primary) }
 /* A row is as high once it's done, so that the next doesn't slide under a finger. */
 .put-backs > li { display: grid; grid-template-columns: auto minmax(0, 1fr) 5.25rem }
 .put-backs small { overflow: hidden; white-space: nowrap; text-overflow: ellipsis }
+/* With a pointer for a cursor, a phone doesn't pass a tap on this to the nearest button. */
+.covered {
+  position: fixed; z-index: 100; margin: 0; cursor: pointer; user-select: none;
+  touch-action: manipulation; -webkit-tap-highlight-color: transparent;
+}
 aside .step-list { font-size: .9rem }
 .step-list small, .log small { font-size: .8rem }
 @media (width < 40rem) {

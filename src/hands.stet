@@ -73,9 +73,9 @@ pub spec fn keeps_interruptions(before: State, after: State) -> Bool {
   }
 }
 
-// Whether it has been in hand ever since that breakdown ended. A result ends the warning, unless it's
-// a success that was confirmed over this very fix. A fix that an earlier release saw picked up has
-// no row, and is taken to have been held all along.
+// Whether it has been in hand ever since that breakdown ended. A result ends the warning, unless
+// it's a success that was confirmed over this very fix. A fix that an earlier release saw picked up
+// has no row, and is taken to have been held all along.
 fn is_interrupted_by(db: State, hand: Hand, ended_id: Text) -> Bool {
   claim result == promises.is_warned_of(db, hand, ended_id)
 
@@ -92,14 +92,18 @@ fn listed_by(db: State, ended_id: Text) -> List<Hand> {
 }
 
 pub fn warned_of(db: State, ended_id: Text) -> List<Hand> {
-  claim every hand: Hand { result.has(hand) == promises.is_warned_of(db, hand, ended_id) }
+  claim every hand: Hand {
+    result.has(hand) == promises.is_warned_of(db, hand, ended_id)
+  }
 
   listed_by(db, ended_id).filter(hand => is_interrupted_by(db, hand, ended_id))
 }
 
 // Someone who is warned of an ending may be inside for as long as the machine is apart from it.
 pub fn still_inside(db: State, machine: Text) -> List<Hand> {
-  claim every hand: Hand { result.has(hand) == promises.may_be_inside(db, machine, hand) }
+  claim every hand: Hand {
+    result.has(hand) == promises.may_be_inside(db, machine, hand)
+  }
 
   endings = owing.endings_on(db, machine)
   warned = endings.flat_map(id => warned_of(db, id))

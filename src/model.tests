@@ -68,7 +68,8 @@ pub type Line {
   progress: Progress = Progress {},
   ended_at: Int? = none,
   was_reopened: Bool = false,
-  // The breakdowns that have had it in place or ended with it owed, since anyone said that it's back.
+  // The breakdowns that have had it in place or ended with it owed, since anyone said that it's
+  // back.
   owes: Map<Prep, List<Int>> = Map(),
   slips: Map<Prep, Slip> = Map(),  // Each was ticked on this breakdown, and not owed since.
   ending: Int = 0,                 // This is higher on the line that ended last.
@@ -323,7 +324,8 @@ fn Model.holding(self, who: Person, recorded: Job?) -> List<Held> {
 }
 
 fn Line.untried(self) -> List<Held> {
-  @hands.map((who, job) => Held { who, job, held_on: @number })
+  @hands
+    .map((who, job) => Held { who, job, held_on: @number })
     .filter(held => not @tried.any(it => it.0 == held.job))
 }
 

@@ -176,7 +176,9 @@ spec fn is_listed_by(db: State, hand: Hand, ended_id: Text) -> Bool {
 // They're still warned of an ending that left a step which the machine still owes.
 pub spec fn may_be_inside(db: State, machine: Text?, hand: Hand) -> Bool {
   opaque
-  any id: Text { has_left_a_step(db, machine, id) and is_warned_of(db, hand, id) }
+  any id: Text {
+    has_left_a_step(db, machine, id) and is_warned_of(db, hand, id)
+  }
 }
 
 pub spec fn has_left_a_step(db: State, machine: Text?, ended_id: Text) -> Bool {
@@ -194,11 +196,12 @@ pub spec fn is_at_work(
   recorded: Text?,
   hand: Hand,
 ) -> Bool {
-  is_on_it = is_untried(db, hand) and if hand.breakdown_id == breakdown_id {
-    hand.fix_id != recorded
-  } else {
-    is_beside(db, breakdown_id, hand.breakdown_id)
-  }
+  is_on_it = is_untried(db, hand)
+    and if hand.breakdown_id == breakdown_id {
+      hand.fix_id != recorded
+    } else {
+      is_beside(db, breakdown_id, hand.breakdown_id)
+    }
 
   hand.user_id != user_id and (is_on_it or may_be_inside(db, machine_of(db, breakdown_id), hand))
 }

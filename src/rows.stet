@@ -95,8 +95,8 @@ pub data Tick {
   counts_for: Set<Text> = Set(),  // the fixes that were in hand or tried when it was undone
 }
 
-// Which of a fault's breakdowns have left a step that's still owed. Of those before the latest, only
-// the ones whose endings warned someone matter.
+// Which of a fault's breakdowns have left a step that's still owed. Of those before the latest,
+// only the ones whose endings warned someone matter.
 pub data Left { latest: Text, endings: Set<Text> }
 
 pub Left is store.Row {

@@ -42,7 +42,7 @@ pub data Beside { key id: Text, title: Text }
 // A colleague ended a breakdown while the user had a fix in hand, and they haven't put it down.
 pub data Interruption {
   by: Text,
-  to_put_down: List<Text>,  // where they have it in hand, unless this breakdown is going on
+  to_put_down: List<Text>,    // where they have it in hand, unless this breakdown is going on
   other_fault: Text? = none,  // if it wasn't this breakdown that ended
   undone: Text? = none,       // what that ending undid here, which `warnings` then leaves out
 }
@@ -248,6 +248,7 @@ fn latest_ending(db: State, id: Text, user_id: Text) -> Ending? {
       fault = machines.fault_of(db, ended_id).title
       Ending { id: ended_id, at: end.at, cause: Elsewhere { by: end.by, fault, is_ending: true } }
     })
+
   copy endings.max_by(it => it.at.ms())
 }
 

@@ -70,6 +70,7 @@ fn in_hand(tab: BrowserTab) -> Text {
 }
 
 test "a ticked put-back keeps its row for an hour, and then goes without a reload" {
+  set_time_limit(3m)
   play(() => {
     packer = after_the_repair()
     bo = packer.bo.open_tab("/breakdowns/{packer.jam}")
@@ -222,6 +223,7 @@ test "a live fix is charged for a put-back that's taken back, and its result wai
     expect packer.ann.send(Server.attempts.record(packer.jam, packer.servo, false, 1)) fails e
       and e.message == "Tick “Refit guard” before you record this fix."
       and alerts(ann) == [e.message]
+    wait(2s)  // She has just pressed this very spot.
     ann.click("Tick Refit guard")
     ann.click("Didn't work")
     expect ann.has_text(css(".tried .record"), "Worked 0 of 1 time")

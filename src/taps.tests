@@ -84,6 +84,24 @@ test "a tap on another spot works at once, and on the same spot after two second
   })
 }
 
+test "the two seconds start again when a slow answer comes" {
+  set_time_limit(2m)
+  play(() => {
+    packer = set_up_packer()
+    packer.tick_both(packer.ann, packer.jam)
+    packer.ann.send(Server.hands.pick_up(packer.jam, packer.clear))
+    tab = open_jam(packer, 390)
+    spot = tab.bounding_box(in_hand("Undo Remove guard"))
+    tab.set_network(:late_request(3s))
+    tap_at(tab, spot)
+    wait(4s)
+    expect tab.bounding_box(in_hand("Undo Cut power")).overlaps(spot)
+    tap_at(tab, spot)
+    wait(5s)
+    expect packer.in_place(packer.jam) == ["Cut power"]
+  })
+}
+
 // Between them, these have every list of steps and of put-backs.
 type Screen = fix_in_hand | live_fix_in_hand | no_fix | after_the_repair
 

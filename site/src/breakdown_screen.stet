@@ -15,6 +15,7 @@ import ./ending { EndAnyway, Ending, Interrupted, Question, try_to_end }
 import ./fix_forms { NewFix }
 import ./layout { Shell }
 import ./put_back_list { LeftOver, PutBackCard }
+import ./step_button { CoveredSpots }
 import ./step_list { StepList }
 
 view BreakdownScreen(id: Text) at "/breakdowns/{id}" in Shell {
@@ -79,6 +80,7 @@ view BreakdownScreen(id: Text) at "/breakdowns/{id}" in Shell {
       <BreakdownLog id={id} lines={@now.log}/>
     </aside>
   </div>
+  <CoveredSpots/>
 
   // This is outside the parts that come and go, so that it stays when the breakdown ends.
   if @is_posting {

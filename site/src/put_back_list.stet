@@ -3,6 +3,7 @@ import icons { Icon }
 import locale
 import ../../src/put_backs { PutBack }
 import ./parts { StepIcon }
+import ./step_button { StepButton }
 
 // The list after a repair, or else just the put-backs that are done.
 pub view PutBackCard(breakdown_id: Text, listed: [PutBack]) {
@@ -53,11 +54,11 @@ view PutBackRow(breakdown_id: Text, put_back: PutBack) {
 
   <li class.done={put_back.done is not none}>
     if put_back.done is none {
-      <button
+      <StepButton
         class="plain tick"
         aria-label="Tick {put_back.words}"
-        on.click={await Server.put_backs.tick(breakdown_id, put_back.id)}
-      ></button>
+        on.press={await Server.put_backs.tick(breakdown_id, put_back.id)}
+      />
     } else {
       <span class="tick" role="img" aria-label="Done"><Icon name={icons.check}/></span>
     }
@@ -72,13 +73,13 @@ view PutBackRow(breakdown_id: Text, put_back: PutBack) {
       <NeededBy put_back={put_back}/>
     </div>
     if put_back.done is some(done) {
-      <button
+      <StepButton
         class="ghost small"
         aria-label="Take back {put_back.words}"
-        on.click={await Server.put_backs.take_back(breakdown_id, put_back.id, done.tick_id)}
+        on.press={await Server.put_backs.take_back(breakdown_id, put_back.id, done.tick_id)}
       >
         "Take back"
-      </button>
+      </StepButton>
     }
   </li>
 }

@@ -3,6 +3,7 @@ import icons { Icon }
 import widgets/relative_time { RelativeTime }
 import ../../src/ticks { Step }
 import ./parts { StepIcon }
+import ./step_button { StepButton }
 
 pub view StepList(breakdown_id: Text, steps: [Step], with_instructions: Bool = false) {
   <ol class="step-list">
@@ -17,11 +18,11 @@ pub view StepList(breakdown_id: Text, steps: [Step], with_instructions: Bool = f
 view StepRow(breakdown_id: Text, step: Step, with_instructions: Bool) {
   <li class.in-place={step.in_place is not none}>
     if step.in_place is none {
-      <button
+      <StepButton
         class="plain tick"
         aria-label="Tick {step.name}"
-        on.click={await Server.ticks.tick(breakdown_id, step.id, step.revision)}
-      ></button>
+        on.press={await Server.ticks.tick(breakdown_id, step.id, step.revision)}
+      />
     } else {
       <span class="tick" role="img" aria-label="In place"><Icon name={icons.check}/></span>
     }
@@ -42,13 +43,13 @@ view StepRow(breakdown_id: Text, step: Step, with_instructions: Bool) {
       </small>
     </div>
     if step.in_place is not none {
-      <button
+      <StepButton
         class="ghost small"
         aria-label="Undo {step.name}"
-        on.click={await Server.ticks.untick(breakdown_id, step.id)}
+        on.press={await Server.ticks.untick(breakdown_id, step.id)}
       >
         "Undo"
-      </button>
+      </StepButton>
     }
   </li>
 }
