@@ -1,0 +1,80 @@
+// A colleague's ending or undo has to be seen at once by whoever has a fix in hand.
+import test_tabs { BrowserTab, css }
+import server/scenarios { becomes_true, wait }
+import ./breakdowns
+import ./hands
+import ./log
+import ./main { play }
+import ./packer { Packer, set_up_packer }
+import ./ticks
+
+with scenarios, test_tabs
+
+const get_clear = "Get clear of it now"
+
+// The log is long enough that nothing above it shows from its foot.
+fn bo_opens(packer: Packer, breakdown: Str, width: Int) -> BrowserTab {
+  packer.lee.send(Server.log.add_note(breakdown, "It rattles.\n".repeat(60)))
+  tab = packer.bo.open_tab("/")
+  tab.resize(width, 800)
+  tab.visit("/breakdowns/{breakdown}")
+  tab
+}
+
+// Whether a whole warning with these words is in the window, clear of the bar that a phone has
+// along the bottom. While a dialog is open, only one that's above it counts.
+fn can_read(tab: BrowserTab, words: Str) -> Bool {
+  selector = if tab.count(css("dialog")) > 0 { ":popover-open .alert" } else { ".alert" }
+  warning = css(selector, showing: words)
+  tab.count(warning) > 0
+    and tab.bounding_boxes(warning).any(box => box.y >= 0.0 and box.y + box.height <= 730.0)
+}
+
+fn scrolled(tab: BrowserTab) -> F64 { -tab.bounding_box(css("html")).y }
+
+test "an ending shows over an open form, which keeps its typing, and stays when that closes" {
+  set_time_limit(2m)
+  play(() => {
+    packer = set_up_packer()
+    packer.tick_both(packer.bo, packer.jam)
+    packer.bo.send(Server.hands.pick_up(packer.jam, packer.clear))
+    bo = bo_opens(packer, packer.jam, each(390, 768))
+    bo.click("Log")
+    bo.click("Post a fix")
+    bo.type("The fix", "Half a thought")
+    packer.close(packer.ann, packer.jam)
+    expect becomes_true(5s, () => can_read(bo, get_clear))
+    expect bo.value("The fix") == "Half a thought"
+    bo.click("Cancel")
+    expect bo.count(css("dialog, :popover-open .alert")) == 0 and can_read(bo, get_clear)
+  })
+}
+
+test "each of another crew's undos and endings comes into view, and nothing else moves the screen" {
+  set_time_limit(2m)
+  play(() => {
+    packer = set_up_packer()
+    leak = packer.start_leak()
+    packer.tick_both(packer.ann, packer.jam)
+    packer.tick_both(packer.bo, leak)
+    packer.bo.send(Server.hands.pick_up(leak, packer.hose))
+    bo = bo_opens(packer, leak, 390)
+    for event in ["undo", "ending", "second ending"] {
+      packer.tick_both(packer.bo, leak)
+      wait(5s)
+      bo.click("Log")
+      match event {
+        "undo" => packer.ann.send(Server.ticks.untick(packer.jam, packer.power))
+        else => packer.close(packer.ann, packer.ann.send(Server.breakdowns.start(packer.jam_fault)))
+      }
+
+      words = if event == "undo" { "ann has undone “Cut power”" } else { get_clear }
+      expect (event, becomes_true(5s, () => can_read(bo, words))) == (event, true)
+      bo.click("Log")
+      at = scrolled(bo)
+      packer.lee.send(Server.log.add_note(leak, "On my way."))
+      wait(5s)
+      expect scrolled(bo) == at and not can_read(bo, words)
+    }
+  })
+}
