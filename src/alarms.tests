@@ -7,6 +7,8 @@ import ./log
 import ./main { play }
 import ./packer { Packer, set_up_packer }
 import ./ticks
+import ./corrections
+import ./put_backs
 
 with scenarios, test_tabs
 
@@ -77,4 +79,64 @@ test "each of another crew's undos and endings comes into view, and nothing else
       expect scrolled(bo) == at and not can_read(bo, words)
     }
   })
+}
+
+type Deed = end | undo_guard | restore_power | undo_barrier
+
+// `presses` are separated by commas.
+table Doing | presses: Str                    | field: Str? | way_out: Str? {
+  reading   | "Log"                           | none        | none
+  noting    | "Log"                           | "Note"      | none
+  posting   | "Log,Post a fix"                | "The fix"   | "Cancel"
+  closing   | "Close as,False alarm"          | none        | "Cancel"
+  ending    | "Close as,False alarm,Close it" | none        | "Cancel"
+}
+
+test "whatever a colleague does that warns him, and whatever he's doing, he can read it at once" {
+  set_time_limit(5m)
+  play(() => {
+    packer = set_up_packer()
+    leak = packer.start_leak()
+    packer.bo.send(Server.hands.pick_up(leak, packer.hose))
+    packer.lee.send(Server.hands.pick_up(leak, packer.hose))
+    (deed, from) = (each(Deed.all), each(copy packer.jam, copy leak))
+
+    // His fix doesn't need the barrier, so only another crew's undoing of it is a warning.
+    is_warned = not (deed is :undo_barrier and from == leak)
+    bo = bo_opens(packer, leak, 390)
+    for doing in Doing.all {
+      for id in [copy packer.jam, copy leak] {
+        packer.ann.send(Server.corrections.reopen(id, packer.look(id).corrections))
+        packer.tick_both(packer.ann, id)
+        packer.tick(packer.ann, id, packer.barrier)
+      }
+
+      wait(1s)
+      for label in doing.presses.split(',') { bo.click(label) }
+      if doing.field is some(field) { bo.type(field, "Half a thought") }
+      words = deed.do(packer, from)
+      wait(1s)
+      expect (doing, can_read(bo, words)) == (doing, is_warned)
+      if doing.field is some(field) { expect bo.value(field) == "Half a thought" }
+      if doing.way_out is some(label) and bo.count(css("dialog")) > 0 { bo.click(label) }
+      expect (doing, can_read(bo, words)) == (doing, is_warned)
+    }
+  })
+}
+
+// Ann does it on that breakdown. This returns some words of the warning.
+fn Deed.do(self, packer: Packer, breakdown: Str) -> Str {
+  match self {
+    :end => packer.close(packer.ann, breakdown)
+    :undo_guard => packer.ann.send(Server.ticks.untick(breakdown, packer.guard))
+    :restore_power => packer.ann.send(Server.put_backs.tick(breakdown, packer.power))
+    :undo_barrier => packer.ann.send(Server.ticks.untick(breakdown, packer.barrier))
+  }
+
+  match self {
+    :end => get_clear
+    :undo_guard => "“Remove guard”"
+    :restore_power => "“Cut power”"
+    :undo_barrier => "“Barrier”"
+  }
 }
