@@ -5,6 +5,10 @@ Each says what the app does today.
 1. **Which steps has an ending left?** All that its machine owes just after it, including any from
    earlier breakdowns, since a guard that's off is off whoever ticked it. So a step that's never put
    back, even a ladder, keeps a warned colleague at work until they put their fix down.
+2. **Should more things warn someone who has a fix in hand?** Only warnings are brought into view, and
+   these raise none: an undo on their own breakdown of a safety step that neither their fix nor a
+   step in place needs, a put-back on a breakdown that has ended, and a success of the very fix that
+   they hold, unless an earlier ending still warns them.
 
 ## Rules that must always hold
 ### Who may do what
@@ -36,6 +40,8 @@ Each says what the app does today.
 - Someone is *at work* if they have an untried fix in hand on one of the machine's open breakdowns,
   other than the fix that's being recorded. So is someone who is still warned of an ending, whichever
   fix is recorded, while any step that the ending left is still owed.
+- Someone with a fix in hand needn't scroll or close anything to see a colleague's ending, or undoing
+  of a safety step, that warns them on that breakdown's screen.
 - An attempt can't be recorded until a person has ticked each of its safety steps on that
   breakdown, and ticked them afresh if it has been reopened.
 - An undone safety step counts only for the fixes that, when it was last undone, were in someone's
@@ -98,6 +104,9 @@ Each says what the app does today.
 - A colleague who was at work on the machine is warned of an ending, on the ended breakdown and on
   their own, unless it's reopened. Their own shows the latest. The warning goes for good once that
   fix is out of their hand. The ending gives their fix no result, unless it's the one that worked.
+- The warning of a colleague's ending or undo is scrolled to once, and again when the screen is
+  opened. It takes the focus from a note, whose text is kept. Over an open dialog it's shown until
+  "I've read it" is pressed, and it's scrolled to when the dialog closes.
 - A step that's put back and then ticked again isn't one that an earlier ending left. It is if the
   put-back is taken back.
 - There's no limit on how many fixes or notes one person adds.

@@ -81,14 +81,15 @@ About one route each, so a new route would need its own claims:
 | Closing a breakdown changes no attempt, taking back a result removes no other, and reopening keeps the failures. None of them takes effect if a result was taken back or the breakdown reopened after it was sent. Otherwise an open breakdown's results can always be taken back, and it can always be closed with the chosen outcome, once the colleagues at work are confirmed | |
 | Joining without an invitation is refused | Signing in, invitations and roles. That a visitor gets nothing from any route but those for signing in, and that technicians can't tell email addresses |
 
-**Where the proofs stop.** They take Stet's store and accounts on trust, and say nothing of a call that panics, which saves nothing. They compare machines' names with the code's own `names.key`, which is only tested. None is about the page, so that it draws each fix after its steps, and in the order that it was sent, is only tested. No table is private, since everyone who can sign in may see every row.
+**Where the proofs stop.** They take Stet's store and accounts on trust, and say nothing of a call that panics, which saves nothing. They compare machines' names with the code's own `names.key`, which is only tested. None is about the page, so that it draws each fix after its steps, and in the order that it was sent, is only tested. So is that a colleague's ending or undo comes into view. No table is private, since everyone who can sign in may see every row.
 
 **Checked at run time, and not proved.** That only a lead sets someone else's name is checked at each change. So is that a step only stops being owed with a line in the log that says who put it back. Rows that another release saved are checked as the server starts, for a success on a breakdown that isn't fixed, for two open breakdowns of one fault, and for a fix that needs a step both ways.
 
-**The tests** also cover people who act at once, lost and late requests, a lost connection and a restart. src/model_comparison.tests runs a crew's random moves on generated plants, where fixes, preparations and machines are edited during two breakdowns, and compares every refusal, order, step, put-back, offer to take one back, question and warning with a plain model, and the log with the screen. Others try names that only look different, colleagues' changes while a form is open, and the longest words on a phone.
+**The tests** also cover people who act at once, lost and late requests, a lost connection and a restart. src/model_comparison.tests runs a crew's random moves on generated plants, where fixes, preparations and machines are edited during two breakdowns, and compares every refusal, order, step, put-back, offer to take one back, question and warning with a plain model, and the log with the screen. In Chromium, src/alarms.tests tries each kind of ending and undo against each thing that a person may have open, and src/taps.tests taps twice on every step's and put-back's button, at three widths. Others try names that only look different, colleagues' changes while a form is open, and the longest words on a phone.
 
 ## Stet's parts
-The page uses Stet's look, data table, sortable list, dialogs, toasts, menus and combobox. It leaves two that might have fitted:
+The page uses Stet's look, data table, sortable list, dialogs, toasts, menus and combobox. It leaves three that might have fitted:
+- A warning above a dialog is a popover of its own, and not a toast, which is plain text and would cover a form's buttons on a phone.
 - Preparations are chosen with checkboxes and not a MultiSelect, so that every safety step is in view without a search.
 - On a phone, a breakdown has links to its steps and its log, and not tabs, which would hide the fix in hand.
 

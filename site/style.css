@@ -182,12 +182,26 @@ main > section { border-top: 1px solid var(--border) }
 .tile.down { border-color: var(--destructive) }
 .tile > .clock { margin-top: auto; padding-top: .5rem }
 
+/* The margins keep it clear of the bars, and of a toast. */
+.warns { outline: none; scroll-margin-block: 5rem 10rem }
 .interrupted {
   display: flex; flex-wrap: wrap; align-items: center; gap: 1rem; padding: 1.25rem;
-  color: #fff; background: #b3161c; font-size: 1.1rem; outline: none; scroll-margin-top: 5rem;
+  color: #fff; background: #b3161c; font-size: 1.1rem;
 }
 .interrupted > svg { width: 2.5rem; height: 2.5rem; color: inherit }
 .interrupted strong { font-size: 1.4rem; line-height: 1.2 }
+
+/* This is kept small, so that the dialog under it can still be used. */
+.above-dialog {
+  inset: .5rem .5rem auto; display: grid; gap: .5rem; width: min(100% - 1rem, 38rem);
+  max-height: calc(100dvh - 1rem); margin: 0 auto; padding: .5rem; outline: none;
+  border: 2px solid #b3161c; border-radius: calc(var(--radius) * 1.5); background: var(--card);
+  box-shadow: 0 .5rem 2rem rgb(0 0 0 / .4);
+}
+.above-dialog > * { margin: 0 }
+.above-dialog > .interrupted { padding: .75rem; font-size: 1rem }
+.above-dialog > .interrupted > :is(svg, button) { display: none }
+.above-dialog strong { font-size: 1.1rem }
 
 .workspace {
   display: grid; grid-template-columns: minmax(0, 1fr) 22.5rem; align-items: start; gap: 1.5rem;

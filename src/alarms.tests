@@ -8,6 +8,7 @@ import ./main { play }
 import ./packer { Packer, set_up_packer }
 import ./ticks
 import ./corrections
+import ./plant { post }
 import ./put_backs
 
 with scenarios, test_tabs
@@ -81,6 +82,89 @@ test "each of another crew's undos and endings comes into view, and nothing else
   })
 }
 
+test "a warning above a form can be put away, and the next one comes back, while he types on" {
+  set_time_limit(2m)
+  play(() => {
+    packer = set_up_packer()
+    packer.tick_both(packer.bo, packer.jam)
+    packer.bo.send(Server.hands.pick_up(packer.jam, packer.clear))
+    bo = bo_opens(packer, packer.jam, 390)
+    bo.click("Post a fix")
+    bo.type("The fix", "Ha")
+    packer.ann.send(Server.ticks.untick(packer.jam, packer.power))
+    expect becomes_true(5s, () => can_read(bo, "“Cut power” has been undone."))
+    bo.press("m")
+    bo.click("I've read it")
+    expect bo.value("The fix") == "Ham" and not can_read(bo, "“Cut power”")
+    packer.close(packer.ann, packer.jam)
+    expect becomes_true(5s, () => can_read(bo, get_clear))
+    bo.type("Minutes of work", "3")
+    bo.click("Post")
+    expect bo.count(css("dialog")) == 0 and can_read(bo, get_clear)
+  })
+}
+
+test "on a touch screen, a warning above a form takes the focus, which puts the keyboard away" {
+  set_time_limit(2m)
+  play(() => {
+    packer = set_up_packer()
+    packer.bo.send(Server.hands.pick_up(packer.jam, packer.clear))
+    test_tabs.open_blank_tab(browser: "phone").add_touch_screen()
+    bo = packer.bo.open_tab("/breakdowns/{packer.jam}", browser: "phone")
+    bo.click("Post a fix")
+    bo.type("The fix", "Half a thought")
+    packer.close(packer.ann, packer.jam)
+    expect becomes_true(5s, () => bo.is_focused(css(".above-dialog")))
+    expect can_read(bo, get_clear) and bo.value("The fix") == "Half a thought"
+  })
+}
+
+test "an undo comes into view after a reload, or if his screen missed the tick before it" {
+  set_time_limit(2m)
+  play(() => {
+    packer = set_up_packer()
+    packer.tick_both(packer.bo, packer.jam)
+    packer.bo.send(Server.hands.pick_up(packer.jam, packer.clear))
+    packer.ann.send(Server.ticks.untick(packer.jam, packer.power))
+    (bo, words) = (bo_opens(packer, packer.jam, 390), "“Cut power” has been undone.")
+    expect can_read(bo, words)
+    bo.click("Log")
+    bo.set_network(:offline)
+    packer.tick(packer.ann, packer.jam, packer.power)
+    packer.ann.send(Server.ticks.untick(packer.jam, packer.power))
+    bo.set_network(:ok)
+    expect becomes_true(30s, () => can_read(bo, words))
+
+    // Someone who is typing a note may not have looked up yet.
+    packer.tick(packer.ann, packer.jam, packer.power)
+    bo.type("Note", "It")
+    packer.ann.send(Server.ticks.untick(packer.jam, packer.power))
+    wait(1s)
+    for key in ["space", "a"] { bo.press(key) }
+    wait(1s)
+    expect can_read(bo, words) and bo.value("Note") == "It"
+  })
+}
+
+test "his own undo doesn't move his screen, and nor does a colleague's if he has no fix in hand" {
+  set_time_limit(2m)
+  play(() => {
+    packer = set_up_packer()
+    packer.tick_both(packer.bo, packer.jam)
+    is_his_own = each(true, false)
+    if is_his_own {
+      packer.bo.send(Server.hands.pick_up(packer.jam, packer.clear))
+    }
+
+    bo = bo_opens(packer, packer.jam, 390)
+    bo.click("Log")
+    who = if is_his_own { copy packer.bo } else { copy packer.ann }
+    who.send(Server.ticks.untick(packer.jam, packer.power))
+    wait(5s)
+    expect bo.has_text(css(".alert"), "“Cut power” isn't") and not can_read(bo, "“Cut power”")
+  })
+}
+
 type Deed = end | undo_guard | restore_power | undo_barrier
 
 // `presses` are separated by commas.
@@ -98,7 +182,8 @@ test "whatever a colleague does that warns him, and whatever he's doing, he can 
     packer = set_up_packer()
     leak = packer.start_leak()
     packer.bo.send(Server.hands.pick_up(leak, packer.hose))
-    packer.lee.send(Server.hands.pick_up(leak, packer.hose))
+    fence = post(packer.lee, packer.leak_fault, "Watch it run", 9, [packer.barrier])
+    packer.lee.send(Server.hands.pick_up(leak, fence))
     (deed, from) = (each(Deed.all), each(copy packer.jam, copy leak))
 
     // His fix doesn't need the barrier, so only another crew's undoing of it is a warning.

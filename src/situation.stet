@@ -26,6 +26,7 @@ pub data Situation {
   steps: List<Step>,
   warnings: List<Text>,
   interruption: Interruption?,
+  alarms: List<Alarm>,  // the ending first
   to_tick: List<Text>,  // the ids of the safety steps that the fix in hand is waiting for
   in_hand: Untried?,  // This is the user's own. It's also among the remaining, unless it's retired.
   remaining: List<Untried>,  // best first
@@ -46,6 +47,12 @@ pub data Interruption {
   other_fault: Text? = none,  // if it wasn't this breakdown that ended
   undone: Text? = none,       // what that ending undid here, which `warnings` then leaves out
 }
+
+// A colleague's ending, or their undoing of a safety step. Another such has another id. `place` is
+// where it warns the user, and is none if it doesn't, or they have no fix in hand.
+pub data Alarm { id: Text, place: Place? }
+
+pub type Place = interruption | on_the_fix | at_the_top(warning: Text)
 
 pub data Untried { fix: ShownFix, others_trying: List<Text> }
 pub data Tried { fix: ShownFix, worked: Bool, by: Text, at: Moment }
@@ -128,6 +135,7 @@ export query of(user: User, db: State, now: Now, id: Text) -> Situation {
   back_ids = checklist.to_be_back(db.preparations, in_hand?.fix.details.needs_put_back else [])
   (put_backs_in_hand, put_back_list) = in_hand_and_list(db, id, now, listed, back_ids)
   ending = latest_ending(db, id, user.id)
+  warnings = ticks.warnings(db, ticked, already_shown: ending?.cause)
 
   Situation {
     id,
@@ -139,7 +147,8 @@ export query of(user: User, db: State, now: Now, id: Text) -> Situation {
     beside: machines.others_open(db, id)
       .map(other_id => Beside { id: other_id, title: machines.fault_of(db, other_id).title }),
     steps: if is_open { steps_that_matter(db, id, ticked, fixes) } else { [] },
-    warnings: ticks.warnings(db, ticked, already_shown: ending?.cause),
+    alarms: alarms(db, user.id, ticked, in_hand, ending, warnings),
+    warnings,
     interruption: ending.map(it => interruption(db, id, user.id, ticked, it)),
     to_tick: to_tick(ticked, in_hand),
     in_hand,
@@ -262,6 +271,36 @@ fn interruption(db: State, id: Text, user_id: Text, ticked: Ticks, ending: Endin
     other_fault: if ending.id == id { none } else { ending.cause.fault },
     undone: ticks.undone_by(db, ticked, ending.cause),
   }
+}
+
+fn alarms(
+  db: State,
+  user_id: Text,
+  ticked: Ticks,
+  in_hand: Untried?,
+  ending: Ending?,
+  warnings: [Text],
+) -> List<Alarm> {
+  var found = List<Alarm>()
+  if ending is some(it) {
+    found.push(Alarm { id: "{it.id} {it.at.ms()}", place: :interruption })
+  }
+
+  for step in db.preparations.filter(it => it.details.is_safety_step) {
+    tick = ticked.get(step.id) else continue
+    if tick.is_in_place or tick.by == user_id { continue }
+    place: Place? = match in_hand?.fix {
+      none => none
+      some(_) if ending is some(it) and tick.undone_from == it.cause => :interruption
+      some(fix) if fix.steps.any(it => it.id == step.id and it.was_ticked) => :on_the_fix
+      some(_) =>
+        warnings.first_where(it => it.contains("“{step.details.name}”")).map(it => :at_the_top(it))
+    }
+
+    found.push(Alarm { id: "{step.id} {tick.revision}", place })
+  }
+
+  found
 }
 
 fn to_tick(ticked: Ticks, in_hand: Untried?) -> List<Text> {

@@ -8,15 +8,13 @@ import ../../src/hands
 import ../../src/situation { Situation, Untried }
 import ./ending { EndAnyway, Ending, Question, Reason, tell_if_second, try_to_end }
 import ./fix_card { FixCard, FixSheet, HowTheOrderWorks }
+import ./warnings { UndoneSteps }
 
 // This stays where it is while ticks reorder the list, so a result can't land on the wrong fix.
 pub view InHand(now: Situation, held: Untried) {
   live is_ready = now.to_tick.is_empty() and held.fix.put_backs.is_empty()
   live to_tick_again = held.fix.steps
     .filter(step => step.was_ticked and now.to_tick.has(step.id))
-    .map(step => "“{step.name}”")
-  live undone = held.fix.steps
-    .filter(step => step.is_safety_step and step.was_ticked and step.in_place is none)
     .map(step => "“{step.name}”")
 
   var question: Question? = none
@@ -49,12 +47,7 @@ pub view InHand(now: Situation, held: Untried) {
         "This fix has been retired since you picked it up. Ask why before you go on."
       </p>
     }
-    if not @undone.is_empty() {
-      (has, it_is) = if @undone.size == 1 { ("has", "it's") } else { ("have", "they're") }
-      <p class="alert danger" role="alert">
-        "{locale.list(@undone)} {has} been undone. Keep clear until {it_is} back in place."
-      </p>
-    }
+    <UndoneSteps fix={held.fix} id="undone"/>
     <FixSheet breakdown_id={now.id} fix={held.fix} put_backs={now.put_backs_in_hand}/>
     <div class="results">
       <button

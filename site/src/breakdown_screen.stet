@@ -17,6 +17,7 @@ import ./layout { Shell }
 import ./put_back_list { LeftOver, PutBackCard }
 import ./step_button { CoveredSpots }
 import ./step_list { StepList }
+import ./warnings { Alarms, TopWarning, top_warning_id }
 
 view BreakdownScreen(id: Text) at "/breakdowns/{id}" in Shell {
   live now = await Server.situation.of(id)
@@ -25,7 +26,7 @@ view BreakdownScreen(id: Text) at "/breakdowns/{id}" in Shell {
 
   <title>{@now.fault.details.title}</title>
   if @now.interruption is some(interruption) {
-    <Interrupted interruption={interruption} key={interruption.other_fault else ""}/>
+    <Interrupted interruption={interruption} id="interrupted"/>
   }
   <Banner now={@now}/>
   if @now.end is none and notices.all.any(notice => notice.kind is :out_of_date) {
@@ -34,9 +35,7 @@ view BreakdownScreen(id: Text) at "/breakdowns/{id}" in Shell {
       "This screen is out of date. A step that it shows as in place may have been undone."
     </p>
   }
-  for warning in @now.warnings {
-    <p class="alert danger" role="alert"><Icon name={icons.triangle_alert}/>{warning}</p>
-  }
+  for i, warning in @now.warnings key i { <TopWarning text={warning} id={top_warning_id(i)}/> }
   if not @now.beside.is_empty() {
     <nav class="row beside" aria-label="Other breakdowns of this machine">
       <strong>"Other open breakdowns of this machine:"</strong>
@@ -80,6 +79,7 @@ view BreakdownScreen(id: Text) at "/breakdowns/{id}" in Shell {
       <BreakdownLog id={id} lines={@now.log}/>
     </aside>
   </div>
+  <Alarms now={@now}/>
   <CoveredSpots/>
 
   // This is outside the parts that come and go, so that it stays when the breakdown ends.

@@ -9,6 +9,7 @@ import ../../src/endings { Colleague, Hand }
 import ../../src/hands
 import ../../src/situation { Interruption }
 import ./fix_card { FixCard }
+import ./parts { Warning }
 
 pub type Reason = worked(fix_id: Text) | closed(is_false_alarm: Bool)
 pub data Ending { breakdown_id: Text, corrections_seen: Int, reason: Reason }
@@ -89,11 +90,8 @@ pub view EndAnyway(edit question: Question?) {
   </dialog.AlertDialog>
 }
 
-pub view Interrupted(interruption: Interruption) {
-  // On a phone, they may have scrolled a long way down.
-  task come_into_view { Window.focus("interrupted") }
-
-  <div id="interrupted" class="alert danger interrupted" role="alert" tabindex="-1">
+pub view Interrupted(interruption: Interruption, id: HtmlName? = none) {
+  <Warning id={id} class="interrupted">
     <Icon name={icons.triangle_alert}/>
     <div class="words">
       if interruption.other_fault is some(fault) {
@@ -113,10 +111,10 @@ pub view Interrupted(interruption: Interruption) {
     if not interruption.to_put_down.is_empty() {
       <button
         class="big"
-        on.click={for id in copy interruption.to_put_down { await Server.hands.put_down(id) }}
+        on.click={for it in copy interruption.to_put_down { await Server.hands.put_down(it) }}
       >
         "Put it down"
       </button>
     }
-  </div>
+  </Warning>
 }
