@@ -2,6 +2,7 @@
 import server/backend { Now, User }
 import ./access
 import ./account
+import ./alarms { Alarm, Interruption }
 import ./checklist
 import ./corrections
 import ./faults { ListedFault }
@@ -11,7 +12,7 @@ import ./machines
 import ./offers { ShownFix }
 import ./promises
 import ./put_backs { PutBack }
-import ./rows { Breakdown, Elsewhere, End }
+import ./rows { Breakdown, End }
 import ./state { State }
 import ./ticks { Step, Ticks }
 
@@ -39,20 +40,6 @@ pub data Situation {
 }
 
 pub data Beside { key id: Text, title: Text }
-
-// A colleague ended a breakdown while the user had a fix in hand, and they haven't put it down.
-pub data Interruption {
-  by: Text,
-  to_put_down: List<Text>,    // where they have it in hand, unless this breakdown is going on
-  other_fault: Text? = none,  // if it wasn't this breakdown that ended
-  undone: Text? = none,       // what that ending undid here, which `warnings` then leaves out
-}
-
-// A colleague's ending, or their undoing of a safety step. Another such has another id. `place` is
-// where it warns the user, and is none if it doesn't, or they have no fix in hand.
-pub data Alarm { id: Text, place: Place? }
-
-pub type Place = interruption | on_the_fix | at_the_top(warning: Text)
 
 pub data Untried { fix: ShownFix, others_trying: List<Text> }
 pub data Tried { fix: ShownFix, worked: Bool, by: Text, at: Moment }
@@ -134,8 +121,7 @@ export query of(user: User, db: State, now: Now, id: Text) -> Situation {
   in_hand = copy untried.first_where(it => it.fix.id == db.hands.get((id, user.id)))
   back_ids = checklist.to_be_back(db.preparations, in_hand?.fix.details.needs_put_back else [])
   (put_backs_in_hand, put_back_list) = in_hand_and_list(db, id, now, listed, back_ids)
-  ending = latest_ending(db, id, user.id)
-  warnings = ticks.warnings(db, ticked, already_shown: ending?.cause)
+  warned = alarms.on(db, id, user.id, ticked, in_hand?.fix)
 
   Situation {
     id,
@@ -147,9 +133,9 @@ export query of(user: User, db: State, now: Now, id: Text) -> Situation {
     beside: machines.others_open(db, id)
       .map(other_id => Beside { id: other_id, title: machines.fault_of(db, other_id).title }),
     steps: if is_open { steps_that_matter(db, id, ticked, fixes) } else { [] },
-    alarms: alarms(db, user.id, ticked, in_hand, ending, warnings),
-    warnings,
-    interruption: ending.map(it => interruption(db, id, user.id, ticked, it)),
+    warnings: warned.at_the_top,
+    interruption: warned.interruption,
+    alarms: warned.alarms,
     to_tick: to_tick(ticked, in_hand),
     in_hand,
     remaining,
@@ -240,67 +226,6 @@ fn in_hand_and_list(
   }
 
   (in_hand, listed.filter(it => it.done is not none and not in_hand_ids.has(it.id)))
-}
-
-data Ending { id: Text, at: Moment, cause: Elsewhere }
-
-// The latest that the user is warned of, out of this breakdown's own ending and those since they
-// picked up the fix that they have in hand here.
-fn latest_ending(db: State, id: Text, user_id: Text) -> Ending? {
-  since = db.interruptions.get((id, user_id))?.keys() else []
-  endings = ([copy id] + since)
-    .filter(ended_id => hands.warned_of(db, ended_id).any(hand => {
-      hand.user_id == user_id and (ended_id == id or hand.breakdown_id == id)
-    }))
-    .filter_map(ended_id => {
-      end = try db.breakdowns.get(ended_id)?.end
-      fault = machines.fault_of(db, ended_id).title
-      Ending { id: ended_id, at: end.at, cause: Elsewhere { by: end.by, fault, is_ending: true } }
-    })
-
-  copy endings.max_by(it => it.at.ms())
-}
-
-fn interruption(db: State, id: Text, user_id: Text, ticked: Ticks, ending: Ending) -> Interruption {
-  has_ended = db.breakdowns.get(id)?.end is not none
-  Interruption {
-    by: account.name_of(db, ending.cause.by),
-    to_put_down: hands.warned_of(db, ending.id)
-      .filter(hand => has_ended and hand.user_id == user_id)
-      .map(hand => hand.breakdown_id),
-    other_fault: if ending.id == id { none } else { ending.cause.fault },
-    undone: ticks.undone_by(db, ticked, ending.cause),
-  }
-}
-
-fn alarms(
-  db: State,
-  user_id: Text,
-  ticked: Ticks,
-  in_hand: Untried?,
-  ending: Ending?,
-  warnings: [Text],
-) -> List<Alarm> {
-  var found = List<Alarm>()
-  if ending is some(it) {
-    found.push(Alarm { id: "{it.id} {it.at.ms()}", place: :interruption })
-  }
-
-  for step in db.preparations.filter(it => it.details.is_safety_step) {
-    tick = ticked.get(step.id) else continue
-    if tick.is_in_place or tick.by == user_id { continue }
-    place: Place? = match in_hand?.fix {
-      none => none
-      some(_) if ending is some(it) and tick.undone_from == it.cause => :interruption
-      some(fix) if fix.steps.any(it => it.id == step.id and it.was_ticked) => :on_the_fix
-      some(_) =>
-        warnings.first_where(it => it.contains("“{step.details.name}”")).map(it => :at_the_top(it))
-    }
-
-    found.push(Alarm { id: "{step.id} {tick.revision}", place })
-  }
-
-  found
 }
 
 fn to_tick(ticked: Ticks, in_hand: Untried?) -> List<Text> {

@@ -3,11 +3,11 @@ import icons { Icon }
 import widgets/dialog
 import widgets/toasts
 import ../../share/refusals
+import ../../src/alarms { Interruption }
 import ../../src/attempts { Recorded }
 import ../../src/breakdowns
 import ../../src/endings { Colleague, Hand }
 import ../../src/hands
-import ../../src/situation { Interruption }
 import ./fix_card { FixCard }
 import ./parts { Warning }
 

@@ -1,8 +1,9 @@
 // A breakdown's warnings, and how a colleague's ending or undo is brought into view.
 import icons { Icon }
 import locale
+import ../../src/alarms { Place }
 import ../../src/offers { ShownFix }
-import ../../src/situation { Place, Situation }
+import ../../src/situation { Situation }
 import ./ending { Interrupted }
 import ./parts { Warning }
 
