@@ -111,6 +111,11 @@ pub fn still_inside(db: State, machine: Text) -> List<Hand> {
     warned.has(hand) == endings.any(id => promises.is_warned_of(db, hand, id))
   }
 
+  prove every hand: Hand {
+    promises.may_be_inside(db, machine, hand)
+      == endings.any(id => promises.is_warned_of(db, hand, id))
+  }
+
   Set.of(warned).keys()
 }
 
