@@ -2,7 +2,7 @@
 
 A troubleshooting board for a factory. A lead lists the known faults and the preparations, such as cutting the power. Technicians post their fixes. When a line stops, the board puts the fixes in order of their chance of success per minute, each after its safety steps. As the crew ticks off preparations and records attempts, it reorders the rest on everyone's screen. Crews on one machine see each other's undoing, and whoever ends a breakdown is shown who is still at work there. A live fix, such as one that needs the power on, waits until what's in its way has been put back, and is charged for that. After a repair, the board lists what's still to put back, and an open breakdown names what's left from earlier. A put-back that's ticked by mistake can be taken back for an hour. A history shows which faults cost the most time.
 
-The board shows what people have told it. It doesn't replace a lockout procedure. A screen that loses its connection can be 30 seconds behind before it says so.
+The board shows what people have told it. It doesn't replace a lockout procedure. A screen that loses its connection can be about 40 seconds behind before it says so.
 
 A put-back always works, however late it arrives, and the board can't tell a late one from a fresh one. So if it's held up while a colleague cuts the power again, it undoes their tick, and the step is no longer owed. For a safety step their open breakdown is warned, but once that has ended, only the log and the breakdown where the put-back was ticked show it. Anyone can take it back there for an hour. The step is then owed again, but it's only in place once someone ticks it.
 

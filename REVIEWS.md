@@ -1,4 +1,7 @@
 # Reviews
+Of the bugs below, the first review's bug 3 and the second's bug 4 still stand, though README.md now
+gives that limit. The rest have been fixed. So have the first review's case 1 for the owner, and the
+second's cases 1 and 2.
 
 ## 2027-01-09, at 8a23b2b
 Three bugs, all in parts that README.md calls only tested. The inputs use the Packer of

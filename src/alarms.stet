@@ -14,7 +14,7 @@ pub data Interruption {
   by: Text,
   to_put_down: List<Text>,    // where they have it in hand, unless this breakdown is going on
   other_fault: Text? = none,  // if it wasn't this breakdown that ended
-  undone: Text? = none,       // what that ending undid here, which `warnings` then leaves out
+  undone: Text? = none,       // what that ending undid here, which `at_the_top` then leaves out
 }
 
 // A colleague's ending, or their undoing of a safety step. Another such has another id. `place` is
