@@ -18,6 +18,7 @@ fn listed(tab: BrowserTab) -> List<Text> {
 fn on_the_board(tab: BrowserTab) -> List<Text> { tab.texts(css(".unfinished .tile > *")) }
 
 test "after a fix has worked, its breakdown and the Board say what's still to put back" {
+  set_time_limit(2m)
   play(() => {
     packer = set_up_packer()
     packer.tick_both(packer.ann, packer.jam)

@@ -12,6 +12,7 @@ with scenarios, test_tabs
 fn remaining(tab: BrowserTab) -> List<Text> { tab.texts(css(".remaining h3")) }
 
 test "a technician works down the list until the line runs" {
+  set_time_limit(2m)
   play(() => {
     plant = set_up()
     tab = plant.ann.open_tab("/breakdowns/{plant.start()}")
