@@ -105,8 +105,8 @@ Each says what the app does today.
   their own, unless it's reopened. Their own shows the latest. The warning goes for good once that
   fix is out of their hand. The ending gives their fix no result, unless it's the one that worked.
 - The warning of a colleague's ending or undo is scrolled to once, and again when the screen is
-  opened. It takes the focus from a note, whose text is kept. Over an open dialog it's shown until
-  "I've read it" is pressed, and it's scrolled to when the dialog closes.
+  opened. It takes the focus from a note, whose text is kept. Over an open dialog or menu it's
+  shown until "I've read it" is pressed, and it's scrolled to when that closes.
 - A step that's put back and then ticked again isn't one that an earlier ending left. It is if the
   put-back is taken back.
 - There's no limit on how many fixes or notes one person adds.

@@ -85,7 +85,7 @@ About one route each, so a new route would need its own claims:
 
 **Checked at run time, and not proved.** That only a lead sets someone else's name is checked at each change. So is that a step only stops being owed with a line in the log that says who put it back. Rows that another release saved are checked as the server starts, for a success on a breakdown that isn't fixed, for two open breakdowns of one fault, and for a fix that needs a step both ways.
 
-**The tests** also cover people who act at once, lost and late requests, a lost connection and a restart. src/model_comparison.tests runs a crew's random moves on generated plants, where fixes, preparations and machines are edited during two breakdowns, and compares every refusal, order, step, put-back, offer to take one back, question and warning with a plain model, and the log with the screen. In Chromium, src/alarms.tests tries each kind of ending and undo against each thing that a person may have open, and src/taps.tests taps twice on every step's and put-back's button, at three widths. Others try names that only look different, colleagues' changes while a form is open, and the longest words on a phone.
+**The tests** also cover people who act at once, lost and late requests, a lost connection and a restart. src/model_comparison.tests runs a crew's random moves on generated plants, where fixes, preparations and machines are edited during two breakdowns, and compares every refusal, order, step, put-back, offer to take one back, question and warning with a plain model, and the log with the screen. In Chromium, src/alarms.tests tries endings, undos and put-backs on someone who is scrolled down, typing, or in a menu or a dialog, and src/taps.tests taps twice on every step's and put-back's button, at three widths. Others try names that only look different, colleagues' changes while a form is open, and the longest words on a phone.
 
 ## Stet's parts
 The page uses Stet's look, data table, sortable list, dialogs, toasts, menus and combobox. It leaves three that might have fitted:

@@ -25,9 +25,10 @@ fn bo_opens(packer: Packer, breakdown: Str, width: Int) -> BrowserTab {
 }
 
 // Whether a whole warning with these words is in the window, clear of the bar that a phone has
-// along the bottom. While a dialog is open, only one that's above it counts.
+// along the bottom. While a dialog or a menu is open, only one that's above it counts.
 fn can_read(tab: BrowserTab, words: Str) -> Bool {
-  selector = if tab.count(css("dialog")) > 0 { ":popover-open .alert" } else { ".alert" }
+  is_covered = tab.count(css("dialog, [role=menu]")) > 0
+  selector = if is_covered { ":popover-open .alert" } else { ".alert" }
   warning = css(selector, showing: words)
   tab.count(warning) > 0
     and tab.bounding_boxes(warning).any(box => box.y >= 0.0 and box.y + box.height <= 730.0)
@@ -168,12 +169,13 @@ test "his own undo doesn't move his screen, and nor does a colleague's if he has
 type Deed = end | undo_guard | restore_power | undo_barrier
 
 // `presses` are separated by commas.
-table Doing | presses: Str                    | field: Str? | way_out: Str? {
-  reading   | "Log"                           | none        | none
-  noting    | "Log"                           | "Note"      | none
-  posting   | "Log,Post a fix"                | "The fix"   | "Cancel"
-  closing   | "Close as,False alarm"          | none        | "Cancel"
-  ending    | "Close as,False alarm,Close it" | none        | "Cancel"
+table Doing | presses: Str                    | field: Str? {
+  reading   | "Log"                           | none
+  noting    | "Log"                           | "Note"
+  posting   | "Log,Post a fix"                | "The fix"
+  choosing  | "Close as"                      | none
+  closing   | "Close as,False alarm"          | none
+  ending    | "Close as,False alarm,Close it" | none
 }
 
 test "whatever a colleague does that warns him, and whatever he's doing, he can read it at once" {
@@ -203,7 +205,9 @@ test "whatever a colleague does that warns him, and whatever he's doing, he can 
       wait(1s)
       expect (doing, can_read(bo, words)) == (doing, is_warned)
       if doing.field is some(field) { expect bo.value(field) == "Half a thought" }
-      if doing.way_out is some(label) and bo.count(css("dialog")) > 0 { bo.click(label) }
+      if bo.count(css("dialog")) > 0 { bo.click("Cancel") }
+      if bo.count(css("[role=menu]")) > 0 { bo.click(css(".floating-backdrop")) }
+      expect bo.count(css("dialog, [role=menu], .above-dialog")) == 0
       expect (doing, can_read(bo, words)) == (doing, is_warned)
     }
   })

@@ -26,10 +26,10 @@ pub view UndoneSteps(fix: ShownFix, id: HtmlName? = none) {
   }
 }
 
-// Each alarm's warning is scrolled to once. While a dialog hides the screen, it's drawn above that.
+// Each alarm's warning is scrolled to once. While a dialog or a menu may hide it, it's drawn above that.
 pub view Alarms(now: Situation) {
   var seen: List<Text> = []
-  var unread: List<Text> = []  // those that have come since the dialog opened
+  var unread: List<Text> = []  // those that have come since that opened
   live places =
     Set.of(now.alarms.filter(it => @unread.has(it.id)).filter_map(it => it.place)).keys()
 
@@ -46,13 +46,13 @@ pub view Alarms(now: Situation) {
 
     await next_draw()
     show(now, place)
-    if not has_dialog() { return }
+    if not is_covered() { return }
     @unread += ids
     await next_draw()
 
     // A phone's keyboard would hide it, so this puts that away.
     if Window.matches_media("(pointer: coarse)") { Window.focus("above-dialog") }
-    while has_dialog() { await Window.wait_for_match("dialog[open]") }
+    while is_covered() { await Window.wait_for_match(covers) }
 
     // Closing a dialog scrolls back to the button that opened it.
     show(now, @places.first() else place)
@@ -64,7 +64,9 @@ pub view Alarms(now: Situation) {
   }
 }
 
-fn has_dialog() -> Bool { not Window.find("dialog[open]", "").is_empty() }
+const covers = "dialog[open], [role=menu]"
+
+fn is_covered() -> Bool { not Window.find(covers, "").is_empty() }
 
 // This starts from the top, so that as many of the other warnings show as will fit.
 fn show(now: Situation, place: Place) {
