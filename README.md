@@ -8,6 +8,10 @@ A put-back always works, however late it arrives, and the board can't tell a lat
 
 Someone who is warned of an ending counts as at work until their fix is put down, or the steps that the ending left have all been put back. Once those are all put back, nobody is asked about them, though their own screen still warns them.
 
+Three things raise no warning for someone who has a fix in hand: an undo on their own breakdown of a safety step that neither their fix nor a step in place needs, a put-back on a breakdown that has ended, and a success of the very fix that they hold, unless an earlier ending still warns them.
+
+A fix or a preparation takes 1 to 1,440 whole minutes, and a put-back 0 to 1,440. There's no limit on how many fixes or notes one person adds.
+
 A machine is renamed a fault at a time, while it has no open breakdown and owes no step. It counts as two machines until all its faults have moved, so move them all in one sitting.
 
 New fixes need no approval. Only a lead can bring back a retired fix, but anyone can post a similar one under another name, with whichever steps they choose. So steps that always apply belong on the fault.
