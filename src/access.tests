@@ -2,16 +2,16 @@ import calls { Edit }
 import server/access_test { Customer }
 import server/scenarios { TestClient, anonymous }
 import server/two_worlds
-import ./account { joined, signed_in }
 import ./breakdowns
 import ./faults { FaultDetails }
 import ./fixes { FixDetails }
+import ./helpers/users { invited, joined, signed_in }
 import ./main { play }
-import ./people { invited }
 import ./preparations { PreparationDetails }
 import ./put_backs
 import ./situation
 import ./ticks
+import ./people
 
 // This fails if a user can see or change what's another's, or use what's only for leads. It finds
 // each export by itself. What the whole crew is meant to share is listed here.

@@ -2,14 +2,14 @@
 import test_tabs { BrowserTab, css }
 import server/scenarios { becomes_true, wait }
 import ./breakdowns
+import ./corrections
 import ./hands
+import ./helpers/lists { post }
+import ./helpers/packer { Packer, set_up_packer }
 import ./log
 import ./main { play }
-import ./packer { Packer, set_up_packer }
-import ./ticks
-import ./corrections
-import ./plant { post }
 import ./put_backs
+import ./ticks
 
 with scenarios, test_tabs
 

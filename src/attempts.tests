@@ -3,11 +3,13 @@ import test_tabs { css }
 import server/scenarios { anonymous, becomes_true, kill, start }
 import ./breakdowns
 import ./corrections
-import ./crews { alerts, three_breakdowns }
 import ./faults { FaultDetails }
 import ./hands
+import ./helpers/crews { three_breakdowns }
+import ./helpers/lists { post }
+import ./helpers/plant { set_up }
+import ./helpers/tabs { alerts }
 import ./main { play }
-import ./plant { post, set_up }
 import ./preparations { PreparationDetails }
 
 with scenarios

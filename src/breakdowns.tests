@@ -2,11 +2,11 @@ import tasks
 import test_tabs { css }
 import server/scenarios { anonymous, becomes_true, wait }
 import ./attempts
+import ./faults { FaultDetails }
+import ./helpers/plant { set_up }
 import ./log
 import ./main { play }
-import ./plant { set_up }
 import ./situation
-import ./faults { FaultDetails }
 
 with scenarios
 

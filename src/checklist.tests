@@ -1,22 +1,8 @@
-pub fn preparation(
-  id: Str,
-  minutes: Minutes,
-  needs: List<Text> = [],
-  is_safety_step: Bool = true,
-) -> Preparation {
-  Preparation { id, details: PreparationDetails { name: id, minutes, is_safety_step, needs } }
-}
+import ./helpers/steps { four_steps, preparation }
 
-pub fn example() -> Checklist {
-  [
-    preparation("power", 4),
-    preparation("ladder", 3, is_safety_step: false),
-    preparation("guard", 6, needs: ["power"]),
-    preparation("belt", 9, needs: ["guard"], is_safety_step: false),
-  ]
+fn ids_for(wanted: List<Text>) -> List<Text> {
+  steps_for(four_steps(), wanted).map(step => step.id)
 }
-
-fn ids_for(wanted: List<Text>) -> List<Text> { steps_for(example(), wanted).map(step => step.id) }
 
 test "a job takes what it asks for and what that needs, in the checklist's order" {
   expect ids_for([]).is_empty()
@@ -26,14 +12,14 @@ test "a job takes what it asks for and what that needs, in the checklist's order
 }
 
 test "what needs a step has to be back with it, even indirectly" {
-  expect to_be_back(example(), []).is_empty()
-  expect to_be_back(example(), ["power"]) == ["power", "guard", "belt"]
-  expect to_be_back(example(), ["belt", "ladder"]) == ["ladder", "belt"]
+  expect to_be_back(four_steps(), []).is_empty()
+  expect to_be_back(four_steps(), ["power"]) == ["power", "guard", "belt"]
+  expect to_be_back(four_steps(), ["belt", "ladder"]) == ["ladder", "belt"]
 }
 
 test "a safety step is lost from what's put back if it's no longer named, or no longer reached" {
-  expect lost_put_back(example(), ["power", "ladder", "belt"], ["power"]) is none
-  expect lost_put_back(example(), ["power", "guard"], ["power"])?.id == "guard"
+  expect lost_put_back(four_steps(), ["power", "ladder", "belt"], ["power"]) is none
+  expect lost_put_back(four_steps(), ["power", "guard"], ["power"])?.id == "guard"
   climbing: Checklist = [
     preparation("ladder", 3, is_safety_step: false),
     preparation("harness", 2, needs: ["ladder"]),

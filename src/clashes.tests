@@ -4,8 +4,8 @@ import test_tabs { css }
 import server/scenarios
 import ./faults { FaultDetails }
 import ./fixes { FixDetails }
+import ./helpers/packer { Packer, set_up_packer }
 import ./main { play }
-import ./packer { Packer, set_up_packer }
 import ./preparations { PreparationDetails }
 
 with scenarios

@@ -5,8 +5,8 @@ import ./attempts
 import ./breakdowns
 import ./faults
 import ./hands
+import ./helpers/plant { set_up }
 import ./main { play }
-import ./plant { set_up }
 import ./ticks
 
 with scenarios

@@ -5,11 +5,12 @@ import server/scenarios { becomes_true, wait }
 import ./attempts
 import ./breakdowns
 import ./corrections
-import ./crews { Crews, alerts, three_breakdowns }
 import ./fixes
 import ./hands
+import ./helpers/crews { Crews, three_breakdowns }
+import ./helpers/lists { post }
+import ./helpers/tabs { alerts }
 import ./main { play }
-import ./plant { post }
 
 with scenarios
 

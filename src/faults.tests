@@ -1,9 +1,8 @@
 import test_tabs { css }
 import server/scenarios { anonymous }
-import ./account { joined }
+import ./helpers/lists { list_three }
+import ./helpers/users { invited, joined }
 import ./main { play }
-import ./people { invited }
-import ./preparations { list_three }
 
 with scenarios
 

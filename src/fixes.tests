@@ -2,8 +2,9 @@ import test_tabs { css }
 import server/scenarios { anonymous, becomes_true }
 import ./attempts
 import ./faults { FaultDetails }
+import ./helpers/lists { post }
+import ./helpers/plant { Plant, set_up }
 import ./main { play }
-import ./plant { Plant, post, set_up }
 
 with scenarios
 

@@ -6,8 +6,9 @@ import ./breakdowns
 import ./corrections
 import ./faults
 import ./fixes
+import ./helpers/lists { post }
+import ./helpers/plant { Plant, set_up }
 import ./main { play }
-import ./plant { Plant, post, set_up }
 import ./preparations
 
 with scenarios, test_tabs

@@ -1,11 +1,11 @@
 import test_tabs { css }
 import server/scenarios { wait }
-import ./account { joined, signed_in }
 import ./attempts
 import ./breakdowns
 import ./faults { FaultDetails }
+import ./helpers/plant { Plant, set_up }
+import ./helpers/users { joined, signed_in }
 import ./main { play }
-import ./plant { Plant, set_up }
 
 with scenarios, test_tabs
 

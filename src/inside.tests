@@ -2,16 +2,16 @@
 import test_tabs { css }
 import server/scenarios { becomes_true, wait }
 import ./attempts
+import ./breakdowns
 import ./corrections
-import ./crews { alerts, break_down }
 import ./endings
 import ./hands
+import ./helpers/lists { break_down, post }
+import ./helpers/packer { Packer, set_up_packer }
+import ./helpers/tabs { alerts }
 import ./main { play }
-import ./packer { Packer, set_up_packer }
-import ./plant { post }
-import ./situation
-import ./breakdowns
 import ./put_backs
+import ./situation
 
 with scenarios, test_tabs
 

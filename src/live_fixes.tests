@@ -3,11 +3,12 @@ import tasks
 import test_tabs { BrowserTab, css }
 import server/scenarios { becomes_true }
 import ./attempts
-import ./crews { alerts, break_down }
 import ./fixes { FixDetails }
 import ./hands
+import ./helpers/lists { break_down }
+import ./helpers/packer { set_up_packer }
+import ./helpers/tabs { alerts }
 import ./main { play }
-import ./packer { set_up_packer }
 import ./ticks
 
 with scenarios

@@ -5,9 +5,10 @@ import server/scenarios { becomes_true, wait }
 import ./attempts
 import ./breakdowns
 import ./corrections
-import ./crews { alerts, break_down, three_breakdowns }
+import ./helpers/crews { three_breakdowns }
+import ./helpers/lists { break_down, post }
+import ./helpers/tabs { alerts }
 import ./main { play }
-import ./plant { post }
 import ./ticks
 
 with scenarios

@@ -2,7 +2,6 @@
 // to agree with model.tests about whether it's accepted, and about all that the screens show.
 import calls { Edit }
 import server/scenarios { TestClient, kill, start, wait }
-import ./account { joined }
 import ./attempts
 import ./breakdowns
 import ./corrections
@@ -10,10 +9,10 @@ import ./endings
 import ./faults { FaultDetails }
 import ./fixes { FixDetails }
 import ./hands
+import ./helpers/users { invited, joined }
 import ./main { play }
 import ./model { FixPlan, Job, Machine, Model, Move, Person, Prep, PrepPlan, Preps }
 import ./offers { ShownFix }
-import ./people { invited }
 import ./preparations { PreparationDetails }
 import ./put_backs { PutBack }
 import ./situation { Situation }

@@ -3,8 +3,8 @@ import calls { Edit }
 import server/scenarios { TestClient }
 import ./faults { FaultDetails }
 import ./fixes { FixDetails }
+import ./helpers/users { invited }
 import ./main { play }
-import ./people { invited }
 import ./preparations { PreparationDetails }
 
 table Gap    | text: Str {

@@ -5,11 +5,10 @@ import test_tabs { css }
 import server/scenarios
 import ./attempts
 import ./corrections
-import ./crews { break_down }
 import ./faults { FaultDetails }
+import ./helpers/lists { break_down, move_fault, post }
+import ./helpers/packer { Packer, set_up_packer }
 import ./main { play }
-import ./packer { Packer, set_up_packer }
-import ./plant { post }
 import ./preparations { PreparationDetails }
 import ./put_backs
 import ./ticks
@@ -136,19 +135,15 @@ test "two people who tick one put-back at the same time both succeed, and it's l
   })
 }
 
-pub fn move(packer: Packer, fault_id: Str, machine: Str) {
-  was = packer.lee.send(Server.faults.one(fault_id)).details
-  _ = packer.lee.send(Server.faults.update(fault_id, Edit.of(was, FaultDetails { ..was, machine })))
-}
-
 test "a fault can't move to another machine until its breakdown has ended and been put back"
     with test_tabs {
   play(() => {
     packer = set_up_packer()
     leak = packer.start_leak()
     packer.close(packer.ann, packer.jam)
-    expect move(packer, packer.leak_fault, "Packer 2") fails e and e.message.contains("going on")
-    move(packer, packer.leak_fault, "PACKER")
+    expect move_fault(packer.lee, packer.leak_fault, "Packer 2") fails e
+      and e.message.contains("going on")
+    move_fault(packer.lee, packer.leak_fault, "PACKER")
 
     packer.tick(packer.bo, leak, packer.power)
     packer.close(packer.bo, leak)
@@ -169,7 +164,8 @@ test "a fault that left nothing stays too, and so does the list of what its mach
     leak = packer.start_leak()
     packer.tick(packer.bo, leak, packer.power)
     for id in [copy leak, copy packer.jam] { packer.close(packer.bo, id) }
-    expect move(packer, packer.jam_fault, "Packer 2") fails e and e.message.contains("owes a step")
+    expect move_fault(packer.lee, packer.jam_fault, "Packer 2") fails e
+      and e.message.contains("owes a step")
     expect packer.to_put_back(packer.jam) == ["Restore power"] and packer.to_put_back(leak) == []
     expect packer.bo.send(Server.put_backs.unfinished()).map(it => it.id) == [packer.jam]
   })
@@ -187,27 +183,27 @@ test "a machine can't be split in two while someone is at work on another of its
     stall = packer.lee.send(Server.faults.add(details))
     leak = packer.start_leak()
     packer.tick_both(packer.bo, leak)
-    expect move(packer, stall, "Case packer") fails e
+    expect move_fault(packer.lee, stall, "Case packer") fails e
       and e.message.starts_with("This machine has a breakdown going on, “Leak”.")
     expect packer.lee.send(Server.faults.one(stall)).details == details
 
     renamed = FaultDetails { ..details, title: "Slow stall" }
     _ = packer.lee.send(Server.faults.update(stall, Edit.of(details, renamed)))
-    move(packer, stall, "PACKER")
-    move(packer, drip_fault, "Packer")
+    move_fault(packer.lee, stall, "PACKER")
+    move_fault(packer.lee, drip_fault, "Packer")
 
     packer.close(packer.bo, leak)
     for (step, words) in [
       (copy packer.guard, "Refit guard"),
       (copy packer.power, "Restore power"),
     ] {
-      expect move(packer, stall, "Case packer") fails e
+      expect move_fault(packer.lee, stall, "Case packer") fails e
         and e.message.starts_with("This machine still owes a step")
         and e.message.ends_with("when “{words}” has been ticked.")
       packer.bo.send(Server.put_backs.tick(leak, step))
     }
 
-    for id in [copy stall, copy packer.leak_fault] { move(packer, id, "Case packer") }
+    for id in [copy stall, copy packer.leak_fault] { move_fault(packer.lee, id, "Case packer") }
     expect packer.look(leak).fault.details.machine == "Case packer"
   })
 }

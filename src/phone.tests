@@ -3,16 +3,16 @@ import test_tabs { css }
 import server/scenarios
 import ./attempts
 import ./breakdowns
-import ./crews { break_down }
 import ./endings
 import ./faults { FaultDetails }
 import ./fixes { FixDetails }
 import ./hands
+import ./helpers/lists { break_down }
+import ./helpers/packer { set_up_packer }
+import ./helpers/plant { set_up }
+import ./helpers/users { invited }
 import ./log
 import ./main { play }
-import ./packer { set_up_packer }
-import ./people { invited }
-import ./plant { set_up }
 import ./preparations { PreparationDetails }
 import ./ticks
 

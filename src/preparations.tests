@@ -1,26 +1,12 @@
 import test_tabs { css }
 import server/scenarios { TestClient, anonymous, becomes_true }
-import ./account { joined }
+import ./helpers/lists { list_three }
+import ./helpers/users { invited, joined }
 import ./main { play }
-import ./people { invited }
 
 with scenarios
 
 const power = PreparationDetails { name: "Cut power", minutes: 4, is_safety_step: true }
-
-// Lists "Cut power", "Remove guard", which needs it, and "Fetch ladder", and returns their ids.
-pub fn list_three(lead: TestClient) -> (Text, Text, Text) {
-  power_id = lead.send(Server.preparations.add(power))
-  guard = PreparationDetails {
-    name: "Remove guard",
-    minutes: 6,
-    is_safety_step: true,
-    needs: [power_id],
-  }
-
-  ladder = PreparationDetails { name: "Fetch ladder", minutes: 3, is_safety_step: false }
-  (power_id, lead.send(Server.preparations.add(guard)), lead.send(Server.preparations.add(ladder)))
-}
 
 test "a lead adds, edits and retires preparations, and a technician reads them" with test_tabs {
   play(() => {

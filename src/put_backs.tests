@@ -3,11 +3,11 @@ import test_tabs { BrowserTab, css }
 import server/scenarios { becomes_true, kill, start, wait }
 import ./attempts
 import ./corrections
-import ./crews { alerts }
 import ./hands
+import ./helpers/packer { set_up_packer }
+import ./helpers/tabs { alerts }
 import ./history
 import ./main { play }
-import ./packer { set_up_packer }
 
 with scenarios, test_tabs
 

@@ -1,3 +1,5 @@
+import ./helpers/steps { four_steps }
+
 fn fix(
   id: Str,
   minutes: Minutes,
@@ -9,7 +11,7 @@ fn fix(
 }
 
 fn order(fixes: [Candidate], in_place: List<Text> = []) -> List<Text> {
-  best_first(fixes.map(it => offer(checklist.example(), in_place, it))).map(it => it.id)
+  best_first(fixes.map(it => offer(four_steps(), in_place, it))).map(it => it.id)
 }
 
 test "a quick fix that seldom works can be a better bet than a slow one that mostly does" {
@@ -37,7 +39,7 @@ test "a preparation that's in place is free, but is still listed" {
   expect order(fixes) == ["outside", "inside"]
   expect order(fixes, in_place: ["power", "guard"]) == ["inside", "outside"]
 
-  half_done = offer(checklist.example(), ["power", "ladder"], fixes[1])
+  half_done = offer(four_steps(), ["power", "ladder"], fixes[1])
   expect half_done.minutes == 2 + 6 and half_done.steps.map(it => it.id) == ["power", "guard"]
 }
 

@@ -1,7 +1,7 @@
 // These tests break each rule on purpose. The mutations never do, so nothing else would notice if a
 // rule were weakened or removed.
 import server/saved_state
-import ./checklist
+import ./helpers/steps { four_steps }
 import ./roles { Role }
 import ./rows {
   Attempt, Breakdown, End, Event, Fault, FaultDetails, Fix, FixDetails, Hand, Left, LogEntry,
@@ -36,7 +36,7 @@ const anns_success = Attempt { ..anns_failure, worked: true }
 fn left_by(id: Text) -> Left { Left { latest: id, endings: Set.of([id]) } }
 
 fn plant() -> State {
-  var db = State { preparations: checklist.example() }
+  var db = State { preparations: four_steps() }
   db.faults.insert("jam", jam)
   db.fixes.insert("tighten", anns_fix)
   db.breakdowns.insert("today", stoppage)
@@ -423,7 +423,7 @@ fn reopen(edit db: State, id: Text) {
   _ = db.breakdowns.update(id, breakdown => { breakdown.end = none })
   count_correction(edit db, id)
   if db.attempts.get((id, "seal"))?.worked == true { db.attempts.remove((id, "seal")) }
-  for step in checklist.example() { db.ticks.put((id, step.id), cleared) }
+  for step in four_steps() { db.ticks.put((id, step.id), cleared) }
 }
 
 fn take_back(edit db: State) {
@@ -437,7 +437,7 @@ test "each tick, undo and correction is numbered" {
     "take back" => db.attempts.remove(("today", "kick"))
     else => {
       db.breakdowns.put("ended", stoppage)
-      for step in checklist.example() {
+      for step in four_steps() {
         db.ticks.put(("ended", step.id), Tick { ..cleared, by: "ann" })
       }
     }

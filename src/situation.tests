@@ -4,8 +4,8 @@ import server/scenarios { becomes_true, wait }
 import ./attempts
 import ./breakdowns
 import ./fixes
+import ./helpers/plant { set_up }
 import ./main { play }
-import ./plant { set_up }
 
 with scenarios, test_tabs
 

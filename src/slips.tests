@@ -5,13 +5,12 @@ import server/scenarios { TestClient, becomes_true, kill, start, wait }
 import ./attempts
 import ./breakdowns
 import ./corrections
-import ./crews { alerts, break_down }
 import ./hands
+import ./helpers/lists { break_down, move_fault, post }
+import ./helpers/packer { Packer, set_up_packer }
+import ./helpers/tabs { alerts }
 import ./history
-import ./owing { move }
 import ./main { play }
-import ./packer { Packer, set_up_packer }
-import ./plant { post }
 import ./put_backs
 import ./ticks
 
@@ -273,7 +272,7 @@ test "taking back a late put-back makes its step owed by the crew that had it, b
 
     packer.close(packer.bo, leak)
     for id in [copy packer.leak_fault, copy packer.jam_fault] {
-      expect move(packer, id, "Filler") fails e and e.message.contains("owes a step")
+      expect move_fault(packer.lee, id, "Filler") fails e and e.message.contains("owes a step")
     }
 
     expect on_the_board(packer) == ["Packer, Leak, 1 in 3 min"]
@@ -306,12 +305,12 @@ test "a fault that moves after a put-back never makes its new machine owe the st
     put_both_back(packer, packer.jam)
     guard_tick = tick_id(packer, packer.jam, packer.guard)
 
-    move(packer, packer.jam_fault, "Filler")
+    move_fault(packer.lee, packer.jam_fault, "Filler")
     expect packer.done(packer.jam) == []
     expect refusal(packer, packer.guard, guard_tick).starts_with("This fault has moved")
 
-    move(packer, packer.jam_fault, "PACKER")
-    move(packer, packer.leak_fault, "Filler")
+    move_fault(packer.lee, packer.jam_fault, "PACKER")
+    move_fault(packer.lee, packer.leak_fault, "Filler")
     take_back(packer, packer.ann, packer.jam, packer.guard)
     expect on_the_board(packer) == ["PACKER, Jam, 1 in 7 min"]
   })

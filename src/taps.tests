@@ -2,8 +2,8 @@
 import test_tabs { BoundingBox, BrowserTab, css }
 import server/scenarios { wait }
 import ./hands
+import ./helpers/packer { Packer, set_up_packer }
 import ./main { play }
-import ./packer { Packer, set_up_packer }
 import ./put_backs
 
 with scenarios, test_tabs

@@ -4,8 +4,9 @@ import server/scenarios { becomes_true, wait }
 import ./attempts
 import ./breakdowns
 import ./fixes
+import ./helpers/lists { post }
+import ./helpers/plant { set_up }
 import ./main { play }
-import ./plant { post, set_up }
 import ./preparations { PreparationDetails }
 
 with scenarios

@@ -26,7 +26,8 @@ pub view UndoneSteps(fix: ShownFix, id: HtmlName? = none) {
   }
 }
 
-// Each alarm's warning is scrolled to once. While a dialog or a menu may hide it, it's drawn above that.
+// Each alarm's warning is scrolled to once. While a dialog or a menu may hide it, it's drawn above
+// that.
 pub view Alarms(now: Situation) {
   var seen: List<Text> = []
   var unread: List<Text> = []  // those that have come since that opened

@@ -1,16 +1,14 @@
 // A machine whose steps have put-backs. Lee is the lead, and Ann and Bo are technicians.
 import server/scenarios { TestClient }
-import ./account { joined }
-import ./breakdowns
-import ./crews { break_down }
-import ./endings
-import ./faults { FaultDetails }
-import ./fixes { FixDetails }
-import ./people { invited }
-import ./plant { post }
-import ./preparations { PreparationDetails }
-import ./situation { Situation }
-import ./ticks
+import ../breakdowns
+import ../endings
+import ../faults { FaultDetails }
+import ../fixes { FixDetails }
+import ../preparations { PreparationDetails }
+import ../situation { Situation }
+import ../ticks
+import ./lists { break_down, post }
+import ./users { invited, joined }
 
 pub type Packer {
   pub lee: TestClient,

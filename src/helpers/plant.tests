@@ -1,14 +1,14 @@
 // A small plant that the scenes share. Lee is its lead, and Ann and Bo are technicians.
 import calls { Edit }
 import server/scenarios { TestClient }
-import ./account { joined }
-import ./breakdowns
-import ./faults { FaultDetails }
-import ./fixes { FixDetails }
-import ./people { invited }
-import ./preparations { PreparationDetails, list_three }
-import ./situation { Situation }
-import ./ticks
+import ../breakdowns
+import ../faults { FaultDetails }
+import ../fixes { FixDetails }
+import ../preparations { PreparationDetails }
+import ../situation { Situation }
+import ../ticks
+import ./lists { list_three, post }
+import ./users { invited, joined }
 
 pub type Plant {
   pub lee: TestClient,
@@ -35,16 +35,6 @@ pub fn set_up() -> Plant {
   wipe = post(ann, jam, "Wipe sensor", 5, [ladder])
   clear = post(ann, jam, "Clear chute", 1, [guard])
   Plant { lee, ann, bo, power, guard, ladder, jam, wipe, clear, reset, belt }
-}
-
-pub fn post(
-  author: TestClient,
-  fault: Str,
-  title: Str,
-  minutes: Int,
-  preparations: List<Text>,
-) -> Text {
-  author.send(Server.fixes.post(fault, FixDetails { title, minutes, preparations }))
 }
 
 pub fn Plant.start(self) -> Text { @ann.send(Server.breakdowns.start(@jam)) }

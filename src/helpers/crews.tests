@@ -1,15 +1,10 @@
 // Three breakdowns that are going on at once, two of them on one machine. Lee is the lead, and Ann
 // and Bo are technicians.
-import test_tabs { BrowserTab, css }
 import server/scenarios { TestClient }
-import ./account { joined }
-import ./breakdowns
-import ./faults { FaultDetails }
-import ./people { invited }
-import ./plant { post }
-import ./preparations { list_three }
-import ./situation { Situation }
-import ./ticks
+import ../situation { Situation }
+import ../ticks
+import ./lists { break_down, list_three, post }
+import ./users { invited, joined }
 
 pub type Crews {
   pub lee: TestClient,
@@ -44,13 +39,6 @@ pub fn three_breakdowns() -> Crews {
   Crews { lee, ann, bo, power, guard, ladder, jam, clear, belt, leak, hose, drip, seal }
 }
 
-// Lists a fault and starts a breakdown of it, and returns both ids.
-pub fn break_down(lead: TestClient, machine: Str, title: Str) -> (Text, Text) {
-  fault = lead.send(Server.faults.add(FaultDetails { machine, title }))
-  breakdown = lead.send(Server.breakdowns.start(fault))
-  (fault, breakdown)
-}
-
 pub fn Crews.look(self, breakdown: Str) -> Situation { @lee.send(Server.situation.of(breakdown)) }
 
 pub fn Crews.in_place(self, breakdown: Str) -> List<Text> {
@@ -70,5 +58,3 @@ pub fn Crews.tick(self, who: TestClient, breakdown: Str, step: Str) {
 pub fn Crews.open_up(self, who: TestClient, breakdown: Str) {
   for step in [copy @power, copy @guard] { @tick(who, breakdown, step) }
 }
-
-pub fn alerts(tab: BrowserTab) -> List<Text> { tab.texts(css(".alert")) }
