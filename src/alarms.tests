@@ -4,8 +4,10 @@ import server/scenarios { becomes_true, wait }
 import ./breakdowns
 import ./corrections
 import ./hands
+import ./helpers/any_plant { AnyPlant }
 import ./helpers/lists { post }
 import ./helpers/packer { Packer, set_up_packer }
+import ./helpers/tabs { open_breakdown }
 import ./log
 import ./main { play }
 import ./put_backs
@@ -16,12 +18,9 @@ with scenarios, test_tabs
 const get_clear = "Get clear of it now"
 
 // The log is long enough that nothing above it shows from its foot.
-fn bo_opens(packer: Packer, breakdown: Str, width: Int) -> BrowserTab {
+fn open_with_long_log(packer: Packer, breakdown: Str, width: Int) -> BrowserTab {
   packer.lee.send(Server.log.add_note(breakdown, "It rattles.\n".repeat(60)))
-  tab = packer.bo.open_tab("/")
-  tab.resize(width, 800)
-  tab.visit("/breakdowns/{breakdown}")
-  tab
+  open_breakdown(packer.bo, breakdown, width)
 }
 
 // Whether a whole warning with these words is in the window, clear of the bar that a phone has
@@ -42,7 +41,7 @@ test "an ending shows over an open form, which keeps its typing, and stays when 
     packer = set_up_packer()
     packer.tick_both(packer.bo, packer.jam)
     packer.bo.send(Server.hands.pick_up(packer.jam, packer.clear))
-    bo = bo_opens(packer, packer.jam, each(390, 768))
+    bo = open_with_long_log(packer, packer.jam, each(390, 768))
     bo.click("Log")
     bo.click("Post a fix")
     bo.type("The fix", "Half a thought")
@@ -62,7 +61,7 @@ test "each of another crew's undos and endings comes into view, and nothing else
     packer.tick_both(packer.ann, packer.jam)
     packer.tick_both(packer.bo, leak)
     packer.bo.send(Server.hands.pick_up(leak, packer.hose))
-    bo = bo_opens(packer, leak, 390)
+    bo = open_with_long_log(packer, leak, 390)
     for event in ["undo", "ending", "second ending"] {
       packer.tick_both(packer.bo, leak)
       wait(5s)
@@ -89,7 +88,7 @@ test "a warning above a form can be put away, and the next one comes back, while
     packer = set_up_packer()
     packer.tick_both(packer.bo, packer.jam)
     packer.bo.send(Server.hands.pick_up(packer.jam, packer.clear))
-    bo = bo_opens(packer, packer.jam, 390)
+    bo = open_with_long_log(packer, packer.jam, 390)
     bo.click("Post a fix")
     bo.type("The fix", "Ha")
     packer.ann.send(Server.ticks.untick(packer.jam, packer.power))
@@ -127,7 +126,7 @@ test "an undo comes into view after a reload, or if his screen missed the tick b
     packer.tick_both(packer.bo, packer.jam)
     packer.bo.send(Server.hands.pick_up(packer.jam, packer.clear))
     packer.ann.send(Server.ticks.untick(packer.jam, packer.power))
-    (bo, words) = (bo_opens(packer, packer.jam, 390), "“Cut power” has been undone.")
+    (bo, words) = (open_with_long_log(packer, packer.jam, 390), "“Cut power” has been undone.")
     expect can_read(bo, words)
     bo.click("Log")
     bo.set_network(:offline)
@@ -157,7 +156,7 @@ test "his own undo doesn't move his screen, and nor does a colleague's if he has
       packer.bo.send(Server.hands.pick_up(packer.jam, packer.clear))
     }
 
-    bo = bo_opens(packer, packer.jam, 390)
+    bo = open_with_long_log(packer, packer.jam, 390)
     bo.click("Log")
     who = if is_his_own { copy packer.bo } else { copy packer.ann }
     who.send(Server.ticks.untick(packer.jam, packer.power))
@@ -190,7 +189,7 @@ test "whatever a colleague does that warns him, and whatever he's doing, he can 
 
     // His fix doesn't need the barrier, so only another crew's undoing of it is a warning.
     is_warned = not (deed is :undo_barrier and from == leak)
-    bo = bo_opens(packer, leak, 390)
+    bo = open_with_long_log(packer, leak, 390)
     for doing in Doing.all {
       for id in [copy packer.jam, copy leak] {
         packer.ann.send(Server.corrections.reopen(id, packer.look(id).corrections))

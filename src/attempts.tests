@@ -5,6 +5,7 @@ import ./breakdowns
 import ./corrections
 import ./faults { FaultDetails }
 import ./hands
+import ./helpers/any_plant { AnyPlant }
 import ./helpers/crews { three_breakdowns }
 import ./helpers/lists { post }
 import ./helpers/plant { set_up }
@@ -17,7 +18,7 @@ with scenarios
 test "a failure leaves the list, and its preparations are then free for the rest" {
   play(() => {
     plant = set_up()
-    _ = post(plant.bo, plant.jam, "Dust rails", 10, [plant.ladder])
+    _ = post(plant.bo, plant.jam_fault, "Dust rails", 10, [plant.ladder])
     id = plant.start()
     expect plant.order(id)
       == ["Wipe sensor 8", "Clear chute 11", "Reset drive 12", "Tighten belt 13", "Dust rails 13"]
@@ -34,8 +35,8 @@ test "the next breakdown goes by what happened, and untried fixes keep a blank r
     _ = plant.ann.send(Server.attempts.record(id, plant.wipe, false))
     _ = plant.ann.send(Server.attempts.record(id, plant.reset, true))
     expect plant.look(id).end?.outcome == :fixed
-    expect plant.record(plant.wipe) == (0, 1) and plant.record(plant.reset) == (1, 0)
-    expect plant.record(plant.clear) == (0, 0) and plant.record(plant.belt) == (0, 0)
+    expect plant.record_of(plant.wipe) == (0, 1) and plant.record_of(plant.reset) == (1, 0)
+    expect plant.record_of(plant.clear) == (0, 0) and plant.record_of(plant.belt) == (0, 0)
 
     // A success comes every 18, 22, 24 and 26 minutes.
     expect plant.order(plant.start())
@@ -51,7 +52,7 @@ test "an attempt that three people record at once counts once" {
       crew = [copy plant.ann, copy plant.bo, copy plant.lee]
       replies = tasks.map_index(crew.size, i => crew[i].send(recording))
       expect replies.count(reply => reply is :counted) == 1
-      expect plant.record(plant.reset) == if worked { (1, 0) } else { (0, 1) }
+      expect plant.record_of(plant.reset) == if worked { (1, 0) } else { (0, 1) }
     })
   })
 }
@@ -72,8 +73,8 @@ test "of two fixes that are recorded as working at once, just one gets the succe
       })
 
       expect successes.sum() == 1
-      expect plant.record(plant.wipe) == (successes[0], 0)
-      expect plant.record(plant.reset) == (successes[1], 0)
+      expect plant.record_of(plant.wipe) == (successes[0], 0)
+      expect plant.record_of(plant.reset) == (successes[1], 0)
     })
   })
 }
@@ -88,7 +89,7 @@ test "it still counts once after a restart, and a different result is refused" {
     expect plant.bo.send(Server.attempts.record(id, plant.wipe, false)) == :already_counted("ann")
     expect plant.bo.send(Server.attempts.record(id, plant.wipe, true)) fails e
       and e.message.starts_with("ann has recorded that this fix didn't work.")
-    expect plant.record(plant.wipe) == (0, 1) and plant.in_place(id) == ["Fetch ladder"]
+    expect plant.record_of(plant.wipe) == (0, 1) and plant.in_place(id) == ["Fetch ladder"]
   })
 }
 
@@ -131,7 +132,7 @@ test "recording a fix doesn't tick a preparation that needs the power cut, once 
       needs: [plant.power],
     }
 
-    fix = post(plant.bo, plant.jam, "Oil chain", 1, [
+    fix = post(plant.bo, plant.jam_fault, "Oil chain", 1, [
       plant.lee.send(Server.preparations.add(cover)),
     ])
     id = plant.start()
@@ -155,7 +156,7 @@ test "nothing is recorded by a visitor, for another fault's fix, or after the en
     expect anonymous().send(recording) fails e and e.kind is :signed_out
     _ = plant.ann.send(Server.attempts.record(id, plant.wipe, true))
     expect plant.bo.send(recording) fails e and e.message.contains("already ended")
-    expect plant.record(plant.reset) == (0, 0)
+    expect plant.record_of(plant.reset) == (0, 0)
   })
 }
 
@@ -165,7 +166,7 @@ test "an undone safety step counts for the fix that was in hand, and not for the
   play(() => {
     crews = three_breakdowns()
     (ann, bo, jam) = (crews.ann, crews.bo, crews.jam)
-    crews.open_up(ann, jam)
+    crews.tick_both(ann, jam)
     ann.send(Server.hands.pick_up(jam, crews.clear))
     for step in [copy crews.guard, copy crews.power] { ann.send(Server.ticks.untick(jam, step)) }
     expect ann.send(Server.attempts.record(jam, crews.clear, false)) is :counted
@@ -186,7 +187,7 @@ test "it counts for a fix that had been tried, and only its last undoing matters
   play(() => {
     crews = three_breakdowns()
     (ann, jam) = (crews.ann, crews.jam)
-    crews.open_up(ann, jam)
+    crews.tick_both(ann, jam)
     _ = ann.send(Server.attempts.record(jam, crews.clear, false))
     ann.send(Server.hands.pick_up(jam, crews.belt))
     ann.send(Server.ticks.untick(jam, crews.power))
@@ -204,7 +205,7 @@ test "it counts for a fix that had been tried, and only its last undoing matters
 test "a step that another crew undoes still counts for the fix in hand" with test_tabs {
   play(() => {
     crews = three_breakdowns()
-    crews.open_up(crews.bo, crews.leak)
+    crews.tick_both(crews.bo, crews.leak)
     bo = crews.bo.open_tab("/breakdowns/{crews.leak}")
     bo.click("Try Change hose")
     crews.tick(crews.ann, crews.jam, crews.power)
@@ -218,11 +219,11 @@ test "a step that another crew undoes still counts for the fix in hand" with tes
 test "it doesn't count for one that's picked up afterward, even if the other crew undoes it again" {
   play(() => {
     crews = three_breakdowns()
-    crews.open_up(crews.bo, crews.leak)
+    crews.tick_both(crews.bo, crews.leak)
     crews.ann.send(Server.breakdowns.close(crews.jam, true))
     crews.bo.send(Server.hands.pick_up(crews.leak, crews.hose))
     crews.ann.send(Server.corrections.reopen(crews.jam, 0))
-    crews.open_up(crews.ann, crews.jam)
+    crews.tick_both(crews.ann, crews.jam)
     for step in [copy crews.guard, copy crews.power] {
       crews.ann.send(Server.ticks.untick(crews.jam, step))
     }
@@ -235,7 +236,7 @@ test "it doesn't count for one that's picked up afterward, even if the other cre
 test "the screen asks for the steps that have to be ticked again" with test_tabs {
   play(() => {
     crews = three_breakdowns()
-    crews.open_up(crews.ann, crews.jam)
+    crews.tick_both(crews.ann, crews.jam)
     for step in [copy crews.guard, copy crews.power] {
       crews.ann.send(Server.ticks.untick(crews.jam, step))
     }

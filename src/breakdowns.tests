@@ -14,25 +14,25 @@ test "technicians who report a fault at the same time get one breakdown" {
   play(() => {
     plant = set_up()
     crew = [copy plant.ann, copy plant.bo, copy plant.lee]
-    ids = tasks.map_index(crew.size, i => crew[i].send(Server.breakdowns.start(plant.jam)))
+    ids = tasks.map_index(crew.size, i => crew[i].send(Server.breakdowns.start(plant.jam_fault)))
     expect ids.all(id => id == ids[0]) and plant.bo.send(Server.breakdowns.stopped()).size == 1
 
     plant.bo.send(Server.breakdowns.close(ids[0], true))
     expect plant.ann.send(Server.breakdowns.close(ids[0], false)) fails e
       and e.message.contains("already ended")
-    expect plant.ann.send(Server.breakdowns.start(plant.jam)) != ids[0]
+    expect plant.ann.send(Server.breakdowns.start(plant.jam_fault)) != ids[0]
   })
 }
 
 test "a fault isn't retired during a breakdown, and has none afterward" {
   play(() => {
     plant = set_up()
-    id = plant.ann.send(Server.breakdowns.start(plant.jam))
-    retire = Server.faults.set_retired(plant.jam, true)
+    id = plant.ann.send(Server.breakdowns.start(plant.jam_fault))
+    retire = Server.faults.set_retired(plant.jam_fault, true)
     expect plant.lee.send(retire) fails e and e.message.contains("going on")
     plant.ann.send(Server.breakdowns.close(id, true))
     plant.lee.send(retire)
-    expect plant.ann.send(Server.breakdowns.start(plant.jam)) fails e
+    expect plant.ann.send(Server.breakdowns.start(plant.jam_fault)) fails e
       and e.message.contains("retired")
   })
 }
@@ -40,7 +40,7 @@ test "a fault isn't retired during a breakdown, and has none afterward" {
 test "a visitor can't see a breakdown or write in its log" {
   play(() => {
     plant = set_up()
-    id = plant.ann.send(Server.breakdowns.start(plant.jam))
+    id = plant.ann.send(Server.breakdowns.start(plant.jam_fault))
     expect anonymous().send(Server.situation.of(id)) fails e and e.kind is :signed_out
     expect anonymous().send(Server.log.add_note(id, "Hi")) fails e and e.kind is :signed_out
     expect plant.bo.send(Server.log.add_note("gone", "Hi")) fails e and e.kind is :not_found
@@ -52,7 +52,7 @@ test "a visitor can't see a breakdown or write in its log" {
 test "a breakdown shows on everyone's board, with its time, until it's closed" with test_tabs {
   play(() => {
     plant = set_up()
-    (ann, board) = (plant.ann.open_tab("/faults/{plant.jam}"), plant.bo.open_tab("/"))
+    (ann, board) = (plant.ann.open_tab("/faults/{plant.jam_fault}"), plant.bo.open_tab("/"))
     ann.click("Start a breakdown")
     expect ann.texts(css(".fix h3"))
       == ["Wipe sensor", "Clear chute", "Reset drive", "Tighten belt"]
@@ -92,7 +92,7 @@ test "the board has the longest stop first" with test_tabs {
     plant = set_up()
     leak = plant.lee.send(Server.faults.add(FaultDetails { machine: "Oven", title: "Leak" }))
     fire = plant.lee.send(Server.faults.add(FaultDetails { machine: "Oven", title: "Fire" }))
-    for fault in [leak, copy plant.jam, fire] {
+    for fault in [leak, copy plant.jam_fault, fire] {
       _ = plant.ann.send(Server.breakdowns.start(fault))
       wait(1m)
     }
@@ -104,8 +104,9 @@ test "the board has the longest stop first" with test_tabs {
 test "a fix that's posted during a breakdown joins everyone's list" with test_tabs {
   play(() => {
     plant = set_up()
-    id = plant.ann.send(Server.breakdowns.start(plant.jam))
-    (ann, bo) = (plant.ann.open_tab("/breakdowns/{id}"), plant.bo.open_tab("/faults/{plant.jam}"))
+    id = plant.ann.send(Server.breakdowns.start(plant.jam_fault))
+    (ann, bo) =
+      (plant.ann.open_tab("/breakdowns/{id}"), plant.bo.open_tab("/faults/{plant.jam_fault}"))
     bo.click("Join the breakdown")
     bo.click("Post a fix")
     bo.type("The fix", "Turn the air on")

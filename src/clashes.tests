@@ -4,6 +4,7 @@ import test_tabs { css }
 import server/scenarios
 import ./faults { FaultDetails }
 import ./fixes { FixDetails }
+import ./helpers/any_plant { AnyPlant }
 import ./helpers/packer { Packer, set_up_packer }
 import ./main { play }
 import ./preparations { PreparationDetails }

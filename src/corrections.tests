@@ -5,6 +5,7 @@ import ./attempts
 import ./breakdowns
 import ./faults
 import ./hands
+import ./helpers/any_plant { AnyPlant }
 import ./helpers/plant { set_up }
 import ./main { play }
 import ./ticks
@@ -18,11 +19,11 @@ test "a failure that's taken back leaves no mark on the fix's record" with test_
     _ = plant.ann.send(Server.attempts.record(id, plant.wipe, false))
     tab = plant.bo.open_tab("/breakdowns/{id}")
     tab.click("Take back Wipe sensor")
-    expect plant.record(plant.wipe) == (0, 0) and plant.order(id)[0] == "Wipe sensor 5"
+    expect plant.record_of(plant.wipe) == (0, 0) and plant.order(id)[0] == "Wipe sensor 5"
     expect tab.texts(css(".log span")).last() == "Took back the result: Wipe sensor"
     tab.click("Try Wipe sensor")
     tab.click("It worked")
-    expect plant.record(plant.wipe) == (1, 0)
+    expect plant.record_of(plant.wipe) == (1, 0)
   })
 }
 
@@ -31,7 +32,7 @@ test "a fix that didn't hold loses its success, and nothing is taken to be in pl
   play(() => {
     plant = set_up()
     id = plant.start()
-    plant.open_up(id)
+    plant.tick_both(plant.ann, id)
     _ = plant.ann.send(Server.attempts.record(id, plant.clear, false))
     _ = plant.ann.send(Server.attempts.record(id, plant.belt, true))
     wait(59m)
@@ -39,7 +40,7 @@ test "a fix that didn't hold loses its success, and nothing is taken to be in pl
     expect not tab.is_visible("Take back")
     tab.click("It didn't hold")
     tab.click("Reopen it")
-    expect plant.record(plant.belt) == (0, 0) and plant.record(plant.clear) == (0, 1)
+    expect plant.record_of(plant.belt) == (0, 0) and plant.record_of(plant.clear) == (0, 1)
     expect plant.in_place(id).is_empty()
     expect plant.order(id) == ["Wipe sensor 8", "Reset drive 12", "Tighten belt 13"]
     expect tab.texts(css(".clock span")) == ["Down for", "59 min"]
@@ -56,7 +57,7 @@ test "after a reopening, no fix is recorded until its safety steps are ticked af
   play(() => {
     plant = set_up()
     id = plant.start()
-    plant.open_up(id)
+    plant.tick_both(plant.ann, id)
     plant.ann.send(Server.hands.pick_up(id, plant.belt))
     if each(false, true) { plant.ann.send(Server.ticks.untick(id, plant.power)) }
     _ = plant.ann.send(Server.attempts.record(id, plant.belt, true))
@@ -72,7 +73,7 @@ test "after a reopening, no fix is recorded until its safety steps are ticked af
     expect tab.is_disabled("Didn't work")
     tab.click(css(".in-hand li:nth-child(2) button"))
     tab.click("Didn't work")
-    expect plant.record(plant.clear) == (0, 1)
+    expect plant.record_of(plant.clear) == (0, 1)
   })
 }
 
@@ -111,14 +112,14 @@ test "a breakdown's record stands after an hour, another breakdown or the fault'
     match reason {
       "over an hour ago" => wait(61m)
       "another breakdown" => _ = plant.start()
-      else => plant.lee.send(Server.faults.set_retired(plant.jam, true))
+      else => plant.lee.send(Server.faults.set_retired(plant.jam_fault, true))
     }
 
     expect not plant.look(id).may_reopen
     expect plant.lee.send(Server.corrections.reopen(id, 0)) fails e and e.message.contains(reason)
     expect plant.lee.send(Server.corrections.take_back(id, plant.wipe, 0)) fails e
       and e.message.contains("ended")
-    expect plant.record(plant.wipe) == (1, 0)
+    expect plant.record_of(plant.wipe) == (1, 0)
   })
 }
 
@@ -137,7 +138,7 @@ test "a press that arrives late doesn't undo a correction" {
       and e.message.contains(stale)
     _ = plant.ann.send(Server.attempts.record(id, plant.reset, true, 1))
     expect plant.bo.send(Server.corrections.reopen(id, 0)) fails e and e.message.contains(stale)
-    expect plant.record(plant.wipe) == (0, 1) and plant.record(plant.reset) == (1, 0)
+    expect plant.record_of(plant.wipe) == (0, 1) and plant.record_of(plant.reset) == (1, 0)
   })
 }
 
@@ -161,7 +162,7 @@ test "a reopening and a new report at the same time leave one breakdown going on
       is_reopened = ids[1] is not none
       expect plant.lee.send(Server.breakdowns.stopped()).map(it => some(copy it.id)) == [ids[0]]
       expect (ids[0] == id) == is_reopened
-      expect plant.record(plant.wipe) == if is_reopened { (0, 0) } else { (1, 0) }
+      expect plant.record_of(plant.wipe) == if is_reopened { (0, 0) } else { (1, 0) }
     })
   })
 }

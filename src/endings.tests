@@ -7,6 +7,7 @@ import ./breakdowns
 import ./corrections
 import ./fixes
 import ./hands
+import ./helpers/any_plant { AnyPlant }
 import ./helpers/crews { Crews, three_breakdowns }
 import ./helpers/lists { post }
 import ./helpers/tabs { alerts }
@@ -17,7 +18,7 @@ with scenarios
 // Both steps are in place on the jam. Ann has "Clear chute" in hand, and Bo has "Tighten belt".
 fn both_at_work() -> Crews {
   crews = three_breakdowns()
-  crews.open_up(crews.ann, crews.jam)
+  crews.tick_both(crews.ann, crews.jam)
   crews.ann.send(Server.hands.pick_up(crews.jam, crews.clear))
   crews.bo.send(Server.hands.pick_up(crews.jam, crews.belt))
   crews
@@ -219,7 +220,7 @@ test "one ending gives the other crew one red box at the top, and one on the fix
     with test_tabs {
   play(() => {
     crews = three_breakdowns()
-    crews.open_up(crews.bo, crews.leak)
+    crews.tick_both(crews.bo, crews.leak)
     crews.bo.send(Server.hands.pick_up(crews.leak, crews.hose))
     crews.ann.send(Server.breakdowns.close(crews.jam, true, 0, shown_to_ann(crews)))
     bo = crews.bo.open_tab("/breakdowns/{crews.leak}")

@@ -2,6 +2,7 @@ import test_tabs { css }
 import server/scenarios { anonymous, becomes_true }
 import ./attempts
 import ./faults { FaultDetails }
+import ./helpers/any_plant { AnyPlant }
 import ./helpers/lists { post }
 import ./helpers/plant { Plant, set_up }
 import ./main { play }
@@ -11,7 +12,7 @@ with scenarios
 const belt = FixDetails { title: "Tighten belt", minutes: 3 }
 
 fn ranked(plant: Plant) -> List<ShownFix> {
-  plant.bo.send(Server.fixes.for_fault(plant.jam)).ranked
+  plant.bo.send(Server.fixes.for_fault(plant.jam_fault)).ranked
 }
 
 test "a fault's safety steps go before every fix, and each is charged once" {
@@ -19,9 +20,9 @@ test "a fault's safety steps go before every fix, and each is charged once" {
     plant = set_up()
     expect ranked(plant).map(fix => fix.minutes_from_here) == [8, 11, 12, 13]
 
-    jam = plant.lee.send(Server.faults.one(plant.jam)).details
+    jam = plant.lee.send(Server.faults.one(plant.jam_fault)).details
     guarded = FaultDetails { ..jam, safety_steps: [plant.power] }
-    _ = plant.lee.send(Server.faults.update(plant.jam, Edit.of(jam, guarded)))
+    _ = plant.lee.send(Server.faults.update(plant.jam_fault, Edit.of(jam, guarded)))
     expect ranked(plant).map(fix => fix.id) == [plant.clear, plant.wipe, plant.belt, plant.reset]
     expect ranked(plant).map(fix => fix.minutes_from_here) == [11, 12, 13, 16]
     expect ranked(plant).all(fix => fix.steps[0].name == "Cut power")
@@ -62,24 +63,25 @@ test "only its author or a lead can change a fix, and only a lead can drop a saf
 test "a fix needs a new name, listed preparations, a current fault and an account" {
   play(() => {
     plant = set_up()
-    expect post(plant.bo, plant.jam, "tighten BELT", 1, []) fails e
+    expect post(plant.bo, plant.jam_fault, "tighten BELT", 1, []) fails e
       and e.message.contains("already has")
     renamed = Edit.of(FixDetails { title: "Reset drive", minutes: 12 }, belt)
     expect plant.ann.send(Server.fixes.update(plant.reset, renamed)) fails e
       and e.message.contains("already has")
-    expect post(plant.bo, plant.jam, "Kick it", 1, ["gone"]) fails e
+    expect post(plant.bo, plant.jam_fault, "Kick it", 1, ["gone"]) fails e
       and e.message.contains("isn't on the list")
     expect post(plant.bo, "gone", "Kick it", 1, []) fails e and e.kind is :not_found
-    expect post(anonymous(), plant.jam, "Kick it", 1, []) fails e and e.kind is :signed_out
-    plant.lee.send(Server.faults.set_retired(plant.jam, true))
-    expect post(plant.bo, plant.jam, "Kick it", 1, []) fails e and e.message.contains("retired")
+    expect post(anonymous(), plant.jam_fault, "Kick it", 1, []) fails e and e.kind is :signed_out
+    plant.lee.send(Server.faults.set_retired(plant.jam_fault, true))
+    expect post(plant.bo, plant.jam_fault, "Kick it", 1, []) fails e
+      and e.message.contains("retired")
   })
 }
 
 test "a fix can't be posted again with a second space in its name" {
   play(() => {
     plant = set_up()
-    expect post(plant.bo, plant.jam, "Clear  chute", 1, []) fails e
+    expect post(plant.bo, plant.jam_fault, "Clear  chute", 1, []) fails e
       and e.message.contains("already has")
   })
 }
@@ -88,8 +90,11 @@ test "a fix can't be posted again with a second space in its name" {
 test "a fix can't name a preparation twice" {
   play(() => {
     plant = set_up()
-    expect post(plant.bo, plant.jam, "Kick it", 1, [plant.guard, plant.ladder, plant.guard]) fails e
-      and e.message == "Choose each preparation only once."
+    expect post(plant.bo, plant.jam_fault, "Kick it", 1, [
+      plant.guard,
+      plant.ladder,
+      plant.guard,
+    ]) fails e and e.message == "Choose each preparation only once."
   })
 }
 
@@ -97,7 +102,7 @@ test "only a lead can restore or edit a retired fix, whoever retired it" {
   play(() => {
     plant = set_up()
     id = plant.start()
-    plant.open_up(id)
+    plant.tick_both(plant.ann, id)
     _ = plant.ann.send(Server.attempts.record(id, plant.belt, false))
     each(plant.lee, plant.ann).send(Server.fixes.set_retired(plant.belt, true))
 
@@ -107,14 +112,14 @@ test "only a lead can restore or edit a retired fix, whoever retired it" {
     refusal = "Only a lead can restore or edit a retired fix."
     expect plant.ann.send(restore) fails e and e.message == refusal
     expect plant.ann.send(rename) fails e and e.message == refusal
-    expect post(plant.ann, plant.jam, "Tighten belt", 3, []) fails e
+    expect post(plant.ann, plant.jam_fault, "Tighten belt", 3, []) fails e
       and e.message.contains("already has")
 
     // Retiring it again changes nothing, so that isn't refused.
     plant.ann.send(Server.fixes.set_retired(plant.belt, true))
     _ = plant.lee.send(Server.fixes.update(plant.belt, Edit.of(saved, saved)))
     plant.lee.send(restore)
-    expect ranked(plant).size == 4 and plant.record(plant.belt) == (0, 1)
+    expect ranked(plant).size == 4 and plant.record_of(plant.belt) == (0, 1)
     expect plant.ann.send(rename).title == "Old"
   })
 }
@@ -124,7 +129,7 @@ test "only a lead can restore or edit a retired fix, whoever retired it" {
 test "a fault's screen has each fix after its steps, with its figures" with test_tabs {
   play(() => {
     plant = set_up()
-    tab = plant.bo.open_tab("/faults/{plant.jam}")
+    tab = plant.bo.open_tab("/faults/{plant.jam_fault}")
     expect tab.texts(css(".fix .step-name, .fix h3")) == [
       "Fetch ladder", "Wipe sensor", "Cut power", "Remove guard", "Clear chute", "Reset drive",
       "Cut power", "Remove guard", "Tighten belt",
@@ -140,7 +145,7 @@ test "a fault's screen has each fix after its steps, with its figures" with test
 test "a technician posts a fix, edits it and retires it, and a lead restores it" with test_tabs {
   play(() => {
     plant = set_up()
-    tab = plant.bo.open_tab("/faults/{plant.jam}")
+    tab = plant.bo.open_tab("/faults/{plant.jam_fault}")
     tab.click("Post a fix")
     tab.click("Cut power")
     tab.type("The fix", "Reseat plug")
@@ -170,7 +175,7 @@ test "a technician posts a fix, edits it and retires it, and a lead restores it"
     tab.click("1 retired fix")
     expect tab.is_visible("Reseat plug") and not tab.is_visible("Change Reseat plug")
 
-    lee = plant.lee.open_tab("/faults/{plant.jam}")
+    lee = plant.lee.open_tab("/faults/{plant.jam_fault}")
     lee.click("1 retired fix")
     lee.click("Change Reseat plug")
     lee.click("Restore")

@@ -6,6 +6,7 @@ import ./breakdowns
 import ./corrections
 import ./faults
 import ./fixes
+import ./helpers/any_plant { AnyPlant }
 import ./helpers/lists { post }
 import ./helpers/plant { Plant, set_up }
 import ./main { play }
@@ -35,7 +36,7 @@ test "a form keeps its typing through a whole breakdown, and changes to the list
     if form is :fix_after_stop { plant.ann.send(Server.breakdowns.close(id, false)) }
     tab = plant.lee.open_tab(match form {
       :note | :fix_during_stop | :fix_after_stop => "/breakdowns/{id}"
-      :new_fix | :edit_fix | :edit_fault => "/faults/{plant.jam}"
+      :new_fix | :edit_fix | :edit_fault => "/faults/{plant.jam_fault}"
       :new_fault => "/"
       :new_preparation | :edit_preparation => "/preparations"
     })
@@ -60,11 +61,11 @@ fn Meanwhile.happen(self, plant: Plant, id: Str) {
   (ann, lee, seen) = (plant.ann, plant.lee, plant.look(id).corrections)
   match self {
     :reopen => ann.send(Server.corrections.reopen(id, seen))
-    :post => _ = post(ann, plant.jam, "Kick it", 1, [])
+    :post => _ = post(ann, plant.jam_fault, "Kick it", 1, [])
     :fail_one => _ = ann.send(Server.attempts.record(id, plant.wipe, false, seen))
     :succeed => _ = ann.send(Server.attempts.record(id, plant.reset, true, seen))
     :retire_fix => ann.send(Server.fixes.set_retired(plant.wipe, true))
     :move_step => lee.send(Server.preparations.move(plant.ladder, plant.power))
-    :retire_fault => lee.send(Server.faults.set_retired(plant.jam, true))
+    :retire_fault => lee.send(Server.faults.set_retired(plant.jam_fault, true))
   }
 }

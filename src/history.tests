@@ -24,7 +24,10 @@ fn busy_morning() -> Plant {
   leak = plant.lee.send(Server.faults.add(FaultDetails { machine: "Filler", title: "Leak" }))
   fix_jam(plant, 10m, [plant.wipe])
   fix_jam(plant, 20m, [plant.wipe, plant.reset])
-  for (fault, length, is_false_alarm) in [(copy leak, 60m, false), (copy plant.jam, 5m, true)] {
+  for (fault, length, is_false_alarm) in [
+    (copy leak, 60m, false),
+    (copy plant.jam_fault, 5m, true),
+  ] {
     id = plant.bo.send(Server.breakdowns.start(fault))
     wait(length)
     plant.bo.send(Server.breakdowns.close(id, is_false_alarm))
@@ -64,7 +67,7 @@ test "the table has every ended breakdown, to sort, search and filter" {
     expect tab.texts(css("td a")) == ["Leak"]
     tab.visit("/history?filter=outcome:fixed")
     expect tab.texts(css("td .minutes")) == ["20 min", "10 min"]
-    tab.visit("/faults/{plant.jam}")
+    tab.visit("/faults/{plant.jam_fault}")
     tab.click("Past breakdowns")
     expect tab.texts(css("td .minutes")) == ["5 min", "20 min", "10 min"]
   })

@@ -6,6 +6,7 @@ import ./breakdowns
 import ./corrections
 import ./endings
 import ./hands
+import ./helpers/any_plant { AnyPlant }
 import ./helpers/lists { break_down, post }
 import ./helpers/packer { Packer, set_up_packer }
 import ./helpers/tabs { alerts }

@@ -5,6 +5,7 @@ import server/scenarios { becomes_true }
 import ./attempts
 import ./fixes { FixDetails }
 import ./hands
+import ./helpers/any_plant { AnyPlant }
 import ./helpers/lists { break_down }
 import ./helpers/packer { set_up_packer }
 import ./helpers/tabs { alerts }

@@ -5,6 +5,7 @@ import server/scenarios { becomes_true, wait }
 import ./attempts
 import ./breakdowns
 import ./corrections
+import ./helpers/any_plant { AnyPlant }
 import ./helpers/crews { three_breakdowns }
 import ./helpers/lists { break_down, post }
 import ./helpers/tabs { alerts }
@@ -46,7 +47,7 @@ test "an undo reaches the machine's other breakdown, and a tick doesn't" with te
 test "an ending undoes the safety steps on the machine's other breakdown, for good" with test_tabs {
   play(() => {
     crews = three_breakdowns()
-    crews.open_up(crews.bo, crews.leak)
+    crews.tick_both(crews.bo, crews.leak)
     ann = crews.ann.open_tab("/breakdowns/{crews.jam}")
     bo = crews.bo.open_tab("/breakdowns/{crews.leak}")
     ann.click("Close as")
@@ -65,7 +66,7 @@ test "an ending undoes the safety steps on the machine's other breakdown, for go
       "ann has ended the breakdown “Jam”, so this machine may be started. “Cut power” and “Remove guard” are undone.",
     ]
     crews.tick(crews.bo, crews.leak, crews.power)
-    expect crews.look(crews.leak).warnings == [
+    expect crews.warnings(crews.leak) == [
       "ann has ended the breakdown “Jam”, so this machine may be started. “Remove guard” is undone.",
     ]
   })
@@ -84,7 +85,7 @@ test "a tick that's held up can't say that the power is cut after another crew h
 
     expect crews.bo.send(held_up) fails e
       and e.message == "ann has undone “Cut power”. Check it, and tick it again."
-    expect crews.log(crews.leak).size == 1 and crews.look(crews.leak).warnings == []
+    expect crews.log(crews.leak).size == 1 and crews.warnings(crews.leak) == []
     crews.tick(crews.bo, crews.leak, crews.power)
     expect crews.in_place(crews.leak) == ["Cut power"]
   })
@@ -108,23 +109,23 @@ test "a fix that works undoes the safety steps of every other crew on the machin
     crews = three_breakdowns()
     (fault, rattle) = break_down(crews.lee, " PACKER", "Rattle")
     kick = post(crews.ann, fault, "Kick it", 1, [])
-    for id in [copy crews.jam, copy crews.leak, copy crews.drip] { crews.open_up(crews.bo, id) }
+    for id in [copy crews.jam, copy crews.leak, copy crews.drip] { crews.tick_both(crews.bo, id) }
     crews.tick(crews.bo, crews.leak, crews.ladder)
     _ = crews.ann.send(Server.attempts.record(rattle, kick, true))
     expect crews.in_place(crews.jam) == [] and crews.in_place(crews.leak) == ["Fetch ladder"]
     expect crews.in_place(crews.drip) == ["Cut power", "Remove guard"]
 
     // A warning outlasts later undoing, but not its own breakdown.
-    warnings = crews.look(crews.leak).warnings
+    warnings = crews.warnings(crews.leak)
     crews.lee.send(Server.breakdowns.close(crews.jam, true))
     expect warnings == [
       "ann has ended the breakdown “Rattle”, so this machine may be started. “Cut power” and “Remove guard” are undone.",
     ]
-    expect crews.look(crews.leak).warnings == warnings
+    expect crews.warnings(crews.leak) == warnings
     crews.bo.send(Server.breakdowns.close(crews.leak, true))
-    expect crews.look(crews.leak).warnings == []
+    expect crews.warnings(crews.leak) == []
     crews.bo.send(Server.corrections.reopen(crews.leak, 0))
-    expect crews.look(crews.leak).warnings == []
+    expect crews.warnings(crews.leak) == []
   })
 }
 
@@ -139,7 +140,7 @@ test "an ordinary step is undone without a warning, and a failure doesn't put it
     expect crews.log(crews.leak).has("ann: Undone from the breakdown “Jam”: Fetch ladder")
       == was_in_place
     _ = crews.bo.send(Server.attempts.record(crews.leak, climb, false))
-    expect crews.in_place(crews.leak) == [] and crews.look(crews.leak).warnings == []
+    expect crews.in_place(crews.leak) == [] and crews.warnings(crews.leak) == []
   })
 }
 

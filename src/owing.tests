@@ -6,6 +6,7 @@ import server/scenarios
 import ./attempts
 import ./corrections
 import ./faults { FaultDetails }
+import ./helpers/any_plant { AnyPlant }
 import ./helpers/lists { break_down, move_fault, post }
 import ./helpers/packer { Packer, set_up_packer }
 import ./main { play }

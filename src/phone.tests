@@ -7,6 +7,7 @@ import ./endings
 import ./faults { FaultDetails }
 import ./fixes { FixDetails }
 import ./hands
+import ./helpers/any_plant { AnyPlant }
 import ./helpers/lists { break_down }
 import ./helpers/packer { set_up_packer }
 import ./helpers/plant { set_up }

@@ -4,6 +4,7 @@ import server/scenarios { becomes_true, kill, start, wait }
 import ./attempts
 import ./corrections
 import ./hands
+import ./helpers/any_plant { AnyPlant }
 import ./helpers/packer { set_up_packer }
 import ./helpers/tabs { alerts }
 import ./history

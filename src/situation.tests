@@ -4,6 +4,7 @@ import server/scenarios { becomes_true, wait }
 import ./attempts
 import ./breakdowns
 import ./fixes
+import ./helpers/any_plant { AnyPlant }
 import ./helpers/plant { set_up }
 import ./main { play }
 
@@ -64,7 +65,7 @@ test "two technicians see each other on a fix, and the slower is told that it co
       10s,
       () => bo.is_visible("ann had already recorded that, so it counts once."),
     )
-    expect plant.record(plant.wipe) == (0, 1)
+    expect plant.record_of(plant.wipe) == (0, 1)
     expect ann.texts(css(".log span")).last() == "Recorded it too, and it counts once: Wipe sensor"
   })
 }
@@ -78,7 +79,7 @@ test "an attempt is recorded once, whatever the network does" {
     tab.set_network(each(:lost_request(1), :lost_reply(1), :repeat(5s)))
     tab.click("Didn't work")
     wait(45s)
-    expect plant.record(plant.reset) == (0, 1) and plant.look(id).log.size == 2
+    expect plant.record_of(plant.reset) == (0, 1) and plant.look(id).log.size == 2
     expect tab.texts(css(".tried h3")) == ["Reset drive"]
   })
 }
@@ -113,7 +114,7 @@ test "someone who has a fix in hand is warned when a colleague puts the power ba
     tab = plant.ann.open_tab("/breakdowns/{id}")
     tab.click("Try Clear chute")
     expect tab.count(css(".alert")) == 0
-    plant.open_up(id)
+    plant.tick_both(plant.ann, id)
     plant.bo.send(Server.ticks.untick(id, plant.power))
     warning = "“Cut power” has been undone. Keep clear until it's back in place."
     expect becomes_true(5s, () => tab.texts(css(".in-hand .alert")) == [warning])
@@ -133,7 +134,8 @@ test "a slip of the finger is taken back from its notice" {
     tab.click("Try Reset drive")
     tab.click("Didn't work")
     tab.click(css(".toast button", text: "Take back"))
-    expect plant.record(plant.reset) == (0, 0) and tab.texts(css(".in-hand h3")) == ["Reset drive"]
+    expect plant.record_of(plant.reset) == (0, 0)
+      and tab.texts(css(".in-hand h3")) == ["Reset drive"]
   })
 }
 
@@ -156,7 +158,7 @@ test "a screen that has lost the server says that it may be out of date, and the
   play(() => {
     plant = set_up()
     id = plant.start()
-    plant.open_up(id)
+    plant.tick_both(plant.ann, id)
     tab = plant.ann.open_tab("/breakdowns/{id}")
     tab.set_network(:offline)
     wait(1s)

@@ -6,6 +6,7 @@ import ./attempts
 import ./breakdowns
 import ./corrections
 import ./hands
+import ./helpers/any_plant { AnyPlant }
 import ./helpers/lists { break_down, move_fault, post }
 import ./helpers/packer { Packer, set_up_packer }
 import ./helpers/tabs { alerts }
@@ -268,7 +269,7 @@ test "taking back a late put-back makes its step owed by the crew that had it, b
     packer.tick(packer.bo, leak, packer.power)
     packer.ann.send(Server.put_backs.tick(packer.jam, packer.power))
     take_back(packer, packer.bo, packer.jam, packer.power)
-    expect packer.in_place(leak) == [] and packer.look(leak).warnings.size == 1
+    expect packer.in_place(leak) == [] and packer.warnings(leak).size == 1
 
     packer.close(packer.bo, leak)
     for id in [copy packer.leak_fault, copy packer.jam_fault] {

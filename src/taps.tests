@@ -2,18 +2,13 @@
 import test_tabs { BoundingBox, BrowserTab, css }
 import server/scenarios { wait }
 import ./hands
+import ./helpers/any_plant { AnyPlant }
 import ./helpers/packer { Packer, set_up_packer }
+import ./helpers/tabs { open_breakdown }
 import ./main { play }
 import ./put_backs
 
 with scenarios, test_tabs
-
-fn open_jam(packer: Packer, width: Int) -> BrowserTab {
-  tab = packer.ann.open_tab("/")
-  tab.resize(width, 800)
-  tab.visit("/breakdowns/{packer.jam}")
-  tab
-}
 
 // Taps the middle of a place on the screen, whatever is there by now.
 fn tap_at(tab: BrowserTab, spot: BoundingBox) {
@@ -40,7 +35,7 @@ test "a second tap after undoing a step doesn't undo the next, or put the fix do
     packer = set_up_packer()
     packer.tick_both(packer.ann, packer.jam)
     packer.ann.send(Server.hands.pick_up(packer.jam, packer.clear))
-    tab = open_jam(packer, each(390, 768, 1280))
+    tab = open_breakdown(packer.ann, packer.jam, each(390, 768, 1280))
     (undone, kept) = each(("Remove guard", "Cut power"), ("Cut power", "Remove guard"))
     tap_twice(tab, in_hand("Undo {undone}"))
     expect packer.in_place(packer.jam) == [kept]
@@ -56,7 +51,7 @@ test "a second tap after restoring the power doesn't tick the guard's put-back" 
     packer.tick_both(packer.ann, packer.jam)
     packer.tick(packer.ann, packer.jam, packer.barrier)
     packer.ann.send(Server.hands.pick_up(packer.jam, packer.servo))
-    tab = open_jam(packer, each(390, 768, 1280))
+    tab = open_breakdown(packer.ann, packer.jam, each(390, 768, 1280))
     tap_twice(tab, in_hand("Tick Restore power"))
     expect packer.done(packer.jam) == ["Restore power"]
     expect packer.in_place(packer.jam) == ["Barrier", "Remove guard"]
@@ -68,7 +63,7 @@ test "a tap on another spot works at once, and on the same spot after two second
   play(() => {
     packer = set_up_packer()
     packer.ann.send(Server.hands.pick_up(packer.jam, packer.clear))
-    tab = open_jam(packer, each(390, 768, 1280))
+    tab = open_breakdown(packer.ann, packer.jam, each(390, 768, 1280))
     for name in ["Cut power", "Remove guard"] {
       tap_at(tab, tab.bounding_box(in_hand("Tick {name}")))
       wait(600ms)
@@ -90,7 +85,7 @@ test "the two seconds start again when a slow answer comes" {
     packer = set_up_packer()
     packer.tick_both(packer.ann, packer.jam)
     packer.ann.send(Server.hands.pick_up(packer.jam, packer.clear))
-    tab = open_jam(packer, 390)
+    tab = open_breakdown(packer.ann, packer.jam, 390)
     spot = tab.bounding_box(in_hand("Undo Remove guard"))
     tab.set_network(:late_request(3s))
     tap_at(tab, spot)
@@ -117,7 +112,7 @@ test "whichever step or put-back is pressed, that spot does nothing for two seco
       :after_the_repair => packer.close(packer.ann, packer.jam)
     }
 
-    tab = open_jam(packer, each(390, 768, 1280))
+    tab = open_breakdown(packer.ann, packer.jam, each(390, 768, 1280))
 
     // Each row is pressed there and back, unless the first press takes it away.
     for list in [

@@ -4,6 +4,7 @@ import server/scenarios { becomes_true, wait }
 import ./attempts
 import ./breakdowns
 import ./fixes
+import ./helpers/any_plant { AnyPlant }
 import ./helpers/lists { post }
 import ./helpers/plant { set_up }
 import ./main { play }
@@ -15,7 +16,7 @@ test "a preparation is free while it's in place, and only on its own breakdown" 
   play(() => {
     plant = set_up()
     id = plant.start()
-    plant.open_up(id)
+    plant.tick_both(plant.ann, id)
     expect plant.order(id) == ["Clear chute 1", "Tighten belt 3", "Wipe sensor 8", "Reset drive 12"]
     plant.bo.send(Server.ticks.untick(id, plant.guard))
     expect plant.order(id) == ["Clear chute 7", "Wipe sensor 8", "Tighten belt 9", "Reset drive 12"]
@@ -44,7 +45,7 @@ test "a step can't be ticked before what it needs, and a second tick changes not
 test "a preparation that becomes a safety step is only in place if a person ticked it" {
   play(() => {
     plant = set_up()
-    dust = post(plant.bo, plant.jam, "Dust rails", 1, [plant.ladder])
+    dust = post(plant.bo, plant.jam_fault, "Dust rails", 1, [plant.ladder])
     id = plant.start()
     _ = plant.ann.send(Server.attempts.record(id, plant.wipe, false))
     expect plant.in_place(id) == ["Fetch ladder"] and plant.order(id)[0] == "Dust rails 1"
@@ -104,7 +105,7 @@ test "what a step in place comes to need is listed above it, even if no fix has 
     change = Edit.of(ladder, PreparationDetails { ..ladder, needs: [rope_id] })
     _ = plant.lee.send(Server.preparations.update(plant.ladder, change))
 
-    expect plant.look(id).warnings == ["“Fetch ladder” is in place, but “Rope off” isn't."]
+    expect plant.warnings(id) == ["“Fetch ladder” is in place, but “Rope off” isn't."]
     expect plant.look(id).steps.map(step => step.name)
       == ["Cut power", "Remove guard", "Rope off", "Fetch ladder"]
   })
@@ -115,7 +116,7 @@ test "what a step in place comes to need is listed above it, even if no fix has 
 test "a fix in hand waits for a tick once its preparation has become a safety step" with test_tabs {
   play(() => {
     plant = set_up()
-    _ = post(plant.bo, plant.jam, "Dust rails", 1, [plant.ladder])
+    _ = post(plant.bo, plant.jam_fault, "Dust rails", 1, [plant.ladder])
     id = plant.start()
     _ = plant.ann.send(Server.attempts.record(id, plant.wipe, false))
     tab = plant.ann.open_tab("/breakdowns/{id}")
@@ -175,7 +176,7 @@ test "a phone has a link to what's in place, with a count" with test_tabs {
   play(() => {
     plant = set_up()
     id = plant.start()
-    plant.open_up(id)
+    plant.tick_both(plant.ann, id)
     tab = plant.bo.open_tab("/breakdowns/{id}")
     tab.resize(390, 800)
     expect tab.is_visible("What's in place (2)") and not tab.overflows_horizontally(css("main"))
@@ -188,7 +189,7 @@ test "a phone shows whether a step with a long word in its name is in place" wit
     name = "Hauptschalterverriegelungsprüfung"
     lock = PreparationDetails { name, minutes: 2, is_safety_step: true }
     lock_id = plant.lee.send(Server.preparations.add(lock))
-    _ = post(plant.bo, plant.jam, "Swap fuse", 1, [lock_id])
+    _ = post(plant.bo, plant.jam_fault, "Swap fuse", 1, [lock_id])
     id = plant.start()
     plant.bo.send(Server.ticks.tick(id, lock_id, 0))
     tab = plant.bo.open_tab("/breakdowns/{id}")

@@ -1,8 +1,8 @@
-// Three breakdowns that are going on at once, two of them on one machine. Lee is the lead, and Ann
-// and Bo are technicians.
+// A plant with three breakdowns that are going on at once, two of them on one machine.
 import server/scenarios { TestClient }
 import ../situation { Situation }
 import ../ticks
+import ./any_plant { AnyPlant }
 import ./lists { break_down, list_three, post }
 import ./users { invited, joined }
 
@@ -26,6 +26,11 @@ pub type Crews {
   pub seal: Text,  // 3 minutes and the power
 }
 
+pub Crews is AnyPlant {
+  fn lead(self) -> TestClient { copy @lee }
+  fn both_steps(self) -> List<Text> { [@power, @guard] }
+}
+
 pub fn three_breakdowns() -> Crews {
   ((lee, _), ann, bo) = (invited("lee", :lead), joined("ann"), joined("bo"))
   (power, guard, ladder) = list_three(lee)
@@ -37,24 +42,4 @@ pub fn three_breakdowns() -> Crews {
   hose = post(bo, leak_fault, "Change hose", 8, [guard])
   seal = post(bo, drip_fault, "Replace seal", 3, [power])
   Crews { lee, ann, bo, power, guard, ladder, jam, clear, belt, leak, hose, drip, seal }
-}
-
-pub fn Crews.look(self, breakdown: Str) -> Situation { @lee.send(Server.situation.of(breakdown)) }
-
-pub fn Crews.in_place(self, breakdown: Str) -> List<Text> {
-  @look(breakdown).steps.filter(step => step.in_place is not none).map(step => step.name)
-}
-
-pub fn Crews.log(self, breakdown: Str) -> List<Text> {
-  @look(breakdown).log.map(line => "{line.by}: {line.text}")
-}
-
-// Ticks a step from a screen that's up to date.
-pub fn Crews.tick(self, who: TestClient, breakdown: Str, step: Str) {
-  revision = @look(breakdown).steps.first_where(it => it.id == step)?.revision else 0
-  who.send(Server.ticks.tick(breakdown, step, revision))
-}
-
-pub fn Crews.open_up(self, who: TestClient, breakdown: Str) {
-  for step in [copy @power, copy @guard] { @tick(who, breakdown, step) }
 }

@@ -1,4 +1,4 @@
-// A machine whose steps have put-backs. Lee is the lead, and Ann and Bo are technicians.
+// A plant with one machine, whose steps have put-backs.
 import server/scenarios { TestClient }
 import ../breakdowns
 import ../endings
@@ -7,6 +7,7 @@ import ../fixes { FixDetails }
 import ../preparations { PreparationDetails }
 import ../situation { Situation }
 import ../ticks
+import ./any_plant { AnyPlant }
 import ./lists { break_down, post }
 import ./users { invited, joined }
 
@@ -28,6 +29,11 @@ pub type Packer {
 
   pub leak_fault: Text,  // This has no breakdown yet.
   pub hose: Text,        // 8 minutes and the guard
+}
+
+pub Packer is AnyPlant {
+  fn lead(self) -> TestClient { copy @lee }
+  fn both_steps(self) -> List<Text> { [@power, @guard] }
 }
 
 pub fn set_up_packer() -> Packer {
@@ -86,43 +92,3 @@ fn list(lead: TestClient, details: PreparationDetails) -> Text {
 }
 
 pub fn Packer.start_leak(self) -> Text { @bo.send(Server.breakdowns.start(@leak_fault)) }
-
-pub fn Packer.look(self, breakdown: Str) -> Situation { @lee.send(Server.situation.of(breakdown)) }
-
-pub fn Packer.in_place(self, breakdown: Str) -> List<Text> {
-  @look(breakdown).steps.filter(step => step.in_place is not none).map(step => step.name)
-}
-
-// Each remaining fix and the minutes that it would take, best first.
-pub fn Packer.order(self, breakdown: Str) -> List<Text> {
-  @look(breakdown).remaining.map(it => "{it.fix.details.title} {it.fix.minutes_from_here}")
-}
-
-pub fn Packer.to_put_back(self, breakdown: Str) -> List<Text> {
-  @look(breakdown).put_back_list.filter(it => it.done is none).map(it => it.words)
-}
-
-// The put-backs that can be taken back there.
-pub fn Packer.done(self, breakdown: Str) -> List<Text> {
-  @look(breakdown).put_back_list.filter(it => it.done is not none).map(it => it.words)
-}
-
-pub fn Packer.log(self, breakdown: Str) -> List<Text> {
-  @look(breakdown).log.map(line => "{line.by}: {line.text}")
-}
-
-// Ticks a step from a screen that's up to date.
-pub fn Packer.tick(self, who: TestClient, breakdown: Str, step: Str) {
-  revision = @look(breakdown).steps.first_where(it => it.id == step)?.revision else 0
-  who.send(Server.ticks.tick(breakdown, step, revision))
-}
-
-pub fn Packer.tick_both(self, who: TestClient, breakdown: Str) {
-  for step in [copy @power, copy @guard] { @tick(who, breakdown, step) }
-}
-
-// Closes it as a false alarm, whoever is still at work.
-pub fn Packer.close(self, who: TestClient, breakdown: Str) {
-  shown = who.send(Server.endings.colleagues(breakdown, none)).map(it => it.hand)
-  who.send(Server.breakdowns.close(breakdown, true, @look(breakdown).corrections, shown))
-}

@@ -1,4 +1,4 @@
-// A small plant that the scenes share. Lee is its lead, and Ann and Bo are technicians.
+// A plant with one fault and four fixes, whose figures are easy to work out by hand.
 import calls { Edit }
 import server/scenarios { TestClient }
 import ../breakdowns
@@ -7,6 +7,7 @@ import ../fixes { FixDetails }
 import ../preparations { PreparationDetails }
 import ../situation { Situation }
 import ../ticks
+import ./any_plant { AnyPlant }
 import ./lists { list_three, post }
 import ./users { invited, joined }
 
@@ -19,40 +20,30 @@ pub type Plant {
   pub guard: Text,   // a safety step of 6 minutes, which needs the power cut
   pub ladder: Text,  // 3 minutes
 
-  pub jam: Text,    // the fault, for which Ann has posted these
-  pub wipe: Text,   // 5 minutes and the ladder, so 8 from the start
-  pub clear: Text,  // 1 minute and the guard, so 11
-  pub reset: Text,  // 12 minutes
-  pub belt: Text,   // 3 minutes and the guard, so 13
+  pub jam_fault: Text,  // This has no breakdown yet, and Ann has posted these for it:
+  pub wipe: Text,       // 5 minutes and the ladder, so 8 from the start
+  pub clear: Text,      // 1 minute and the guard, so 11
+  pub reset: Text,      // 12 minutes
+  pub belt: Text,       // 3 minutes and the guard, so 13
+}
+
+pub Plant is AnyPlant {
+  fn lead(self) -> TestClient { copy @lee }
+  fn both_steps(self) -> List<Text> { [@power, @guard] }
 }
 
 pub fn set_up() -> Plant {
   ((lee, _), ann, bo) = (invited("lee", :lead), joined("ann"), joined("bo"))
   (power, guard, ladder) = list_three(lee)
-  jam = lee.send(Server.faults.add(FaultDetails { machine: "Packer", title: "Carton jam" }))
-  belt = post(ann, jam, "Tighten belt", 3, [guard])
-  reset = post(ann, jam, "Reset drive", 12, [])
-  wipe = post(ann, jam, "Wipe sensor", 5, [ladder])
-  clear = post(ann, jam, "Clear chute", 1, [guard])
-  Plant { lee, ann, bo, power, guard, ladder, jam, wipe, clear, reset, belt }
+  jam_fault = lee.send(Server.faults.add(FaultDetails { machine: "Packer", title: "Carton jam" }))
+  belt = post(ann, jam_fault, "Tighten belt", 3, [guard])
+  reset = post(ann, jam_fault, "Reset drive", 12, [])
+  wipe = post(ann, jam_fault, "Wipe sensor", 5, [ladder])
+  clear = post(ann, jam_fault, "Clear chute", 1, [guard])
+  Plant { lee, ann, bo, power, guard, ladder, jam_fault, wipe, clear, reset, belt }
 }
 
-pub fn Plant.start(self) -> Text { @ann.send(Server.breakdowns.start(@jam)) }
-
-pub fn Plant.look(self, breakdown: Str) -> Situation { @lee.send(Server.situation.of(breakdown)) }
-
-// Each remaining fix and the minutes that it would take, best first.
-pub fn Plant.order(self, breakdown: Str) -> List<Text> {
-  @look(breakdown).remaining.map(it => "{it.fix.details.title} {it.fix.minutes_from_here}")
-}
-
-pub fn Plant.in_place(self, breakdown: Str) -> List<Text> {
-  @look(breakdown).steps.filter(step => step.in_place is not none).map(step => step.name)
-}
-
-pub fn Plant.open_up(self, breakdown: Str) {
-  for step in [copy @power, copy @guard] { @ann.send(Server.ticks.tick(breakdown, step, 0)) }
-}
+pub fn Plant.start(self) -> Text { @ann.send(Server.breakdowns.start(@jam_fault)) }
 
 pub fn Plant.make_ladder_a_safety_step(self) {
   ladder = @lee.send(Server.preparations.list())[2].details
@@ -61,8 +52,8 @@ pub fn Plant.make_ladder_a_safety_step(self) {
 }
 
 // How often the fix has worked, and how often it has failed.
-pub fn Plant.record(self, fix: Str) -> (Int, Int) {
-  posted = @lee.send(Server.fixes.for_fault(@jam))
+pub fn Plant.record_of(self, fix: Str) -> (Int, Int) {
+  posted = @lee.send(Server.fixes.for_fault(@jam_fault))
   shown = (posted.ranked + posted.retired).first_where(it => it.id == fix) else panic("not listed")
   (shown.worked, shown.failed)
 }
