@@ -7,7 +7,7 @@ import ./hands
 import ./helpers/any_plant { AnyPlant }
 import ./helpers/lists { post }
 import ./helpers/packer { Packer, set_up_packer }
-import ./helpers/tabs { open_breakdown }
+import ./helpers/tabs { alerts, open_breakdown }
 import ./log
 import ./main { play }
 import ./put_backs
@@ -162,6 +162,51 @@ test "his own undo doesn't move his screen, and nor does a colleague's if he has
     who.send(Server.ticks.untick(packer.jam, packer.power))
     wait(5s)
     expect bo.has_text(css(".alert"), "“Cut power” isn't") and not can_read(bo, "“Cut power”")
+  })
+}
+
+test "an undo on his own breakdown comes into view just if a step in place needs that one" {
+  set_time_limit(2m)
+  play(() => {
+    packer = set_up_packer()
+    leak = packer.start_leak()
+    clamp = post(packer.ann, packer.leak_fault, "Tighten clamp", 3, [])
+    packer.tick_both(packer.bo, leak)
+    packer.bo.send(Server.hands.pick_up(leak, clamp))
+    bo = open_with_long_log(packer, leak, 390)
+    bo.click("Log")
+    (at, step) = (scrolled(bo), each(copy packer.power, copy packer.guard))
+    packer.ann.send(Server.ticks.untick(leak, step))
+    wait(5s)
+    if step == packer.power {
+      warning = "“Remove guard” is in place, but “Cut power” isn't."
+      expect alerts(bo) == [warning] and can_read(bo, warning)
+    } else {
+      expect alerts(bo) == [] and scrolled(bo) == at and at > 0.0
+    }
+  })
+}
+
+test "a form has just the new warning above it, even as an earlier one goes from the top" {
+  set_time_limit(2m)
+  play(() => {
+    packer = set_up_packer()
+    leak = packer.start_leak()
+    clamp = post(packer.ann, packer.leak_fault, "Tighten clamp", 3, [])
+    for id in [copy packer.jam, copy leak] { packer.tick(packer.ann, id, packer.barrier) }
+    packer.ann.send(Server.ticks.untick(packer.jam, packer.barrier))
+    packer.tick_both(packer.bo, leak)
+    packer.bo.send(Server.hands.pick_up(leak, clamp))
+    bo = open_with_long_log(packer, leak, 390)
+    bo.click("Post a fix")
+    packer.ann.send(Server.ticks.untick(leak, packer.power))
+    warning = "“Remove guard” is in place, but “Cut power” isn't."
+    expect becomes_true(5s, () => bo.texts(css(".above-dialog .alert")) == [warning])
+    packer.tick(packer.ann, leak, packer.barrier)
+    wait(5s)
+    expect bo.texts(css(".above-dialog .alert")) == [warning]
+    bo.click("Cancel")
+    expect alerts(bo) == [warning] and can_read(bo, warning)
   })
 }
 

@@ -10,7 +10,9 @@ import ./helpers/any_plant { AnyPlant }
 import ./helpers/lists { break_down, post }
 import ./helpers/packer { Packer, set_up_packer }
 import ./helpers/tabs { alerts }
+import ./helpers/users { id_of, signed_in }
 import ./main { play }
+import ./people
 import ./put_backs
 import ./situation
 
@@ -173,6 +175,49 @@ test "someone who is warned of an ending is asked about, and warned, even if the
     expect named(packer, leak) == ["Refit guard, bo", "Restore power, bo"]
     expect packer.bo.open_tab("/breakdowns/{leak}")
       .is_visible("ann has ended this breakdown, and the machine may be started.")
+  })
+}
+
+test "someone with a fix in hand on two breakdowns is asked about for each, and named once" {
+  play(() => {
+    packer = set_up_packer()
+    leak = packer.start_leak()
+    packer.tick_both(packer.ann, packer.jam)
+    packer.bo.send(Server.hands.pick_up(packer.jam, packer.clear))
+    packer.bo.send(Server.hands.pick_up(leak, packer.hose))
+    expect at_work(packer, packer.jam) == ["bo: Clear chute", "bo: Change hose"]
+    packer.close(packer.ann, packer.jam)
+    expect packer.log(packer.jam).has("ann: Was shown who still had a fix in hand: bo")
+    expect at_work(packer, leak) == ["bo: Change hose", "bo: Clear chute"]
+    packer.close(packer.ann, leak)
+    expect named(packer, leak) == ["Refit guard, bo", "Restore power, bo"]
+
+    bo = packer.bo.open_tab("/breakdowns/{leak}")
+    bo.click("Put it down")
+    expect alerts(bo) == [] and named(packer, leak) == ["Refit guard", "Restore power"]
+    bo.visit("/breakdowns/{packer.jam}")
+    expect alerts(bo) == []
+  })
+}
+
+test "someone who is disabled still counts as at work, and is warned once they're back" {
+  play(() => {
+    packer = set_up_packer()
+    (leak, bo_id) = (packer.start_leak(), id_of(packer.lee, "bo"))
+    packer.tick_both(packer.bo, packer.jam)
+    packer.bo.send(Server.hands.pick_up(packer.jam, packer.clear))
+    packer.lee.send(Server.people.set_disabled(bo_id, true))
+    expect packer.bo.send(Server.situation.of(packer.jam)) fails e and e.kind is :signed_out
+    expect at_work(packer, packer.jam) == ["bo: Clear chute"]
+    for id in [copy packer.jam, copy leak] { packer.close(packer.ann, id) }
+    expect named(packer, leak) == ["Refit guard, bo", "Restore power, bo"]
+
+    packer.lee.send(Server.people.set_disabled(bo_id, false))
+    bo = signed_in("bo").open_tab("/breakdowns/{packer.jam}")
+    expect bo.texts(css(".interrupted .words > *")) == [
+      "ann has ended the breakdown “Leak”, so this machine may be started.",
+      "Get clear of it now. You still have a fix in hand.",
+    ]
   })
 }
 

@@ -1,4 +1,5 @@
 // Two crews on one machine.
+import calls { Edit }
 import tasks
 import test_tabs { BrowserTab, css }
 import server/scenarios { becomes_true, wait }
@@ -8,8 +9,10 @@ import ./corrections
 import ./helpers/any_plant { AnyPlant }
 import ./helpers/crews { three_breakdowns }
 import ./helpers/lists { break_down, post }
+import ./helpers/packer { set_up_packer }
 import ./helpers/tabs { alerts }
 import ./main { play }
+import ./preparations { PreparationDetails }
 import ./ticks
 
 with scenarios
@@ -69,6 +72,46 @@ test "an ending undoes the safety steps on the machine's other breakdown, for go
     expect crews.warnings(crews.leak) == [
       "ann has ended the breakdown “Jam”, so this machine may be started. “Remove guard” is undone.",
     ]
+  })
+}
+
+test "two endings make a warning each, for the steps that each has undone" with test_tabs {
+  play(() => {
+    packer = set_up_packer()
+    leak = packer.start_leak()
+    packer.tick_both(packer.bo, leak)
+    packer.close(packer.ann, packer.jam)
+    packer.tick(packer.bo, leak, packer.power)
+    packer.close(packer.lee, packer.lee.send(Server.breakdowns.start(packer.jam_fault)))
+    bo = packer.bo.open_tab("/breakdowns/{leak}")
+    ended = "has ended the breakdown “Jam”, so this machine may be started."
+    anns: Text = "ann {ended} “Remove guard” is undone."
+    expect alerts(bo) == ["lee {ended} “Cut power” is undone.", anns]
+    bo.click("Tick Cut power")
+    expect alerts(bo) == [anns]
+  })
+}
+
+test "a warning follows its step's new name, and the log keeps the old one" with test_tabs {
+  play(() => {
+    packer = set_up_packer()
+    leak = packer.start_leak()
+    packer.tick(packer.ann, packer.jam, packer.power)
+    packer.tick(packer.bo, leak, packer.power)
+    packer.ann.send(Server.ticks.untick(packer.jam, packer.power))
+    power = packer.lee.send(Server.preparations.list())[1].details
+    renaming = Edit.of(power, PreparationDetails { ..power, name: "Lock out" })
+    _ = packer.lee.send(Server.preparations.update(packer.power, renaming))
+
+    bo = packer.bo.open_tab("/breakdowns/{leak}")
+    expect alerts(bo) == ["ann has undone “Lock out” from the breakdown “Jam”, on this machine."]
+    bo.click("Tick Lock out")
+    expect alerts(bo) == []
+      and packer.log(leak)[1..] == [
+        "bo: Done: Cut power",
+        "ann: Undone from the breakdown “Jam”: Cut power",
+        "bo: Done: Lock out",
+      ]
   })
 }
 

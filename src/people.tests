@@ -1,5 +1,5 @@
 import test_tabs { open_tab }
-import server/scenarios { anonymous, checkpoint }
+import server/scenarios { anonymous, checkpoint, wait }
 import ./account
 import ./helpers/users { id_of, invited, mailed_code, signed_in }
 import ./main { play }
@@ -66,5 +66,30 @@ test "a lead can't rename or demote someone by inviting them again" with scenari
     address = each("ann@example.com", "admin@example.com", "cy@example.com")
     expect lee.send(Server.people.invite("Someone else", address, :technician)) fails _
     expect admin.send(Server.people.list()) == before
+  })
+}
+
+test "someone whose invitation is withdrawn can't get in until they're invited again"
+    with scenarios {
+  play(() => {
+    ((lee, _), inviting) =
+      (invited("lee", :lead), Server.people.invite("cy", "cy@example.com", :technician))
+    first = checkpoint()
+    lee.send(inviting)
+    code = mailed_code("cy", first)
+    lee.send(Server.people.withdraw(id_of(lee, "cy")))
+    expect lee.send(Server.people.list()).map(it => it.name).sorted() == ["Admin", "lee"]
+    expect anonymous().send(Server.reset.set_password(code, "a-password")) fails e
+      and e.message == "This link has been used or has expired."
+
+    since = checkpoint()
+    expect anonymous().send(Server.account.join("cy", "cy@example.com", "a-password", none)) fails e
+      and e.message == "You need an invitation to join."
+    wait(1m)
+    expect since.outgoing_calls("MAIL").is_empty()
+
+    lee.send(inviting)
+    anonymous().send(Server.reset.set_password(mailed_code("cy", since), "a-password"))
+    expect signed_in("cy").send(Server.account.my_name()) == "cy"
   })
 }
