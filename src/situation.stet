@@ -2,7 +2,6 @@
 import server/backend { Now, User }
 import ./access
 import ./account
-import ./alarms { Alarm, Interruption }
 import ./checklist
 import ./corrections
 import ./faults { ListedFault }
@@ -15,6 +14,7 @@ import ./put_backs { PutBack }
 import ./rows { Breakdown, End }
 import ./state { State }
 import ./ticks { Step, Ticks }
+import ./warnings { Alarm, Interruption }
 
 pub data Situation {
   id: Text,
@@ -25,9 +25,11 @@ pub data Situation {
   corrections: Int,
   beside: List<Beside>,  // the machine's other open breakdowns
   steps: List<Step>,
+  // src/warnings.stet says what these four are.
   warnings: List<Text>,
   interruption: Interruption?,
-  alarms: List<Alarm>,  // the ending first
+  undone_in_hand: List<Text>,
+  alarms: List<Alarm>,
   to_tick: List<Text>,  // the ids of the safety steps that the fix in hand is waiting for
   in_hand: Untried?,  // This is the user's own. It's also among the remaining, unless it's retired.
   remaining: List<Untried>,  // best first
@@ -121,7 +123,7 @@ export query of(user: User, db: State, now: Now, id: Text) -> Situation {
   in_hand = copy untried.first_where(it => it.fix.id == db.hands.get((id, user.id)))
   back_ids = checklist.to_be_back(db.preparations, in_hand?.fix.details.needs_put_back else [])
   (put_backs_in_hand, put_back_list) = in_hand_and_list(db, id, now, listed, back_ids)
-  warned = alarms.on(db, id, user.id, ticked, in_hand?.fix)
+  warned = warnings.on(db, id, user.id, ticked, in_hand?.fix)
 
   Situation {
     id,
@@ -135,6 +137,7 @@ export query of(user: User, db: State, now: Now, id: Text) -> Situation {
     steps: if is_open { steps_that_matter(db, id, ticked, fixes) } else { [] },
     warnings: warned.at_the_top,
     interruption: warned.interruption,
+    undone_in_hand: warned.on_the_fix,
     alarms: warned.alarms,
     to_tick: to_tick(ticked, in_hand),
     in_hand,

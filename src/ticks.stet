@@ -367,42 +367,9 @@ pub fn has_been_in_place(ticks: Ticks, preparation_id: Str) -> Bool {
 }
 
 // Returns something that this preparation needs, even indirectly, and that isn't in place.
-fn first_missing(db: State, ticks: Ticks, preparation: Preparation) -> Preparation? {
+pub fn first_missing(db: State, ticks: Ticks, preparation: Preparation) -> Preparation? {
   needed = checklist.steps_for(db.preparations, preparation.details.needs)
   needed.first_where(step => not is_in_place(ticks, step))
-}
-
-// Warns of the safety steps that another crew has undone, and of such things as a guard that's off
-// while the power is back on. It leaves out an ending that's `already_shown`.
-pub fn warnings(db: State, ticks: Ticks, already_shown: Elsewhere?) -> List<Text> {
-  var undone = List<Text>(), endings = List<Elsewhere>()
-  for lost in db.preparations.filter(it => it.details.is_safety_step) {
-    cause = ticks.get(lost.id)?.undone_from else continue
-    (who, name) = (account.name_of(db, cause.by), lost.details.name)
-    if not cause.is_ending {
-      undone.push("{who} has undone “{name}” from the breakdown “{cause.fault}”, on this machine.")
-    } else if cause != already_shown and not endings.has(cause) {
-      endings.push(cause)
-      steps = undone_by(db, ticks, cause) else panic("it has undone this step")
-      undone.push(
-        "{who} has ended the breakdown “{cause.fault}”, so this machine may be started. {steps}"
-      )
-    }
-  }
-
-  undone + db.preparations.filter(it => is_in_place(ticks, it)).filter_map(placed => {
-    missing = try first_missing(db, ticks, placed)
-    "“{placed.details.name}” is in place, but “{missing.details.name}” isn't."
-  })
-}
-
-// Says in one sentence which safety steps an ending has undone, if any haven't been ticked since.
-pub fn undone_by(db: State, ticks: Ticks, ending: Elsewhere) -> Text? {
-  var names = db.preparations
-    .filter(it => it.details.is_safety_step and ticks.get(it.id)?.undone_from == ending)
-    .map(it => "“{it.details.name}”")
-  last = try names.pop()
-  if names.is_empty() { "{last} is undone." } else { "{names.join(", ")} and {last} are undone." }
 }
 
 pub fn ids_in_place(listed: Checklist, ticks: Ticks) -> List<Text> {

@@ -6,7 +6,7 @@ import ../../src/attempts
 import ../../src/corrections
 import ../../src/hands
 import ../../src/situation { Situation, Untried }
-import ./ending { EndAnyway, Ending, Question, Reason, tell_if_second, try_to_end }
+import ./ending { EndAnyway, EndRequest, Question, Reason, tell_if_second, try_to_end }
 import ./fix_card { FixCard, FixSheet, HowTheOrderWorks }
 import ./warnings { UndoneSteps }
 
@@ -25,8 +25,11 @@ pub view InHand(now: Situation, held: Untried) {
 
   fn record_success() {
     reason = Reason.worked(held.fix.id)
-    @question =
-      await try_to_end(Ending { breakdown_id: now.id, corrections_seen: now.corrections, reason })
+    @question = await try_to_end(EndRequest {
+      breakdown_id: now.id,
+      corrections_seen: now.corrections,
+      reason,
+    })
   }
 
   <section
@@ -47,7 +50,7 @@ pub view InHand(now: Situation, held: Untried) {
         "This fix has been retired since you picked it up. Ask why before you go on."
       </p>
     }
-    <UndoneSteps fix={held.fix} id="undone"/>
+    <UndoneSteps names={now.undone_in_hand} id="undone"/>
     <FixSheet breakdown_id={now.id} fix={held.fix} put_backs={now.put_backs_in_hand}/>
     <div class="results">
       <button

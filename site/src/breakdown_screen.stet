@@ -11,13 +11,13 @@ import ../../src/situation { Situation }
 import ./breakdown_fixes { AlreadyTried, InHand, Remaining, ShareWhatWorked }
 import ./breakdown_log { BreakdownLog }
 import ./downtime { RunningTime, length_text }
-import ./ending { EndAnyway, Ending, Interrupted, Question, try_to_end }
+import ./ending { EndAnyway, EndRequest, Question, try_to_end }
 import ./fix_forms { NewFix }
 import ./layout { Shell }
 import ./put_back_list { LeftOver, PutBackCard }
 import ./step_button { CoveredSpots }
 import ./step_list { StepList }
-import ./warnings { Alarms, TopWarning, top_warning_id }
+import ./warnings { Alarms, Interrupted, TopWarning, top_warning_id }
 
 view BreakdownScreen(id: Text) at "/breakdowns/{id}" in Shell {
   live now = await Server.situation.of(id)
@@ -121,7 +121,7 @@ view CloseMenu(now: Situation) {
   action close(is_false_alarm: Bool) {
     skip if running
 
-    closing = Ending {
+    closing = EndRequest {
       breakdown_id: now.id,
       corrections_seen: now.corrections,
       reason: :closed(is_false_alarm),

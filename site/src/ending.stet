@@ -1,40 +1,36 @@
-// Ending a breakdown while colleagues are at work on its machine: the question, and their warning.
-import icons { Icon }
+// Ending a breakdown, and the question that's asked first if colleagues are at work on its machine.
 import widgets/dialog
 import widgets/toasts
 import ../../share/refusals
-import ../../src/alarms { Interruption }
 import ../../src/attempts { Recorded }
 import ../../src/breakdowns
 import ../../src/endings { Colleague, Hand }
-import ../../src/hands
 import ./fix_card { FixCard }
-import ./parts { Warning }
 
 pub type Reason = worked(fix_id: Text) | closed(is_false_alarm: Bool)
-pub data Ending { breakdown_id: Text, corrections_seen: Int, reason: Reason }
+pub data EndRequest { breakdown_id: Text, corrections_seen: Int, reason: Reason }
 
 // This doesn't follow the server, so a confirmation only ever covers what the person has read.
-pub data Question { ending: Ending, colleagues: List<Colleague>, is_repeat: Bool }
+pub data Question { request: EndRequest, colleagues: List<Colleague>, is_repeat: Bool }
 
 // Returns none once the breakdown has ended, and otherwise what has to be asked first.
-pub fn try_to_end(ending: Ending, shown: [Hand] = []) -> Question? {
+pub fn try_to_end(request: EndRequest, shown: [Hand] = []) -> Question? {
   loop {
-    if await has_ended(ending, shown) { return none }
-    fix_id: Text? = if ending.reason is :worked(id) { copy id } else { none }
-    colleagues = await Server.endings.colleagues(ending.breakdown_id, fix_id)
+    if await has_ended(request, shown) { return none }
+    fix_id: Text? = if request.reason is :worked(id) { copy id } else { none }
+    colleagues = await Server.endings.colleagues(request.breakdown_id, fix_id)
 
     // It's only empty if they've put their fixes down since the refusal.
     if not colleagues.is_empty() {
-      return Question { ending, colleagues, is_repeat: not shown.is_empty() }
+      return Question { request, colleagues, is_repeat: not shown.is_empty() }
     }
   }
 }
 
-fn has_ended(ending: Ending, shown: [Hand]) -> Bool {
-  (id, seen) = (copy ending.breakdown_id, ending.corrections_seen)
+fn has_ended(request: EndRequest, shown: [Hand]) -> Bool {
+  (id, seen) = (copy request.breakdown_id, request.corrections_seen)
   {
-    match ending.reason {
+    match request.reason {
       :worked(fix_id) => tell_if_second(await Server.attempts.record(id, fix_id, true, seen, shown))
       :closed(is_false_alarm) => await Server.breakdowns.close(id, is_false_alarm, seen, shown)
     }
@@ -82,39 +78,10 @@ pub view EndAnyway(edit question: Question?) {
       <button on.click={@question = none}>"Cancel"</button>
       <button
         class="danger"
-        on.click={@question = await try_to_end(asked.ending, asked.colleagues.map(it => it.hand))}
+        on.click={@question = await try_to_end(asked.request, asked.colleagues.map(it => it.hand))}
       >
         "End it anyway"
       </button>
     </footer>
   </dialog.AlertDialog>
-}
-
-pub view Interrupted(interruption: Interruption, id: HtmlName? = none) {
-  <Warning id={id} class="interrupted">
-    <Icon name={icons.triangle_alert}/>
-    <div class="words">
-      if interruption.other_fault is some(fault) {
-        <strong>
-          "{interruption.by} has ended the breakdown “{fault}”, so this machine may be started."
-        </strong>
-      } else {
-        <strong>
-          "{interruption.by} has ended this breakdown, and the machine may be started."
-        </strong>
-      }
-      if interruption.undone is some(steps) { <p>{steps}</p> }
-      <p>"Get clear of it now. You still have a fix in hand."</p>
-    </div>
-
-    // On a breakdown that's going on, the fix in hand has this button.
-    if not interruption.to_put_down.is_empty() {
-      <button
-        class="big"
-        on.click={for it in copy interruption.to_put_down { await Server.hands.put_down(it) }}
-      >
-        "Put it down"
-      </button>
-    }
-  </Warning>
 }

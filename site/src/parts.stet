@@ -24,20 +24,6 @@ pub view StepIcon(is_safety_step: Bool, is_put_back: Bool = false) {
   }
 }
 
-// This takes the focus as it's brought into view. Someone who was typing may go on for a moment,
-// and a space would scroll it away.
-pub view Warning(children: view(), ...div) {
-  <div
-    class="alert danger warns"
-    role="alert"
-    tabindex="-1"
-    on.keydown={if event.key == " " and event.target_is_self { event.prevent_default() }}
-    ...
-  >
-    children()
-  </div>
-}
-
 // Every choice is on show, so that nobody has to think of a safety step in order to find it.
 pub view PreparationPicker(
   legend: Str,

@@ -1,22 +1,62 @@
-// A breakdown's warnings, and how a colleague's ending or undo is brought into view.
+// Draws a breakdown's warnings, and brings an alarm's into view. src/warnings.stet decides them,
+// and says what those words mean.
 import icons { Icon }
 import locale
-import ../../src/alarms { Place }
-import ../../src/offers { ShownFix }
+import ../../src/hands
 import ../../src/situation { Situation }
-import ./ending { Interrupted }
-import ./parts { Warning }
+import ../../src/warnings { Interruption, Place }
+
+// This takes the focus as it's brought into view. Someone who was typing may go on for a moment,
+// and a space would scroll it away.
+view Warning(children: view(), ...div) {
+  <div
+    class="alert danger warns"
+    role="alert"
+    tabindex="-1"
+    on.keydown={if event.key == " " and event.target_is_self { event.prevent_default() }}
+    ...
+  >
+    children()
+  </div>
+}
+
+pub view Interrupted(interruption: Interruption, id: HtmlName? = none) {
+  <Warning id={id} class="interrupted">
+    <Icon name={icons.triangle_alert}/>
+    <div class="words">
+      if interruption.other_fault is some(fault) {
+        <strong>
+          "{interruption.by} has ended the breakdown “{fault}”, so this machine may be started."
+        </strong>
+      } else {
+        <strong>
+          "{interruption.by} has ended this breakdown, and the machine may be started."
+        </strong>
+      }
+      if interruption.undone is some(steps) { <p>{steps}</p> }
+      <p>"Get clear of it now. You still have a fix in hand."</p>
+    </div>
+
+    // On a breakdown that's going on, the fix in hand has this button.
+    if not interruption.to_put_down.is_empty() {
+      <button
+        class="big"
+        on.click={for it in copy interruption.to_put_down { await Server.hands.put_down(it) }}
+      >
+        "Put it down"
+      </button>
+    }
+  </Warning>
+}
 
 pub view TopWarning(text: Str, id: HtmlName? = none) {
   <Warning id={id}><Icon name={icons.triangle_alert}/>{text}</Warning>
 }
 
-pub fn top_warning_id(index: Int) -> HtmlName { "warning-{index}" }
+pub fn top_warning_id(position: Int) -> HtmlName { "warning-{position}" }
 
-pub view UndoneSteps(fix: ShownFix, id: HtmlName? = none) {
-  undone = fix.steps
-    .filter(step => step.is_safety_step and step.was_ticked and step.in_place is none)
-    .map(step => "“{step.name}”")
+pub view UndoneSteps(names: [Text], id: HtmlName? = none) {
+  undone = names.map(name => "“{name}”")
 
   if not undone.is_empty() {
     (has, it_is) = if undone.size == 1 { ("has", "it's") } else { ("have", "they're") }
@@ -46,7 +86,7 @@ pub view Alarms(now: Situation) {
     restart if running
 
     await next_draw()
-    show(now, place)
+    show(place)
     if not is_covered() { return }
     @unread += ids
     await next_draw()
@@ -56,7 +96,7 @@ pub view Alarms(now: Situation) {
     while is_covered() { await Window.wait_for_match(covers) }
 
     // Closing a dialog scrolls back to the button that opened it.
-    show(now, @places.first() else place)
+    show(@places.first() else place)
     @unread = []
   }
 
@@ -70,11 +110,11 @@ const covers = "dialog[open], [role=menu]"
 fn is_covered() -> Bool { not Window.find(covers, "").is_empty() }
 
 // This starts from the top, so that as many of the other warnings show as will fit.
-fn show(now: Situation, place: Place) {
+fn show(place: Place) {
   id: HtmlName = match place {
     :interruption => "interrupted"
     :on_the_fix => "undone"
-    :at_the_top(text) => top_warning_id(now.warnings.find(text) else return)
+    :at_the_top(position) => top_warning_id(position)
   }
 
   Window.scroll("html", 0, 0)
@@ -94,8 +134,8 @@ view AboveDialog(now: Situation, places: [Place], on.close) {
       for i, place in places key i {
         match place {
           :interruption => if now.interruption is some(it) { <Interrupted interruption={it}/> }
-          :on_the_fix => if now.in_hand is some(it) { <UndoneSteps fix={it.fix}/> }
-          :at_the_top(text) => <TopWarning text={text}/>
+          :on_the_fix => <UndoneSteps names={now.undone_in_hand}/>
+          :at_the_top(at) => if now.warnings.get(at) is some(text) { <TopWarning text={text}/> }
         }
       }
       <button type="button" on.click={on.close()}>"I've read it"</button>
