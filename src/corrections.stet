@@ -7,7 +7,7 @@ import ./log
 import ./promises
 import ./rows { Breakdown }
 import ./state { State }
-import ./ticks
+import ./undoing
 
 // After this, a line that stops again is a new breakdown, and the old one's record stands.
 pub const time_to_reopen = 1h
@@ -66,7 +66,7 @@ export mutation reopen(edit db: State, edit tx: Tx, id: Text, corrections_seen: 
 
   remove_successes(edit db, id)
   log.add(edit db, edit tx, id, :reopened)
-  ticks.clear_all(edit db, edit tx, id)
+  undoing.clear_all(edit db, edit tx, id)
 }
 
 fn remove_successes(edit db: State, breakdown_id: Text) {

@@ -13,7 +13,7 @@ import ./owing
 import ./promises
 import ./rows { Breakdown, End, Outcome }
 import ./state { State }
-import ./ticks
+import ./undoing
 
 pub type Hand = rows.Hand
 
@@ -100,7 +100,7 @@ pub fn end(
   hands.interrupt(edit db, interrupted, id)
   owing.leave_all_in_place(edit db, id)
   safety_steps = db.preparations.filter(it => it.details.is_safety_step)
-  ticks.undo_on_others(edit db, edit tx, id, safety_steps, is_ending: true)
+  undoing.undo_on_others(edit db, edit tx, id, safety_steps, is_ending: true)
   ending = End { outcome, at: tx.now, by: tx.user_id, interrupted }
   db.breakdowns.put(id, Breakdown { ..breakdown, end: ending })
   owing.leave(edit db, id, owed)
@@ -127,7 +127,7 @@ pub spec fn has_ended(before: State, after: State, tx: Tx, id: Text, recorded: T
     and every key: (Text, Text) {
       if promises.is_beside(before, id, key.0)
           and before.preparations.any(step => step.id == key.1 and step.details.is_safety_step) {
-        ticks.is_undone(before, tx, key, after.ticks.row(key))
+        undoing.is_undone(before, tx, key, after.ticks.row(key))
       } else {
         identical(after.ticks.row(key), before.ticks.row(key))
       }

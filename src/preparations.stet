@@ -6,7 +6,7 @@ import ./checklist { Checklist, Preparation }
 import ./clashes
 import ./names
 import ./state { State }
-import ./ticks
+import ./undoing
 
 pub type PreparationDetails = checklist.PreparationDetails
 
@@ -49,7 +49,7 @@ export mutation update(
   save(edit db, changed)
   check_once_each(details.needs)
   if details.is_safety_step {
-    ticks.drop_attempts_ticks(edit db, edit tx, id, details.name)
+    undoing.drop_attempts_ticks(edit db, edit tx, copy db.preparations[at])
   }
 
   details

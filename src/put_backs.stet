@@ -14,6 +14,7 @@ import ./promises
 import ./rows { Hand, PutBackTick }
 import ./state { State }
 import ./ticks
+import ./undoing
 import ./values { PutBackMinutes }
 
 const time_to_take_back = 1h
@@ -67,10 +68,10 @@ export mutation tick(edit db: State, edit tx: Tx, breakdown_id: Text, preparatio
   sources = owing.sources(db, key.0, preparation_id)
   log.add(edit db, edit tx, breakdown_id, :put_back(preparation.details.put_back_words()))
   if breakdown.end is none {
-    ticks.undo_from(edit db, edit tx, breakdown_id, preparation, none)
+    undoing.undo(edit db, edit tx, breakdown_id, preparation, :put_back_here)
   }
 
-  ticks.undo_on_others(edit db, edit tx, breakdown_id, [preparation], is_ending: false)
+  undoing.undo_on_others(edit db, edit tx, breakdown_id, [preparation], is_ending: false)
   owing.settle(edit db, breakdown_id, preparation_id)
   id = tx.new_id()
   db.put_back_ticks.put(key, PutBackTick { id, breakdown_id, by: tx.user_id, at: tx.now, sources })

@@ -5,11 +5,11 @@ import ./access
 import ./account
 import ./checklist { Checklist, Preparation }
 import ./log
-import ./machines
 import ./owing
 import ./promises
-import ./rows { Elsewhere, Tick, TickSource }
+import ./rows { Tick, TickSource }
 import ./state { State }
+import ./undoing
 
 pub type Ticks = Map<Text, Tick>  // by preparation
 
@@ -59,7 +59,7 @@ export mutation tick(
     fail calls.invalid("“{missing.details.name}” has to be in place first.")
   }
 
-  save(edit db, edit tx, breakdown_id, preparation, :person, is_in_place: true)
+  put_in_place(edit db, edit tx, breakdown_id, preparation, :person)
 }
 
 spec fn may_tick(db: State, breakdown_id: Text, listed: Preparation, seen_revision: Int) -> Bool {
@@ -109,138 +109,11 @@ export mutation untick(edit db: State, edit tx: Tx, breakdown_id: Text, preparat
 
   _ = access.open_breakdown(db, breakdown_id)
   preparation = access.preparation(db, preparation_id)
-  if db.ticks.get((breakdown_id, preparation_id)) is some(latest) and latest.is_in_place {
-    save(edit db, edit tx, breakdown_id, preparation, latest.source, is_in_place: false)
-    undo_on_others(edit db, edit tx, breakdown_id, [preparation], is_ending: false)
+  if db.ticks.get((breakdown_id, preparation_id))?.is_in_place == true {
+    undoing.undo(edit db, edit tx, breakdown_id, preparation, :unticked_here)
+    undoing.undo_on_others(edit db, edit tx, breakdown_id, [preparation], is_ending: false)
     owing.settle(edit db, breakdown_id, preparation_id)
   }
-}
-
-// Undoes these steps on the other open breakdowns of this one's machine.
-pub fn undo_on_others(
-  edit db: State,
-  edit tx: Tx,
-  breakdown_id: Text,
-  steps: [Preparation],
-  is_ending: Bool,
-) {
-  claim identical(db, State { ..old db, ticks: db.ticks, log: db.log })
-  claim log.has_only_grown(old db, db, tx)
-  claim every key: (Text, Text) {
-    if promises.is_beside(old db, breakdown_id, key.0) and checklist.has_id(steps, key.1) {
-      is_undone(old db, tx, key, db.ticks.row(key))
-    } else {
-      identical(db.ticks.row(key), (old db).ticks.row(key))
-    }
-  }
-
-  cause = Elsewhere { by: tx.user_id, fault: machines.fault_of(db, breakdown_id).title, is_ending }
-  others = machines.others_open(db, breakdown_id)
-  for done, other_id in others {
-    invariant every key: (Text, Text) {
-      if others[..done].has(key.0) and checklist.has_id(steps, key.1) {
-        is_undone(old db, tx, key, db.ticks.row(key))
-      } else {
-        identical(db.ticks.row(key), (old db).ticks.row(key))
-      }
-    }
-
-    for at, step in steps {
-      invariant every key: (Text, Text) {
-        if (others[..done].has(key.0) and checklist.has_id(steps, key.1))
-            or (key.0 == other_id and checklist.has_id(steps[..at], key.1)) {
-          is_undone(old db, tx, key, db.ticks.row(key))
-        } else {
-          identical(db.ticks.row(key), (old db).ticks.row(key))
-        }
-      }
-
-      undo_from(edit db, edit tx, other_id, step, cause)
-    }
-  }
-}
-
-// `latest` is a fresh undo of the tick that `before` has under this key.
-pub spec fn is_undone(before: State, tx: Tx, key: (Text, Text), latest: Tick?) -> Bool {
-  earlier = before.ticks.row(key)
-  latest is some(it)
-    and not it.is_in_place
-    and it.by == tx.user_id
-    and it.at == tx.now
-    and it.revision > (earlier?.revision else 0)
-    and (it.source == :person) == (earlier?.source == :person)
-    and if earlier is some(was) {
-      if was.is_in_place {
-        promises.are_under_way(before, key.0, it.counts_for)
-      } else {
-        identical(it.counts_for, was.counts_for)
-      }
-    }
-}
-
-// Even a step that isn't in place gets a new revision, in case a tick is still on its way. If
-// it's undone from this breakdown itself, that's for the caller to log.
-pub fn undo_from(
-  edit db: State,
-  edit tx: Tx,
-  breakdown_id: Text,
-  step: Preparation,
-  elsewhere: Elsewhere?,
-) {
-  claim identical(db, State { ..old db, ticks: db.ticks, log: db.log })
-  claim log.has_only_grown(old db, db, tx)
-  claim db.ticks.differs_only_at((old db).ticks, (breakdown_id, step.id))
-  claim is_undone(old db, tx, (breakdown_id, step.id), db.ticks.row((breakdown_id, step.id)))
-
-  key = (copy breakdown_id, copy step.id)
-  var tick = db.ticks.get(key)
-    else Tick { is_in_place: false, by: tx.user_id, at: tx.now, revision: 0, source: :elsewhere }
-  if tick.is_in_place {
-    tick.undone_from = elsewhere
-    tick.counts_for = fixes_under_way(db, breakdown_id)
-    if elsewhere is some(cause) {
-      log.add(
-        edit db,
-        edit tx,
-        breakdown_id,
-        if cause.is_ending {
-          :undone_by_ending(step.details.name, cause.fault)
-        } else {
-          :undone_from(step.details.name, cause.fault)
-        },
-      )
-    }
-  } else if tick.source is :reopening {
-    tick.source = :elsewhere
-  }
-
-  revision = tick.revision + 1
-  db.ticks.put(key, Tick { ..tick, is_in_place: false, by: tx.user_id, at: tx.now, revision })
-}
-
-// Even a step that was never ticked gets a new revision, in case a tick is still on its way.
-pub fn clear_all(edit db: State, edit tx: Tx, breakdown_id: Text) {
-  spec before = db.ticks
-  steps = copy db.preparations
-  for done, step in steps {
-    invariant every key: (Text, Text) {
-      identical(db.ticks.row(key), before.row(key))
-        or is_cleared(db.ticks.row(key), before.row(key))
-    }
-
-    invariant every earlier in steps[..done] {
-      is_cleared(db.ticks.row((breakdown_id, earlier.id)), before.row((breakdown_id, earlier.id)))
-    }
-
-    save(edit db, edit tx, breakdown_id, step, :reopening, is_in_place: false)
-  }
-}
-
-spec fn is_cleared(latest: Tick?, earlier: Tick?) -> Bool {
-  latest is some(it)
-    and not it.is_in_place
-    and it.source is :reopening
-    and it.revision > (earlier?.revision else 0)
 }
 
 // A fix that has been tried shows that its preparations were done. But only a person's tick says
@@ -273,73 +146,21 @@ pub fn tick_ordinary_steps(edit db: State, edit tx: Tx, breakdown_id: Text, step
         or (db.ticks.row(key)?.source == :attempt and db.ticks.row(key)?.is_in_place == true)
     }
 
-    save(edit db, edit tx, breakdown_id, step, :attempt, is_in_place: true)
+    put_in_place(edit db, edit tx, breakdown_id, step, :attempt)
   }
 }
 
-// For a preparation that's now a safety step. People's own ticks stand.
-pub fn drop_attempts_ticks(edit db: State, edit tx: Tx, preparation_id: Text, name: Text) {
-  for (breakdown_id, _) in db.breakdowns.all_by(it => it.open).to_list() {
-    invariant owing.keeps_all(old db, db)
-    invariant every other: (Text, Text) {
-      identical(db.ticks.row(other), (old db).ticks.row(other))
-        or (db.ticks.row(other)?.source == :attempt
-          and db.breakdowns.row(other.0) is some(it)
-          and db.left.row((it.fault_id, other.1)) is not none)
-    }
-
-    key = (copy breakdown_id, copy preparation_id)
-    latest = db.ticks.get(key) else continue
-    if latest.is_in_place and latest.source is :attempt {
-      owing.leave(edit db, breakdown_id, [preparation_id])
-      put(edit db, tx, key, :attempt, is_in_place: false)
-      log.add(edit db, edit tx, breakdown_id, :needs_tick(name))
-    }
-  }
-}
-
-fn save(
+fn put_in_place(
   edit db: State,
   edit tx: Tx,
-  breakdown_id: Str,
-  preparation: Preparation,
+  breakdown_id: Text,
+  step: Preparation,
   source: TickSource,
-  is_in_place: Bool,
 ) {
-  key = (Text(breakdown_id), copy preparation.id)
-  was_in_place = db.ticks.get(key)?.is_in_place == true
-  put(edit db, tx, key, source, is_in_place)
-  name = preparation.details.name
-  if is_in_place {
-    log.add(edit db, edit tx, breakdown_id, :ticked(name))
-  } else if was_in_place {
-    log.add(edit db, edit tx, breakdown_id, :unticked(name))
-  }
-}
-
-fn put(edit db: State, tx: Tx, key: (Text, Text), source: TickSource, is_in_place: Bool) {
+  key = (copy breakdown_id, copy step.id)
   revision = (db.ticks.get(key)?.revision else 0) + 1
-  var tick = Tick { is_in_place, by: tx.user_id, at: tx.now, revision, source }
-  if source is :person and not is_in_place { tick.counts_for = fixes_under_way(db, key.0) }
-  db.ticks.put(key, tick)
-}
-
-// The fixes that are in someone's hand, or have been tried.
-fn fixes_under_way(db: State, breakdown_id: Text) -> Set<Text> {
-  claim promises.are_under_way(db, breakdown_id, result)
-
-  tried = db.attempts.keys_in(:under(breakdown_id)).map(key => key.1)
-  held = db.hands.keys_in(:under(breakdown_id)).filter_map(key => db.hands.get(key))
-  prove every fix_id: Text {
-    tried.has(fix_id) == (db.attempts.row((breakdown_id, fix_id)) is not none)
-  }
-
-  prove every fix_id: Text {
-    held.has(fix_id)
-      == any key: (Text, Text) { key.0 == breakdown_id and db.hands.row(key) == fix_id }
-  }
-
-  Set.of(held + tried)
+  db.ticks.put(key, Tick { is_in_place: true, by: tx.user_id, at: tx.now, revision, source })
+  log.add(edit db, edit tx, breakdown_id, :ticked(step.details.name))
 }
 
 // An undone tick still counts for some fixes, as the power has to go back on to test one.
