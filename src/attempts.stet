@@ -7,6 +7,7 @@ import ./checklist { Preparation }
 import ./corrections
 import ./endings { Hand }
 import ./hands
+import ./implied_steps
 import ./log
 import ./owing
 import ./promises
@@ -124,12 +125,12 @@ export mutation record(
   }
 
   if worked {
-    unticked = ticks.taken_as_done(db, breakdown_id, steps_of(db, fix))
+    unticked = implied_steps.taken_as_done(db, breakdown_id, steps_of(db, fix))
     endings.end(edit db, edit tx, breakdown_id, breakdown, :fixed, fix_id, shown)
     owing.leave(edit db, breakdown_id, unticked.map(step => step.id))
     log.add(edit db, edit tx, breakdown_id, :worked(fix.details.title))
   } else {
-    ticks.tick_ordinary_steps(edit db, edit tx, breakdown_id, steps_of(db, fix))
+    implied_steps.tick_ordinary_steps(edit db, edit tx, breakdown_id, steps_of(db, fix))
     log.add(edit db, edit tx, breakdown_id, :failed(fix.details.title))
   }
 

@@ -15,8 +15,9 @@ import ./model { FixPlan, Job, Machine, Model, Move, Person, Prep, PrepPlan, Pre
 import ./offers { ShownFix }
 import ./preparations { PreparationDetails }
 import ./put_backs { PutBack }
+import ./shown_steps { Step }
 import ./situation { Situation }
-import ./ticks { Step }
+import ./ticks
 
 // The last eleven stand for several moves, without which few runs would get as far as a record.
 type Turn =

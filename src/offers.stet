@@ -9,8 +9,9 @@ import ./promises
 import ./put_backs { PutBack }
 import ./ranking { Candidate, Offer }
 import ./rows { Fault, Fix, FixDetails }
+import ./shown_steps { Step }
 import ./state { State }
-import ./ticks { Step, Ticks }
+import ./ticks { Ticks }
 
 pub data ShownFix {
   key id: Text,
@@ -168,7 +169,7 @@ fn shown(db: State, user: User, offered: Offer, ticked: Ticks, owed: [PutBack]) 
 
   fix = db.fixes.get(offered.id) else panic("the offer was made from this row")
   chance = offered.record.chance()
-  steps = ticks.as_steps(db, ticked, offered.steps)
+  steps = shown_steps.of(db, ticked, offered.steps)
   spec in_place = ticks.ids_in_place(db.preparations, ticked)
   prove if are_true_steps(db, fix, offered.steps) { promises.are_steps_of(db, fix, steps) } by {
     same_steps(db, fix, offered.steps, steps)

@@ -6,8 +6,8 @@ import ./names
 import ./offers { ShownFix }
 import ./put_backs { PutBack }
 import ./rows { Event, Fix, FixDetails, Hand, PutBackTick, Tick }
+import ./shown_steps { Step }
 import ./state { State }
-import ./ticks { Step }
 
 // ## One fix
 

@@ -12,8 +12,9 @@ import ./offers { ShownFix }
 import ./promises
 import ./put_backs { PutBack }
 import ./rows { Breakdown, End }
+import ./shown_steps { Step }
 import ./state { State }
-import ./ticks { Step, Ticks }
+import ./ticks { Ticks }
 import ./warnings { Alarm, Interruption }
 
 pub data Situation {
@@ -255,5 +256,5 @@ fn steps_that_matter(
     .filter(fix => not fix.is_retired or db.attempts.has((breakdown_id, fix.id)))
     .flat_map(fix => fix.steps.map(step => step.id))
   touched = ticked.keys().filter(id => ticks.has_been_in_place(ticked, id))
-  ticks.as_steps(db, ticked, checklist.steps_for(db.preparations, touched + wanted))
+  shown_steps.of(db, ticked, checklist.steps_for(db.preparations, touched + wanted))
 }

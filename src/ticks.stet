@@ -1,4 +1,4 @@
-// Which preparations are in place on a breakdown.
+// Ticking and unticking a step, and reading which are in place on a breakdown.
 import calls
 import server/backend { Tx }
 import ./access
@@ -12,20 +12,6 @@ import ./state { State }
 import ./undoing
 
 pub type Ticks = Map<Text, Tick>  // by preparation
-
-// A preparation as it stands on one breakdown.
-pub data Step {
-  key id: Text,
-  name: Text,
-  minutes: Int,
-  instructions: Text,
-  is_safety_step: Bool,
-  revision: Int,     // This goes up whenever it's ticked, undone or cleared.
-  was_ticked: Bool,  // A person has ticked it, though it may have been undone since.
-  in_place: Placed?,
-}
-
-pub data Placed { by: Text, at: Moment }
 
 // `seen_revision` stops a tick that was held up from saying that the power is cut, when someone has
 // put it back on since.
@@ -116,41 +102,7 @@ export mutation untick(edit db: State, edit tx: Tx, breakdown_id: Text, preparat
   }
 }
 
-// A fix that has been tried shows that its preparations were done. But only a person's tick says
-// that a safety step is in place, or overrules someone's undo.
-pub fn taken_as_done(db: State, breakdown_id: Text, steps: [Preparation]) -> List<Preparation> {
-  claim every step in result { steps.has(step) and not step.details.is_safety_step }
-
-  ticked = on(db, breakdown_id)
-  var done = List<Preparation>()
-  for step in steps {
-    if step.details.is_safety_step { continue }
-    is_untouched = ticked.get(step.id)?.source is none | some(:reopening)
-    has_its_needs = checklist.steps_for(db.preparations, step.details.needs)
-      .all(needed => is_in_place(ticked, needed) or checklist.has_id(done, needed.id))
-    if is_untouched and has_its_needs { done.push(step) }
-  }
-
-  done
-}
-
-pub fn tick_ordinary_steps(edit db: State, edit tx: Tx, breakdown_id: Text, steps: [Preparation]) {
-  claim every key: (Text, Text) {
-    identical(db.ticks.row(key), (old db).ticks.row(key))
-      or steps.any(it => it.id == key.1 and not it.details.is_safety_step)
-  }
-
-  for step in taken_as_done(db, breakdown_id, steps) {
-    invariant every key: (Text, Text) {
-      identical(db.ticks.row(key), (old db).ticks.row(key))
-        or (db.ticks.row(key)?.source == :attempt and db.ticks.row(key)?.is_in_place == true)
-    }
-
-    put_in_place(edit db, edit tx, breakdown_id, step, :attempt)
-  }
-}
-
-fn put_in_place(
+pub fn put_in_place(
   edit db: State,
   edit tx: Tx,
   breakdown_id: Text,
@@ -162,6 +114,8 @@ fn put_in_place(
   db.ticks.put(key, Tick { is_in_place: true, by: tx.user_id, at: tx.now, revision, source })
   log.add(edit db, edit tx, breakdown_id, :ticked(step.details.name))
 }
+
+// ## Reading the ticks
 
 // An undone tick still counts for some fixes, as the power has to go back on to test one.
 pub fn counts_for(latest: Tick?, fix_id: Str) -> Bool {
@@ -197,42 +151,4 @@ pub fn ids_in_place(listed: Checklist, ticks: Ticks) -> List<Text> {
   claim every it in listed { result.has(it.id) == is_in_place(ticks, it) }
 
   listed.filter(it => is_in_place(ticks, it)).map(it => it.id)
-}
-
-pub fn as_steps(db: State, ticks: Ticks, preparations: [Preparation]) -> List<Step> {
-  claim result.size == preparations.size
-  claim every i in 0..result.size {
-    promises.describes(result[i], preparations[i])
-      and (result[i].in_place is not none) == is_in_place(ticks, preparations[i])
-  }
-
-  claim every it in result { promises.shows_tick(db, it, ticks.get(it.id)) }
-  claim promises.minutes_to_prepare(result)
-    == preparations.filter(it => not is_in_place(ticks, it)).sum(it => it.details.minutes)
-  claim if checklist.is_in_order(preparations) and preparations.all(it => db.preparations.has(it)) {
-    promises.is_checklist(db, result)
-  }
-
-  preparations.map(it => step(db, ticks, it))
-}
-
-fn step(db: State, ticks: Ticks, preparation: Preparation) -> Step {
-  claim promises.describes(result, preparation)
-  claim promises.shows_tick(db, result, ticks.get(preparation.id))
-
-  latest = ticks.get(preparation.id)
-  Step {
-    id: preparation.id,
-    name: preparation.details.name,
-    minutes: preparation.details.minutes,
-    instructions: preparation.details.instructions,
-    is_safety_step: preparation.details.is_safety_step,
-    revision: latest?.revision else 0,
-    was_ticked: latest?.source == :person,
-    in_place: if latest is some(tick) and is_in_place(ticks, preparation) {
-      Placed { by: account.name_of(db, tick.by), at: tick.at }
-    } else {
-      none
-    },
-  }
 }

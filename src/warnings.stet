@@ -14,8 +14,9 @@ import ./hands
 import ./machines
 import ./offers { ShownFix }
 import ./rows { Elsewhere, End }
+import ./shown_steps { Step }
 import ./state { State }
-import ./ticks { Step, Ticks }
+import ./ticks { Ticks }
 
 pub data Warnings {
   interruption: Interruption?,

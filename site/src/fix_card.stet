@@ -4,7 +4,7 @@ import icons { Icon }
 import locale
 import ../../src/offers { ShownFix }
 import ../../src/put_backs { PutBack }
-import ../../src/ticks { Step }
+import ../../src/shown_steps { Step }
 import ./parts { StepIcon }
 import ./put_back_list { NeededBy, PutBackList }
 import ./step_list { StepList }

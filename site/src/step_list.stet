@@ -1,7 +1,8 @@
 // Preparations to tick off on a breakdown.
 import icons { Icon }
 import widgets/relative_time { RelativeTime }
-import ../../src/ticks { Step }
+import ../../src/shown_steps { Step }
+import ../../src/ticks
 import ./parts { StepIcon }
 import ./step_button { StepButton }
 
