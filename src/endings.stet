@@ -36,7 +36,7 @@ export query colleagues(user: User, db: State, id: Text, recorded: Text?) -> Lis
   }
 
   _ = access.open_breakdown(db, id)
-  held = at_work(db, id, user.id, recorded)
+  held = to_ask_about(db, id, user.id, recorded)
   fault_ids = Set.of(held.map(hand => access.fix(db, hand.fix_id).fault_id))
   fixes = fault_ids.keys().flat_map(fault_id => offers.best_first(db, user, fault_id, Map()))
   prove every it in fixes { promises.shows_fix(db, it) and it.put_backs.is_empty() }
@@ -87,7 +87,7 @@ pub fn end(
       and has_ended(old db, db, tx, id, recorded)
   }
 
-  interrupted = at_work(db, id, tx.user_id, recorded)
+  interrupted = to_ask_about(db, id, tx.user_id, recorded)
   if interrupted.first_where(hand => not shown.has(hand)) is some(hand) {
     name = account.name_of(db, hand.user_id)
     fail calls.invalid("{name} has a fix in hand on this machine.").with_code(refusals.ask_first)
@@ -134,18 +134,14 @@ pub spec fn has_ended(before: State, after: State, tx: Tx, id: Text, recorded: T
     }
 }
 
-fn at_work(db: State, id: Text, user_id: Text, recorded: Text?) -> List<Hand> {
+// The colleagues at work, starting with this breakdown's. Recording a fix here says that it's over,
+// so having that one in hand doesn't count.
+fn to_ask_about(db: State, id: Text, user_id: Text, recorded: Text?) -> List<Hand> {
   claim every hand: Hand {
     result.has(hand) == promises.is_at_work(db, id, user_id, recorded, hand)
   }
 
   here = hands.untried(db, id).filter(hand => hand.fix_id != recorded)
-  others = machines.others_open(db, id)
-  beside = others.flat_map(other_id => hands.untried(db, other_id))
-  prove every hand: Hand {
-    beside.has(hand) == (others.has(hand.breakdown_id) and promises.is_untried(db, hand))
-  }
-
-  inside = hands.still_inside(db, machines.machine_of(db, id))
-  Set.of(here + beside + inside).keys().filter(hand => hand.user_id != user_id)
+  others = hands.at_work(db, machines.machine_of(db, id), machines.others_open(db, id))
+  Set.of(here + others).keys().filter(hand => hand.user_id != user_id)
 }

@@ -64,7 +64,8 @@ fn check_at_rest(db: State, machine: Text) {
 
   owed = owing.left_on(db, machine).map(key => key.1)
   if not owed.is_empty() {
-    first = db.preparations.last_where(it => owed.has(it.id)) else panic("a step is never deleted")
+    put_backs = owing.in_put_back_order(db, Set.of(owed))
+    first = put_backs.first() else panic("a step is never deleted")
     fail calls.invalid(
       "This machine still owes a step that a breakdown left to put back. Move the fault when “{first.details.put_back_words()}” has been ticked.",
       field: "machine",

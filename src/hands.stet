@@ -99,6 +99,23 @@ pub fn warned_of(db: State, ended_id: Text) -> List<Hand> {
   listed_by(db, ended_id).filter(hand => is_interrupted_by(db, hand, ended_id))
 }
 
+// Those with an untried fix in hand on these open breakdowns of the machine, and then those who may
+// still be inside it. Someone may be both.
+pub fn at_work(db: State, machine: Text, open: [Text]) -> List<Hand> {
+  claim every hand: Hand {
+    result.has(hand)
+      == ((open.has(hand.breakdown_id) and promises.is_untried(db, hand))
+        or promises.may_be_inside(db, machine, hand))
+  }
+
+  held = open.flat_map(id => untried(db, id))
+  prove every hand: Hand {
+    held.has(hand) == (open.has(hand.breakdown_id) and promises.is_untried(db, hand))
+  }
+
+  held + still_inside(db, machine)
+}
+
 // Someone who is warned of an ending may be inside for as long as the machine is apart from it.
 pub fn still_inside(db: State, machine: Text) -> List<Hand> {
   claim every hand: Hand {

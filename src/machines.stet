@@ -8,10 +8,7 @@ import ./state { State }
 pub fn others_open(db: State, breakdown_id: Text) -> List<Text> {
   claim every id: Text { result.has(id) == promises.is_beside(db, breakdown_id, id) }
 
-  machine = machine_of(db, breakdown_id)
-  open = db.breakdowns.all_by(it => it.open).keys()
-  prove every id: Text { open.has(id) == promises.is_going_on(db, id) }
-  open.filter(id => id != breakdown_id and machine_of(db, id) == machine)
+  open_on(db, machine_of(db, breakdown_id)).filter(id => id != breakdown_id)
 }
 
 pub fn faults_on(db: State, machine: Text) -> List<Text> {

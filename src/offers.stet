@@ -5,6 +5,7 @@ import ./access
 import ./account
 import ./attempts
 import ./checklist { Preparation }
+import ./owing
 import ./promises
 import ./put_backs { PutBack }
 import ./ranking { Candidate, Offer }
@@ -193,10 +194,8 @@ fn shown(db: State, user: User, offered: Offer, ticked: Ticks, owed: [PutBack]) 
     steps,
     put_backs: put_backs_of(db, fix, owed),
     details: fix.details,
-    needs_put_back: db.preparations
-      .filter(step => fix.details.needs_put_back.has(step.id))
-      .map(step => Text(step.details.name))
-      .reversed(),
+    needs_put_back: owing.in_put_back_order(db, Set.of(fix.details.needs_put_back))
+      .map(step => Text(step.details.name)),
     author: account.name_of(db, fix.author_id),
     worked: offered.record.worked,
     failed: offered.record.failed,

@@ -7,7 +7,20 @@ import ./rows { Left }
 import ./state { State }
 import ./ticks
 
-// The steps that this breakdown's machine owes. What was done last is put back first.
+// These steps, in the order of their put-backs. What was done last is put back first.
+pub fn in_put_back_order(db: State, ids: Set<Text>) -> List<Preparation> {
+  claim every step in result { db.preparations.has(step) and ids.has(step.id) }
+  claim every step in db.preparations { checklist.has_id(result, step.id) == ids.has(step.id) }
+  claim every later in 0..result.size {
+    every earlier in 0..later {
+      promises.is_listed_above(db, result[later].id, result[earlier].id)
+    }
+  }
+
+  db.preparations.filter(step => ids.has(step.id)).reversed()
+}
+
+// The steps that this breakdown's machine owes.
 pub fn steps(db: State, breakdown_id: Text) -> List<Preparation> {
   claim every step in result { db.preparations.has(step) }
   claim every step in db.preparations {
@@ -21,8 +34,7 @@ pub fn steps(db: State, breakdown_id: Text) -> List<Preparation> {
     }
   }
 
-  ids = step_ids(db, breakdown_id)
-  db.preparations.filter(step => ids.has(step.id)).reversed()
+  in_put_back_order(db, step_ids(db, breakdown_id))
 }
 
 pub fn step_ids(db: State, breakdown_id: Text) -> Set<Text> {
@@ -31,7 +43,7 @@ pub fn step_ids(db: State, breakdown_id: Text) -> Set<Text> {
   }
 
   machine = machines.machine_of(db, breakdown_id)
-  placed = machines.open_on(db, machine).flat_map(id => in_place(db, id))
+  placed = machines.open_on(db, machine).flat_map(id => ticks.maybe_in_place_on(db, id))
   prove every step_id: Text {
     placed.has(step_id) == any id: Text {
       promises.machine_of(db, id) == machine
@@ -79,15 +91,6 @@ fn left_by(db: State, fault_id: Text) -> List<(Text, Text)> {
   }
 
   db.left.keys_in(:under(fault_id))
-}
-
-fn in_place(db: State, breakdown_id: Text) -> List<Text> {
-  claim every step_id: Text {
-    result.has(step_id) == (db.ticks.row((breakdown_id, step_id))?.is_in_place == true)
-  }
-
-  ticked = ticks.on(db, breakdown_id)
-  ticked.keys().filter(id => ticked.get(id)?.is_in_place == true)
 }
 
 // The breakdowns that have left the step on this machine, and then those that have it in place.
@@ -168,7 +171,7 @@ pub fn leave_all_in_place(edit db: State, breakdown_id: Text) {
   claim has_left_all(old db, db, breakdown_id)
 
   for id in machines.open_on(db, machines.machine_of(db, breakdown_id)) {
-    leave(edit db, id, in_place(db, id))
+    leave(edit db, id, ticks.maybe_in_place_on(db, id))
   }
 }
 

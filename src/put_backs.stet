@@ -159,14 +159,14 @@ export query unfinished(_: User, db: State) -> List<Unfinished> {
 }
 
 // All that this breakdown's machine owes, and the put-backs that can be taken back here, as
-// `user_id` is shown them. What was done last is put back first.
+// `user_id` is shown them.
 pub fn shown_on(db: State, user_id: Str, breakdown_id: Text, now: Moment) -> List<PutBack> {
   claim promises.are_all_rows(db, breakdown_id, now, result)
 
-  colleagues = at_work(db, breakdown_id).filter(hand => hand.user_id != user_id)
+  colleagues = at_work_or_warned(db, breakdown_id).filter(hand => hand.user_id != user_id)
   needs = colleagues.map(hand => (copy hand.user_id, steps_in_hand(db, hand)))
   (machine, owed) = (machines.machine_of(db, breakdown_id), owing.step_ids(db, breakdown_id))
-  rows = steps_shown(db, breakdown_id, machine, owed, now).map(step => PutBack {
+  rows = owed_or_just_put_back(db, breakdown_id, machine, owed, now).map(step => PutBack {
     id: step.id,
     step_name: step.details.name,
     words: step.details.put_back_words(),
@@ -182,7 +182,7 @@ pub fn shown_on(db: State, user_id: Str, breakdown_id: Text, now: Moment) -> Lis
   rows
 }
 
-fn steps_shown(
+fn owed_or_just_put_back(
   db: State,
   breakdown_id: Text,
   machine: Text,
@@ -205,9 +205,20 @@ fn steps_shown(
     }
   }
 
-  db.preparations
-    .filter(step => owed.has(step.id) or done_on(db, breakdown_id, machine, step, now) is not none)
-    .reversed()
+  var ids = Set<Text>()
+  for at, step in db.preparations {
+    invariant every id: Text {
+      ids.has(id)
+        == (checklist.has_id(db.preparations[..at], id)
+          and promises.has_row(db, breakdown_id, id, now))
+    }
+
+    if owed.has(step.id) or done_on(db, breakdown_id, machine, step, now) is not none {
+      ids.add(step.id)
+    }
+  }
+
+  owing.in_put_back_order(db, ids)
 }
 
 // Those whose steps are in place on none of the machine's open breakdowns.
@@ -217,23 +228,13 @@ pub fn left_over(db: State, breakdown_id: Text, owed: [PutBack]) -> List<PutBack
   }
 
   open = machines.open_on(db, machines.machine_of(db, breakdown_id))
-  placed = open.flat_map(id => in_place_on(db, id))
+  placed = open.flat_map(id => ticks.shown_in_place_on(db, id))
   prove every step in db.preparations {
     placed.has(step.id) == any id: Text { open.has(id) and promises.is_in_place(db, id, step) }
   }
 
   placed_ids = Set.of(placed)
   owed.filter(it => not placed_ids.has(it.id))
-}
-
-fn in_place_on(db: State, breakdown_id: Text) -> List<Text> {
-  claim if promises.is_going_on(db, breakdown_id) {
-    every step in db.preparations {
-      result.has(step.id) == promises.is_in_place(db, breakdown_id, step)
-    }
-  }
-
-  ticks.ids_in_place(db.preparations, ticks.on(db, breakdown_id))
 }
 
 // The step's latest put-back on the machine, if that was ticked here within the hour.
@@ -255,13 +256,11 @@ fn done_on(db: State, breakdown_id: Text, machine: Text, step: Preparation, now:
   }
 }
 
-// Those whom this breakdown's ending warned are named even once all is put back, so that no row
-// changes its height as it's ticked.
-fn at_work(db: State, breakdown_id: Text) -> List<Hand> {
+// Whom a put-back may name. Beside those at work, it's those whom this breakdown's ending warned,
+// even once all is put back, so that no row changes its height as it's ticked.
+fn at_work_or_warned(db: State, breakdown_id: Text) -> List<Hand> {
   machine = machines.machine_of(db, breakdown_id)
-  machines.open_on(db, machine).flat_map(id => hands.untried(db, id))
-    + hands.still_inside(db, machine)
-    + hands.warned_of(db, breakdown_id)
+  hands.at_work(db, machine, machines.open_on(db, machine)) + hands.warned_of(db, breakdown_id)
 }
 
 fn steps_in_hand(db: State, hand: Hand) -> Set<Text> {

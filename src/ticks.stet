@@ -152,3 +152,25 @@ pub fn ids_in_place(listed: Checklist, ticks: Ticks) -> List<Text> {
 
   listed.filter(it => is_in_place(ticks, it)).map(it => it.id)
 }
+
+// The steps that the board says are in place, so that someone may reach in.
+pub fn shown_in_place_on(db: State, breakdown_id: Text) -> List<Text> {
+  claim if promises.is_going_on(db, breakdown_id) {
+    every step in db.preparations {
+      result.has(step.id) == promises.is_in_place(db, breakdown_id, step)
+    }
+  }
+
+  ids_in_place(db.preparations, on(db, breakdown_id))
+}
+
+// Those, and any safety step that has only an attempt's tick, as an earlier release could save.
+// That can't be relied on, but may well have been done, so it has to be put back.
+pub fn maybe_in_place_on(db: State, breakdown_id: Text) -> List<Text> {
+  claim every step_id: Text {
+    result.has(step_id) == (db.ticks.row((breakdown_id, step_id))?.is_in_place == true)
+  }
+
+  ticked = on(db, breakdown_id)
+  ticked.keys().filter(id => ticked.get(id)?.is_in_place == true)
+}
