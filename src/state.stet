@@ -84,155 +84,173 @@ pub State is saved_state.Stored {
       interruptions: _,
     } = after
 
+    // ## People, faults, preparations and fixes
+
     tx.guard_rule("only a lead can set someone else's name", rules.names_are_own(before, after, tx))
 
-    by_leads = tx.keeps_rule(
+    leads_keep_the_lists = tx.keeps_rule(
       "only a lead lists faults and preparations",
       rules.leads_keep_the_lists(before, after, tx),
     )
-    proved require by_leads
+    proved require leads_keep_the_lists
 
-    all_kept =
+    nothing_is_deleted =
       tx.keeps_rule("what's been listed is never deleted", rules.nothing_is_deleted(before, after))
-    proved require all_kept
+    proved require nothing_is_deleted
 
-    steps_listed = tx.keeps_rule(
+    steps_are_listed = tx.keeps_rule(
       "a fault or a fix only names listed preparations",
       rules.steps_are_listed(before, after),
     )
-    proved require steps_listed
+    proved require steps_are_listed
 
-    steps_once = tx.keeps_rule(
+    steps_are_named_once = tx.keeps_rule(
       "a fault, a fix or a preparation names each of its steps once",
       rules.steps_are_named_once(before, after),
     )
-    proved require steps_once
+    proved require steps_are_named_once
 
-    own_fixes = tx.keeps_rule(
+    fixes_are_own = tx.keeps_rule(
       "a fix is its author's, and only they or a lead can change it",
       rules.fixes_are_own(before, after, tx),
     )
-    proved require own_fixes
+    proved require fixes_are_own
 
-    retirement_stands = tx.keeps_rule(
+    retired_fixes_stay = tx.keeps_rule(
       "only a lead changes a retired fix",
       rules.retired_fixes_stay(before, after, tx),
     )
-    proved require retirement_stands
+    proved require retired_fixes_stay
 
-    steps_stay = tx.keeps_rule(
+    safety_steps_stay = tx.keeps_rule(
       "only a lead can take a safety step off a fix",
       rules.safety_steps_stay(before, after, tx),
     )
-    proved require steps_stay
+    proved require safety_steps_stay
 
-    own_ticks = tx.keeps_rule(
+    // ## Ticks and results
+
+    ticks_are_own = tx.keeps_rule(
       "a step is only ticked during a breakdown, in one's own name",
       rules.ticks_are_own(before, after, tx),
     )
-    proved require own_ticks
+    proved require ticks_are_own
 
-    real_ticks = tx.keeps_rule(
+    people_tick_one_at_a_time = tx.keeps_rule(
       "a tick is only a person's if they made it by itself",
       rules.people_tick_one_at_a_time(before, after),
     )
-    proved require real_ticks
+    proved require people_tick_one_at_a_time
 
-    real_attempts = tx.keeps_rule(
+    attempts_are_real = tx.keeps_rule(
       "an attempt is recorded once, in one's own name, on an open breakdown of its fault",
       rules.attempts_are_real(before, after, tx),
     )
-    proved require real_attempts
+    proved require attempts_are_real
 
-    safety_first = tx.keeps_rule(
+    safety_comes_first = tx.keeps_rule(
       "a fix's safety steps are ticked before it's recorded",
       rules.safety_comes_first(before, after),
     )
-    proved require safety_first
+    proved require safety_comes_first
 
-    undone_ticks = tx.keeps_rule(
+    undone_steps_count_for_fixes_under_way = tx.keeps_rule(
       "an undone step counts for just the fixes that were in hand or tried at the time",
       rules.undone_steps_count_for_fixes_under_way(before, after),
     )
-    proved require undone_ticks
+    proved require undone_steps_count_for_fixes_under_way
 
-    real_breakdowns = tx.keeps_rule(
+    // ## A breakdown's record
+
+    breakdowns_are_real = tx.keeps_rule(
       "a breakdown keeps its fault, and says truly who started it, and when it started and ended",
       rules.breakdowns_are_real(before, after, tx),
     )
-    proved require real_breakdowns
+    proved require breakdowns_are_real
 
-    past_stands = tx.keeps_rule(
+    the_past_stands = tx.keeps_rule(
       "an ended breakdown's record only changes if it's reopened within an hour",
       rules.the_past_stands(before, after, tx),
     )
-    proved require past_stands
+    proved require the_past_stands
 
-    fresh_start = tx.keeps_rule(
+    reopening_clears_ticks = tx.keeps_rule(
       "reopening a breakdown takes away all of its ticks",
       rules.reopening_clears_ticks(before, after),
     )
-    proved require fresh_start
+    proved require reopening_clears_ticks
 
-    lateness_shows = tx.keeps_rule(
+    late_presses_can_be_told = tx.keeps_rule(
       "each tick, undo and correction is numbered",
       rules.late_presses_can_be_told(before, after),
     )
-    proved require lateness_shows
+    proved require late_presses_can_be_told
 
-    shared_undo = tx.keeps_rule(
-      "a step that's undone is undone on every open breakdown of its machine",
-      rules.undoing_reaches_the_machine(before, after),
-    )
-    proved require shared_undo
-
-    may_start = tx.keeps_rule(
-      "ending a breakdown leaves no safety step in place on its machine",
-      rules.ending_undoes_safety_steps(before, after),
-    )
-    proved require may_start
-
-    nobody_overlooked = tx.keeps_rule(
-      "an ending says who made it, and which colleagues were at work on the machine",
-      rules.ending_accounts_for_colleagues(before, after, tx),
-    )
-    proved require nobody_overlooked
-
-    own_hands = tx.keeps_rule(
-      "nobody picks up or puts down a fix for someone else",
-      rules.hands_are_own(before, after, tx),
-    )
-    proved require own_hands
-
-    moved_on = tx.keeps_rule(
-      "picking up a fix puts down just those that are held on breakdowns that have ended",
-      rules.picking_up_puts_down_the_ended(before, after),
-    )
-    proved require moved_on
-
-    own_warnings = tx.keeps_rule(
-      "nobody clears someone else's warning of an ending",
-      rules.interruptions_stay(before, after, tx),
-    )
-    proved require own_warnings
-
-    true_log = tx.keeps_rule(
+    log_only_grows = tx.keeps_rule(
       "a log is only added to, in the writer's own name",
       rules.log_only_grows(before, after, tx),
     )
-    proved require true_log
+    proved require log_only_grows
 
-    still_owed = tx.keeps_rule(
-      "a step that was in place stays owed, except by an undo that's made by itself",
-      rules.owed_steps_stay(before, after),
+    // ## Crews on one machine
+
+    undoing_reaches_the_machine = tx.keeps_rule(
+      "a step that's undone is undone on every open breakdown of its machine",
+      rules.undoing_reaches_the_machine(before, after),
     )
-    proved require still_owed
+    proved require undoing_reaches_the_machine
 
-    still_inside = tx.keeps_rule(
+    ending_undoes_safety_steps = tx.keeps_rule(
+      "ending a breakdown leaves no safety step in place on its machine",
+      rules.ending_undoes_safety_steps(before, after),
+    )
+    proved require ending_undoes_safety_steps
+
+    faults_only_leave_machines_at_rest = tx.keeps_rule(
+      "no fault leaves a machine that has an open breakdown or owes a step",
+      rules.faults_only_leave_machines_at_rest(before, after),
+    )
+    proved require faults_only_leave_machines_at_rest
+
+    // ## Colleagues at work
+
+    ending_accounts_for_colleagues = tx.keeps_rule(
+      "an ending says who made it, and which colleagues were at work on the machine",
+      rules.ending_accounts_for_colleagues(before, after, tx),
+    )
+    proved require ending_accounts_for_colleagues
+
+    endings_leave_what_is_owed = tx.keeps_rule(
       "an ending that warns someone leaves all that its machine owes, until each step is back",
       rules.endings_leave_what_is_owed(before, after),
     )
-    proved require still_inside
+    proved require endings_leave_what_is_owed
+
+    hands_are_own = tx.keeps_rule(
+      "nobody picks up or puts down a fix for someone else",
+      rules.hands_are_own(before, after, tx),
+    )
+    proved require hands_are_own
+
+    picking_up_puts_down_the_ended = tx.keeps_rule(
+      "picking up a fix puts down just those that are held on breakdowns that have ended",
+      rules.picking_up_puts_down_the_ended(before, after),
+    )
+    proved require picking_up_puts_down_the_ended
+
+    interruptions_stay = tx.keeps_rule(
+      "nobody clears someone else's warning of an ending",
+      rules.interruptions_stay(before, after, tx),
+    )
+    proved require interruptions_stay
+
+    // ## Putting back
+
+    owed_steps_stay = tx.keeps_rule(
+      "a step that was in place stays owed, except by an undo that's made by itself",
+      rules.owed_steps_stay(before, after),
+    )
+    proved require owed_steps_stay
 
     // A proof can't tell from `all_changes` that a row was added. The two routes that undo a step
     // claim this themselves.
@@ -241,29 +259,23 @@ pub State is saved_state.Stored {
       rules.undos_are_logged(before, after),
     )
 
-    stays_put = tx.keeps_rule(
-      "no fault leaves a machine that has an open breakdown or owes a step",
-      rules.faults_only_leave_machines_at_rest(before, after),
-    )
-    proved require stays_put
-
-    back_first = tx.keeps_rule(
-      "no result is saved for a fix while its machine owes one of its put-backs",
-      rules.put_backs_come_first(before, after),
-    )
-    proved require back_first
-
-    own_put_backs = tx.keeps_rule(
-      "a put-back is ticked in one's own name, on a breakdown of its machine",
-      rules.put_back_ticks_are_own(before, after, tx),
-    )
-    proved require own_put_backs
-
-    latest_only = tx.keeps_rule(
+    earlier_put_backs_go = tx.keeps_rule(
       "a step that stops being owed keeps no earlier put-back to take back",
       rules.earlier_put_backs_go(before, after, tx),
     )
-    proved require latest_only
+    proved require earlier_put_backs_go
+
+    put_backs_come_first = tx.keeps_rule(
+      "no result is saved for a fix while its machine owes one of its put-backs",
+      rules.put_backs_come_first(before, after),
+    )
+    proved require put_backs_come_first
+
+    put_back_ticks_are_own = tx.keeps_rule(
+      "a put-back is ticked in one's own name, on a breakdown of its machine",
+      rules.put_back_ticks_are_own(before, after, tx),
+    )
+    proved require put_back_ticks_are_own
   }
 
   // This runs after every change too, and on all the rows when another release has saved them.
