@@ -301,6 +301,7 @@ pub fn ending_accounts_for_colleagues(before: State, after: State, tx: Tx) -> Bo
   })
 }
 
+// One half of those at work have an untried fix in hand on the machine's open breakdowns.
 fn leaves_nobody_out(before: State, after: State, id: Text, user_id: Text, listed: [Hand]) -> Bool {
   claim result == every hand: Hand {
     if promises.is_going_on(before, hand.breakdown_id)
@@ -325,6 +326,7 @@ fn leaves_nobody_out(before: State, after: State, id: Text, user_id: Text, liste
   })
 }
 
+// The other half are still warned of an ending that left a step owed.
 fn forgets_nobody_inside(db: State, id: Text, user_id: Text, listed: [Hand]) -> Bool {
   claim if promises.machine_of(db, id) is not none {
     result == every hand: Hand {
@@ -388,7 +390,7 @@ pub fn interruptions_stay(before: State, after: State, tx: Tx) -> Bool {
 
 // So no other change can drop what's owed on the side.
 pub fn owed_steps_stay(before: State, after: State) -> Bool {
-  is_only_an_undo(before, after) or keeps_owed_steps(before, after, (_, _) => false)
+  is_only_an_undo(before, after) or drops_no_step(before, after)
 }
 
 fn is_only_an_undo(before: State, after: State) -> Bool {
@@ -399,6 +401,18 @@ fn is_only_an_undo(before: State, after: State) -> Bool {
     and after.faults.all_changes(before.faults, (_, _, _) => false)
     and after.preparations == before.preparations
     and after.ticks.all_changes(before.ticks, (_, _, tick) => tick?.is_in_place != true)
+}
+
+// These are the ways for a step to stop being owed: its row goes, its tick does, or the breakdown
+// that has the tick ends.
+fn drops_no_step(before: State, after: State) -> Bool {
+  after.left.all_changes(before.left, (_, _, row) => row is not none)
+    and after.ticks.all_changes(before.ticks, (key, _, tick) => {
+      tick?.is_in_place == true or not is_lost(before, after, key)
+    })
+    and after.breakdowns.all_changes(before.breakdowns, (id, _, _) => {
+      is_open(after, id) or has_left_all(before, after, id)
+    })
 }
 
 fn has_left_all(before: State, after: State, breakdown_id: Text) -> Bool {
@@ -417,7 +431,7 @@ fn is_lost(before: State, after: State, key: (Text, Text)) -> Bool {
 }
 
 pub fn undos_are_logged(before: State, after: State) -> Bool {
-  keeps_owed_steps(before, after, (machine, step_id) => {
+  all_dropped_steps(before, after, (machine, step_id) => {
     before.preparations.any(step => step.id == step_id and logs_undo(before, after, machine, step))
   })
 }
@@ -439,26 +453,23 @@ fn says_back(event: Event, step: Preparation) -> Bool {
 
 // A put-back can't be taken back while its step is owed, so with this its offer never returns.
 pub fn earlier_put_backs_go(before: State, after: State, tx: Tx) -> Bool {
-  keeps_owed_steps(before, after, (machine, step_id) => {
+  all_dropped_steps(before, after, (machine, step_id) => {
     name = machine else return true
     tick = after.put_back_ticks.get((name, step_id)) else return true
     tick.by == tx.user_id and tick.at == tx.now
   })
 }
 
-// These are the ways for a step to stop being owed: its row goes, its tick does, or the breakdown
-// that has the tick ends. `is_back` is given the machine and the step.
-fn keeps_owed_steps(before: State, after: State, is_back: fn(Text?, Text) -> Bool) -> Bool {
+// Tests the machine and the id of each step whose row or tick has gone. The third way to drop one
+// is an ending, which `owed_steps_stay` never allows.
+fn all_dropped_steps(before: State, after: State, passes: fn(Text?, Text) -> Bool) -> Bool {
   after.left.all_changes(before.left, ((fault_id, step_id), _, row) => {
-    row is not none or is_back(machine_of_fault(before, fault_id), step_id)
+    row is not none or passes(machine_of_fault(before, fault_id), step_id)
   })
     and after.ticks.all_changes(before.ticks, (key, _, tick) => {
       tick?.is_in_place == true
         or not is_lost(before, after, key)
-        or is_back(machine_of(before, key.0), key.1)
-    })
-    and after.breakdowns.all_changes(before.breakdowns, (id, _, _) => {
-      is_open(after, id) or has_left_all(before, after, id)
+        or passes(machine_of(before, key.0), key.1)
     })
 }
 
