@@ -24,23 +24,11 @@ pub fn open_on(db: State, machine: Text) -> List<Text> {
     result.has(id) == (promises.is_going_on(db, id) and promises.machine_of(db, id) == machine)
   }
 
-  fault_ids = faults_on(db, machine)
-  open = fault_ids.flat_map(fault_id => open_of(db, fault_id))
-  prove every id: Text {
-    open.has(id)
-      == (db.breakdowns.row(id) is some(it) and it.end is none and fault_ids.has(it.fault_id))
-  }
-
-  open
-}
-
-fn open_of(db: State, fault_id: Text) -> List<Text> {
-  claim every id: Text {
-    result.has(id)
-      == (db.breakdowns.row(id) is some(it) and it.end is none and it.fault_id == fault_id)
-  }
-
-  db.breakdowns.all_with_key(it => it.open, fault_id).keys()
+  // Few breakdowns are open at once, so this is quicker than a search for each fault.
+  fault_ids = Set.of(faults_on(db, machine))
+  open = db.breakdowns.all_by(it => it.open).keys()
+  prove every id: Text { open.has(id) == promises.is_going_on(db, id) }
+  open.filter(id => db.breakdowns.get(id) is some(it) and fault_ids.has(it.fault_id))
 }
 
 // The breakdown that ended last on this machine, once none is going on there.

@@ -17,6 +17,7 @@ pub fn in_put_back_order(db: State, ids: Set<Text>) -> List<Preparation> {
     }
   }
 
+  if ids.is_empty() { return [] }  // as for most fixes
   db.preparations.filter(step => ids.has(step.id)).reversed()
 }
 
