@@ -94,7 +94,6 @@ There are none.
   the same.
 - Two preparations, two faults of one machine, or two fixes of one fault can't share a name, even
   with a retired one. In any name, case, extra spaces and invisible characters make no difference.
-- A fix, a fault or a preparation that names the same step twice is refused.
 - A put-back with no words of its own is "Undo" and the step's name, and takes 0 minutes by default.
 - Editing a fix keeps its record. A retired fix isn't offered, but whoever has it in hand is warned,
   and can still record it.
@@ -106,9 +105,7 @@ There are none.
   longer needs a tick.
 
 ### Ticks and results
-- A fix's chance is (successes + 1) / (attempts + 2), and a false alarm's failures count too. Of two
-  fixes with the same success per minute, the quicker goes first, and then the older.
-- A step can't be ticked before what it needs. If that's undone later, everyone sees a warning.
+- A false alarm's failures count in the fixes' records.
 - "What's in place" lists the steps of the remaining and the tried fixes, any that have been ticked,
   and whatever those need.
 - Recording a failure ticks the fix's ordinary preparations, in the name of whoever recorded it,
@@ -117,19 +114,17 @@ There are none.
 - Reopening a breakdown takes away its success and all its ticks, as if nothing had been ticked or
   undone. The fix that didn't hold hasn't failed, and is offered again as untried. Reopening is
   refused if the fault has had another breakdown since, or has been retired.
-- A tick or a result that arrives late is refused if someone has undone or corrected it meanwhile,
-  or has reopened the breakdown. That goes for an undo or an ending on the machine's other
-  breakdowns too.
+- A tick that arrives late is refused if someone has undone its step meanwhile, or has reopened the
+  breakdown. That goes for an undo or an ending on the machine's other breakdowns too.
 - For two seconds after someone ticks, undoes or takes back a step or a put-back, a tap on that spot
   of their screen does nothing. The two seconds start again when the server's answer comes.
 - A fix stays in someone's hand until they put it down or pick up another there, so they're shown as
-  on it again if its result is taken back, or the breakdown is reopened. Once that breakdown has
-  ended, picking up a fix on any machine puts it down too.
+  on it again if its result is taken back, or the breakdown is reopened.
 
 ### Warnings
-- A breakdown's screen links to its machine's other open breakdowns. Where a step is undone from one
-  of those, the log says who did it, and from which. For a safety step, so does a warning, until
-  it's ticked again or the warned breakdown ends.
+- If a step is in place and something that it needs isn't, everyone sees a warning.
+- Where a step is undone from another breakdown, the log says who did it, and from which. For a
+  safety step, so does a warning, until it's ticked again or the warned breakdown ends.
 - **An ending warns each colleague who was at work on the machine,** on the ended breakdown and on
   their own, which shows the latest. It makes one warning at the top, and one on the fix in hand.
   The warning goes if the breakdown is reopened, and goes for good once that fix is out of their
@@ -139,8 +134,7 @@ There are none.
   shown until "I've read it" is pressed, and it's scrolled to when that closes.
 
 ### Put-backs on the screen
-- Put-backs are listed in the reverse of the lead's order, and can be ticked in any. A fix shows
-  them after its steps and before its title.
+- Put-backs can be ticked in any order. A fix shows them after its steps and before its title.
 - Ticking the put-back of a step that's no longer owed changes nothing. Nor does undoing a step that
   isn't in place on that breakdown, so it stays owed.
 - A put-back names each colleague at work on that machine whose fix needs the step, and any such who
@@ -150,8 +144,8 @@ There are none.
 - While a put-back can be taken back, its breakdown shows it as done, with who ticked it. It keeps
   its place on the fix in hand or in the list after a repair, and costs no minutes. Someone who sees
   it on neither has it under "Just put back".
-- An open breakdown names, in one line, the owed put-backs whose steps are in place on none of the
-  machine's open breakdowns. It isn't a warning, and has nothing to tick.
+- An open breakdown names what's owed from earlier in one line, which isn't a warning, and has
+  nothing to tick.
 
 ### The history
 - The history's totals are for breakdowns that started in the last 30 days and have ended, without

@@ -1,95 +1,166 @@
 # Which Fix to Try First
 
-A troubleshooting board for a factory. A lead lists the known faults and the preparations, such as cutting the power. Technicians post their fixes. When a line stops, the board puts the fixes in order of their chance of success per minute, each after its safety steps. As the crew ticks off preparations and records attempts, it reorders the rest on everyone's screen. Crews on one machine see each other's undoing, and whoever ends a breakdown is shown who is still at work there. A live fix, such as one that needs the power on, waits until what's in its way has been put back, and is charged for that. After a repair, the board lists what's still to put back, and an open breakdown names what's left from earlier. A put-back that's ticked by mistake can be taken back for an hour. A history shows which faults cost the most time.
+When a production line stops, a technician may have fifteen suggestions from colleagues, and no time to try them all. This board says which to try first. It puts the fixes in order of their chance of success per minute, shows each one after its safety steps, and reorders the rest on everyone's screen as each attempt fails.
 
-The board shows what people have told it. It doesn't replace a lockout procedure. A screen that loses its connection can be about 40 seconds behind before it says so.
+It also helps people who share a machine. It warns them when a colleague undoes a safety step or ends a breakdown, and it lists what has to be put back after a repair. It only knows what people have told it, so **it doesn't replace a lockout procedure.**
 
-A put-back always works, however late it arrives, and the board can't tell a late one from a fresh one. So if it's held up while a colleague cuts the power again, it undoes their tick, and the step is no longer owed. For a safety step their open breakdown is warned, but once that has ended, only the log and the breakdown where the put-back was ticked show it. Anyone can take it back there for an hour. The step is then owed again, but it's only in place once someone ticks it.
+These are the words that it uses:
+- A *fault* is a known way for one machine to go wrong, and a *breakdown* is one time that it does.
+- A *preparation*, or *step*, is something to do before a fix, such as cutting the power. It's *in place* from when someone ticks it until it's undone. A *safety step* has to be ticked before a result can be recorded.
+- A *put-back* reverses a step, as "Restore power" does. A machine *owes* a step until someone undoes it or ticks its put-back. A *live fix*, such as one that needs the power on, waits for the put-backs that are in its way.
+- A *lead* lists the faults and the preparations, and *technicians* post fixes and try them. Someone has a fix *in hand* once they've pressed "Try this".
 
-Someone who is warned of an ending counts as at work until their fix is put down, or the steps that the ending left have all been put back. Once those are all put back, nobody is asked about them, though their own screen still warns them.
+## Try it
 
-Three things raise no warning for someone who has a fix in hand: an undo on their own breakdown of a safety step that neither their fix nor a step in place needs, a put-back on a breakdown that has ended, and a success of the very fix that they hold, unless an earlier ending still warns them.
-
-A fix or a preparation takes 1 to 1,440 whole minutes, and a put-back 0 to 1,440. There's no limit on how many fixes or notes one person adds.
-
-A machine is renamed a fault at a time, while it has no open breakdown and owes no step. It counts as two machines until all its faults have moved, so move them all in one sitting.
-
-New fixes need no approval. Only a lead can bring back a retired fix, but anyone can post a similar one under another name, with whichever steps they choose. So steps that always apply belong on the fault.
-
-## Starting it
+You need Stet, and Node 22.15 or later. In this folder, run:
 
     ADMIN_EMAIL=you@example.com ADMIN_PASSWORD=a-long-password stet run --watch
 
-Open http://127.0.0.1:8081 and sign in with those. The first screen says what to set up. Everyone else joins by an invitation from the People screen, and `stet run` prints that mail in place of sending it. Admins give out roles, and can demote or disable each other. This needs Node 22.15 or later.
+Open http://127.0.0.1:8081, and sign in with that address and password. You're an admin, who can do all that a lead or a technician can.
+
+1. Press **Preparations**, and then **Add a preparation**. Enter `Cut power` as its name and `10` as its minutes, and switch on **This is a safety step**. Enter `Restore power` under **Put back by**, and press **Add**.
+2. Press **Board**, and then **Add a fault**. Enter `Carton jam` as the fault and `Packer` as the machine, and press **Add**.
+3. For each of these three, press **Post a fix**, fill in the form, and press **Post**.
+
+   | What has to be done first? | The fix | Minutes of work |
+   |-|-|-|
+   | Cut power | `Clear chute` | `2` |
+   | (nothing) | `Reset drive` | `14` |
+   | Cut power | `Tighten belt` | `5` |
+
+4. Press **Start a breakdown**. None of the fixes has been tried, so each has a 50% chance, and the quickest goes first. The order is Clear chute (12 minutes, with the power cut), Reset drive (14) and Tighten belt (15).
+5. Press **Try this** on Clear chute, tick **Cut power**, and press **Didn't work**. The power is off now, so the order changes to Tighten belt (5 minutes) and then Reset drive (14).
+6. Press **Try this** on Tighten belt, and then **It worked**. The breakdown ends, and **Restore power** is listed under **Still to put back**. Tick it.
+7. Press **Carton jam** to see the order for next time. It's Tighten belt (a 67% chance), Reset drive (50%) and Clear chute (33%).
+
+Everyone else gets in by an invitation from the **People** screen, and `stet run` prints that mail in place of sending it. Admins give out roles there, and can demote or disable each other. **History** shows which faults have cost the most time.
+
+## What's proved, and what's only tested
+
+Something that's *proved* holds for every input, and `stet prove` checks that. Something that's *only tested* has held for the cases that the tests try. Every proof is about the server, so all that the page draws is only tested.
+
+### The order of the fixes
+It's proved that:
+- An open breakdown offers each of its fault's fixes once, unless that fix is retired or has been tried there, and lists the tried ones with their results. An ended breakdown offers none. A fault's own screen ranks just its fixes that aren't retired.
+- The fixes are in order of their chance of success per minute, and the quicker of two equal bets goes first.
+- A fix's chance is (successes + 1) / (attempts + 2), counted from its own attempts on every breakdown.
+- A fix is charged for its working time, for those of its steps that aren't in place, and for its put-backs.
+
+It's only tested that the older fix goes first if two are still equal. So are the percentages on the screen, who is shown as trying which fix, and the history's figures.
+
+### Safety steps
+It's proved that:
+- Whatever its record, a fix is sent to the page with its own steps, its fault's and all that those need, and with no others. Each step comes after what it needs.
+- A step is shown as in place just while its latest tick says so. None is after the breakdown has ended, or on a fault's own screen.
+- A safety step is only in place if a person ticked it in their own name. No result, ending or edit can do that for them.
+- On an open breakdown, a tick is accepted unless it's out of date or something that it needs isn't in place, and an undo is always accepted. Neither changes another step or another machine, and a tick stays on its own breakdown.
+- A step that someone undoes is undone on every open breakdown of that machine. So is every safety step when a breakdown ends.
+- A result is only saved once a person has ticked each of the fix's safety steps. A step that has been undone since counts just for the fixes that were in hand or tried at that time.
+
+It's only tested that the page draws each fix after its steps, which steps it lists under "What's in place", and which ones it still asks for. So is which ordinary steps a failure ticks, and that such a tick goes if its step becomes a safety step. So is that the page sends what it showed, which is how an out-of-date press is told from a fresh one, and that a second tap on one spot does nothing.
+
+### Colleagues on one machine
+A colleague is *at work* if they have an untried fix in hand on one of the machine's open breakdowns, other than the fix that's being recorded. They also are if they're still warned of an earlier ending, and the machine still owes a step that it left.
+
+It's proved that:
+- Nobody can end a breakdown until they've confirmed each colleague at work. The question lists just those colleagues, each with their fix and its steps.
+- Every ending records who made it, and who was at work. If anyone was, it also records each step that the machine owed, and keeps that until the step is back.
+- Picking up a fix puts down whatever that person holds on breakdowns that have ended, and nothing on other open ones.
+- A breakdown's screen lists just its machine's other open breakdowns.
+- No fault is moved off a machine that has an open breakdown or owes a step.
+
+**The warnings are only tested:** who gets one, what it says, how long it stays, and that it comes into view. So are the names in the question and in the log, that the page only confirms the colleagues that it showed, and that a fault can be moved at other times. So is that an ending also leaves the ordinary steps of the fix that worked.
+
+### Putting back
+It's proved that:
+- No ending, reopening, result or edit makes a machine stop owing a step.
+- On an open breakdown, a fix's put-backs are just the owed steps that it names, and those that need them. No result is saved for it until they're ticked.
+- Put-backs are listed in the reverse of the lead's order, so refitting a guard comes before restoring the power.
+- A list of what's still to put back has all that the machine owes, and is only shown when no breakdown is open there. An open breakdown names just the owed steps that are in place on none of the machine's open breakdowns.
+- Ticking a put-back always works, and the machine then doesn't owe that step. A put-back or an undo that changes anything is logged, and changes no other step or machine.
+- For an hour, a step's latest put-back is shown as done on the breakdown where it was ticked, with who ticked it, and can be taken back there. That ends for good once the step is owed again. Any other press is refused and changes nothing, and a step's own undo can't be taken back.
+- After a put-back is taken back, the machine owes the step again, and the log gains a line. No tick, result, downtime or other step changes.
+- No change makes a fix need a step both in place and put back, unless the fix is retired.
+
+It's only tested that the last breakdown to end does get that list, that its total is right, and that the Board links to it. So are which steps a success adds to it, that nothing else becomes owed, which colleagues a put-back names, and which endings count again once one is taken back. So is that a put-back refuses a tick that's still on its way, and that its row keeps its place and goes after its hour.
+
+### The record
+It's proved that:
+- An attempt is only saved on an open breakdown of its fault, and is never overwritten. If two people record it, it counts once, and it changes no other fix's record.
+- On an open breakdown, an attempt is counted once its safety steps and put-backs are ticked and, for a success, the colleagues at work are confirmed. A breakdown can be closed once they're confirmed, and that changes no fix's record.
+- A result can be taken back while its breakdown is open, and that removes no other.
+- None of those three takes effect, and nor does a reopening, if someone took back a result or reopened that breakdown after the press was sent.
+- A fault has at most one open breakdown, which a second report joins. A breakdown that has a success has ended as fixed.
+- An ended breakdown's outcome, downtime and attempts only change if it's reopened within an hour. That takes away its success and all its ticks, and keeps its failures.
+- Faults, preparations, fixes, breakdowns and log lines are never deleted. A fault, a fix or a preparation only names listed steps, once each.
+
+It's only tested that a reopening is accepted when it should be, and refused after a later breakdown or the fault's retirement. So are the words of the log and of the refusals, and that the log agrees with the screen.
+
+### Who may do what
+It's proved that:
+- A call to join is always refused, with "You need an invitation to join."
+- Only a lead changes faults and preparations, or takes a safety step off a fix. Only its author or a lead changes a fix, and only a lead changes a retired one.
+- Fixes, breakdowns, ticks, put-backs, attempts and log lines are saved in the name of whoever sent them.
+
+Signing in, invitations and roles are only tested. So is that a visitor sees nothing, that technicians can't tell email addresses, and that people can make the changes that they're allowed to. So is that only a lead takes a safety step off what a fix needs put back, and that names aren't shared.
+
+### Where the proofs stop
+- They take Stet's store and accounts on trust, and say nothing of a call that crashes, which saves nothing.
+- They rely on the code that says whether two spellings name the same machine, which is only tested.
+- The rules in src/state.stet are proved of every change, including those that a programmer adds later. What's said of one button or screen, such as when it's accepted or that it asks about colleagues, is proved of today's, and a new one would need its own proof.
+- Two rules are checked on every change instead: that only a lead sets someone else's name, and that a step only stops being owed with a line in the log.
+- Data that another release saved is checked as the server starts, for a success on a breakdown that isn't fixed, two open breakdowns of one fault, and a fix that needs a step both ways.
+
+The tests also cover people who act at once, lost and late requests, a lost connection and a restart. They compare a crew's random moves on generated plants with a plain model of the rules, try the warnings and double taps in Chromium, and follow the example above.
+
+## Limits
+
+### Things that raise no warning
+Someone who has a fix in hand isn't warned when:
+- A colleague undoes a safety step on that same breakdown, and neither their fix nor a step in place needs it.
+- The breakdown on which they hold it has ended, and a colleague ticks a put-back.
+- A colleague records that the very fix which they hold has worked, unless an earlier ending still warns them. Nobody is asked about them then, and no put-back names them.
+- A colleague records that their fix didn't work. It leaves their screen, and an ending no longer asks about them, though they may still be at it.
+- Someone edits their fix, and that isn't logged either. If it gains a safety step, they're only asked to tick that before they record a result.
+
+### Warnings that can mislead
+- Warnings are only on the breakdowns' screens, so someone who has the Board or a fault open sees none.
+- A screen that loses its connection can be about 40 seconds behind before it says so.
+- Once all that an ending left has been put back, nobody is asked about a colleague whom it warned, though their own screen still warns them. A step that's never put back, even a ladder, keeps them at work until they put their fix down.
+- If a put-back is taken back, the other crew isn't told. Their warning and log still say only that the step was undone.
+- If a fault is renamed after its ending has warned another crew, that one ending shows as two warnings. This is a known bug.
+
+### Steps that can go missing from what's to put back
+- If someone ticks a step by mistake and undoes it, the machine no longer owes it, even if it was owed from an earlier breakdown. That can't be taken back.
+- The board can't tell a late put-back from a fresh one, and the page sends one that was pressed offline when it reconnects. If a colleague has cut the power again meanwhile, that undoes their tick, and the step is no longer owed. For a safety step their open breakdown is warned, but one that has ended says nothing. Only the breakdown where the put-back was ticked shows it, and anyone can take it back there for an hour.
+- An ordinary step that was undone once, such as a ladder, isn't owed after a success that needs it.
+- Nor is an ordinary step that nobody ticked, if what it needs was undone before the success, as when the power is restored to test the fix.
+
+### The log and the figures
+- A reopening logs "Undone: Cut power" in the same words as a person's undo, though the step is still owed.
+- "Fixed at the first try" counts a breakdown whose first fix didn't hold, if it's reopened and the next one works.
+- Running times follow the device's clock, so they're wrong on a device whose clock is.
+
+### Faults and fixes
+- New fixes need no approval. Anyone can post one like a retired fix, with whichever steps they choose, and an author who renames a fix first can even use its name again. So steps that always apply belong on the fault.
+- A machine is renamed a fault at a time, and counts as two machines until all its faults have moved. So move them all in one sitting.
+- A fix or a preparation takes 1 to 1,440 whole minutes, and a put-back 0 to 1,440. There's no limit on how many fixes or notes one person adds.
+- The earliest releases could save look-alike names and repeated steps. Those still open, but an edit that keeps them is refused.
+
+### People
+- An invitation still works after whoever sent it is disabled, even one that makes an admin. A lead can also enable a technician whom an admin has disabled.
+- Two people can have the same name, and the log and the warnings give only names. No screen changes a name once its invitation has been accepted.
+- If the mail relay refuses an address, that person still shows as invited, and only the server's log says that the mail failed.
+
+Backups, mail over TLS and a real phone's keyboard haven't been tried.
+
+## Working on the code
 
     stet test --scripts   # runs the tests, and opens the built app in Chromium
     stet prove            # proves the claims
     stet accept           # records the saved types, after they change
 
-NOTES.md has the rules and the open questions, and REVIEWS.md the known bugs. To read the code, start with src/ranking.stet and src/checklist.stet, which work out the order and the steps, src/owing.stet, which has what a machine owes, and src/state.stet, which has the data and its rules. The page starts in site/src/app.stet.
-
-## What's proved
-
-A machine *owes* a step from when it's in place until someone undoes it or ticks its *put-back*, such as "Refit guard". A colleague is *at work* if they have an untried fix in hand on one of the machine's open breakdowns, other than the fix that's being recorded. They also are if they're still warned of an ending, and a step that it left is still owed.
-
-About what the server sends for a breakdown or a fault, whatever rows are saved (src/promises.stet has the terms):
-
-| Proved | Only tested |
-|-|-|
-| A breakdown's remaining fixes are just its fault's untried, current ones, once each, and there are none after it ends. The rest that have an attempt there are listed as tried. A fault's ranking has just its current fixes | Which fix is in hand, and who else is trying it |
-| They're in order of success per minute, and the quicker of two equal bets goes first | That the older goes first after that |
-| Each fix that's sent has its own working time, and its own successes and failures from every breakdown. An untried one is ranked at 50% | The percentages that are shown |
-| Each has its own steps, its fault's and all that those need, and no others, each after what it needs, whatever its record. It's charged its working time, just the steps that aren't in place, and its put-backs | Which steps are under "What's in place", which of them the fix in hand still waits for, and the warnings that follow an undo or an ending |
-| A step is in place just while its latest tick says so, and for a safety step that has to be a person's tick. Nothing is in place after the end, or in a fault's ranking | The history's figures |
-| On an open breakdown, a fix's put-backs are just the owed steps that it names or that need those, once each, with the lead's words and minutes. A fault's ranking has none | The line that says what a fix names. The colleagues that a put-back names |
-| Put-backs come in the reverse of the lead's order, and so after those of the owed steps that need their step | |
-| If a breakdown has a list of what's still to put back, its rows that aren't done are all that its machine owes, and no breakdown is open there | That the last to end does have it, its total, and the Board's link |
-| A breakdown shows as done just the put-backs that can be taken back there, each in its place in that order, with who ticked it. They're on the fix in hand if it needs them back, and otherwise in the list | That a row goes after its hour without a reload. That no row moves on the screen unless a tick raises a warning, and that a second tap on the spot does nothing |
-| An open breakdown's line has just the owed put-backs whose steps are in place on none of the machine's open breakdowns, in that order | That an ended one has no line |
-| A breakdown's screen lists just its machine's other open breakdowns | Which spellings make two machines' names the same |
-| The question before an ending lists just the colleagues at work, each with their fix and its steps | The names that it gives them |
-
-About every change that any route can save:
-
-| Proved | Only tested |
-|-|-|
-| A tick only counts as a person's if it's saved by itself, in their name. So no result, ending or edit can make one | That only pressing a step's tick makes one |
-| An attempt is only saved on an open breakdown of its fault, once a person has ticked each of its safety steps, and is never overwritten. An undone step counts for just the fixes that were in hand or tried there when it was undone | |
-| When a person undoes a step on an open breakdown, it's undone on every open breakdown of that machine. So is every safety step when a breakdown ends | That recording a failure doesn't then put an ordinary step back |
-| An ending says who made it, and lists each colleague who was at work | That the warning is drawn from that list, on both screens, and for how long |
-| An ending that warns someone counts as having left every step that its machine owed, and goes on counting for as long as that step is left | That it also counts for the ordinary steps of the fix that worked, and again once a put-back is taken back |
-| Picking up a fix puts down what that person holds on ended breakdowns, and nothing on other open ones | That its warning then goes |
-| No ending, reopening, result or edit makes a machine stop owing a step | Which ordinary steps are owed after a success, and that nothing else becomes owed |
-| No result is saved for a fix while its machine owes one of that fix's put-backs | That the refusal names the first |
-| A put-back is ticked in the caller's own name, for its breakdown's machine. Once its step has been owed again, it can never be taken back | |
-| No change makes a current fix need a step both in place and put back | That the refusal names both, and that other changes are accepted |
-| No fault leaves a machine that has an open breakdown or owes a step | That it can move otherwise, and the reason that a refusal gives |
-| Each tick, undo and reopening is numbered, and so is taking back a result. That's how a late tick or result is told from a fresh one. A late undo or put-back isn't, and always works | That the page sends the numbers that it showed |
-| A fault, a fix or a preparation is only given listed steps, once each | |
-| A breakdown that has a success has ended as fixed. A fault has at most one breakdown going on | |
-| An ended breakdown's outcome, downtime and attempts only change if it's reopened within an hour. Reopening takes away its success and all its ticks | That a reopening in that hour is accepted, and that one is refused after a later breakdown or the fault's retirement |
-| Only a lead changes faults and preparations, or takes a safety step off a fix. Only its author or a lead changes a fix, and only a lead a retired one | That only a lead takes a safety step off what a fix needs put back. That the changes which people may make are accepted, and that names aren't shared |
-| Fixes, breakdowns, ticks, attempts and log lines are saved in the caller's own name. Faults, preparations, fixes, breakdowns and log lines are never deleted | What the log says, and that it agrees with the screen |
-
-About one route each, so a new route would need its own claims:
-
-| Proved | Only tested |
-|-|-|
-| Neither a success nor a closing ends a breakdown unless the caller has confirmed each colleague at work, with their fix | That the page only confirms what it showed, and that the log names them |
-| On an open breakdown, an attempt is counted once its safety steps and put-backs are ticked and, for a success, that confirmation is given. It isn't if a result was taken back or the breakdown reopened after it was sent. The same attempt counts once, and changes no other fix's record. Recording never ticks a safety step | Which ordinary preparations a failure ticks |
-| On an open breakdown, a tick is accepted unless it's late, or something that it needs isn't in place, and an undo always works. Neither changes another step's tick, or another machine's, and a tick stays on its own breakdown | That an attempt's tick is taken away when its step becomes a safety step |
-| Ticking a put-back always works, and the machine then doesn't owe that step. A put-back or an undo that changes anything is logged. Neither changes what's owed of another step, or by another machine | That a tick which is still on its way is then refused |
-| A put-back can be taken back for an hour, on the breakdown where it was ticked, as long as it's that step's latest on the machine and the step isn't owed. Any other press is refused, and changes nothing. A step's own undo can't be taken back | The reason that a refusal gives, and that no two ticks share an id |
-| After a put-back is taken back, its machine owes the step. No other step or machine changes, and nor does any tick, result or breakdown, and so no downtime. The log keeps its lines, and gains one in the caller's name | That line's words, and which breakdowns count as having left the step |
-| A second report of a fault joins the breakdown that's going on | |
-| Closing a breakdown changes no attempt, taking back a result removes no other, and reopening keeps the failures. None of them takes effect if a result was taken back or the breakdown reopened after it was sent. Otherwise an open breakdown's results can always be taken back, and it can always be closed with the chosen outcome, once the colleagues at work are confirmed | |
-| Joining without an invitation is refused | Signing in, invitations and roles. That a visitor gets nothing from any route but those for signing in, and that technicians can't tell email addresses |
-
-**Where the proofs stop.** They take Stet's store and accounts on trust, and say nothing of a call that panics, which saves nothing. They compare machines' names with the code's own `names.key`, which is only tested. None is about the page, so that it draws each fix after its steps, and in the order that it was sent, is only tested. So is that a colleague's ending or undo comes into view. No table is private, since everyone who can sign in may see every row.
-
-**Checked at run time, and not proved.** That only a lead sets someone else's name is checked at each change. So is that a step only stops being owed with a line in the log that says who put it back. Rows that another release saved are checked as the server starts, for a success on a breakdown that isn't fixed, for two open breakdowns of one fault, and for a fix that needs a step both ways.
-
-**The tests** also cover people who act at once, lost and late requests, a lost connection and a restart. src/model_comparison.tests runs a crew's random moves on generated plants, where fixes, preparations and machines are edited during two breakdowns, and compares every refusal, order, step, put-back, offer to take one back, question and warning with a plain model, and the log with the screen. In Chromium, src/alarms.tests tries endings, undos and put-backs on someone who is scrolled down, typing, or in a menu or a dialog, and src/taps.tests taps twice on every step's and put-back's button, at three widths. Others try names that only look different, colleagues' changes while a form is open, and the longest words on a phone.
+NOTES.md has the rules, and AGENTS.md says where things are and what to keep in mind.
 
 ## Stet's parts
 The page uses Stet's look, data table, sortable list, dialogs, toasts, menus and combobox. It leaves three that might have fitted:
