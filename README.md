@@ -129,6 +129,7 @@ Someone who has a fix in hand isn't warned when:
 - Once all that an ending left has been put back, nobody is asked about a colleague whom it warned, though their own screen still warns them. A step that's never put back, even a ladder, keeps them at work until they put their fix down.
 - If a put-back is taken back, the other crew isn't told. Their warning and log still say only that the step was undone.
 - If a fault is renamed after its ending has warned another crew, that one ending shows as two warnings. This is a known bug.
+- Closing a dialog scrolls to a warning that came while it was open. If one above that has gone meanwhile, the screen still goes to the top, but the focus can miss it. This is a known bug too.
 
 ### Steps that can go missing from what's to put back
 - If someone ticks a step by mistake and undoes it, the machine no longer owes it, even if it was owed from an earlier breakdown. That can't be taken back.
